@@ -1,0 +1,16 @@
+# Notes
+
+## Open questions about the spec
+- It doesn't say what shape a cell has in a collision. Here a cell is a true cube, and not the ball
+  that some engines use, so a body stands on its real corners.
+- It doesn't define the classes. Here a cell's class is the number of axes on which it lacks a
+  neighbor, on either side: three for a corner, two for an edge, one for a face and none for the
+  interior. So the middle of a thin plate is a face, and the middle of a rod is an edge.
+
+## Rules that must always hold
+1. After any edit, every cell has the class that a full rebuild would give it.
+2. Trimming the contacts never loses the deepest one.
+3. Skipping empty bricks never changes the contacts.
+4. The same bodies in the same poses always give the same integers.
+5. Bodies that overlap always get a contact, and no contact is in empty space.
+6. A light touch never gets a deep contact, which would throw the bodies apart.
