@@ -1,0 +1,108 @@
+// A body's cells, packed into bricks, with the class of each.
+
+import ./brick { Bit, Brick, Class, Classes, Surroundings }
+
+// The contact search multiplies distances across two bodies by a rotation's 30 fractional bits, and
+// this limit keeps those products within 64 bits.
+pub const max_side = 4096
+
+// A cell's x, y and z. The cell is the cube that reaches from there to one more on each axis.
+pub type Cell = [Int; 3]
+
+pub type BodyError = invalid_size([Int; 3]) | cell_outside(Cell)
+
+pub BodyError is Shown {
+  fn text(self) -> Text {
+    match self {
+      :invalid_size([x, y, z]) => "each side has to be 1 to {max_side} cells, not {x} by {y} by {z}"
+      :cell_outside([x, y, z]) => "the cell at {x}, {y}, {z} is outside the body's grid"
+    }
+  }
+}
+
+// The bricks are stored in rows along x. A border of empty ones surrounds the grid, so that a brick
+// with cells in it always has all of its neighbors.
+pub type Body {
+  pub readonly size: [Int; 3],
+  strides: [Int; 3],
+  filled: List<Brick>,
+  classes: List<Classes>,
+}
+  // The stored classes are always those that a full rebuild would give.
+  claim @classes.size == @filled.size
+  claim every index in 0..@filled.size { @classes[index] == classify_at(@filled, @strides, index) }
+
+// Makes a body from its cells, in a grid of the given size. The cells can be in any order, and can
+// repeat.
+pub fn Body.new(size: [Int; 3], cells: [Cell]) -> Body fails BodyError {
+  (strides, brick_count) = layout(size)
+  check_inside(size, cells)
+  var filled = List.filled(brick_count, Brick(0))
+  for cell in cells { filled[index_of(strides, cell)] |= Brick(1) << bit_of(cell) }
+  rebuild(size, strides, filled)
+}
+
+// Makes a body from the cells of a grid for which `is_filled` returns true.
+pub fn Body.filled_by(size: [Int; 3], is_filled: fn(Cell) -> Bool) -> Body fails BodyError {
+  (strides, brick_count) = layout(size)
+  var filled = List.filled(brick_count, Brick(0))
+  for z in 0..size[2] {
+    for y in 0..size[1] {
+      for x in 0..size[0] {
+        cell = [x, y, z]
+        if is_filled(cell) { filled[index_of(strides, cell)] |= Brick(1) << bit_of(cell) }
+      }
+    }
+  }
+
+  rebuild(size, strides, filled)
+}
+
+// Whether a cell is filled. One outside the grid never is.
+pub fn Body.has(self, cell: Cell) -> Bool {
+  is_inside(@size, cell) and brick.has(@filled[index_of(@strides, cell)], bit_of(cell))
+}
+
+// Returns none for an empty cell.
+pub fn Body.class_of(self, cell: Cell) -> Class? {
+  if not @has(cell) { return none }
+  @classes[index_of(@strides, cell)].at(bit_of(cell))
+}
+
+fn rebuild(size: [Int; 3], strides: [Int; 3], take filled: List<Brick>) -> Body {
+  classes = List.filled_by(filled.size, index => classify_at(filled, strides, index))
+  Body { size, strides, filled, classes }
+}
+
+inline fn classify_at(filled: [Brick], strides: [Int; 3], index: Int) -> Classes {
+  if filled[index] == 0 { return Classes {} }
+  [x, y, z] = strides
+  brick.classify(filled[index], Surroundings {
+    before: [filled[index - x], filled[index - y], filled[index - z]],
+    after: [filled[index + x], filled[index + y], filled[index + z]],
+  })
+}
+
+// Returns how far apart neighboring bricks are on each axis, and how many bricks there are.
+fn layout(size: [Int; 3]) -> ([Int; 3], Size) fails BodyError {
+  if not size.all(side => 1 <= side <= max_side) { fail :invalid_size(size) }
+  [x, y, z] = [size[0].ceil_div(4) + 2, size[1].ceil_div(4) + 2, size[2].ceil_div(4) + 2]
+  ([1, x, x * y], x * y * z)
+}
+
+fn check_inside(size: [Int; 3], cells: [Cell]) fails BodyError {
+  for cell in cells {
+    if not is_inside(size, cell) { fail :cell_outside(cell) }
+  }
+}
+
+inline fn is_inside(size: [Int; 3], cell: Cell) -> Bool {
+  0 <= cell[0] < size[0] and 0 <= cell[1] < size[1] and 0 <= cell[2] < size[2]
+}
+
+// The position of a cell's brick. The cell may be in the border.
+inline fn index_of(strides: [Int; 3], cell: Cell) -> Int {
+  (cell[0] >> 2) + 1 + ((cell[1] >> 2) + 1) * strides[1] + ((cell[2] >> 2) + 1) * strides[2]
+}
+
+inline fn bit_of(cell: Cell) -> Bit { (cell[0] & 3) + 4 * (cell[1] & 3) + 16 * (cell[2] & 3) }

@@ -1,0 +1,49 @@
+import random
+import ./samples { all_cells, random_cells, random_size, solid }
+
+// The class of a cell, from its six neighbors in a plain set.
+fn plain_class(cells: Set<Cell>, cell: Cell) -> Class? {
+  if not cells.has(cell) { return none }
+  [x, y, z] = cell
+  covered = [
+    cells.has([x - 1, y, z]) and cells.has([x + 1, y, z]),
+    cells.has([x, y - 1, z]) and cells.has([x, y + 1, z]),
+    cells.has([x, y, z - 1]) and cells.has([x, y, z + 1]),
+  ]
+
+  [Class.corner, :edge, :face, :interior][covered.count(it_is => it_is)]
+}
+
+fn class_counts(body: Body) -> List<Int> {
+  cells = all_cells(body.size)
+  [Class.corner, :edge, :face, :interior].map(class => cells.count(c => body.class_of(c) == class))
+}
+
+test "boxes, plates, rods and lone cells have the expected classes" {
+  expect class_counts(solid([5, 6, 7])) == [8, 48, 94, 60]
+  expect class_counts(solid([6, 1, 6])) == [4, 16, 16, 0]
+  expect class_counts(solid([1, 1, 9])) == [2, 7, 0, 0]
+  expect class_counts(solid([1, 1, 1])) == [1, 0, 0, 0]
+}
+
+test "each cell has the class that its neighbors give it" (seed: u32) {
+  var rng = random.new(seed)
+  size = random_size(edit rng, 10)
+  cells = random_cells(edit rng, size)
+  body = Body.new(size, cells)
+  model = Set.of(cells)
+  expect all_cells(size).all(cell => body.class_of(cell) == plain_class(model, cell))
+  expect Body.filled_by(size, cell => model.has(cell)) == body
+}
+
+test "a bad size or a cell outside the grid is refused" {
+  side = each(Int.min_value(), 0, max_side + 1, Int.max_value())
+  expect Body.new([1, side, 1], []) fails :invalid_size(_)
+  expect Body.filled_by([1, 1, side], _ => true) fails :invalid_size(_)
+  expect Body.new([2, 2, 2], [[0, 0, 0], [0, 2, 0]]) fails :cell_outside([0, 2, 0])
+  expect Body.new([2, 2, 2], [[-1, 0, 0]]) fails :cell_outside([-1, 0, 0])
+}
+
+test "any cell can be asked about" (cell: Cell) {
+  expect solid([2, 2, 2]).has(cell) == cell.all(n => 0 <= n < 2)
+}
