@@ -30,7 +30,9 @@ pub type Body {
 }
   // The stored classes are always those that a full rebuild would give.
   claim @classes.size == @filled.size
-  claim every index in 0..@filled.size { @classes[index] == classify_at(@filled, @strides, index) }
+  claim every index in 0..@filled.size {
+    @classes[index] == fresh_classes(@filled, @strides, index)
+  }
 
 // Makes a body from its cells, in a grid of the given size. The cells can be in any order, and can
 // repeat.
@@ -69,12 +71,51 @@ pub fn Body.class_of(self, cell: Cell) -> Class? {
   @classes[index_of(@strides, cell)].at(bit_of(cell))
 }
 
+// Breaks cells off. Those that are already empty stay so. If any is outside the grid, it fails and
+// changes nothing.
+pub fn Body.remove(edit self, cells: [Cell]) fails BodyError {
+  claim if fails { identical(self, old self) }
+
+  check_inside(@size, cells)
+  for cell in cells {
+    index = index_of(@strides, cell)
+    @set_brick(index, @filled[index] & ~(Brick(1) << bit_of(cell)))
+  }
+}
+
+// Fills cells. If any is outside the grid, it fails and changes nothing.
+pub fn Body.add(edit self, cells: [Cell]) fails BodyError {
+  claim if fails { identical(self, old self) }
+
+  check_inside(@size, cells)
+  for cell in cells {
+    index = index_of(@strides, cell)
+    @set_brick(index, @filled[index] | (Brick(1) << bit_of(cell)))
+  }
+}
+
+// Only this brick and the six around it can have cells whose class changes.
+fn Body.set_brick(edit self, index: Int, cells: Brick) {
+  @filled[index] = cells
+  [x, y, z] = @strides
+  stale = [index, index - x, index + x, index - y, index + y, index - z, index + z]
+  for done, near in stale {
+    invariant every other in 0..@filled.size {
+      @classes[other] == fresh_classes(@filled, @strides, other) or stale[done..].has(other)
+    }
+
+    @classes[near] = classify_at(@filled, @strides, near)
+  }
+}
+
 fn rebuild(size: [Int; 3], strides: [Int; 3], take filled: List<Brick>) -> Body {
   classes = List.filled_by(filled.size, index => classify_at(filled, strides, index))
   Body { size, strides, filled, classes }
 }
 
 inline fn classify_at(filled: [Brick], strides: [Int; 3], index: Int) -> Classes {
+  claim result == fresh_classes(filled, strides, index)
+
   if filled[index] == 0 { return Classes {} }
   [x, y, z] = strides
   brick.classify(filled[index], Surroundings {
@@ -106,3 +147,15 @@ inline fn index_of(strides: [Int; 3], cell: Cell) -> Int {
 }
 
 inline fn bit_of(cell: Cell) -> Bit { (cell[0] & 3) + 4 * (cell[1] & 3) + 16 * (cell[2] & 3) }
+
+// The classes of a brick's cells, worked out from nothing but the cells that are filled now.
+spec fn fresh_classes(filled: [Brick], strides: [Int; 3], index: Int) -> Classes {
+  [x, y, z] = strides
+  if brick_at(filled, index) == 0 { return Classes {} }
+  brick.classify(brick_at(filled, index), Surroundings {
+    before: [brick_at(filled, index - x), brick_at(filled, index - y), brick_at(filled, index - z)],
+    after: [brick_at(filled, index + x), brick_at(filled, index + y), brick_at(filled, index + z)],
+  })
+}
+
+spec fn brick_at(filled: [Brick], index: Int) -> Brick { filled.get(index) else 0 }

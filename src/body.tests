@@ -1,5 +1,5 @@
 import random
-import ./samples { all_cells, random_cells, random_size, solid }
+import ./samples { all_cells, random_cell, random_cells, random_size, solid }
 
 // The class of a cell, from its six neighbors in a plain set.
 fn plain_class(cells: Set<Cell>, cell: Cell) -> Class? {
@@ -46,4 +46,39 @@ test "a bad size or a cell outside the grid is refused" {
 
 test "any cell can be asked about" (cell: Cell) {
   expect solid([2, 2, 2]).has(cell) == cell.all(n => 0 <= n < 2)
+}
+
+test "breaking off a corner makes corners of the cells beside it" {
+  var cube = solid([5, 5, 5])
+  cube.remove([[4, 4, 4]])
+  expect cube.class_of([4, 4, 4]) is none
+  expect cube.class_of(each([3, 4, 4], [4, 3, 4], [4, 4, 3])) == :corner
+}
+
+test "after any edits, a body is the same as one that's built from its cells" (seed: u32) {
+  var rng = random.new(seed)
+  size = random_size(edit rng, 9)
+  var model = Set.of(random_cells(edit rng, size))
+  var body = Body.new(size, model.keys())
+  for _ in 0..12 {
+    cells = List.filled_by(rng.below(8), _ => random_cell(edit rng, size))
+    if rng.chance(0.5) {
+      body.add(cells)
+      model.extend(cells)
+    } else {
+      body.remove(cells)
+      model.retain(cell => not cells.has(cell))
+    }
+
+    expect body == Body.new(size, model.keys())
+  }
+
+  expect all_cells(size).all(cell => body.class_of(cell) == plain_class(model, cell))
+}
+
+test "an edit with a cell outside the grid changes nothing" {
+  var body = Body.new([2, 1, 1], [[0, 0, 0]])
+  expect body.remove([[0, 0, 0], [2, 0, 0]]) fails :cell_outside([2, 0, 0])
+  expect body.add([[1, 0, 0], [0, 0, -1]]) fails :cell_outside([0, 0, -1])
+  expect body == Body.new([2, 1, 1], [[0, 0, 0]])
 }
