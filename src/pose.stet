@@ -1,0 +1,76 @@
+// Where a body is, and which way it's turned.
+
+import arrays
+import ./body { max_side }
+import ./fixed { Direction, Vector, combine, fine_one, minus, one, plus, project }
+
+// This leaves room to subtract two positions in 64 bits.
+pub const max_coordinate = 1 << 60
+
+// Only the ratios of the parts matter, so they can be in any fixed-point scale, and a quaternion
+// that has drifted from unit length is as good as any. The default is no rotation.
+pub data Quaternion { w: i32 = 1, x: i32 = 0, y: i32 = 0, z: i32 = 0 }
+
+pub type PoseError = zero_quaternion | position_too_far | pivot_too_far
+
+pub PoseError is Shown {
+  fn text(self) -> Text {
+    match self {
+      :zero_quaternion => "a quaternion whose parts are all 0 isn't a rotation"
+      :position_too_far => "a position has to be within {max_coordinate / one} cells of the origin"
+      :pivot_too_far => "a pivot has to be within {max_side} cells of the grid's first corner"
+    }
+  }
+}
+
+// `origin` is where the grid's first corner is, and `axes` are the ways that its x, y and z point.
+pub type Pose { pub readonly origin: Vector, pub readonly axes: [Direction; 3] }
+
+// Turns a body about `pivot`, and puts that point at `position`. The pivot is in the body's own
+// grid, and is usually its center of mass.
+pub fn Pose.new(
+  position: Vector,
+  rotation: Quaternion = Quaternion {},
+  pivot: Vector = [0, 0, 0],
+) -> Pose fails PoseError {
+  if not is_within(position, max_coordinate) { fail :position_too_far }
+  if not is_within(pivot, max_side * one) { fail :pivot_too_far }
+  axes = axes_of(rotation)
+  Pose { origin: minus(position, combine(axes, pivot)), axes }
+}
+
+// Where a point of the body's grid is in the world. It has to be within 2^16 cells of the grid.
+pub inline fn Pose.to_world(self, point: Vector) -> Vector { plus(@origin, combine(@axes, point)) }
+
+// Returns this pose as it would be if the other's grid were the world, or none if they're too far
+// apart for any two bodies to touch.
+internal fn Pose.seen_from(self, other: Pose) -> Pose? {
+  offset = minus(@origin, other.origin)
+
+  // No grid's diagonal is as long as two of its longest sides.
+  if not is_within(offset, 4 * max_side * one) { return none }
+  [x, y, z] = @axes
+  Pose {
+    origin: project(other.axes, offset),
+    axes: [project(other.axes, x), project(other.axes, y), project(other.axes, z)],
+  }
+}
+
+// The usual rotation matrix, divided by the quaternion's squared length. That normalizes it without
+// a square root, and makes quarter turns exact.
+fn axes_of(rotation: Quaternion) -> [Direction; 3] fails PoseError {
+  (w, x, y, z) = (i128(rotation.w), i128(rotation.x), i128(rotation.y), i128(rotation.z))
+  norm = w * w + x * x + y * y + z * z
+  if norm == 0 { fail :zero_quaternion }
+  [
+    scaled([w * w + x * x - y * y - z * z, 2 * (x * y + w * z), 2 * (x * z - w * y)], norm),
+    scaled([2 * (x * y - w * z), w * w - x * x + y * y - z * z, 2 * (y * z + w * x)], norm),
+    scaled([2 * (x * z + w * y), 2 * (y * z - w * x), w * w - x * x - y * y + z * z], norm),
+  ]
+}
+
+fn scaled(v: [i128; 3], norm: i128) -> Direction {
+  arrays.map(v, part => Int((2 * part * fine_one + norm).floor_div(2 * norm)))
+}
+
+inline fn is_within(v: Vector, limit: Int) -> Bool { v.all(part => -limit <= part <= limit) }
