@@ -1,6 +1,6 @@
 // A body's cells, packed into bricks, with the class of each.
 
-import ./brick { Bit, Brick, Class, Classes, Surroundings }
+import ./brick { Bit, Brick, Class, Classes, Surroundings, slide }
 
 // The contact search multiplies distances across two bodies by a rotation's 30 fractional bits, and
 // this limit keeps those products within 64 bits.
@@ -92,6 +92,21 @@ pub fn Body.add(edit self, cells: [Cell]) fails BodyError {
     index = index_of(@strides, cell)
     @set_brick(index, @filled[index] | (Brick(1) << bit_of(cell)))
   }
+}
+
+// The 4 by 4 by 4 cells that begin at a cell of the grid, or at one up to 4 before it.
+internal inline fn Body.window(self, first: Cell) -> Brick {
+  index = index_of(@strides, first)
+  near = @window_layer(index, first)
+  far = @window_layer(index + @strides[2], first)
+  slide(near, far, 2, first[2] & 3)
+}
+
+inline fn Body.window_layer(self, index: Int, first: Cell) -> Brick {
+  above = index + @strides[1]
+  lower = slide(@filled[index], @filled[index + 1], 0, first[0] & 3)
+  upper = slide(@filled[above], @filled[above + 1], 0, first[0] & 3)
+  slide(lower, upper, 1, first[1] & 3)
 }
 
 // Only this brick and the six around it can have cells whose class changes.

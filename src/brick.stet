@@ -34,6 +34,13 @@ pub data Surroundings { before: [Brick; 3], after: [Brick; 3] }
 
 pub inline fn has(brick: Brick, bit: Bit) -> Bool { (brick >> bit) & 1 == 1 }
 
+pub inline fn cell_of(bit: Bit) -> [Int; 3] { [bit & 3, (bit >> 2) & 3, bit >> 4] }
+
+// The cells in layers `first` to `last` of an axis, including both.
+pub inline fn layers(axis: Axis, first: Layer, last: Layer) -> Brick {
+  first_layers[axis][last + 1] & ~first_layers[axis][first]
+}
+
 // Takes two bricks that are side by side on an axis, and returns the brick's worth of cells that
 // begins at the given layer of the first.
 pub inline fn slide(first: Brick, second: Brick, axis: Axis, layer: Layer) -> Brick {

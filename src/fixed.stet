@@ -21,6 +21,14 @@ pub inline fn minus(a: Vector, b: Vector) -> Vector { [a[0] - b[0], a[1] - b[1],
 pub inline fn times(a: Vector, n: Int) -> Vector { [a[0] * n, a[1] * n, a[2] * n] }
 pub inline fn dot(a: Vector, b: Vector) -> Int { a[0] * b[0] + a[1] * b[1] + a[2] * b[2] }
 
+// The sum of a vector's parts, without their signs.
+pub inline fn taxicab_length(v: Vector) -> Int { v[0].abs() + v[1].abs() + v[2].abs() }
+
+// The cell that a point is in.
+pub inline fn cell_at(point: Vector) -> [Int; 3] {
+  [point[0] >> fraction_bits, point[1] >> fraction_bits, point[2] >> fraction_bits]
+}
+
 // Divides by fine_one, to the nearest integer.
 pub inline fn round_fine(n: Int) -> Int { (n + fine_one / 2) >> fine_bits }
 

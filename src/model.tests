@@ -1,0 +1,131 @@
+// Plain geometry in floats, which shares nothing with the package's own.
+
+import random { Rng }
+import ./body { Body, Cell }
+import ./pose { Pose, Quaternion }
+import ./samples { random_cells, random_size }
+
+pub type Point = [F64; 3]
+
+// A body in a pose, kept as it was given. The pivot is the middle of the grid.
+pub data Placed { size: [Int; 3], cells: List<Cell>, position: [Int; 3], rotation: Quaternion }
+
+// A box with a center, three axes and half its length along each.
+pub data Cuboid { center: Point, axes: [Point; 3], halves: Point }
+
+pub fn Placed.body(self) -> Body { Body.new(@size, @cells) }
+
+pub fn Placed.pose(self) -> Pose {
+  Pose.new(@position, @rotation, [@size[0] * 32_768, @size[1] * 32_768, @size[2] * 32_768])
+}
+
+pub fn Placed.cuboid(self, low: Cell, size: [Int; 3]) -> Cuboid {
+  var offset = [0.0; 3], halves = [0.0; 3]
+  for axis in 0..3 {
+    halves[axis] = F64(size[axis]) / 2.0
+    offset[axis] = F64(low[axis]) + halves[axis] - F64(@size[axis]) / 2.0
+  }
+
+  Cuboid {
+    center: add(to_point(@position), rotate(@rotation, offset), 1.0),
+    axes: [
+      rotate(@rotation, [1.0, 0.0, 0.0]),
+      rotate(@rotation, [0.0, 1.0, 0.0]),
+      rotate(@rotation, [0.0, 0.0, 1.0]),
+    ],
+    halves,
+  }
+}
+
+pub fn Placed.cubes(self) -> List<Cuboid> { @cells.map(cell => @cuboid(cell, [1, 1, 1])) }
+
+// How far a point is outside a box, on its worst axis.
+pub fn Cuboid.distance(self, point: Point) -> F64 {
+  offset = add(point, @center, -1.0)
+  var worst = 0.0
+  for axis in 0..3 {
+    worst = max(worst, inner(offset, @axes[axis]).abs() - @halves[axis])
+  }
+
+  worst
+}
+
+// How far the second box has to move along a unit vector to be clear of the first.
+pub fn overlap_along(a: Cuboid, b: Cuboid, direction: Point) -> F64 {
+  var overlap = inner(add(a.center, b.center, -1.0), direction)
+  for axis in 0..3 {
+    overlap += a.halves[axis] * inner(a.axes[axis], direction).abs()
+    overlap += b.halves[axis] * inner(b.axes[axis], direction).abs()
+  }
+
+  overlap
+}
+
+// The shortest move that parts two boxes, which is negative if there's a gap between them.
+pub fn overlap(a: Cuboid, b: Cuboid) -> F64 {
+  var directions = List<Point>()
+  directions.extend(a.axes)
+  directions.extend(b.axes)
+  for u in a.axes {
+    for v in b.axes { directions.push(outer(u, v)) }
+  }
+
+  var least = F64.infinity()
+  for direction in directions {
+    length = inner(direction, direction).sqrt()
+    if length < 1e-9 { continue }
+    for sign in [1.0, -1.0] {
+      least = min(least, overlap_along(a, b, add([0.0; 3], direction, sign / length)))
+    }
+  }
+
+  least
+}
+
+// Whether any cell of one body overlaps any cell of the other.
+pub fn do_overlap(a: Placed, b: Placed) -> Bool {
+  others = b.cubes()
+  a.cubes().any(cube => others.any(other => {
+    offset = add(cube.center, other.center, -1.0)
+    inner(offset, offset) <= 3.01 and overlap(cube, other) >= -1e-9
+  }))
+}
+
+pub fn to_point(v: [Int; 3]) -> Point {
+  [F64(v[0]) / 65_536.0, F64(v[1]) / 65_536.0, F64(v[2]) / 65_536.0]
+}
+
+pub fn add(a: Point, b: Point, scale: F64) -> Point {
+  [a[0] + scale * b[0], a[1] + scale * b[1], a[2] + scale * b[2]]
+}
+
+pub fn inner(a: Point, b: Point) -> F64 { a[0] * b[0] + a[1] * b[1] + a[2] * b[2] }
+
+fn outer(a: Point, b: Point) -> Point {
+  [a[1] * b[2] - a[2] * b[1], a[2] * b[0] - a[0] * b[2], a[0] * b[1] - a[1] * b[0]]
+}
+
+fn rotate(rotation: Quaternion, v: Point) -> Point {
+  (w, axis) = (F64(rotation.w), [F64(rotation.x), F64(rotation.y), F64(rotation.z)])
+  add(v, outer(axis, add(outer(axis, v), v, w)), 2.0 / (w * w + inner(axis, axis)))
+}
+
+// Often a rotation that lines surfaces up, or nearly does, since those are the delicate ones.
+pub fn random_rotation(edit rng: Rng) -> Quaternion {
+  (w, spread) = [(1, 0), (1, 1), (100_000, 3), (1000, 30), (300, 1000), (300, 1000)][rng.below(6)]
+  parts = List.filled_by(3, _ => i32(rng.below(2 * spread + 1) - spread))
+  Quaternion { w: i32(w), x: parts[0], y: parts[1], z: parts[2] }
+}
+
+// A random shape near the origin, which is often a whole number of half cells from it.
+pub fn random_placed(edit rng: Rng, longest: Int) -> Placed {
+  size = random_size(edit rng, longest)
+  step = if rng.chance(0.5) { 32_768 } else { 1 }
+  offsets = List.filled_by(3, _ => (rng.below(longest * 32_768) - longest * 16_384) / step * step)
+  Placed {
+    size,
+    cells: random_cells(edit rng, size),
+    position: [offsets[0], offsets[1], offsets[2]],
+    rotation: random_rotation(edit rng),
+  }
+}

@@ -1,0 +1,184 @@
+// Finds the points where one body's corner and edge cells touch another body.
+//
+// The body whose cells are tested is the probe, and the other is the target. Points are in the
+// target's grid. If two bodies overlap, then a vertex of one is inside the other, or an edge of one
+// passes through the other's surface. So it's enough to find those, with each body as the probe.
+
+import ./body { Body, Cell }
+import ./brick { Axis, Brick }
+import ./fixed { Vector, cell_at, half, minus, one, plus, times }
+import ./pose { Pose }
+
+// Surfaces that are this close count as touching, so that rounding can't part two that are flush.
+pub const tolerance = 8
+
+// `target_cell` is in the part of the target that was touched, as near to the probe's cell as any.
+// The point is either a vertex of the probe, or a place where one of its edges leaves that part.
+pub data Touch { probe_cell: Cell, target_cell: Cell, point: Vector, is_vertex: Bool }
+
+// The cells from `low` up to but not including `high`.
+pub data Block { low: Cell, high: Cell }
+
+// Where the probe is in the target's grid. `reach` is how far one of its cells extends from its
+// center on each of the target's axes, with room for the tolerance and for rounding.
+pub data Placement { pose: Pose, reach: Vector }
+
+// A window holds the 3 by 3 by 3 cells around this one, in the first three layers of a brick.
+const middle = 1 + 4 + 16
+
+// The middle cell of a window, and then the cells that share a face, an edge or a vertex with it.
+const rings: [Brick; 4] = [0x0000_0020_0000, 0x0020_0252_0020, 0x0252_0505_0252, 0x0505_0000_0505]
+
+pub fn Placement.new(pose: Pose) -> Placement {
+  [x, y, z] = pose.axes
+  var reach = [0; 3]
+  for axis in 0..3 {
+    width = fixed.taxicab_length([x[axis], y[axis], z[axis]])
+    reach[axis] = fixed.round_fine(width * half) + 2 * tolerance
+  }
+
+  Placement { pose, reach }
+}
+
+// Where a vertex of the probe's grid is. Cells that share the vertex get exactly the same answer,
+// so no touch can slip between two pieces of one edge.
+inline fn Placement.vertex(self, vertex: Cell) -> Vector { @pose.to_world(times(vertex, one)) }
+
+pub inline fn Placement.center(self, cell: Cell) -> Vector {
+  @pose.to_world(plus(times(cell, one), [half; 3]))
+}
+
+// Adds the touches of one corner or edge cell of the probe.
+pub fn add_touches(
+  edit touches: List<Touch>,
+  probe: Body,
+  target: Body,
+  placement: Placement,
+  cell: Cell,
+) {
+  center = placement.center(cell)
+  first = minus(cell_at(center), [1; 3])
+  if not 3.all_below(axis => -2 <= first[axis] < target.size[axis]) { return }
+  nearby = target.window(first) & within_reach(minus(center, times(first, one)), placement.reach)
+  if nearby == 0 { return }
+
+  // The nearby cells are covered by a few solid blocks, since a seam between two cells isn't a
+  // surface. Starting from the nearest cells gives a floor and a wall a block each, and each block
+  // takes in the hidden cells where they meet.
+  neighbors = probe.window(minus(cell, [1; 3]))
+  var uncovered = nearby
+  for ring in rings {
+    while uncovered & ring != 0 {
+      seed = (uncovered & ring).trailing_zeros()
+      solid = grow(Brick(1) << seed, nearby)
+      uncovered &= ~solid
+      block = Block {
+        low: plus(first, brick.cell_of(solid.trailing_zeros())),
+        high: plus(plus(first, brick.cell_of(solid.bit_width() - 1)), [1; 3]),
+      }
+
+      start = touches.size
+      target_cell = plus(first, brick.cell_of(seed))
+      each_point_in(block, placement, cell, neighbors, (point, is_vertex) => {
+        touch = Touch { probe_cell: cell, target_cell, point, is_vertex }
+        if not touches[start..].has(touch) { touches.push(touch) }
+      })
+    }
+  }
+}
+
+// The cells of a window that a cube in its middle cell can reach.
+inline fn within_reach(center: Vector, reach: Vector) -> Brick {
+  low = cell_at(minus(center, reach))
+  high = cell_at(plus(center, reach))
+  brick.layers(0, low[0], high[0])
+    & brick.layers(1, low[1], high[1])
+    & brick.layers(2, low[2], high[2])
+}
+
+// Grows a block of a window's cells in each direction, for as long as it stays solid. A block that
+// would leave the window lands in a fourth layer, which is empty, or falls off the end of the word.
+inline fn grow(seed: Brick, filled: Brick) -> Brick {
+  var block = seed
+  for stride in brick.strides {
+    for _ in 0..2 {
+      if (block <<% stride) & ~filled == 0 { block |= block <<% stride }
+      if (block >> stride) & ~filled == 0 { block |= block >> stride }
+    }
+  }
+
+  block
+}
+
+// Visits the exposed vertices of a cell that are in a block, and the points where its exposed edges
+// leave the block. An edge that carries on into the next cell has nothing to report where it does.
+inline fn each_point_in(
+  block: Block,
+  placement: Placement,
+  cell: Cell,
+  neighbors: Brick,
+  visit: fn(Vector, Bool),
+) {
+  for along in 0..3 {
+    (across, up) = ((along + 1) % 3, (along + 2) % 3)
+    for across_side in 0..2 {
+      if not is_exposed(neighbors, across, across_side) { continue }
+      for up_side in 0..2 {
+        if not is_exposed(neighbors, up, up_side) { continue }
+        var vertex = cell
+        vertex[across] += across_side
+        vertex[up] += up_side
+        start = placement.vertex(vertex)
+        vertex[along] += 1
+        ends = [start, placement.vertex(vertex)]
+        for side in 0..2 {
+          if block.holds(ends[side]) {
+            if is_exposed(neighbors, along, side) { visit(block.nearest(ends[side]), true) }
+          } else if block.entry(ends[side], ends[1 - side]) is some(point) {
+            visit(block.nearest(point), false)
+          }
+        }
+      }
+    }
+  }
+}
+
+// Whether a window's middle cell lacks its neighbor on side 0, before it, or side 1, after it.
+inline fn is_exposed(neighbors: Brick, axis: Axis, side: Int) -> Bool {
+  not brick.has(neighbors, middle + (2 * side - 1) * brick.strides[axis])
+}
+
+inline fn Block.holds(self, point: Vector) -> Bool {
+  3.all_below(axis => @low[axis] * one - tolerance <= point[axis] <= @high[axis] * one + tolerance)
+}
+
+inline fn Block.nearest(self, point: Vector) -> Vector {
+  [
+    point[0].clamp(@low[0] * one, @high[0] * one),
+    point[1].clamp(@low[1] * one, @high[1] * one),
+    point[2].clamp(@low[2] * one, @high[2] * one),
+  ]
+}
+
+// Where a line segment first meets the block, if it does.
+fn Block.entry(self, from: Vector, to: Vector) -> Vector? {
+  // These are fractions of the way along the segment.
+  var enters = 0, leaves = one
+  for axis in 0..3 {
+    (low, high) = (@low[axis] * one - tolerance, @high[axis] * one + tolerance)
+    (start, end) = (from[axis], to[axis])
+    if max(start, end) < low or min(start, end) > high { return none }
+    (inner_start, inner_end) = (start.clamp(low, high), end.clamp(low, high))
+    if inner_start != start {
+      enters = max(enters, (inner_start - start) * one / (end - start))
+    }
+
+    if inner_end != end {
+      leaves = min(leaves, (inner_end - start) * one / (end - start))
+    }
+  }
+
+  if enters > leaves { return none }
+  step = times(minus(to, from), enters)
+  plus(from, [step[0] / one, step[1] / one, step[2] / one])
+}
