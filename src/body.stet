@@ -1,6 +1,6 @@
 // A body's cells, packed into bricks, with the class of each.
 
-import ./brick { Bit, Brick, Class, Classes, Surroundings, slide }
+import ./brick { Axis, Bit, Brick, Class, Classes, Surroundings, slide }
 
 // The contact search multiplies distances across two bodies by a rotation's 30 fractional bits, and
 // this limit keeps those products within 64 bits.
@@ -8,6 +8,9 @@ pub const max_side = 4096
 
 // A cell's x, y and z. The cell is the cube that reaches from there to one more on each axis.
 pub type Cell = [Int; 3]
+
+// The cells from `low` up to but not including `high`.
+pub data Block { low: Cell, high: Cell }
 
 pub type BodyError = invalid_size([Int; 3]) | cell_outside(Cell)
 
@@ -107,6 +110,42 @@ inline fn Body.window_layer(self, index: Int, first: Cell) -> Brick {
   lower = slide(@filled[index], @filled[index + 1], 0, first[0] & 3)
   upper = slide(@filled[above], @filled[above + 1], 0, first[0] & 3)
   slide(lower, upper, 1, first[1] & 3)
+}
+
+// The block that reaches as far as the unbroken rows of cells through a filled cell do, along each
+// axis. For a body that's a box, that's the whole body.
+internal fn Body.span(self, cell: Cell) -> Block {
+  (x, y, z) = (@row_ends(cell, 0), @row_ends(cell, 1), @row_ends(cell, 2))
+  Block { low: [x.0, y.0, z.0], high: [x.1, y.1, z.1] }
+}
+
+// Looks for the first gap on each side, a brick at a time. The border ensures that there is one.
+inline fn Body.row_ends(self, cell: Cell, axis: Axis) -> (Int, Int) {
+  layer = cell[axis] & 3
+  step = brick.strides[axis]
+  row = (1 | (Brick(1) << step) | (Brick(1) << (2 * step)) | (Brick(1) << (3 * step)))
+    << (bit_of(cell) - layer * step)
+
+  home = index_of(@strides, cell)
+  home_gaps = row & ~@filled[home]
+  before = brick.first_layers[axis][layer]
+
+  var low = cell[axis] - layer, index = home, gaps = home_gaps & before
+  while gaps == 0 {
+    (low, index) = (low - 4, index - @strides[axis])
+    gaps = row & ~@filled[index]
+  }
+
+  low += brick.cell_of(gaps.bit_width() - 1)[axis] + 1
+
+  var high = cell[axis] - layer
+  (index, gaps) = (home, home_gaps & ~before)
+  while gaps == 0 {
+    (high, index) = (high + 4, index + @strides[axis])
+    gaps = row & ~@filled[index]
+  }
+
+  (low, high + brick.cell_of(gaps.trailing_zeros())[axis])
 }
 
 // Only this brick and the six around it can have cells whose class changes.

@@ -82,3 +82,19 @@ test "an edit with a cell outside the grid changes nothing" {
   expect body.add([[1, 0, 0], [0, 0, -1]]) fails :cell_outside([0, 0, -1])
   expect body == Body.new([2, 1, 1], [[0, 0, 0]])
 }
+
+test "a span ends at the first gap in each direction" (seed: u32) {
+  var rng = random.new(seed)
+  size = random_size(edit rng, 14)
+  cells = random_cells(edit rng, size)
+  body = Body.new(size, cells)
+  for cell in rng.sample(cells, min(cells.size, 20)) {
+    span = body.span(cell)
+    for axis in 0..3 {
+      var low = copy cell, high = copy cell
+      while body.has(low) { low[axis] -= 1 }
+      while body.has(high) { high[axis] += 1 }
+      expect (span.low[axis], span.high[axis]) == (low[axis] + 1, high[axis])
+    }
+  }
+}

@@ -21,6 +21,12 @@ pub inline fn minus(a: Vector, b: Vector) -> Vector { [a[0] - b[0], a[1] - b[1],
 pub inline fn times(a: Vector, n: Int) -> Vector { [a[0] * n, a[1] * n, a[2] * n] }
 pub inline fn dot(a: Vector, b: Vector) -> Int { a[0] * b[0] + a[1] * b[1] + a[2] * b[2] }
 
+pub inline fn cross(a: Vector, b: Vector) -> Vector {
+  [a[1] * b[2] - a[2] * b[1], a[2] * b[0] - a[0] * b[2], a[0] * b[1] - a[1] * b[0]]
+}
+
+pub inline fn unsigned(v: Vector) -> Vector { [v[0].abs(), v[1].abs(), v[2].abs()] }
+
 // The sum of a vector's parts, without their signs.
 pub inline fn taxicab_length(v: Vector) -> Int { v[0].abs() + v[1].abs() + v[2].abs() }
 

@@ -4,7 +4,7 @@
 // target's grid. If two bodies overlap, then a vertex of one is inside the other, or an edge of one
 // passes through the other's surface. So it's enough to find those, with each body as the probe.
 
-import ./body { Body, Cell }
+import ./body { Block, Body, Cell }
 import ./brick { Axis, Brick }
 import ./fixed { Vector, cell_at, half, minus, one, plus, times }
 import ./pose { Pose }
@@ -15,9 +15,6 @@ pub const tolerance = 8
 // `target_cell` is in the part of the target that was touched, as near to the probe's cell as any.
 // The point is either a vertex of the probe, or a place where one of its edges leaves that part.
 pub data Touch { probe_cell: Cell, target_cell: Cell, point: Vector, is_vertex: Bool }
-
-// The cells from `low` up to but not including `high`.
-pub data Block { low: Cell, high: Cell }
 
 // Where the probe is in the target's grid. `reach` is how far one of its cells extends from its
 // center on each of the target's axes, with room for the tolerance and for rounding.
@@ -132,10 +129,10 @@ inline fn each_point_in(
         vertex[along] += 1
         ends = [start, placement.vertex(vertex)]
         for side in 0..2 {
-          if block.holds(ends[side]) {
-            if is_exposed(neighbors, along, side) { visit(block.nearest(ends[side]), true) }
-          } else if block.entry(ends[side], ends[1 - side]) is some(point) {
-            visit(block.nearest(point), false)
+          if holds(block, ends[side]) {
+            if is_exposed(neighbors, along, side) { visit(nearest(block, ends[side]), true) }
+          } else if entry(block, ends[side], ends[1 - side]) is some(point) {
+            visit(nearest(block, point), false)
           }
         }
       }
@@ -148,24 +145,26 @@ inline fn is_exposed(neighbors: Brick, axis: Axis, side: Int) -> Bool {
   not brick.has(neighbors, middle + (2 * side - 1) * brick.strides[axis])
 }
 
-inline fn Block.holds(self, point: Vector) -> Bool {
-  3.all_below(axis => @low[axis] * one - tolerance <= point[axis] <= @high[axis] * one + tolerance)
+inline fn holds(block: Block, point: Vector) -> Bool {
+  3.all_below(
+    axis => block.low[axis] * one - tolerance <= point[axis] <= block.high[axis] * one + tolerance
+  )
 }
 
-inline fn Block.nearest(self, point: Vector) -> Vector {
+inline fn nearest(block: Block, point: Vector) -> Vector {
   [
-    point[0].clamp(@low[0] * one, @high[0] * one),
-    point[1].clamp(@low[1] * one, @high[1] * one),
-    point[2].clamp(@low[2] * one, @high[2] * one),
+    point[0].clamp(block.low[0] * one, block.high[0] * one),
+    point[1].clamp(block.low[1] * one, block.high[1] * one),
+    point[2].clamp(block.low[2] * one, block.high[2] * one),
   ]
 }
 
 // Where a line segment first meets the block, if it does.
-fn Block.entry(self, from: Vector, to: Vector) -> Vector? {
+fn entry(block: Block, from: Vector, to: Vector) -> Vector? {
   // These are fractions of the way along the segment.
   var enters = 0, leaves = one
   for axis in 0..3 {
-    (low, high) = (@low[axis] * one - tolerance, @high[axis] * one + tolerance)
+    (low, high) = (block.low[axis] * one - tolerance, block.high[axis] * one + tolerance)
     (start, end) = (from[axis], to[axis])
     if max(start, end) < low or min(start, end) > high { return none }
     (inner_start, inner_end) = (start.clamp(low, high), end.clamp(low, high))

@@ -1,0 +1,23 @@
+import random
+import ./model { overlap, overlap_along, random_placed, to_point }
+
+test "the push is the shortest that parts two boxes" (seed: u32) {
+  var rng = random.new(seed)
+  (a, b) = (random_placed(edit rng, 6), random_placed(edit rng, 6))
+  separator = Separator.new(b.pose().seen_from(a.pose()) else panic("they're near each other"))
+  push = separator.shortest_push(
+    Block { low: [0; 3], high: a.size },
+    Block { low: [0; 3], high: b.size },
+  )
+  direction = to_point(fixed.combine(a.pose().axes, separator.line(push.way).in_first))
+
+  (first, second) = (a.cuboid([0; 3], a.size), b.cuboid([0; 3], b.size))
+  distance = F64(push.distance) / 65_536.0
+
+  // If there's a gap, it only has to be found, and may be wider across two edges that count as
+  // parallel.
+  expect (max(overlap(first, second), 0.0) - max(distance, 0.0)).abs() < 0.001
+  expect (
+    overlap_along(first, second, model.add([0.0; 3], direction, 1.0 / 16_384.0)) - distance
+  ).abs() < 0.001
+}
