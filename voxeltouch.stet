@@ -4,6 +4,7 @@ pub module
 
 import ./src/body
 import ./src/brick
+import ./src/contact
 import ./src/fixed
 import ./src/pose
 
@@ -11,6 +12,7 @@ pub type Body = body.Body
 pub type BodyError = body.BodyError
 pub type Cell = body.Cell
 pub type Class = brick.Class
+pub type Contact = contact.Contact
 pub type Pose = pose.Pose
 pub type PoseError = pose.PoseError
 pub type Quaternion = pose.Quaternion
@@ -23,3 +25,13 @@ pub const one = fixed.one
 
 // The most cells that a body can have along one side.
 pub const max_side = body.max_side
+
+// Returns every contact between two bodies. The list is empty if they don't touch.
+pub fn all_contacts(
+  first: Body,
+  first_pose: Pose,
+  second: Body,
+  second_pose: Pose,
+) -> List<Contact> {
+  contact.find_all(first, first_pose, second, second_pose)
+}

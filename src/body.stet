@@ -97,6 +97,20 @@ pub fn Body.add(edit self, cells: [Cell]) fails BodyError {
   }
 }
 
+// Visits the corner and edge cells of each brick that has any and that reaches into a block of the
+// grid, along with the brick's first cell.
+internal inline fn Body.each_sharp_brick(self, block: Block, visit: fn(Cell, Brick)) {
+  for z in (block.low[2] & ~3)..block.high[2] by 4 {
+    for y in (block.low[1] & ~3)..block.high[1] by 4 {
+      row = index_of(@strides, [0, y, z])
+      for x in (block.low[0] & ~3)..block.high[0] by 4 {
+        sharp = @classes[row + (x >> 2)].sharp
+        if sharp != 0 { visit([x, y, z], sharp) }
+      }
+    }
+  }
+}
+
 // The 4 by 4 by 4 cells that begin at a cell of the grid, or at one up to 4 before it.
 internal inline fn Body.window(self, first: Cell) -> Brick {
   index = index_of(@strides, first)

@@ -11,7 +11,7 @@ fn plain_class(cells: Set<Cell>, cell: Cell) -> Class? {
     cells.has([x, y, z - 1]) and cells.has([x, y, z + 1]),
   ]
 
-  [Class.corner, :edge, :face, :interior][covered.count(it_is => it_is)]
+  [Class.corner, :edge, :face, :interior][covered.count(is_covered => is_covered)]
 }
 
 fn class_counts(body: Body) -> List<Int> {

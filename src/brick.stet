@@ -36,6 +36,14 @@ pub inline fn has(brick: Brick, bit: Bit) -> Bool { (brick >> bit) & 1 == 1 }
 
 pub inline fn cell_of(bit: Bit) -> [Int; 3] { [bit & 3, (bit >> 2) & 3, bit >> 4] }
 
+pub inline fn each_cell(brick: Brick, visit: fn([Int; 3])) {
+  var left = brick
+  while left != 0 {
+    visit(cell_of(left.trailing_zeros()))
+    left &= left - 1
+  }
+}
+
 // The cells in layers `first` to `last` of an axis, including both.
 pub inline fn layers(axis: Axis, first: Layer, last: Layer) -> Brick {
   first_layers[axis][last + 1] & ~first_layers[axis][first]

@@ -48,3 +48,9 @@ pub inline fn combine(axes: [Direction; 3], amounts: Vector) -> Vector {
   [x, y, z] = axes
   project([[x[0], y[0], z[0]], [x[1], y[1], z[1]], [x[2], y[2], z[2]]], amounts)
 }
+
+// Returns the vector that goes the same way and has a length of `one`.
+pub inline fn to_unit(direction: Direction) -> Vector {
+  [x, y, z] = times(direction, one)
+  [round_fine(x), round_fine(y), round_fine(z)]
+}

@@ -1,0 +1,119 @@
+// Turns the points where two bodies touch into contacts, with directions and depths.
+//
+// A cell alone can't tell which way is out, since its shortest way may lead into its neighbor. So
+// each of the two cells stands for its span, and the direction is the one that parts the spans.
+
+import ./body { Block, Body, Cell }
+import ./fixed { Direction, Vector, combine, one, round_fine, times, unsigned }
+import ./pose { Pose }
+import ./search
+import ./separation { Push, Separator, way_count }
+import ./touch { Touch, tolerance }
+
+pub data Contact {
+  // In the world. It's on an edge or a vertex of one body, and in or on the other.
+  point: Vector,
+
+  // It has a length of `one`, and points from the first body toward the second.
+  normal: Vector,
+
+  // How far the second body has to move along the normal to clear this point. It's never negative.
+  depth: Int,
+
+  // A filled cell of each body, at or beside the point.
+  first_cell: Cell,
+  second_cell: Cell,
+}
+
+type Side = first | second
+
+// A touch that has been measured. `point` is in the grid of the body on the `target` side.
+data Candidate {
+  target: Side,
+  point: Vector,
+  is_vertex: Bool,
+  first_cell: Cell,
+  second_cell: Cell,
+  push: Push,
+  depth: Int,
+}
+
+pub fn find_all(first: Body, first_pose: Pose, second: Body, second_pose: Pose) -> List<Contact> {
+  second_in_first = second_pose.seen_from(first_pose) else return []
+  first_in_second = first_pose.seen_from(second_pose) else return []
+  in_first = search.find_touches(second, first, second_in_first)
+  in_second = search.find_touches(first, second, first_in_second)
+  if in_first.is_empty() and in_second.is_empty() { return [] }
+
+  separator = Separator.new(second_in_first)
+  var candidates = List<Candidate>()
+  candidates.reserve(in_first.size + in_second.size)
+  add_candidates(edit candidates, first, second, separator, :first, in_first)
+  add_candidates(edit candidates, first, second, separator, :second, in_second)
+  drop_waterline(edit candidates)
+
+  candidates.map(candidate => {
+    Candidate { target, point, first_cell, second_cell, push, depth, .. } = candidate
+    direction = combine(first_pose.axes, separator.line(push.way).in_first)
+    Contact {
+      point: match target {
+        :first => first_pose.to_world(point)
+        :second => second_pose.to_world(point)
+      },
+      normal: fixed.to_unit(direction),
+      depth,
+      first_cell,
+      second_cell,
+    }
+  })
+}
+
+fn add_candidates(
+  edit candidates: List<Candidate>,
+  first: Body,
+  second: Body,
+  separator: Separator,
+  target: Side,
+  touches: [Touch],
+) {
+  for group in touches.chunks_by(touch => (touch.probe_cell, touch.target_cell)) {
+    (first_cell, second_cell) = match target {
+      :first => (group[0].target_cell, group[0].probe_cell)
+      :second => (group[0].probe_cell, group[0].target_cell)
+    }
+
+    (first_span, second_span) = (first.span(first_cell), second.span(second_cell))
+    push = separator.shortest_push(first_span, second_span)
+    line = separator.line(push.way)
+    (span, outward) = match target {
+      :first => (first_span, line.in_first)
+      :second => (second_span, times(line.in_second, -1))
+    }
+
+    for Touch { point, is_vertex, .. } in group {
+      depth = depth_in(span, point, outward)
+      candidates.push(Candidate { target, point, is_vertex, first_cell, second_cell, push, depth })
+    }
+  }
+}
+
+// How deep a point is, along a direction, under the face of a block that most nearly faces that
+// way. Where two edges cross, the point is on the block's other face, which makes this their
+// overlap.
+inline fn depth_in(block: Block, point: Vector, outward: Direction) -> Int {
+  [x, y, z] = unsigned(outward)
+  axis = if x >= y and x >= z { 0 } else if y >= z { 1 } else { 2 }
+  face = if outward[axis] > 0 { block.high[axis] } else { block.low[axis] }
+  round_fine((face * one - point[axis]) * outward[axis])
+}
+
+// An edge that has sunk into a surface also crosses it, at a depth of 0. Such a point adds nothing
+// to the deeper end of its edge, and trimming might choose it instead.
+fn drop_waterline(edit candidates: List<Candidate>) {
+  var has_sunk = [false; way_count]
+  for candidate in candidates {
+    if candidate.depth > 2 * tolerance { has_sunk[candidate.push.way] = true }
+  }
+
+  candidates.retain(other => other.depth > 0 or other.is_vertex or not has_sunk[other.push.way])
+}

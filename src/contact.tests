@@ -1,0 +1,113 @@
+import arrays
+import random { Rng }
+import ./fixed { half, minus, plus }
+import ./model { Placed, do_overlap, overlap, overlap_along, random_placed, to_point }
+import ./pose { Quaternion }
+import ./samples { all_cells, solid }
+
+const up = [0, one, 0]
+const tenth = one / 10
+
+// An eighth of a turn has these two parts.
+const cosine: i32 = 992_008_094
+const sine: i32 = 410_903_207
+
+fn contacts_of(a: Placed, b: Placed) -> List<Contact> {
+  find_all(a.body(), a.pose(), b.body(), b.pose())
+}
+
+fn deepest(contacts: [Contact]) -> Contact {
+  contacts.max_by(contact => contact.depth) else panic("there are no contacts")
+}
+
+// Slides the second body in from a random side, in steps of the given distance, and stops at the
+// first step where it touches. Returns none if it never does.
+fn press_together(edit rng: Rng, a: Placed, b: Placed, distance: Int) -> Placed? {
+  (first, second) = (a.body(), b.body())
+  way = [rng.normal(), rng.normal(), rng.normal()]
+  length = model.inner(way, way).sqrt()
+  step = arrays.map(way, part => (part / length * F64(distance)).to_int_clamped(-one, one))
+  steps = (a.size.sum() + b.size.sum() + 6) * half / distance
+  var placed = Placed { ..b, position: minus(a.position, times(step, steps)) }
+  for _ in 0..steps {
+    placed.position = plus(placed.position, step)
+    if not find_all(first, a.pose(), second, placed.pose()).is_empty() { return placed }
+  }
+
+  none
+}
+
+test "a box that has sunk into a floor is pushed straight up at its lower vertices" {
+  depth = each(tenth, one, 5 * half)
+  pose = Pose.new([8 * one + 9, 8 * one - depth, 7 * one])
+  contacts = find_all(solid([20, 8, 20]), Pose.new([0; 3]), solid([4, 4, 4]), pose)
+  expect contacts.size == 4
+  expect contacts.all(c => c.normal == up and c.depth == depth and c.point[1] == 8 * one - depth)
+}
+
+test "a box on a floor isn't caught on the seams between its cells" (x: u16, turn: i16) {
+  pose = Pose.new([8 * one + x, one, 8 * one], Quaternion { w: 500, y: turn })
+  contacts = find_all(solid([20, 1, 20]), Pose.new([0; 3]), solid([3, 2, 1]), pose)
+  expect contacts.size >= 4 and contacts.all(c => c.normal == up and c.depth == 0)
+}
+
+test "crossed beams touch where their edges cross" {
+  // Each is turned to put an edge toward the other, this far from its middle.
+  half_diagonal = 92_682
+  position = [tenth, 2 * half_diagonal - tenth, 3 * tenth]
+  lower = Pose.new([0; 3], Quaternion { w: cosine, x: sine }, [5 * one, one, one])
+  upper = Pose.new(position, Quaternion { w: cosine, z: sine }, [one, one, 5 * one])
+  contacts = find_all(solid([10, 2, 2]), lower, solid([2, 2, 10]), upper)
+  expect (deepest(contacts).depth - tenth).abs() <= 2 * tolerance
+  expect contacts.all(c => c.normal == up)
+  expect contacts.all(
+    c => fixed.taxicab_length(minus(c.point, [tenth, half_diagonal, 0])) < 3 * tenth
+  )
+}
+
+test "a body that's wholly inside another is pushed out by the nearest way" {
+  pose = Pose.new([14 * one, 14 * one, 5 * one])
+  contacts = find_all(solid([30, 30, 30]), Pose.new([0; 3]), solid([2, 2, 2]), pose)
+  expect deepest(contacts).normal == [0, 0, -one] and deepest(contacts).depth == 7 * one
+}
+
+test "the normal points from the first body to the second, and each has its own cell" {
+  (floor, cube) = (solid([9, 1, 9]), solid([1, 1, 1]))
+  contacts = find_all(cube, Pose.new([4 * one, one - tenth, 4 * one]), floor, Pose.new([0; 3]))
+  expect deepest(contacts).normal == [0, -one, 0]
+  expect (deepest(contacts).first_cell, deepest(contacts).second_cell) == ([0, 0, 0], [4, 0, 4])
+}
+
+test "for two boxes that have just met, the deepest contact is the shortest push" (seed: u32) {
+  var rng = random.new(seed)
+  (a, b) = (random_placed(edit rng, 5), random_placed(edit rng, 5))
+  first = Placed { ..a, cells: all_cells(a.size) }
+  second =
+    press_together(edit rng, first, Placed { ..b, cells: all_cells(b.size) }, tenth) else return
+  contact = deepest(contacts_of(first, second))
+  (one_box, other_box) = (first.cuboid([0; 3], a.size), second.cuboid([0; 3], b.size))
+  shortest = overlap(one_box, other_box)
+  (depth, normal) = (F64(contact.depth) / 65_536.0, to_point(contact.normal))
+  expect (overlap_along(one_box, other_box, normal) - shortest).abs() < 0.001
+
+  // Where two edges cross, one may end before it has passed right through the other. Its vertex is
+  // then less deep than the boxes' overlap.
+  is_on_face =
+    [one_box, other_box].any(box => box.axes.any(axis => model.inner(axis, normal).abs() > 0.9999))
+  expect (if is_on_face { shortest } else { shortest / 2.0 }) - 0.001 < depth < shortest + 0.001
+}
+
+test "bodies that overlap always get a contact, and none is in empty space" (seed: u32) {
+  var rng = random.new(seed)
+  (a, b) = (random_placed(edit rng, 5), random_placed(edit rng, 5))
+  contacts = contacts_of(a, b)
+  if contacts.is_empty() { expect not do_overlap(a, b) }
+  (first_cubes, second_cubes) = (a.cubes(), b.cubes())
+  for contact in contacts {
+    (point, normal) = (to_point(contact.point), to_point(contact.normal))
+    expect first_cubes.any(cube => cube.distance(point) < 0.0003)
+    expect second_cubes.any(cube => cube.distance(point) < 0.0003)
+    expect a.cells.has(contact.first_cell) and b.cells.has(contact.second_cell)
+    expect contact.depth >= 0 and (model.inner(normal, normal) - 1.0).abs() < 0.0001
+  }
+}
