@@ -4,7 +4,7 @@
 // each of the two cells stands for its span, and the direction is the one that parts the spans.
 
 import ./body { Block, Body, Cell }
-import ./fixed { Direction, Vector, combine, one, round_fine, times, unsigned }
+import ./fixed { Direction, Vector, combine, one, plus, round_fine, times, unsigned }
 import ./pose { Pose }
 import ./search
 import ./separation { Push, Separator, way_count }
@@ -32,6 +32,7 @@ data Candidate {
   target: Side,
   point: Vector,
   is_vertex: Bool,
+  is_buried: Bool,
   first_cell: Cell,
   second_cell: Cell,
   push: Push,
@@ -50,6 +51,7 @@ pub fn find_all(first: Body, first_pose: Pose, second: Body, second_pose: Pose) 
   candidates.reserve(in_first.size + in_second.size)
   add_candidates(edit candidates, first, second, separator, :first, in_first)
   add_candidates(edit candidates, first, second, separator, :second, in_second)
+  drop_hidden(edit candidates, separator)
   drop_waterline(edit candidates)
 
   candidates.map(candidate => {
@@ -90,9 +92,18 @@ fn add_candidates(
       :second => (second_span, times(line.in_second, -1))
     }
 
-    for Touch { point, is_vertex, .. } in group {
+    for Touch { point, is_vertex, is_buried, .. } in group {
       depth = depth_in(span, point, outward)
-      candidates.push(Candidate { target, point, is_vertex, first_cell, second_cell, push, depth })
+      candidates.push(Candidate {
+        target,
+        point,
+        is_vertex,
+        is_buried,
+        first_cell,
+        second_cell,
+        push,
+        depth,
+      })
     }
   }
 }
@@ -106,6 +117,33 @@ inline fn depth_in(block: Block, point: Vector, outward: Direction) -> Int {
   face = if outward[axis] > 0 { block.high[axis] } else { block.low[axis] }
   round_fine((face * one - point[axis]) * outward[axis])
 }
+
+// A body that presses into a hollow also grazes the cells that are hidden behind its walls. Their
+// spans run on past the hollow, so their way out looks long, though the walls' own short pushes
+// clear them too.
+fn drop_hidden(edit candidates: List<Candidate>, separator: Separator) {
+  var shortest = List<Push>()
+  for Candidate { push, .. } in candidates {
+    if edit shortest.first_where(known => known.way == push.way) is some(known) {
+      known.distance = min(known.distance, push.distance)
+    } else {
+      shortest.push(push)
+    }
+  }
+
+  candidates.retain(candidate => not shortest.any(push => hides(push, candidate, separator)))
+}
+
+// Whether a push that's less than half a candidate's depth parts its two cells. A buried cell is
+// no graze, and nothing hides the shortest push of all, so bodies that touch always keep a contact.
+inline fn hides(push: Push, candidate: Candidate, separator: Separator) -> Bool {
+  if candidate.is_buried or push.distance >= candidate.push.distance { return false }
+  if 2 * (push.distance + tolerance) >= candidate.depth { return false }
+  (first, second) = (block_of(candidate.first_cell), block_of(candidate.second_cell))
+  2 * separator.overlap(first, second, push.way) < candidate.depth
+}
+
+inline fn block_of(cell: Cell) -> Block { Block { low: cell, high: plus(cell, [1; 3]) } }
 
 // An edge that has sunk into a surface also crosses it, at a depth of 0. Such a point adds nothing
 // to the deeper end of its edge, and trimming might choose it instead.

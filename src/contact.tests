@@ -20,13 +20,18 @@ fn deepest(contacts: [Contact]) -> Contact {
   contacts.max_by(contact => contact.depth) else panic("there are no contacts")
 }
 
+// A step of the given length. With a negative lean, it tends to go toward low x, y and z.
+fn random_step(edit rng: Rng, lean: F64, distance: Int) -> Vector {
+  way = [rng.normal() + lean, rng.normal() + lean, rng.normal() + lean]
+  length = model.inner(way, way).sqrt()
+  arrays.map(way, part => (part / length * F64(distance)).to_int_clamped(-one, one))
+}
+
 // Slides the second body in from a random side, in steps of the given distance, and stops at the
 // first step where it touches. Returns none if it never does.
 fn press_together(edit rng: Rng, a: Placed, b: Placed, distance: Int) -> Placed? {
   (first, second) = (a.body(), b.body())
-  way = [rng.normal(), rng.normal(), rng.normal()]
-  length = model.inner(way, way).sqrt()
-  step = arrays.map(way, part => (part / length * F64(distance)).to_int_clamped(-one, one))
+  step = random_step(edit rng, 0.0, distance)
   steps = (a.size.sum() + b.size.sum() + 6) * half / distance
   var placed = Placed { ..b, position: minus(a.position, times(step, steps)) }
   for _ in 0..steps {
@@ -109,5 +114,36 @@ test "bodies that overlap always get a contact, and none is in empty space" (see
     expect second_cubes.any(cube => cube.distance(point) < 0.0003)
     expect a.cells.has(contact.first_cell) and b.cells.has(contact.second_cell)
     expect contact.depth >= 0 and (model.inner(normal, normal) - 1.0).abs() < 0.0001
+  }
+}
+
+test "a box that's deep in a floor keeps its depth while it grazes a wall" {
+  depth = each(tenth, half, one, 3 * half, 5 * half)
+  room = Body.filled_by([20, 20, 20], ([x, y, _]) => x < 6 or y < 8)
+  pose = Pose.new([6 * one - 100, 8 * one - depth, 7 * one])
+  contacts = find_all(room, Pose.new([0; 3]), solid([4, 4, 4]), pose)
+  expect (deepest(contacts).normal, deepest(contacts).depth) == (up, depth)
+  expect contacts.any(c => c.normal == [one, 0, 0] and c.depth == 100)
+}
+
+// Shakes a small body down into the hollows of a rough slope, and takes back each step that
+// touches.
+test "a light touch never gets a deep contact" (seed: u32) {
+  var rng = random.new(seed)
+  slope = Body.filled_by([5, 5, 5], cell => rng.chance(if cell.sum() < 7 { 0.85 } else { 0.1 }))
+  slope_pose = Pose.new([-5 * half; 3])
+  var piece = random_placed(edit rng, 3)
+  body = piece.body()
+  piece.position = [rng.below(2 * one), rng.below(2 * one), rng.below(2 * one)]
+  while not find_all(slope, slope_pose, body, piece.pose()).is_empty() {
+    piece.position = plus(piece.position, [half; 3])
+  }
+
+  for _ in 0..200 {
+    clear = piece.position
+    piece.position = plus(clear, random_step(edit rng, -0.7, tenth))
+    contacts = find_all(slope, slope_pose, body, piece.pose())
+    expect contacts.all(contact => contact.depth <= 2 * (tenth + 2 * tolerance))
+    if not contacts.is_empty() { piece.position = clear }
   }
 }

@@ -65,6 +65,12 @@ pub fn Separator.shortest_push(self, first: Block, second: Block) -> Push {
   best
 }
 
+// How far a push one way has to go to part two blocks.
+pub fn Separator.overlap(self, first: Block, second: Block, way: Way) -> Int {
+  (reach, offset) = measure(@layout(first, second), @line(way))
+  round_fine(reach - offset)
+}
+
 // The direction in which a push moves the second body.
 pub inline fn Separator.line(self, way: Way) -> Line {
   line = @lines[way / 2]

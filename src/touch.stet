@@ -14,7 +14,14 @@ pub const tolerance = 8
 
 // `target_cell` is in the part of the target that was touched, as near to the probe's cell as any.
 // The point is either a vertex of the probe, or a place where one of its edges leaves that part.
-pub data Touch { probe_cell: Cell, target_cell: Cell, point: Vector, is_vertex: Bool }
+// `is_buried` means that the center of the probe's cell is inside the target's.
+pub data Touch {
+  probe_cell: Cell,
+  target_cell: Cell,
+  point: Vector,
+  is_vertex: Bool,
+  is_buried: Bool,
+}
 
 // Where the probe is in the target's grid. `reach` is how far one of its cells extends from its
 // center on each of the target's axes, with room for the tolerance and for rounding.
@@ -77,7 +84,7 @@ pub fn add_touches(
       start = touches.size
       target_cell = plus(first, brick.cell_of(seed))
       each_point_in(block, placement, cell, neighbors, (point, is_vertex) => {
-        touch = Touch { probe_cell: cell, target_cell, point, is_vertex }
+        touch = Touch { probe_cell: cell, target_cell, point, is_vertex, is_buried: seed == middle }
         if not touches[start..].has(touch) { touches.push(touch) }
       })
     }
