@@ -111,6 +111,20 @@ internal inline fn Body.each_sharp_brick(self, block: Block, visit: fn(Cell, Bri
   }
 }
 
+// Whether every brick that reaches into a block of the grid is empty.
+internal inline fn Body.has_only_empty_bricks(self, block: Block) -> Bool {
+  for z in (block.low[2] & ~3)..block.high[2] by 4 {
+    for y in (block.low[1] & ~3)..block.high[1] by 4 {
+      row = index_of(@strides, [0, y, z])
+      for x in (block.low[0] & ~3)..block.high[0] by 4 {
+        if @filled[row + (x >> 2)] != 0 { return false }
+      }
+    }
+  }
+
+  true
+}
+
 // The 4 by 4 by 4 cells that begin at a cell of the grid, or at one up to 4 before it.
 internal inline fn Body.window(self, first: Cell) -> Brick {
   index = index_of(@strides, first)

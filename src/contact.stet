@@ -42,8 +42,8 @@ data Candidate {
 pub fn find_all(first: Body, first_pose: Pose, second: Body, second_pose: Pose) -> List<Contact> {
   second_in_first = second_pose.seen_from(first_pose) else return []
   first_in_second = first_pose.seen_from(second_pose) else return []
-  in_first = search.find_touches(second, first, second_in_first)
-  in_second = search.find_touches(first, second, first_in_second)
+  in_first = search.find_touches(second, first, second_in_first, first_in_second)
+  in_second = search.find_touches(first, second, first_in_second, second_in_first)
   if in_first.is_empty() and in_second.is_empty() { return [] }
 
   separator = Separator.new(second_in_first)

@@ -2,7 +2,7 @@
 
 import arrays
 import ./body { max_side }
-import ./fixed { Direction, Vector, combine, fine_one, minus, one, plus, project }
+import ./fixed { Direction, Vector, combine, fine_one, minus, one, plus, project, unsigned }
 
 // This leaves room to subtract two positions in 64 bits.
 pub const max_coordinate = 1 << 60
@@ -41,6 +41,12 @@ pub fn Pose.new(
 
 // Where a point of the body's grid is in the world. It has to be within 2^16 cells of the grid.
 pub inline fn Pose.to_world(self, point: Vector) -> Vector { plus(@origin, combine(@axes, point)) }
+
+// How far a box in the body's grid extends from its center on each of the world's axes, given half
+// its length on each of its own.
+internal inline fn Pose.reach(self, halves: Vector) -> Vector {
+  combine([unsigned(@axes[0]), unsigned(@axes[1]), unsigned(@axes[2])], halves)
+}
 
 // Returns this pose as it would be if the other's grid were the world, or none if they're too far
 // apart for any two bodies to touch.

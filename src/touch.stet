@@ -34,21 +34,14 @@ const middle = 1 + 4 + 16
 const rings: [Brick; 4] = [0x0000_0020_0000, 0x0020_0252_0020, 0x0252_0505_0252, 0x0505_0000_0505]
 
 pub fn Placement.new(pose: Pose) -> Placement {
-  [x, y, z] = pose.axes
-  var reach = [0; 3]
-  for axis in 0..3 {
-    width = fixed.taxicab_length([x[axis], y[axis], z[axis]])
-    reach[axis] = fixed.round_fine(width * half) + 2 * tolerance
-  }
-
-  Placement { pose, reach }
+  Placement { pose, reach: plus(pose.reach([half; 3]), [2 * tolerance; 3]) }
 }
 
 // Where a vertex of the probe's grid is. Cells that share the vertex get exactly the same answer,
 // so no touch can slip between two pieces of one edge.
 inline fn Placement.vertex(self, vertex: Cell) -> Vector { @pose.to_world(times(vertex, one)) }
 
-pub inline fn Placement.center(self, cell: Cell) -> Vector {
+inline fn Placement.center(self, cell: Cell) -> Vector {
   @pose.to_world(plus(times(cell, one), [half; 3]))
 }
 

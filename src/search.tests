@@ -1,0 +1,46 @@
+import random
+import ./model { random_placed }
+import ./pose { Quaternion }
+import ./samples { all_cells, solid }
+import ./body { max_side }
+
+// Tests every corner and edge, in the order of the bricks and then of the cells within each.
+fn without_skipping(probe: Body, target: Body, probe_pose: Pose) -> List<Touch> {
+  var touches = List<Touch>()
+  cells = all_cells(probe.size).filter(cell => probe.class_of(cell) is some(:corner | :edge))
+  for cell in cells.sorted_by(([x, y, z]) => (z / 4, y / 4, x / 4)) {
+    touch.add_touches(edit touches, probe, target, Placement.new(probe_pose), cell)
+  }
+
+  touches
+}
+
+fn expect_the_same(probe: Body, probe_pose: Pose, target: Body, target_pose: Pose) -> Size {
+  in_target = probe_pose.seen_from(target_pose) else panic("they're near each other")
+  in_probe = target_pose.seen_from(probe_pose) else panic("they're near each other")
+  touches = find_touches(probe, target, in_target, in_probe)
+  expect touches == without_skipping(probe, target, in_target)
+  touches.size
+}
+
+test "skipping bricks changes neither the touches nor their order" (seed: u32) {
+  var rng = random.new(seed)
+  (a, b) = (random_placed(edit rng, 14), random_placed(edit rng, 14))
+  _ = expect_the_same(a.body(), a.pose(), b.body(), b.pose())
+}
+
+test "a touch across a hairline gap isn't skipped at the side of a brick or of the grid" {
+  (axis, sign) = (each(0..3), each(-1, 1))
+  probe = solid([4, 4, 4])
+  target = Body.filled_by([each(8, 12); 3], cell => cell.all(n => 4 <= n < 8))
+  var position = [4 * one; 3]
+  position[axis] += sign * (4 * one + touch.tolerance)
+  expect expect_the_same(probe, Pose.new(position), target, Pose.new([0; 3])) > 0
+}
+
+test "nothing is skipped at the far end of the longest body" (x: i16, y: i16, z: i16) {
+  pose = Pose.new([half; 3], Quaternion { w: 99, x, y, z }, [max_side * one, 0, 0])
+  (rod, cube) = (solid([max_side, 1, 1]), solid([1, 1, 1]))
+  expect expect_the_same(rod, pose, cube, Pose.new([0; 3])) > 0
+  _ = expect_the_same(cube, Pose.new([0; 3]), rod, pose)
+}
