@@ -7,12 +7,14 @@ import ./src/brick
 import ./src/contact
 import ./src/fixed
 import ./src/pose
+import ./src/trim
 
 pub type Body = body.Body
 pub type BodyError = body.BodyError
 pub type Cell = body.Cell
 pub type Class = brick.Class
 pub type Contact = contact.Contact
+pub type Limit = trim.Limit
 pub type Pose = pose.Pose
 pub type PoseError = pose.PoseError
 pub type Quaternion = pose.Quaternion
@@ -25,6 +27,24 @@ pub const one = fixed.one
 
 // The most cells that a body can have along one side.
 pub const max_side = body.max_side
+
+// Returns up to `limit` well-spread contacts between two bodies, with the deepest first. The list
+// is empty if they don't touch.
+pub fn contacts(
+  first: Body,
+  first_pose: Pose,
+  second: Body,
+  second_pose: Pose,
+  limit: Limit = 4,
+) -> List<Contact> {
+  spec all = all_contacts(first, first_pose, second, second_pose)
+
+  claim result.is_empty() == all.is_empty() and result.size <= limit
+  claim every found in all { found.depth <= result[0].depth }
+  claim every kept in result { all.has(kept) }
+
+  trim.trim(all_contacts(first, first_pose, second, second_pose), limit)
+}
 
 // Returns every contact between two bodies. The list is empty if they don't touch.
 pub fn all_contacts(

@@ -1,0 +1,54 @@
+import random
+import ./src/model { Placed, random_placed }
+import ./src/samples { solid }
+
+test "a box on a floor rests on its four lower vertices, at any heading" (turn: i16) {
+  pose = Pose.new([16 * one, 2 * one - 500, 16 * one], Quaternion { w: 300, y: turn })
+  found = contacts(solid([32, 2, 32]), Pose.new([0; 3]), solid([9, 5, 3]), pose)
+  vertices = [[0, 0, 0], [9 * one, 0, 0], [0, 0, 3 * one], [9 * one, 0, 3 * one]]
+  expect Set.of(found.map(c => c.point)) == Set.of(vertices.map(vertex => pose.to_world(vertex)))
+  expect found.all(c => c.depth == 500 and c.normal == [0, one, 0])
+}
+
+test "a stack of equal boxes rests on four vertices, however it's turned" (x: i16, y: i16, z: i16) {
+  (box, rotation) = (solid([6, 6, 6]), Quaternion { w: 100, x, y, z })
+  lower = Pose.new([0; 3], rotation)
+  found =
+    contacts(box, lower, box, Pose.new(lower.to_world([0, 6 * one - each(0, 500), 0]), rotation))
+  expect found.size == 4
+  expect found.all(
+    c => fixed.taxicab_length(fixed.minus(c.normal, lower.to_world([0, one, 0]))) <= 3
+  )
+}
+
+test "an empty body, or one that's far away, touches nothing" {
+  (cube, here) = (solid([2, 2, 2]), Pose.new([0; 3]))
+  expect contacts(cube, here, Body.new([2, 2, 2], []), here).is_empty()
+  expect contacts(cube, here, cube, Pose.new([each(3 * one, 1 << 30, 1 << 60); 3])).is_empty()
+}
+
+test "a cell that has broken off no longer touches" {
+  var post = solid([1, 3, 1])
+  (floor, here, above) = (solid([5, 1, 5]), Pose.new([0; 3]), Pose.new([2 * one, one, 2 * one]))
+  post.remove([contacts(floor, here, post, above)[0].second_cell])
+  expect contacts(floor, here, post, above).is_empty()
+}
+
+test "the contacts don't depend on a body's history, or on where in the world the pair is" (
+  seed: u32,
+  shift: [i32; 3],
+) {
+  var rng = random.new(seed)
+  (a, b) = (random_placed(edit rng, 7), random_placed(edit rng, 7))
+  expected = contacts(a.body(), a.pose(), b.body(), b.pose())
+
+  var carved = solid(a.size)
+  carved.remove(samples.all_cells(a.size).filter(cell => not a.cells.has(cell)))
+  far = fixed.times([shift[0], shift[1], shift[2]], 1 << 28)
+  (far_a, far_b) = (
+    Placed { ..a, position: fixed.plus(a.position, far) },
+    Placed { ..b, position: fixed.plus(b.position, far) },
+  )
+  found = contacts(carved, far_a.pose(), Body.new(b.size, b.cells.reversed()), far_b.pose())
+  expect found == expected.map(c => Contact { ..c, point: fixed.plus(c.point, far) })
+}
