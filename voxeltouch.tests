@@ -52,3 +52,21 @@ test "the contacts don't depend on a body's history, or on where in the world th
   found = contacts(carved, far_a.pose(), Body.new(b.size, b.cells.reversed()), far_b.pose())
   expect found == expected.map(c => Contact { ..c, point: fixed.plus(c.point, far) })
 }
+
+// Replays and networked games rely on these exact numbers, so changing them is a breaking change.
+test "the same poses give the same integers as they always have" {
+  var rng = random.new(1), digest: u64 = 0, count = 0
+  for _ in 0..300 {
+    (a, b) = (random_placed(edit rng, 8), random_placed(edit rng, 8))
+    for c in contacts(a.body(), a.pose(), b.body(), b.pose(), 8) {
+      count += 1
+      for part in [c.point, c.normal, [c.depth; 3], c.first_cell, c.second_cell] {
+        for n in part {
+          digest = (digest ^ u64.wrap(n)).rotate_left(5) *% 0x100_0000_01b3
+        }
+      }
+    }
+  }
+
+  expect "{count} {digest.hex(16)}" == "1776 a02b84cb22be6808"
+}
