@@ -131,16 +131,22 @@ fn drop_hidden(edit candidates: List<Candidate>, separator: Separator) {
     }
   }
 
-  candidates.retain(candidate => not shortest.any(push => hides(push, candidate, separator)))
+  shortest.sort_by(push => push.distance)
+  candidates.retain(candidate => not is_hidden(candidate, shortest, separator))
 }
 
 // Whether a push that's less than half a candidate's depth parts its two cells. A buried cell is
 // no graze, and nothing hides the shortest push of all, so bodies that touch always keep a contact.
-inline fn hides(push: Push, candidate: Candidate, separator: Separator) -> Bool {
-  if candidate.is_buried or push.distance >= candidate.push.distance { return false }
-  if 2 * (push.distance + tolerance) >= candidate.depth { return false }
-  (first, second) = (block_of(candidate.first_cell), block_of(candidate.second_cell))
-  2 * separator.overlap(first, second, push.way) < candidate.depth
+inline fn is_hidden(candidate: Candidate, shortest_first: [Push], separator: Separator) -> Bool {
+  bound = min(candidate.push.distance, (candidate.depth + 1) / 2 - tolerance)
+  if candidate.is_buried or shortest_first[0].distance >= bound { return false }
+  layout = separator.layout(block_of(candidate.first_cell), block_of(candidate.second_cell))
+  for push in shortest_first {
+    if push.distance >= bound { break }
+    if 2 * separator.overlap(layout, push.way) < candidate.depth { return true }
+  }
+
+  false
 }
 
 inline fn block_of(cell: Cell) -> Block { Block { low: cell, high: plus(cell, [1; 3]) } }

@@ -32,7 +32,7 @@ pub data Line { in_first: Direction, in_second: Direction }
 pub type Separator { second: Pose, lines: [Line; line_count] }
 
 // Two blocks, as their sizes and the vector from the first one's center to the second one's.
-data Layout { offset: Vector, first_size: [Int; 3], second_size: [Int; 3] }
+pub type Layout { offset: Vector, first_size: [Int; 3], second_size: [Int; 3] }
 
 pub fn Separator.new(second: Pose) -> Separator {
   // A pair of parallel edges leaves its line as a copy of the first, which never wins a tie.
@@ -66,8 +66,8 @@ pub fn Separator.shortest_push(self, first: Block, second: Block) -> Push {
 }
 
 // How far a push one way has to go to part two blocks.
-pub fn Separator.overlap(self, first: Block, second: Block, way: Way) -> Int {
-  (reach, offset) = measure(@layout(first, second), @line(way))
+pub inline fn Separator.overlap(self, layout: Layout, way: Way) -> Int {
+  (reach, offset) = measure(layout, @line(way))
   round_fine(reach - offset)
 }
 
@@ -78,7 +78,7 @@ pub inline fn Separator.line(self, way: Way) -> Line {
   Line { in_first: times(line.in_first, sign), in_second: times(line.in_second, sign) }
 }
 
-inline fn Separator.layout(self, first: Block, second: Block) -> Layout {
+pub inline fn Separator.layout(self, first: Block, second: Block) -> Layout {
   Layout {
     offset: minus(@second.to_world(center(second)), center(first)),
     first_size: minus(first.high, first.low),
