@@ -14,3 +14,15 @@
 4. The same bodies in the same poses always give the same integers.
 5. Bodies that overlap always get a contact, and no contact is in empty space.
 6. A light touch never gets a deep contact, which would throw the bodies apart.
+
+## Other rules
+- Surfaces that are within 1/8192 of a cell count as touching, with a depth of 0. There's no wider
+  margin for contacts that are about to happen.
+- Where two edges cross and one ends inside the other body, the depth is that of its end, which can
+  be somewhat less than the bodies' overlap.
+- The point where a sunken edge crosses the surface isn't a contact, since its deeper end is one.
+- Trimming keeps only one of two contacts that are within half a cell, added up over x, y and z, and
+  whose normals are within 60 degrees. So it may return fewer than the limit.
+- Swapping the two bodies reverses the normals, but ties and rounding may then go another way.
+- A body's grid never grows, and a body that breaks in two is still one body.
+- Removing an empty cell, or adding a filled one, does nothing.

@@ -98,3 +98,9 @@ test "a span ends at the first gap in each direction" (seed: u32) {
     }
   }
 }
+
+test "an error says what was wrong" {
+  expect "{BodyError.invalid_size([1, 0, 2])}"
+    == "each side has to be 1 to 4096 cells, not 1 by 0 by 2"
+  expect "{BodyError.cell_outside([1, -2, 3])}" == "the cell at 1, -2, 3 is outside the body's grid"
+}
