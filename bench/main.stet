@@ -1,6 +1,5 @@
 // Times frames of 500 pairs of bodies, edits, and some bodies of the greatest length.
 
-import arrays
 import random { Rng }
 import voxeltouch { Body, Pose, Quaternion, Vector, max_side, one }
 
@@ -14,7 +13,10 @@ fn ball(side: Int) -> Body {
   Body.filled_by([side; 3], cell => cell.sum(n => (2 * n + 1 - side).pow(2)) <= side * side)
 }
 
-fn middle(body: Body) -> Vector { arrays.map(body.size, side => side * one / 2) }
+fn middle(body: Body) -> Vector {
+  [x, y, z] = body.size
+  [x * one / 2, y * one / 2, z * one / 2]
+}
 
 fn random_rotation(edit rng: Rng) -> Quaternion {
   parts = List.filled_by(4, _ => i32((rng.normal() * 1e6).to_int_clamped(-(1 << 30), 1 << 30)))

@@ -1,4 +1,3 @@
-import arrays
 import random { Rng }
 import ./fixed { half, minus, plus }
 import ./model { Placed, do_overlap, overlap, overlap_along, random_placed, to_point }
@@ -24,7 +23,8 @@ fn deepest(contacts: [Contact]) -> Contact {
 fn random_step(edit rng: Rng, lean: F64, distance: Int) -> Vector {
   way = [rng.normal() + lean, rng.normal() + lean, rng.normal() + lean]
   length = model.inner(way, way).sqrt()
-  arrays.map(way, part => (part / length * F64(distance)).to_int_clamped(-one, one))
+  parts = way.map(part => (part / length * F64(distance)).to_int_clamped(-one, one))
+  [parts[0], parts[1], parts[2]]
 }
 
 // Slides the second body in from a random side, in steps of the given distance, and stops at the

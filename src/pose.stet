@@ -1,6 +1,5 @@
 // Where a body is, and which way it's turned.
 
-import arrays
 import ./body { max_side }
 import ./fixed { Direction, Vector, combine, fine_one, minus, one, plus, project, unsigned }
 
@@ -76,7 +75,12 @@ fn axes_of(rotation: Quaternion) -> [Direction; 3] fails PoseError {
 }
 
 fn scaled(v: [i128; 3], norm: i128) -> Direction {
-  arrays.map(v, part => Int((2 * part * fine_one + norm).floor_div(2 * norm)))
+  var direction = [0; 3]
+  for axis, part in v {
+    direction[axis] = Int((2 * part * fine_one + norm).floor_div(2 * norm))
+  }
+
+  direction
 }
 
 inline fn is_within(v: Vector, limit: Int) -> Bool { v.all(part => -limit <= part <= limit) }
