@@ -1,5 +1,7 @@
-import random
+import random { Rng }
 import ./src/model { Placed, random_placed }
+import ./src/plain/plain_contact
+import ./src/plain/plain_trim
 import ./src/samples { solid }
 
 test "a box on a floor rests on its four lower vertices, at any heading" (turn: i16) {
@@ -69,4 +71,49 @@ test "the same poses give the same integers as they always have" {
   }
 
   expect "{count} {digest.hex(16)}" == "1776 a02b84cb22be6808"
+}
+
+fn expect_plain_answers(first: Body, first_pose: Pose, second: Body, second_pose: Pose) {
+  all = plain_contact.find_all(first, first_pose, second, second_pose)
+  expect all_contacts(first, first_pose, second, second_pose) == all
+  for limit in [1, 4, 11] {
+    expect contacts(first, first_pose, second, second_pose, limit) == plain_trim.trim(all, limit)
+  }
+}
+
+test "generated pairs get the plain version's contacts" (seed: u32) {
+  set_time_limit(120s)
+  var rng = random.new(seed)
+  longest = [3, 8, 14, 22][rng.below(4)]
+  (a, b) = (random_placed(edit rng, longest), random_placed(edit rng, longest))
+  expect_plain_answers(a.body(), a.pose(), b.body(), b.pose())
+}
+
+// Puts a random vertex of a body's grid at the origin, give or take about the tolerance.
+fn pose_on_vertex(edit rng: Rng, body: Body) -> Pose {
+  position = [rng.between(-6, 6), rng.between(-6, 6), rng.between(-6, 6)]
+  pivot = fixed.times(samples.random_cell(edit rng, body.size), one)
+  Pose.new(position, model.random_rotation(edit rng), pivot)
+}
+
+test "pairs that meet within a hair get the plain version's contacts" (seed: u32) {
+  var rng = random.new(seed)
+  (a, b) = (random_placed(edit rng, 5).body(), random_placed(edit rng, 5).body())
+  expect_plain_answers(a, pose_on_vertex(edit rng, a), b, pose_on_vertex(edit rng, b))
+}
+
+// A rod or a plate, with some cells broken off.
+fn long_body(edit rng: Rng) -> Body {
+  var size = [[max_side, 1, 1], [150, 3, 2], [70, 40, 1]][rng.below(3)]
+  rng.shuffle(edit size)
+  var long = solid(size)
+  long.remove(List.filled_by([0, 3, 300][rng.below(3)], _ => samples.random_cell(edit rng, size)))
+  long
+}
+
+test "long bodies get the plain version's contacts" (seed: u32) {
+  set_time_limit(120s)
+  var rng = random.new(seed)
+  (a, b) = (long_body(edit rng), long_body(edit rng))
+  expect_plain_answers(a, pose_on_vertex(edit rng, a), b, pose_on_vertex(edit rng, b))
 }

@@ -8,8 +8,6 @@ import ./frame { Frame, Pair, break_off }
 import ./plan { Planner }
 import ./shapes
 
-const frame_count = 600
-
 data Totals {
   posing: Duration = 0s,
   finding: Duration = 0s,
@@ -21,7 +19,7 @@ data Totals {
 }
 
 // Each frame is saved after its length, so that playing needs only one in memory.
-fn save_plan(path: Path) {
+fn save_plan(path: Path, frame_count: Int) {
   var planner = Planner.new(), saved = List<u8>()
   for _ in 0..frame_count {
     encoded = bytes.encode(planner.next_frame())
@@ -94,7 +92,8 @@ fn play(path: Path) {
 
 fn main() -> u8 {
   match Env.args() {
-    ["plan", path] => save_plan("{path}")
+    ["plan", path] => save_plan("{path}", 600)
+    ["plan", path, "--short"] => save_plan("{path}", 20)
     ["play", path] => play("{path}")
     else => {
       Log.line("usage: scene plan FILE, and then scene play FILE")

@@ -1,0 +1,157 @@
+// The plain version of the package, which the real one has to match in every integer. It tests
+// every corner and edge, skips nothing, and uses no floats.
+
+import ../body { Body, Cell }
+import ../contact { Contact }
+import ../fixed { Direction, Vector, combine, one, plus, round_fine, times, unsigned }
+import ../pose { Pose }
+import ./plain_cells { Block, sharp_cells, span_of }
+import ./plain_separation { Push, Separator, way_count }
+import ./plain_touch { Placement, Touch, tolerance }
+
+type Side = first | second
+
+// A touch that has been measured. `point` is in the grid of the body on the `target` side.
+data Candidate {
+  target: Side,
+  point: Vector,
+  is_vertex: Bool,
+  is_buried: Bool,
+  first_cell: Cell,
+  second_cell: Cell,
+  push: Push,
+  depth: Int,
+}
+
+pub fn find_all(first: Body, first_pose: Pose, second: Body, second_pose: Pose) -> List<Contact> {
+  second_in_first = second_pose.seen_from(first_pose) else return []
+  first_in_second = first_pose.seen_from(second_pose) else return []
+  in_first = find_touches(second, first, second_in_first)
+  in_second = find_touches(first, second, first_in_second)
+  if in_first.is_empty() and in_second.is_empty() { return [] }
+
+  separator = Separator.new(second_in_first)
+  var candidates = List<Candidate>()
+  candidates.reserve(in_first.size + in_second.size)
+  add_candidates(edit candidates, first, second, separator, :first, in_first)
+  add_candidates(edit candidates, first, second, separator, :second, in_second)
+  drop_hidden(edit candidates, separator)
+  drop_waterline(edit candidates)
+
+  candidates.map(candidate => {
+    Candidate { target, point, first_cell, second_cell, push, depth, .. } = candidate
+    direction = combine(first_pose.axes, separator.line(push.way).in_first)
+    Contact {
+      point: match target {
+        :first => first_pose.to_world(point)
+        :second => second_pose.to_world(point)
+      },
+      normal: fixed.to_unit(direction),
+      depth,
+      first_cell,
+      second_cell,
+    }
+  })
+}
+
+pub fn find_touches(probe: Body, target: Body, probe_pose: Pose) -> List<Touch> {
+  placement = Placement.new(probe_pose)
+  var touches = List<Touch>()
+  for cell in sharp_cells(probe) {
+    plain_touch.add_touches(edit touches, probe, target, placement, cell)
+  }
+
+  touches
+}
+
+fn add_candidates(
+  edit candidates: List<Candidate>,
+  first: Body,
+  second: Body,
+  separator: Separator,
+  target: Side,
+  touches: [Touch],
+) {
+  for group in touches.chunks_by(touch => (touch.probe_cell, touch.target_cell)) {
+    (first_cell, second_cell) = match target {
+      :first => (group[0].target_cell, group[0].probe_cell)
+      :second => (group[0].probe_cell, group[0].target_cell)
+    }
+
+    (first_span, second_span) = (span_of(first, first_cell), span_of(second, second_cell))
+    push = separator.shortest_push(first_span, second_span)
+    line = separator.line(push.way)
+    (span, outward) = match target {
+      :first => (first_span, line.in_first)
+      :second => (second_span, times(line.in_second, -1))
+    }
+
+    for Touch { point, is_vertex, is_buried, .. } in group {
+      depth = depth_in(span, point, outward)
+      candidates.push(Candidate {
+        target,
+        point,
+        is_vertex,
+        is_buried,
+        first_cell,
+        second_cell,
+        push,
+        depth,
+      })
+    }
+  }
+}
+
+// How deep a point is, along a direction, under the face of a block that most nearly faces that
+// way. Where two edges cross, the point is on the block's other face, which makes this their
+// overlap.
+inline fn depth_in(block: Block, point: Vector, outward: Direction) -> Int {
+  [x, y, z] = unsigned(outward)
+  axis = if x >= y and x >= z { 0 } else if y >= z { 1 } else { 2 }
+  face = if outward[axis] > 0 { block.high[axis] } else { block.low[axis] }
+  round_fine((face * one - point[axis]) * outward[axis])
+}
+
+// A body that presses into a hollow also grazes the cells that are hidden behind its walls. Their
+// spans run on past the hollow, so their way out looks long, though the walls' own short pushes
+// clear them too.
+fn drop_hidden(edit candidates: List<Candidate>, separator: Separator) {
+  var shortest = List<Push>()
+  for Candidate { push, .. } in candidates {
+    if edit shortest.first_where(known => known.way == push.way) is some(known) {
+      known.distance = min(known.distance, push.distance)
+    } else {
+      shortest.push(push)
+    }
+  }
+
+  shortest.sort_by(push => push.distance)
+  candidates.retain(candidate => not is_hidden(candidate, shortest, separator))
+}
+
+// Whether a push that's less than half a candidate's depth parts its two cells. A buried cell is
+// no graze, and nothing hides the shortest push of all, so bodies that touch always keep a contact.
+inline fn is_hidden(candidate: Candidate, shortest_first: [Push], separator: Separator) -> Bool {
+  bound = min(candidate.push.distance, (candidate.depth + 1) / 2 - tolerance)
+  if candidate.is_buried or shortest_first[0].distance >= bound { return false }
+  layout = separator.layout(block_of(candidate.first_cell), block_of(candidate.second_cell))
+  for push in shortest_first {
+    if push.distance >= bound { break }
+    if 2 * separator.overlap(layout, push.way) < candidate.depth { return true }
+  }
+
+  false
+}
+
+inline fn block_of(cell: Cell) -> Block { Block { low: cell, high: plus(cell, [1; 3]) } }
+
+// An edge that has sunk into a surface also crosses it, at a depth of 0. Such a point adds nothing
+// to the deeper end of its edge, and trimming might choose it instead.
+fn drop_waterline(edit candidates: List<Candidate>) {
+  var has_sunk = [false; way_count]
+  for candidate in candidates {
+    if candidate.depth > 2 * tolerance { has_sunk[candidate.push.way] = true }
+  }
+
+  candidates.retain(other => other.depth > 0 or other.is_vertex or not has_sunk[other.push.way])
+}
