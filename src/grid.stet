@@ -1,0 +1,169 @@
+// A bit for each cell of a grid, packed so that any window can be read with four vector loads.
+//
+// The tiles are stacked in columns along y. A column is only as high as its cells have needed, so
+// the air above a piece of ground takes no memory.
+
+import ./window { Tile, Window, slide_x, slide_z }
+
+// The contact search multiplies distances across two bodies by a rotation's 30 fractional bits, and
+// this limit keeps those products within 64 bits.
+pub const max_side = 4096
+
+pub type Side = Int where 1 <= it <= max_side
+pub type Coordinate = Int where 0 <= it < max_side
+
+// A window can begin before the grid does.
+pub type WindowStart = Int where -8 <= it < max_side
+
+// A column's position along x or z. The first and last are in the border.
+pub type ColumnNumber = Int where -1 <= it <= max_side / 8
+
+data Column { start: u32 = padding, height: u32 = 0 }
+
+// The list of tiles has this many empty ones at each end, so that a load can overhang any column.
+const padding = 8
+
+// The columns are in rows along x, inside a border of empty ones. The one that ends a row also
+// begins the next.
+pub type Grid { row_length: u16, max_height: u16, columns: List<Column>, tiles: List<Tile> }
+
+// Makes a grid a row of columns at a time. `fill` is given the row's number along z, and its empty
+// tiles, which are in order of x and then y.
+pub inline fn Grid.by_rows(size: [Side; 3], fill: fn(Int, edit [Tile])) -> Grid {
+  var grid = Grid.empty(size)
+  var row = List.filled(size[0].ceil_div(8) * size[1], Tile(0))
+  for z in 0..size[2].ceil_div(8) {
+    fill(z, edit row)
+    grid.add_row(z, row)
+    row.fill(0)
+  }
+
+  grid.tiles.shrink_to_fit()
+  grid
+}
+
+// Makes a grid from a list of its filled cells, which have to be inside it.
+pub fn Grid.of(size: [Side; 3], cells: [[Int; 3]]) -> Grid {
+  var grid = Grid.empty(size), end: u32 = padding
+  for [x, y, z] in cells {
+    edit column = grid.columns[grid.index_of(x >> 3, z >> 3)]
+    column.height = max(column.height, u32(y + 1))
+  }
+
+  for edit column in grid.columns {
+    column.start = end
+    end += column.height
+  }
+
+  grid.tiles = List.filled(end + padding, Tile(0))
+  for [x, y, z] in cells { grid.put(x, y, z, true) }
+  grid
+}
+
+pub fn Grid.empty(size: [Side; 3]) -> Grid {
+  row_length = u16(size[0].ceil_div(8) + 1)
+  Grid {
+    row_length,
+    max_height: u16(size[1]),
+    columns: List.filled(row_length * (size[2].ceil_div(8) + 2) + 1, Column {}),
+    tiles: List.filled(2 * padding, Tile(0)),
+  }
+}
+
+fn Grid.add_row(edit self, z: ColumnNumber, row: [Tile]) {
+  @tiles.truncate(@tiles.size - padding)
+  for x in 0..@row_length - 1 {
+    column = row.chunk(x, @max_height)
+    top = column.find_last_where(tile => tile != 0) else continue
+    @columns[@index_of(x, z)] = Column { start: u32(@tiles.size), height: u32(top + 1) }
+    @tiles.extend(column[..top + 1])
+  }
+
+  @tiles.grow_by(padding, 0)
+}
+
+pub inline fn Grid.has(self, x: Coordinate, y: Coordinate, z: Coordinate) -> Bool {
+  @tile(x >> 3, y, z >> 3) & bit_of(x, z) != 0
+}
+
+pub inline fn Grid.put(edit self, x: Coordinate, y: Coordinate, z: Coordinate, is_filled: Bool) {
+  index = @index_of(x >> 3, z >> 3)
+  if y >= @columns[index].height {
+    if not is_filled { return }
+    @heighten(index, y + 1)
+  }
+
+  edit tile = @tiles[@columns[index].start + y]
+  tile = if is_filled { tile | bit_of(x, z) } else { tile & ~bit_of(x, z) }
+}
+
+// Moves a column to the end of the list, with more room. That room doubles each time, so all that a
+// column ever leaves behind is less than twice its height.
+fn Grid.heighten(edit self, index: Int, needed: Int) {
+  Column { start, height } = @columns[index]
+  moved = Column {
+    start: u32(@tiles.size - padding),
+    height: u32((2 * Int(height)).clamp(needed, @max_height)),
+  }
+
+  @tiles.grow_by(moved.height, 0)
+  @tiles.copy_items(start, moved.start, height)
+  @columns[index] = moved
+}
+
+// No cell of the column is this high.
+pub inline fn Grid.height(self, x: ColumnNumber, z: ColumnNumber) -> Int {
+  @columns[@index_of(x, z)].height
+}
+
+pub inline fn Grid.tile(self, x: ColumnNumber, y: Coordinate, z: ColumnNumber) -> Tile {
+  Column { start, height } = @columns[@index_of(x, z)]
+
+  // Above the column, this reads the first tile of the padding, which saves a branch.
+  @tiles[(start + y) & -Int(y < height)]
+}
+
+// The 8 cells that go up from one.
+pub inline fn Grid.upright_row(self, x: Coordinate, y: Int, z: Coordinate) -> u64 {
+  Column { start, height } = @columns[@index_of(x >> 3, z >> 3)]
+  (tiles, bit) = (@stack(Column { start, height }, y), bit_of(x, z))
+  var found: u8 = 0
+  for k in 0..8 {
+    found |= if tiles[k] & bit != 0 { u8(1) << k } else { 0 }
+  }
+
+  found
+}
+
+// The window that begins at a cell, which has to be before the grid's end.
+pub inline fn Grid.window(self, x: WindowStart, y: WindowStart, z: WindowStart) -> Window {
+  near = @index_of(x >> 3, z >> 3)
+  far = near + @row_length
+  (d, c) = (@stack(@columns[far + 1], y), @stack(@columns[far], y))
+  (b, a) = (@stack(@columns[near + 1], y), @stack(@columns[near], y))
+  var found = [Tile(0); 8]
+  for k in 0..8 {
+    found[k] = slide_z(slide_x(a[k], b[k], x & 7), slide_x(c[k], d[k], x & 7), z & 7)
+  }
+
+  found
+}
+
+// Eight tiles of a column, from a level that may be below or above it.
+inline fn Grid.stack(self, column: Column, y: Int) -> [Tile; 8] {
+  at = column.start + min(y, column.height)
+  loaded = @tiles[at..at + 8]
+  var found = [Tile(0); 8]
+  for k in 0..8 {
+    // A level below 0 wraps to a great one, so one comparison tests both ends.
+    found[k] = if u64.wrap(y + k) < u64(column.height) { loaded[k] } else { 0 }
+  }
+
+  found
+}
+
+inline fn Grid.index_of(self, x: ColumnNumber, z: ColumnNumber) -> Int {
+  x + 1 + (z + 1) * @row_length
+}
+
+inline fn bit_of(x: Int, z: Int) -> Tile { Tile(1) << ((x & 7) + 8 * (z & 7)) }
