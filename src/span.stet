@@ -1,0 +1,157 @@
+// Finds how far the unbroken rows of cells through a cell reach.
+
+import ./grid { ColumnNumber, Coordinate, Grid, Side, max_side }
+import ./window { Tile, first_file }
+
+pub type End = Int where 0 <= it <= max_side
+
+// The cells from `low` up to but not including `high`.
+pub data Block { low: [End; 3], high: [End; 3] }
+
+// The 32 cells of a row that are around a cell are read at once, which is all of most bodies' rows.
+const piece = 32
+
+// A bit for each tile that has all of its cells, so that a row across flat ground can pass 64 tiles
+// at a step. Each level has its bits twice: in rows along x, and then in rows along z. A narrow
+// body has no long rows, and keeps none.
+pub type FullTiles { words: List<u64> }
+
+pub fn FullTiles.new(cells: Grid, size: [Side; 3]) -> FullTiles {
+  if max(size[0], size[2]) <= 4 * piece or min(size[0], size[2]) < 8 {
+    return FullTiles { words: [] }
+  }
+
+  (width, depth) = (size[0].ceil_div(8), size[2].ceil_div(8))
+  var full = FullTiles { words: List.filled(place(size, 0, 0, size[1], 0) / 64 + 1, u64(0)) }
+  for z in 0..depth {
+    for x in 0..width {
+      for y in 0..cells.height(x, z) { full.update(cells, size, x, y, z) }
+    }
+  }
+
+  full
+}
+
+pub inline fn FullTiles.update(
+  edit self,
+  cells: Grid,
+  size: [Side; 3],
+  x: ColumnNumber,
+  y: Coordinate,
+  z: ColumnNumber,
+) {
+  if @words.is_empty() { return }
+  is_full = u64(cells.tile(x, y, z) == Tile.max_value())
+  for axis in [0, 2] {
+    at = place(size, axis, x, y, z)
+    @words[at >> 6] = (@words[at >> 6] & ~(u64(1) << (at & 63))) | (is_full << (at & 63))
+  }
+}
+
+// Where a tile's bit is among the rows along x or z. A bit that's never set comes before each row.
+inline fn place(size: [Side; 3], axis: Int, x: Int, y: Int, z: Int) -> Int {
+  (width, depth) = ((size[0] + 15) >> 3, (size[2] + 15) >> 3)
+  if axis == 0 {
+    (2 * y * depth + z) * width + x + 1
+  } else {
+    ((2 * y + 1) * width + x) * depth + z + 1
+  }
+}
+
+// The block that reaches as far as the unbroken rows through a filled cell do, along each axis. For
+// a body that's a box, that's the whole body.
+pub inline fn span(cells: Grid, full: FullTiles, size: [Side; 3], cell: [Coordinate; 3]) -> Block {
+  x = row_ends(cells, full, size, cell, 0)
+  y = row_ends(cells, full, size, cell, 1)
+  z = row_ends(cells, full, size, cell, 2)
+  Block { low: [x.0, y.0, z.0], high: [x.1, y.1, z.1] }
+}
+
+inline fn row_ends(
+  cells: Grid,
+  full: FullTiles,
+  size: [Side; 3],
+  cell: [Coordinate; 3],
+  axis: Int,
+) -> (Int, Int) {
+  count = (size[axis] + 7) >> 3
+  first = max(min((cell[axis] - 12) >> 3, count - 4), 0)
+  row = eight_cells(cells, cell, axis, first)
+    | (eight_cells(cells, cell, axis, first + 1) << 8)
+    | (eight_cells(cells, cell, axis, min(first + 2, count)) << 16)
+    | (eight_cells(cells, cell, axis, min(first + 3, count)) << 24)
+
+  before = (u64(1) << (cell[axis] - 8 * first)) - 1
+  var low = 8 * first + (~row & before).bit_width()
+  var high = 8 * first + (~row & ~before).trailing_zeros()
+  if count > 4 {
+    if (low == 8 * first) & (low > 0) { low = far_low(cells, full, size, cell, axis, first - 1) }
+    if (high == 8 * first + piece) & (high < size[axis]) {
+      high = far_high(cells, full, size, cell, axis, first + 4)
+    }
+  }
+
+  (low, high)
+}
+
+// These two follow a row on from one of its groups of eight. The border ensures that there's a gap.
+inline fn far_low(
+  cells: Grid,
+  full: FullTiles,
+  size: [Side; 3],
+  cell: [Coordinate; 3],
+  axis: Int,
+  from: Int,
+) -> Int {
+  var group = from
+  loop {
+    if axis != 1 and not full.words.is_empty() {
+      at = place_in_row(size, cell, axis, group)
+      passed = (~(full.words[at >> 6] <<% (63 - (at & 63)))).leading_zeros()
+      group -= passed
+    }
+
+    gaps = eight_cells(cells, cell, axis, group) ^ 0xff
+    if gaps != 0 { return 8 * group + gaps.bit_width() }
+    group -= 1
+  }
+}
+
+inline fn far_high(
+  cells: Grid,
+  full: FullTiles,
+  size: [Side; 3],
+  cell: [Coordinate; 3],
+  axis: Int,
+  from: Int,
+) -> Int {
+  var group = from
+  loop {
+    if axis != 1 and not full.words.is_empty() {
+      at = place_in_row(size, cell, axis, group)
+      group += (~(full.words[at >> 6] >> (at & 63))).trailing_zeros()
+    }
+
+    gaps = eight_cells(cells, cell, axis, group) ^ 0xff
+    if gaps != 0 { return 8 * group + gaps.trailing_zeros() }
+    group += 1
+  }
+}
+
+inline fn place_in_row(size: [Side; 3], cell: [Coordinate; 3], axis: Int, group: Int) -> Int {
+  [x, y, z] = cell
+  if axis == 0 { place(size, 0, group, y, z >> 3) } else { place(size, 2, x >> 3, y, group) }
+}
+
+// One group of eight cells, in the row along an axis through a cell.
+inline fn eight_cells(cells: Grid, cell: [Coordinate; 3], axis: Int, group: ColumnNumber) -> u64 {
+  [x, y, z] = cell
+  match axis {
+    0 => (cells.tile(group, y, z >> 3) >> (8 * (z & 7))) & 0xff
+    1 => cells.upright_row(x, 8 * group, z)
+
+    // The product gathers the lowest bit of each byte in its top byte.
+    else =>
+      (((cells.tile(x >> 3, y, group) >> (x & 7)) & first_file) *% 0x0102_0408_1020_4080) >> 56
+  }
+}
