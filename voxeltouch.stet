@@ -3,16 +3,17 @@
 pub module
 
 import ./src/body
-import ./src/brick
+import ./src/classes
 import ./src/contact
 import ./src/fixed
+import ./src/grid
 import ./src/pose
 import ./src/trim
 
 pub type Body = body.Body
 pub type BodyError = body.BodyError
 pub type Cell = body.Cell
-pub type Class = brick.Class
+pub type Class = classes.Class
 pub type Contact = contact.Contact
 pub type Limit = trim.Limit
 pub type Pose = pose.Pose
@@ -26,7 +27,7 @@ pub type Vector = fixed.Vector
 pub const one = fixed.one
 
 // The most cells that a body can have along one side.
-pub const max_side = body.max_side
+pub const max_side = grid.max_side
 
 // Returns up to `limit` well-spread contacts between two bodies, with the deepest first. The list
 // is empty if they don't touch.

@@ -14,6 +14,17 @@ fn plain_class(cells: Set<Cell>, cell: Cell) -> Class? {
   [Class.corner, :edge, :face, :interior][covered.count(is_covered => is_covered)]
 }
 
+// All that a body stores, apart from where in memory its columns are.
+fn contents(body: Body) -> (List<Cell>, List<Cell>, List<Brick>, FullTiles) {
+  bricks = all_cells([body.size[0].ceil_div(4), body.size[1].ceil_div(4), body.size[2].ceil_div(4)])
+  (
+    all_cells(body.size).filter(cell => body.has(cell)),
+    bricks.filter(([x, y, z]) => body.bricks.has(x, y, z)),
+    body.sectors,
+    body.full_tiles,
+  )
+}
+
 fn class_counts(body: Body) -> List<Int> {
   cells = all_cells(body.size)
   [Class.corner, :edge, :face, :interior].map(class => cells.count(c => body.class_of(c) == class))
@@ -70,7 +81,7 @@ test "after any edits, a body is the same as one that's built from its cells" (s
       model.retain(cell => not cells.has(cell))
     }
 
-    expect body == Body.new(size, model.keys())
+    expect contents(body) == contents(Body.new(size, model.keys()))
   }
 
   expect all_cells(size).all(cell => body.class_of(cell) == plain_class(model, cell))

@@ -3,10 +3,10 @@
 // A cell alone can't tell which way is out, since its shortest way may lead into its neighbor. So
 // each of the two cells stands for its span, and the direction is the one that parts the spans.
 
-import ./body { Block, Body, Cell }
+import ./body { Body, Cell }
+import ./span { Block }
 import ./fixed { Direction, Vector, combine, one, plus, round_fine, times, unsigned }
 import ./pose { Pose }
-import ./search
 import ./separation { Push, Separator, way_count }
 import ./touch { Touch, tolerance }
 
@@ -42,8 +42,8 @@ data Candidate {
 pub fn find_all(first: Body, first_pose: Pose, second: Body, second_pose: Pose) -> List<Contact> {
   second_in_first = second_pose.seen_from(first_pose) else return []
   first_in_second = first_pose.seen_from(second_pose) else return []
-  in_first = search.find_touches(second, first, second_in_first, first_in_second)
-  in_second = search.find_touches(first, second, first_in_second, second_in_first)
+  in_first = touch.find_touches(second, first, second_in_first, first_in_second)
+  in_second = touch.find_touches(first, second, first_in_second, second_in_first)
   if in_first.is_empty() and in_second.is_empty() { return [] }
 
   separator = Separator.new(second_in_first)
@@ -70,7 +70,7 @@ pub fn find_all(first: Body, first_pose: Pose, second: Body, second_pose: Pose) 
   })
 }
 
-fn add_candidates(
+simd fn add_candidates(
   edit candidates: List<Candidate>,
   first: Body,
   second: Body,

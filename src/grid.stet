@@ -30,7 +30,8 @@ pub type Grid { row_length: u16, max_height: u16, columns: List<Column>, tiles: 
 // Makes a grid a row of columns at a time. `fill` is given the row's number along z, and its empty
 // tiles, which are in order of x and then y.
 pub inline fn Grid.by_rows(size: [Side; 3], fill: fn(Int, edit [Tile])) -> Grid {
-  var grid = Grid.empty(size)
+  var grid = Grid.without_tiles(size)
+  grid.tiles.grow_by(padding, 0)
   var row = List.filled(size[0].ceil_div(8) * size[1], Tile(0))
   for z in 0..size[2].ceil_div(8) {
     fill(z, edit row)
@@ -38,48 +39,63 @@ pub inline fn Grid.by_rows(size: [Side; 3], fill: fn(Int, edit [Tile])) -> Grid 
     row.fill(0)
   }
 
+  grid.tiles.grow_by(padding, 0)
   grid.tiles.shrink_to_fit()
   grid
 }
 
 // Makes a grid from a list of its filled cells, which have to be inside it.
 pub fn Grid.of(size: [Side; 3], cells: [[Int; 3]]) -> Grid {
-  var grid = Grid.empty(size), end: u32 = padding
-  for [x, y, z] in cells {
-    edit column = grid.columns[grid.index_of(x >> 3, z >> 3)]
-    column.height = max(column.height, u32(y + 1))
-  }
-
-  for edit column in grid.columns {
-    column.start = end
-    end += column.height
-  }
-
-  grid.tiles = List.filled(end + padding, Tile(0))
+  var grid = Grid.without_tiles(size)
+  for [x, y, z] in cells { grid.plan_height(x >> 3, z >> 3, y + 1) }
+  grid.lay_out_tiles()
   for [x, y, z] in cells { grid.put(x, y, z, true) }
   grid
 }
 
-pub fn Grid.empty(size: [Side; 3]) -> Grid {
+// An empty grid that's a quarter as long on each side, and has room wherever this one does.
+pub fn Grid.blank_quarter(self) -> Grid {
+  (width, depth) = (@row_length - 1, @columns.size / @row_length - 2)
+  var grid = Grid.without_tiles([2 * width, Int(@max_height).ceil_div(4), 2 * depth])
+  for z in 0..depth {
+    for x in 0..width { grid.plan_height(x >> 2, z >> 2, @height(x, z).ceil_div(4)) }
+  }
+
+  grid.lay_out_tiles()
+  grid
+}
+
+inline fn Grid.plan_height(edit self, x: ColumnNumber, z: ColumnNumber, needed: Int) {
+  edit column = @columns[@index_of(x, z)]
+  column.height = max(column.height, u32(needed))
+}
+
+fn Grid.lay_out_tiles(edit self) {
+  var end: u32 = padding
+  for edit column in @columns {
+    if column.height > 0 { (column.start, end) = (end, end + column.height) }
+  }
+
+  @tiles = List.filled(end + padding, Tile(0))
+}
+
+fn Grid.without_tiles(size: [Side; 3]) -> Grid {
   row_length = u16(size[0].ceil_div(8) + 1)
   Grid {
     row_length,
     max_height: u16(size[1]),
     columns: List.filled(row_length * (size[2].ceil_div(8) + 2) + 1, Column {}),
-    tiles: List.filled(2 * padding, Tile(0)),
+    tiles: [],
   }
 }
 
 fn Grid.add_row(edit self, z: ColumnNumber, row: [Tile]) {
-  @tiles.truncate(@tiles.size - padding)
   for x in 0..@row_length - 1 {
     column = row.chunk(x, @max_height)
     top = column.find_last_where(tile => tile != 0) else continue
     @columns[@index_of(x, z)] = Column { start: u32(@tiles.size), height: u32(top + 1) }
     @tiles.extend(column[..top + 1])
   }
-
-  @tiles.grow_by(padding, 0)
 }
 
 pub inline fn Grid.has(self, x: Coordinate, y: Coordinate, z: Coordinate) -> Bool {

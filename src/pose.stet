@@ -1,6 +1,6 @@
 // Where a body is, and which way it's turned.
 
-import ./body { max_side }
+import ./grid { max_side }
 import ./fixed { Direction, Vector, combine, fine_one, minus, one, plus, project, unsigned }
 
 // This leaves room to subtract two positions in 64 bits.

@@ -1,25 +1,18 @@
 import random
 import ./model { random_placed }
+import ./fixed { half, one }
+import ./touch
+import ./plain/plain_contact
 import ./pose { Quaternion }
 import ./samples { all_cells, solid }
-import ./body { max_side }
-
-// Tests every corner and edge, in the order of the bricks and then of the cells within each.
-fn without_skipping(probe: Body, target: Body, probe_pose: Pose) -> List<Touch> {
-  var touches = List<Touch>()
-  cells = all_cells(probe.size).filter(cell => probe.class_of(cell) is some(:corner | :edge))
-  for cell in cells.sorted_by(([x, y, z]) => (z / 4, y / 4, x / 4)) {
-    touch.add_touches(edit touches, probe, target, Placement.new(probe_pose), cell)
-  }
-
-  touches
-}
+import ./grid { max_side }
 
 fn expect_the_same(probe: Body, probe_pose: Pose, target: Body, target_pose: Pose) -> Size {
   in_target = probe_pose.seen_from(target_pose) else panic("they're near each other")
   in_probe = target_pose.seen_from(probe_pose) else panic("they're near each other")
-  touches = find_touches(probe, target, in_target, in_probe)
-  expect touches == without_skipping(probe, target, in_target)
+  touches = touch.find_touches(probe, target, in_target, in_probe)
+  unskipped = plain_contact.find_touches(probe, target, in_target)
+  expect "{touches}" == "{unskipped}"
   touches.size
 }
 

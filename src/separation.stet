@@ -3,7 +3,7 @@
 // For two boxes, that's always along the normal of a face or across an edge of each. There are 15
 // such lines, and they're the same for all blocks of the same two bodies.
 
-import ./body { Block }
+import ./span { Block }
 import ./fixed {
   Direction, Vector, cross, dot, fine_one, half, minus, plus, project, round_fine, times, unsigned,
 }

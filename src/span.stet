@@ -3,10 +3,8 @@
 import ./grid { ColumnNumber, Coordinate, Grid, Side, max_side }
 import ./window { Tile, first_file }
 
-pub type End = Int where 0 <= it <= max_side
-
 // The cells from `low` up to but not including `high`.
-pub data Block { low: [End; 3], high: [End; 3] }
+pub data Block { low: [Int; 3], high: [Int; 3] }
 
 // The 32 cells of a row that are around a cell are read at once, which is all of most bodies' rows.
 const piece = 32

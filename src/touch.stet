@@ -4,7 +4,10 @@
 // target's grid. If two bodies overlap, then a vertex of one is inside the other, or an edge of one
 // passes through the other's surface. So it's enough to find those, with each body as the probe.
 
-import ./body { Block, Body, Cell }
+import ./body { Body, Cell }
+import ./search { Hit }
+import ./span { Block }
+import ./window { Rows, brick_at, rows_of }
 import ./brick { Axis, Brick }
 import ./fixed { Vector, cell_at, half, minus, one, plus, times }
 import ./pose { Pose }
@@ -45,24 +48,37 @@ inline fn Placement.center(self, cell: Cell) -> Vector {
   @pose.to_world(plus(times(cell, one), [half; 3]))
 }
 
-// Adds the touches of one corner or edge cell of the probe.
-pub fn add_touches(
-  edit touches: List<Touch>,
+// Returns the touches of all the probe's corners and edges. Each pose is in the other body's grid.
+pub simd fn find_touches(
   probe: Body,
   target: Body,
-  placement: Placement,
-  cell: Cell,
-) {
+  probe_pose: Pose,
+  target_pose: Pose,
+) -> List<Touch> {
+  hits = search.find_hits(probe, target, probe_pose, target_pose)
+  if hits.is_empty() { return [] }
+  placement = Placement.new(probe_pose)
+  var touches = List<Touch>()
+  for hit in hits {
+    brick.each_cell(hit.cells, cell => {
+      add_touches(edit touches, hit, placement, plus(hit.first_cell(), cell))
+    })
+  }
+
+  touches
+}
+
+// Adds the touches of one corner or edge cell of the probe.
+inline fn add_touches(edit touches: List<Touch>, hit: Hit, placement: Placement, cell: Cell) {
   center = placement.center(cell)
   first = minus(cell_at(center), [1; 3])
-  if not 3.all_below(axis => -2 <= first[axis] < target.size[axis]) { return }
-  nearby = target.window(first) & within_reach(minus(center, times(first, one)), placement.reach)
+  nearby = hit.target_brick(first) & within_reach(minus(center, times(first, one)), placement.reach)
   if nearby == 0 { return }
 
   // The nearby cells are covered by a few solid blocks, since a seam between two cells isn't a
   // surface. Starting from the nearest cells gives a floor and a wall a block each, and each block
   // takes in the hidden cells where they meet.
-  neighbors = probe.window(minus(cell, [1; 3]))
+  neighbors = brick_at(hit.probe, cell[0] & 3, cell[1] & 3, cell[2] & 3)
   var uncovered = nearby
   for ring in rings {
     while uncovered & ring != 0 {

@@ -3,14 +3,8 @@ import ./model { Placed, do_overlap, random_placed, to_point }
 import ./samples { all_cells, solid }
 
 fn touches_of(probe: Body, target: Body, pose: Pose) -> List<Touch> {
-  var touches = List<Touch>()
-  for cell in all_cells(probe.size) {
-    if probe.class_of(cell) is some(:corner | :edge) {
-      add_touches(edit touches, probe, target, Placement.new(pose), cell)
-    }
-  }
-
-  touches
+  back = Pose.new([0; 3]).seen_from(pose) else panic("they're near each other")
+  find_touches(probe, target, pose, back)
 }
 
 fn world_points(probe: Placed, target: Placed) -> List<Vector> {
