@@ -1,6 +1,7 @@
 import random { Rng }
 import ./src/model { Placed, random_placed }
 import ./src/plain/plain_contact
+import ./src/plain/plain_pose
 import ./src/plain/plain_trim
 import ./src/samples { solid }
 
@@ -74,7 +75,12 @@ test "the same poses give the same integers as they always have" {
 }
 
 fn expect_plain_answers(first: Body, first_pose: Pose, second: Body, second_pose: Pose) {
-  all = plain_contact.find_all(first, first_pose, second, second_pose)
+  all = plain_contact.find_all(
+    first,
+    plain_pose.Pose.of(first_pose),
+    second,
+    plain_pose.Pose.of(second_pose),
+  )
   expect all_contacts(first, first_pose, second, second_pose) == all
   for limit in [1, 4, 11] {
     expect contacts(first, first_pose, second, second_pose, limit) == plain_trim.trim(all, limit)

@@ -27,13 +27,14 @@ pub type Pose { pub readonly origin: Vector, pub readonly axes: [Direction; 3] }
 
 // Turns a body about `pivot`, and puts that point at `position`. The pivot is in the body's own
 // grid, and is usually its center of mass.
-pub fn Pose.new(
+pub simd fn Pose.new(
   position: Vector,
   rotation: Quaternion = Quaternion {},
   pivot: Vector = [0, 0, 0],
 ) -> Pose fails PoseError {
   if not is_within(position, max_coordinate) { fail :position_too_far }
   if not is_within(pivot, max_side * one) { fail :pivot_too_far }
+  if rotation == Quaternion { w: 0 } { fail :zero_quaternion }
   axes = axes_of(rotation)
   Pose { origin: minus(position, combine(axes, pivot)), axes }
 }
@@ -62,11 +63,45 @@ internal fn Pose.seen_from(self, other: Pose) -> Pose? {
 }
 
 // The usual rotation matrix, divided by the quaternion's squared length. That normalizes it without
-// a square root, and makes quarter turns exact.
-fn axes_of(rotation: Quaternion) -> [Direction; 3] fails PoseError {
+// a square root, and makes quarter turns exact. Each part is rounded to the nearest integer.
+inline fn axes_of(rotation: Quaternion) -> [Direction; 3] {
+  (w, x, y, z) = (F64(rotation.w), F64(rotation.x), F64(rotation.y), F64(rotation.z))
+  scale = F64(fine_one) / (w * w + x * x + y * y + z * z)
+  parts = [
+    w * w + x * x - y * y - z * z,
+    2.0 * (x * y + w * z),
+    2.0 * (x * z - w * y),
+    0.0,
+    2.0 * (x * y - w * z),
+    w * w - x * x + y * y - z * z,
+    2.0 * (y * z + w * x),
+    0.0,
+    2.0 * (x * z + w * y),
+    2.0 * (y * z - w * x),
+    w * w - x * x - y * y + z * z,
+    0.0,
+  ]
+
+  // The floats are out by less than 1e-5, so only a part that's all but halfway can round wrongly.
+  var axes = [[0; 3]; 3], close_calls = 0
+  for axis in 0..3 {
+    var rounded = [i32(0); 4]
+    for k in 0..4 {
+      part = parts[4 * axis + k] * scale
+      nearest = part.round_half_even()
+      close_calls |= Int((part - nearest).abs() > 0.4999)
+      rounded[k] = i32(nearest.to_int_clamped(-fine_one, fine_one))
+    }
+
+    axes[axis] = [rounded[0], rounded[1], rounded[2]]
+  }
+
+  if close_calls != 0 { exact_axes_of(rotation) } else { axes }
+}
+
+fn exact_axes_of(rotation: Quaternion) -> [Direction; 3] {
   (w, x, y, z) = (i128(rotation.w), i128(rotation.x), i128(rotation.y), i128(rotation.z))
   norm = w * w + x * x + y * y + z * z
-  if norm == 0 { fail :zero_quaternion }
   [
     scaled([w * w + x * x - y * y - z * z, 2 * (x * y + w * z), 2 * (x * z - w * y)], norm),
     scaled([2 * (x * y - w * z), w * w - x * x + y * y - z * z, 2 * (y * z + w * x)], norm),

@@ -1,4 +1,5 @@
 import ./fixed { dot, times }
+import ./plain/plain_pose
 
 fn is_close(a: Vector, b: Vector, tolerance: Int) -> Bool { is_within(minus(a, b), tolerance) }
 
@@ -45,4 +46,15 @@ test "positions and pivots are checked" {
   expect Pose.new([0, each(max_coordinate + 1, Int.min_value()), 0]) fails :position_too_far
   expect Pose.new([0, 0, 0], pivot: [max_side * one + 1, 0, 0]) fails :pivot_too_far
   expect Pose.new([max_coordinate; 3]).seen_from(Pose.new([-max_coordinate; 3])) is none
+}
+
+test "any quaternion gives the plain version's axes" (rotation: Quaternion) {
+  if rotation == Quaternion { w: 0 } { return }
+  expect Pose.new([0, 0, 0], rotation).axes == plain_pose.axes_of(rotation)
+}
+
+// Floats alone would round one of this rotation's parts the wrong way.
+test "a part that's all but halfway between two integers is rounded as the plain version does" {
+  rotation = Quaternion { w: 1_941_388_527, x: 417_440_152, y: 883_192_048, z: 757_398_533 }
+  expect Pose.new([0, 0, 0], rotation).axes == plain_pose.axes_of(rotation)
 }

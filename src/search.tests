@@ -3,6 +3,7 @@ import ./model { random_placed }
 import ./fixed { half, one }
 import ./touch
 import ./plain/plain_contact
+import ./plain/plain_pose
 import ./pose { Quaternion }
 import ./samples { all_cells, solid }
 import ./grid { max_side }
@@ -11,7 +12,7 @@ fn expect_the_same(probe: Body, probe_pose: Pose, target: Body, target_pose: Pos
   in_target = probe_pose.seen_from(target_pose) else panic("they're near each other")
   in_probe = target_pose.seen_from(probe_pose) else panic("they're near each other")
   touches = touch.find_touches(probe, target, in_target, in_probe)
-  unskipped = plain_contact.find_touches(probe, target, in_target)
+  unskipped = plain_contact.find_touches(probe, target, plain_pose.Pose.of(in_target))
   expect "{touches}" == "{unskipped}"
   touches.size
 }

@@ -4,7 +4,7 @@
 import ../body { Body, Cell }
 import ../contact { Contact }
 import ../fixed { Direction, Vector, combine, one, plus, round_fine, times, unsigned }
-import ../pose { Pose }
+import ./plain_pose { Pose }
 import ./plain_cells { Block, sharp_cells, span_of }
 import ./plain_separation { Push, Separator, way_count }
 import ./plain_touch { Placement, Touch, tolerance }

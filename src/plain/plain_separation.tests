@@ -4,7 +4,7 @@ import ../fixed {
   Direction, Vector, cross, dot, fine_one, half, minus, plus, project, round_fine, times, unsigned,
 }
 
-import ../pose { Pose }
+import ./plain_pose { Pose }
 import ./plain_cells { Block }
 
 const line_count = 15

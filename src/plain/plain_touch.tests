@@ -3,7 +3,7 @@
 import ../body { Body, Cell }
 import ../brick { Axis, Brick }
 import ../fixed { Vector, cell_at, combine, half, minus, one, plus, times, unsigned }
-import ../pose { Pose }
+import ./plain_pose { Pose }
 import ./plain_cells { Block, window }
 
 // Surfaces that are this close count as touching, so that rounding can't part two that are flush.
