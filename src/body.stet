@@ -98,6 +98,22 @@ internal inline fn Body.sharp_bricks(self, sector: [Int; 3]) -> Brick {
   @sectors[sector_index(@size, sector)]
 }
 
+// No cell is this high from the first x and z to the last. They may be outside the grid.
+internal inline fn Body.height_within(
+  self,
+  first_x: Int,
+  last_x: Int,
+  first_z: Int,
+  last_z: Int,
+) -> Int {
+  @cells.greatest_height(
+    max(first_x, 0) >> 3,
+    min(last_x, @size[0] - 1) >> 3,
+    max(first_z, 0) >> 3,
+    min(last_z, @size[2] - 1) >> 3,
+  )
+}
+
 // Which of the 8 by 8 by 8 bricks that begin at one have any cells.
 internal inline fn Body.brick_window(self, first: [Int; 3]) -> Window {
   @bricks.window(first[0], first[1], first[2])

@@ -6,6 +6,8 @@
 import ./body { Body, Cell }
 import ./span { Block }
 import ./fixed { Direction, Vector, combine, one, plus, round_fine, times, unsigned }
+import ./frame { Frames }
+import ./search
 import ./pose { Pose }
 import ./separation { Push, Separator, way_count }
 import ./touch { Touch, tolerance }
@@ -39,11 +41,19 @@ data Candidate {
   depth: Int,
 }
 
-pub fn find_all(first: Body, first_pose: Pose, second: Body, second_pose: Pose) -> List<Contact> {
-  second_in_first = second_pose.seen_from(first_pose) else return []
-  first_in_second = first_pose.seen_from(second_pose) else return []
-  in_first = touch.find_touches(second, first, second_in_first, first_in_second)
-  in_second = touch.find_touches(first, second, first_in_second, second_in_first)
+pub simd fn find_all(
+  first: Body,
+  first_pose: Pose,
+  second: Body,
+  second_pose: Pose,
+) -> List<Contact> {
+  if frame.are_far_apart(first_pose, second_pose) { return [] }
+  frames = Frames.new(first_pose, second_pose)
+  second_in_first = frames.second_in_first
+  shared = search.find_overlap(first, second, frames) else return []
+  in_first = touch.find_touches(second, first, second_in_first, shared.in_second, shared.in_first)
+  in_second =
+    touch.find_touches(first, second, frames.first_in_second, shared.in_first, shared.in_second)
   if in_first.is_empty() and in_second.is_empty() { return [] }
 
   separator = Separator.new(second_in_first)

@@ -132,6 +132,25 @@ pub inline fn Grid.height(self, x: ColumnNumber, z: ColumnNumber) -> Int {
   @columns[@index_of(x, z)].height
 }
 
+// The greatest height of the columns from the first x and z to the last.
+pub inline fn Grid.greatest_height(
+  self,
+  first_x: Int,
+  last_x: Int,
+  first_z: Int,
+  last_z: Int,
+) -> Int {
+  if first_x > last_x { return 0 }
+  var greatest: u32 = 0
+  for z in first_z..=last_z {
+    for column in @columns[@index_of(first_x, z)..=@index_of(last_x, z)] {
+      greatest = max(greatest, column.height)
+    }
+  }
+
+  greatest
+}
+
 pub inline fn Grid.tile(self, x: ColumnNumber, y: Coordinate, z: ColumnNumber) -> Tile {
   Column { start, height } = @columns[@index_of(x, z)]
 

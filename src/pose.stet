@@ -24,6 +24,10 @@ pub PoseError is Shown {
 
 // `origin` is where the grid's first corner is, and `axes` are the ways that its x, y and z point.
 pub type Pose { pub readonly origin: Vector, pub readonly axes: [Direction; 3] }
+  where is_within(axes[0], fine_one)
+    and is_within(axes[1], fine_one)
+    and is_within(axes[2], fine_one)
+    and is_within(origin, 2 * max_coordinate)
 
 // Turns a body about `pivot`, and puts that point at `position`. The pivot is in the body's own
 // grid, and is usually its center of mass.
@@ -41,26 +45,6 @@ pub simd fn Pose.new(
 
 // Where a point of the body's grid is in the world. It has to be within 2^16 cells of the grid.
 pub inline fn Pose.to_world(self, point: Vector) -> Vector { plus(@origin, combine(@axes, point)) }
-
-// How far a box in the body's grid extends from its center on each of the world's axes, given half
-// its length on each of its own.
-internal inline fn Pose.reach(self, halves: Vector) -> Vector {
-  combine([unsigned(@axes[0]), unsigned(@axes[1]), unsigned(@axes[2])], halves)
-}
-
-// Returns this pose as it would be if the other's grid were the world, or none if they're too far
-// apart for any two bodies to touch.
-internal fn Pose.seen_from(self, other: Pose) -> Pose? {
-  offset = minus(@origin, other.origin)
-
-  // No grid's diagonal is as long as two of its longest sides.
-  if not is_within(offset, 4 * max_side * one) { return none }
-  [x, y, z] = @axes
-  Pose {
-    origin: project(other.axes, offset),
-    axes: [project(other.axes, x), project(other.axes, y), project(other.axes, z)],
-  }
-}
 
 // The usual rotation matrix, divided by the quaternion's squared length. That normalizes it without
 // a square root, and makes quarter turns exact. Each part is rounded to the nearest integer.
@@ -118,4 +102,6 @@ fn scaled(v: [i128; 3], norm: i128) -> Direction {
   direction
 }
 
-inline fn is_within(v: Vector, limit: Int) -> Bool { v.all(part => -limit <= part <= limit) }
+pub inline fn is_within(v: Vector, limit: Int) -> Bool {
+  -limit <= v[0] <= limit and -limit <= v[1] <= limit and -limit <= v[2] <= limit
+}

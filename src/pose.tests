@@ -1,8 +1,6 @@
 import ./fixed { dot, times }
 import ./plain/plain_pose
 
-fn is_close(a: Vector, b: Vector, tolerance: Int) -> Bool { is_within(minus(a, b), tolerance) }
-
 test "a quarter turn about z takes x to y exactly, at any scale" {
   scale = each(i32(1), -7, 46_341, i32.max_value(), i32.min_value())
   pose = Pose.new([0, 0, 0], Quaternion { w: scale, z: scale })
@@ -34,18 +32,9 @@ test "the pivot stays at the position" (x: i32, y: i32, z: i32) {
   expect Pose.new([7, 8, -9], Quaternion { x, y, z }, pivot).to_world(pivot) == [7, 8, -9]
 }
 
-test "a point is in the same place by way of another pose" (a: [i16; 3], b: [i16; 3]) {
-  first = Pose.new([9 * one, 0, -one], Quaternion { w: 50, x: a[0], y: a[1], z: a[2] })
-  second = Pose.new([0, 4000 * one, 0], Quaternion { w: 50, x: b[0], y: b[1], z: b[2] })
-  point = times([100, 20, 3], one)
-  seen = first.seen_from(second) else panic("they're near each other")
-  expect is_close(second.to_world(seen.to_world(point)), first.to_world(point), 3)
-}
-
 test "positions and pivots are checked" {
   expect Pose.new([0, each(max_coordinate + 1, Int.min_value()), 0]) fails :position_too_far
   expect Pose.new([0, 0, 0], pivot: [max_side * one + 1, 0, 0]) fails :pivot_too_far
-  expect Pose.new([max_coordinate; 3]).seen_from(Pose.new([-max_coordinate; 3])) is none
 }
 
 test "any quaternion gives the plain version's axes" (rotation: Quaternion) {

@@ -6,21 +6,25 @@
 import ./body { Body, Cell }
 import ./brick { Brick }
 import ./classes
-import ./fixed { cell_at, half, minus, one, plus, times }
-import ./pose { Pose }
-import ./stencil { Stencil, low_bound, step_bits }
+import ./frame { Frame, Frames }
+import ./overlap { Extent, Overlap, Region }
+import ./stencil { Position, Stencil }
+import ./fixed { fine_one, one }
 import ./window { Rows, brick_at, rows_of }
 
-// Bounds are widened by far more than the tolerance and all rounding, so they rule out no touch.
-const margin = one / 64
+// A body that's wider than this is only as high as its part that's under the other body.
+const wide = 64
+
+// Fewer bricks than this are quicker to test a cell at a time than to rule out first.
+const few_bricks = 4
 
 // A brick of the probe, and those of its corners and edges that come near the target's cells.
 // `probe` is the window in which the brick begins at 1, 1, 1, and `target` has all that the brick
 // can reach. `key` is the brick's x, y and z in 10 bits each.
 pub data Hit { probe: Rows, target: Rows, cells: Brick, key: u32, target_start: [i32; 3] }
 
-pub inline fn Hit.first_cell(self) -> Cell {
-  [4 * (@key & 1023), 4 * ((@key >> 10) & 1023), 4 * ((@key >> 20) & 1023)]
+pub inline fn first_cell(key: u32) -> Cell {
+  [4 * (key & 1023), 4 * ((key >> 10) & 1023), 4 * ((key >> 20) & 1023)]
 }
 
 // The target's cells from one on. Only those that the brick can reach mean anything.
@@ -29,20 +33,52 @@ pub inline fn Hit.target_brick(self, first: Cell) -> Brick {
   brick_at(@target, first[0] - x, first[1] - y, first[2] - z)
 }
 
-// Returns the bricks that may touch, in order of z, y and x. Each pose is in the other body's grid.
-pub simd fn find_hits(probe: Body, target: Body, probe_pose: Pose, target_pose: Pose) -> List<Hit> {
-  halves = times(target.size, half)
-  (center, reach) = (target_pose.to_world(halves), plus(target_pose.reach(halves), [margin; 3]))
-  (low, high) = (cell_at(minus(center, reach)), cell_at(plus(center, reach)))
-  var first = [0; 3], last = [0; 3]
-  for axis in 0..3 {
-    first[axis] = max(low[axis], 0) >> 2
-    last[axis] = min(high[axis], probe.size[axis] - 1) >> 2
+// The part of each body's grid in which they may touch, if there is any.
+pub simd fn find_overlap(first: Body, second: Body, frames: Frames) -> Overlap? {
+  overlap.find(
+    extent_under(first, second, frames.second_in_first),
+    extent_under(second, first, frames.first_in_second),
+    frames,
+  )
+}
+
+inline fn extent_under(body: Body, other: Body, frame: Frame) -> Extent {
+  [width, height, depth] = body.size
+  if min(width, depth) <= wide { return [width, height, depth] }
+  (x, z) = (cells_reached(other, frame, 0), cells_reached(other, frame, 2))
+  [width, body.height_within(x.0, x.1, z.0, z.1), depth]
+}
+
+// The first and last cells that a body's grid reaches on an axis of the other's, and one more each
+// way.
+inline fn cells_reached(body: Body, frame: Frame, axis: Int) -> (Int, Int) {
+  var low = 0, high = 0
+  for own in 0..3 {
+    reach = body.size[own] * frame.axes[own][axis]
+    (low, high) = (low + min(reach, 0), high + max(reach, 0))
   }
 
+  origin = Int(frame.origin[axis]) * (fine_one / one)
+  (((origin + low) >> 30) - 1, ((origin + high) >> 30) + 1)
+}
+
+// Returns the bricks that may touch, in order of z, y and x. The frame is the probe's.
+pub simd fn find_hits(
+  probe: Body,
+  target: Body,
+  frame: Frame,
+  in_probe: Region,
+  in_target: Region,
+) -> List<Hit> {
+  first = [Int(in_probe.first[0]) >> 2, Int(in_probe.first[1]) >> 2, Int(in_probe.first[2]) >> 2]
+  last = [
+    last_brick(probe, in_probe, 0),
+    last_brick(probe, in_probe, 1),
+    last_brick(probe, in_probe, 2),
+  ]
   if (first[0] > last[0]) | (first[1] > last[1]) | (first[2] > last[2]) { return [] }
 
-  stencil = Stencil.new(probe_pose)
+  stencil = Stencil.new(frame, in_target)
   var hits = List<Hit>()
   for z in (first[2] & ~3)..=last[2] by 4 {
     for y in (first[1] & ~3)..=last[1] by 4 {
@@ -52,10 +88,9 @@ pub simd fn find_hits(probe: Body, target: Body, probe_pose: Pose, target_pose: 
         sharp = probe.sharp_bricks([x >> 2, y >> 2, z >> 2])
           & in_row
           & layers_between(0, first[0] - x, last[0] - x)
-        if sharp == 0 { continue }
-        brick.each_cell(near_bricks(sharp, [x, y, z], target, probe_pose, stencil), place => {
-          add_hit(edit hits, plus([x, y, z], place), probe, target, probe_pose, stencil)
-        })
+        if sharp != 0 {
+          search_sector(edit hits, probe, target, stencil, u32(x + (y << 10) + (z << 20)), sharp)
+        }
       }
     }
   }
@@ -64,65 +99,73 @@ pub simd fn find_hits(probe: Body, target: Body, probe_pose: Pose, target_pose: 
   hits
 }
 
+inline fn last_brick(body: Body, region: Region, axis: Int) -> Int {
+  min(Int(region.last[axis]), body.size[axis] - 1) >> 2
+}
+
 inline fn layers_between(axis: Int, first: Int, last: Int) -> Brick {
   brick.layers(axis, max(first, 0), min(last, 3))
 }
 
-// Which of some bricks of a sector come near any brick of the target that isn't empty.
-inline fn near_bricks(
-  bricks: Brick,
-  first: [Int; 3],
+// Adds the hits among some bricks of a sector, given the key of its first.
+simd fn search_sector(
+  edit hits: List<Hit>,
+  probe: Body,
   target: Body,
-  pose: Pose,
   stencil: Stencil,
-) -> Brick {
-  var low = [0; 3]
-  for axis in 0..3 {
-    low[axis] = (brick_corner(pose, first, axis) + low_bound(pose, axis)) >> (30 - step_bits)
-  }
+  first: u32,
+  sharp: Brick,
+) {
+  low = stencil.sector_low(first_cell(first))
+  var bricks = sharp & stencil.within_region(low)
+  if bricks.count_ones() >= few_bricks { bricks &= near_bricks(target, stencil, low) }
 
-  in_grid = bricks & stencil.within(low, times(target.size, 8))
-  if in_grid == 0 { return 0 }
-  in_grid & stencil.near_filled(low, rows_of(target.brick_window(whole(low))))
+  while bricks != 0 {
+    add_hit(edit hits, probe, target, stencil, first, low, bricks.trailing_zeros())
+    bricks &= bricks - 1
+  }
+}
+
+inline fn near_bricks(target: Body, stencil: Stencil, low: [Position; 4]) -> Brick {
+  steps = [Int(low[0]) >> 7, Int(low[1]) >> 7, Int(low[2]) >> 7]
+  start = whole(steps)
+  if not 3.all_below(axis => -8 <= start[axis] and 4 * start[axis] < target.size[axis]) { return 0 }
+  stencil.near_filled(steps, rows_of(target.brick_window(start)))
 }
 
 inline fn add_hit(
   edit hits: List<Hit>,
-  place: [Int; 3],
   probe: Body,
   target: Body,
-  pose: Pose,
   stencil: Stencil,
+  first: u32,
+  low: [Position; 4],
+  bit: brick.Bit,
 ) {
-  var low = [0; 3]
-  for axis in 0..3 {
-    low[axis] = (4 * brick_corner(pose, place, axis) + low_bound(pose, axis)) >> (30 - step_bits)
+  steps = stencil.brick_low(low, bit)
+  start = whole(steps)
+  if not (-8 <= start[0] < target.size[0]
+      and -8 <= start[1] < target.size[1]
+      and -8 <= start[2] < target.size[2]) {
+    return
   }
 
-  start = whole(low)
-  if not 3.all_below(axis => -8 <= start[axis] < target.size[axis]) { return }
   reached = rows_of(target.cell_window(start))
-  near = stencil.near_filled(low, reached)
+  near = stencil.near_filled(steps, reached)
   if near == 0 { return }
 
-  around = probe.cells_around(times(place, 4))
+  [x, y, z] = brick.cell_of(bit)
+  key = first | u32(x + (y << 10) + (z << 20))
+  around = probe.cells_around(first_cell(key))
   cells = near & brick_at(rows_of(classes.sharp_cells(around)), 1, 1, 1)
   if cells == 0 { return }
   hits.push(Hit {
     probe: rows_of(around),
     target: reached,
     cells,
-    key: u32(place[0] + (place[1] << 10) + (place[2] << 20)),
+    key,
     target_start: [i32(start[0]), i32(start[1]), i32(start[2])],
   })
 }
 
-// Where a brick's first corner is on one of the target's axes, if a brick's side is fine_one.
-inline fn brick_corner(pose: Pose, place: [Int; 3], axis: Int) -> Int {
-  [x, y, z] = pose.axes
-  pose.origin[axis] * (1 << 12) + place[0] * x[axis] + place[1] * y[axis] + place[2] * z[axis]
-}
-
-inline fn whole(steps: [Int; 3]) -> [Int; 3] {
-  [steps[0] >> step_bits, steps[1] >> step_bits, steps[2] >> step_bits]
-}
+inline fn whole(steps: [Int; 3]) -> [Int; 3] { [steps[0] >> 5, steps[1] >> 5, steps[2] >> 5] }

@@ -1,18 +1,24 @@
 import random
 import ./model { random_placed }
-import ./fixed { half, one }
+import ./fixed { half }
 import ./touch
 import ./plain/plain_contact
 import ./plain/plain_pose
-import ./pose { Quaternion }
+import ./pose { Pose, Quaternion }
 import ./samples { all_cells, solid }
 import ./grid { max_side }
 
 fn expect_the_same(probe: Body, probe_pose: Pose, target: Body, target_pose: Pose) -> Size {
-  in_target = probe_pose.seen_from(target_pose) else panic("they're near each other")
-  in_probe = target_pose.seen_from(probe_pose) else panic("they're near each other")
-  touches = touch.find_touches(probe, target, in_target, in_probe)
-  unskipped = plain_contact.find_touches(probe, target, plain_pose.Pose.of(in_target))
+  frames = Frames.new(probe_pose, target_pose)
+  touches = if find_overlap(probe, target, frames) is some(shared) {
+    touch.find_touches(probe, target, frames.first_in_second, shared.in_first, shared.in_second)
+  } else {
+    []
+  }
+
+  in_target = plain_pose.Pose.of(probe_pose).seen_from(plain_pose.Pose.of(target_pose))
+    else panic("they're near each other")
+  unskipped = plain_contact.find_touches(probe, target, in_target)
   expect "{touches}" == "{unskipped}"
   touches.size
 }

@@ -8,7 +8,7 @@ import ./fixed {
   Direction, Vector, cross, dot, fine_one, half, minus, plus, project, round_fine, times, unsigned,
 }
 
-import ./pose { Pose }
+import ./frame { Frame }
 
 const line_count = 15
 
@@ -29,19 +29,19 @@ pub data Push { way: Way, distance: Int }
 pub data Line { in_first: Direction, in_second: Direction }
 
 // `second` is the second body's pose in the first one's grid.
-pub type Separator { second: Pose, lines: [Line; line_count] }
+pub type Separator { second: Frame, lines: [Line; line_count] }
 
 // Two blocks, as their sizes and the vector from the first one's center to the second one's.
 pub type Layout { offset: Vector, first_size: [Int; 3], second_size: [Int; 3] }
 
-pub fn Separator.new(second: Pose) -> Separator {
+pub fn Separator.new(second: Frame) -> Separator {
   // A pair of parallel edges leaves its line as a copy of the first, which never wins a tie.
   var lines = [line_along(grid_axes[0], second); line_count]
   for i in 0..3 {
     lines[i] = line_along(grid_axes[i], second)
-    lines[3 + i] = Line { in_first: second.axes[i], in_second: grid_axes[i] }
+    lines[3 + i] = Line { in_first: second.directions()[i], in_second: grid_axes[i] }
     for j in 0..3 {
-      across = cross([Int(i == 0), Int(i == 1), Int(i == 2)], second.axes[j])
+      across = cross([Int(i == 0), Int(i == 1), Int(i == 2)], second.directions()[j])
       sine = dot(across, across).isqrt()
       if sine < least_sine { continue }
       [x, y, z] = times(across, fine_one)
@@ -80,7 +80,7 @@ pub inline fn Separator.line(self, way: Way) -> Line {
 
 pub inline fn Separator.layout(self, first: Block, second: Block) -> Layout {
   Layout {
-    offset: minus(@second.to_world(center(second)), center(first)),
+    offset: minus(@second.place(center(second)), center(first)),
     first_size: minus(first.high, first.low),
     second_size: minus(second.high, second.low),
   }
@@ -95,8 +95,8 @@ inline fn measure(layout: Layout, line: Line) -> (Int, Int) {
   (widths * half, dot(layout.offset, line.in_first))
 }
 
-inline fn line_along(in_first: Direction, second: Pose) -> Line {
-  Line { in_first, in_second: project(second.axes, in_first) }
+inline fn line_along(in_first: Direction, second: Frame) -> Line {
+  Line { in_first, in_second: project(second.directions(), in_first) }
 }
 
 inline fn center(block: Block) -> Vector { times(plus(block.low, block.high), half) }

@@ -4,7 +4,7 @@ import ./model { overlap, overlap_along, random_placed, to_point }
 test "the push is the shortest that parts two boxes" (seed: u32) {
   var rng = random.new(seed)
   (a, b) = (random_placed(edit rng, 6), random_placed(edit rng, 6))
-  separator = Separator.new(b.pose().seen_from(a.pose()) else panic("they're near each other"))
+  separator = Separator.new(frame.Frames.new(a.pose(), b.pose()).second_in_first)
   push = separator.shortest_push(
     Block { low: [0; 3], high: a.size },
     Block { low: [0; 3], high: b.size },

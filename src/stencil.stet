@@ -4,24 +4,38 @@
 // A cube stands for the box that bounds it on the grid's axes, and every rounding widens that box.
 
 import masks
-import ./brick { Brick }
-import ./fixed { fine_one }
-import ./pose { Pose }
+import ./brick { Bit, Brick }
+import ./fixed { fine_one, one }
+import ./frame { Frame }
+import ./overlap { Region }
 import ./window { Rows, bytes_by }
 
-// Lengths here are in steps, of which a cube's side has 32.
-pub const step_bits = 5
-
-// Bounds are widened by more than the tolerance and the stencil's own error together.
-const margin = fine_one / 256
-
-// A cube is at most the square root of 3 wide, so a block always fits in a window's 256 steps.
+// Bytes count in steps, of which a cube's side has 32. A cube is at most the square root of 3 wide,
+// so a block always fits in a window's 256 steps.
 type Lead = u8 where it <= 166
 type Width = u8 where 32 <= it <= 58
 
-// On each of the grid's axes, `leads` are the steps from the block's low bound to each cube's, and
-// `widths` are those from there to the cube's high bound.
-pub type Stencil { leads: [[Lead; 64]; 3], widths: [Width; 3] }
+// Sectors are placed more finely, in ticks. A brick's side has 4,096 and a cell's 1,024.
+const cell_ticks = 1024
+pub type Position = i32 where -(1 << 26) <= it <= 1 << 26
+
+// In ticks. It's more than the tolerance and the error of the floats together.
+const margin = 8
+
+// On each of the grid's axes, `leads` are the steps from the block's low bound to each cube's,
+// `fine_leads` are the same in ticks, and `widths` are the steps from there to the cube's high
+// bound. `first_low` is the low bound of the first sector, and `slopes` are how far it moves for
+// each cell. A brick is in the region if its low bound is at least `least` and less than `too_far`,
+// in steps.
+pub type Stencil {
+  leads: [[Lead; 64]; 3],
+  fine_leads: [[u16; 64]; 3],
+  slopes: [[F32; 4]; 3],
+  first_low: [F32; 4],
+  least: [Position; 4],
+  too_far: [Position; 4],
+  widths: [Width; 3],
+}
 
 // For each axis of a block, its cubes' layers counted from the near end, and from the far end.
 const layers = [layers_along(1), layers_along(4), layers_along(16)]
@@ -42,49 +56,89 @@ type Slope = u16 where it <= 4096
 const bits_from = bytes_by(k => (0xff << (k / 8)) & 0xff)
 const bits_up_to = bytes_by(k => 0xff >> (7 - k / 8))
 
-pub inline fn Stencil.new(pose: Pose) -> Stencil {
+pub inline fn Stencil.new(frame: Frame, region: Region) -> Stencil {
+  var slopes = [[F32(0); 4]; 3], first_low = [F32(0); 4]
+  for k in 0..4 {
+    first_low[k] = F32(frame.origin[k]) * (F32(cell_ticks) / F32(one)) - F32(margin)
+  }
+
+  for own in 0..3 {
+    for k in 0..4 {
+      slopes[own][k] = F32(frame.axes[own][k]) * (F32(cell_ticks) / F32(fine_one))
+      first_low[k] += F32(min(frame.axes[own][k], 0)) * (F32(16 * cell_ticks) / F32(fine_one))
+    }
+  }
+
+  (x, y, z) = (leads_on(frame, 0), leads_on(frame, 1), leads_on(frame, 2))
+  (first, last) = (region.first, region.last)
   Stencil {
-    leads: [leads_on(pose, 0), leads_on(pose, 1), leads_on(pose, 2)],
-    widths: [width_on(pose, 0), width_on(pose, 1), width_on(pose, 2)],
+    leads: [x.0, y.0, z.0],
+    fine_leads: [x.1, y.1, z.1],
+    slopes,
+    first_low,
+    least: [8 * first[0] - i32(x.2), 8 * first[1] - i32(y.2), 8 * first[2] - i32(z.2), 0],
+    too_far: [8 * last[0] + 8, 8 * last[1] + 8, 8 * last[2] + 8, 0],
+    widths: [x.2, y.2, z.2],
   }
 }
 
-inline fn leads_on(pose: Pose, axis: Int) -> [Lead; 64] {
-  (x, y, z) = (pose.axes[0][axis], pose.axes[1][axis], pose.axes[2][axis])
-  (x_layers, y_layers, z_layers) =
-    (layers[0][Int(x < 0)], layers[1][Int(y < 0)], layers[2][Int(z < 0)])
+inline fn leads_on(frame: Frame, axis: Int) -> ([Lead; 64], [u16; 64], Width) {
+  (x, y, z) = (frame.axes[0][axis], frame.axes[1][axis], frame.axes[2][axis])
+  x_layers = layers[0][Int(x < 0)]
+  y_layers = layers[1][Int(y < 0)]
+  z_layers = layers[2][Int(z < 0)]
   (x_slope, y_slope, z_slope) = (slope(x), slope(y), slope(z))
-  var leads = [Lead(0); 64]
+  width: FineWidth = x_slope + y_slope + z_slope
+  var leads = [Lead(0); 64], fine_leads = [u16(0); 64]
   for k in 0..64 {
-    leads[k] = u8((x_layers[k] * x_slope + y_layers[k] * y_slope + z_layers[k] * z_slope) >> 7)
+    lead = x_layers[k] * x_slope + y_layers[k] * y_slope + z_layers[k] * z_slope
+    (leads[k], fine_leads[k]) = (u8(lead >> 7), lead)
   }
 
-  leads
+  // One extra step makes up for the margin and the slopes' rounding, and two for rounding down the
+  // block's bound, the lead and the width.
+  (leads, fine_leads, u8((width >> 7) + 3))
 }
+
+type FineWidth = u16 where 4090 <= it <= 7100
 
 inline fn slope(part: Int) -> Slope { u16(part.abs() >> 18) }
 
-inline fn width_on(pose: Pose, axis: Int) -> Width {
-  width = pose.axes[0][axis].abs() + pose.axes[1][axis].abs() + pose.axes[2][axis].abs()
+// The low bound of the sector that begins at a cell.
+pub inline fn Stencil.sector_low(self, first: [Int; 3]) -> [Position; 4] {
+  (x, y, z) = (F32(first[0]), F32(first[1]), F32(first[2]))
+  var low = [Position(0); 4]
+  for k in 0..4 {
+    ticks = (@first_low[k] + x * @slopes[0][k]) + (y * @slopes[1][k] + z * @slopes[2][k])
+    low[k] = i32(ticks.to_int_clamped(-(1 << 26), 1 << 26))
+  }
 
-  // The extra steps make up for rounding down the block's bound, the lead and this.
-  u8(((width + 2 * margin) >> (30 - step_bits)) + 2)
+  low
 }
 
-// How far a block's low bound is from its first corner on one axis, if a cube's side is fine_one.
-pub inline fn low_bound(pose: Pose, axis: Int) -> Int {
-  4 * (min(pose.axes[0][axis], 0) + min(pose.axes[1][axis], 0) + min(pose.axes[2][axis], 0))
-    - margin
+// The low bound of one of a sector's bricks, in steps of a cell.
+pub inline fn Stencil.brick_low(self, sector: [Position; 4], bit: Bit) -> [Int; 3] {
+  [
+    (Int(sector[0]) + @fine_leads[0][bit]) >> 5,
+    (Int(sector[1]) + @fine_leads[1][bit]) >> 5,
+    (Int(sector[2]) + @fine_leads[2][bit]) >> 5,
+  ]
 }
 
-// The cubes that reach into a grid, given the block's low bound and the grid's size in steps.
-pub inline fn Stencil.within(self, low: [Int; 3], size: [Int; 3]) -> Brick {
-  @within_on(0, low[0], size[0]) & @within_on(1, low[1], size[1]) & @within_on(2, low[2], size[2])
+// The bricks of a sector that reach into the region.
+pub inline fn Stencil.within_region(self, sector: [Position; 4]) -> Brick {
+  var least = [i32(0); 4], too_far = [i32(0); 4]
+  for k in 0..4 {
+    least[k] = (@least[k] - (sector[k] >> 7)).clamp(0, 255)
+    too_far[k] = (@too_far[k] - (sector[k] >> 7)).clamp(0, 255)
+  }
+
+  @leads_between(0, u8(least[0]), u8(too_far[0]))
+    & @leads_between(1, u8(least[1]), u8(too_far[1]))
+    & @leads_between(2, u8(least[2]), u8(too_far[2]))
 }
 
-inline fn Stencil.within_on(self, axis: Int, low: Int, size: Int) -> Brick {
-  least = u8((-low - @widths[axis]).clamp(0, 255))
-  too_far = u8((size - low).clamp(0, 255))
+inline fn Stencil.leads_between(self, axis: Int, least: u8, too_far: u8) -> Brick {
   masks.bitmask_x64(k => (@leads[axis][k] >= least) & (@leads[axis][k] < too_far))
 }
 

@@ -10,7 +10,8 @@ import ./span { Block }
 import ./window { Rows, brick_at, rows_of }
 import ./brick { Axis, Brick }
 import ./fixed { Vector, cell_at, half, minus, one, plus, times }
-import ./pose { Pose }
+import ./frame { Frame }
+import ./overlap { Region }
 
 // Surfaces that are this close count as touching, so that rounding can't part two that are flush.
 pub const tolerance = 8
@@ -28,7 +29,7 @@ pub data Touch {
 
 // Where the probe is in the target's grid. `reach` is how far one of its cells extends from its
 // center on each of the target's axes, with room for the tolerance and for rounding.
-pub data Placement { pose: Pose, reach: Vector }
+pub data Placement { pose: Frame, reach: Vector }
 
 // A window holds the 3 by 3 by 3 cells around this one, in the first three layers of a brick.
 const middle = 1 + 4 + 16
@@ -36,32 +37,43 @@ const middle = 1 + 4 + 16
 // The middle cell of a window, and then the cells that share a face, an edge or a vertex with it.
 const rings: [Brick; 4] = [0x0000_0020_0000, 0x0020_0252_0020, 0x0252_0505_0252, 0x0505_0000_0505]
 
-pub fn Placement.new(pose: Pose) -> Placement {
-  Placement { pose, reach: plus(pose.reach([half; 3]), [2 * tolerance; 3]) }
+pub fn Placement.new(pose: Frame) -> Placement {
+  Placement {
+    pose,
+    reach: plus(
+      [
+        fixed.round_fine(pose.width(0) * half),
+        fixed.round_fine(pose.width(1) * half),
+        fixed.round_fine(pose.width(2) * half),
+      ],
+      [2 * tolerance; 3],
+    ),
+  }
 }
 
 // Where a vertex of the probe's grid is. Cells that share the vertex get exactly the same answer,
 // so no touch can slip between two pieces of one edge.
-inline fn Placement.vertex(self, vertex: Cell) -> Vector { @pose.to_world(times(vertex, one)) }
+inline fn Placement.vertex(self, vertex: Cell) -> Vector { @pose.place(times(vertex, one)) }
 
 inline fn Placement.center(self, cell: Cell) -> Vector {
-  @pose.to_world(plus(times(cell, one), [half; 3]))
+  @pose.place(plus(times(cell, one), [half; 3]))
 }
 
 // Returns the touches of all the probe's corners and edges. Each pose is in the other body's grid.
 pub simd fn find_touches(
   probe: Body,
   target: Body,
-  probe_pose: Pose,
-  target_pose: Pose,
+  probe_pose: Frame,
+  in_probe: Region,
+  in_target: Region,
 ) -> List<Touch> {
-  hits = search.find_hits(probe, target, probe_pose, target_pose)
+  hits = search.find_hits(probe, target, probe_pose, in_probe, in_target)
   if hits.is_empty() { return [] }
   placement = Placement.new(probe_pose)
   var touches = List<Touch>()
   for hit in hits {
     brick.each_cell(hit.cells, cell => {
-      add_touches(edit touches, hit, placement, plus(hit.first_cell(), cell))
+      add_touches(edit touches, hit, placement, plus(search.first_cell(hit.key), cell))
     })
   }
 

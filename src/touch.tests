@@ -1,15 +1,17 @@
 import random
 import ./model { Placed, do_overlap, random_placed, to_point }
+import ./pose { Pose }
 import ./samples { all_cells, solid }
 
-fn touches_of(probe: Body, target: Body, pose: Pose) -> List<Touch> {
-  back = Pose.new([0; 3]).seen_from(pose) else panic("they're near each other")
-  find_touches(probe, target, pose, back)
+fn touches_of(probe: Body, target: Body, pose: Pose, target_pose: Pose? = none) -> List<Touch> {
+  frames = frame.Frames.new(pose, target_pose else Pose.new([0; 3]))
+  shared = search.find_overlap(probe, target, frames) else return []
+  find_touches(probe, target, frames.first_in_second, shared.in_first, shared.in_second)
 }
 
 fn world_points(probe: Placed, target: Placed) -> List<Vector> {
-  pose = probe.pose().seen_from(target.pose()) else panic("they're near each other")
-  touches_of(probe.body(), target.body(), pose).map(touch => target.pose().to_world(touch.point))
+  touches = touches_of(probe.body(), target.body(), probe.pose(), target.pose())
+  touches.map(touch => target.pose().to_world(touch.point))
 }
 
 test "a box on a floor touches it at its four lower vertices, and nowhere between them" {

@@ -1,0 +1,14 @@
+import ./fixed { minus, times }
+import ./pose { Quaternion, max_coordinate }
+
+test "a point is in the same place by way of another pose" (a: [i16; 3], b: [i16; 3]) {
+  first = Pose.new([9 * one, 0, -one], Quaternion { w: 50, x: a[0], y: a[1], z: a[2] })
+  second = Pose.new([0, 4000 * one, 0], Quaternion { w: 50, x: b[0], y: b[1], z: b[2] })
+  point = times([100, 20, 3], one)
+  seen = Frames.new(first, second).first_in_second
+  expect pose.is_within(minus(second.to_world(seen.place(point)), first.to_world(point)), 3)
+}
+
+test "the ends of the world are far apart" {
+  expect are_far_apart(Pose.new([max_coordinate; 3]), Pose.new([-max_coordinate; 3]))
+}

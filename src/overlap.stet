@@ -1,0 +1,177 @@
+// Bounds the space that two turned boxes share, in each one's own grid. Two bodies that have just
+// met share only a few cells, so this rules out nearly all of their bricks at once.
+//
+// Every vertex of that space is on an edge of one box and inside the other. So each box's 12 edges
+// are clipped to the other box, one in each lane, and the bounds are those of what's left of them.
+
+import ./fixed { fine_one, one }
+import ./frame { Frame, Frames }
+import ./grid { max_side }
+
+// A body's box reaches from its grid's first corner to here.
+pub type Extent = [Int; 3]
+
+pub type Bound = i32 where 0 <= it < max_side
+
+// The cells from `first` to `last`, including both. They may go one past the end of the box.
+pub data Region { first: [Bound; 3], last: [Bound; 3] }
+
+pub data Overlap { in_first: Region, in_second: Region }
+
+// In cells. The floats here are out by less than a third of this, even for the longest bodies. A
+// box is widened by it for its edges, and by twice as much for clipping, so no vertex is lost.
+const margin: F32 = 0.03125
+
+type Lanes = [F32; 16]
+
+// Four edges run along x, four along y and four along z. The last four lanes repeat those before.
+const runs_along: [Lanes; 3] = [
+  [1, 1, 1, 1, 0, 0, 0, 0, 0, 0, 0, 0, 0, 0, 0, 0],
+  [0, 0, 0, 0, 1, 1, 1, 1, 0, 0, 0, 0, 0, 0, 0, 0],
+  [0, 0, 0, 0, 0, 0, 0, 0, 1, 1, 1, 1, 1, 1, 1, 1],
+]
+
+const starts_high: [Lanes; 3] = [
+  [0, 0, 0, 0, 0, 1, 0, 1, 0, 0, 1, 1, 0, 0, 1, 1],
+  [0, 0, 1, 1, 0, 0, 0, 0, 0, 1, 0, 1, 0, 1, 0, 1],
+  [0, 1, 0, 1, 0, 0, 1, 1, 0, 0, 0, 0, 0, 0, 0, 0],
+]
+
+// It's added to a slope so that none is 0, and is far smaller than any other.
+const tiny: F32 = 1e-12
+
+// How far an edge reaches if none of it is left.
+const nowhere: F32 = -1e9
+
+// Returns none if the boxes are apart.
+pub inline fn find(first: Extent, second: Extent, frames: Frames) -> Overlap? {
+  (a, b) = clip_edges(first, second, frames.first_in_second)
+  (c, d) = clip_edges(second, first, frames.second_in_first)
+  var in_first = [F32(0); 16], in_second = [F32(0); 16], ends = [Bound(0); 16]
+  for k in 0..16 {
+    (in_first[k], in_second[k]) = (greater(a[k], d[k]), greater(b[k], c[k]))
+  }
+
+  reaches = fold(in_first, in_second)
+  if reaches[0] < nowhere / 2.0 { return none }
+  for k in 0..16 {
+    ends[k] = i32((reaches[k] * signs[k]).to_int_clamped(0, max_side - 1))
+  }
+
+  Overlap {
+    in_first: Region { first: [ends[0], ends[2], ends[4]], last: [ends[1], ends[3], ends[5]] },
+    in_second: Region { first: [ends[8], ends[10], ends[12]], last: [ends[9], ends[11], ends[13]] },
+  }
+}
+
+const signs: Lanes = [-1, 1, -1, 1, -1, 1, -1, 1, -1, 1, -1, 1, -1, 1, -1, 1]
+
+// Returns how far the clipped edges reach in their own grid, and in the other. Each has two lanes
+// for going back along x, two for going forward, and then the same for y and z.
+inline fn clip_edges(own: Extent, other: Extent, frame: Frame) -> (Lanes, Lanes) {
+  var parts = [F32(0); 16], sides = [F32(0); 3], starts = [[F32(0); 16]; 3]
+  for k in 0..16 {
+    parts[k] =
+      F32(if k < 12 { frame.axes[k / 4][k % 4] } else { frame.origin[k % 4] }) * scales[k] + tiny
+  }
+
+  for axis in 0..3 {
+    sides[axis] = F32(own[axis]) + 2.0 * margin
+    for k in 0..16 {
+      starts[axis][k] = starts_high[axis][k] * sides[axis] - margin
+    }
+  }
+
+  // `enters` and `leaves` are distances along each edge.
+  var enters = [F32(0); 16], leaves = [F32(0); 16]
+  var placed = [[F32(0); 16]; 3], slopes = [[F32(0); 16]; 3], inverses = [F32(0); 16]
+  for k in 0..16 {
+    inverses[k] = 1.0 / parts[k]
+    leaves[k] =
+      runs_along[0][k] * sides[0] + runs_along[1][k] * sides[1] + runs_along[2][k] * sides[2]
+  }
+
+  for axis in 0..3 {
+    end = F32(other[axis]) + 2.0 * margin
+    for k in 0..16 {
+      at = parts[12 + axis]
+        + starts[0][k] * parts[axis]
+        + (starts[1][k] * parts[4 + axis] + starts[2][k] * parts[8 + axis])
+      inverse = inverses[4 * min(k / 4, 2) + axis]
+      (to_low, to_high) = ((-2.0 * margin - at) * inverse, (end - at) * inverse)
+      enters[k] = greater(enters[k], lesser(to_low, to_high))
+      leaves[k] = lesser(leaves[k], greater(to_low, to_high))
+      (placed[axis][k], slopes[axis][k]) = (at, parts[4 * min(k / 4, 2) + axis])
+    }
+  }
+
+  (reaches_of(starts, runs_along, enters, leaves), reaches_of(placed, slopes, enters, leaves))
+}
+
+const fine: F32 = 1.0 / F32(fine_one)
+const fixed_point: F32 = 1.0 / F32(one)
+
+const scales: Lanes = [
+  fine,
+  fine,
+  fine,
+  0,
+  fine,
+  fine,
+  fine,
+  0,
+  fine,
+  fine,
+  fine,
+  0,
+  fixed_point,
+  fixed_point,
+  fixed_point,
+  0,
+]
+
+inline fn reaches_of(
+  starts: [Lanes; 3],
+  slopes: [Lanes; 3],
+  enters: Lanes,
+  leaves: Lanes,
+) -> Lanes {
+  var both = [[F32(0); 16]; 3]
+  for axis in 0..3 {
+    var back = [F32(0); 16], forward = [F32(0); 16]
+    for k in 0..16 {
+      middle = starts[axis][k] + slopes[axis][k] * ((enters[k] + leaves[k]) * 0.5)
+      radius = slopes[axis][k].abs() * ((leaves[k] - enters[k]) * 0.5)
+      back[k] = if enters[k] <= leaves[k] { radius - middle } else { nowhere }
+      forward[k] = if enters[k] <= leaves[k] { radius + middle } else { nowhere }
+    }
+
+    both[axis] = fold(back, forward)
+  }
+
+  fold(fold(both[0], both[1]), fold(both[2], both[2]))
+}
+
+// The greater of each two neighboring lanes, with those of `a` first.
+inline fn fold(a: Lanes, b: Lanes) -> Lanes {
+  var even = [F32(0); 16], odd = [F32(0); 16]
+  for k in 0..16 {
+    even[k] = if k < 8 { a[2 * k % 16] } else { b[2 * k % 16] }
+  }
+
+  for k in 0..16 {
+    odd[k] = if k < 8 { a[(2 * k + 1) % 16] } else { b[(2 * k + 1) % 16] }
+  }
+
+  for k in 0..16 { even[k] = greater(even[k], odd[k]) }
+  even
+}
+
+// These take one instruction, where `min` and `max` take three to handle a NaN.
+inline fn greater(a: F32, b: F32) -> F32 {
+  if a > b { a } else { b }
+}
+
+inline fn lesser(a: F32, b: F32) -> F32 {
+  if a < b { a } else { b }
+}
