@@ -10,7 +10,8 @@ import ./frame { Frames }
 import ./search
 import ./pose { Pose }
 import ./separation { Push, Separator, way_count }
-import ./touch { Touch, tolerance }
+import ./cube { tolerance }
+import ./touch { Touches }
 
 pub data Contact {
   // In the world. It's on an edge or a vertex of one body, and in or on the other.
@@ -51,16 +52,39 @@ pub simd fn find_all(
   frames = Frames.new(first_pose, second_pose)
   second_in_first = frames.second_in_first
   shared = search.find_overlap(first, second, frames) else return []
-  in_first = touch.find_touches(second, first, second_in_first, shared.in_second, shared.in_first)
-  in_second =
-    touch.find_touches(first, second, frames.first_in_second, shared.in_first, shared.in_second)
-  if in_first.is_empty() and in_second.is_empty() { return [] }
+  var found = Touches {}
+  found.add(
+    search.find_hits(second, first, second_in_first, shared.in_second, shared.in_first),
+    second_in_first,
+  )
+  in_first = found.touches.size
+  found.add(
+    search.find_hits(first, second, frames.first_in_second, shared.in_first, shared.in_second),
+    frames.first_in_second,
+  )
+  if found.touches.is_empty() { return [] }
 
   separator = Separator.new(second_in_first)
   var candidates = List<Candidate>()
-  candidates.reserve(in_first.size + in_second.size)
-  add_candidates(edit candidates, first, second, separator, :first, in_first)
-  add_candidates(edit candidates, first, second, separator, :second, in_second)
+  candidates.reserve(found.touches.size)
+  add_candidates(
+    edit candidates,
+    first,
+    second,
+    separator,
+    :first,
+    found.meetings,
+    found.touches[..in_first],
+  )
+  add_candidates(
+    edit candidates,
+    first,
+    second,
+    separator,
+    :second,
+    found.meetings,
+    found.touches[in_first..],
+  )
   drop_hidden(edit candidates, separator)
   drop_waterline(edit candidates)
 
@@ -86,12 +110,15 @@ simd fn add_candidates(
   second: Body,
   separator: Separator,
   target: Side,
-  touches: [Touch],
+  meetings: [touch.Meeting],
+  touches: [touch.Touch],
 ) {
-  for group in touches.chunks_by(touch => (touch.probe_cell, touch.target_cell)) {
+  for group in touches.chunks_by(other => other.meeting) {
+    touch.Meeting { probe_cell: [a, b, c, _], target_cell: [d, e, f, _], is_buried } =
+      meetings[group[0].meeting]
     (first_cell, second_cell) = match target {
-      :first => (group[0].target_cell, group[0].probe_cell)
-      :second => (group[0].probe_cell, group[0].target_cell)
+      :first => ([Int(d), Int(e), Int(f)], [Int(a), Int(b), Int(c)])
+      :second => ([Int(a), Int(b), Int(c)], [Int(d), Int(e), Int(f)])
     }
 
     (first_span, second_span) = (first.span(first_cell), second.span(second_cell))
@@ -102,7 +129,8 @@ simd fn add_candidates(
       :second => (second_span, times(line.in_second, -1))
     }
 
-    for Touch { point, is_vertex, is_buried, .. } in group {
+    for touch.Touch { point: [x, y, z, _], is_vertex, .. } in group {
+      point = [Int(x), Int(y), Int(z)]
       depth = depth_in(span, point, outward)
       candidates.push(Candidate {
         target,

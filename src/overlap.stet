@@ -7,6 +7,7 @@
 import ./fixed { fine_one, one }
 import ./frame { Frame, Frames }
 import ./grid { max_side }
+import ./lanes { Lanes, greater, lesser }
 
 // A body's box reaches from its grid's first corner to here.
 pub type Extent = [Int; 3]
@@ -21,8 +22,6 @@ pub data Overlap { in_first: Region, in_second: Region }
 // In cells. The floats here are out by less than a third of this, even for the longest bodies. A
 // box is widened by it for its edges, and by twice as much for clipping, so no vertex is lost.
 const margin: F32 = 0.03125
-
-type Lanes = [F32; 16]
 
 // Four edges run along x, four along y and four along z. The last four lanes repeat those before.
 const runs_along: [Lanes; 3] = [
@@ -165,13 +164,4 @@ inline fn fold(a: Lanes, b: Lanes) -> Lanes {
 
   for k in 0..16 { even[k] = greater(even[k], odd[k]) }
   even
-}
-
-// These take one instruction, where `min` and `max` take three to handle a NaN.
-inline fn greater(a: F32, b: F32) -> F32 {
-  if a > b { a } else { b }
-}
-
-inline fn lesser(a: F32, b: F32) -> F32 {
-  if a < b { a } else { b }
 }

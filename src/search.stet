@@ -11,6 +11,7 @@ import ./overlap { Extent, Overlap, Region }
 import ./stencil { Position, Stencil }
 import ./fixed { fine_one, one }
 import ./window { Rows, brick_at, rows_of }
+import ./grid
 
 // A body that's wider than this is only as high as its part that's under the other body.
 const wide = 64
@@ -18,19 +19,15 @@ const wide = 64
 // Fewer bricks than this are quicker to test a cell at a time than to rule out first.
 const few_bricks = 4
 
+pub type Start = i32 where -8 <= it < grid.max_side
+
 // A brick of the probe, and those of its corners and edges that come near the target's cells.
 // `probe` is the window in which the brick begins at 1, 1, 1, and `target` has all that the brick
 // can reach. `key` is the brick's x, y and z in 10 bits each.
-pub data Hit { probe: Rows, target: Rows, cells: Brick, key: u32, target_start: [i32; 3] }
+pub data Hit { probe: Rows, target: Rows, cells: Brick, key: u32, target_start: [Start; 4] }
 
 pub inline fn first_cell(key: u32) -> Cell {
   [4 * (key & 1023), 4 * ((key >> 10) & 1023), 4 * ((key >> 20) & 1023)]
-}
-
-// The target's cells from one on. Only those that the brick can reach mean anything.
-pub inline fn Hit.target_brick(self, first: Cell) -> Brick {
-  [x, y, z] = @target_start
-  brick_at(@target, first[0] - x, first[1] - y, first[2] - z)
 }
 
 // The part of each body's grid in which they may touch, if there is any.
@@ -164,7 +161,7 @@ inline fn add_hit(
     target: reached,
     cells,
     key,
-    target_start: [i32(start[0]), i32(start[1]), i32(start[2])],
+    target_start: [i32(start[0]), i32(start[1]), i32(start[2]), 0],
   })
 }
 

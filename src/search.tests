@@ -1,7 +1,8 @@
 import random
 import ./model { random_placed }
 import ./fixed { half }
-import ./touch
+import ./cube { tolerance }
+import ./probing { touches_of }
 import ./plain/plain_contact
 import ./plain/plain_pose
 import ./pose { Pose, Quaternion }
@@ -9,17 +10,11 @@ import ./samples { all_cells, solid }
 import ./grid { max_side }
 
 fn expect_the_same(probe: Body, probe_pose: Pose, target: Body, target_pose: Pose) -> Size {
-  frames = Frames.new(probe_pose, target_pose)
-  touches = if find_overlap(probe, target, frames) is some(shared) {
-    touch.find_touches(probe, target, frames.first_in_second, shared.in_first, shared.in_second)
-  } else {
-    []
-  }
-
+  touches = touches_of(probe, probe_pose, target, target_pose)
   in_target = plain_pose.Pose.of(probe_pose).seen_from(plain_pose.Pose.of(target_pose))
     else panic("they're near each other")
   unskipped = plain_contact.find_touches(probe, target, in_target)
-  expect "{touches}" == "{unskipped}"
+  expect touches == unskipped
   touches.size
 }
 
@@ -34,7 +29,7 @@ test "a touch across a hairline gap isn't skipped at the side of a brick or of t
   probe = solid([4, 4, 4])
   target = Body.filled_by([each(8, 12); 3], cell => cell.all(n => 4 <= n < 8))
   var position = [4 * one; 3]
-  position[axis] += sign * (4 * one + touch.tolerance)
+  position[axis] += sign * (4 * one + tolerance)
   expect expect_the_same(probe, Pose.new(position), target, Pose.new([0; 3])) > 0
 }
 

@@ -4,208 +4,155 @@
 // target's grid. If two bodies overlap, then a vertex of one is inside the other, or an edge of one
 // passes through the other's surface. So it's enough to find those, with each body as the probe.
 
-import ./body { Body, Cell }
-import ./search { Hit }
-import ./span { Block }
-import ./window { Rows, brick_at, rows_of }
-import ./brick { Axis, Brick }
-import ./fixed { Vector, cell_at, half, minus, one, plus, times }
+import ./brick { Bit, Brick }
+import ./cover { Solid, middle }
+import ./cube { Cube, EdgeSet, Entries, Placement, Points, edge_ends }
+import ./fixed { one }
 import ./frame { Frame }
-import ./overlap { Region }
+import ./search { Hit }
+import ./window { brick_at }
 
-// Surfaces that are this close count as touching, so that rounding can't part two that are flush.
-pub const tolerance = 8
+// A cell's x, y and z, and an unused number that fills out a vector.
+pub type Place = [i32; 4]
 
-// `target_cell` is in the part of the target that was touched, as near to the probe's cell as any.
-// The point is either a vertex of the probe, or a place where one of its edges leaves that part.
-// `is_buried` means that the center of the probe's cell is inside the target's.
-pub data Touch {
-  probe_cell: Cell,
-  target_cell: Cell,
-  point: Vector,
-  is_vertex: Bool,
-  is_buried: Bool,
-}
+// A cell of the probe that touches a solid block of the target. `target_cell` is in that block, as
+// near to the probe's cell as any. `is_buried` means that the center of the probe's cell is inside
+// it.
+pub data Meeting { probe_cell: Place, target_cell: Place, is_buried: Bool }
 
-// Where the probe is in the target's grid. `reach` is how far one of its cells extends from its
-// center on each of the target's axes, with room for the tolerance and for rounding.
-pub data Placement { pose: Frame, reach: Vector }
+// The point is either a vertex of the probe, or a place where one of its edges leaves the block.
+// `meeting` is a position in the list of those.
+pub data Touch { point: [i32; 4], meeting: Size, is_vertex: Bool }
 
-// A window holds the 3 by 3 by 3 cells around this one, in the first three layers of a brick.
-const middle = 1 + 4 + 16
+pub data Touches { meetings: List<Meeting> = [], touches: List<Touch> = [] }
 
-// The middle cell of a window, and then the cells that share a face, an edge or a vertex with it.
-const rings: [Brick; 4] = [0x0000_0020_0000, 0x0020_0252_0020, 0x0252_0505_0252, 0x0505_0000_0505]
+// A cell's exposed edges, and the edges along x that have an exposed vertex at each end.
+data Exposure { edges: EdgeSet = 0, vertices: [EdgeSet; 2] = [0; 2] }
 
-pub fn Placement.new(pose: Frame) -> Placement {
-  Placement {
-    pose,
-    reach: plus(
-      [
-        fixed.round_fine(pose.width(0) * half),
-        fixed.round_fine(pose.width(1) * half),
-        fixed.round_fine(pose.width(2) * half),
-      ],
-      [2 * tolerance; 3],
-    ),
-  }
-}
+// The middle cell's neighbors: the one before it and the one after it, on each axis.
+const neighbor_bits = [
+  [middle - 1, middle + 1],
+  [middle - 4, middle + 4],
+  [middle - 16, middle + 16],
+]
 
-// Where a vertex of the probe's grid is. Cells that share the vertex get exactly the same answer,
-// so no touch can slip between two pieces of one edge.
-inline fn Placement.vertex(self, vertex: Cell) -> Vector { @pose.place(times(vertex, one)) }
+const exposures = list_exposures()
 
-inline fn Placement.center(self, cell: Cell) -> Vector {
-  @pose.place(plus(times(cell, one), [half; 3]))
-}
-
-// Returns the touches of all the probe's corners and edges. Each pose is in the other body's grid.
-pub simd fn find_touches(
-  probe: Body,
-  target: Body,
-  probe_pose: Frame,
-  in_probe: Region,
-  in_target: Region,
-) -> List<Touch> {
-  hits = search.find_hits(probe, target, probe_pose, in_probe, in_target)
-  if hits.is_empty() { return [] }
-  placement = Placement.new(probe_pose)
-  var touches = List<Touch>()
-  for hit in hits {
-    brick.each_cell(hit.cells, cell => {
-      add_touches(edit touches, hit, placement, plus(search.first_cell(hit.key), cell))
-    })
-  }
-
-  touches
-}
-
-// Adds the touches of one corner or edge cell of the probe.
-inline fn add_touches(edit touches: List<Touch>, hit: Hit, placement: Placement, cell: Cell) {
-  center = placement.center(cell)
-  first = minus(cell_at(center), [1; 3])
-  nearby = hit.target_brick(first) & within_reach(minus(center, times(first, one)), placement.reach)
-  if nearby == 0 { return }
-
-  // The nearby cells are covered by a few solid blocks, since a seam between two cells isn't a
-  // surface. Starting from the nearest cells gives a floor and a wall a block each, and each block
-  // takes in the hidden cells where they meet.
-  neighbors = brick_at(hit.probe, cell[0] & 3, cell[1] & 3, cell[2] & 3)
-  var uncovered = nearby
-  for ring in rings {
-    while uncovered & ring != 0 {
-      seed = (uncovered & ring).trailing_zeros()
-      solid = grow(Brick(1) << seed, nearby)
-      uncovered &= ~solid
-      block = Block {
-        low: plus(first, brick.cell_of(solid.trailing_zeros())),
-        high: plus(plus(first, brick.cell_of(solid.bit_width() - 1)), [1; 3]),
-      }
-
-      start = touches.size
-      target_cell = plus(first, brick.cell_of(seed))
-      each_point_in(block, placement, cell, neighbors, (point, is_vertex) => {
-        touch = Touch { probe_cell: cell, target_cell, point, is_vertex, is_buried: seed == middle }
-        if not touches[start..].has(touch) { touches.push(touch) }
-      })
+fn list_exposures() -> [Exposure; 64] {
+  var all = [Exposure {}; 64]
+  for choice in 0..64 {
+    var neighbors: Brick = 0
+    for i in 0..6 {
+      neighbors |= Brick((choice >> i) & 1) << neighbor_bits[i / 2][i % 2]
     }
-  }
-}
 
-// The cells of a window that a cube in its middle cell can reach.
-inline fn within_reach(center: Vector, reach: Vector) -> Brick {
-  low = cell_at(minus(center, reach))
-  high = cell_at(plus(center, reach))
-  brick.layers(0, low[0], high[0])
-    & brick.layers(1, low[1], high[1])
-    & brick.layers(2, low[2], high[2])
-}
-
-// Grows a block of a window's cells in each direction, for as long as it stays solid. A block that
-// would leave the window lands in a fourth layer, which is empty, or falls off the end of the word.
-inline fn grow(seed: Brick, filled: Brick) -> Brick {
-  var block = seed
-  for stride in brick.strides {
-    for _ in 0..2 {
-      if (block <<% stride) & ~filled == 0 { block |= block <<% stride }
-      if (block >> stride) & ~filled == 0 { block |= block >> stride }
-    }
-  }
-
-  block
-}
-
-// Visits the exposed vertices of a cell that are in a block, and the points where its exposed edges
-// leave the block. An edge that carries on into the next cell has nothing to report where it does.
-inline fn each_point_in(
-  block: Block,
-  placement: Placement,
-  cell: Cell,
-  neighbors: Brick,
-  visit: fn(Vector, Bool),
-) {
-  for along in 0..3 {
-    (across, up) = ((along + 1) % 3, (along + 2) % 3)
-    for across_side in 0..2 {
-      if not is_exposed(neighbors, across, across_side) { continue }
-      for up_side in 0..2 {
-        if not is_exposed(neighbors, up, up_side) { continue }
-        var vertex = cell
-        vertex[across] += across_side
-        vertex[up] += up_side
-        start = placement.vertex(vertex)
-        vertex[along] += 1
-        ends = [start, placement.vertex(vertex)]
-        for side in 0..2 {
-          if holds(block, ends[side]) {
-            if is_exposed(neighbors, along, side) { visit(nearest(block, ends[side]), true) }
-          } else if entry(block, ends[side], ends[1 - side]) is some(point) {
-            visit(nearest(block, point), false)
+    edit exposure = all[exposure_index(neighbors)]
+    for edge in 0..12 {
+      if 3.all_below(axis => axis == edge / 4 or is_open(neighbors, edge_ends[0][edge], axis)) {
+        exposure.edges |= EdgeSet(1) << edge
+        for end in 0..2 {
+          if edge < 4 and is_open(neighbors, edge_ends[end][edge], 0) {
+            exposure.vertices[end] |= EdgeSet(1) << edge
           }
         }
       }
     }
   }
+
+  all
 }
 
-// Whether a window's middle cell lacks its neighbor on side 0, before it, or side 1, after it.
-inline fn is_exposed(neighbors: Brick, axis: Axis, side: Int) -> Bool {
-  not brick.has(neighbors, middle + (2 * side - 1) * brick.strides[axis])
+// Whether the middle cell lacks its neighbor on the same side as one of its vertices.
+fn is_open(neighbors: Brick, vertex: Int, axis: Int) -> Bool {
+  not brick.has(neighbors, neighbor_bits[axis][(vertex >> axis) & 1])
 }
 
-inline fn holds(block: Block, point: Vector) -> Bool {
-  3.all_below(
-    axis => block.low[axis] * one - tolerance <= point[axis] <= block.high[axis] * one + tolerance
-  )
+// The product gathers the six neighbors' bits at the top of the word.
+inline fn exposure_index(neighbors: Brick) -> Int {
+  Int(((neighbors & 0x0020_0252_0020) *% 0x0100_0860_0400_0000) >> 58)
 }
 
-inline fn nearest(block: Block, point: Vector) -> Vector {
-  [
-    point[0].clamp(block.low[0] * one, block.high[0] * one),
-    point[1].clamp(block.low[1] * one, block.high[1] * one),
-    point[2].clamp(block.low[2] * one, block.high[2] * one),
-  ]
-}
-
-// Where a line segment first meets the block, if it does.
-fn entry(block: Block, from: Vector, to: Vector) -> Vector? {
-  // These are fractions of the way along the segment.
-  var enters = 0, leaves = one
-  for axis in 0..3 {
-    (low, high) = (block.low[axis] * one - tolerance, block.high[axis] * one + tolerance)
-    (start, end) = (from[axis], to[axis])
-    if max(start, end) < low or min(start, end) > high { return none }
-    (inner_start, inner_end) = (start.clamp(low, high), end.clamp(low, high))
-    if inner_start != start {
-      enters = max(enters, (inner_start - start) * one / (end - start))
-    }
-
-    if inner_end != end {
-      leaves = min(leaves, (inner_end - start) * one / (end - start))
+// Adds the touches of the probe's corners and edges that the search left. The frame is the probe's.
+pub simd fn Touches.add(edit self, hits: [Hit], frame: Frame) {
+  placement = Placement.new(frame)
+  for hit in hits {
+    window = [Int(hit.target_start[0]), Int(hit.target_start[1]), Int(hit.target_start[2])]
+    corner = cube.corner_in_window(frame, search.first_cell(hit.key), window)
+    var cells = hit.cells
+    while cells != 0 {
+      @add_cell(hit, cells.trailing_zeros(), placement.cube(corner, cells.trailing_zeros()))
+      cells &= cells - 1
     }
   }
+}
 
-  if enters > leaves { return none }
-  step = times(minus(to, from), enters)
-  plus(from, [step[0] / one, step[1] / one, step[2] / one])
+inline fn Touches.add_cell(edit self, hit: Hit, bit: Bit, placed: Cube) {
+  [x, y, z] = brick.cell_of(bit)
+  exposure = exposures[exposure_index(brick_at(hit.probe, x, y, z))]
+  nearby = brick_at(hit.target, placed.first[0], placed.first[1], placed.first[2]) & placed.reached
+  edges = placed.edges()
+  var uncovered = nearby
+  while uncovered != 0 {
+    seed = cover.next_seed(uncovered)
+    block = cover.grow(seed, nearby)
+    uncovered &= ~block.cells
+
+    // An edge that carries on into the next cell has nothing to report where it does.
+    clipped = edges.clip(block)
+    may_meet = exposure.edges & clipped.may_meet
+    starts = may_meet & (clipped.is_outside[0] | exposure.vertices[0])
+    ends = may_meet & (clipped.is_outside[1] | exposure.vertices[1])
+    if starts | ends == 0 { continue }
+
+    entries = edges.entries(clipped)
+    found = [starts & entries.does_meet[0], ends & entries.does_meet[1]]
+    if found[0] | found[1] == 0 { continue }
+
+    var first = [i32(0); 4]
+    for k in 0..4 { first[k] = hit.target_start[k] + placed.first[k] }
+    @add_points(placed, block, first, found, clipped.is_outside, entries)
+
+    [i, j, l] = brick.cell_of(seed)
+    [a, b, c] = search.first_cell(hit.key)
+    @meetings.push(Meeting {
+      probe_cell: [i32(a + x), i32(b + y), i32(c + z), 0],
+      target_cell: [first[0] + i32(i), first[1] + i32(j), first[2] + i32(l), 0],
+      is_buried: seed == middle,
+    })
+  }
+}
+
+// Adds the next meeting's points, in order of their edges and then their ends, and each only once.
+inline fn Touches.add_points(
+  edit self,
+  placed: Cube,
+  block: Solid,
+  first: Place,
+  found: [EdgeSet; 2],
+  is_outside: [EdgeSet; 2],
+  entries: Entries,
+) {
+  start = @touches.size
+  outside = u32(is_outside[0]) | (u32(is_outside[1]) << 16)
+  var left = u32(found[0]) | (u32(found[1]) << 16), seen: u64 = 0
+  while left != 0 {
+    edge = (left | (left >> 16)).trailing_zeros() & 15
+    end = Int(~left >> edge) & 1
+    left ^= u32(1) << (16 * end + edge)
+
+    inside = placed.point_on(block, edge, end, entries.fractions[end][edge])
+    var point = [i32(0); 4]
+    for k in 0..4 { point[k] = first[k] * one + inside[k] }
+    touch = Touch {
+      point,
+      meeting: @meetings.size,
+      is_vertex: (outside >> (16 * end + edge)) & 1 == 0,
+    }
+
+    // Points seldom repeat, so the list is searched only if one like this has been seen.
+    mark = u64(1) << ((point[0] ^ (point[1] >> 1) ^ (point[2] >> 2)) & 63)
+    if seen & mark != 0 and @touches[start..].has(touch) { continue }
+    seen |= mark
+    @touches.push(touch)
+  }
 }

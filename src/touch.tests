@@ -1,16 +1,19 @@
 import random
 import ./model { Placed, do_overlap, random_placed, to_point }
+import ./body { Body }
+import ./cube { tolerance }
+import ./fixed { Vector, half }
+import ./plain/plain_touch
 import ./pose { Pose }
+import ./probing
 import ./samples { all_cells, solid }
 
-fn touches_of(probe: Body, target: Body, pose: Pose, target_pose: Pose? = none) -> List<Touch> {
-  frames = frame.Frames.new(pose, target_pose else Pose.new([0; 3]))
-  shared = search.find_overlap(probe, target, frames) else return []
-  find_touches(probe, target, frames.first_in_second, shared.in_first, shared.in_second)
+fn touches_of(probe: Body, target: Body, pose: Pose) -> List<plain_touch.Touch> {
+  probing.touches_of(probe, pose, target, Pose.new([0; 3]))
 }
 
 fn world_points(probe: Placed, target: Placed) -> List<Vector> {
-  touches = touches_of(probe.body(), target.body(), probe.pose(), target.pose())
+  touches = probing.touches_of(probe.body(), probe.pose(), target.body(), target.pose())
   touches.map(touch => target.pose().to_world(touch.point))
 }
 

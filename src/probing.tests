@@ -1,0 +1,28 @@
+// Finds one body's touches with another, in the plain version's form.
+
+import ./body { Body, Cell }
+import ./frame { Frames }
+import ./plain/plain_touch { Touch }
+import ./pose { Pose }
+import ./search
+import ./touch { Touches }
+
+pub fn touches_of(probe: Body, probe_pose: Pose, target: Body, target_pose: Pose) -> List<Touch> {
+  frames = Frames.new(probe_pose, target_pose)
+  shared = search.find_overlap(probe, target, frames) else return []
+  hits = search.find_hits(probe, target, frames.first_in_second, shared.in_first, shared.in_second)
+  var found = Touches {}
+  found.add(hits, frames.first_in_second)
+  found.touches.map(one => {
+    meeting = found.meetings[one.meeting]
+    Touch {
+      probe_cell: widened(meeting.probe_cell),
+      target_cell: widened(meeting.target_cell),
+      point: widened(one.point),
+      is_vertex: one.is_vertex,
+      is_buried: meeting.is_buried,
+    }
+  })
+}
+
+fn widened(row: [i32; 4]) -> Cell { [row[0], row[1], row[2]] }
