@@ -105,7 +105,7 @@ test "a span ends at the first gap in each direction" (seed: u32) {
       var low = copy cell, high = copy cell
       while body.has(low) { low[axis] -= 1 }
       while body.has(high) { high[axis] += 1 }
-      expect (span.low[axis], span.high[axis]) == (low[axis] + 1, high[axis])
+      expect (span.low[axis], span.low[axis] + span.size[axis]) == (low[axis] + 1, high[axis])
     }
   }
 }

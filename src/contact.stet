@@ -90,7 +90,7 @@ pub simd fn find_all(
 
   candidates.map(candidate => {
     Candidate { target, point, first_cell, second_cell, push, depth, .. } = candidate
-    direction = combine(first_pose.axes, separator.line(push.way).in_first)
+    direction = combine(first_pose.axes, separator.way_in_first(push.way))
     Contact {
       point: match target {
         :first => first_pose.to_world(point)
@@ -123,10 +123,9 @@ simd fn add_candidates(
 
     (first_span, second_span) = (first.span(first_cell), second.span(second_cell))
     push = separator.shortest_push(first_span, second_span)
-    line = separator.line(push.way)
     (span, outward) = match target {
-      :first => (first_span, line.in_first)
-      :second => (second_span, times(line.in_second, -1))
+      :first => (first_span, separator.way_in_first(push.way))
+      :second => (second_span, times(separator.way_in_second(push.way), -1))
     }
 
     for touch.Touch { point: [x, y, z, _], is_vertex, .. } in group {
@@ -152,42 +151,44 @@ simd fn add_candidates(
 inline fn depth_in(block: Block, point: Vector, outward: Direction) -> Int {
   [x, y, z] = unsigned(outward)
   axis = if x >= y and x >= z { 0 } else if y >= z { 1 } else { 2 }
-  face = if outward[axis] > 0 { block.high[axis] } else { block.low[axis] }
+  face = if outward[axis] > 0 { block.low[axis] + block.size[axis] } else { block.low[axis] }
   round_fine((face * one - point[axis]) * outward[axis])
 }
 
 // A body that presses into a hollow also grazes the cells that are hidden behind its walls. Their
 // spans run on past the hollow, so their way out looks long, though the walls' own short pushes
 // clear them too.
-fn drop_hidden(edit candidates: List<Candidate>, separator: Separator) {
-  var shortest = List<Push>()
+simd fn drop_hidden(edit candidates: List<Candidate>, separator: Separator) {
+  var shortest = [[i32.max_value(); 16]; 2], least = Int.max_value()
   for Candidate { push, .. } in candidates {
-    if edit shortest.first_where(known => known.way == push.way) is some(known) {
-      known.distance = min(known.distance, push.distance)
-    } else {
-      shortest.push(push)
-    }
+    edit known = shortest[push.way & 1][push.way >> 1]
+    known = min(known, i32(push.distance))
+    least = min(least, push.distance)
   }
 
-  shortest.sort_by(push => push.distance)
-  candidates.retain(candidate => not is_hidden(candidate, shortest, separator))
+  candidates.retain(candidate => not is_hidden(candidate, shortest, least, separator))
 }
 
 // Whether a push that's less than half a candidate's depth parts its two cells. A buried cell is
 // no graze, and nothing hides the shortest push of all, so bodies that touch always keep a contact.
-inline fn is_hidden(candidate: Candidate, shortest_first: [Push], separator: Separator) -> Bool {
+inline fn is_hidden(
+  candidate: Candidate,
+  shortest: separation.Distances,
+  least: Int,
+  separator: Separator,
+) -> Bool {
   bound = min(candidate.push.distance, (candidate.depth + 1) / 2 - tolerance)
-  if candidate.is_buried or shortest_first[0].distance >= bound { return false }
-  layout = separator.layout(block_of(candidate.first_cell), block_of(candidate.second_cell))
-  for push in shortest_first {
-    if push.distance >= bound { break }
-    if 2 * separator.overlap(layout, push.way) < candidate.depth { return true }
-  }
-
-  false
+  if candidate.is_buried or least >= bound { return false }
+  separator.any_parts(
+    block_of(candidate.first_cell),
+    block_of(candidate.second_cell),
+    i32(candidate.depth),
+    shortest,
+    i32(bound),
+  )
 }
 
-inline fn block_of(cell: Cell) -> Block { Block { low: cell, high: plus(cell, [1; 3]) } }
+inline fn block_of(cell: Cell) -> Block { Block { low: [cell[0], cell[1], cell[2]], size: [1; 3] } }
 
 // An edge that has sunk into a surface also crosses it, at a depth of 0. Such a point adds nothing
 // to the deeper end of its edge, and trimming might choose it instead.

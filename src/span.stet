@@ -3,8 +3,10 @@
 import ./grid { ColumnNumber, Coordinate, Grid, Side, max_side }
 import ./window { Tile, first_file }
 
-// The cells from `low` up to but not including `high`.
-pub data Block { low: [Int; 3], high: [Int; 3] }
+pub type Length = Int where 0 <= it <= grid.max_side
+
+// Some cells that make a box.
+pub data Block { low: [Length; 3], size: [Length; 3] }
 
 // The 32 cells of a row that are around a cell are read at once, which is all of most bodies' rows.
 const piece = 32
@@ -62,7 +64,7 @@ pub inline fn span(cells: Grid, full: FullTiles, size: [Side; 3], cell: [Coordin
   x = row_ends(cells, full, size, cell, 0)
   y = row_ends(cells, full, size, cell, 1)
   z = row_ends(cells, full, size, cell, 2)
-  Block { low: [x.0, y.0, z.0], high: [x.1, y.1, z.1] }
+  Block { low: [x.0, y.0, z.0], size: [x.1 - x.0, y.1 - y.0, z.1 - z.0] }
 }
 
 inline fn row_ends(

@@ -25,7 +25,7 @@ test "a long row ends at its first gap, as cells come and go" (seed: u32) {
       var high = copy low
       while low[axis] >= 0 and cells.has(low[0], low[1], low[2]) { low[axis] -= 1 }
       while high[axis] < size[axis] and cells.has(high[0], high[1], high[2]) { high[axis] += 1 }
-      expect (found.low[axis], found.high[axis]) == (low[axis] + 1, high[axis])
+      expect (found.low[axis], found.low[axis] + found.size[axis]) == (low[axis] + 1, high[axis])
     }
   }
 }

@@ -86,7 +86,8 @@ pub simd fn Touches.add(edit self, hits: [Hit], frame: Frame) {
   }
 }
 
-inline fn Touches.add_cell(edit self, hit: Hit, bit: Bit, placed: Cube) {
+// If this were `inline`, the compiler wouldn't give it a version for AVX-512.
+simd fn Touches.add_cell(edit self, hit: Hit, bit: Bit, placed: Cube) {
   [x, y, z] = brick.cell_of(bit)
   exposure = exposures[exposure_index(brick_at(hit.probe, x, y, z))]
   nearby = brick_at(hit.target, placed.first[0], placed.first[1], placed.first[2]) & placed.reached
