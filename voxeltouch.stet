@@ -40,11 +40,11 @@ pub fn contacts(
 ) -> List<Contact> {
   spec all = all_contacts(first, first_pose, second, second_pose)
 
-  claim result.is_empty() == all.is_empty() and result.size <= limit
-  claim every found in all { found.depth <= result[0].depth }
-  claim every kept in result { all.has(kept) }
+  tested claim result.is_empty() == all.is_empty() and result.size <= limit
+  tested claim every found in all { found.depth <= result[0].depth }
+  tested claim every kept in result { all.has(kept) }
 
-  trim.trim(all_contacts(first, first_pose, second, second_pose), limit)
+  trim.trim(contact.find_spots(first, first_pose, second, second_pose), first_pose.origin, limit)
 }
 
 // Returns every contact between two bodies. The list is empty if they don't touch.

@@ -123,3 +123,19 @@ test "long bodies get the plain version's contacts" (seed: u32) {
   (a, b) = (long_body(edit rng), long_body(edit rng))
   expect_plain_answers(a, pose_on_vertex(edit rng, a), b, pose_on_vertex(edit rng, b))
 }
+
+// The line across two such edges comes out a little longer than a unit.
+test "boxes whose edges are all but parallel get the plain version's contacts" (seed: u32) {
+  var rng = random.new(seed)
+  (x, y, z) = (rng.between(-90, 90), rng.between(-1_000_000, 1_000_000), rng.between(-90, 90))
+  heading = Quaternion { w: 1_000_000, y: i32(y) }
+  tilted = Quaternion { w: 1_000_000, x: i32(x * rng.below(2)), z: i32(z) }
+  position = [rng.between(-one, one), rng.between(-one, one), rng.between(-one, one)]
+  (post, middle) = (solid([1, 9, 1]), [one / 2; 3])
+  expect_plain_answers(
+    post,
+    Pose.new([0; 3], heading, middle),
+    post,
+    Pose.new(position, tilted, middle),
+  )
+}

@@ -4,14 +4,15 @@
 // each of the two cells stands for its span, and the direction is the one that parts the spans.
 
 import ./body { Body, Cell }
-import ./span { Block }
-import ./fixed { Direction, Vector, combine, one, plus, round_fine, times, unsigned }
-import ./frame { Frames }
-import ./search
-import ./pose { Pose }
-import ./separation { Push, Separator, way_count }
 import ./cube { tolerance }
-import ./touch { Touches }
+import ./fixed { Direction, Vector, combine, minus, one, plus, round_fine, unsigned }
+import ./frame { Frames }
+import ./pose { Pose }
+import ./search
+import ./separation { Distances, Separator, Way }
+import ./span { Block }
+import ./touch { Meeting, Place, Touch, Touches }
+import ./brick
 
 pub data Contact {
   // In the world. It's on an edge or a vertex of one body, and in or on the other.
@@ -28,175 +29,212 @@ pub data Contact {
   second_cell: Cell,
 }
 
-type Side = first | second
+// No point of a body is further than this from its grid's first corner.
+const max_reach = 7100 * one
 
-// A touch that has been measured. `point` is in the grid of the body on the `target` side.
-data Candidate {
-  target: Side,
-  point: Vector,
-  is_vertex: Bool,
-  is_buried: Bool,
-  first_cell: Cell,
-  second_cell: Cell,
-  push: Push,
-  depth: Int,
+pub type Reach = i32 where -max_reach <= it <= max_reach
+
+// A part of a normal. One across two edges that are all but parallel can be a little over `one`.
+pub type Unit = i32 where -one - 4 <= it <= one + 4
+
+// A contact in less than half the space. Its point is measured from the first body's origin.
+pub data Spot { point: [Reach; 3], normal: [Unit; 3], depth: u32, cells: [Place; 2] }
+
+pub inline fn Spot.contact(self, origin: Vector) -> Contact {
+  [first, second] = @cells
+  Contact {
+    point: plus(origin, [@point[0], @point[1], @point[2]]),
+    normal: [@normal[0], @normal[1], @normal[2]],
+    depth: @depth,
+    first_cell: [first[0], first[1], first[2]],
+    second_cell: [second[0], second[1], second[2]],
+  }
 }
 
-pub simd fn find_all(
+// What all the touches of a meeting share. `distance` is that of the push, `face` is on the
+// target's span, and `cells` are the first body's and the second's.
+data Parting {
+  cells: [Place; 2],
+  normal: [Unit; 3],
+  distance: i32,
+  face: Face,
+  way: Way,
+  is_buried: Bool,
+}
+
+// The face of a block that most nearly faces some direction. `outward` is that direction's part on
+// `axis`.
+data Face { axis: brick.Axis, level: i32, outward: i32 }
+
+pub fn find_all(first: Body, first_pose: Pose, second: Body, second_pose: Pose) -> List<Contact> {
+  find_spots(first, first_pose, second, second_pose).map(spot => spot.contact(first_pose.origin))
+}
+
+pub simd fn find_spots(
   first: Body,
   first_pose: Pose,
   second: Body,
   second_pose: Pose,
-) -> List<Contact> {
+) -> List<Spot> {
   if frame.are_far_apart(first_pose, second_pose) { return [] }
   frames = Frames.new(first_pose, second_pose)
-  second_in_first = frames.second_in_first
   shared = search.find_overlap(first, second, frames) else return []
-  var found = Touches {}
-  found.add(
-    search.find_hits(second, first, second_in_first, shared.in_second, shared.in_first),
-    second_in_first,
-  )
-  in_first = found.touches.size
-  found.add(
-    search.find_hits(first, second, frames.first_in_second, shared.in_first, shared.in_second),
-    frames.first_in_second,
-  )
+  second_hits =
+    search.find_hits(second, first, frames.second_in_first, shared.in_second, shared.in_first)
+  first_hits =
+    search.find_hits(first, second, frames.first_in_second, shared.in_first, shared.in_second)
+  if second_hits.is_empty() and first_hits.is_empty() { return [] }
+
+  var found = Touches.with_room(second_hits.size + first_hits.size)
+  found.add(second_hits, frames.second_in_first)
+  in_first = found.meetings.size
+  found.add(first_hits, frames.first_in_second)
   if found.touches.is_empty() { return [] }
 
-  separator = Separator.new(second_in_first)
-  var candidates = List<Candidate>()
-  candidates.reserve(found.touches.size)
-  add_candidates(
-    edit candidates,
-    first,
-    second,
-    separator,
-    :first,
-    found.meetings,
-    found.touches[..in_first],
-  )
-  add_candidates(
-    edit candidates,
-    first,
-    second,
-    separator,
-    :second,
-    found.meetings,
-    found.touches[in_first..],
-  )
-  drop_hidden(edit candidates, separator)
-  drop_waterline(edit candidates)
-
-  candidates.map(candidate => {
-    Candidate { target, point, first_cell, second_cell, push, depth, .. } = candidate
-    direction = combine(first_pose.axes, separator.way_in_first(push.way))
-    Contact {
-      point: match target {
-        :first => first_pose.to_world(point)
-        :second => second_pose.to_world(point)
-      },
-      normal: fixed.to_unit(direction),
-      depth,
-      first_cell,
-      second_cell,
-    }
-  })
+  separator = Separator.new(frames.second_in_first)
+  partings = part_all(found.meetings, in_first, first, second, separator, first_pose)
+  spots_of(found.touches, partings, in_first, separator, first_pose, second_pose)
 }
 
-simd fn add_candidates(
-  edit candidates: List<Candidate>,
+// The first body is the target of the first `in_first` meetings.
+simd fn part_all(
+  meetings: [Meeting],
+  in_first: Size,
   first: Body,
   second: Body,
   separator: Separator,
-  target: Side,
-  meetings: [touch.Meeting],
-  touches: [touch.Touch],
-) {
-  for group in touches.chunks_by(other => other.meeting) {
-    touch.Meeting { probe_cell: [a, b, c, _], target_cell: [d, e, f, _], is_buried } =
-      meetings[group[0].meeting]
-    (first_cell, second_cell) = match target {
-      :first => ([Int(d), Int(e), Int(f)], [Int(a), Int(b), Int(c)])
-      :second => ([Int(a), Int(b), Int(c)], [Int(d), Int(e), Int(f)])
+  first_pose: Pose,
+) -> List<Parting> {
+  var partings = List<Parting>()
+  partings.reserve_exact(meetings.size)
+  for i, meeting in meetings {
+    is_in_first = i < in_first
+    cells = if is_in_first {
+      [meeting.target_cell, meeting.probe_cell]
+    } else {
+      [meeting.probe_cell, meeting.target_cell]
     }
 
-    (first_span, second_span) = (first.span(first_cell), second.span(second_cell))
+    (first_span, second_span) = (first.span(cell_of(cells[0])), second.span(cell_of(cells[1])))
     push = separator.shortest_push(first_span, second_span)
-    (span, outward) = match target {
-      :first => (first_span, separator.way_in_first(push.way))
-      :second => (second_span, times(separator.way_in_second(push.way), -1))
-    }
+    direction = separator.way_in_first(push.way)
+    [x, y, z] = fixed.to_unit(combine(first_pose.axes, direction))
+    partings.push(Parting {
+      cells,
+      normal: [i32(x), i32(y), i32(z)],
+      distance: i32(push.distance),
+      face: if is_in_first {
+        face_toward(first_span, direction)
+      } else {
+        face_toward(second_span, separator.way_in_second(push.way ^ 1))
+      },
+      way: push.way,
+      is_buried: meeting.is_buried,
+    })
+  }
 
-    for touch.Touch { point: [x, y, z, _], is_vertex, .. } in group {
-      point = [Int(x), Int(y), Int(z)]
-      depth = depth_in(span, point, outward)
-      candidates.push(Candidate {
-        target,
-        point,
-        is_vertex,
-        is_buried,
-        first_cell,
-        second_cell,
-        push,
-        depth,
-      })
-    }
+  partings
+}
+
+inline fn cell_of(place: Place) -> Cell { [place[0], place[1], place[2]] }
+
+inline fn face_toward(block: Block, direction: Direction) -> Face {
+  [x, y, z] = unsigned(direction)
+  axis = Int((x < y) | (x < z)) << Int(y < z)
+  outward = direction[axis]
+  Face {
+    axis,
+    level: i32((block.low[axis] + block.size[axis] * Int(outward > 0)) * one),
+    outward: i32(outward),
   }
 }
 
-// How deep a point is, along a direction, under the face of a block that most nearly faces that
-// way. Where two edges cross, the point is on the block's other face, which makes this their
-// overlap.
-inline fn depth_in(block: Block, point: Vector, outward: Direction) -> Int {
-  [x, y, z] = unsigned(outward)
-  axis = if x >= y and x >= z { 0 } else if y >= z { 1 } else { 2 }
-  face = if outward[axis] > 0 { block.low[axis] + block.size[axis] } else { block.low[axis] }
-  round_fine((face * one - point[axis]) * outward[axis])
+// How deep a point is under the face, along its direction. Where two edges cross, the point is on
+// the block's other face, which makes this their overlap.
+inline fn Face.depth_of(self, touch: Touch) -> Int {
+  round_fine((Int(@level) - Int(touch.point[@axis])) * Int(@outward))
+}
+
+simd fn spots_of(
+  touches: [Touch],
+  partings: [Parting],
+  in_first: Size,
+  separator: Separator,
+  first_pose: Pose,
+  second_pose: Pose,
+) -> List<Spot> {
+  var shortest: Distances = [[i32.max_value(); 16]; 2], least = i32.max_value()
+  for Parting { way, distance, .. } in partings {
+    shortest[way & 1][way >> 1] = min(shortest[way & 1][way >> 1], distance)
+    least = min(least, distance)
+  }
+
+  // The deep touches come first, since they decide which of the others are kept.
+  var depths = List<i32>(), sunken_ways: u64 = 0
+  depths.reserve_exact(touches.size)
+  for touch in touches {
+    parting = partings[touch.meeting]
+    depth = i32(parting.face.depth_of(touch))
+    if is_hidden(parting, depth, shortest, least, separator) {
+      depths.push(-1)
+    } else {
+      depths.push(depth)
+      sunken_ways |= u64(depth > 2 * tolerance) << parting.way
+    }
+  }
+
+  var spots = List<Spot>()
+  spots.reserve_exact(touches.size)
+  second_origin = minus(second_pose.origin, first_pose.origin)
+  for i, touch in touches {
+    parting = partings[touch.meeting]
+
+    // An edge that has sunk into a surface also crosses it, at a depth of 0. Such a point adds
+    // nothing to the deeper end of its edge, and trimming might choose it instead.
+    least_depth = Int((sunken_ways >> parting.way) & u64(not touch.is_vertex))
+    if depths[i] < least_depth { continue }
+
+    local: Vector = [touch.point[0], touch.point[1], touch.point[2]]
+    [x, y, z] = if touch.meeting < in_first {
+      combine(first_pose.axes, local)
+    } else {
+      plus(second_origin, combine(second_pose.axes, local))
+    }
+
+    spots.push(Spot {
+      point: [i32(x), i32(y), i32(z)],
+      normal: parting.normal,
+      depth: u32(depths[i]),
+      cells: parting.cells,
+    })
+  }
+
+  spots
 }
 
 // A body that presses into a hollow also grazes the cells that are hidden behind its walls. Their
 // spans run on past the hollow, so their way out looks long, though the walls' own short pushes
-// clear them too.
-simd fn drop_hidden(edit candidates: List<Candidate>, separator: Separator) {
-  var shortest = [[i32.max_value(); 16]; 2], least = Int.max_value()
-  for Candidate { push, .. } in candidates {
-    edit known = shortest[push.way & 1][push.way >> 1]
-    known = min(known, i32(push.distance))
-    least = min(least, push.distance)
-  }
-
-  candidates.retain(candidate => not is_hidden(candidate, shortest, least, separator))
-}
-
-// Whether a push that's less than half a candidate's depth parts its two cells. A buried cell is
-// no graze, and nothing hides the shortest push of all, so bodies that touch always keep a contact.
+// clear them too. So a touch is hidden if a push of less than half its depth parts its two cells. A
+// buried cell is no graze, and nothing hides the shortest push of all, so bodies that touch always
+// keep a contact.
 inline fn is_hidden(
-  candidate: Candidate,
-  shortest: separation.Distances,
-  least: Int,
+  parting: Parting,
+  depth: i32,
+  shortest: Distances,
+  least: i32,
   separator: Separator,
 ) -> Bool {
-  bound = min(candidate.push.distance, (candidate.depth + 1) / 2 - tolerance)
-  if candidate.is_buried or least >= bound { return false }
+  bound = min(Int(parting.distance), ((Int(depth) + 1) >> 1) - tolerance)
+  if least >= bound or parting.is_buried { return false }
   separator.any_parts(
-    block_of(candidate.first_cell),
-    block_of(candidate.second_cell),
-    i32(candidate.depth),
+    block_of(parting.cells[0]),
+    block_of(parting.cells[1]),
+    depth,
     shortest,
     i32(bound),
   )
 }
 
-inline fn block_of(cell: Cell) -> Block { Block { low: [cell[0], cell[1], cell[2]], size: [1; 3] } }
-
-// An edge that has sunk into a surface also crosses it, at a depth of 0. Such a point adds nothing
-// to the deeper end of its edge, and trimming might choose it instead.
-fn drop_waterline(edit candidates: List<Candidate>) {
-  var has_sunk = [false; way_count]
-  for candidate in candidates {
-    if candidate.depth > 2 * tolerance { has_sunk[candidate.push.way] = true }
-  }
-
-  candidates.retain(other => other.depth > 0 or other.is_vertex or not has_sunk[other.push.way])
+inline fn block_of(cell: Place) -> Block {
+  Block { low: [cell[0], cell[1], cell[2]], size: [1; 3] }
 }

@@ -1,5 +1,5 @@
 import random { Rng }
-import ./fixed { half, minus, plus }
+import ./fixed { half, times }
 import ./model { Placed, do_overlap, overlap, overlap_along, random_placed, to_point }
 import ./pose { Quaternion }
 import ./samples { all_cells, solid }

@@ -42,8 +42,11 @@ pub type Edges { ends: [[Lanes; 3]; 2] }
 // How far the edges' two ends are outside a block on each axis.
 pub data Clipped { overhangs: [[Lanes; 3]; 2], is_outside: [EdgeSet; 2], may_meet: EdgeSet }
 
-// The fraction of each edge from each of its ends to where it first meets a block, if it does.
-pub data Entries { fractions: [Lanes; 2], does_meet: [EdgeSet; 2] }
+// Where each edge first meets a block from each of its ends, if it does. Each axis has 16 lanes for
+// one end and 16 for the other. They're in fixed point, from the first cell's first corner.
+pub data Entries { points: [[Inside; 32]; 3], does_meet: [EdgeSet; 2] }
+
+pub type Inside = i32 where 0 <= it <= 3 * one
 
 // The vertex at each end of each edge.
 pub const edge_ends: [[Vertex; 16]; 2] = [
@@ -215,7 +218,7 @@ inline fn any_overhang(overhangs: [Lanes; 3]) -> EdgeSet {
   masks.bitmask_x16(k => overhangs[0][k] + overhangs[1][k] + overhangs[2][k] > 0.0)
 }
 
-pub inline fn Edges.entries(self, clipped: Clipped) -> Entries {
+pub inline fn Edges.entries(self, clipped: Clipped, block: Solid) -> Entries {
   // These are the shares of each edge that are outside the block at each end, in fixed point.
   var before = [F32(0); 16], after = [F32(0); 16]
   for axis in 0..3 {
@@ -227,14 +230,25 @@ pub inline fn Edges.entries(self, clipped: Clipped) -> Entries {
     }
   }
 
-  var fractions = [[F32(0); 16]; 2]
-  for k in 0..16 {
-    (fractions[0][k], fractions[1][k]) =
-      (before[k].floor() * (1.0 / side), after[k].floor() * (1.0 / side))
+  var points = [[Inside(0); 32]; 3]
+  for axis in 0..3 {
+    (low, high) = (block.low[axis], block.high[axis])
+    var from_start = [Inside(0); 16], from_end = [Inside(0); 16]
+    for k in 0..16 {
+      (start, end) = (@ends[0][axis][k], @ends[1][axis][k])
+      length = (end - start).abs() * (1.0 / side)
+      from_start[k] =
+        onto(start + product(length, before[k].floor()).copysign(end - start), low, high)
+      from_end[k] = onto(end - product(length, after[k].floor()).copysign(end - start), low, high)
+    }
+
+    for k in 0..32 {
+      points[axis][k] = if k < 16 { from_start[k % 16] } else { from_end[k % 16] }
+    }
   }
 
   Entries {
-    fractions,
+    points,
     does_meet: [
       masks.bitmask_x16(k => before[k].floor() + after[k] <= side),
       masks.bitmask_x16(k => after[k].floor() + before[k] <= side),
@@ -249,28 +263,13 @@ inline fn quotient(dividend: F32, divisor: F32, inverse: F32) -> F32 {
   nearest + lesser(greater(remainder, -0.5), 0.5)
 }
 
-// The point that's a fraction of the way from one end of an edge, moved onto the block if it's
-// within the tolerance. It's in fixed point, from the first cell's first corner.
-pub inline fn Cube.point_on(self, block: Solid, edge: Int, end: Int, fraction: F32) -> [Inside; 4] {
-  (from, to) = (@vertex(edge_ends[end][edge]), @vertex(edge_ends[1 - end][edge]))
-  low = [block.low[0], block.low[1], block.low[2], 0]
-  high = [block.high[0], block.high[1], block.high[2], 0]
-  var point = [Inside(0); 4]
-  for k in 0..4 {
-    length = (to[k] - from[k]).abs()
-    nearest = (length * fraction).round_half_even()
-    step = if length.mul_add(fraction, -nearest) < 0.0 { nearest - 1.0 } else { nearest }
-    reached = if to[k] < from[k] { from[k] - step } else { from[k] + step }
-    point[k] = i32(lesser(greater(reached, low[k]), high[k]).to_int_clamped(0, 3 * one))
-  }
-
-  point
+// The exact product, rounded down.
+inline fn product(a: F32, b: F32) -> F32 {
+  nearest = (a * b).round_half_even()
+  if a.mul_add(b, -nearest) < 0.0 { nearest - 1.0 } else { nearest }
 }
 
-pub type Inside = i32 where 0 <= it <= 3 * one
-
-inline fn Cube.vertex(self, vertex: Vertex) -> [F32; 4] {
-  var found = [F32(0); 4]
-  for k in 0..4 { found[k] = @vertices[vertex >> 2][4 * Int(vertex & 3) + k] }
-  found
+// Moves a coordinate that's within the tolerance of a block onto it.
+inline fn onto(at: F32, low: F32, high: F32) -> Inside {
+  i32(lesser(greater(at, low), high).to_int_clamped(0, 3 * one))
 }

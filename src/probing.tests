@@ -18,11 +18,11 @@ pub fn touches_of(probe: Body, probe_pose: Pose, target: Body, target_pose: Pose
     Touch {
       probe_cell: widened(meeting.probe_cell),
       target_cell: widened(meeting.target_cell),
-      point: widened(one.point),
+      point: [one.point[0], one.point[1], one.point[2]],
       is_vertex: one.is_vertex,
       is_buried: meeting.is_buried,
     }
   })
 }
 
-fn widened(row: [i32; 4]) -> Cell { [row[0], row[1], row[2]] }
+fn widened(row: touch.Place) -> Cell { [row[0], row[1], row[2]] }

@@ -11,9 +11,11 @@ import ./fixed { one }
 import ./frame { Frame }
 import ./search { Hit }
 import ./window { brick_at }
+import ./grid
 
-// A cell's x, y and z, and an unused number that fills out a vector.
-pub type Place = [i32; 4]
+// A cell's x, y and z, and an unused number that fills out a word.
+pub type Place = [Coordinate; 4]
+pub type Coordinate = u16 where it < grid.max_side
 
 // A cell of the probe that touches a solid block of the target. `target_cell` is in that block, as
 // near to the probe's cell as any. `is_buried` means that the center of the probe's cell is inside
@@ -22,7 +24,7 @@ pub data Meeting { probe_cell: Place, target_cell: Place, is_buried: Bool }
 
 // The point is either a vertex of the probe, or a place where one of its edges leaves the block.
 // `meeting` is a position in the list of those.
-pub data Touch { point: [i32; 4], meeting: Size, is_vertex: Bool }
+pub data Touch { point: [i32; 3], is_vertex: Bool, meeting: Size }
 
 pub data Touches { meetings: List<Meeting> = [], touches: List<Touch> = [] }
 
@@ -72,8 +74,17 @@ inline fn exposure_index(neighbors: Brick) -> Int {
   Int(((neighbors & 0x0020_0252_0020) *% 0x0100_0860_0400_0000) >> 58)
 }
 
+// Most hits have fewer touches than this leaves room for.
+pub inline fn Touches.with_room(hit_count: Size) -> Touches {
+  var found = Touches {}
+  found.meetings.reserve_exact(min(4 * hit_count + 4, 1024))
+  found.touches.reserve_exact(min(10 * hit_count + 10, 1024))
+  found
+}
+
 // Adds the touches of the probe's corners and edges that the search left. The frame is the probe's.
 pub simd fn Touches.add(edit self, hits: [Hit], frame: Frame) {
+  if hits.is_empty() { return }
   placement = Placement.new(frame)
   for hit in hits {
     window = [Int(hit.target_start[0]), Int(hit.target_start[1]), Int(hit.target_start[2])]
@@ -86,8 +97,7 @@ pub simd fn Touches.add(edit self, hits: [Hit], frame: Frame) {
   }
 }
 
-// If this were `inline`, the compiler wouldn't give it a version for AVX-512.
-simd fn Touches.add_cell(edit self, hit: Hit, bit: Bit, placed: Cube) {
+inline fn Touches.add_cell(edit self, hit: Hit, bit: Bit, placed: Cube) {
   [x, y, z] = brick.cell_of(bit)
   exposure = exposures[exposure_index(brick_at(hit.probe, x, y, z))]
   nearby = brick_at(hit.target, placed.first[0], placed.first[1], placed.first[2]) & placed.reached
@@ -105,19 +115,19 @@ simd fn Touches.add_cell(edit self, hit: Hit, bit: Bit, placed: Cube) {
     ends = may_meet & (clipped.is_outside[1] | exposure.vertices[1])
     if starts | ends == 0 { continue }
 
-    entries = edges.entries(clipped)
+    entries = edges.entries(clipped, block)
     found = [starts & entries.does_meet[0], ends & entries.does_meet[1]]
     if found[0] | found[1] == 0 { continue }
 
-    var first = [i32(0); 4]
-    for k in 0..4 { first[k] = hit.target_start[k] + placed.first[k] }
-    @add_points(placed, block, first, found, clipped.is_outside, entries)
+    start = hit.target_start
+    first = [start[0] + placed.first[0], start[1] + placed.first[1], start[2] + placed.first[2]]
+    @add_points(first, found, clipped.is_outside, entries)
 
     [i, j, l] = brick.cell_of(seed)
     [a, b, c] = search.first_cell(hit.key)
     @meetings.push(Meeting {
-      probe_cell: [i32(a + x), i32(b + y), i32(c + z), 0],
-      target_cell: [first[0] + i32(i), first[1] + i32(j), first[2] + i32(l), 0],
+      probe_cell: [u16(a + x), u16(b + y), u16(c + z), 0],
+      target_cell: [u16(first[0] + i), u16(first[1] + j), u16(first[2] + l), 0],
       is_buried: seed == middle,
     })
   }
@@ -126,9 +136,7 @@ simd fn Touches.add_cell(edit self, hit: Hit, bit: Bit, placed: Cube) {
 // Adds the next meeting's points, in order of their edges and then their ends, and each only once.
 inline fn Touches.add_points(
   edit self,
-  placed: Cube,
-  block: Solid,
-  first: Place,
+  first: [i32; 3],
   found: [EdgeSet; 2],
   is_outside: [EdgeSet; 2],
   entries: Entries,
@@ -138,17 +146,12 @@ inline fn Touches.add_points(
   var left = u32(found[0]) | (u32(found[1]) << 16), seen: u64 = 0
   while left != 0 {
     edge = (left | (left >> 16)).trailing_zeros() & 15
-    end = Int(~left >> edge) & 1
-    left ^= u32(1) << (16 * end + edge)
+    slot = edge + 16 * Int((~left >> edge) & 1)
+    left ^= u32(1) << slot
 
-    inside = placed.point_on(block, edge, end, entries.fractions[end][edge])
-    var point = [i32(0); 4]
-    for k in 0..4 { point[k] = first[k] * one + inside[k] }
-    touch = Touch {
-      point,
-      meeting: @meetings.size,
-      is_vertex: (outside >> (16 * end + edge)) & 1 == 0,
-    }
+    [x, y, z] = entries.points
+    point = [first[0] * one + x[slot], first[1] * one + y[slot], first[2] * one + z[slot]]
+    touch = Touch { point, meeting: @meetings.size, is_vertex: (outside >> slot) & 1 == 0 }
 
     // Points seldom repeat, so the list is searched only if one like this has been seen.
     mark = u64(1) << ((point[0] ^ (point[1] >> 1) ^ (point[2] >> 2)) & 63)

@@ -1,6 +1,6 @@
 // Chooses a few contacts that hold a body as well as all of them would.
 
-import ./contact { Contact }
+import ./contact { Contact, Reach, Spot, Unit }
 import ./fixed { Vector, cross, dot, half, minus, one, taxicab_length }
 
 pub type Limit = Int where it >= 1
@@ -15,71 +15,136 @@ const spacing = half
 // body from tipping. Any more go in the widest gaps.
 const outline_size = 4
 
-// How a contact stands to those that have been kept so far. `gap` is the distance to the nearest.
-data Standing {
-  gap: Int = Int.max_value(),
-  is_new_direction: Bool = true,
-  is_redundant: Bool = false,
+// Eight contacts that may yet be kept, one in each lane. `gaps` are their distances to the nearest
+// that has been. `floors` are the least scores that they can have, and `ceilings` are all ones
+// until they're redundant. `numbers` are their positions in the whole list.
+data Batch {
+  points: [[Reach; 8]; 3] = [[0; 8]; 3],
+  normals: [[Unit; 8]; 3] = [[0; 8]; 3],
+  gaps: [u32; 8] = [0; 8],
+  floors: [u64; 8] = [0; 8],
+  ceilings: [u64; 8] = [0; 8],
+  numbers: [Int; 8] = [0; 8],
 }
+
+// A contact that pushes in a new direction scores this plus its depth, which is more than any
+// spread.
+const new_direction: u64 = 1 << 63
 
 // Returns the deepest contact first. After it come the deepest that push in other directions, and
 // then those that are spread furthest. The contacts have to be those of one pair of bodies.
-pub fn trim(contacts: [Contact], limit: Limit) -> List<Contact> {
-  claim result.is_empty() == contacts.is_empty() and result.size <= limit
-  claim every contact in contacts { contact.depth <= result[0].depth }
-  claim every contact in result { contacts.has(contact) }
+pub simd fn trim(spots: [Spot], origin: Vector, limit: Limit) -> List<Contact> {
+  tested claim result.is_empty() == spots.is_empty() and result.size <= limit
+  tested claim every spot in spots { spot.depth <= result[0].depth }
+  tested claim every kept in result { spots.any(spot => spot.contact(origin) == kept) }
 
-  deepest = contacts.find_max_by(contact => contact.depth) else return []
-  var kept: List<Contact> = [contacts[deepest]]
-  var standings = List.filled(contacts.size, Standing {})
-  while kept.size < limit {
-    next = choose_next(contacts, edit standings, kept) else break
-    kept.push(contacts[next])
+  deepest = spots.find_max_by(spot => spot.depth) else return []
+  var kept = List<Contact>()
+  var batches = if limit > 1 { rivals_of(spots[deepest], spots) } else { List<Batch>() }
+  kept.reserve_exact(if batches.is_empty() { 1 } else { min(limit, spots.size) })
+  kept.push(spots[deepest].contact(origin))
+
+  var outline = [spots[deepest].point; outline_size], latest = deepest
+  while kept.size < limit and not batches.is_empty() {
+    latest = choose_next(edit batches, spots[latest], outline, kept.size) else break
+    if kept.size < outline_size { outline[kept.size] = spots[latest].point }
+    kept.push(spots[latest].contact(origin))
   }
 
   kept
 }
 
-// Brings the standings up to date with the last contact that was kept, and returns the position of
+// The contacts that one doesn't make redundant. After a light touch, there are often none.
+inline fn rivals_of(kept: Spot, spots: [Spot]) -> List<Batch> {
+  var batches = List<Batch>(), count: Size = 0
+  for number, spot in spots {
+    (gap, is_alike) = compare(spot.point, spot.normal, kept)
+    if is_alike & (gap < spacing) { continue }
+    if count == 0 { batches.reserve_exact((spots.size - number + 7) >> 3) }
+    if count & 7 == 0 { batches.push(Batch {}) }
+    edit batch = batches[count >> 3]
+    lane = count & 7
+    for axis in 0..3 {
+      (batch.points[axis][lane], batch.normals[axis][lane]) = (spot.point[axis], spot.normal[axis])
+    }
+
+    batch.gaps[lane] = u32(gap)
+    batch.floors[lane] = new_direction + spot.depth
+    batch.ceilings[lane] = u64.max_value()
+    batch.numbers[lane] = number
+    count += 1
+  }
+
+  batches
+}
+
+// A contact's distance from one that's kept, and whether their normals are alike.
+inline fn compare(point: [Reach; 3], normal: [Unit; 3], kept: Spot) -> (Int, Bool) {
+  agreement =
+    dot([normal[0], normal[1], normal[2]], [kept.normal[0], kept.normal[1], kept.normal[2]])
+  (taxicab_length(between(point, kept.point)), agreement > alike)
+}
+
+// Brings the batches up to date with the last contact that was kept, and returns the position of
 // the best one to add. The earliest wins a tie.
-fn choose_next(contacts: [Contact], edit standings: [Standing], kept: [Contact]) -> Int? {
-  latest = kept[kept.size - 1]
-  var best: Int? = none, best_score = (false, -1)
-  for i, contact in contacts {
-    edit standing = standings[i]
-    standing.update(contact, latest)
-    if standing.is_redundant { continue }
-    score = if standing.is_new_direction {
-      (true, contact.depth)
-    } else {
-      (false, spread(contact.point, standing.gap, kept))
+simd fn choose_next(
+  edit batches: [Batch],
+  latest: Spot,
+  outline: [[Reach; 3]; outline_size],
+  kept_count: Int,
+) -> Int? {
+  // The gap decides among points in a line, and alone once the outline is complete.
+  gap_weight: u32 = if kept_count < outline_size { one / 8 } else { 1 }
+  var best_scores = [u64(0); 8], best_numbers = [0; 8]
+  for edit batch in batches {
+    var spreads = [u64(0); 8]
+    if kept_count == 2 {
+      for k in 0..8 { spreads[k] = area(batch.point(k), outline[0], outline[1]) }
+    } else if kept_count == 3 {
+      for k in 0..8 {
+        spreads[k] = area(batch.point(k), outline[0], outline[1])
+          + area(batch.point(k), outline[0], outline[2])
+          + area(batch.point(k), outline[1], outline[2])
+      }
     }
 
-    if score > best_score { (best, best_score) = (i, score) }
-  }
+    for k in 0..8 {
+      (distance, is_alike) = compare(
+        batch.point(k),
+        [batch.normals[0][k], batch.normals[1][k], batch.normals[2][k]],
+        latest,
+      )
+      gap = min(batch.gaps[k], u32(distance))
+      floor = if is_alike { 0 } else { batch.floors[k] }
+      ceiling = if is_alike & (distance < spacing) { 0 } else { batch.ceilings[k] }
+      (batch.gaps[k], batch.floors[k], batch.ceilings[k]) = (gap, floor, ceiling)
 
-  best
-}
-
-inline fn Standing.update(edit self, contact: Contact, kept: Contact) {
-  distance = taxicab_length(minus(contact.point, kept.point))
-  @gap = min(@gap, distance)
-  if dot(contact.normal, kept.normal) > alike {
-    @is_new_direction = false
-    if distance < spacing { @is_redundant = true }
-  }
-}
-
-// The areas of the triangles that a point makes with the kept ones, with its gap to decide among
-// points in a line. Taxicab lengths need no square root, and rank areas in one plane correctly.
-inline fn spread(point: Vector, gap: Int, kept: [Contact]) -> Int {
-  if kept.size >= outline_size { return gap }
-  var score = gap * (one / 8)
-  for i, a in kept {
-    for b in kept[..i] {
-      score += taxicab_length(cross(minus(a.point, point), minus(b.point, point)))
+      score = max(spreads[k] + u64(gap) * u64(gap_weight) + 1, floor) & ceiling
+      best_numbers[k] = if score > best_scores[k] { batch.numbers[k] } else { best_numbers[k] }
+      best_scores[k] = max(best_scores[k], score)
     }
   }
 
-  score
+  var best: u64 = 0, earliest = Int.max_value()
+  for k in 0..8 { best = max(best, best_scores[k]) }
+  for k in 0..8 {
+    earliest = min(earliest, if best_scores[k] == best { best_numbers[k] } else { Int.max_value() })
+  }
+
+  if best == 0 { none } else { earliest }
+}
+
+inline fn Batch.point(self, lane: Int) -> [Reach; 3] {
+  [@points[0][lane], @points[1][lane], @points[2][lane]]
+}
+
+// Stands for the area of a triangle. Taxicab lengths need no square root, and rank areas in one
+// plane correctly.
+inline fn area(point: [Reach; 3], a: [Reach; 3], b: [Reach; 3]) -> u64 {
+  u64(taxicab_length(cross(between(point, a), between(b, a))))
+}
+
+inline fn between(a: [Reach; 3], b: [Reach; 3]) -> Vector {
+  (x, y, z) = (a[0] - b[0], a[1] - b[1], a[2] - b[2])
+  [x, y, z]
 }
