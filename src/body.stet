@@ -114,6 +114,17 @@ internal inline fn Body.height_within(
   )
 }
 
+// Starts to bring into the cache what any search of a small body reads first.
+internal inline fn Body.prefetch_index(self) {
+  @sectors.prefetch(0)
+  @bricks.prefetch_first_column()
+  @cells.prefetch_columns()
+}
+
+internal inline fn Body.prefetch_around(self, cell: Cell) {
+  @cells.prefetch_window(min(cell[0], @size[0]) - 4, cell[1] - 4, min(cell[2], @size[2]) - 4)
+}
+
 // Which of the 8 by 8 by 8 bricks that begin at one have any cells.
 internal inline fn Body.brick_window(self, first: [Int; 3]) -> Window {
   @bricks.window(first[0], first[1], first[2])

@@ -77,18 +77,37 @@ pub simd fn find_spots(
   second_pose: Pose,
 ) -> List<Spot> {
   if frame.are_far_apart(first_pose, second_pose) { return [] }
+  first.prefetch_index()
+  second.prefetch_index()
   frames = Frames.new(first_pose, second_pose)
   shared = search.find_overlap(first, second, frames) else return []
-  second_hits =
-    search.find_hits(second, first, frames.second_in_first, shared.in_second, shared.in_first)
-  first_hits =
-    search.find_hits(first, second, frames.first_in_second, shared.in_first, shared.in_second)
-  if second_hits.is_empty() and first_hits.is_empty() { return [] }
+  first.prefetch_around(shared.in_first.middle())
+  second.prefetch_around(shared.in_second.middle())
+  var hits = List<search.Hit>()
+  hits.reserve_exact(24)
+  search.add_hits(
+    edit hits,
+    second,
+    first,
+    frames.second_in_first,
+    shared.in_second,
+    shared.in_first,
+  )
+  of_second = hits.size
+  search.add_hits(
+    edit hits,
+    first,
+    second,
+    frames.first_in_second,
+    shared.in_first,
+    shared.in_second,
+  )
+  if hits.is_empty() { return [] }
 
-  var found = Touches.with_room(second_hits.size + first_hits.size)
-  found.add(second_hits, frames.second_in_first)
+  var found = Touches.with_room(hits.size)
+  found.add(hits[..of_second], frames.second_in_first)
   in_first = found.meetings.size
-  found.add(first_hits, frames.first_in_second)
+  found.add(hits[of_second..], frames.first_in_second)
   if found.touches.is_empty() { return [] }
 
   separator = Separator.new(frames.second_in_first)

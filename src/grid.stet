@@ -127,6 +127,27 @@ fn Grid.heighten(edit self, index: Int, needed: Int) {
   @columns[index] = moved
 }
 
+// These three start to bring memory into the cache, and change no answer. This one fetches a
+// window's tiles.
+pub inline fn Grid.prefetch_window(self, x: WindowStart, y: WindowStart, z: WindowStart) {
+  near = @index_of(x >> 3, z >> 3)
+  for index in [near, near + 1, near + @row_length, near + @row_length + 1] {
+    at = @columns[index].start + y
+    @tiles.prefetch(at)
+    @tiles.prefetch(at + 8)
+  }
+}
+
+// The first 32 columns are all that most bodies have.
+pub inline fn Grid.prefetch_columns(self) {
+  for i in 0..4 { @columns.prefetch(8 * i) }
+}
+
+pub inline fn Grid.prefetch_first_column(self) {
+  @columns.prefetch(@index_of(0, 0))
+  @tiles.prefetch(padding)
+}
+
 // No cell of the column is this high.
 pub inline fn Grid.height(self, x: ColumnNumber, z: ColumnNumber) -> Int {
   @columns[@index_of(x, z)].height

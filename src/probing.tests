@@ -10,7 +10,15 @@ import ./touch { Touches }
 pub fn touches_of(probe: Body, probe_pose: Pose, target: Body, target_pose: Pose) -> List<Touch> {
   frames = Frames.new(probe_pose, target_pose)
   shared = search.find_overlap(probe, target, frames) else return []
-  hits = search.find_hits(probe, target, frames.first_in_second, shared.in_first, shared.in_second)
+  var hits = List<search.Hit>()
+  search.add_hits(
+    edit hits,
+    probe,
+    target,
+    frames.first_in_second,
+    shared.in_first,
+    shared.in_second,
+  )
   var found = Touches {}
   found.add(hits, frames.first_in_second)
   found.touches.map(one => {

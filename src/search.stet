@@ -59,24 +59,28 @@ inline fn cells_reached(body: Body, frame: Frame, axis: Int) -> (Int, Int) {
   (((origin + low) >> 30) - 1, ((origin + high) >> 30) + 1)
 }
 
-// Returns the bricks that may touch, in order of z, y and x. The frame is the probe's.
-pub simd fn find_hits(
+// Adds the bricks that may touch, in order of z, y and x. The frame is the probe's.
+//
+// Whether a brick is kept is hard to predict, and depends on tiles that may not be in the cache. So
+// all are stored before any is judged, and the processor can fetch the tiles of several at once.
+pub simd fn add_hits(
+  edit hits: List<Hit>,
   probe: Body,
   target: Body,
   frame: Frame,
   in_probe: Region,
   in_target: Region,
-) -> List<Hit> {
+) {
   first = [Int(in_probe.first[0]) >> 2, Int(in_probe.first[1]) >> 2, Int(in_probe.first[2]) >> 2]
   last = [
     last_brick(probe, in_probe, 0),
     last_brick(probe, in_probe, 1),
     last_brick(probe, in_probe, 2),
   ]
-  if (first[0] > last[0]) | (first[1] > last[1]) | (first[2] > last[2]) { return [] }
+  if (first[0] > last[0]) | (first[1] > last[1]) | (first[2] > last[2]) { return }
 
   stencil = Stencil.new(frame, in_target)
-  var hits = List<Hit>()
+  start = hits.size
   for z in (first[2] & ~3)..=last[2] by 4 {
     for y in (first[1] & ~3)..=last[1] by 4 {
       in_row =
@@ -86,14 +90,29 @@ pub simd fn find_hits(
           & in_row
           & layers_between(0, first[0] - x, last[0] - x)
         if sharp != 0 {
-          search_sector(edit hits, probe, target, stencil, u32(x + (y << 10) + (z << 20)), sharp)
+          search_sector(edit hits, probe, target, stencil, key_of(x, y, z), sharp)
         }
       }
     }
   }
 
-  if not hits.is_sorted_by(hit => hit.key) { hits.sort_by_int(hit => hit.key) }
-  hits
+  keep_sharp(edit hits, start, probe)
+  if not hits[start..].is_sorted_by(hit => hit.key) { hits[start..].sort_by_int(hit => hit.key) }
+}
+
+// Narrows the hits from `start` on to their corners and edges, and drops those that have none.
+simd fn keep_sharp(edit hits: List<Hit>, start: Size, probe: Body) {
+  var end = start
+  for i in start..hits.size {
+    Hit { target, cells, key, target_start, .. } = hits[i]
+    if cells == 0 { continue }
+    around = probe.cells_around(first_cell(key))
+    sharp = cells & brick_at(rows_of(classes.sharp_cells(around)), 1, 1, 1)
+    hits[end] = Hit { probe: rows_of(around), target, cells: sharp, key, target_start }
+    end += Int(sharp != 0)
+  }
+
+  hits.truncate(end)
 }
 
 inline fn last_brick(body: Body, region: Region, axis: Int) -> Int {
@@ -148,21 +167,28 @@ inline fn add_hit(
   }
 
   reached = rows_of(target.cell_window(start))
-  near = stencil.near_filled(steps, reached)
-  if near == 0 { return }
-
-  [x, y, z] = brick.cell_of(bit)
-  key = first | u32(x + (y << 10) + (z << 20))
-  around = probe.cells_around(first_cell(key))
-  cells = near & brick_at(rows_of(classes.sharp_cells(around)), 1, 1, 1)
-  if cells == 0 { return }
+  cells = stencil.near_filled(steps, reached)
   hits.push(Hit {
-    probe: rows_of(around),
+    probe: [0; 64],
     target: reached,
     cells,
-    key,
+    key: first | keys_in_sector[bit],
     target_start: [i32(start[0]), i32(start[1]), i32(start[2]), 0],
   })
 }
+
+const keys_in_sector = list_keys()
+
+fn list_keys() -> [u32; 64] {
+  var keys = [u32(0); 64]
+  for bit in 0..64 {
+    [x, y, z] = brick.cell_of(bit)
+    keys[bit] = key_of(x, y, z)
+  }
+
+  keys
+}
+
+inline fn key_of(x: Int, y: Int, z: Int) -> u32 { u32(x + (y << 10) + (z << 20)) }
 
 inline fn whole(steps: [Int; 3]) -> [Int; 3] { [steps[0] >> 5, steps[1] >> 5, steps[2] >> 5] }
