@@ -140,7 +140,7 @@ internal inline fn Body.cells_around(self, cell: Cell) -> Window {
 }
 
 // The block that reaches as far as the unbroken rows of cells through a filled cell do.
-internal inline fn Body.span(self, cell: Cell) -> Block {
+internal simd fn Body.span(self, cell: Cell) -> Block {
   span.span(@cells, @full_tiles, @sides(), [cell[0], cell[1], cell[2]])
 }
 

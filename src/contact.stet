@@ -127,26 +127,18 @@ simd fn part_all(
   var partings = List<Parting>()
   partings.reserve_exact(meetings.size)
   for i, meeting in meetings {
-    is_in_first = i < in_first
-    cells = if is_in_first {
-      [meeting.target_cell, meeting.probe_cell]
-    } else {
-      [meeting.probe_cell, meeting.target_cell]
-    }
-
+    target = Int(i >= in_first)
+    both = [meeting.target_cell, meeting.probe_cell]
+    cells = [both[target], both[1 - target]]
     (first_span, second_span) = (first.span(cell_of(cells[0])), second.span(cell_of(cells[1])))
     push = separator.shortest_push(first_span, second_span)
-    direction = separator.way_in_first(push.way)
+    direction = separator.direction(push.way)
     [x, y, z] = fixed.to_unit(combine(first_pose.axes, direction))
     partings.push(Parting {
       cells,
       normal: [i32(x), i32(y), i32(z)],
       distance: i32(push.distance),
-      face: if is_in_first {
-        face_toward(first_span, direction)
-      } else {
-        face_toward(second_span, separator.way_in_second(push.way ^ 1))
-      },
+      face: face_toward([first_span, second_span][target], separator.outward(push.way, target)),
       way: push.way,
       is_buried: meeting.is_buried,
     })
@@ -157,10 +149,8 @@ simd fn part_all(
 
 inline fn cell_of(place: Place) -> Cell { [place[0], place[1], place[2]] }
 
-inline fn face_toward(block: Block, direction: Direction) -> Face {
-  [x, y, z] = unsigned(direction)
-  axis = Int((x < y) | (x < z)) << Int(y < z)
-  outward = direction[axis]
+inline fn face_toward(block: Block, way_out: (brick.Axis, Int)) -> Face {
+  (axis, outward) = way_out
   Face {
     axis,
     level: i32((block.low[axis] + block.size[axis] * Int(outward > 0)) * one),
@@ -248,7 +238,7 @@ inline fn is_hidden(
   separator.any_parts(
     block_of(parting.cells[0]),
     block_of(parting.cells[1]),
-    depth,
+    i32((Int(depth) + 1) >> 1),
     shortest,
     i32(bound),
   )

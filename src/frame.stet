@@ -10,6 +10,9 @@ pub type Fine = i32 where -fine_one - 64 <= it <= fine_one + 64
 // Like a Pose, but it fills one vector. The fourth number of each row is 0.
 pub data Frame { axes: [[Fine; 4]; 3], origin: [i32; 4] }
 
+// 0 is the first body of a pair, and 1 is the second.
+pub type Role = Int where 0 <= it < 2
+
 // Each of two bodies, in the other's grid.
 pub data Frames { second_in_first: Frame, first_in_second: Frame }
 

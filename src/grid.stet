@@ -3,6 +3,7 @@
 // The tiles are stacked in columns along y. A column is only as high as its cells have needed, so
 // the air above a piece of ground takes no memory.
 
+import masks
 import ./window { Tile, Window, slide_x, slide_z }
 
 // The contact search multiplies distances across two bodies by a rotation's 30 fractional bits, and
@@ -18,10 +19,12 @@ pub type WindowStart = Int where -8 <= it < max_side
 // A column's position along x or z. The first and last are in the border.
 pub type ColumnNumber = Int where -1 <= it <= max_side / 8
 
-data Column { start: u32 = padding, height: u32 = 0 }
+// Each column has an empty tile on top, which stands for all the air above it.
+data Column { start: u32 = lead_in, height: u32 = 0 }
 
-// The list of tiles has this many empty ones at each end, so that a load can overhang any column.
-const padding = 8
+// The list of tiles has this many more at its ends, so that a load can overhang any column.
+const lead_in = 8
+const lead_out = 7
 
 // The columns are in rows along x, inside a border of empty ones. The one that ends a row also
 // begins the next.
@@ -31,7 +34,7 @@ pub type Grid { row_length: u16, max_height: u16, columns: List<Column>, tiles: 
 // tiles, which are in order of x and then y.
 pub inline fn Grid.by_rows(size: [Side; 3], fill: fn(Int, edit [Tile])) -> Grid {
   var grid = Grid.without_tiles(size)
-  grid.tiles.grow_by(padding, 0)
+  grid.tiles.grow_by(lead_in + 1, 0)
   var row = List.filled(size[0].ceil_div(8) * size[1], Tile(0))
   for z in 0..size[2].ceil_div(8) {
     fill(z, edit row)
@@ -39,7 +42,7 @@ pub inline fn Grid.by_rows(size: [Side; 3], fill: fn(Int, edit [Tile])) -> Grid 
     row.fill(0)
   }
 
-  grid.tiles.grow_by(padding, 0)
+  grid.tiles.grow_by(lead_out, 0)
   grid.tiles.shrink_to_fit()
   grid
 }
@@ -71,12 +74,12 @@ inline fn Grid.plan_height(edit self, x: ColumnNumber, z: ColumnNumber, needed: 
 }
 
 fn Grid.lay_out_tiles(edit self) {
-  var end: u32 = padding
+  var end: u32 = lead_in + 1
   for edit column in @columns {
-    if column.height > 0 { (column.start, end) = (end, end + column.height) }
+    if column.height > 0 { (column.start, end) = (end, end + column.height + 1) }
   }
 
-  @tiles = List.filled(end + padding, Tile(0))
+  @tiles = List.filled(end + lead_out, Tile(0))
 }
 
 fn Grid.without_tiles(size: [Side; 3]) -> Grid {
@@ -95,6 +98,7 @@ fn Grid.add_row(edit self, z: ColumnNumber, row: [Tile]) {
     top = column.find_last_where(tile => tile != 0) else continue
     @columns[@index_of(x, z)] = Column { start: u32(@tiles.size), height: u32(top + 1) }
     @tiles.extend(column[..top + 1])
+    @tiles.push(0)
   }
 }
 
@@ -118,11 +122,11 @@ pub inline fn Grid.put(edit self, x: Coordinate, y: Coordinate, z: Coordinate, i
 fn Grid.heighten(edit self, index: Int, needed: Int) {
   Column { start, height } = @columns[index]
   moved = Column {
-    start: u32(@tiles.size - padding),
+    start: u32(@tiles.size - lead_out),
     height: u32((2 * Int(height)).clamp(needed, @max_height)),
   }
 
-  @tiles.grow_by(moved.height, 0)
+  @tiles.grow_by(moved.height + 1, 0)
   @tiles.copy_items(start, moved.start, height)
   @columns[index] = moved
 }
@@ -145,7 +149,7 @@ pub inline fn Grid.prefetch_columns(self) {
 
 pub inline fn Grid.prefetch_first_column(self) {
   @columns.prefetch(@index_of(0, 0))
-  @tiles.prefetch(padding)
+  @tiles.prefetch(lead_in + 1)
 }
 
 // No cell of the column is this high.
@@ -173,22 +177,59 @@ pub inline fn Grid.greatest_height(
 }
 
 pub inline fn Grid.tile(self, x: ColumnNumber, y: Coordinate, z: ColumnNumber) -> Tile {
-  Column { start, height } = @columns[@index_of(x, z)]
-
-  // Above the column, this reads the first tile of the padding, which saves a branch.
-  @tiles[(start + y) & -Int(y < height)]
+  @tile_of(@columns[@index_of(x, z)], y)
 }
 
-// The 8 cells that go up from one.
-pub inline fn Grid.upright_row(self, x: Coordinate, y: Int, z: Coordinate) -> u64 {
-  Column { start, height } = @columns[@index_of(x >> 3, z >> 3)]
-  (tiles, bit) = (@stack(Column { start, height }, y), bit_of(x, z))
-  var found: u8 = 0
-  for k in 0..8 {
-    found |= if tiles[k] & bit != 0 { u8(1) << k } else { 0 }
+inline fn Grid.tile_of(self, column: Column, y: Coordinate) -> Tile {
+  @tiles[column.start + min(y, column.height)]
+}
+
+// These three return the 32 cells of a row from a cell on. For x and z, that cell is the first of a
+// tile, and what comes after the border means nothing.
+pub inline fn Grid.row_along_x(self, x: Coordinate, y: Coordinate, z: Coordinate) -> u32 {
+  at = @index_of(x >> 3, z >> 3)
+  columns = @columns[at..at + 4]
+  var row: u64 = 0
+  for i in 0..4 {
+    row |= ((@tile_of(columns[i], y) >> (8 * (z & 7))) & 0xff) << (8 * i)
   }
 
-  found
+  u32(row)
+}
+
+pub inline fn Grid.row_along_y(self, x: Coordinate, y: Coordinate, z: Coordinate) -> u32 {
+  Column { start, height } = @columns[@index_of(x >> 3, z >> 3)]
+  bit = bit_of(x, z)
+  in_column = u32((u64(1) << (height - y).clamp(0, 32)) - 1)
+  var row: u32 = 0
+  for part in 0..4 {
+    at = start + min(y + 8 * part, height)
+    tiles = @tiles[at..at + 8]
+    var eight = [Tile(0); 8], found: u8 = 0
+    for k in 0..8 { eight[k] = tiles[k] & bit }
+    for k in 0..8 {
+      found |= if eight[k] != 0 { u8(1) << k } else { 0 }
+    }
+
+    row |= u32(found) << (8 * part)
+  }
+
+  row & in_column
+}
+
+pub inline fn Grid.row_along_z(self, x: Coordinate, y: Coordinate, z: Coordinate) -> u32 {
+  (at, step, last) = (@index_of(x >> 3, z >> 3), Int(@row_length), @columns.size - 1)
+  tiles = [
+    @tile_of(@columns[at], y),
+    @tile_of(@columns[at + step], y),
+    @tile_of(@columns[min(at + 2 * step, last)], y),
+    @tile_of(@columns[min(at + 3 * step, last)], y),
+  ]
+
+  var bytes = [u8(0); 32]
+  for k in 0..32 { bytes[k] = u8.wrap(tiles[k / 8] >> (8 * (k % 8))) }
+  bit = u8(1) << (x & 7)
+  masks.bitmask_x32(k => bytes[k] & bit != 0)
 }
 
 // The window that begins at a cell, which has to be before the grid's end.

@@ -36,6 +36,6 @@ test "a window has the grid's cells, and nothing where it overhangs" (seed: u32)
 
 test "the air above the cells takes no tiles" {
   grid = Grid.by_rows([8, 64, 16], (_, edit row) => { row[2] = 1 })
-  expect grid.tiles.size == 2 * padding + 6
-  expect grid.has(0, 2, 8) and grid.upright_row(0, 1, 0) == 0b10
+  expect grid.tiles.size == lead_in + 1 + 2 * 4 + lead_out
+  expect grid.has(0, 2, 8) and grid.row_along_y(0, 1, 0) == 0b10
 }

@@ -6,8 +6,9 @@
 
 import masks
 import ./fixed { Direction, fine_one, half, round_fine }
-import ./frame { Fine, Frame }
-import ./span { Block, Length }
+import ./frame { Fine, Frame, Role }
+import ./span { Block }
+import ./brick
 
 // Two edges whose angle has a smaller sine than this count as parallel. The line across them would
 // be mostly rounding error, and the faces' normals do as well.
@@ -23,16 +24,21 @@ pub data Push { way: Way, distance: Int }
 // A distance for each line, forward and then backward.
 pub type Distances = [[i32; 16]; 2]
 
-// The lines' directions in each body's grid, an axis at a time, and the second body's frame.
-pub type Separator { in_first: [[Part; 16]; 3], in_second: [[Projected; 16]; 3], second: Frame }
+// `lines` are the lines' directions in the first body's grid, an axis at a time. `widths` are the
+// sizes of their parts on the first body's axes and then on the second's, and `negatives` has a bit
+// for each that's negative. `second` is the second body's frame.
+pub type Separator {
+  lines: [[Fine; 16]; 3],
+  widths: [[[u32; 16]; 3]; 2],
+  second: Frame,
+  negatives: [[u16; 3]; 2],
+}
 
-type Part = Int where -fine_one - 64 <= it <= fine_one + 64
-
-// It's really no greater than a Part, but this much is plain from the sum that makes it.
-type Projected = Int where -4 * fine_one < it < 4 * fine_one
+// Blocks that touch are never this far apart.
+type Offset = i32 where -(1 << 30) <= it <= 1 << 30
 
 // Two blocks, as their sizes and the vector from the first one's center to the second one's.
-data Layout { offset: [i32; 3], first_size: [Length; 3], second_size: [Length; 3] }
+data Layout { offset: [Offset; 3], first_size: [u16; 3], second_size: [u16; 3] }
 
 pub simd fn Separator.new(second: Frame) -> Separator {
   var parts = [Fine(0); 16]
@@ -58,8 +64,7 @@ pub simd fn Separator.new(second: Frame) -> Separator {
   }
 
   var in_first = [[Fine(0); 16]; 3]
-  var in_second = [[Projected(0); 16]; 3]
-  var widened = [[Part(0); 16]; 3]
+  var widths = [[[u32(0); 16]; 3]; 2], negatives = [[u16(0); 3]; 2]
   for axis in 0..3 {
     for k in 0..16 {
       across = if roles[axis][k] == 1 { next[k] } else if roles[axis][k] == 2 { last[k] } else { 0 }
@@ -77,16 +82,23 @@ pub simd fn Separator.new(second: Frame) -> Separator {
 
   for axis in 0..3 {
     [x, y, z, _] = second.axes[axis]
+    var projected = [0; 16]
     for k in 0..16 {
-      projected = round_fine(
+      part = round_fine(
         Int(x) * Int(in_first[0][k]) + Int(y) * Int(in_first[1][k]) + Int(z) * Int(in_first[2][k])
       )
-      in_second[axis][k] = if is_second_axis[k] != 0 { Int(grid_axes[axis][k]) } else { projected }
-      widened[axis][k] = in_first[axis][k]
+      projected[k] = if is_second_axis[k] != 0 { Int(grid_axes[axis][k]) } else { part }
     }
+
+    for k in 0..16 {
+      (widths[0][axis][k], widths[1][axis][k]) = (in_first[axis][k].abs(), u32(projected[k].abs()))
+    }
+
+    negatives[0][axis] = masks.bitmask_x16(k => in_first[axis][k] < 0)
+    negatives[1][axis] = masks.bitmask_x16(k => projected[k] < 0)
   }
 
-  Separator { in_first: widened, in_second, second }
+  Separator { lines: in_first, widths, second, negatives }
 }
 
 const is_second_axis = [0, 0, 0, 1, 1, 1, 0, 0, 0, 0, 0, 0, 0, 0, 0, 0]
@@ -122,75 +134,95 @@ inline fn divided(part: Fine, sine: i32, scale: F64) -> Fine {
 // The distance is negative if the blocks are apart.
 pub inline fn Separator.shortest_push(self, first: Block, second: Block) -> Push {
   layout = @layout(first, second)
-  var best = Int.max_value()
+  var keys = [0; 16], best = Int.max_value()
   for k in 0..16 {
-    (reach, offset) = @measure(layout, k)
-
     // The way goes in the bits that rounding clears, so the first line wins a tie.
-    rounded = (reach - offset.abs() + fine_one / 2) & -fine_one
-    best = min(best, rounded | forward_ways[k] | ((offset >> 63) & 1))
+    (widths, offset) = @measure(layout, k)
+    keys[k] = (fine_overlap(widths, offset.abs()) & -half) | forward_ways[k] | ((offset >> 63) & 1)
   }
 
-  Push { way: best & (way_count - 1), distance: best >> 30 }
+  for k in 0..16 { best = min(best, keys[k]) }
+  Push { way: best & (way_count - 1), distance: best >> 15 }
 }
+
+// How far a push has to go, with 15 more fractional bits, which are to be dropped.
+inline fn fine_overlap(widths: Int, offset: Int) -> Int { widths + ((fine_one / 2 - offset) >> 15) }
 
 const forward_ways = [0, 2, 4, 6, 8, 10, 12, 14, 16, 18, 20, 22, 24, 26, 28, 30]
 
-// Whether a push of less than half of `depth` parts two blocks, in any way whose distance is under
+// Whether a push of less than `limit` parts two blocks, in any way whose distance is under
 // `bound`.
 pub inline fn Separator.any_parts(
   self,
   first: Block,
   second: Block,
-  depth: i32,
+  limit: i32,
   distances: Distances,
   bound: i32,
 ) -> Bool {
   layout = @layout(first, second)
   var forward = [0; 16], backward = [0; 16]
   for k in 0..16 {
-    (reach, offset) = @measure(layout, k)
-    (forward[k], backward[k]) = (2 * round_fine(reach - offset), 2 * round_fine(reach + offset))
+    (widths, offset) = @measure(layout, k)
+    (forward[k], backward[k]) =
+      (fine_overlap(widths, offset) >> 15, fine_overlap(widths, -offset) >> 15)
   }
 
-  (masks.bitmask_x16(k => distances[0][k] < bound) & masks.bitmask_x16(k => forward[k] < depth))
+  (masks.bitmask_x16(k => distances[0][k] < bound) & masks.bitmask_x16(k => forward[k] < limit))
       | (masks.bitmask_x16(k => distances[1][k] < bound)
-        & masks.bitmask_x16(k => backward[k] < depth))
+        & masks.bitmask_x16(k => backward[k] < limit))
     != 0
 }
 
 // The direction in which a push moves the second body, in the first body's grid.
-pub inline fn Separator.way_in_first(self, way: Way) -> Direction {
+pub inline fn Separator.direction(self, way: Way) -> Direction {
   (line, sign) = (way >> 1, 1 - 2 * (way & 1))
-  [@in_first[0][line] * sign, @in_first[1][line] * sign, @in_first[2][line] * sign]
+  [@lines[0][line] * sign, @lines[1][line] * sign, @lines[2][line] * sign]
 }
 
-pub inline fn Separator.way_in_second(self, way: Way) -> Direction {
-  (line, sign) = (way >> 1, 1 - 2 * (way & 1))
-  [@in_second[0][line] * sign, @in_second[1][line] * sign, @in_second[2][line] * sign]
+// The axis of a body's grid that's nearest to a push's line, and the part on it of the direction
+// from that body toward the other.
+pub inline fn Separator.outward(self, way: Way, body: Role) -> (brick.Axis, Int) {
+  line = way >> 1
+  (x, y, z) = (@widths[body][0][line], @widths[body][1][line], @widths[body][2][line])
+  axis = Int((x < y) | (x < z)) << Int(y < z)
+  is_negative = (Int(@negatives[body][axis] >> line) ^ way ^ body) & 1
+  (axis, Int(max(x, max(y, z))) * (1 - 2 * is_negative))
 }
 
 inline fn Separator.layout(self, first: Block, second: Block) -> Layout {
-  [x, y, z] = fixed.minus(@second.place(center(second)), center(first))
-  Layout { offset: [i32(x), i32(y), i32(z)], first_size: first.size, second_size: second.size }
+  Layout {
+    offset: [
+      @offset_on(first, second, 0),
+      @offset_on(first, second, 1),
+      @offset_on(first, second, 2),
+    ],
+    first_size: first.size,
+    second_size: second.size,
+  }
 }
 
-// How far apart the centers would be along a line if the blocks just touched, and how far apart
-// they are. Both are scaled by fine_one.
+// The two blocks' widths along a line in cells, and how far apart their centers are along it in
+// fixed point. Both are scaled by fine_one.
 inline fn Separator.measure(self, layout: Layout, line: Int) -> (Int, Int) {
-  (x, y, z) = (@in_first[0][line], @in_first[1][line], @in_first[2][line])
-  widths = width(layout.first_size, x, y, z)
-    + width(layout.second_size, @in_second[0][line], @in_second[1][line], @in_second[2][line])
-
+  widths = @width(layout.first_size, 0, line) + @width(layout.second_size, 1, line)
   [a, b, c] = layout.offset
-  (widths * half, Int(a) * Int(x) + Int(b) * Int(y) + Int(c) * Int(z))
+  (
+    widths,
+    Int(a) * Int(@lines[0][line]) + Int(b) * Int(@lines[1][line]) + Int(c) * Int(@lines[2][line]),
+  )
 }
 
-inline fn width(size: [Length; 3], x: Int, y: Int, z: Int) -> Int {
-  size[0] * x.abs() + size[1] * y.abs() + size[2] * z.abs()
+inline fn Separator.width(self, size: [u16; 3], body: Role, line: Int) -> Int {
+  (x, y, z) = (@widths[body][0][line], @widths[body][1][line], @widths[body][2][line])
+  Int(u64(size[0]) * u64(x) + u64(size[1]) * u64(y) + u64(size[2]) * u64(z))
 }
 
-inline fn center(block: Block) -> [Int; 3] {
-  Block { low, size } = block
-  [(2 * low[0] + size[0]) * half, (2 * low[1] + size[1]) * half, (2 * low[2] + size[2]) * half]
+inline fn Separator.offset_on(self, first: Block, second: Block, axis: Int) -> i32 {
+  [x, y, z] = @second.axes
+  turned = center(second, 0) * x[axis] + center(second, 1) * y[axis] + center(second, 2) * z[axis]
+  i32(@second.origin[axis] + ((turned + half / 2) >> 15) - center(first, axis) * half)
 }
+
+// In half cells.
+inline fn center(block: Block, axis: Int) -> Int { 2 * Int(block.low[axis]) + block.size[axis] }

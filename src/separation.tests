@@ -6,10 +6,10 @@ test "the push is the shortest that parts two boxes" (seed: u32) {
   (a, b) = (random_placed(edit rng, 6), random_placed(edit rng, 6))
   separator = Separator.new(frame.Frames.new(a.pose(), b.pose()).second_in_first)
   push = separator.shortest_push(
-    Block { low: [0; 3], size: [a.size[0], a.size[1], a.size[2]] },
-    Block { low: [0; 3], size: [b.size[0], b.size[1], b.size[2]] },
+    Block { low: [0; 3], size: [u16(a.size[0]), u16(a.size[1]), u16(a.size[2])] },
+    Block { low: [0; 3], size: [u16(b.size[0]), u16(b.size[1]), u16(b.size[2])] },
   )
-  [x, y, z] = separator.way_in_first(push.way)
+  [x, y, z] = separator.direction(push.way)
   direction = to_point(fixed.combine(a.pose().axes, [x, y, z]))
 
   (first, second) = (a.cuboid([0; 3], a.size), b.cuboid([0; 3], b.size))

@@ -3,10 +3,8 @@
 import ./grid { ColumnNumber, Coordinate, Grid, Side, max_side }
 import ./window { Tile, first_file }
 
-pub type Length = Int where 0 <= it <= grid.max_side
-
 // Some cells that make a box.
-pub data Block { low: [Length; 3], size: [Length; 3] }
+pub data Block { low: [u16; 3], size: [u16; 3] }
 
 // The 32 cells of a row that are around a cell are read at once, which is all of most bodies' rows.
 const piece = 32
@@ -61,37 +59,71 @@ inline fn place(size: [Side; 3], axis: Int, x: Int, y: Int, z: Int) -> Int {
 // The block that reaches as far as the unbroken rows through a filled cell do, along each axis. For
 // a body that's a box, that's the whole body.
 pub inline fn span(cells: Grid, full: FullTiles, size: [Side; 3], cell: [Coordinate; 3]) -> Block {
-  x = row_ends(cells, full, size, cell, 0)
-  y = row_ends(cells, full, size, cell, 1)
-  z = row_ends(cells, full, size, cell, 2)
-  Block { low: [x.0, y.0, z.0], size: [x.1 - x.0, y.1 - y.0, z.1 - z.0] }
+  y = upright_ends(cells, size, cell)
+  is_in_flat = not full.words.is_empty()
+    and cells.tile(cell[0] >> 3, cell[1], cell[2] >> 3) == Tile.max_value()
+  x = level_ends(cells, full, size, cell, 0, is_in_flat)
+  z = level_ends(cells, full, size, cell, 2, is_in_flat)
+  Block {
+    low: [u16(x.0), u16(y.0), u16(z.0)],
+    size: [u16(x.1 - x.0), u16(y.1 - y.0), u16(z.1 - z.0)],
+  }
 }
 
-inline fn row_ends(
+inline fn upright_ends(cells: Grid, size: [Side; 3], cell: [Coordinate; 3]) -> (Int, Int) {
+  [x, y, z] = cell
+  var below = y & -piece, above = below + piece
+  var (low, high) = ends_in(cells.row_along_y(x, below, z), below, y)
+  if size[1] > piece {
+    while low == below and low > 0 {
+      below -= piece
+      low = below + (~cells.row_along_y(x, below, z)).bit_width()
+    }
+
+    while high == above and high < size[1] {
+      high += (~cells.row_along_y(x, above, z)).trailing_zeros()
+      above += piece
+    }
+  }
+
+  (low, high)
+}
+
+// The ends of a row along x or z. In a full tile of a wide body, it's likely to be long.
+inline fn level_ends(
   cells: Grid,
   full: FullTiles,
   size: [Side; 3],
   cell: [Coordinate; 3],
   axis: Int,
+  is_in_flat: Bool,
 ) -> (Int, Int) {
-  count = (size[axis] + 7) >> 3
-  first = max(min((cell[axis] - 12) >> 3, count - 4), 0)
-  row = eight_cells(cells, cell, axis, first)
-    | (eight_cells(cells, cell, axis, first + 1) << 8)
-    | (eight_cells(cells, cell, axis, min(first + 2, count)) << 16)
-    | (eight_cells(cells, cell, axis, min(first + 3, count)) << 24)
+  [x, y, z] = cell
+  var first = cell[axis] & -8, end = first + 8
+  var low = first, high = end
+  if not is_in_flat {
+    first = max(min(cell[axis] - 12, size[axis] + 7 - piece), 0) & -8
+    end = first + piece
+    row = if axis == 0 { cells.row_along_x(first, y, z) } else { cells.row_along_z(x, y, first) }
+    (low, high) = ends_in(row, first, cell[axis])
+    if size[axis] <= piece { return (low, high) }
+  }
 
-  before = (u64(1) << (cell[axis] - 8 * first)) - 1
-  var low = 8 * first + (~row & before).bit_width()
-  var high = 8 * first + (~row & ~before).trailing_zeros()
-  if count > 4 {
-    if (low == 8 * first) & (low > 0) { low = far_low(cells, full, size, cell, axis, first - 1) }
-    if (high == 8 * first + piece) & (high < size[axis]) {
-      high = far_high(cells, full, size, cell, axis, first + 4)
-    }
+  if (low == first) & (low > 0) {
+    low = far_low(cells, full, size, cell, axis, (first >> 3) - 1)
+  }
+
+  if (high == end) & (high < size[axis]) {
+    high = far_high(cells, full, size, cell, axis, end >> 3)
   }
 
   (low, high)
+}
+
+// The ends of the run around a cell, in a piece of a row that begins at `first`.
+inline fn ends_in(row: u32, first: Int, cell: Int) -> (Int, Int) {
+  (gaps, before) = (~u64(row), (u64(1) << (cell - first)) - 1)
+  (first + (gaps & before).bit_width(), cell + (gaps >> (cell - first)).trailing_zeros())
 }
 
 // These two follow a row on from one of its groups of eight. The border ensures that there's a gap.
@@ -105,7 +137,7 @@ inline fn far_low(
 ) -> Int {
   var group = from
   loop {
-    if axis != 1 and not full.words.is_empty() {
+    if not full.words.is_empty() {
       at = place_in_row(size, cell, axis, group)
       passed = (~(full.words[at >> 6] <<% (63 - (at & 63)))).leading_zeros()
       group -= passed
@@ -127,7 +159,7 @@ inline fn far_high(
 ) -> Int {
   var group = from
   loop {
-    if axis != 1 and not full.words.is_empty() {
+    if not full.words.is_empty() {
       at = place_in_row(size, cell, axis, group)
       group += (~(full.words[at >> 6] >> (at & 63))).trailing_zeros()
     }
@@ -143,12 +175,11 @@ inline fn place_in_row(size: [Side; 3], cell: [Coordinate; 3], axis: Int, group:
   if axis == 0 { place(size, 0, group, y, z >> 3) } else { place(size, 2, x >> 3, y, group) }
 }
 
-// One group of eight cells, in the row along an axis through a cell.
+// One group of eight cells, in the row along x or z through a cell.
 inline fn eight_cells(cells: Grid, cell: [Coordinate; 3], axis: Int, group: ColumnNumber) -> u64 {
   [x, y, z] = cell
   match axis {
     0 => (cells.tile(group, y, z >> 3) >> (8 * (z & 7))) & 0xff
-    1 => cells.upright_row(x, 8 * group, z)
 
     // The product gathers the lowest bit of each byte in its top byte.
     else =>
