@@ -4,7 +4,7 @@ import ./brick { Brick }
 import ./classes { Class }
 import ./grid { Grid, Side, max_side }
 import ./span { Block, FullTiles }
-import ./window { Window, brick_at, rows_of }
+import ./window { Window, inner_brick }
 
 // A cell's x, y and z. The cell is the cube that reaches from there to one more on each axis.
 pub type Cell = [Int; 3]
@@ -179,9 +179,9 @@ simd fn Body.reclassify(edit self, x: Int, y: Int, z: Int) {
   require 0 <= x < max_side / 4, 0 <= y < max_side / 4, 0 <= z < max_side / 4
 
   around = @cells_around([4 * x, 4 * y, 4 * z])
-  @bricks.put(x, y, z, brick_at(rows_of(around), 1, 1, 1) != 0)
+  @bricks.put(x, y, z, inner_brick(around) != 0)
 
-  is_sharp = brick_at(rows_of(classes.sharp_cells(around)), 1, 1, 1) != 0
+  is_sharp = inner_brick(classes.sharp_cells(around)) != 0
   bit = (x & 3) + 4 * (y & 3) + 16 * (z & 3)
   edit sector = @sectors[sector_index(@size, [x >> 2, y >> 2, z >> 2])]
   sector = (sector & ~(Brick(1) << bit)) | (Brick(is_sharp) << bit)

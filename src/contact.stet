@@ -11,7 +11,7 @@ import ./pose { Pose }
 import ./search
 import ./separation { Distances, Separator, Way }
 import ./span { Block }
-import ./touch { Meeting, Place, Touch, Touches }
+import ./touch { Meeting, Place, Touch, cell_of }
 import ./brick
 
 pub data Contact {
@@ -46,8 +46,8 @@ pub inline fn Spot.contact(self, origin: Vector) -> Contact {
     point: plus(origin, [@point[0], @point[1], @point[2]]),
     normal: [@normal[0], @normal[1], @normal[2]],
     depth: @depth,
-    first_cell: [first[0], first[1], first[2]],
-    second_cell: [second[0], second[1], second[2]],
+    first_cell: cell_of(first),
+    second_cell: cell_of(second),
   }
 }
 
@@ -60,6 +60,7 @@ data Parting {
   face: Face,
   way: Way,
   is_buried: Bool,
+  is_in_first: Bool,
 }
 
 // The face of a block that most nearly faces some direction. `outward` is that direction's part on
@@ -104,21 +105,16 @@ pub simd fn find_spots(
   )
   if hits.is_empty() { return [] }
 
-  var found = Touches.with_room(hits.size)
-  found.add(hits[..of_second], frames.second_in_first)
-  in_first = found.meetings.size
-  found.add(hits[of_second..], frames.first_in_second)
+  found = touch.find(hits, of_second, frames)
   if found.touches.is_empty() { return [] }
 
   separator = Separator.new(frames.second_in_first)
-  partings = part_all(found.meetings, in_first, first, second, separator, first_pose)
-  spots_of(found.touches, partings, in_first, separator, first_pose, second_pose)
+  partings = part_all(found.meetings, first, second, separator, first_pose)
+  spots_of(found.touches, partings, separator, first_pose, second_pose)
 }
 
-// The first body is the target of the first `in_first` meetings.
 simd fn part_all(
   meetings: [Meeting],
-  in_first: Size,
   first: Body,
   second: Body,
   separator: Separator,
@@ -126,10 +122,7 @@ simd fn part_all(
 ) -> List<Parting> {
   var partings = List<Parting>()
   partings.reserve_exact(meetings.size)
-  for i, meeting in meetings {
-    target = Int(i >= in_first)
-    both = [meeting.target_cell, meeting.probe_cell]
-    cells = [both[target], both[1 - target]]
+  for Meeting { cells, target, is_buried } in meetings {
     (first_span, second_span) = (first.span(cell_of(cells[0])), second.span(cell_of(cells[1])))
     push = separator.shortest_push(first_span, second_span)
     direction = separator.direction(push.way)
@@ -140,14 +133,13 @@ simd fn part_all(
       distance: i32(push.distance),
       face: face_toward([first_span, second_span][target], separator.outward(push.way, target)),
       way: push.way,
-      is_buried: meeting.is_buried,
+      is_buried,
+      is_in_first: target == 0,
     })
   }
 
   partings
 }
-
-inline fn cell_of(place: Place) -> Cell { [place[0], place[1], place[2]] }
 
 inline fn face_toward(block: Block, way_out: (brick.Axis, Int)) -> Face {
   (axis, outward) = way_out
@@ -167,7 +159,6 @@ inline fn Face.depth_of(self, touch: Touch) -> Int {
 simd fn spots_of(
   touches: [Touch],
   partings: [Parting],
-  in_first: Size,
   separator: Separator,
   first_pose: Pose,
   second_pose: Pose,
@@ -204,7 +195,7 @@ simd fn spots_of(
     if depths[i] < least_depth { continue }
 
     local: Vector = [touch.point[0], touch.point[1], touch.point[2]]
-    [x, y, z] = if touch.meeting < in_first {
+    [x, y, z] = if parting.is_in_first {
       combine(first_pose.axes, local)
     } else {
       plus(second_origin, combine(second_pose.axes, local))
@@ -244,6 +235,7 @@ inline fn is_hidden(
   )
 }
 
-inline fn block_of(cell: Place) -> Block {
-  Block { low: [cell[0], cell[1], cell[2]], size: [1; 3] }
+inline fn block_of(place: Place) -> Block {
+  [x, y, z] = cell_of(place)
+  Block { low: [u16(x), u16(y), u16(z)], size: [1; 3] }
 }

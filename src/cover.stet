@@ -9,30 +9,56 @@ pub const middle = 1 + 4 + 16
 // The middle cell, and then also the cells that share a face, an edge or a vertex with it.
 const rings: [Brick; 4] = [0x0000_0020_0000, 0x0020_0272_0020, 0x0272_0777_0272, 0x0777_0777_0777]
 
-// Some layers that are side by side: their cells on each axis, and their ends in fixed point.
-data Run { cells: [Brick; 3], low: F32, high: F32 }
+pub type End = i32 where 0 <= it <= 4 * one
 
-// `low` and `high` are in fixed point, from the first cell's first corner.
-pub data Solid { cells: Brick, low: [F32; 3], high: [F32; 3] }
+// A block of cells, and the first and last of them.
+pub data Solid { cells: Brick, first: Bit, last: Bit }
 
-// runs[layer][gaps] is the run around a layer, given a bit for each of the three that has a gap.
+// A block's ends on an axis, in fixed point.
+pub inline fn Solid.low(self, axis: Int) -> End { ends[@first][axis] }
+pub inline fn Solid.high(self, axis: Int) -> End { ends[@last][4 + axis] }
+
+const ends = list_ends()
+
+fn list_ends() -> [[End; 8]; 64] {
+  var all = [[End(0); 8]; 64]
+  for bit in 0..64 {
+    for axis, layer in brick.cell_of(bit) {
+      (all[bit][axis], all[bit][4 + axis]) = (i32(layer * one), i32((layer + 1) * one))
+    }
+  }
+
+  all
+}
+
+// For each cell, those that aren't before it on any axis, and those that aren't after it.
+const octants = list_octants()
+
+fn list_octants() -> [[Brick; 64]; 2] {
+  var all = [[Brick.max_value(); 64]; 2]
+  for bit in 0..64 {
+    for axis, layer in brick.cell_of(bit) {
+      all[0][bit] &= brick.layers(axis, layer, 3)
+      all[1][bit] &= brick.layers(axis, 0, layer)
+    }
+  }
+
+  all
+}
+
+// runs[axis][8 * layer + gaps] has the unbroken layers around one, given a bit for each of the
+// three that has a gap.
 const runs = list_runs()
 
-fn list_runs() -> [[Run; 8]; 4] {
-  var all = [[Run { cells: [0; 3], low: 0, high: 0 }; 8]; 4]
+fn list_runs() -> [[Brick; 32]; 3] {
+  var all = [[Brick(0); 32]; 3]
   for layer in 0..3 {
     for gaps in 0..8 {
       var first = layer, last = layer
       while first > 0 and (gaps >> (first - 1)) & 1 == 0 { first -= 1 }
       while last < 2 and (gaps >> (last + 1)) & 1 == 0 { last += 1 }
-      all[layer][gaps] = Run {
-        cells: [
-          brick.layers(0, first, last),
-          brick.layers(1, first, last),
-          brick.layers(2, first, last),
-        ],
-        low: F32(first * one),
-        high: F32((last + 1) * one),
+      for axis in 0..3 {
+        all[axis][8 * layer + gaps] = brick.layers(axis, first, last)
       }
     }
   }
@@ -50,18 +76,21 @@ pub inline fn next_seed(uncovered: Brick) -> Bit {
 
 // Grows a block from a cell along x, then y and then z, for as long as it stays solid.
 pub inline fn grow(seed: Bit, filled: Brick) -> Solid {
-  x = runs[seed & 3][Int((~filled >> (seed & 60)) & 7)]
+  // Beside a flat surface, all the cells make one block.
+  whole = Solid.of(filled)
+  if octants[0][whole.first] & octants[1][whole.last] == filled { return whole }
+
+  x = runs[0][8 * (seed & 3) + Int((~filled >> (seed & 60)) & 7)]
 
   // A row or a plane with any gap carries into the bit after it, and those bits are then gathered.
-  in_x = ~filled & x.cells[0]
-  rows = (((in_x >> (seed & 48)) & 0x777) + 0x777) & 0x888
-  y = runs[(seed >> 2) & 3][Int(((rows * 0x49) >> 9) & 7)]
+  rows = ((((~filled & x) >> (seed & 48)) & 0x777) + 0x777) & 0x888
+  y = runs[1][2 * (seed & 12) + Int(((rows * 0x49) >> 9) & 7)]
 
-  planes = ((in_x & y.cells[1] & rings[3]) + 0x0fff_0fff_0fff) & 0x1000_1000_1000
-  z = runs[seed >> 4][Int(((planes >> 12) | (planes >> 27) | (planes >> 42)) & 7)]
-  Solid {
-    cells: x.cells[0] & y.cells[1] & z.cells[2],
-    low: [x.low, y.low, z.low],
-    high: [x.high, y.high, z.high],
-  }
+  planes = ((~filled & x & rings[3] & y) + 0x0fff_0fff_0fff) & 0x1000_1000_1000
+  z = runs[2][8 * (seed >> 4) + Int((planes *% 0x0002_0004_0008_0000) >> 61)]
+  Solid.of(x & y & z)
+}
+
+inline fn Solid.of(cells: Brick) -> Solid {
+  Solid { cells, first: cells.trailing_zeros(), last: cells.bit_width() - 1 }
 }

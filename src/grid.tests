@@ -23,13 +23,9 @@ test "a window has the grid's cells, and nothing where it overhangs" (seed: u32)
   (grid, model) = (Grid.of([size[0], size[1], size[2]], cells), Set.of(cells))
   for _ in 0..8 {
     [x, y, z] = random_cell(edit rng, [size[0] + 8, size[1] + 8, size[2] + 8])
-    rows = window.rows_of(grid.window(x - 8, y - 8, z - 8))
-    for [a, b, c] in all_cells([2; 3]) {
-      found = window.brick_at(rows, 4 * a, 4 * b, 4 * c)
-      for bit, [i, j, k] in all_cells([4; 3]) {
-        cell = [x - 8 + 4 * a + i, y - 8 + 4 * b + j, z - 8 + 4 * c + k]
-        expect brick.has(found, bit) == model.has(cell)
-      }
+    found = grid.window(x - 8, y - 8, z - 8)
+    for [i, j, k] in all_cells([8; 3]) {
+      expect brick.has(found[j], i + 8 * k) == model.has([x - 8 + i, y - 8 + j, z - 8 + k])
     }
   }
 }

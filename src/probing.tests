@@ -19,18 +19,15 @@ pub fn touches_of(probe: Body, probe_pose: Pose, target: Body, target_pose: Pose
     shared.in_first,
     shared.in_second,
   )
-  var found = Touches {}
-  found.add(hits, frames.first_in_second)
+  found = touch.find(hits, 0, frames)
   found.touches.map(one => {
     meeting = found.meetings[one.meeting]
     Touch {
-      probe_cell: widened(meeting.probe_cell),
-      target_cell: widened(meeting.target_cell),
+      probe_cell: touch.cell_of(meeting.cells[0]),
+      target_cell: touch.cell_of(meeting.cells[1]),
       point: [one.point[0], one.point[1], one.point[2]],
       is_vertex: one.is_vertex,
       is_buried: meeting.is_buried,
     }
   })
 }
-
-fn widened(row: touch.Place) -> Cell { [row[0], row[1], row[2]] }

@@ -10,7 +10,7 @@ import ./frame { Frame, Frames }
 import ./overlap { Extent, Overlap, Region }
 import ./stencil { Position, Stencil }
 import ./fixed { fine_one, one }
-import ./window { Rows, brick_at, rows_of }
+import ./window { Window, inner_brick, rows_of }
 import ./grid
 
 // A body that's wider than this is only as high as its part that's under the other body.
@@ -24,7 +24,7 @@ pub type Start = i32 where -8 <= it < grid.max_side
 // A brick of the probe, and those of its corners and edges that come near the target's cells.
 // `probe` is the window in which the brick begins at 1, 1, 1, and `target` has all that the brick
 // can reach. `key` is the brick's x, y and z in 10 bits each.
-pub data Hit { probe: Rows, target: Rows, cells: Brick, key: u32, target_start: [Start; 4] }
+pub data Hit { probe: Window, target: Window, cells: Brick, key: u32, target_start: [Start; 4] }
 
 pub inline fn first_cell(key: u32) -> Cell {
   [4 * (key & 1023), 4 * ((key >> 10) & 1023), 4 * ((key >> 20) & 1023)]
@@ -90,7 +90,7 @@ pub simd fn add_hits(
           & in_row
           & layers_between(0, first[0] - x, last[0] - x)
         if sharp != 0 {
-          search_sector(edit hits, probe, target, stencil, key_of(x, y, z), sharp)
+          search_sector(edit hits, target, stencil, key_of(x, y, z), sharp)
         }
       }
     }
@@ -107,8 +107,8 @@ simd fn keep_sharp(edit hits: List<Hit>, start: Size, probe: Body) {
     Hit { target, cells, key, target_start, .. } = hits[i]
     if cells == 0 { continue }
     around = probe.cells_around(first_cell(key))
-    sharp = cells & brick_at(rows_of(classes.sharp_cells(around)), 1, 1, 1)
-    hits[end] = Hit { probe: rows_of(around), target, cells: sharp, key, target_start }
+    sharp = cells & inner_brick(classes.sharp_cells(around))
+    hits[end] = Hit { probe: around, target, cells: sharp, key, target_start }
     end += Int(sharp != 0)
   }
 
@@ -126,7 +126,6 @@ inline fn layers_between(axis: Int, first: Int, last: Int) -> Brick {
 // Adds the hits among some bricks of a sector, given the key of its first.
 simd fn search_sector(
   edit hits: List<Hit>,
-  probe: Body,
   target: Body,
   stencil: Stencil,
   first: u32,
@@ -137,7 +136,7 @@ simd fn search_sector(
   if bricks.count_ones() >= few_bricks { bricks &= near_bricks(target, stencil, low) }
 
   while bricks != 0 {
-    add_hit(edit hits, probe, target, stencil, first, low, bricks.trailing_zeros())
+    add_hit(edit hits, target, stencil, first, low, bricks.trailing_zeros())
     bricks &= bricks - 1
   }
 }
@@ -151,7 +150,6 @@ inline fn near_bricks(target: Body, stencil: Stencil, low: [Position; 4]) -> Bri
 
 inline fn add_hit(
   edit hits: List<Hit>,
-  probe: Body,
   target: Body,
   stencil: Stencil,
   first: u32,
@@ -166,10 +164,10 @@ inline fn add_hit(
     return
   }
 
-  reached = rows_of(target.cell_window(start))
-  cells = stencil.near_filled(steps, reached)
+  reached = target.cell_window(start)
+  cells = stencil.near_filled(steps, rows_of(reached))
   hits.push(Hit {
-    probe: [0; 64],
+    probe: [0; 8],
     target: reached,
     cells,
     key: first | keys_in_sector[bit],

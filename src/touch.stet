@@ -4,104 +4,99 @@
 // target's grid. If two bodies overlap, then a vertex of one is inside the other, or an edge of one
 // passes through the other's surface. So it's enough to find those, with each body as the probe.
 
-import ./brick { Bit, Brick }
+import ./brick { Bit }
+import ./clip { Segments, batch_size }
 import ./cover { Solid, middle }
-import ./cube { Cube, EdgeSet, Entries, Placement, Points, edge_ends }
+import ./cube { Cube, Placement, TipSet, tips }
 import ./fixed { one }
-import ./frame { Frame }
-import ./search { Hit }
-import ./window { brick_at }
+import ./frame { Frame, Frames, Role }
 import ./grid
+import ./search { Hit }
+import ./window { neighborhood }
 
-// A cell's x, y and z, and an unused number that fills out a word.
-pub type Place = [Coordinate; 4]
-pub type Coordinate = u16 where it < grid.max_side
+// A cell's x, y and z, in 12 bits each.
+pub type Place = Int
 
-// A cell of the probe that touches a solid block of the target. `target_cell` is in that block, as
-// near to the probe's cell as any. `is_buried` means that the center of the probe's cell is inside
-// it.
-pub data Meeting { probe_cell: Place, target_cell: Place, is_buried: Bool }
+inline fn place_of(x: Int, y: Int, z: Int) -> Place { x + grid.max_side * (y + grid.max_side * z) }
+
+pub inline fn cell_of(place: Place) -> [Int; 3] {
+  [place & 0xfff, (place >> 12) & 0xfff, (place >> 24) & 0xfff]
+}
+
+// A cell of the probe that touches a solid block of the target. `cells` are the first body's and
+// the second's. The target's is in that block, as near to the probe's as any. `is_buried` means
+// that the center of the probe's cell is inside it.
+pub data Meeting { cells: [Place; 2], target: Role, is_buried: Bool }
 
 // The point is either a vertex of the probe, or a place where one of its edges leaves the block.
 // `meeting` is a position in the list of those.
-pub data Touch { point: [i32; 3], is_vertex: Bool, meeting: Size }
+pub data Touch { point: [clip.Position; 3], is_vertex: Bool, meeting: Size }
 
 pub data Touches { meetings: List<Meeting> = [], touches: List<Touch> = [] }
 
-// A cell's exposed edges, and the edges along x that have an exposed vertex at each end.
-data Exposure { edges: EdgeSet = 0, vertices: [EdgeSet; 2] = [0; 2] }
+// The edges that are waiting to be clipped, with a meeting for each, and whether it begins in the
+// block.
+//
+// A meeting is listed before it's known to have a touch. The first `confirmed` in the list do, and
+// the last of those was moved there from `latest`. `seen` has a bit for each of its points, by a
+// hash.
+data Queue {
+  segments: Segments = Segments {},
+  meetings: [Size; batch_size] = [0; batch_size],
+  is_vertex: [Bool; batch_size] = [false; batch_size],
+  size: Lane = 0,
+  confirmed: Size = 0,
+  latest: Int = -1,
+  seen: u64 = 0,
+}
 
-// The middle cell's neighbors: the one before it and the one after it, on each axis.
-const neighbor_bits = [
-  [middle - 1, middle + 1],
-  [middle - 4, middle + 4],
-  [middle - 16, middle + 16],
-]
+type Lane = Int where 0 <= it < batch_size
 
-const exposures = list_exposures()
-
-fn list_exposures() -> [Exposure; 64] {
-  var all = [Exposure {}; 64]
-  for choice in 0..64 {
-    var neighbors: Brick = 0
-    for i in 0..6 {
-      neighbors |= Brick((choice >> i) & 1) << neighbor_bits[i / 2][i % 2]
-    }
-
-    edit exposure = all[exposure_index(neighbors)]
-    for edge in 0..12 {
-      if 3.all_below(axis => axis == edge / 4 or is_open(neighbors, edge_ends[0][edge], axis)) {
-        exposure.edges |= EdgeSet(1) << edge
-        for end in 0..2 {
-          if edge < 4 and is_open(neighbors, edge_ends[end][edge], 0) {
-            exposure.vertices[end] |= EdgeSet(1) << edge
-          }
-        }
-      }
-    }
+// Returns the touches of the corners and edges that the search left. The first `of_second` hits are
+// the second body's.
+pub simd fn find(hits: [Hit], of_second: Size, frames: Frames) -> Touches {
+  var found = Touches {}, queue = Queue {}
+  found.meetings.reserve_exact(min(4 * hits.size + 4, 1024))
+  found.touches.reserve_exact(min(10 * hits.size + 10, 1024))
+  if of_second > 0 {
+    found.add_hits(edit queue, hits[..of_second], frames.second_in_first, 0)
   }
 
-  all
-}
+  if of_second < hits.size {
+    found.add_hits(edit queue, hits[of_second..], frames.first_in_second, 1)
+  }
 
-// Whether the middle cell lacks its neighbor on the same side as one of its vertices.
-fn is_open(neighbors: Brick, vertex: Int, axis: Int) -> Bool {
-  not brick.has(neighbors, neighbor_bits[axis][(vertex >> axis) & 1])
-}
-
-// The product gathers the six neighbors' bits at the top of the word.
-inline fn exposure_index(neighbors: Brick) -> Int {
-  Int(((neighbors & 0x0020_0252_0020) *% 0x0100_0860_0400_0000) >> 58)
-}
-
-// Most hits have fewer touches than this leaves room for.
-pub inline fn Touches.with_room(hit_count: Size) -> Touches {
-  var found = Touches {}
-  found.meetings.reserve_exact(min(4 * hit_count + 4, 1024))
-  found.touches.reserve_exact(min(10 * hit_count + 10, 1024))
+  if queue.size > 0 { found.flush(edit queue, queue.size) }
+  found.meetings.truncate(queue.confirmed)
   found
 }
 
-// Adds the touches of the probe's corners and edges that the search left. The frame is the probe's.
-pub simd fn Touches.add(edit self, hits: [Hit], frame: Frame) {
-  if hits.is_empty() { return }
+simd fn Touches.add_hits(edit self, edit queue: Queue, hits: [Hit], frame: Frame, target: Role) {
   placement = Placement.new(frame)
   for hit in hits {
-    window = [Int(hit.target_start[0]), Int(hit.target_start[1]), Int(hit.target_start[2])]
-    corner = cube.corner_in_window(frame, search.first_cell(hit.key), window)
     var cells = hit.cells
     while cells != 0 {
-      @add_cell(hit, cells.trailing_zeros(), placement.cube(corner, cells.trailing_zeros()))
+      @add_cell(edit queue, hit, cells.trailing_zeros(), placement, target)
       cells &= cells - 1
     }
   }
 }
 
-inline fn Touches.add_cell(edit self, hit: Hit, bit: Bit, placed: Cube) {
-  [x, y, z] = brick.cell_of(bit)
-  exposure = exposures[exposure_index(brick_at(hit.probe, x, y, z))]
-  nearby = brick_at(hit.target, placed.first[0], placed.first[1], placed.first[2]) & placed.reached
-  edges = placed.edges()
+inline fn Touches.add_cell(
+  edit self,
+  edit queue: Queue,
+  hit: Hit,
+  bit: Bit,
+  placement: Placement,
+  target: Role,
+) {
+  [x, y, z] = fixed.plus(search.first_cell(hit.key), brick.cell_of(bit))
+  placed = placement.cube([x, y, z])
+  exposure = cube.exposure_at(hit.probe, x & 3, y & 3, z & 3)
+  (first, start) = (placed.first, hit.target_start)
+  nearby = neighborhood(hit.target, first[0] - start[0], first[1] - start[1], first[2] - start[2])
+    & placed.reached
+
   var uncovered = nearby
   while uncovered != 0 {
     seed = cover.next_seed(uncovered)
@@ -109,54 +104,84 @@ inline fn Touches.add_cell(edit self, hit: Hit, bit: Bit, placed: Cube) {
     uncovered &= ~block.cells
 
     // An edge that carries on into the next cell has nothing to report where it does.
-    clipped = edges.clip(block)
-    may_meet = exposure.edges & clipped.may_meet
-    starts = may_meet & (clipped.is_outside[0] | exposure.vertices[0])
-    ends = may_meet & (clipped.is_outside[1] | exposure.vertices[1])
-    if starts | ends == 0 { continue }
+    (outside, missing) = placed.tips_outside(block)
+    wanted = exposure.edges & ~missing & (outside | exposure.vertices)
+    if wanted == 0 { continue }
 
-    entries = edges.entries(clipped, block)
-    found = [starts & entries.does_meet[0], ends & entries.does_meet[1]]
-    if found[0] | found[1] == 0 { continue }
-
-    start = hit.target_start
-    first = [start[0] + placed.first[0], start[1] + placed.first[1], start[2] + placed.first[2]]
-    @add_points(first, found, clipped.is_outside, entries)
-
-    [i, j, l] = brick.cell_of(seed)
-    [a, b, c] = search.first_cell(hit.key)
-    @meetings.push(Meeting {
-      probe_cell: [u16(a + x), u16(b + y), u16(c + z), 0],
-      target_cell: [u16(first[0] + i), u16(first[1] + j), u16(first[2] + l), 0],
-      is_buried: seed == middle,
-    })
+    [i, j, k] = brick.cell_of(seed)
+    (own, other) = (place_of(x, y, z), place_of(first[0] + i, first[1] + j, first[2] + k))
+    cells = [if target == 0 { other } else { own }, if target == 0 { own } else { other }]
+    @meetings.push(Meeting { cells, target, is_buried: seed == middle })
+    @add_edges(edit queue, placed, block, wanted, outside)
   }
 }
 
-// Adds the next meeting's points, in order of their edges and then their ends, and each only once.
-inline fn Touches.add_points(
+// Queues the last meeting's edges, from each of the tips that are wanted.
+inline fn Touches.add_edges(
   edit self,
-  first: [i32; 3],
-  found: [EdgeSet; 2],
-  is_outside: [EdgeSet; 2],
-  entries: Entries,
+  edit queue: Queue,
+  placed: Cube,
+  block: Solid,
+  wanted: TipSet,
+  outside: TipSet,
 ) {
-  start = @touches.size
-  outside = u32(is_outside[0]) | (u32(is_outside[1]) << 16)
-  var left = u32(found[0]) | (u32(found[1]) << 16), seen: u64 = 0
+  var left = wanted
   while left != 0 {
-    edge = (left | (left >> 16)).trailing_zeros() & 15
-    slot = edge + 16 * Int((~left >> edge) & 1)
-    left ^= u32(1) << slot
+    (tip, lane) = (left.trailing_zeros(), queue.size)
+    left &= left - 1
+    for axis in 0..3 {
+      corner = placed.first[axis] * one
+      queue.segments.from[axis][lane] = corner + placed.vertices[axis][tips[tip]]
+      queue.segments.to[axis][lane] = corner + placed.vertices[axis][tips[tip ^ 1]]
+      queue.segments.low[axis][lane] = corner + block.low(axis)
+      queue.segments.high[axis][lane] = corner + block.high(axis)
+    }
 
-    [x, y, z] = entries.points
-    point = [first[0] * one + x[slot], first[1] * one + y[slot], first[2] * one + z[slot]]
-    touch = Touch { point, meeting: @meetings.size, is_vertex: (outside >> slot) & 1 == 0 }
+    queue.meetings[lane] = @meetings.size - 1
+    queue.is_vertex[lane] = (outside >> tip) & 1 == 0
+    queue.size = (lane + 1) % batch_size
+    if queue.size == 0 { @flush(edit queue, batch_size) }
+  }
+}
+
+// Clips the first `count` edges of the queue, and adds each of their points once.
+simd fn Touches.flush(edit self, edit queue: Queue, count: Int) {
+  require 0 < count <= batch_size
+
+  var left = u32(queue.segments.clip()) & ((u32(1) << count) - 1)
+  var confirmed = queue.confirmed, latest = queue.latest, seen = queue.seen
+  while left != 0 {
+    lane = left.trailing_zeros()
+    left &= left - 1
+    is_new = queue.meetings[lane] != latest
+    latest = queue.meetings[lane]
+    confirmed += Int(is_new)
+    seen *= u64(not is_new)
+    if latest >= confirmed { @meetings[confirmed - 1] = @meetings[latest] }
 
     // Points seldom repeat, so the list is searched only if one like this has been seen.
-    mark = u64(1) << ((point[0] ^ (point[1] >> 1) ^ (point[2] >> 2)) & 63)
-    if seen & mark != 0 and @touches[start..].has(touch) { continue }
+    (x, y, z) =
+      (queue.segments.from[0][lane], queue.segments.from[1][lane], queue.segments.from[2][lane])
+    mark = u64(1) << ((x ^ (y >> 1) ^ (z >> 2)) & 63)
+    @touches.push(Touch {
+      point: [x, y, z],
+      is_vertex: queue.is_vertex[lane],
+      meeting: confirmed - 1,
+    })
+
+    if seen & mark != 0 and ends_in_repeat(@touches) { @touches.pop() }
     seen |= mark
-    @touches.push(touch)
   }
+
+  (queue.confirmed, queue.latest, queue.seen) = (confirmed, latest, seen)
+}
+
+fn ends_in_repeat(touches: [Touch]) -> Bool {
+  last = touches[touches.size - 1]
+  for earlier in reverse touches[..touches.size - 1] {
+    if earlier.meeting != last.meeting { break }
+    if earlier == last { return true }
+  }
+
+  false
 }

@@ -37,17 +37,9 @@ pub inline fn rows_of(window: Window) -> Rows {
   rows
 }
 
-// The row of each cell of the brick that begins at a window's first cell.
-const brick_rows = bytes_by(k => 8 * (k / 4 % 4) + k / 16)
-
-// The bit of each cell of a brick, for each x that it may begin at.
-const brick_bits = list_brick_bits()
-
-fn list_brick_bits() -> [[u8; 64]; 8] {
-  var bits = [[u8(0); 64]; 8]
-  for x in 0..8 { bits[x] = bytes_by(k => 1 << ((x + k % 4) % 8)) }
-  bits
-}
+// The row and the bit of each cell of the brick that begins at 1, 1, 1.
+const brick_rows = bytes_by(k => 8 * (k / 4 % 4 + 1) + k / 16 + 1)
+const brick_bits = bytes_by(k => 2 << (k % 4))
 
 pub fn bytes_by(value: fn(Int) -> Int) -> [u8; 64] {
   var bytes = [u8(0); 64]
@@ -55,14 +47,25 @@ pub fn bytes_by(value: fn(Int) -> Int) -> [u8; 64] {
   bytes
 }
 
-// The 4 by 4 by 4 cells that begin at a cell of a window, or just before it. Any that are outside
-// the window mean nothing, since the window wraps around.
-pub inline fn brick_at(rows: Rows, x: Int, y: Int, z: Int) -> Brick {
-  (first_row, bits) = (u8((8 * y + z) & 63), brick_bits[x & 7])
+// The 4 by 4 by 4 cells that begin at 1, 1, 1.
+pub inline fn inner_brick(window: Window) -> Brick {
+  rows = rows_of(window)
   var found = [u8(0); 64]
-  for k in 0..64 {
-    found[k] = rows[Int((brick_rows[k] + first_row) & 63)] & bits[k]
-  }
-
+  for k in 0..64 { found[k] = rows[Int(brick_rows[k] & 63)] & brick_bits[k] }
   masks.bitmask_x64(k => found[k] != 0)
+}
+
+// The 3 by 3 by 3 cells that begin at a cell of a window or just before it, in the first three
+// layers of a brick. Any that are outside the window mean nothing, since it wraps around.
+pub inline fn neighborhood(window: Window, x: Int, y: Int, z: Int) -> Brick {
+  turn = (x + 8 * z) & 63
+  var bytes = (window[y & 7].rotate_right(turn) & 0x07_0707)
+    | ((window[(y + 1) & 7].rotate_right(turn) & 0x07_0707) << 4)
+    | ((window[(y + 2) & 7].rotate_right(turn) & 0x07_0707) << 32)
+
+  // Two swaps interleave the bytes of the word's halves.
+  pairs = (bytes ^ (bytes >> 16)) & 0xffff_0000
+  bytes ^= pairs | (pairs << 16)
+  singles = (bytes ^ (bytes >> 8)) & 0xff00_0000_ff00
+  bytes ^ (singles | (singles << 8))
 }

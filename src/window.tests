@@ -1,4 +1,5 @@
 import ./brick { has }
+import ./samples { all_cells }
 
 test "sliding takes each cell from the right tile" (first: Tile, second: Tile) {
   for shift in 0..8 {
@@ -8,6 +9,20 @@ test "sliding takes each cell from the right tile" (first: Tile, second: Tile) {
         == has([first, second][(x + shift) / 8], (x + shift) % 8 + 8 * z)
       expect has(slide_z(first, second, shift), bit)
         == has([first, second][(z + shift) / 8], x + 8 * ((z + shift) % 8))
+    }
+  }
+}
+
+test "a brick or a neighborhood has the window's cells" (window: Window, x: u8, y: u8, z: u8) {
+  first = [Int(x % 8) - 1, Int(y % 8) - 1, Int(z % 8) - 1]
+  around = neighborhood(window, first[0], first[1], first[2])
+  for bit, [i, j, k] in all_cells([4; 3]) {
+    expect has(inner_brick(window), bit) == has(window[j + 1], i + 1 + 8 * (k + 1))
+    [a, b, c] = [first[0] + i, first[1] + j, first[2] + k]
+    if [i, j, k].has(3) {
+      expect not has(around, bit)
+    } else if [a, b, c].all(n => 0 <= n < 8) {
+      expect has(around, bit) == has(window[b], a + 8 * c)
     }
   }
 }
