@@ -3,6 +3,7 @@
 import ./brick { Brick }
 import ./classes { Class }
 import ./grid { Grid, Side, max_side }
+import ./overlap { Region }
 import ./span { Block, FullTiles }
 import ./window { Window, inner_brick }
 
@@ -121,8 +122,12 @@ internal inline fn Body.prefetch_index(self) {
   @cells.prefetch_columns()
 }
 
-internal inline fn Body.prefetch_around(self, cell: Cell) {
-  @cells.prefetch_window(min(cell[0], @size[0]) - 4, cell[1] - 4, min(cell[2], @size[2]) - 4)
+internal inline fn Body.prefetch_around(self, region: Region) {
+  Region { first: [x, y, z], last } = region
+  @cells.prefetch_tiles(
+    [min(x, @size[0]) - 4, y - 4, z - 4],
+    [min(last[0] + 4, @size[0] - 1), last[1], min(last[2] + 4, @size[2] - 1)],
+  )
 }
 
 // Which of the 8 by 8 by 8 bricks that begin at one have any cells.

@@ -82,8 +82,8 @@ pub simd fn find_spots(
   second.prefetch_index()
   frames = Frames.new(first_pose, second_pose)
   shared = search.find_overlap(first, second, frames) else return []
-  first.prefetch_around(shared.in_first.middle())
-  second.prefetch_around(shared.in_second.middle())
+  first.prefetch_around(shared.in_first)
+  second.prefetch_around(shared.in_second)
   var hits = List<search.Hit>()
   hits.reserve_exact(24)
   search.add_hits(

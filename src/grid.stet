@@ -131,16 +131,29 @@ fn Grid.heighten(edit self, index: Int, needed: Int) {
   @columns[index] = moved
 }
 
-// These three start to bring memory into the cache, and change no answer. This one fetches a
-// window's tiles.
-pub inline fn Grid.prefetch_window(self, x: WindowStart, y: WindowStart, z: WindowStart) {
-  near = @index_of(x >> 3, z >> 3)
-  for index in [near, near + 1, near + @row_length, near + @row_length + 1] {
-    at = @columns[index].start + y
-    @tiles.prefetch(at)
-    @tiles.prefetch(at + 8)
+// These three start to bring memory into the cache, and change no answer. This one fetches the
+// tiles from one cell to another, or as many as the processor can wait for at once. A small grid's
+// are all fetched, since spans read them.
+pub inline fn Grid.prefetch_tiles(self, first: [Int; 3], last: [Int; 3]) {
+  if @tiles.size <= small_grid {
+    for i in lead_in..@tiles.size by 32 {
+      for j in 0..4 { @tiles.prefetch(i + 8 * j) }
+    }
+
+    return
+  }
+
+  (x, z) = (first[0] >> 3, first[2] >> 3)
+  for row in z..=min(last[2] >> 3, z + 3) {
+    for column in @columns[@index_of(x, row)..=@index_of(min(last[0] >> 3, x + 3), row)] {
+      @tiles.prefetch(column.start + first[1])
+      @tiles.prefetch(column.start + first[1] + 8)
+    }
   }
 }
+
+// In tiles. That's a cube of about 32 cells a side.
+const small_grid = 700
 
 // The first 32 columns are all that most bodies have.
 pub inline fn Grid.prefetch_columns(self) {

@@ -17,10 +17,6 @@ pub type Bound = i32 where 0 <= it < max_side
 // The cells from `first` to `last`, including both. They may go one past the end of the box.
 pub data Region { first: [Bound; 3], last: [Bound; 3] }
 
-pub inline fn Region.middle(self) -> [Int; 3] {
-  [(@first[0] + @last[0]) >> 1, (@first[1] + @last[1]) >> 1, (@first[2] + @last[2]) >> 1]
-}
-
 pub data Overlap { in_first: Region, in_second: Region }
 
 // In cells. The floats here are out by less than a third of this, even for the longest bodies. A

@@ -17,7 +17,7 @@ import ./grid
 const wide = 64
 
 // Fewer bricks than this are quicker to test a cell at a time than to rule out first.
-const few_bricks = 4
+const few_bricks = 6
 
 pub type Start = i32 where -8 <= it < grid.max_side
 
