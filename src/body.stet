@@ -1,5 +1,6 @@
 // A body's cells, and which of its bricks have any cells, or any corners or edges.
 
+import masks
 import ./brick { Brick }
 import ./classes { Class }
 import ./grid { Grid, Side, max_side }
@@ -42,27 +43,32 @@ pub fn Body.new(size: [Int; 3], cells: [Cell]) -> Body fails BodyError {
 }
 
 // Makes a body from the cells of a grid for which `is_filled` returns true.
-pub fn Body.filled_by(size: [Int; 3], is_filled: fn(Cell) -> Bool) -> Body fails BodyError {
+pub simd fn Body.filled_by(size: [Int; 3], is_filled: fn(Cell) -> Bool) -> Body fails BodyError {
   if not is_valid(size) { fail :invalid_size(size) }
   [width, height, depth] = size
+  var answers = List.filled(width.round_up(32), u8(0))
   cells = Grid.by_rows([width, height, depth], (row, edit tiles) => {
     for z in 8 * row..min(8 * row + 8, depth) {
       for y in 0..height {
-        for first in 0..width by 8 {
-          var byte: u64 = 0
-          if first + 8 <= width {
-            for i in 0..8 { byte |= u64(is_filled([first + i, y, z])) << i }
-          } else {
-            for i in 0..width - first { byte |= u64(is_filled([first + i, y, z])) << i }
-          }
-
-          tiles[(first >> 3) * height + y] |= byte << (8 * (z & 7))
-        }
+        for x, edit answer in answers[..width] { answer = u8(is_filled([x, y, z])) }
+        pack_row(answers, edit tiles[y..], height, z & 7)
       }
     }
   })
 
   rebuild(size, cells)
+}
+
+// Puts a row along x, which has a byte for each cell, at one z of tiles that are `step` apart.
+inline fn pack_row(row: [u8], edit tiles: [window.Tile], step: Side, z: window.Offset) {
+  for first in 0..row.size by 32 {
+    piece = row[first..first + 32]
+    var bits = u64(masks.bitmask_x32(k => piece[k] != 0)), at = (first >> 3) * step
+    while bits != 0 {
+      tiles[at] |= (bits & 0xff) << (8 * z)
+      (bits, at) = (bits >> 8, at + step)
+    }
+  }
 }
 
 // Whether a cell is filled. One outside the grid never is.

@@ -85,7 +85,7 @@ pub simd fn find_spots(
   first.prefetch_around(shared.in_first)
   second.prefetch_around(shared.in_second)
   var hits = List<search.Hit>()
-  hits.reserve_exact(24)
+  hits.reserve_exact(12)
   search.add_hits(
     edit hits,
     second,

@@ -4,7 +4,7 @@
 // the air above a piece of ground takes no memory.
 
 import masks
-import ./window { Tile, Window, slide_x, slide_z }
+import ./window { Tile, Window, slide }
 
 // The contact search multiplies distances across two bodies by a rotation's 30 fractional bits, and
 // this limit keeps those products within 64 bits.
@@ -252,9 +252,7 @@ pub inline fn Grid.window(self, x: WindowStart, y: WindowStart, z: WindowStart) 
   (d, c) = (@stack(@columns[far + 1], y), @stack(@columns[far], y))
   (b, a) = (@stack(@columns[near + 1], y), @stack(@columns[near], y))
   var found = [Tile(0); 8]
-  for k in 0..8 {
-    found[k] = slide_z(slide_x(a[k], b[k], x & 7), slide_x(c[k], d[k], x & 7), z & 7)
-  }
+  for k in 0..8 { found[k] = slide([a[k], b[k], c[k], d[k]], x & 7, z & 7) }
 
   found
 }

@@ -19,16 +19,30 @@ pub type Offset = Int where 0 <= it < 8
 // The cells of a tile whose x is 0.
 pub const first_file: Tile = 0x0101_0101_0101_0101
 
-// Takes two tiles that are side by side, and returns the tile's worth of cells that begins at the
-// given x or z of the first.
-pub inline fn slide_x(first: Tile, second: Tile, x: Offset) -> Tile {
-  from_first = first_file * (Tile(0xff) >> x)
-  ((first >> x) & from_first) | ((second <<% (8 - x)) & ~from_first)
+// The cells of a tile from each x on.
+const files_from: [Tile; 8] = [
+  0xff * first_file,
+  0xfe * first_file,
+  0xfc * first_file,
+  0xf8 * first_file,
+  0xf0 * first_file,
+  0xe0 * first_file,
+  0xc0 * first_file,
+  0x80 * first_file,
+]
+
+// Takes a square of four tiles, in order of z and then x, and returns the tile's worth of cells
+// that begins at the given x and z of the first. Those cells are all at different bits, so they're
+// merged and then turned into place.
+pub inline fn slide(square: [Tile; 4], x: Offset, z: Offset) -> Tile {
+  (from_x, from_z) = (files_from[x], Tile.max_value() <<% (8 * z))
+  merged =
+    choose(from_z, choose(from_x, square[0], square[1]), choose(from_x, square[2], square[3]))
+  choose(from_x, merged, merged.rotate_left(8)).rotate_right(x + 8 * z)
 }
 
-pub inline fn slide_z(first: Tile, second: Tile, z: Offset) -> Tile {
-  // The second is shifted in two steps, since the whole shift can be 64.
-  (first >> (8 * z)) | ((second <<% 8) <<% (56 - 8 * z))
+inline fn choose(mask: Tile, inside: Tile, outside: Tile) -> Tile {
+  ((inside ^ outside) & mask) ^ outside
 }
 
 pub inline fn rows_of(window: Window) -> Rows {

@@ -1,14 +1,12 @@
 import ./brick { has }
 import ./samples { all_cells }
 
-test "sliding takes each cell from the right tile" (first: Tile, second: Tile) {
-  for shift in 0..8 {
+test "sliding takes each cell from the right tile" (square: [Tile; 4]) {
+  for [x, _, z] in all_cells([8, 1, 8]) {
+    slid = slide(square, x, z)
     for bit in 0..64 {
-      (x, z) = (bit % 8, bit / 8)
-      expect has(slide_x(first, second, shift), bit)
-        == has([first, second][(x + shift) / 8], (x + shift) % 8 + 8 * z)
-      expect has(slide_z(first, second, shift), bit)
-        == has([first, second][(z + shift) / 8], x + 8 * ((z + shift) % 8))
+      (i, k) = (x + bit % 8, z + bit / 8)
+      expect has(slid, bit) == has(square[i / 8 + 2 * (k / 8)], i % 8 + 8 * (k % 8))
     }
   }
 }
