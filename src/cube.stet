@@ -1,6 +1,5 @@
 // Places a cell's cube in another body's grid, and finds which of its edges may meet a block there.
 
-import masks
 import ./brick { Brick, Layer }
 import ./cover { Solid }
 import ./fixed { fine_one, half, one, round_fine }
@@ -26,8 +25,8 @@ pub type TipSet = u32
 // What all of a body's cubes share, on one of the other grid's axes and in a Direction's scale.
 // `center` is that of the first cube, with half of a position's last bit added for rounding.
 // `reach` is how far a cube extends from its center, with room for the tolerance and for rounding.
-// `leads` are from a cell before the center to each vertex, twice over.
-data Profile { leads: [Lead; 16], center: Center, reach: i32 }
+// `leads` are from a cell before the center to each vertex.
+data Profile { leads: [Lead; 8], center: Center, reach: i32 }
 
 type Lead = u32 where it < 2 * fine_one
 type Center = Int where -(1 << 46) < it < 1 << 46
@@ -36,22 +35,17 @@ pub type Placement { profiles: [Profile; 3], frame: Frame }
 
 // A cube, in the 3 by 3 by 3 cells around its center. They begin at `first`, and it reaches those
 // in `reached`. On each axis, `vertices` has its vertices as measured from the first cell's first
-// corner, and then as measured back from `local_end`. So one comparison tests them against both
-// sides of a block.
-pub data Cube { vertices: [[Local; 16]; 3], first: [First; 3], reached: Brick }
+// corner.
+pub data Cube { vertices: [[Local; 8]; 3], first: [First; 3], reached: Brick }
 
-const local_end = 4 * one - 1
-
-pub type Local = i32 where 0 <= it <= local_end
+pub type Local = i32 where 0 <= it < 4 * one
 pub type First = i32 where -16 <= it < grid.max_side + 16
 
-const far_sides: [[i32; 16]; 3] = [
-  [0, -1, 0, -1, 0, -1, 0, -1, 0, -1, 0, -1, 0, -1, 0, -1],
-  [0, 0, -1, -1, 0, 0, -1, -1, 0, 0, -1, -1, 0, 0, -1, -1],
-  [0, 0, 0, 0, -1, -1, -1, -1, 0, 0, 0, 0, -1, -1, -1, -1],
+const far_sides: [[i32; 8]; 3] = [
+  [0, -1, 0, -1, 0, -1, 0, -1],
+  [0, 0, -1, -1, 0, 0, -1, -1],
+  [0, 0, 0, 0, -1, -1, -1, -1],
 ]
-
-const upper_half: [i32; 16] = [0, 0, 0, 0, 0, 0, 0, 0, -1, -1, -1, -1, -1, -1, -1, -1]
 
 pub simd fn Placement.new(frame: Frame) -> Placement {
   Placement { profiles: [profile_on(frame, 0), profile_on(frame, 1), profile_on(frame, 2)], frame }
@@ -61,8 +55,8 @@ inline fn profile_on(frame: Frame, axis: Int) -> Profile {
   (x, y, z) = (frame.axes[0][axis], frame.axes[1][axis], frame.axes[2][axis])
   to_center = (Int(x) + y + z) >> 1
   to_corner = i32(fine_one - to_center)
-  var leads = [Lead(0); 16]
-  for k in 0..16 {
+  var leads = [Lead(0); 8]
+  for k in 0..8 {
     leads[k] =
       u32(to_corner + (x & far_sides[0][k]) + (y & far_sides[1][k]) + (z & far_sides[2][k]))
   }
@@ -81,15 +75,13 @@ pub inline fn Placement.cube(self, cell: [Int; 3]) -> Cube {
 
 // Cells that share a vertex get exactly the same answer for it, so no touch can slip between two
 // pieces of one edge.
-inline fn Placement.cube_on(self, cell: [Int; 3], axis: Int) -> ([Local; 16], First, Brick) {
+inline fn Placement.cube_on(self, cell: [Int; 3], axis: Int) -> ([Local; 8], First, Brick) {
   profile = @profiles[axis]
   [x, y, z] = @frame.axes
   center = profile.center + cell[0] * x[axis] + cell[1] * y[axis] + cell[2] * z[axis]
   in_cell = center & (fine_one - 1)
-  var vertices = [Local(0); 16]
-  for k in 0..16 {
-    vertices[k] = i32((u32(in_cell) + profile.leads[k]) >> 14) ^ (upper_half[k] & local_end)
-  }
+  var vertices = [Local(0); 8]
+  for k in 0..8 { vertices[k] = i32((u32(in_cell) + profile.leads[k]) >> 14) }
 
   reached = brick.layers(
     axis,
@@ -107,13 +99,16 @@ pub inline fn Cube.tips_outside(self, block: Solid) -> (TipSet, TipSet) {
 
 inline fn Cube.tips_beyond(self, block: Solid, axis: Int) -> u64 {
   (low, high) = (block.low(axis), block.high(axis))
-  var limits = [i32(0); 16]
-  for k in 0..16 {
-    limits[k] = (if upper_half[k] == 0 { low } else { local_end - high }) - tolerance
+  var before: u8 = 0, after: u8 = 0
+  for k in 0..8 {
+    before |= if @vertices[axis][k] + tolerance < low { u8(1) << k } else { 0 }
   }
 
-  beyond = masks.bitmask_x16(k => @vertices[axis][k] < limits[k])
-  tips_by_vertices[beyond & 0xff] | tips_by_vertices[beyond >> 8]
+  for k in 0..8 {
+    after |= if @vertices[axis][k] - tolerance > high { u8(1) << k } else { 0 }
+  }
+
+  tips_by_vertices[before] | tips_by_vertices[after]
 }
 
 // For each set of vertices, their tips, and in the upper half the tips of the edges between them.

@@ -10,7 +10,7 @@ import ./frame { Frame, Frames }
 import ./overlap { Extent, Overlap, Region }
 import ./stencil { Position, Stencil }
 import ./fixed { fine_one, one }
-import ./window { Window, inner_brick, rows_of }
+import ./window { Window, inner_brick }
 import ./grid
 
 // A body that's wider than this is only as high as its part that's under the other body.
@@ -145,7 +145,7 @@ inline fn near_bricks(target: Body, stencil: Stencil, low: [Position; 4]) -> Bri
   steps = [Int(low[0]) >> 7, Int(low[1]) >> 7, Int(low[2]) >> 7]
   start = whole(steps)
   if not 3.all_below(axis => -8 <= start[axis] and 4 * start[axis] < target.size[axis]) { return 0 }
-  stencil.near_filled(steps, rows_of(target.brick_window(start)))
+  stencil.near_filled(steps, target.brick_window(start))
 }
 
 inline fn add_hit(
@@ -165,7 +165,7 @@ inline fn add_hit(
   }
 
   reached = target.cell_window(start)
-  cells = stencil.near_filled(steps, rows_of(reached))
+  cells = stencil.near_filled(steps, reached)
   hits.push(Hit {
     probe: [0; 8],
     target: reached,

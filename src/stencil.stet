@@ -8,7 +8,7 @@ import ./brick { Bit, Brick }
 import ./fixed { fine_one, one }
 import ./frame { Frame }
 import ./overlap { Region }
-import ./window { Rows, bytes_by }
+import ./window { Tile, Window, rows_of }
 
 // Bytes count in steps, of which a cube's side has 32. A cube is at most the square root of 3 wide,
 // so a block always fits in a window's 256 steps.
@@ -52,9 +52,9 @@ fn layers_along(stride: Int) -> [[Layer; 64]; 2] {
 type Layer = u16 where it < 4
 type Slope = u16 where it <= 4096
 
-// The bits of a row from a position on, and up to it. They're indexed by a quarter of its steps.
-const bits_from = bytes_by(k => (0xff << (k / 8)) & 0xff)
-const bits_up_to = bytes_by(k => 0xff >> (7 - k / 8))
+// The bits of a row from a position on, and up to it.
+const bits_from: [u8; 8] = [0xff, 0xfe, 0xfc, 0xf8, 0xf0, 0xe0, 0xc0, 0x80]
+const bits_up_to: [u8; 8] = [0x01, 0x03, 0x07, 0x0f, 0x1f, 0x3f, 0x7f, 0xff]
 
 pub inline fn Stencil.new(frame: Frame, region: Region) -> Stencil {
   var slopes = [[F32(0); 4]; 3], first_low = [F32(0); 4]
@@ -143,17 +143,18 @@ inline fn Stencil.leads_between(self, axis: Int, least: u8, too_far: u8) -> Bric
 }
 
 // The cubes that reach a filled cell of the window that begins at the block's low bound.
-pub inline fn Stencil.near_filled(self, low: [Int; 3], rows: Rows) -> Brick {
+pub inline fn Stencil.near_filled(self, low: [Int; 3], window: Window) -> Brick {
   (x, y, z) = (u8(low[0] & 31), u8(low[1] & 31), u8(low[2] & 31))
 
   // A cube reaches two or three cells on each axis, which are a pair from each end.
-  var pairs = [u8(0); 64], squares = [u8(0); 64], found = [u8(0); 64]
-  for k in 0..64 { pairs[k] = rows[k] | rows[(k + 1) % 64] }
-  for k in 0..64 { squares[k] = pairs[k] | pairs[(k + 8) % 64] }
+  var pairs = [Tile(0); 8], stacked = [Tile(0); 8], found = [u8(0); 64]
+  for k in 0..8 { pairs[k] = window[k] | (window[k] >> 8) }
+  for k in 0..8 { stacked[k] = pairs[k] | pairs[(k + 1) % 8] }
+  squares = rows_of(stacked)
   (y_more, z_more) = (y + @widths[1] - 32, z + @widths[2] - 32)
   for k in 0..64 {
-    bits = bits_from[Int((@leads[0][k] + x) >> 2)]
-      & bits_up_to[Int((@leads[0][k] + (x + @widths[0])) >> 2)]
+    bits = bits_from[Int((@leads[0][k] + x) >> 5)]
+      & bits_up_to[Int((@leads[0][k] + (x + @widths[0])) >> 5)]
     (lower, upper) = (((@leads[1][k] + y) >> 2) & 56, ((@leads[1][k] + y_more) >> 2) & 56)
     (near, far) = ((@leads[2][k] + z) >> 5, (@leads[2][k] + z_more) >> 5)
     found[k] = bits

@@ -55,7 +55,7 @@ pub inline fn rows_of(window: Window) -> Rows {
 const brick_rows = bytes_by(k => 8 * (k / 4 % 4 + 1) + k / 16 + 1)
 const brick_bits = bytes_by(k => 2 << (k % 4))
 
-pub fn bytes_by(value: fn(Int) -> Int) -> [u8; 64] {
+fn bytes_by(value: fn(Int) -> Int) -> [u8; 64] {
   var bytes = [u8(0); 64]
   for k in 0..64 { bytes[k] = u8(value(k)) }
   bytes
