@@ -6,7 +6,7 @@ import ./classes { Class }
 import ./grid { Grid, Side, max_side }
 import ./overlap { Region }
 import ./span { Block, FullTiles }
-import ./window { Window, inner_brick }
+import ./window { Offset, Tile, Window, inner_brick }
 
 // A cell's x, y and z. The cell is the cube that reaches from there to one more on each axis.
 pub type Cell = [Int; 3]
@@ -46,12 +46,27 @@ pub fn Body.new(size: [Int; 3], cells: [Cell]) -> Body fails BodyError {
 pub simd fn Body.filled_by(size: [Int; 3], is_filled: fn(Cell) -> Bool) -> Body fails BodyError {
   if not is_valid(size) { fail :invalid_size(size) }
   [width, height, depth] = size
-  var answers = List.filled(width.round_up(32), u8(0))
+  var answers = List.filled(width.round_down(32), u8(0))
   cells = Grid.by_rows([width, height, depth], (row, edit tiles) => {
     for z in 8 * row..min(8 * row + 8, depth) {
       for y in 0..height {
-        for x, edit answer in answers[..width] { answer = u8(is_filled([x, y, z])) }
-        pack_row(answers, edit tiles[y..], height, z & 7)
+        // The first loop can run in vectors, and the second does the few cells that are left.
+        for x, edit answer in answers { answer = u8(is_filled([x, y, z])) }
+        var rest: u64 = 0
+        for i in 0..(width & 31) { rest |= u64(is_filled([(width & ~31) + i, y, z])) << i }
+
+        for x in 0..answers.size by 32 {
+          piece = answers[x..x + 32]
+          put_row(
+            masks.bitmask_x32(k => piece[k] != 0),
+            edit tiles,
+            (x >> 3) * height + y,
+            height,
+            z & 7,
+          )
+        }
+
+        put_row(rest, edit tiles, (answers.size >> 3) * height + y, height, z & 7)
       }
     }
   })
@@ -59,15 +74,12 @@ pub simd fn Body.filled_by(size: [Int; 3], is_filled: fn(Cell) -> Bool) -> Body 
   rebuild(size, cells)
 }
 
-// Puts a row along x, which has a byte for each cell, at one z of tiles that are `step` apart.
-inline fn pack_row(row: [u8], edit tiles: [window.Tile], step: Side, z: window.Offset) {
-  for first in 0..row.size by 32 {
-    piece = row[first..first + 32]
-    var bits = u64(masks.bitmask_x32(k => piece[k] != 0)), at = (first >> 3) * step
-    while bits != 0 {
-      tiles[at] |= (bits & 0xff) << (8 * z)
-      (bits, at) = (bits >> 8, at + step)
-    }
+// Puts some cells of a row along x into one z of the tiles that are `step` apart, from `first` on.
+inline fn put_row(row: u64, edit tiles: [Tile], first: Int, step: Side, z: Offset) {
+  var left = row, at = first
+  while left != 0 {
+    tiles[at] |= (left & 0xff) << (8 * z)
+    (left, at) = (left >> 8, at + step)
   }
 }
 
@@ -77,11 +89,20 @@ pub inline fn Body.has(self, cell: Cell) -> Bool {
 }
 
 // Returns none for an empty cell.
-pub simd fn Body.class_of(self, cell: Cell) -> Class? {
+pub fn Body.class_of(self, cell: Cell) -> Class? {
   if not @has(cell) { return none }
-  around = @cells_around(cell)
-  classes.classify(around[0], around[1], around[2]).at(1 + 8)
+  [x, y, z] = cell
+
+  // The cell and its neighbors are put in tiles of their own, at an x and z of 1.
+  beside = (@bit([x - 1, y, z]) << 8)
+    | (1 << 9)
+    | (@bit([x + 1, y, z]) << 10)
+    | (@bit([x, y, z - 1]) << 1)
+    | (@bit([x, y, z + 1]) << 17)
+  classes.classify(@bit([x, y - 1, z]) << 9, beside, @bit([x, y + 1, z]) << 9).at(9)
 }
+
+inline fn Body.bit(self, cell: Cell) -> Tile { Tile(@has(cell)) }
 
 // Breaks cells off. Those that are already empty stay so. If any is outside the grid, it fails and
 // changes nothing.

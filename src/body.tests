@@ -14,12 +14,15 @@ fn plain_class(cells: Set<Cell>, cell: Cell) -> Class? {
   [Class.corner, :edge, :face, :interior][covered.count(is_covered => is_covered)]
 }
 
+fn all_bricks(body: Body) -> List<Cell> {
+  all_cells([body.size[0].ceil_div(4), body.size[1].ceil_div(4), body.size[2].ceil_div(4)])
+}
+
 // All that a body stores, apart from where in memory its columns are.
 fn contents(body: Body) -> (List<Cell>, List<Cell>, List<Brick>, FullTiles) {
-  bricks = all_cells([body.size[0].ceil_div(4), body.size[1].ceil_div(4), body.size[2].ceil_div(4)])
   (
     all_cells(body.size).filter(cell => body.has(cell)),
-    bricks.filter(([x, y, z]) => body.bricks.has(x, y, z)),
+    all_bricks(body).filter(([x, y, z]) => body.bricks.has(x, y, z)),
     body.sectors,
     body.full_tiles,
   )
@@ -85,6 +88,46 @@ test "after any edits, a body is the same as one that's built from its cells" (s
   }
 
   expect all_cells(size).all(cell => body.class_of(cell) == plain_class(model, cell))
+}
+
+test "after any edits, a brick's two bits say what its cells are" (seed: u32) {
+  var rng = random.new(seed)
+  var size = [[19, 9, 5], [136, 8, 2]][rng.below(2)]
+  rng.shuffle(edit size)
+  var model = Set.of(if rng.chance(0.5) { all_cells(size) } else { random_cells(edit rng, size) })
+  var body = Body.filled_by(size, cell => model.has(cell))
+  for _ in 0..6 {
+    cells = List.filled_by(rng.below(30), _ => random_cell(edit rng, size))
+    body.remove(cells)
+    for cell in cells { model.swap_remove(cell) }
+    refilled = cells[..rng.below(cells.size + 1)]
+    body.add(refilled)
+    model.extend(refilled)
+  }
+
+  expect contents(body) == contents(Body.new(size, model.keys()))
+  var filled = Set<Cell>(), sharp = Set<Cell>()
+  for [x, y, z] in model {
+    filled.add([x / 4, y / 4, z / 4])
+    if plain_class(model, [x, y, z]) is some(:corner | :edge) { sharp.add([x / 4, y / 4, z / 4]) }
+  }
+
+  for [x, y, z] in all_bricks(body) {
+    expect body.bricks.has(x, y, z) == filled.has([x, y, z])
+    expect brick.has(body.sharp_bricks([x / 4, y / 4, z / 4]), x % 4 + 4 * (y % 4) + 16 * (z % 4))
+      == sharp.has([x, y, z])
+  }
+}
+
+test "filled_by asks about each cell once, along x, then y and then z" {
+  size = [each(3, 32, 75), 2, 10]
+  var asked = List<Cell>()
+  _ = Body.filled_by(size, cell => {
+    asked.push(cell)
+    true
+  })
+
+  expect asked == all_cells(size)
 }
 
 test "an edit with a cell outside the grid changes nothing" {

@@ -34,6 +34,10 @@ pub type Grid { row_length: u16, max_height: u16, columns: List<Column>, tiles: 
 // tiles, which are in order of x and then y.
 pub inline fn Grid.by_rows(size: [Side; 3], fill: fn(Int, edit [Tile])) -> Grid {
   var grid = Grid.without_tiles(size)
+
+  // Room that's never used takes no memory, while a list that grows leaves holes behind it.
+  most = size[0].ceil_div(8) * size[2].ceil_div(8) * (size[1] + 1) + lead_in + 1 + lead_out
+  grid.tiles.reserve_exact(min(most, 1 << 20))
   grid.tiles.grow_by(lead_in + 1, 0)
   var row = List.filled(size[0].ceil_div(8) * size[1], Tile(0))
   for z in 0..size[2].ceil_div(8) {

@@ -19,6 +19,10 @@ const wide = 64
 // Fewer bricks than this are quicker to test a cell at a time than to rule out first.
 const few_bricks = 6
 
+// Once this many bricks have been stored, they're judged before the next row of sectors is
+// searched.
+const max_unjudged = 256
+
 pub type Start = i32 where -8 <= it < grid.max_side
 
 // A brick of the probe, and those of its corners and edges that come near the target's cells.
@@ -62,7 +66,7 @@ inline fn cells_reached(body: Body, frame: Frame, axis: Int) -> (Int, Int) {
 // Adds the bricks that may touch, in order of z, y and x. The frame is the probe's.
 //
 // Whether a brick is kept is hard to predict, and depends on tiles that may not be in the cache. So
-// all are stored before any is judged, and the processor can fetch the tiles of several at once.
+// many are stored before any is judged, and the processor can fetch the tiles of several at once.
 pub simd fn add_hits(
   edit hits: List<Hit>,
   probe: Body,
@@ -81,6 +85,7 @@ pub simd fn add_hits(
 
   stencil = Stencil.new(frame, in_target)
   start = hits.size
+  var judged = start
   for z in (first[2] & ~3)..=last[2] by 4 {
     for y in (first[1] & ~3)..=last[1] by 4 {
       in_row =
@@ -89,14 +94,18 @@ pub simd fn add_hits(
         sharp = probe.sharp_bricks([x >> 2, y >> 2, z >> 2])
           & in_row
           & layers_between(0, first[0] - x, last[0] - x)
-        if sharp != 0 {
-          search_sector(edit hits, target, stencil, key_of(x, y, z), sharp)
-        }
+        if sharp == 0 { continue }
+        search_sector(edit hits, target, stencil, key_of(x, y, z), sharp)
+      }
+
+      if hits.size - judged >= max_unjudged {
+        keep_sharp(edit hits, judged, probe)
+        judged = hits.size
       }
     }
   }
 
-  keep_sharp(edit hits, start, probe)
+  keep_sharp(edit hits, judged, probe)
   if not hits[start..].is_sorted_by(hit => hit.key) { hits[start..].sort_by_int(hit => hit.key) }
 }
 
