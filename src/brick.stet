@@ -11,9 +11,6 @@ pub type Axis = Int where 0 <= it < 3
 // A cell's position along one axis of a brick.
 pub type Layer = Int where 0 <= it < 4
 
-// How far apart the bits of two neighbors are, on each axis.
-pub const strides: [Int; 3] = [1, 4, 16]
-
 // first_layers[axis][n] has the cells in the first n layers along that axis.
 pub const first_layers: [[Brick; 5]; 3] = [
   [0, 0x1111_1111_1111_1111, 0x3333_3333_3333_3333, 0x7777_7777_7777_7777, 0xffff_ffff_ffff_ffff],
@@ -24,14 +21,6 @@ pub const first_layers: [[Brick; 5]; 3] = [
 pub inline fn has(brick: Brick, bit: Bit) -> Bool { (brick >> bit) & 1 == 1 }
 
 pub inline fn cell_of(bit: Bit) -> [Int; 3] { [bit & 3, (bit >> 2) & 3, bit >> 4] }
-
-pub inline fn each_cell(brick: Brick, visit: fn([Int; 3])) {
-  var left = brick
-  while left != 0 {
-    visit(cell_of(left.trailing_zeros()))
-    left &= left - 1
-  }
-}
 
 // The cells in layers `first` to `last` of an axis, including both.
 pub inline fn layers(axis: Axis, first: Layer, last: Layer) -> Brick {

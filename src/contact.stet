@@ -4,15 +4,15 @@
 // each of the two cells stands for its span, and the direction is the one that parts the spans.
 
 import ./body { Body, Cell }
+import ./brick
 import ./cube { tolerance }
-import ./fixed { Direction, Vector, combine, minus, one, plus, round_fine, unsigned }
+import ./fixed { Vector, combine, minus, one, plus, round_fine }
 import ./frame { Frames }
 import ./pose { Pose }
 import ./search
 import ./separation { Distances, Separator, Way }
 import ./span { Block }
 import ./touch { Meeting, Place, Touch, cell_of }
-import ./brick
 
 pub data Contact {
   // In the world. It's on an edge or a vertex of one body, and in or on the other.
@@ -67,6 +67,12 @@ data Parting {
 // `axis`.
 data Face { axis: brick.Axis, level: i32, outward: i32 }
 
+// Most pairs have no more hits than this.
+const usual_hits = 12
+
+// It stands for the depth of a hidden touch, which is dropped like any that's negative.
+const hidden: i32 = -1
+
 pub fn find_all(first: Body, first_pose: Pose, second: Body, second_pose: Pose) -> List<Contact> {
   find_spots(first, first_pose, second, second_pose).map(spot => spot.contact(first_pose.origin))
 }
@@ -85,7 +91,7 @@ pub simd fn find_spots(
   first.prefetch_around(shared.in_first)
   second.prefetch_around(shared.in_second)
   var hits = List<search.Hit>()
-  hits.reserve_exact(12)
+  hits.reserve_exact(usual_hits)
   search.add_hits(
     edit hits,
     second,
@@ -169,14 +175,14 @@ simd fn spots_of(
     least = min(least, distance)
   }
 
-  // The deep touches come first, since they decide which of the others are kept.
+  // All the depths are found first, since the deep touches decide which of the others are kept.
   var depths = List<i32>(), sunken_ways: u64 = 0
   depths.reserve_exact(touches.size)
   for touch in touches {
     parting = partings[touch.meeting]
     depth = i32(parting.face.depth_of(touch))
     if is_hidden(parting, depth, shortest, least, separator) {
-      depths.push(-1)
+      depths.push(hidden)
     } else {
       depths.push(depth)
       sunken_ways |= u64(depth > 2 * tolerance) << parting.way

@@ -4,8 +4,8 @@ import ./brick { Brick, Layer }
 import ./cover { Solid }
 import ./fixed { fine_one, half, one, round_fine }
 import ./frame { Frame }
-import ./window { Window }
 import ./grid
+import ./window { Window }
 
 // Surfaces that are this close count as touching, so that rounding can't part two that are flush.
 pub const tolerance = 8

@@ -1,4 +1,5 @@
-// Fixed-point vectors. The package uses no floats, so its answers are the same on every machine.
+// Fixed-point vectors. Every answer is defined by integer arithmetic on these, so it's the same on
+// every machine. Where floats are faster, they give a safe bound or are corrected to that answer.
 
 const fraction_bits = 16
 const fine_bits = 30
@@ -25,15 +26,8 @@ pub inline fn cross(a: Vector, b: Vector) -> Vector {
   [a[1] * b[2] - a[2] * b[1], a[2] * b[0] - a[0] * b[2], a[0] * b[1] - a[1] * b[0]]
 }
 
-pub inline fn unsigned(v: Vector) -> Vector { [v[0].abs(), v[1].abs(), v[2].abs()] }
-
 // The sum of a vector's parts, without their signs.
 pub inline fn taxicab_length(v: Vector) -> Int { v[0].abs() + v[1].abs() + v[2].abs() }
-
-// The cell that a point is in.
-pub inline fn cell_at(point: Vector) -> [Int; 3] {
-  [point[0] >> fraction_bits, point[1] >> fraction_bits, point[2] >> fraction_bits]
-}
 
 // Divides by fine_one, to the nearest integer.
 pub inline fn round_fine(n: Int) -> Int { (n + fine_one / 2) >> fine_bits }

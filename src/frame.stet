@@ -1,6 +1,6 @@
 // Where one body's grid is in another's.
 
-import ./fixed { Vector, fine_one, one, round_fine }
+import ./fixed { fine_one, one }
 import ./grid { max_side }
 import ./pose { Pose }
 
@@ -43,16 +43,6 @@ pub inline fn Frames.new(first: Pose, second: Pose) -> Frames {
 inline fn axis_in(first: Pose, second: Pose, axis: Int) -> [Fine; 4] {
   [x, y, z] = fixed.project(first.axes, second.axes[axis])
   [i32(x), i32(y), i32(z), 0]
-}
-
-// Where a point of the grid is in the other one.
-pub inline fn Frame.place(self, point: Vector) -> Vector {
-  fixed.plus([@origin[0], @origin[1], @origin[2]], fixed.combine(@directions(), point))
-}
-
-pub inline fn Frame.directions(self) -> [Vector; 3] {
-  [x, y, z] = @axes
-  [[x[0], x[1], x[2]], [y[0], y[1], y[2]], [z[0], z[1], z[2]]]
 }
 
 // How wide a cube is on one of the other grid's axes, if its side is fine_one.

@@ -107,27 +107,17 @@ inline fn clip_edges(own: Extent, other: Extent, frame: Frame) -> (Lanes, Lanes)
   (reaches_of(starts, runs_along, enters, leaves), reaches_of(placed, slopes, enters, leaves))
 }
 
-const fine: F32 = 1.0 / F32(fine_one)
-const fixed_point: F32 = 1.0 / F32(one)
+// These turn a frame's 16 numbers into cells.
+const scales = list_scales()
 
-const scales: Lanes = [
-  fine,
-  fine,
-  fine,
-  0,
-  fine,
-  fine,
-  fine,
-  0,
-  fine,
-  fine,
-  fine,
-  0,
-  fixed_point,
-  fixed_point,
-  fixed_point,
-  0,
-]
+fn list_scales() -> Lanes {
+  var all = [F32(0); 16]
+  for k in 0..16 {
+    all[k] = 1.0 / F32(if k < 12 { fine_one } else { one })
+  }
+
+  all
+}
 
 inline fn reaches_of(
   starts: [Lanes; 3],

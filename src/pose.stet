@@ -1,7 +1,7 @@
 // Where a body is, and which way it's turned.
 
+import ./fixed { Direction, Vector, combine, fine_one, minus, one, plus }
 import ./grid { max_side }
-import ./fixed { Direction, Vector, combine, fine_one, minus, one, plus, project, unsigned }
 
 // This leaves room to subtract two positions in 64 bits.
 pub const max_coordinate = 1 << 60

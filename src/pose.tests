@@ -1,4 +1,4 @@
-import ./fixed { dot, times }
+import ./fixed { dot }
 import ./plain/plain_pose
 
 test "a quarter turn about z takes x to y exactly, at any scale" {

@@ -1,11 +1,11 @@
 // Finds one body's touches with another, in the plain version's form.
 
-import ./body { Body, Cell }
+import ./body { Body }
 import ./frame { Frames }
 import ./plain/plain_touch { Touch }
 import ./pose { Pose }
 import ./search
-import ./touch { Touches }
+import ./touch
 
 pub fn touches_of(probe: Body, probe_pose: Pose, target: Body, target_pose: Pose) -> List<Touch> {
   frames = Frames.new(probe_pose, target_pose)

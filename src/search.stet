@@ -6,12 +6,12 @@
 import ./body { Body, Cell }
 import ./brick { Brick }
 import ./classes
+import ./fixed { fine_one, one }
 import ./frame { Frame, Frames }
+import ./grid
 import ./overlap { Extent, Overlap, Region }
 import ./stencil { Position, Stencil }
-import ./fixed { fine_one, one }
 import ./window { Window, inner_brick }
-import ./grid
 
 // A body that's wider than this is only as high as its part that's under the other body.
 const wide = 64

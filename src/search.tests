@@ -1,13 +1,13 @@
 import random
-import ./model { random_placed }
-import ./fixed { half }
 import ./cube { tolerance }
-import ./probing { touches_of }
+import ./fixed { half }
+import ./grid { max_side }
+import ./model { random_placed }
 import ./plain/plain_contact
 import ./plain/plain_pose
 import ./pose { Pose, Quaternion }
-import ./samples { all_cells, solid }
-import ./grid { max_side }
+import ./probing { touches_of }
+import ./samples { solid }
 
 fn expect_the_same(probe: Body, probe_pose: Pose, target: Body, target_pose: Pose) -> Size {
   touches = touches_of(probe, probe_pose, target, target_pose)

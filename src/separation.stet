@@ -5,10 +5,10 @@
 // the first body's axes, then the second's, and then the line across each two of those.
 
 import masks
+import ./brick
 import ./fixed { Direction, fine_one, half, round_fine }
 import ./frame { Fine, Frame, Role }
 import ./span { Block }
-import ./brick
 
 // Two edges whose angle has a smaller sine than this count as parallel. The line across them would
 // be mostly rounding error, and the faces' normals do as well.

@@ -1,6 +1,6 @@
 // Finds how far the unbroken rows of cells through a cell reach.
 
-import ./grid { ColumnNumber, Coordinate, Grid, Side, max_side }
+import ./grid { ColumnNumber, Coordinate, Grid, Side }
 import ./window { Tile, first_file }
 
 // Some cells that make a box.
@@ -139,8 +139,7 @@ inline fn far_low(
   loop {
     if not full.words.is_empty() {
       at = place_in_row(size, cell, axis, group)
-      passed = (~(full.words[at >> 6] <<% (63 - (at & 63)))).leading_zeros()
-      group -= passed
+      group -= (~(full.words[at >> 6] <<% (63 - (at & 63)))).leading_zeros()
     }
 
     gaps = eight_cells(cells, cell, axis, group) ^ 0xff
@@ -178,11 +177,10 @@ inline fn place_in_row(size: [Side; 3], cell: [Coordinate; 3], axis: Int, group:
 // One group of eight cells, in the row along x or z through a cell.
 inline fn eight_cells(cells: Grid, cell: [Coordinate; 3], axis: Int, group: ColumnNumber) -> u64 {
   [x, y, z] = cell
-  match axis {
-    0 => (cells.tile(group, y, z >> 3) >> (8 * (z & 7))) & 0xff
-
-    // The product gathers the lowest bit of each byte in its top byte.
-    else =>
-      (((cells.tile(x >> 3, y, group) >> (x & 7)) & first_file) *% 0x0102_0408_1020_4080) >> 56
+  if axis == 0 {
+    return (cells.tile(group, y, z >> 3) >> (8 * (z & 7))) & 0xff
   }
+
+  // The product gathers the lowest bit of each byte in its top byte.
+  (((cells.tile(x >> 3, y, group) >> (x & 7)) & first_file) *% 0x0102_0408_1020_4080) >> 56
 }

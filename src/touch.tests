@@ -1,12 +1,12 @@
 import random
-import ./model { Placed, do_overlap, random_placed, to_point }
 import ./body { Body }
 import ./cube { tolerance }
 import ./fixed { Vector, half }
+import ./model { Placed, do_overlap, random_placed, to_point }
 import ./plain/plain_touch
 import ./pose { Pose }
 import ./probing
-import ./samples { all_cells, solid }
+import ./samples { solid }
 
 fn touches_of(probe: Body, target: Body, pose: Pose) -> List<plain_touch.Touch> {
   probing.touches_of(probe, pose, target, Pose.new([0; 3]))

@@ -1,7 +1,7 @@
 // Chooses a few contacts that hold a body as well as all of them would.
 
 import ./contact { Contact, Reach, Spot, Unit }
-import ./fixed { Vector, cross, dot, half, minus, one, taxicab_length }
+import ./fixed { Vector, cross, dot, half, one, taxicab_length }
 
 pub type Limit = Int where it >= 1
 

@@ -1,7 +1,7 @@
 // Works out the scene's poses. That takes many more calls than playing it does.
 
 import random { Rng }
-import voxeltouch { Body, Contact, Vector, one }
+import voxeltouch { Body, Contact, one }
 import ./frame { Frame, Pair, Place, State }
 import ./shapes { body_count, ground }
 

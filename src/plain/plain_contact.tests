@@ -3,9 +3,9 @@
 
 import ../body { Body, Cell }
 import ../contact { Contact }
-import ../fixed { Direction, Vector, combine, one, plus, round_fine, times, unsigned }
-import ./plain_pose { Pose }
+import ../fixed { Direction, Vector, combine, one, plus, round_fine, times }
 import ./plain_cells { Block, sharp_cells, span_of }
+import ./plain_pose { Pose, unsigned }
 import ./plain_separation { Push, Separator, way_count }
 import ./plain_touch { Placement, Touch, tolerance }
 

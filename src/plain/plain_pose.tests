@@ -46,3 +46,5 @@ fn scaled(v: [i128; 3], norm: i128) -> Direction {
 }
 
 inline fn is_within(v: Vector, limit: Int) -> Bool { v.all(part => -limit <= part <= limit) }
+
+pub fn unsigned(v: Vector) -> Vector { [v[0].abs(), v[1].abs(), v[2].abs()] }

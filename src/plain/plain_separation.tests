@@ -1,10 +1,10 @@
 // Finds the shortest push that parts two blocks, a line at a time.
 
 import ../fixed {
-  Direction, Vector, cross, dot, fine_one, half, minus, plus, project, round_fine, times, unsigned,
+  Direction, Vector, cross, dot, fine_one, half, minus, plus, project, round_fine, times,
 }
 
-import ./plain_pose { Pose }
+import ./plain_pose { Pose, unsigned }
 import ./plain_cells { Block }
 
 const line_count = 15

@@ -2,9 +2,9 @@
 
 import ../body { Body, Cell }
 import ../brick { Axis, Brick }
-import ../fixed { Vector, cell_at, combine, half, minus, one, plus, times, unsigned }
-import ./plain_pose { Pose }
+import ../fixed { Vector, combine, half, minus, one, plus, times }
 import ./plain_cells { Block, window }
+import ./plain_pose { Pose, unsigned }
 
 // Surfaces that are this close count as touching, so that rounding can't part two that are flush.
 pub const tolerance = 8
@@ -96,7 +96,7 @@ inline fn within_reach(center: Vector, reach: Vector) -> Brick {
 // would leave the window lands in a fourth layer, which is empty, or falls off the end of the word.
 inline fn grow(seed: Brick, filled: Brick) -> Brick {
   var block = seed
-  for stride in brick.strides {
+  for stride in strides {
     for _ in 0..2 {
       if (block <<% stride) & ~filled == 0 { block |= block <<% stride }
       if (block >> stride) & ~filled == 0 { block |= block >> stride }
@@ -141,7 +141,7 @@ inline fn each_point_in(
 
 // Whether a window's middle cell lacks its neighbor on side 0, before it, or side 1, after it.
 inline fn is_exposed(neighbors: Brick, axis: Axis, side: Int) -> Bool {
-  not brick.has(neighbors, middle + (2 * side - 1) * brick.strides[axis])
+  not brick.has(neighbors, middle + (2 * side - 1) * strides[axis])
 }
 
 inline fn holds(block: Block, point: Vector) -> Bool {
@@ -180,3 +180,9 @@ fn entry(block: Block, from: Vector, to: Vector) -> Vector? {
   step = times(minus(to, from), enters)
   plus(from, [step[0] / one, step[1] / one, step[2] / one])
 }
+
+// The cell that a point is in.
+fn cell_at(point: Vector) -> [Int; 3] { [point[0] >> 16, point[1] >> 16, point[2] >> 16] }
+
+// How far apart the bits of two neighbors in a brick are, on each axis.
+const strides: [Int; 3] = [1, 4, 16]
