@@ -38,11 +38,12 @@ pub fn contacts(
   second_pose: Pose,
   limit: Limit = 4,
 ) -> List<Contact> {
-  spec all = all_contacts(first, first_pose, second, second_pose)
-
-  tested claim result.is_empty() == all.is_empty() and result.size <= limit
-  tested claim every found in all { found.depth <= result[0].depth }
-  tested claim every kept in result { all.has(kept) }
+  claim result.size <= limit
+  claim if all_contacts(first, first_pose, second, second_pose) returns all {
+    result.is_empty() == all.is_empty()
+      and every found in all { found.depth <= result[0].depth }
+      and every kept in result { all.has(kept) }
+  }
 
   trim.trim(contact.find_spots(first, first_pose, second, second_pose), first_pose.origin, limit)
 }

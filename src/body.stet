@@ -90,6 +90,11 @@ pub inline fn Body.has(self, cell: Cell) -> Bool {
 
 // Returns none for an empty cell.
 pub fn Body.class_of(self, cell: Cell) -> Class? {
+  claim (result is none) == not @has(cell)
+  claim if result is some(class) {
+    class == [Class.interior, :face, :edge, :corner][@exposed_axes(cell[0], cell[1], cell[2])]
+  }
+
   if not @has(cell) { return none }
   [x, y, z] = cell
 
@@ -100,6 +105,13 @@ pub fn Body.class_of(self, cell: Cell) -> Class? {
     | (@bit([x, y, z - 1]) << 1)
     | (@bit([x, y, z + 1]) << 17)
   classes.classify(@bit([x, y - 1, z]) << 9, beside, @bit([x, y + 1, z]) << 9).at(9)
+}
+
+// On how many axes a cell lacks a neighbor.
+spec fn Body.exposed_axes(self, x: Int, y: Int, z: Int) -> Int {
+  Int(not (@has([x - 1, y, z]) and @has([x + 1, y, z])))
+    + Int(not (@has([x, y - 1, z]) and @has([x, y + 1, z])))
+    + Int(not (@has([x, y, z - 1]) and @has([x, y, z + 1])))
 }
 
 inline fn Body.bit(self, cell: Cell) -> Tile { Tile(@has(cell)) }

@@ -14,7 +14,7 @@ pub data Classes { sharp: Tile = 0, odd: Tile = 0 }
 // Classifies a tile, given those below and above it. The answers for its rim mean nothing, since
 // those cells have neighbors in other tiles.
 pub inline fn classify(below: Tile, filled: Tile, above: Tile) -> Classes {
-  tested claim every bit: Bit {
+  claim every bit: Bit {
     if not has(filled, bit) {
       not has(result.sharp, bit) and not has(result.odd, bit)
     } else if 1 <= bit % 8 <= 6 and 1 <= bit / 8 <= 6 {

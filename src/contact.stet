@@ -74,6 +74,10 @@ const usual_hits = 12
 const hidden: i32 = -1
 
 pub fn find_all(first: Body, first_pose: Pose, second: Body, second_pose: Pose) -> List<Contact> {
+  spec spots = find_spots(first, first_pose, second, second_pose)
+  claim result.size == spots.size
+  claim every i, spot in spots { result[i] == spot.contact(first_pose.origin) }
+
   find_spots(first, first_pose, second, second_pose).map(spot => spot.contact(first_pose.origin))
 }
 

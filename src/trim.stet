@@ -34,9 +34,9 @@ const new_direction: u64 = 1 << 63
 // Returns the deepest contact first. After it come the deepest that push in other directions, and
 // then those that are spread furthest. The contacts have to be those of one pair of bodies.
 pub simd fn trim(spots: [Spot], origin: Vector, limit: Limit) -> List<Contact> {
-  tested claim result.is_empty() == spots.is_empty() and result.size <= limit
-  tested claim every spot in spots { spot.depth <= result[0].depth }
-  tested claim every kept in result { spots.any(spot => spot.contact(origin) == kept) }
+  claim result.is_empty() == spots.is_empty() and result.size <= limit
+  claim every spot in spots { spot.depth <= result[0].depth }
+  claim every kept in result { spots.any(spot => spot.contact(origin) == kept) }
 
   deepest = spots.find_max_by(spot => spot.depth) else return []
   var kept = List<Contact>()
