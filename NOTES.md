@@ -1,6 +1,10 @@
 # Notes
 
 ## Open questions about the spec
+- It doesn't say whether "the same integers" has to hold from one version to the next. Here a mend
+  may change them. One has: about 1 in 100 contacts of rough bodies named a cell that was two
+  cells from its point, and now names the cell between. No point, normal or depth changed, but a
+  replay that broke those cells off, and was recorded before the mend, will go another way.
 - It doesn't say what shape a cell has in a collision. Here a cell is a true cube, and not the ball
   that some engines use, so a body stands on its real corners.
 - It doesn't define the classes. Here a cell's class is the number of axes on which it lacks a
@@ -14,6 +18,7 @@
 4. The same bodies in the same poses always give the same integers.
 5. Bodies that overlap always get a contact, and no contact is in empty space.
 6. A light touch never gets a deep contact, which would throw the bodies apart.
+7. A contact's cells are filled, and its point is in each of them or in one of the 26 cells around.
 
 ## Other rules
 - Surfaces that are within 1/8192 of a cell count as touching, with a depth of 0. There's no wider

@@ -58,20 +58,26 @@ test "the contacts don't depend on a body's history, or on where in the world th
 
 // Replays and networked games rely on these exact numbers, so changing them is a breaking change.
 test "the same poses give the same integers as they always have" {
-  var rng = random.new(1), digest: u64 = 0, count = 0
+  var rng = random.new(1), geometry: u64 = 0, everything: u64 = 0, count = 0
   for _ in 0..300 {
     (a, b) = (random_placed(edit rng, 8), random_placed(edit rng, 8))
     for c in contacts(a.body(), a.pose(), b.body(), b.pose(), 8) {
       count += 1
-      for part in [c.point, c.normal, [c.depth; 3], c.first_cell, c.second_cell] {
-        for n in part {
-          digest = (digest ^ u64.wrap(n)).rotate_left(5) *% 0x100_0000_01b3
-        }
-      }
+      mix(edit geometry, [c.point, c.normal, [c.depth; 3]])
+      mix(edit everything, [c.point, c.normal, [c.depth; 3], c.first_cell, c.second_cell])
     }
   }
 
-  expect "{count} {digest.hex(16)}" == "1776 a02b84cb22be6808"
+  expect "{count} {geometry.hex(16)}" == "1776 18f69d666723c84b"
+  expect everything.hex(16) == "8be67bd6f2a8b04c"
+}
+
+fn mix(edit digest: u64, parts: [Vector]) {
+  for part in parts {
+    for n in part {
+      digest = (digest ^ u64.wrap(n)).rotate_left(5) *% 0x100_0000_01b3
+    }
+  }
 }
 
 fn expect_plain_answers(first: Body, first_pose: Pose, second: Body, second_pose: Pose) {

@@ -24,7 +24,7 @@ pub data Contact {
   // How far the second body has to move along the normal to clear this point. It's never negative.
   depth: Int,
 
-  // A filled cell of each body, at or beside the point.
+  // A filled cell of each body. The point is in it, or in one of the 26 cells around it.
   first_cell: Cell,
   second_cell: Cell,
 }
@@ -211,11 +211,14 @@ simd fn spots_of(
       plus(second_origin, combine(second_pose.axes, local))
     }
 
+    var cells = parting.cells
+    target = Int(not parting.is_in_first)
+    cells[target] = touch.cell_beside(cells[target])
     spots.push(Spot {
       point: [i32(x), i32(y), i32(z)],
       normal: parting.normal,
       depth: u32(depths[i]),
-      cells: parting.cells,
+      cells,
     })
   }
 

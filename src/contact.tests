@@ -117,6 +117,40 @@ test "bodies that overlap always get a contact, and none is in empty space" (see
   }
 }
 
+// One cell has the point, and the other has it too or is next to one that does.
+fn expect_cells_beside_points(a: Placed, b: Placed) {
+  for contact in contacts_of(a, b) {
+    expect a.cells.has(contact.first_cell) and b.cells.has(contact.second_cell)
+    to_first = a.cuboid(contact.first_cell, [1; 3]).distance(to_point(contact.point))
+    to_second = b.cuboid(contact.second_cell, [1; 3]).distance(to_point(contact.point))
+    expect min(to_first, to_second) < 0.0003 and max(to_first, to_second) < 1.0003
+  }
+}
+
+test "a contact's cells are at or beside its point" (seed: u32) {
+  var rng = random.new(seed)
+  expect_cells_beside_points(random_placed(edit rng, 7), random_placed(edit rng, 7))
+}
+
+test "a contact's cell is beside its point when a block was grown from its far end" {
+  notched = Placed {
+    size: [3, 3, 3],
+    cells: all_cells([3; 3]).filter(cell => cell != [0, 0, 1] and cell != [0, 2, 1]),
+    position: [0; 3],
+    rotation: Quaternion {},
+  }
+
+  cube = Placed {
+    size: [1, 1, 1],
+    cells: [[0, 0, 0]],
+    position: [-each(0, tenth, 4 * tenth), 0, 0],
+    rotation: Quaternion { w: cosine, x: sine },
+  }
+
+  expect_cells_beside_points(notched, cube)
+  expect_cells_beside_points(cube, notched)
+}
+
 test "a box that's deep in a floor keeps its depth while it grazes a wall" {
   depth = each(tenth, half, one, 3 * half, 5 * half)
   room = Body.filled_by([20, 20, 20], ([x, y, _]) => x < 6 or y < 8)

@@ -32,6 +32,17 @@ pub data Meeting { cells: [Place; 2], target: Role, is_buried: Bool }
 // `meeting` is a position in the list of those.
 pub data Touch { point: [clip.Position; 3], is_vertex: Bool, meeting: Size }
 
+// A block can be three cells long, so a meeting's cell of the target may be two from the point.
+// This then returns the cell between them, which is in the block too.
+pub inline fn Touch.cell_beside(self, target: Place) -> Place {
+  [x, y, z] = cell_of(target)
+  target + place_of(step_toward(x, @point[0]), step_toward(y, @point[1]), step_toward(z, @point[2]))
+}
+
+inline fn step_toward(cell: Int, point: Int) -> Int {
+  Int(point > (cell + 2) * one) - Int(point < (cell - 1) * one)
+}
+
 pub data Touches { meetings: List<Meeting> = [], touches: List<Touch> = [] }
 
 // The edges that are waiting to be clipped, with a meeting for each, and whether it begins in the
