@@ -38,12 +38,12 @@ pub fn contacts(
   second_pose: Pose,
   limit: Limit = 4,
 ) -> List<Contact> {
-  claim result.size <= limit
-  claim if all_contacts(first, first_pose, second, second_pose) returns all {
-    result.is_empty() == all.is_empty()
-      and every found in all { found.depth <= result[0].depth }
-      and every kept in result { all.has(kept) }
-  }
+  spec all = all_contacts(first, first_pose, second, second_pose)
+
+  claim all_contacts(first, first_pose, second, second_pose) returns _
+  claim result.is_empty() == all.is_empty() and result.size <= limit
+  claim every found in all { found.depth <= result[0].depth }
+  claim every kept in result { all.has(kept) }
 
   trim.trim(contact.find_spots(first, first_pose, second, second_pose), first_pose.origin, limit)
 }

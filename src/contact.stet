@@ -8,7 +8,7 @@ import ./brick
 import ./cube { tolerance }
 import ./fixed { Vector, combine, minus, one, plus, round_fine }
 import ./frame { Frames }
-import ./pose { Pose }
+import ./pose { Origin, Pose }
 import ./search
 import ./separation { Distances, Separator, Way }
 import ./span { Block }
@@ -40,7 +40,7 @@ pub type Unit = i32 where -one - 4 <= it <= one + 4
 // A contact in less than half the space. Its point is measured from the first body's origin.
 pub data Spot { point: [Reach; 3], normal: [Unit; 3], depth: u32, cells: [Place; 2] }
 
-pub inline fn Spot.contact(self, origin: Vector) -> Contact {
+pub inline fn Spot.contact(self, origin: Origin) -> Contact {
   [first, second] = @cells
   Contact {
     point: plus(origin, [@point[0], @point[1], @point[2]]),
@@ -78,7 +78,17 @@ pub fn find_all(first: Body, first_pose: Pose, second: Body, second_pose: Pose) 
   claim result.size == spots.size
   claim every i, spot in spots { result[i] == spot.contact(first_pose.origin) }
 
-  find_spots(first, first_pose, second, second_pose).map(spot => spot.contact(first_pose.origin))
+  contacts_at(find_spots(first, first_pose, second, second_pose), first_pose.origin)
+}
+
+// This always returns, so `find_all` does whenever `find_spots` does.
+fn contacts_at(spots: [Spot], origin: Origin) -> List<Contact> {
+  claim never panics
+  claim terminates
+  claim result.size == spots.size
+  claim every i, spot in spots { result[i] == spot.contact(origin) }
+
+  spots.map(spot => spot.contact(origin))
 }
 
 pub simd fn find_spots(
@@ -87,6 +97,9 @@ pub simd fn find_spots(
   second: Body,
   second_pose: Pose,
 ) -> List<Spot> {
+  // The proof of `contacts` needs some claim here, so that it takes this call as a whole.
+  claim if frame.are_far_apart(first_pose, second_pose) { result.is_empty() }
+
   if frame.are_far_apart(first_pose, second_pose) { return [] }
   first.prefetch_index()
   second.prefetch_index()

@@ -22,6 +22,9 @@ pub PoseError is Shown {
   }
 }
 
+// Where a grid's first corner can be in the world.
+pub type Origin = Vector where is_within(it, 2 * max_coordinate)
+
 // `origin` is where the grid's first corner is, and `axes` are the ways that its x, y and z point.
 pub type Pose { pub readonly origin: Vector, pub readonly axes: [Direction; 3] }
   where is_within(axes[0], fine_one)
@@ -102,6 +105,8 @@ fn scaled(v: [i128; 3], norm: i128) -> Direction {
   direction
 }
 
-pub inline fn is_within(v: Vector, limit: Int) -> Bool {
+type Limit = Int where it >= 0
+
+pub inline fn is_within(v: Vector, limit: Limit) -> Bool {
   -limit <= v[0] <= limit and -limit <= v[1] <= limit and -limit <= v[2] <= limit
 }

@@ -2,6 +2,7 @@
 
 import ./contact { Contact, Reach, Spot, Unit }
 import ./fixed { Vector, cross, dot, half, one, taxicab_length }
+import ./pose { Origin }
 
 pub type Limit = Int where it >= 1
 
@@ -33,7 +34,7 @@ const new_direction: u64 = 1 << 63
 
 // Returns the deepest contact first. After it come the deepest that push in other directions, and
 // then those that are spread furthest. The contacts have to be those of one pair of bodies.
-pub simd fn trim(spots: [Spot], origin: Vector, limit: Limit) -> List<Contact> {
+pub simd fn trim(spots: [Spot], origin: Origin, limit: Limit) -> List<Contact> {
   claim result.is_empty() == spots.is_empty() and result.size <= limit
   claim every spot in spots { spot.depth <= result[0].depth }
   claim every kept in result { spots.any(spot => spot.contact(origin) == kept) }
