@@ -1,12 +1,12 @@
 // A body's cells, and which of its bricks have any cells, or any corners or edges.
 
-import masks
 import ./brick { Brick }
 import ./classes { Class }
 import ./grid { Grid, Side, max_side }
 import ./overlap { Region }
+import ./scan
 import ./span { Block, FullTiles }
-import ./window { Offset, Tile, Window, inner_brick }
+import ./window { Tile, Window, inner_brick }
 
 // A cell's x, y and z. The cell is the cube that reaches from there to one more on each axis.
 pub type Cell = [Int; 3]
@@ -33,10 +33,22 @@ pub type Body {
   cells: Grid,
   full_tiles: FullTiles,
 } where is_valid(size)
+  claim fits(@cells, @size) and @bricks.is_quarter_of(@cells)
+
+// The grid is of this size, and has no cell past its ends.
+spec fn fits(cells: Grid, size: [Int; 3]) -> Bool {
+  cells.is_sized(size[0], size[1], size[2])
+    and every x: Int, y: Int, z: Int { is_inside(size, [x, y, z]) or not cells.holds(x, y, z) }
+}
 
 // Makes a body from its cells, in a grid of the given size. The cells can be in any order, and can
 // repeat.
 pub fn Body.new(size: [Int; 3], cells: [Cell]) -> Body fails BodyError {
+  claim succeeds == (is_valid(size) and cells.all(cell => is_inside(size, cell)))
+  claim if succeeds {
+    result.size == size and every cell: Cell { result.has(cell) == cells.has(cell) }
+  }
+
   if not is_valid(size) { fail :invalid_size(size) }
   check_inside(size, cells)
   rebuild(size, Grid.of([size[0], size[1], size[2]], cells))
@@ -44,47 +56,21 @@ pub fn Body.new(size: [Int; 3], cells: [Cell]) -> Body fails BodyError {
 
 // Makes a body from the cells of a grid for which `is_filled` returns true.
 pub simd fn Body.filled_by(size: [Int; 3], is_filled: fn(Cell) -> Bool) -> Body fails BodyError {
-  if not is_valid(size) { fail :invalid_size(size) }
-  [width, height, depth] = size
-  var answers = List.filled(width.round_down(32), u8(0))
-  cells = Grid.by_rows([width, height, depth], (row, edit tiles) => {
-    for z in 8 * row..min(8 * row + 8, depth) {
-      for y in 0..height {
-        // The first loop can run in vectors, and the second does the few cells that are left.
-        for x, edit answer in answers { answer = u8(is_filled([x, y, z])) }
-        var rest: u64 = 0
-        for i in 0..(width & 31) { rest |= u64(is_filled([(width & ~31) + i, y, z])) << i }
-
-        for x in 0..answers.size by 32 {
-          piece = answers[x..x + 32]
-          put_row(
-            masks.bitmask_x32(k => piece[k] != 0),
-            edit tiles,
-            (x >> 3) * height + y,
-            height,
-            z & 7,
-          )
-        }
-
-        put_row(rest, edit tiles, (answers.size >> 3) * height + y, height, z & 7)
-      }
+  claim succeeds == is_valid(size)
+  claim if succeeds {
+    result.size == size and every cell: Cell {
+      result.has(cell) == (is_inside(size, cell) and is_filled(cell))
     }
-  })
-
-  rebuild(size, cells)
-}
-
-// Puts some cells of a row along x into one z of the tiles that are `step` apart, from `first` on.
-inline fn put_row(row: u64, edit tiles: [Tile], first: Int, step: Side, z: Offset) {
-  var left = row, at = first
-  while left != 0 {
-    tiles[at] |= (left & 0xff) << (8 * z)
-    (left, at) = (left >> 8, at + step)
   }
+
+  if not is_valid(size) { fail :invalid_size(size) }
+  rebuild(size, scan.scan([size[0], size[1], size[2]], is_filled))
 }
 
 // Whether a cell is filled. One outside the grid never is.
 pub inline fn Body.has(self, cell: Cell) -> Bool {
+  claim result == @cells.holds(cell[0], cell[1], cell[2])
+
   is_inside(@size, cell) and @cells.has(cell[0], cell[1], cell[2])
 }
 
@@ -119,7 +105,12 @@ inline fn Body.bit(self, cell: Cell) -> Tile { Tile(@has(cell)) }
 // Breaks cells off. Those that are already empty stay so. If any is outside the grid, it fails and
 // changes nothing.
 pub fn Body.remove(edit self, cells: [Cell]) fails BodyError {
+  claim succeeds == cells.all(cell => is_inside(@size, cell))
   claim if fails { identical(self, old self) }
+  claim @size == old @size
+  claim if succeeds {
+    every cell: Cell { @has(cell) == ((old self).has(cell) and not cells.has(cell)) }
+  }
 
   check_inside(@size, cells)
   @put(cells, false)
@@ -127,7 +118,12 @@ pub fn Body.remove(edit self, cells: [Cell]) fails BodyError {
 
 // Fills cells. If any is outside the grid, it fails and changes nothing.
 pub fn Body.add(edit self, cells: [Cell]) fails BodyError {
+  claim succeeds == cells.all(cell => is_inside(@size, cell))
   claim if fails { identical(self, old self) }
+  claim @size == old @size
+  claim if succeeds {
+    every cell: Cell { @has(cell) == ((old self).has(cell) or cells.has(cell)) }
+  }
 
   check_inside(@size, cells)
   @put(cells, true)
@@ -192,9 +188,23 @@ inline fn Body.sides(self) -> [Side; 3] { [@size[0], @size[1], @size[2]] }
 
 // A cell changes the classes of its six neighbors alone, and they're in at most four bricks.
 simd fn Body.put(edit self, cells: [Cell], is_filled: Bool) {
-  for [x, y, z] in cells {
+  proved require every cell in cells { is_inside(@size, cell) }
+  claim @size == old @size
+  claim every x: Int, y: Int, z: Int {
+    @cells.holds(x, y, z)
+      == if cells.has([x, y, z]) { is_filled } else { (old @cells).holds(x, y, z) }
+  }
+
+  sides = @sides()
+  for at, [x, y, z] in cells {
+    invariant @cells.is_shaped_like(old @cells)
+    invariant every i: Int, j: Int, k: Int {
+      @cells.holds(i, j, k)
+        == if cells[..at].has([i, j, k]) { is_filled } else { (old @cells).holds(i, j, k) }
+    }
+
     @cells.put(x, y, z, is_filled)
-    @full_tiles.update(@cells, @sides(), x >> 3, y, z >> 3)
+    @full_tiles.update(@cells, sides, x >> 3, y, z >> 3)
   }
 
   // The cells of a clump share their bricks, so the latest few aren't reclassified again.
@@ -213,6 +223,8 @@ simd fn Body.put(edit self, cells: [Cell], is_filled: Bool) {
 }
 
 inline fn Body.reclassify_once(edit self, place: [Int; 3], edit done: [Int; 8]) {
+  proved require is_inside(@size, [4 * place[0], 4 * place[1], 4 * place[2]])
+
   [x, y, z] = place
   key = x + max_side * (y + max_side * z)
   if replace(edit done[(x & 1) + 2 * (y & 1) + 4 * (z & 1)], key) != key { @reclassify(x, y, z) }
@@ -221,6 +233,7 @@ inline fn Body.reclassify_once(edit self, place: [Int; 3], edit done: [Int; 8]) 
 // Brings a brick's two bits up to date.
 simd fn Body.reclassify(edit self, x: Int, y: Int, z: Int) {
   require 0 <= x < max_side / 4, 0 <= y < max_side / 4, 0 <= z < max_side / 4
+  proved require is_inside(@size, [4 * x, 4 * y, 4 * z])
 
   around = @cells_around([4 * x, 4 * y, 4 * z])
   @bricks.put(x, y, z, inner_brick(around) != 0)
@@ -232,6 +245,9 @@ simd fn Body.reclassify(edit self, x: Int, y: Int, z: Int) {
 }
 
 fn rebuild(size: [Int; 3], take cells: Grid) -> Body {
+  proved require is_valid(size) and fits(cells, size)
+  claim result.size == size and identical(result.cells, cells)
+
   [width, height, depth] = size
   full_tiles = FullTiles.new(cells, [width, height, depth])
   var body = Body {

@@ -28,102 +28,354 @@ const lead_out = 7
 
 // The columns are in rows along x, inside a border of empty ones. The one that ends a row also
 // begins the next.
-pub type Grid { row_length: u16, max_height: u16, columns: List<Column>, tiles: List<Tile> }
+pub type Grid {
+  row_length: RowLength,
+  row_count: RowCount,
+  max_height: Height,
+  columns: List<Column>,
+  tiles: List<Tile>,
+}
+  claim has_border(@columns, @row_length, @row_count)
+  claim every column in @columns { column.height <= @max_height }
+  claim is_laid_out(@columns, @tiles)
 
-// Makes a grid a row of columns at a time. `fill` is given the row's number along z, and its empty
-// tiles, which are in order of x and then y.
-pub inline fn Grid.by_rows(size: [Side; 3], fill: fn(Int, edit [Tile])) -> Grid {
-  var grid = Grid.without_tiles(size)
+type RowLength = u16 where 2 <= it <= max_side / 8 + 1
+type RowCount = u16 where 1 <= it <= max_side / 8
+type Height = u16 where 1 <= it <= max_side
+
+spec fn has_border(columns: [Column], row_length: Int, row_count: Int) -> Bool {
+  columns.size == row_length * (row_count + 2) + 1 and every x in -1..row_length {
+    every z in -1..=row_count {
+      (0 <= x < row_length - 1 and 0 <= z < row_count)
+        or column_at(columns, row_length, x, z).height == 0
+    }
+  }
+}
+
+// Each column has room for its tiles and an empty one on top, and no other column is in that room.
+spec fn is_laid_out(columns: [Column], tiles: [Tile]) -> Bool {
+  tiles.size > lead_in + lead_out
+    and tiles[lead_in] == 0
+    and (every at in tiles.size - lead_out..tiles.size { tiles[at] == 0 })
+    and (every column in columns {
+      lead_in + Int(column.height > 0) <= column.start
+        and column.start + column.height + lead_out < tiles.size
+        and tiles[column.start + column.height] == 0
+    })
+    and are_apart(columns)
+}
+
+spec fn are_apart(columns: [Column]) -> Bool {
+  every i, a in columns {
+    every j, b in columns {
+      i == j or a.height == 0 or a.start + a.height <= b.start or b.start + b.height < a.start
+    }
+  }
+}
+
+spec fn slot(row_length: Int, x: Int, z: Int) -> Int { x + 1 + (z + 1) * row_length }
+
+spec fn column_at(columns: [Column], row_length: Int, x: Int, z: Int) -> Column {
+  columns.get(slot(row_length, x, z)) else Column {}
+}
+
+spec fn tile_in(tiles: [Tile], column: Column, y: Int) -> Tile {
+  if 0 <= y < column.height { tiles.get(column.start + y) else 0 } else { 0 }
+}
+
+// The tile at one level of a column. All around the grid, they're empty.
+pub spec fn Grid.level(self, x: Int, y: Int, z: Int) -> Tile {
+  if @has_column(x, z) { tile_in(@tiles, column_at(@columns, @row_length, x, z), y) } else { 0 }
+}
+
+// Whether a cell is filled. The claims about a grid's contents are in terms of this.
+pub spec fn Grid.holds(self, x: Int, y: Int, z: Int) -> Bool {
+  has_bit(@level(x >> 3, y, z >> 3), (x & 7) + 8 * (z & 7))
+}
+
+pub spec fn Grid.has_column(self, x: Int, z: Int) -> Bool {
+  0 <= x < @row_length - 1 and 0 <= z < @row_count
+}
+
+// Whether a column is in the grid or its border.
+pub spec fn Grid.reaches(self, x: Int, z: Int) -> Bool {
+  -1 <= x < @row_length and -1 <= z <= @row_count
+}
+
+pub spec fn Grid.has_room_for(self, x: Int, y: Int, z: Int) -> Bool {
+  @has_column(x >> 3, z >> 3) and 0 <= y < @max_height
+}
+
+// Whether the grid was made for this many cells along each side.
+pub spec fn Grid.is_sized(self, width: Int, height: Int, depth: Int) -> Bool {
+  @row_length == ((width + 7) >> 3) + 1 and @max_height == height and @row_count == (depth + 7) >> 3
+}
+
+pub spec fn Grid.is_shaped_like(self, other: Grid) -> Bool {
+  @row_length == other.row_length
+    and @row_count == other.row_count
+    and @max_height == other.max_height
+}
+
+pub spec fn Grid.is_blank(self) -> Bool {
+  every x: Int, y: Int, z: Int { @level(x, y, z) == 0 }
+}
+
+proof fn slot_is_in_range(row_length: Int, row_count: Int, x: Int, z: Int) {
+  require -1 <= x < row_length, -1 <= z <= row_count
+  claim 0 <= slot(row_length, x, z) <= row_length * (row_count + 2)
+}
+
+// A column of the grid shares its slot with no other, even in the border.
+proof fn slot_is_unique(row_length: Int, x: Int, z: Int) {
+  require 0 <= x < row_length - 1
+  claim every i in -1..row_length {
+    every k: Int {
+      if slot(row_length, i, k) == slot(row_length, x, z) { i == x and k == z }
+    }
+  }
+}
+
+// An empty grid, to which `add_row` adds its rows.
+pub fn Grid.for_rows(size: [Side; 3]) -> Grid {
+  claim result.is_sized(size[0], size[1], size[2]) and result.is_blank()
+
+  var grid = Grid.blank(size, Plan.new(size))
 
   // Room that's never used takes no memory, while a list that grows leaves holes behind it.
-  most = size[0].ceil_div(8) * size[2].ceil_div(8) * (size[1] + 1) + lead_in + 1 + lead_out
+  most = size[0].ceil_div(8) * size[2].ceil_div(8) * (size[1] + 1)
   grid.tiles.reserve_exact(min(most, 1 << 20))
-  grid.tiles.grow_by(lead_in + 1, 0)
-  var row = List.filled(size[0].ceil_div(8) * size[1], Tile(0))
-  for z in 0..size[2].ceil_div(8) {
-    fill(z, edit row)
-    grid.add_row(z, row)
-    row.fill(0)
-  }
-
-  grid.tiles.grow_by(lead_out, 0)
-  grid.tiles.shrink_to_fit()
   grid
+}
+
+pub fn Grid.shrink_to_fit(edit self) {
+  claim identical(self, old self)
+
+  @tiles.shrink_to_fit()
 }
 
 // Makes a grid from a list of its filled cells, which have to be inside it.
 pub fn Grid.of(size: [Side; 3], cells: [[Int; 3]]) -> Grid {
-  var grid = Grid.without_tiles(size)
-  for [x, y, z] in cells { grid.plan_height(x >> 3, z >> 3, y + 1) }
-  grid.lay_out_tiles()
-  for [x, y, z] in cells { grid.put(x, y, z, true) }
+  proved require every cell in cells {
+    0 <= cell[0] < size[0] and 0 <= cell[1] < size[1] and 0 <= cell[2] < size[2]
+  }
+
+  claim result.is_sized(size[0], size[1], size[2])
+  claim every x: Int, y: Int, z: Int { result.holds(x, y, z) == cells.has([x, y, z]) }
+
+  var plan = Plan.new(size)
+  for [x, y, z] in cells {
+    invariant plan.is_sized(size)
+
+    plan.raise(x >> 3, z >> 3, y + 1)
+  }
+
+  var grid = Grid.blank(size, plan)
+  for at, [x, y, z] in cells {
+    invariant grid.is_sized(size[0], size[1], size[2])
+    invariant every i: Int, j: Int, k: Int { grid.holds(i, j, k) == cells[..at].has([i, j, k]) }
+
+    grid.put(x, y, z, true)
+  }
+
   grid
 }
 
 // An empty grid that's a quarter as long on each side, and has room wherever this one does.
 pub fn Grid.blank_quarter(self) -> Grid {
-  (width, depth) = (@row_length - 1, @columns.size / @row_length - 2)
-  var grid = Grid.without_tiles([2 * width, Int(@max_height).ceil_div(4), 2 * depth])
+  claim result.is_quarter_of(self) and result.is_blank()
+
+  (width, depth) = (Int(@row_length) - 1, Int(@row_count))
+  size: [Side; 3] = [2 * width, Int(@max_height).ceil_div(4), 2 * depth]
+  var plan = Plan.new(size)
   for z in 0..depth {
-    for x in 0..width { grid.plan_height(x >> 2, z >> 2, @height(x, z).ceil_div(4)) }
+    invariant plan.is_sized(size)
+
+    for x in 0..width {
+      invariant plan.is_sized(size)
+
+      plan.raise(x >> 2, z >> 2, @height(x, z).ceil_div(4))
+    }
   }
 
-  grid.lay_out_tiles()
-  grid
+  Grid.blank(size, plan)
 }
 
-inline fn Grid.plan_height(edit self, x: ColumnNumber, z: ColumnNumber, needed: Int) {
-  edit column = @columns[@index_of(x, z)]
+pub spec fn Grid.is_quarter_of(self, other: Grid) -> Bool {
+  @is_sized(2 * (other.row_length - 1), (other.max_height + 3) >> 2, 2 * other.row_count)
+}
+
+// How high a grid's columns are to be, before they're given their tiles.
+type Plan { row_length: RowLength, row_count: RowCount, max_height: Height, columns: List<Column> }
+  claim has_border(@columns, @row_length, @row_count)
+  claim every column in @columns { column.height <= @max_height and column.start == lead_in }
+
+spec fn Plan.is_sized(self, size: [Side; 3]) -> Bool {
+  @row_length == ((size[0] + 7) >> 3) + 1
+    and @max_height == size[1]
+    and @row_count == (size[2] + 7) >> 3
+}
+
+fn Plan.new(size: [Side; 3]) -> Plan {
+  claim result.is_sized(size)
+
+  (row_length, row_count) = (size[0].ceil_div(8) + 1, size[2].ceil_div(8))
+  Plan {
+    row_length: u16(row_length),
+    row_count: u16(row_count),
+    max_height: u16(size[1]),
+    columns: List.filled(row_length * (row_count + 2) + 1, Column {}),
+  }
+}
+
+inline fn Plan.raise(edit self, x: ColumnNumber, z: ColumnNumber, needed: Int) {
+  proved require 0 <= x < @row_length - 1, 0 <= z < @row_count, 0 <= needed <= @max_height
+  claim @row_length == old @row_length
+    and @row_count == old @row_count
+    and @max_height == old @max_height
+
+  proof slot_is_unique(@row_length, x, z)
+  edit column = @columns[x + 1 + (z + 1) * @row_length]
   column.height = max(column.height, u32(needed))
 }
 
-fn Grid.lay_out_tiles(edit self) {
-  var end: u32 = lead_in + 1
-  for edit column in @columns {
+fn Grid.blank(size: [Side; 3], take plan: Plan) -> Grid {
+  proved require plan.is_sized(size)
+  claim result.is_sized(size[0], size[1], size[2]) and result.is_blank()
+
+  Plan { row_length, row_count, max_height, columns: planned } = take plan
+  var columns = planned, end: u32 = lead_in + 1
+  spec before = columns
+  for at in 0..columns.size {
+    invariant lead_in < end <= lead_in + 1 + (max_side + 1) * at
+    invariant columns.size == before.size
+    invariant every i, column in columns {
+      column.height == before[i].height
+        and if i < at and column.height > 0 {
+          lead_in < column.start and column.start + column.height < end
+        } else {
+          column.start == lead_in
+        }
+    }
+
+    invariant every j in 0..at {
+      every i in 0..j {
+        columns[i].height == 0
+          or columns[j].height == 0
+          or columns[i].start + columns[i].height < columns[j].start
+      }
+    }
+
+    edit column = columns[at]
     if column.height > 0 { (column.start, end) = (end, end + column.height + 1) }
   }
 
-  @tiles = List.filled(end + lead_out, Tile(0))
+  Grid { row_length, row_count, max_height, columns, tiles: List.filled(end + lead_out, Tile(0)) }
 }
 
-fn Grid.without_tiles(size: [Side; 3]) -> Grid {
-  row_length = u16(size[0].ceil_div(8) + 1)
-  Grid {
-    row_length,
-    max_height: u16(size[1]),
-    columns: List.filled(row_length * (size[2].ceil_div(8) + 2) + 1, Column {}),
-    tiles: [],
+// Sets a row of columns that are empty so far. Its tiles are in order of x and then y.
+pub fn Grid.add_row(edit self, z: ColumnNumber, row: [Tile]) {
+  proved require 0 <= z < @row_count, row.size == (@row_length - 1) * @max_height
+  proved require every i: Int, j: Int { @level(i, j, z) == 0 }
+  claim @is_shaped_like(old self)
+  claim every i: Int, j: Int, k: Int {
+    @level(i, j, k)
+      == if k == z { tile_in_row(row, @max_height, i, j) } else { (old self).level(i, j, k) }
   }
-}
 
-fn Grid.add_row(edit self, z: ColumnNumber, row: [Tile]) {
-  for x in 0..@row_length - 1 {
+  for x in 0..Int(@row_length) - 1 {
+    invariant @is_shaped_like(old self)
+    invariant every i: Int, j: Int, k: Int {
+      @level(i, j, k)
+        == if k == z and i < x {
+          tile_in_row(row, @max_height, i, j)
+        } else {
+          (old self).level(i, j, k)
+        }
+    }
+
     column = row.chunk(x, @max_height)
+    prove every j: Int {
+      tile_in_row(row, @max_height, x, j) == (column.get(j) else 0)
+    }
+
     top = column.find_last_where(tile => tile != 0) else continue
-    @columns[@index_of(x, z)] = Column { start: u32(@tiles.size), height: u32(top + 1) }
-    @tiles.extend(column[..top + 1])
-    @tiles.push(0)
+    @set_column(x, z, column[..top + 1])
   }
+}
+
+pub spec fn tile_in_row(row: [Tile], height: Int, x: Int, y: Int) -> Tile {
+  if 0 <= y < height { row.get(x * height + y) else 0 } else { 0 }
+}
+
+inline fn Grid.set_column(edit self, x: ColumnNumber, z: ColumnNumber, column: [Tile]) {
+  proved require @has_column(x, z), 0 < column.size <= @max_height
+  claim @is_shaped_like(old self)
+  claim every i: Int, j: Int, k: Int {
+    @level(i, j, k)
+      == if i == x and k == z { column.get(j) else 0 } else { (old self).level(i, j, k) }
+  }
+
+  proof slot_is_unique(@row_length, x, z)
+  proof slot_is_in_range(@row_length, @row_count, x, z)
+  (index, start) = (@index_of(x, z), @tiles.size - lead_out)
+  @columns[index] = Column { start: u32(start), height: u32(column.size) }
+  @tiles.truncate(start)
+  @tiles.extend(column)
+  @tiles.grow_by(1 + lead_out, 0)
 }
 
 pub inline fn Grid.has(self, x: Coordinate, y: Coordinate, z: Coordinate) -> Bool {
+  claim if @reaches(x >> 3, z >> 3) { result == @holds(x, y, z) }
+
   @tile(x >> 3, y, z >> 3) & bit_of(x, z) != 0
 }
 
 pub inline fn Grid.put(edit self, x: Coordinate, y: Coordinate, z: Coordinate, is_filled: Bool) {
+  proved require @has_room_for(x, y, z)
+  claim @is_shaped_like(old self)
+  claim every i: Int, j: Int, k: Int {
+    (i == x >> 3 and j == y and k == z >> 3) or @level(i, j, k) == (old self).level(i, j, k)
+  }
+
+  claim every i: Int, j: Int, k: Int {
+    @holds(i, j, k)
+      == if i == x and j == y and k == z { is_filled } else { (old self).holds(i, j, k) }
+  }
+
+  proof slot_is_unique(@row_length, x >> 3, z >> 3)
+  proof slot_is_in_range(@row_length, @row_count, x >> 3, z >> 3)
   index = @index_of(x >> 3, z >> 3)
   if y >= @columns[index].height {
     if not is_filled { return }
-    @heighten(index, y + 1)
+    @heighten(x >> 3, z >> 3, y + 1)
   }
 
   edit tile = @tiles[@columns[index].start + y]
-  tile = if is_filled { tile | bit_of(x, z) } else { tile & ~bit_of(x, z) }
+  tile = with_cell(tile, x, z, is_filled)
+}
+
+inline fn with_cell(tile: Tile, x: Coordinate, z: Coordinate, is_filled: Bool) -> Tile {
+  claim every bit in 0..64 {
+    has_bit(result, bit)
+      == if bit == (x & 7) + 8 * (z & 7) { is_filled } else { has_bit(tile, bit) }
+  }
+
+  if is_filled { tile | bit_of(x, z) } else { tile & ~bit_of(x, z) }
 }
 
 // Moves a column to the end of the list, with more room. That room doubles each time, so all that a
 // column ever leaves behind is less than twice its height.
-fn Grid.heighten(edit self, index: Int, needed: Int) {
+fn Grid.heighten(edit self, x: ColumnNumber, z: ColumnNumber, needed: Int) {
+  proved require @has_column(x, z),
+    column_at(@columns, @row_length, x, z).height < needed <= @max_height
+  claim @is_shaped_like(old self)
+  claim column_at(@columns, @row_length, x, z).height >= needed
+  claim every i: Int, j: Int, k: Int { @level(i, j, k) == (old self).level(i, j, k) }
+
+  proof slot_is_unique(@row_length, x, z)
+  proof slot_is_in_range(@row_length, @row_count, x, z)
+  index = @index_of(x, z)
   Column { start, height } = @columns[index]
   moved = Column {
     start: u32(@tiles.size - lead_out),
@@ -171,6 +423,9 @@ pub inline fn Grid.prefetch_first_column(self) {
 
 // No cell of the column is this high.
 pub inline fn Grid.height(self, x: ColumnNumber, z: ColumnNumber) -> Int {
+  claim 0 <= result <= @max_height
+  claim every y: Int { y < result or @level(x, y, z) == 0 }
+
   @columns[@index_of(x, z)].height
 }
 
@@ -194,10 +449,15 @@ pub inline fn Grid.greatest_height(
 }
 
 pub inline fn Grid.tile(self, x: ColumnNumber, y: Coordinate, z: ColumnNumber) -> Tile {
+  claim if @reaches(x, z) { result == @level(x, y, z) }
+
+  proof if @reaches(x, z) { slot_is_in_range(@row_length, @row_count, x, z) }
   @tile_of(@columns[@index_of(x, z)], y)
 }
 
 inline fn Grid.tile_of(self, column: Column, y: Coordinate) -> Tile {
+  claim if @columns.has(column) { result == tile_in(@tiles, column, y) }
+
   @tiles[column.start + min(y, column.height)]
 }
 

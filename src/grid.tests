@@ -1,6 +1,7 @@
 import random
 import ./brick
 import ./samples { all_cells, random_cell, random_cells, random_size }
+import ./scan
 
 test "a grid holds what was put in it, as its columns grow" (seed: u32) {
   var rng = random.new(seed)
@@ -31,7 +32,7 @@ test "a window has the grid's cells, and nothing where it overhangs" (seed: u32)
 }
 
 test "the air above the cells takes no tiles" {
-  grid = Grid.by_rows([8, 64, 16], (_, edit row) => { row[2] = 1 })
+  grid = scan.scan([8, 64, 16], ([x, y, z]) => x == 0 and y == 2 and z % 8 == 0)
   expect grid.tiles.size == lead_in + 1 + 2 * 4 + lead_out
   expect grid.has(0, 2, 8) and grid.row_along_y(0, 1, 0) == 0b10
 }
