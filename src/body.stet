@@ -77,6 +77,7 @@ pub inline fn Body.has(self, cell: Cell) -> Bool {
 // Returns none for an empty cell.
 pub fn Body.class_of(self, cell: Cell) -> Class? {
   claim (result is none) == not @has(cell)
+  claim (result is some(:corner | :edge)) == @is_sharp(cell[0], cell[1], cell[2])
   claim if result is some(class) {
     class == [Class.interior, :face, :edge, :corner][@exposed_axes(cell[0], cell[1], cell[2])]
   }
@@ -171,12 +172,40 @@ internal inline fn Body.brick_window(self, first: [Int; 3]) -> Window {
 }
 
 internal inline fn Body.cell_window(self, first: Cell) -> Window {
+  claim if first[0] < @size[0] and first[2] < @size[2] {
+    @shows(result, first[0], first[1], first[2])
+  }
+
   @cells.window(first[0], first[1], first[2])
 }
 
 // The window in which a cell is at 1, 1, 1.
-internal inline fn Body.cells_around(self, cell: Cell) -> Window {
+inline fn Body.cells_around(self, cell: Cell) -> Window {
+  claim if is_inside(@size, cell) { @shows(result, cell[0] - 1, cell[1] - 1, cell[2] - 1) }
+
   @cells.window(cell[0] - 1, cell[1] - 1, cell[2] - 1)
+}
+
+// Whether a window has exactly the body's cells from x, y and z on.
+internal spec fn Body.shows(self, seen: Window, x: Int, y: Int, z: Int) -> Bool {
+  @cells.is_seen_in(seen, x, y, z)
+}
+
+// The window around the brick that begins at a cell, and that brick's corners and edges.
+internal inline fn Body.fetch_brick(self, first: Cell) -> (Window, Brick) {
+  claim if is_inside(@size, first) {
+    @shows(result.0, first[0] - 1, first[1] - 1, first[2] - 1) and every bit in 0..64 {
+      has_bit(result.1, bit)
+        == @is_sharp(first[0] + (bit & 3), first[1] + ((bit >> 2) & 3), first[2] + (bit >> 4))
+    }
+  }
+
+  around = @cells_around(first)
+  (around, classes.sharp_in_brick(around))
+}
+
+internal spec fn Body.is_sharp(self, x: Int, y: Int, z: Int) -> Bool {
+  classes.is_sharp(@cells, x, y, z)
 }
 
 // The block that reaches as far as the unbroken rows of cells through a filled cell do.
@@ -238,7 +267,7 @@ simd fn Body.reclassify(edit self, x: Int, y: Int, z: Int) {
   around = @cells_around([4 * x, 4 * y, 4 * z])
   @bricks.put(x, y, z, inner_brick(around) != 0)
 
-  is_sharp = inner_brick(classes.sharp_cells(around)) != 0
+  is_sharp = classes.sharp_in_brick(around) != 0
   bit = (x & 3) + 4 * (y & 3) + 16 * (z & 3)
   edit sector = @sectors[sector_index(@size, [x >> 2, y >> 2, z >> 2])]
   sector = (sector & ~(Brick(1) << bit)) | (Brick(is_sharp) << bit)

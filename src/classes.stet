@@ -1,6 +1,7 @@
 // Classifies a whole tile's cells at once, with word-wide neighbor masks.
 
-import ./brick { Bit, has }
+import ./brick { Bit, Brick, has }
+import ./grid { Grid }
 import ./window { Tile, Window }
 
 // A cell is exposed on an axis if it lacks a neighbor on either side along that axis. A corner is
@@ -33,7 +34,13 @@ pub inline fn classify(below: Tile, filled: Tile, above: Tile) -> Classes {
 }
 
 // The corners and edges of a window. The answers for its outermost cells mean nothing.
-pub inline fn sharp_cells(filled: Window) -> Window {
+inline fn sharp_cells(filled: Window) -> Window {
+  claim every x in 1..7, y in 1..7, z in 1..7 {
+    window.is_set(result, x, y, z)
+      == (window.is_set(filled, x, y, z)
+        and exposed_axes(filled[y - 1], filled[y], filled[y + 1], x + 8 * z) >= 2)
+  }
+
   var sharp = [Tile(0); 8]
   for y in 0..8 {
     sharp[y] = classify(filled[(y + 7) % 8], filled[y], filled[(y + 1) % 8]).sharp
@@ -42,10 +49,32 @@ pub inline fn sharp_cells(filled: Window) -> Window {
   sharp
 }
 
+// The corners and edges of the brick that begins at 1, 1, 1 of a window.
+pub inline fn sharp_in_brick(around: Window) -> Brick {
+  claim every cells: Grid, x: Int, y: Int, z: Int {
+    if cells.is_seen_in(around, x - 1, y - 1, z - 1) {
+      every bit in 0..64 {
+        has_bit(result, bit) == is_sharp(cells, x + (bit & 3), y + ((bit >> 2) & 3), z + (bit >> 4))
+      }
+    }
+  }
+
+  window.inner_brick(sharp_cells(around))
+}
+
+// Whether a cell of a grid is a corner or an edge.
+pub spec fn is_sharp(cells: Grid, x: Int, y: Int, z: Int) -> Bool {
+  cells.holds(x, y, z)
+    and Int(cells.holds(x - 1, y, z) and cells.holds(x + 1, y, z))
+        + Int(cells.holds(x, y - 1, z) and cells.holds(x, y + 1, z))
+        + Int(cells.holds(x, y, z - 1) and cells.holds(x, y, z + 1))
+      <= 1
+}
+
 // The class of a filled cell.
 pub fn Classes.at(self, bit: Bit) -> Class { class_from(has(@sharp, bit), has(@odd, bit)) }
 
-table class_from(is_sharp: Bool, is_odd: Bool) -> Class {
+table class_from(has_sharp_bit: Bool, has_odd_bit: Bool) -> Class {
   false | false => :interior
   false | true  => :face
   true  | false => :edge

@@ -509,12 +509,20 @@ pub inline fn Grid.row_along_z(self, x: Coordinate, y: Coordinate, z: Coordinate
   masks.bitmask_x32(k => bytes[k] & bit != 0)
 }
 
+// Whether a window has exactly the grid's cells from x, y and z on.
+pub spec fn Grid.is_seen_in(self, seen: Window, x: Int, y: Int, z: Int) -> Bool {
+  every i in 0..8, j in 0..8, k in 0..8 {
+    window.is_set(seen, i, j, k) == @holds(x + i, y + j, z + k)
+  }
+}
+
 // The window that begins at a cell, which has to be before the grid's end.
 pub inline fn Grid.window(self, x: WindowStart, y: WindowStart, z: WindowStart) -> Window {
-  near = @index_of(x >> 3, z >> 3)
-  far = near + @row_length
-  (d, c) = (@stack(@columns[far + 1], y), @stack(@columns[far], y))
-  (b, a) = (@stack(@columns[near + 1], y), @stack(@columns[near], y))
+  claim if x >> 3 < @row_length - 1 and z >> 3 < @row_count { @is_seen_in(result, x, y, z) }
+
+  (left, near) = (x >> 3, z >> 3)
+  (d, c) = (@stack(left + 1, y, near + 1), @stack(left, y, near + 1))
+  (b, a) = (@stack(left + 1, y, near), @stack(left, y, near))
   var found = [Tile(0); 8]
   for k in 0..8 { found[k] = slide([a[k], b[k], c[k], d[k]], x & 7, z & 7) }
 
@@ -522,7 +530,13 @@ pub inline fn Grid.window(self, x: WindowStart, y: WindowStart, z: WindowStart) 
 }
 
 // Eight tiles of a column, from a level that may be below or above it.
-inline fn Grid.stack(self, column: Column, y: Int) -> [Tile; 8] {
+inline fn Grid.stack(self, x: ColumnNumber, y: WindowStart, z: ColumnNumber) -> [Tile; 8] {
+  claim if @reaches(x, z) {
+    every k in 0..8 { result[k] == @level(x, y + k, z) }
+  }
+
+  proof if @reaches(x, z) { slot_is_in_range(@row_length, @row_count, x, z) }
+  column = @columns[@index_of(x, z)]
   at = column.start + min(y, column.height)
   loaded = @tiles[at..at + 8]
   var found = [Tile(0); 8]

@@ -5,13 +5,12 @@
 
 import ./body { Body, Cell }
 import ./brick { Brick }
-import ./classes
 import ./fixed { fine_one, one }
 import ./frame { Frame, Frames }
 import ./grid
 import ./overlap { Extent, Overlap, Region }
 import ./stencil { Position, Stencil }
-import ./window { Window, inner_brick }
+import ./window { Window }
 
 // A body that's wider than this is only as high as its part that's under the other body.
 const wide = 64
@@ -115,8 +114,8 @@ simd fn keep_sharp(edit hits: List<Hit>, start: Size, probe: Body) {
   for i in start..hits.size {
     Hit { target, cells, key, target_start, .. } = hits[i]
     if cells == 0 { continue }
-    around = probe.cells_around(first_cell(key))
-    sharp = cells & inner_brick(classes.sharp_cells(around))
+    (around, in_brick) = probe.fetch_brick(first_cell(key))
+    sharp = cells & in_brick
     hits[end] = Hit { probe: around, target, cells: sharp, key, target_start }
     end += Int(sharp != 0)
   }

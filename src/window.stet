@@ -2,7 +2,7 @@
 // just large enough to hold all that a turned brick can reach.
 
 import masks
-import ./brick { Brick }
+import ./brick { Bit, Brick }
 
 // A level square of 8 by 8 cells. The cell at x and z is bit x + 8 * z.
 pub type Tile = u64
@@ -15,6 +15,11 @@ pub type Rows = [u8; 64]
 
 // A cell's position along one axis of a window.
 pub type Offset = Int where 0 <= it < 8
+
+// Whether a window has the cell at x, y and z.
+pub spec fn is_set(window: Window, x: Int, y: Int, z: Int) -> Bool {
+  0 <= x < 8 and 0 <= y < 8 and 0 <= z < 8 and has_bit(window[y], x + 8 * z)
+}
 
 // The cells of a tile whose x is 0.
 pub const first_file: Tile = 0x0101_0101_0101_0101
@@ -35,17 +40,43 @@ const files_from: [Tile; 8] = [
 // that begins at the given x and z of the first. Those cells are all at different bits, so they're
 // merged and then turned into place.
 pub inline fn slide(square: [Tile; 4], x: Offset, z: Offset) -> Tile {
+  claim every i in 0..8, k in 0..8 {
+    has_bit(result, i + 8 * k)
+      == has_bit(square[((x + i) >> 3) + 2 * ((z + k) >> 3)], ((x + i) & 7) + 8 * ((z + k) & 7))
+  }
+
   (from_x, from_z) = (files_from[x], Tile.max_value() <<% (8 * z))
+  prove every bit in 0..64 { has_bit(from_x, bit) == (bit & 7 >= x) } by { cases x }
+  prove every bit in 0..64 { has_bit(from_z, bit) == (bit >> 3 >= z) }
   merged =
     choose(from_z, choose(from_x, square[0], square[1]), choose(from_x, square[2], square[3]))
-  choose(from_x, merged, merged.rotate_left(8)).rotate_right(x + 8 * z)
+  prove every bit in 0..64 {
+    has_bit(merged, bit) == has_bit(square[Int(bit & 7 < x) + 2 * Int(bit >> 3 < z)], bit)
+  }
+
+  raised = merged.rotate_left(8)
+  prove every bit in 0..64 { has_bit(raised, bit) == has_bit(merged, (bit + 56) & 63) } by bits
+  rotated(choose(from_x, merged, raised), x + 8 * z)
 }
 
 inline fn choose(mask: Tile, inside: Tile, outside: Tile) -> Tile {
+  claim every bit in 0..64 {
+    has_bit(result, bit)
+      == if has_bit(mask, bit) { has_bit(inside, bit) } else { has_bit(outside, bit) }
+  }
+
   ((inside ^ outside) & mask) ^ outside
 }
 
+inline fn rotated(tile: Tile, first: Bit) -> Tile {
+  claim every bit in 0..64 { has_bit(result, bit) == has_bit(tile, (first + bit) & 63) } by bits
+
+  tile.rotate_right(first)
+}
+
 pub inline fn rows_of(window: Window) -> Rows {
+  claim every k in 0..64 { result[k] == u8.wrap(window[k / 8] >> (8 * (k % 8))) }
+
   var rows = [u8(0); 64]
   for k in 0..64 { rows[k] = u8.wrap(window[k / 8] >> (8 * (k % 8))) }
   rows
@@ -63,6 +94,10 @@ fn bytes_by(value: fn(Int) -> Int) -> [u8; 64] {
 
 // The 4 by 4 by 4 cells that begin at 1, 1, 1.
 pub inline fn inner_brick(window: Window) -> Brick {
+  claim every bit in 0..64 {
+    has_bit(result, bit) == is_set(window, (bit & 3) + 1, ((bit >> 2) & 3) + 1, (bit >> 4) + 1)
+  }
+
   rows = rows_of(window)
   var found = [u8(0); 64]
   for k in 0..64 { found[k] = rows[Int(brick_rows[k] & 63)] & brick_bits[k] }
