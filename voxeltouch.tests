@@ -145,3 +145,11 @@ test "boxes whose edges are all but parallel get the plain version's contacts" (
     Pose.new(position, tilted, middle),
   )
 }
+
+// A key that mixed up these two cells' bricks would leave the second one unmarked.
+test "cells that are far apart all touch, after they're added at once" {
+  var sparse = Body.new([516, 12, 1], [])
+  sparse.add([[513, 1, 0], [1, 9, 0]])
+  above = Pose.new([-8 * one, 99 * one / 10, -8 * one])
+  expect contacts(sparse, Pose.new([0; 3]), solid([20, 2, 20]), above).size == 4
+}

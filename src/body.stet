@@ -1,12 +1,13 @@
 // A body's cells, and which of its bricks have any cells, or any corners or edges.
 
 import ./brick { Brick }
+import ./brick_index { BrickIndex }
 import ./classes { Class }
 import ./grid { Grid, Side, max_side }
 import ./overlap { Region }
 import ./scan
 import ./span { Block, FullTiles }
-import ./window { Tile, Window, inner_brick }
+import ./window { Tile, Window }
 
 // A cell's x, y and z. The cell is the cube that reaches from there to one more on each axis.
 pub type Cell = [Int; 3]
@@ -22,24 +23,13 @@ pub BodyError is Shown {
   }
 }
 
-// A sector is 4 by 4 by 4 bricks, so it's to a brick what a brick is to a cell. `bricks` has a bit
-// for each brick with any cells. `sectors` has a word for each sector, in rows along x, with a bit
-// for each brick that has corners or edges. Which of its cells those are is quicker to work out
-// than to fetch from memory.
-pub type Body {
-  pub readonly size: [Int; 3],
-  sectors: List<Brick>,
-  bricks: Grid,
-  cells: Grid,
-  full_tiles: FullTiles,
-} where is_valid(size)
-  claim fits(@cells, @size) and @bricks.is_quarter_of(@cells)
+// The index and the full tiles are worked out from the cells, to make the search quick.
+pub type Body { pub readonly size: [Int; 3], index: BrickIndex, cells: Grid, full_tiles: FullTiles }
+  where is_valid(size)
+  claim @cells.fits(@size) and @index.is_sized(@size)
 
-// The grid is of this size, and has no cell past its ends.
-spec fn fits(cells: Grid, size: [Int; 3]) -> Bool {
-  cells.is_sized(size[0], size[1], size[2])
-    and every x: Int, y: Int, z: Int { is_inside(size, [x, y, z]) or not cells.holds(x, y, z) }
-}
+  // After any edit, each brick's two bits are those that a full rebuild would give it.
+  claim @index.is_fresh(@cells)
 
 // Makes a body from its cells, in a grid of the given size. The cells can be in any order, and can
 // repeat.
@@ -132,7 +122,7 @@ pub fn Body.add(edit self, cells: [Cell]) fails BodyError {
 
 // The bricks of a sector that have corners or edges.
 internal inline fn Body.sharp_bricks(self, sector: [Int; 3]) -> Brick {
-  @sectors[sector_index(@size, sector)]
+  @index.sharp_bricks(sector[0], sector[1], sector[2])
 }
 
 // No cell is this high from the first x and z to the last. They may be outside the grid.
@@ -153,8 +143,7 @@ internal inline fn Body.height_within(
 
 // Starts to bring into the cache what any search of a small body reads first.
 internal inline fn Body.prefetch_index(self) {
-  @sectors.prefetch(0)
-  @bricks.prefetch_first_column()
+  @index.prefetch()
   @cells.prefetch_columns()
 }
 
@@ -168,7 +157,7 @@ internal inline fn Body.prefetch_around(self, region: Region) {
 
 // Which of the 8 by 8 by 8 bricks that begin at one have any cells.
 internal inline fn Body.brick_window(self, first: [Int; 3]) -> Window {
-  @bricks.window(first[0], first[1], first[2])
+  @index.filled_bricks(first[0], first[1], first[2])
 }
 
 internal inline fn Body.cell_window(self, first: Cell) -> Window {
@@ -215,7 +204,6 @@ internal simd fn Body.span(self, cell: Cell) -> Block {
 
 inline fn Body.sides(self) -> [Side; 3] { [@size[0], @size[1], @size[2]] }
 
-// A cell changes the classes of its six neighbors alone, and they're in at most four bricks.
 simd fn Body.put(edit self, cells: [Cell], is_filled: Bool) {
   proved require every cell in cells { is_inside(@size, cell) }
   claim @size == old @size
@@ -225,6 +213,7 @@ simd fn Body.put(edit self, cells: [Cell], is_filled: Bool) {
   }
 
   sides = @sides()
+  before: ProofOnly<Grid> = proof_only(@cells)
   for at, [x, y, z] in cells {
     invariant @cells.is_shaped_like(old @cells)
     invariant every i: Int, j: Int, k: Int {
@@ -236,68 +225,16 @@ simd fn Body.put(edit self, cells: [Cell], is_filled: Bool) {
     @full_tiles.update(@cells, sides, x >> 3, y, z >> 3)
   }
 
-  // The cells of a clump share their bricks, so the latest few aren't reclassified again.
-  var done = [-1; 8]
-  for cell in cells {
-    home = [cell[0] >> 2, cell[1] >> 2, cell[2] >> 2]
-    @reclassify_once(home, edit done)
-    for axis in 0..3 {
-      neighbor = cell[axis] + (cell[axis] & 2) - 1
-      if not 0 <= neighbor < @size[axis] { continue }
-      var near = copy home
-      near[axis] = neighbor >> 2
-      @reclassify_once(near, edit done)
-    }
-  }
-}
-
-inline fn Body.reclassify_once(edit self, place: [Int; 3], edit done: [Int; 8]) {
-  proved require is_inside(@size, [4 * place[0], 4 * place[1], 4 * place[2]])
-
-  [x, y, z] = place
-  key = x + max_side * (y + max_side * z)
-  if replace(edit done[(x & 1) + 2 * (y & 1) + 4 * (z & 1)], key) != key { @reclassify(x, y, z) }
-}
-
-// Brings a brick's two bits up to date.
-simd fn Body.reclassify(edit self, x: Int, y: Int, z: Int) {
-  require 0 <= x < max_side / 4, 0 <= y < max_side / 4, 0 <= z < max_side / 4
-  proved require is_inside(@size, [4 * x, 4 * y, 4 * z])
-
-  around = @cells_around([4 * x, 4 * y, 4 * z])
-  @bricks.put(x, y, z, inner_brick(around) != 0)
-
-  is_sharp = classes.sharp_in_brick(around) != 0
-  bit = (x & 3) + 4 * (y & 3) + 16 * (z & 3)
-  edit sector = @sectors[sector_index(@size, [x >> 2, y >> 2, z >> 2])]
-  sector = (sector & ~(Brick(1) << bit)) | (Brick(is_sharp) << bit)
+  @index.update(before, @cells, sides, cells)
 }
 
 fn rebuild(size: [Int; 3], take cells: Grid) -> Body {
-  proved require is_valid(size) and fits(cells, size)
+  proved require is_valid(size) and cells.fits(size)
   claim result.size == size and identical(result.cells, cells)
 
-  [width, height, depth] = size
-  full_tiles = FullTiles.new(cells, [width, height, depth])
-  var body = Body {
-    size,
-    sectors: List.filled(width.ceil_div(16) * height.ceil_div(16) * depth.ceil_div(16), Brick(0)),
-    bricks: cells.blank_quarter(),
-    cells,
-    full_tiles,
-  }
-
-  for z in 0..depth.ceil_div(4) {
-    for x in 0..width.ceil_div(4) {
-      for y in 0..body.cells.height(x >> 1, z >> 1).ceil_div(4) { body.reclassify(x, y, z) }
-    }
-  }
-
-  body
-}
-
-inline fn sector_index(size: [Int; 3], sector: [Int; 3]) -> Int {
-  sector[0] + ((size[0] + 15) >> 4) * (sector[2] + ((size[2] + 15) >> 4) * sector[1])
+  sides: [Side; 3] = [size[0], size[1], size[2]]
+  (index, full_tiles) = (BrickIndex.new(cells, sides), FullTiles.new(cells, sides))
+  Body { size, index, cells, full_tiles }
 }
 
 inline fn is_valid(size: [Int; 3]) -> Bool {

@@ -18,12 +18,18 @@ fn all_bricks(body: Body) -> List<Cell> {
   all_cells([body.size[0].ceil_div(4), body.size[1].ceil_div(4), body.size[2].ceil_div(4)])
 }
 
+fn all_sectors(body: Body) -> List<Cell> {
+  all_cells([body.size[0].ceil_div(16), body.size[1].ceil_div(16), body.size[2].ceil_div(16)])
+}
+
+fn is_marked_filled(body: Body, place: Cell) -> Bool { brick.has(body.brick_window(place)[0], 0) }
+
 // All that a body stores, apart from where in memory its columns are.
 fn contents(body: Body) -> (List<Cell>, List<Cell>, List<Brick>, FullTiles) {
   (
     all_cells(body.size).filter(cell => body.has(cell)),
-    all_bricks(body).filter(([x, y, z]) => body.bricks.has(x, y, z)),
-    body.sectors,
+    all_bricks(body).filter(place => is_marked_filled(body, place)),
+    all_sectors(body).map(sector => body.sharp_bricks(sector)),
     body.full_tiles,
   )
 }
@@ -113,7 +119,7 @@ test "after any edits, a brick's two bits say what its cells are" (seed: u32) {
   }
 
   for [x, y, z] in all_bricks(body) {
-    expect body.bricks.has(x, y, z) == filled.has([x, y, z])
+    expect is_marked_filled(body, [x, y, z]) == filled.has([x, y, z])
     expect brick.has(body.sharp_bricks([x / 4, y / 4, z / 4]), x % 4 + 4 * (y % 4) + 16 * (z % 4))
       == sharp.has([x, y, z])
   }

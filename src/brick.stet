@@ -20,6 +20,20 @@ pub const first_layers: [[Brick; 5]; 3] = [
 
 pub inline fn has(brick: Brick, bit: Bit) -> Bool { (brick >> bit) & 1 == 1 }
 
+pub inline fn with_bit(word: u64, bit: Bit, is_set: Bool) -> u64 {
+  claim every other in 0..64 {
+    has_bit(result, other) == if other == bit { is_set } else { has_bit(word, other) }
+  }
+
+  (word & ~(u64(1) << bit)) | (u64(is_set) << bit)
+}
+
+pub proof fn is_empty_without_bits(word: u64) {
+  claim (word != 0) == any bit in 0..64 { has_bit(word, bit) }
+
+  prove word == 0 or has_bit(word, word.trailing_zeros())
+}
+
 pub inline fn cell_of(bit: Bit) -> [Int; 3] { [bit & 3, (bit >> 2) & 3, bit >> 4] }
 
 // The cells in layers `first` to `last` of an axis, including both.

@@ -4,6 +4,7 @@
 // the air above a piece of ground takes no memory.
 
 import masks
+import ./brick
 import ./window { Tile, Window, slide }
 
 // The contact search multiplies distances across two bodies by a rotation's 30 fractional bits, and
@@ -109,6 +110,13 @@ pub spec fn Grid.has_room_for(self, x: Int, y: Int, z: Int) -> Bool {
 // Whether the grid was made for this many cells along each side.
 pub spec fn Grid.is_sized(self, width: Int, height: Int, depth: Int) -> Bool {
   @row_length == ((width + 7) >> 3) + 1 and @max_height == height and @row_count == (depth + 7) >> 3
+}
+
+// Whether the grid is of this size, and has no cell past its ends.
+pub spec fn Grid.fits(self, size: [Int; 3]) -> Bool {
+  @is_sized(size[0], size[1], size[2]) and every x: Int, y: Int, z: Int {
+    if @holds(x, y, z) { x < size[0] and z < size[2] }
+  }
 }
 
 pub spec fn Grid.is_shaped_like(self, other: Grid) -> Bool {
@@ -352,16 +360,7 @@ pub inline fn Grid.put(edit self, x: Coordinate, y: Coordinate, z: Coordinate, i
   }
 
   edit tile = @tiles[@columns[index].start + y]
-  tile = with_cell(tile, x, z, is_filled)
-}
-
-inline fn with_cell(tile: Tile, x: Coordinate, z: Coordinate, is_filled: Bool) -> Tile {
-  claim every bit in 0..64 {
-    has_bit(result, bit)
-      == if bit == (x & 7) + 8 * (z & 7) { is_filled } else { has_bit(tile, bit) }
-  }
-
-  if is_filled { tile | bit_of(x, z) } else { tile & ~bit_of(x, z) }
+  tile = brick.with_bit(tile, (x & 7) + 8 * (z & 7), is_filled)
 }
 
 // Moves a column to the end of the list, with more room. That room doubles each time, so all that a
@@ -509,6 +508,10 @@ pub inline fn Grid.row_along_z(self, x: Coordinate, y: Coordinate, z: Coordinate
   masks.bitmask_x32(k => bytes[k] & bit != 0)
 }
 
+pub spec fn Grid.has_window(self, x: Int, z: Int) -> Bool {
+  x >> 3 < @row_length - 1 and z >> 3 < @row_count
+}
+
 // Whether a window has exactly the grid's cells from x, y and z on.
 pub spec fn Grid.is_seen_in(self, seen: Window, x: Int, y: Int, z: Int) -> Bool {
   every i in 0..8, j in 0..8, k in 0..8 {
@@ -518,7 +521,7 @@ pub spec fn Grid.is_seen_in(self, seen: Window, x: Int, y: Int, z: Int) -> Bool 
 
 // The window that begins at a cell, which has to be before the grid's end.
 pub inline fn Grid.window(self, x: WindowStart, y: WindowStart, z: WindowStart) -> Window {
-  claim if x >> 3 < @row_length - 1 and z >> 3 < @row_count { @is_seen_in(result, x, y, z) }
+  claim if @has_window(x, z) { @is_seen_in(result, x, y, z) }
 
   (left, near) = (x >> 3, z >> 3)
   (d, c) = (@stack(left + 1, y, near + 1), @stack(left, y, near + 1))
