@@ -3,10 +3,11 @@
 import ./brick { Brick }
 import ./brick_index { BrickIndex }
 import ./classes { Class }
+import ./full_tiles { FullTiles }
 import ./grid { Grid, Side, max_side }
 import ./overlap { Region }
 import ./scan
-import ./span { Block, FullTiles }
+import ./span { Block }
 import ./window { Tile, Window }
 
 // A cell's x, y and z. The cell is the cube that reaches from there to one more on each axis.
@@ -28,8 +29,9 @@ pub type Body { pub readonly size: [Int; 3], index: BrickIndex, cells: Grid, ful
   where is_valid(size)
   claim @cells.fits(@size) and @index.is_sized(@size)
 
-  // After any edit, each brick's two bits are those that a full rebuild would give it.
+  // After any edit, they're what a full rebuild would give.
   claim @index.is_fresh(@cells)
+  claim @full_tiles.is_fresh(@cells, [@size[0], @size[1], @size[2]])
 
 // Makes a body from its cells, in a grid of the given size. The cells can be in any order, and can
 // repeat.
@@ -215,7 +217,7 @@ simd fn Body.put(edit self, cells: [Cell], is_filled: Bool) {
   sides = @sides()
   before: ProofOnly<Grid> = proof_only(@cells)
   for at, [x, y, z] in cells {
-    invariant @cells.is_shaped_like(old @cells)
+    invariant @cells.is_shaped_like(old @cells) and @full_tiles.is_fresh(@cells, sides)
     invariant every i: Int, j: Int, k: Int {
       @cells.holds(i, j, k)
         == if cells[..at].has([i, j, k]) { is_filled } else { (old @cells).holds(i, j, k) }

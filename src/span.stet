@@ -1,5 +1,6 @@
 // Finds how far the unbroken rows of cells through a cell reach.
 
+import ./full_tiles { FullTiles, LevelAxis }
 import ./grid { ColumnNumber, Coordinate, Grid, Side }
 import ./window { Tile, first_file }
 
@@ -9,59 +10,12 @@ pub data Block { low: [u16; 3], size: [u16; 3] }
 // The 32 cells of a row that are around a cell are read at once, which is all of most bodies' rows.
 const piece = 32
 
-// A bit for each tile that has all of its cells, so that a row across flat ground can pass 64 tiles
-// at a step. Each level has its bits twice: in rows along x, and then in rows along z. A narrow
-// body has no long rows, and keeps none.
-pub type FullTiles { words: List<u64> }
-
-pub fn FullTiles.new(cells: Grid, size: [Side; 3]) -> FullTiles {
-  if max(size[0], size[2]) <= 4 * piece or min(size[0], size[2]) < 8 {
-    return FullTiles { words: [] }
-  }
-
-  (width, depth) = (size[0].ceil_div(8), size[2].ceil_div(8))
-  var full = FullTiles { words: List.filled(place(size, 0, 0, size[1], 0) / 64 + 1, u64(0)) }
-  for z in 0..depth {
-    for x in 0..width {
-      for y in 0..cells.height(x, z) { full.update(cells, size, x, y, z) }
-    }
-  }
-
-  full
-}
-
-pub inline fn FullTiles.update(
-  edit self,
-  cells: Grid,
-  size: [Side; 3],
-  x: ColumnNumber,
-  y: Coordinate,
-  z: ColumnNumber,
-) {
-  if @words.is_empty() { return }
-  is_full = u64(cells.tile(x, y, z) == Tile.max_value())
-  for axis in [0, 2] {
-    at = place(size, axis, x, y, z)
-    @words[at >> 6] = (@words[at >> 6] & ~(u64(1) << (at & 63))) | (is_full << (at & 63))
-  }
-}
-
-// Where a tile's bit is among the rows along x or z. A bit that's never set comes before each row.
-inline fn place(size: [Side; 3], axis: Int, x: Int, y: Int, z: Int) -> Int {
-  (width, depth) = ((size[0] + 15) >> 3, (size[2] + 15) >> 3)
-  if axis == 0 {
-    (2 * y * depth + z) * width + x + 1
-  } else {
-    ((2 * y + 1) * width + x) * depth + z + 1
-  }
-}
-
 // The block that reaches as far as the unbroken rows through a filled cell do, along each axis. For
 // a body that's a box, that's the whole body.
 pub inline fn span(cells: Grid, full: FullTiles, size: [Side; 3], cell: [Coordinate; 3]) -> Block {
   y = upright_ends(cells, size, cell)
-  is_in_flat = not full.words.is_empty()
-    and cells.tile(cell[0] >> 3, cell[1], cell[2] >> 3) == Tile.max_value()
+  is_in_flat =
+    full.is_kept() and cells.tile(cell[0] >> 3, cell[1], cell[2] >> 3) == Tile.max_value()
   x = level_ends(cells, full, size, cell, 0, is_in_flat)
   z = level_ends(cells, full, size, cell, 2, is_in_flat)
   Block {
@@ -95,7 +49,7 @@ inline fn level_ends(
   full: FullTiles,
   size: [Side; 3],
   cell: [Coordinate; 3],
-  axis: Int,
+  axis: LevelAxis,
   is_in_flat: Bool,
 ) -> (Int, Int) {
   [x, y, z] = cell
@@ -132,16 +86,13 @@ inline fn far_low(
   full: FullTiles,
   size: [Side; 3],
   cell: [Coordinate; 3],
-  axis: Int,
+  axis: LevelAxis,
   from: Int,
 ) -> Int {
   var group = from
   loop {
-    if not full.words.is_empty() {
-      at = place_in_row(size, cell, axis, group)
-      group -= (~(full.words[at >> 6] <<% (63 - (at & 63)))).leading_zeros()
-    }
-
+    (x, z) = column_in_row(cell, axis, group)
+    group -= full.count_back(size, axis, x, cell[1], z)
     gaps = eight_cells(cells, cell, axis, group) ^ 0xff
     if gaps != 0 { return 8 * group + gaps.bit_width() }
     group -= 1
@@ -153,29 +104,30 @@ inline fn far_high(
   full: FullTiles,
   size: [Side; 3],
   cell: [Coordinate; 3],
-  axis: Int,
+  axis: LevelAxis,
   from: Int,
 ) -> Int {
   var group = from
   loop {
-    if not full.words.is_empty() {
-      at = place_in_row(size, cell, axis, group)
-      group += (~(full.words[at >> 6] >> (at & 63))).trailing_zeros()
-    }
-
+    (x, z) = column_in_row(cell, axis, group)
+    group += full.count_on(size, axis, x, cell[1], z)
     gaps = eight_cells(cells, cell, axis, group) ^ 0xff
     if gaps != 0 { return 8 * group + gaps.trailing_zeros() }
     group += 1
   }
 }
 
-inline fn place_in_row(size: [Side; 3], cell: [Coordinate; 3], axis: Int, group: Int) -> Int {
-  [x, y, z] = cell
-  if axis == 0 { place(size, 0, group, y, z >> 3) } else { place(size, 2, x >> 3, y, group) }
+inline fn column_in_row(cell: [Coordinate; 3], axis: LevelAxis, group: Int) -> (Int, Int) {
+  if axis == 0 { (group, cell[2] >> 3) } else { (cell[0] >> 3, group) }
 }
 
 // One group of eight cells, in the row along x or z through a cell.
-inline fn eight_cells(cells: Grid, cell: [Coordinate; 3], axis: Int, group: ColumnNumber) -> u64 {
+inline fn eight_cells(
+  cells: Grid,
+  cell: [Coordinate; 3],
+  axis: LevelAxis,
+  group: ColumnNumber,
+) -> u64 {
   [x, y, z] = cell
   if axis == 0 {
     return (cells.tile(group, y, z >> 3) >> (8 * (z & 7))) & 0xff
