@@ -159,22 +159,21 @@ internal inline fn Body.prefetch_around(self, region: Region) {
 
 // Which of the 8 by 8 by 8 bricks that begin at one have any cells.
 internal inline fn Body.brick_window(self, first: [Int; 3]) -> Window {
+  proved require every n in first { n >= -8 },
+    @has_window([max(4 * first[0], 0), max(4 * first[1], 0), max(4 * first[2], 0)])
+
   @index.filled_bricks(first[0], first[1], first[2])
 }
 
 internal inline fn Body.cell_window(self, first: Cell) -> Window {
-  claim if first[0] < @size[0] and first[2] < @size[2] {
-    @shows(result, first[0], first[1], first[2])
-  }
+  proved require @has_window(first)
+  claim @shows(result, first[0], first[1], first[2])
 
   @cells.window(first[0], first[1], first[2])
 }
 
-// The window in which a cell is at 1, 1, 1.
-inline fn Body.cells_around(self, cell: Cell) -> Window {
-  claim if is_inside(@size, cell) { @shows(result, cell[0] - 1, cell[1] - 1, cell[2] - 1) }
-
-  @cells.window(cell[0] - 1, cell[1] - 1, cell[2] - 1)
+internal spec fn Body.has_window(self, first: Cell) -> Bool {
+  -8 <= first[0] < @size[0] and -8 <= first[1] < @size[1] and -8 <= first[2] < @size[2]
 }
 
 // Whether a window has exactly the body's cells from x, y and z on.
@@ -184,14 +183,14 @@ internal spec fn Body.shows(self, seen: Window, x: Int, y: Int, z: Int) -> Bool 
 
 // The window around the brick that begins at a cell, and that brick's corners and edges.
 internal inline fn Body.fetch_brick(self, first: Cell) -> (Window, Brick) {
-  claim if is_inside(@size, first) {
-    @shows(result.0, first[0] - 1, first[1] - 1, first[2] - 1) and every bit in 0..64 {
-      has_bit(result.1, bit)
-        == @is_sharp(first[0] + (bit & 3), first[1] + ((bit >> 2) & 3), first[2] + (bit >> 4))
-    }
+  require is_inside(@size, first)
+  claim @shows(result.0, first[0] - 1, first[1] - 1, first[2] - 1)
+  claim every bit in 0..64 {
+    has_bit(result.1, bit)
+      == @is_sharp(first[0] + (bit & 3), first[1] + ((bit >> 2) & 3), first[2] + (bit >> 4))
   }
 
-  around = @cells_around(first)
+  around = @cell_window([first[0] - 1, first[1] - 1, first[2] - 1])
   (around, classes.sharp_in_brick(around))
 }
 
@@ -201,6 +200,17 @@ internal spec fn Body.is_sharp(self, x: Int, y: Int, z: Int) -> Bool {
 
 // The block that reaches as far as the unbroken rows of cells through a filled cell do.
 internal simd fn Body.span(self, cell: Cell) -> Block {
+  require @has(cell)
+  claim every axis in 0..3 {
+    span.is_run(
+      @cells,
+      [cell[0], cell[1], cell[2]],
+      axis,
+      result.low[axis],
+      result.low[axis] + result.size[axis],
+    )
+  }
+
   span.span(@cells, @full_tiles, @sides(), [cell[0], cell[1], cell[2]])
 }
 

@@ -28,6 +28,25 @@ pub inline fn with_bit(word: u64, bit: Bit, is_set: Bool) -> u64 {
   (word & ~(u64(1) << bit)) | (u64(is_set) << bit)
 }
 
+// These two count the bits that are set in a row, from one down or from one up.
+pub inline fn ones_down_from(word: u64, bit: Bit) -> Int {
+  claim 0 <= result <= bit + 1 and not has_bit(word, bit - result)
+  claim every k in 0..64 {
+    if bit - result < k <= bit { has_bit(word, k) }
+  } by bits
+
+  (~(word <<% (63 - bit))).leading_zeros()
+}
+
+pub inline fn ones_up_from(word: u64, bit: Bit) -> Int {
+  claim 0 <= result <= 64 - bit and not has_bit(word, bit + result)
+  claim every k in 0..64 {
+    if bit <= k < bit + result { has_bit(word, k) }
+  } by bits
+
+  (~(word >> bit)).trailing_zeros()
+}
+
 pub proof fn is_empty_without_bits(word: u64) {
   claim (word != 0) == any bit in 0..64 { has_bit(word, bit) }
 

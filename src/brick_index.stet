@@ -406,7 +406,10 @@ pub inline fn BrickIndex.filled_bricks(
   y: WindowStart,
   z: WindowStart,
 ) -> Window {
-  claim if @filled.has_window(x, z) { @filled.is_seen_in(result, x, y, z) }
+  proved require @filled.has_window(x, z)
+  claim every i in 0..8, j in 0..8, k in 0..8 {
+    window.is_set(result, i, j, k) == @marks_filled(x + i, y + j, z + k)
+  }
 
   @filled.window(x, y, z)
 }

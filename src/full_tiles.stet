@@ -227,26 +227,91 @@ pub inline fn FullTiles.is_kept(self) -> Bool { not @words.is_empty() }
 // These two count the full tiles of a row, from one back or from one on. They may stop short.
 pub inline fn FullTiles.count_back(
   self,
+  cells: ProofOnly<Grid>,
   size: [Side; 3],
   axis: LevelAxis,
   x: ColumnNumber,
   y: Coordinate,
   z: ColumnNumber,
 ) -> Int {
+  proved require @is_fresh(cells, size), cells.fits(size), has_place(size, axis, x, y, z)
+  claim 0 <= result <= (if axis == 0 { x } else { z }) + 1
+  claim every n in 0..result { is_full_after(cells, axis, x, y, z, -n) }
+
   if @words.is_empty() { return 0 }
   at = place(size, axis, x, y, z)
-  (~(@words[at >> 6] <<% (63 - (at & 63)))).leading_zeros()
+  count = brick.ones_down_from(@words[at >> 6], at & 63)
+  prove every n in 0..count {
+    if n <= (if axis == 0 { x } else { z }) + 1 { is_full_after(cells, axis, x, y, z, -n) }
+  } by {
+    steps_along(self, cells, size, axis, x, y, z, -n)
+  }
+
+  prove not is_full_after(cells, axis, x, y, z, -((if axis == 0 { x } else { z }) + 1))
+  count
 }
 
 pub inline fn FullTiles.count_on(
   self,
+  cells: ProofOnly<Grid>,
   size: [Side; 3],
   axis: LevelAxis,
   x: ColumnNumber,
   y: Coordinate,
   z: ColumnNumber,
 ) -> Int {
+  proved require @is_fresh(cells, size), cells.fits(size), has_place(size, axis, x, y, z)
+  spec left = ((size[axis] + 7) >> 3) - if axis == 0 { x } else { z }
+  claim 0 <= result <= left
+  claim every n in 0..result { is_full_after(cells, axis, x, y, z, n) }
+
   if @words.is_empty() { return 0 }
   at = place(size, axis, x, y, z)
-  (~(@words[at >> 6] >> (at & 63))).trailing_zeros()
+  count = brick.ones_up_from(@words[at >> 6], at & 63)
+  prove every n in 0..count {
+    if n <= left { is_full_after(cells, axis, x, y, z, n) }
+  } by {
+    steps_along(self, cells, size, axis, x, y, z, n)
+  }
+
+  prove not is_full_after(cells, axis, x, y, z, left)
+  count
+}
+
+// Whether the tile that's some steps along a row is full.
+pub spec fn is_full_after(
+  cells: Grid,
+  axis: LevelAxis,
+  x: Int,
+  y: Int,
+  z: Int,
+  steps: Int,
+) -> Bool {
+  (if axis == 0 { cells.level(x + steps, y, z) } else { cells.level(x, y, z + steps) })
+    == Tile.max_value()
+}
+
+proof fn steps_along(
+  full: FullTiles,
+  cells: Grid,
+  size: [Side; 3],
+  axis: LevelAxis,
+  x: ColumnNumber,
+  y: Coordinate,
+  z: ColumnNumber,
+  steps: Int,
+) {
+  require full.is_fresh(cells, size), not is_narrow(size)
+  require if axis == 0 {
+    has_place(size, 0, x + steps, y, z)
+  } else {
+    has_place(size, 2, x, y, z + steps)
+  }
+
+  claim full.has(slot(size, axis, x, y, z) + steps) == is_full_after(cells, axis, x, y, z, steps)
+
+  (i, k) = if axis == 0 { (x + steps, z) } else { (x, z + steps) }
+  unfold slot(size, axis, x, y, z)
+  unfold slot(size, axis, i, y, k)
+  prove full.is_fresh_at(cells, size, axis, i, y, k)
 }

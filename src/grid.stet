@@ -3,7 +3,6 @@
 // The tiles are stacked in columns along y. A column is only as high as its cells have needed, so
 // the air above a piece of ground takes no memory.
 
-import masks
 import ./brick
 import ./window { Tile, Window, slide }
 
@@ -327,14 +326,15 @@ inline fn Grid.set_column(edit self, x: ColumnNumber, z: ColumnNumber, column: [
   proof slot_is_unique(@row_length, x, z)
   proof slot_is_in_range(@row_length, @row_count, x, z)
   (index, start) = (@index_of(x, z), @tiles.size - lead_out)
-  @columns[index] = Column { start: u32(start), height: u32(column.size) }
+  @columns[index] = Column { start: start_at(start), height: u32(column.size) }
   @tiles.truncate(start)
   @tiles.extend(column)
   @tiles.grow_by(1 + lead_out, 0)
 }
 
 pub inline fn Grid.has(self, x: Coordinate, y: Coordinate, z: Coordinate) -> Bool {
-  claim if @reaches(x >> 3, z >> 3) { result == @holds(x, y, z) }
+  proved require @reaches(x >> 3, z >> 3)
+  claim result == @holds(x, y, z)
 
   @tile(x >> 3, y, z >> 3) & bit_of(x, z) != 0
 }
@@ -363,6 +363,10 @@ pub inline fn Grid.put(edit self, x: Coordinate, y: Coordinate, z: Coordinate, i
   tile = brick.with_bit(tile, (x & 7) + 8 * (z & 7), is_filled)
 }
 
+// The largest grid has 2^18 columns. Each takes at most 4,097 tiles, and leaves behind less than
+// twice that.
+inline fn start_at(tile: Int) -> u32 { u32.of(tile) else panic("a grid has fewer than 2^32 tiles") }
+
 // Moves a column to the end of the list, with more room. That room doubles each time, so all that a
 // column ever leaves behind is less than twice its height.
 fn Grid.heighten(edit self, x: ColumnNumber, z: ColumnNumber, needed: Int) {
@@ -377,7 +381,7 @@ fn Grid.heighten(edit self, x: ColumnNumber, z: ColumnNumber, needed: Int) {
   index = @index_of(x, z)
   Column { start, height } = @columns[index]
   moved = Column {
-    start: u32(@tiles.size - lead_out),
+    start: start_at(@tiles.size - lead_out),
     height: u32((2 * Int(height)).clamp(needed, @max_height)),
   }
 
@@ -389,7 +393,9 @@ fn Grid.heighten(edit self, x: ColumnNumber, z: ColumnNumber, needed: Int) {
 // These three start to bring memory into the cache, and change no answer. This one fetches the
 // tiles from one cell to another, or as many as the processor can wait for at once. A small grid's
 // are all fetched, since spans read them.
-pub inline fn Grid.prefetch_tiles(self, first: [Int; 3], last: [Int; 3]) {
+pub inline fn Grid.prefetch_tiles(self, first: [WindowStart; 3], last: [Coordinate; 3]) {
+  proved require @has_window(last[0], last[2])
+
   if @tiles.size <= small_grid {
     for i in lead_in..@tiles.size by 32 {
       for j in 0..4 { @tiles.prefetch(i + 8 * j) }
@@ -400,7 +406,8 @@ pub inline fn Grid.prefetch_tiles(self, first: [Int; 3], last: [Int; 3]) {
 
   (x, z) = (first[0] >> 3, first[2] >> 3)
   for row in z..=min(last[2] >> 3, z + 3) {
-    for column in @columns[@index_of(x, row)..=@index_of(min(last[0] >> 3, x + 3), row)] {
+    for along in x..=min(last[0] >> 3, x + 3) {
+      column = @columns[@index_of(along, row)]
       @tiles.prefetch(column.start + first[1])
       @tiles.prefetch(column.start + first[1] + 8)
     }
@@ -422,6 +429,7 @@ pub inline fn Grid.prefetch_first_column(self) {
 
 // No cell of the column is this high.
 pub inline fn Grid.height(self, x: ColumnNumber, z: ColumnNumber) -> Int {
+  proved require @reaches(x, z)
   claim 0 <= result <= @max_height
   claim every y: Int { y < result or @level(x, y, z) == 0 }
 
@@ -436,11 +444,26 @@ pub inline fn Grid.greatest_height(
   first_z: Int,
   last_z: Int,
 ) -> Int {
-  if first_x > last_x { return 0 }
-  var greatest: u32 = 0
-  for z in first_z..=last_z {
-    for column in @columns[@index_of(first_x, z)..=@index_of(last_x, z)] {
-      greatest = max(greatest, column.height)
+  proved require 0 <= first_x, last_x < @row_length, 0 <= first_z, last_z <= @row_count
+  claim 0 <= result <= @max_height
+  claim every x in first_x..=last_x, z in first_z..=last_z {
+    every y: Int { y < result or @level(x, y, z) == 0 }
+  }
+
+  var greatest = 0
+  for z in first_z..last_z + 1 {
+    invariant 0 <= greatest <= @max_height
+    invariant every i in first_x..=last_x, k in first_z..z {
+      every y: Int { y < greatest or @level(i, y, k) == 0 }
+    }
+
+    for x in first_x..last_x + 1 {
+      invariant 0 <= greatest <= @max_height
+      invariant every i in first_x..=last_x, k in first_z..=z {
+        every y: Int { (k == z and i >= x) or y < greatest or @level(i, y, k) == 0 }
+      }
+
+      greatest = max(greatest, @height(x, z))
     }
   }
 
@@ -448,14 +471,15 @@ pub inline fn Grid.greatest_height(
 }
 
 pub inline fn Grid.tile(self, x: ColumnNumber, y: Coordinate, z: ColumnNumber) -> Tile {
-  claim if @reaches(x, z) { result == @level(x, y, z) }
+  proved require @reaches(x, z)
+  claim result == @level(x, y, z)
 
-  proof if @reaches(x, z) { slot_is_in_range(@row_length, @row_count, x, z) }
   @tile_of(@columns[@index_of(x, z)], y)
 }
 
 inline fn Grid.tile_of(self, column: Column, y: Coordinate) -> Tile {
-  claim if @columns.has(column) { result == tile_in(@tiles, column, y) }
+  proved require @columns.has(column)
+  claim result == tile_in(@tiles, column, y)
 
   @tiles[column.start + min(y, column.height)]
 }
@@ -463,38 +487,65 @@ inline fn Grid.tile_of(self, column: Column, y: Coordinate) -> Tile {
 // These three return the 32 cells of a row from a cell on. For x and z, that cell is the first of a
 // tile, and what comes after the border means nothing.
 pub inline fn Grid.row_along_x(self, x: Coordinate, y: Coordinate, z: Coordinate) -> u32 {
-  at = @index_of(x >> 3, z >> 3)
-  columns = @columns[at..at + 4]
-  var row: u64 = 0
-  for i in 0..4 {
-    row |= ((@tile_of(columns[i], y) >> (8 * (z & 7))) & 0xff) << (8 * i)
+  proved require @has_column(x >> 3, z >> 3), x & 7 == 0
+  claim every k in 0..32 {
+    if @reaches((x + k) >> 3, z >> 3) { has_bit(result, k) == @holds(x + k, y, z) }
   }
 
-  u32(row)
+  at = @index_of(x >> 3, z >> 3)
+  proof slot_is_in_range(@row_length, @row_count - 1, x >> 3, z >> 3)
+  columns = @columns[at..at + 4]
+  (a, b) = (@tile_of(columns[0], y), @tile_of(columns[1], y))
+  (c, d) = (@tile_of(columns[2], y), @tile_of(columns[3], y))
+  prove every i in 0..4 {
+    if @reaches((x >> 3) + i, z >> 3) { [a, b, c, d][i] == @level((x >> 3) + i, y, z >> 3) }
+  }
+
+  window.line_along_x([a, b, c, d], z & 7)
 }
 
 pub inline fn Grid.row_along_y(self, x: Coordinate, y: Coordinate, z: Coordinate) -> u32 {
+  proved require @has_column(x >> 3, z >> 3)
+  claim every k in 0..32 { has_bit(result, k) == @holds(x, y + k, z) }
+
   Column { start, height } = @columns[@index_of(x >> 3, z >> 3)]
-  bit = bit_of(x, z)
   in_column = u32((u64(1) << (height - y).clamp(0, 32)) - 1)
+  prove every k in 0..32 { has_bit(in_column, k) == (y + k < height) }
   var row: u32 = 0
   for part in 0..4 {
-    at = start + min(y + 8 * part, height)
-    tiles = @tiles[at..at + 8]
-    var eight = [Tile(0); 8], found: u8 = 0
-    for k in 0..8 { eight[k] = tiles[k] & bit }
-    for k in 0..8 {
-      found |= if eight[k] != 0 { u8(1) << k } else { 0 }
+    invariant every k in 8 * part..32 { not has_bit(row, k) }
+    invariant every k in 0..8 * part {
+      if y + k < height { has_bit(row, k) == @holds(x, y + k, z) }
     }
 
+    at = start + min(y + 8 * part, height)
+    found = window.line_along_y(@tiles[at..at + 8], x & 7, z & 7)
+    spec before = row
     row |= u32(found) << (8 * part)
+    prove every k in 0..32 {
+      has_bit(row, k) == (has_bit(before, k) or has_bit(found, k - 8 * part))
+    }
   }
 
   row & in_column
 }
 
 pub inline fn Grid.row_along_z(self, x: Coordinate, y: Coordinate, z: Coordinate) -> u32 {
+  proved require @has_column(x >> 3, z >> 3), z & 7 == 0
+  claim every k in 0..32 {
+    if @reaches(x >> 3, (z + k) >> 3) { has_bit(result, k) == @holds(x, y, z + k) }
+  }
+
   (at, step, last) = (@index_of(x >> 3, z >> 3), Int(@row_length), @columns.size - 1)
+  proof slot_is_in_range(@row_length, @row_count, x >> 3, (z >> 3) + 1)
+  proof if @reaches(x >> 3, (z >> 3) + 2) {
+    slot_is_in_range(@row_length, @row_count, x >> 3, (z >> 3) + 2)
+  }
+
+  proof if @reaches(x >> 3, (z >> 3) + 3) {
+    slot_is_in_range(@row_length, @row_count, x >> 3, (z >> 3) + 3)
+  }
+
   tiles = [
     @tile_of(@columns[at], y),
     @tile_of(@columns[at + step], y),
@@ -502,10 +553,13 @@ pub inline fn Grid.row_along_z(self, x: Coordinate, y: Coordinate, z: Coordinate
     @tile_of(@columns[min(at + 3 * step, last)], y),
   ]
 
-  var bytes = [u8(0); 32]
-  for k in 0..32 { bytes[k] = u8.wrap(tiles[k / 8] >> (8 * (k % 8))) }
-  bit = u8(1) << (x & 7)
-  masks.bitmask_x32(k => bytes[k] & bit != 0)
+  prove every i in 0..4 {
+    if @reaches(x >> 3, (z >> 3) + i) { tiles[i] == @level(x >> 3, y, (z >> 3) + i) }
+  } by {
+    cases i
+  }
+
+  window.line_along_z(tiles, x & 7)
 }
 
 pub spec fn Grid.has_window(self, x: Int, z: Int) -> Bool {
@@ -521,7 +575,8 @@ pub spec fn Grid.is_seen_in(self, seen: Window, x: Int, y: Int, z: Int) -> Bool 
 
 // The window that begins at a cell, which has to be before the grid's end.
 pub inline fn Grid.window(self, x: WindowStart, y: WindowStart, z: WindowStart) -> Window {
-  claim if @has_window(x, z) { @is_seen_in(result, x, y, z) }
+  proved require @has_window(x, z)
+  claim @is_seen_in(result, x, y, z)
 
   (left, near) = (x >> 3, z >> 3)
   (d, c) = (@stack(left + 1, y, near + 1), @stack(left, y, near + 1))
@@ -534,11 +589,9 @@ pub inline fn Grid.window(self, x: WindowStart, y: WindowStart, z: WindowStart) 
 
 // Eight tiles of a column, from a level that may be below or above it.
 inline fn Grid.stack(self, x: ColumnNumber, y: WindowStart, z: ColumnNumber) -> [Tile; 8] {
-  claim if @reaches(x, z) {
-    every k in 0..8 { result[k] == @level(x, y + k, z) }
-  }
+  proved require @reaches(x, z)
+  claim every k in 0..8 { result[k] == @level(x, y + k, z) }
 
-  proof if @reaches(x, z) { slot_is_in_range(@row_length, @row_count, x, z) }
   column = @columns[@index_of(x, z)]
   at = column.start + min(y, column.height)
   loaded = @tiles[at..at + 8]
@@ -552,6 +605,10 @@ inline fn Grid.stack(self, x: ColumnNumber, y: WindowStart, z: ColumnNumber) -> 
 }
 
 inline fn Grid.index_of(self, x: ColumnNumber, z: ColumnNumber) -> Int {
+  proved require @reaches(x, z)
+  claim result == slot(@row_length, x, z) and 0 <= result < @columns.size
+
+  proof slot_is_in_range(@row_length, @row_count, x, z)
   x + 1 + (z + 1) * @row_length
 }
 

@@ -1,6 +1,7 @@
 // Makes a grid by asking about each of its cells, a row of columns at a time.
 
 import masks
+import ./brick
 import ./grid { Coordinate, Grid, Side, tile_in_row }
 import ./window { Offset, Tile }
 
@@ -137,6 +138,10 @@ inline fn put_answers(
   z: Offset,
 ) {
   proved require y < height, answers.size % 32 == 0, answers.size <= 4096
+  proved require every x in 0..answers.size + 64 {
+    if x < answers.size or answer_at(answers, rest, x) { ((x >> 3) + 1) * height <= tiles.size }
+  }
+
   claim every i: Int, j: Int, k: Int {
     row_holds(tiles, height, i, j, k)
       == (row_holds(old tiles, height, i, j, k)
@@ -167,6 +172,10 @@ inline fn put_cells(
   z: Offset,
 ) {
   proved require y < height
+  proved require every k in 0..64 {
+    if has_bit(cells, k) { (first + (k >> 3) + 1) * height <= tiles.size }
+  }
+
   claim every i: Int, j: Int, k: Int {
     row_holds(tiles, height, i, j, k)
       == (row_holds(old tiles, height, i, j, k)
@@ -183,6 +192,13 @@ inline fn put_cells(
           or (j == y and k == z and i < 8 * column and has_bit(cells, i - 8 * first)))
     }
 
+    proof brick.is_empty_without_bits(left)
+    prove has_bit(cells, left.trailing_zeros() + 8 * (column - first))
+    proof mul_monotonic(
+      column + 1,
+      first + ((left.trailing_zeros() + 8 * (column - first)) >> 3) + 1,
+      height,
+    )
     tiles[column * height + y] |= (left & 0xff) << (8 * z)
     (left, column) = (left >> 8, column + 1)
   }

@@ -8,7 +8,7 @@ import masks
 import ./brick
 import ./fixed { Direction, fine_one, half, round_fine }
 import ./frame { Fine, Frame, Role }
-import ./span { Block }
+import ./span { Block, Length }
 
 // Two edges whose angle has a smaller sine than this count as parallel. The line across them would
 // be mostly rounding error, and the faces' normals do as well.
@@ -38,7 +38,7 @@ pub type Separator {
 type Offset = i32 where -(1 << 30) <= it <= 1 << 30
 
 // Two blocks, as their sizes and the vector from the first one's center to the second one's.
-data Layout { offset: [Offset; 3], first_size: [u16; 3], second_size: [u16; 3] }
+data Layout { offset: [Offset; 3], first_size: [Length; 3], second_size: [Length; 3] }
 
 pub simd fn Separator.new(second: Frame) -> Separator {
   var parts = [Fine(0); 16]
@@ -213,7 +213,7 @@ inline fn Separator.measure(self, layout: Layout, line: Int) -> (Int, Int) {
   )
 }
 
-inline fn Separator.width(self, size: [u16; 3], body: Role, line: Int) -> Int {
+inline fn Separator.width(self, size: [Length; 3], body: Role, line: Int) -> Int {
   (x, y, z) = (@widths[body][0][line], @widths[body][1][line], @widths[body][2][line])
   Int(u64(size[0]) * u64(x) + u64(size[1]) * u64(y) + u64(size[2]) * u64(z))
 }

@@ -118,3 +118,40 @@ pub inline fn neighborhood(window: Window, x: Int, y: Int, z: Int) -> Brick {
   singles = (bytes ^ (bytes >> 8)) & 0xff00_0000_ff00
   bytes ^ (singles | (singles << 8))
 }
+
+// These three return a line of cells that crosses some tiles, which follow each other on its axis.
+pub inline fn line_along_x(tiles: [Tile; 4], z: Offset) -> u32 {
+  claim every k in 0..32 {
+    has_bit(result, k) == has_bit(tiles[k >> 3], (k & 7) + 8 * z)
+  } by bits
+
+  var line: u64 = 0
+  for i in 0..4 { line |= ((tiles[i] >> (8 * z)) & 0xff) << (8 * i) }
+  u32(line)
+}
+
+pub inline fn line_along_y(tiles: [Tile], x: Offset, z: Offset) -> u8 {
+  proved require tiles.size == 8
+  claim every k in 0..8 { has_bit(result, k) == has_bit(tiles[k], x + 8 * z) }
+
+  bit = Tile(1) << (x + 8 * z)
+  var eight = [Tile(0); 8], found: u8 = 0
+  for k in 0..8 { eight[k] = tiles[k] & bit }
+  prove every k in 0..8 { (eight[k] != 0) == has_bit(tiles[k], x + 8 * z) }
+  for k in 0..8 {
+    found |= if eight[k] != 0 { u8(1) << k } else { 0 }
+  }
+
+  found
+}
+
+pub inline fn line_along_z(tiles: [Tile; 4], x: Offset) -> u32 {
+  claim every k in 0..32 {
+    has_bit(result, k) == has_bit(tiles[k >> 3], x + 8 * (k & 7))
+  }
+
+  var bytes = [u8(0); 32]
+  for k in 0..32 { bytes[k] = u8.wrap(tiles[k / 8] >> (8 * (k % 8))) }
+  bit = u8(1) << x
+  masks.bitmask_x32(k => bytes[k] & bit != 0)
+}
