@@ -1,14 +1,23 @@
 // Where one body's grid is in another's.
 
-import ./fixed { fine_one, one }
+import ./fixed { Direction, Vector, diagonal, fine_one, inner, is_unit, one }
 import ./grid { max_side }
 import ./pose { Pose }
+import ./rotation { drift, is_rotation }
 
 // A part of a Direction. Rounding can take it a little past fine_one.
 pub type Fine = i32 where -fine_one - 64 <= it <= fine_one + 64
 
 // Like a Pose, but it fills one vector. The fourth number of each row is 0.
-pub data Frame { axes: [[Fine; 4]; 3], origin: [i32; 4] }
+pub type Frame { pub readonly axes: [[Fine; 4]; 3], pub readonly origin: [i32; 4] }
+  claim every own in 0..3 {
+    is_unit([@axes[own][0], @axes[own][1], @axes[own][2]], 1 << 37)
+  }
+  claim every axis in 0..3 {
+    fine_one - 1024
+      <= @axes[0][axis].abs() + @axes[1][axis].abs() + @axes[2][axis].abs()
+      <= diagonal
+  }
 
 // 0 is the first body of a pair, and 1 is the second.
 pub type Role = Int where 0 <= it < 2
@@ -28,21 +37,123 @@ pub inline fn Frames.new(first: Pose, second: Pose) -> Frames {
   require not are_far_apart(first, second)
 
   offset = fixed.minus(second.origin, first.origin)
-  [a, b, c] = fixed.project(first.axes, offset)
-  [d, e, f] = fixed.project(second.axes, fixed.times(offset, -1))
-  (x, y, z) = (axis_in(first, second, 0), axis_in(first, second, 1), axis_in(first, second, 2))
+  (x, y, z) =
+    (axis_in(first, second.axes[0]), axis_in(first, second.axes[1]), axis_in(first, second.axes[2]))
+  proof {
+    rounded_projection_is_unit(first.axes, second.axes[0], [x[0], x[1], x[2]])
+    rounded_projection_is_unit(first.axes, second.axes[1], [y[0], y[1], y[2]])
+    rounded_projection_is_unit(first.axes, second.axes[2], [z[0], z[1], z[2]])
+    rounded_projection_is_unit(second.axes, first.axes[0], [x[0], y[0], z[0]])
+    rounded_projection_is_unit(second.axes, first.axes[1], [x[1], y[1], z[1]])
+    rounded_projection_is_unit(second.axes, first.axes[2], [x[2], y[2], z[2]])
+  }
+
   Frames {
-    second_in_first: Frame { axes: [x, y, z], origin: [i32(a), i32(b), i32(c), 0] },
+    second_in_first: Frame { axes: [x, y, z], origin: origin_in(first, offset) },
     first_in_second: Frame {
       axes: [[x[0], y[0], z[0], 0], [x[1], y[1], z[1], 0], [x[2], y[2], z[2], 0]],
-      origin: [i32(d), i32(e), i32(f), 0],
+      origin: origin_in(second, fixed.times(offset, -1)),
     },
   }
 }
 
-inline fn axis_in(first: Pose, second: Pose, axis: Int) -> [Fine; 4] {
-  [x, y, z] = fixed.project(first.axes, second.axes[axis])
+inline fn origin_in(other: Pose, offset: Vector) -> [i32; 4] {
+  proved require pose.is_within(offset, max_offset)
+
+  proof {
+    fixed.unit_has_a_taxicab_length(other.axes[0])
+    fixed.unit_has_a_taxicab_length(other.axes[1])
+    fixed.unit_has_a_taxicab_length(other.axes[2])
+  }
+
+  [along(other.axes[0], offset), along(other.axes[1], offset), along(other.axes[2], offset), 0]
+}
+
+inline fn along(axis: Direction, offset: Vector) -> i32 {
+  proved require pose.is_within(offset, max_offset),
+    axis[0].abs() + axis[1].abs() + axis[2].abs() <= diagonal
+
+  proof {
+    fixed.product_is_small(axis[0], axis[0].abs(), offset[0], max_offset)
+    fixed.product_is_small(axis[1], axis[1].abs(), offset[1], max_offset)
+    fixed.product_is_small(axis[2], axis[2].abs(), offset[2], max_offset)
+  }
+
+  i32(fixed.round_fine(fixed.dot(axis, offset)))
+}
+
+inline fn axis_in(other: Pose, axis: Direction) -> [Fine; 4] {
+  proved require is_unit(axis, drift), pose.is_within(axis, fine_one)
+  claim every k in 0..3 { is_nearest(result[k], inner(other.axes[k], axis)) }
+
+  proof {
+    fixed.inner_is_small(other.axes[0], axis)
+    fixed.inner_is_small(other.axes[1], axis)
+    fixed.inner_is_small(other.axes[2], axis)
+  }
+
+  [x, y, z] = fixed.project(other.axes, axis)
   [i32(x), i32(y), i32(z), 0]
+}
+
+spec fn is_nearest(rounded: Int, exact: Int) -> Bool {
+  (rounded * fine_one - exact).abs() <= fine_one / 2
+}
+
+// A rotation keeps an axis's length, but for rounding.
+proof fn rounded_projection_is_unit(axes: [Direction; 3], v: Direction, seen: Direction) {
+  require is_rotation(axes), is_unit(v, drift), every part in v { part.abs() <= fine_one }
+  require every k in 0..3 {
+    is_nearest(seen[k], inner(axes[k], v)) and seen[k].abs() <= fine_one + 64
+  }
+
+  claim is_unit(seen, 1 << 37)
+  claim fine_one - 1024 <= seen[0].abs() + seen[1].abs() + seen[2].abs() <= diagonal
+
+  (a, b, c) = (inner(axes[0], v), inner(axes[1], v), inner(axes[2], v))
+  prove every i in 0..3, j in 0..3 {
+    (skew(axes, i, j) * (v[i] * v[j])).abs() <= drift * (1 << 60)
+  } by {
+    fixed.product_is_small(v[i], fine_one, v[j], fine_one)
+    fixed.product_is_small(skew(axes, i, j), drift, v[i] * v[j], 1 << 60)
+  }
+
+  prove a * a + b * b + c * c
+    == inner(v, v) * (1 << 60)
+      + skew(axes, 0, 0) * (v[0] * v[0])
+      + skew(axes, 1, 1) * (v[1] * v[1])
+      + skew(axes, 2, 2) * (v[2] * v[2])
+      + 2 * (
+        skew(axes, 0, 1) * (v[0] * v[1]) + skew(axes, 0, 2) * (v[0] * v[2])
+          + skew(axes, 1, 2) * (v[1] * v[2])
+      )
+  prove (a * a + b * b + c * c - (1 << 120)).abs() <= 10 * drift * (1 << 60)
+  square_is_close(seen[0], a)
+  square_is_close(seen[1], b)
+  square_is_close(seen[2], c)
+  fixed.unit_has_a_taxicab_length(seen)
+}
+
+// How far the dot product of two of a rotation's columns is from what it should be.
+spec fn skew(axes: [Direction; 3], i: Int, j: Int) -> Int {
+  require 0 <= i < 3, 0 <= j < 3
+
+  axes[0][i] * axes[0][j]
+    + axes[1][i] * axes[1][j]
+    + axes[2][i] * axes[2][j]
+    - if i == j { fine_one * fine_one } else { 0 }
+}
+
+proof fn square_is_close(rounded: Int, exact: Int) {
+  require is_nearest(rounded, exact), rounded.abs() <= fine_one + 64
+  claim (rounded * rounded * (1 << 60) - exact * exact).abs() <= 1 << 91
+
+  fixed.product_is_small(
+    rounded * fine_one - exact,
+    fine_one / 2,
+    rounded * fine_one + exact,
+    1 << 62,
+  )
 }
 
 // How wide a cube is on one of the other grid's axes, if its side is fine_one.

@@ -2,13 +2,14 @@
 
 import ./fixed { Direction, Vector, combine, fine_one, minus, one, plus }
 import ./grid { max_side }
+import ./rotation as rotations { axes_of, is_rotation }
+
+pub type Quaternion = rotations.Quaternion
 
 // This leaves room to subtract two positions in 64 bits.
 pub const max_coordinate = 1 << 60
 
-// Only the ratios of the parts matter, so they can be in any fixed-point scale, and a quaternion
-// that has drifted from unit length is as good as any. The default is no rotation.
-pub data Quaternion { w: i32 = 1, x: i32 = 0, y: i32 = 0, z: i32 = 0 }
+const max_point = ((1 << 16) + max_side) * one
 
 pub type PoseError = zero_quaternion | position_too_far | pivot_too_far
 
@@ -31,6 +32,7 @@ pub type Pose { pub readonly origin: Vector, pub readonly axes: [Direction; 3] }
     and is_within(axes[1], fine_one)
     and is_within(axes[2], fine_one)
     and is_within(origin, 2 * max_coordinate)
+  claim is_rotation(@axes)
 
 // Turns a body about `pivot`, and puts that point at `position`. The pivot is in the body's own
 // grid, and is usually its center of mass.
@@ -39,70 +41,43 @@ pub simd fn Pose.new(
   rotation: Quaternion = Quaternion {},
   pivot: Vector = [0, 0, 0],
 ) -> Pose fails PoseError {
+  claim succeeds
+    == (is_within(position, max_coordinate)
+      and is_within(pivot, max_side * one)
+      and rotation != Quaternion { w: 0 })
+
+  // Each part of each axis is the nearest integer to the true one, so floats can't change it.
+  claim if succeeds { rotation.has_axes(result.axes) }
+
   if not is_within(position, max_coordinate) { fail :position_too_far }
   if not is_within(pivot, max_side * one) { fail :pivot_too_far }
   if rotation == Quaternion { w: 0 } { fail :zero_quaternion }
   axes = axes_of(rotation)
+  proof rotations.axes_are_a_rotation(rotation, axes)
   Pose { origin: minus(position, combine(axes, pivot)), axes }
 }
 
 // Where a point of the body's grid is in the world. It has to be within 2^16 cells of the grid.
-pub inline fn Pose.to_world(self, point: Vector) -> Vector { plus(@origin, combine(@axes, point)) }
+pub inline fn Pose.to_world(self, point: Vector) -> Vector {
+  require is_within(point, max_point)
 
-// The usual rotation matrix, divided by the quaternion's squared length. That normalizes it without
-// a square root, and makes quarter turns exact. Each part is rounded to the nearest integer.
-inline fn axes_of(rotation: Quaternion) -> [Direction; 3] {
-  (w, x, y, z) = (F64(rotation.w), F64(rotation.x), F64(rotation.y), F64(rotation.z))
-  scale = F64(fine_one) / (w * w + x * x + y * y + z * z)
-  parts = [
-    w * w + x * x - y * y - z * z,
-    2.0 * (x * y + w * z),
-    2.0 * (x * z - w * y),
-    0.0,
-    2.0 * (x * y - w * z),
-    w * w - x * x + y * y - z * z,
-    2.0 * (y * z + w * x),
-    0.0,
-    2.0 * (x * z + w * y),
-    2.0 * (y * z - w * x),
-    w * w - x * x - y * y + z * z,
-    0.0,
-  ]
-
-  // The floats are out by less than 1e-5, so only a part that's all but halfway can round wrongly.
-  var axes = [[0; 3]; 3], close_calls = 0
-  for axis in 0..3 {
-    var rounded = [i32(0); 4]
-    for k in 0..4 {
-      part = parts[4 * axis + k] * scale
-      nearest = part.round_half_even()
-      close_calls |= Int((part - nearest).abs() > 0.4999)
-      rounded[k] = i32(nearest.to_int_clamped(-fine_one, fine_one))
-    }
-
-    axes[axis] = [rounded[0], rounded[1], rounded[2]]
+  proof @columns_are_short()
+  prove every own in 0..3, k in 0..3 {
+    (@axes[own][k] * point[own]).abs() <= @axes[own][k].abs() * max_point
+  } by {
+    fixed.product_is_small(@axes[own][k], @axes[own][k].abs(), point[own], max_point)
   }
 
-  if close_calls != 0 { exact_axes_of(rotation) } else { axes }
+  plus(@origin, combine(@axes, point))
 }
 
-fn exact_axes_of(rotation: Quaternion) -> [Direction; 3] {
-  (w, x, y, z) = (i128(rotation.w), i128(rotation.x), i128(rotation.y), i128(rotation.z))
-  norm = w * w + x * x + y * y + z * z
-  [
-    scaled([w * w + x * x - y * y - z * z, 2 * (x * y + w * z), 2 * (x * z - w * y)], norm),
-    scaled([2 * (x * y - w * z), w * w - x * x + y * y - z * z, 2 * (y * z + w * x)], norm),
-    scaled([2 * (x * z + w * y), 2 * (y * z - w * x), w * w - x * x - y * y + z * z], norm),
-  ]
-}
-
-fn scaled(v: [i128; 3], norm: i128) -> Direction {
-  var direction = [0; 3]
-  for axis, part in v {
-    direction[axis] = Int((2 * part * fine_one + norm).floor_div(2 * norm))
+// On each of the world's axes, the parts of a pose's three add up to no more than a diagonal.
+pub proof fn Pose.columns_are_short(self) {
+  claim every k in 0..3 {
+    @axes[0][k].abs() + @axes[1][k].abs() + @axes[2][k].abs() <= fixed.diagonal
+  } by {
+    fixed.unit_has_a_taxicab_length([@axes[0][k], @axes[1][k], @axes[2][k]])
   }
-
-  direction
 }
 
 type Limit = Int where it >= 0
