@@ -1,7 +1,8 @@
 // Finds where line segments first meet blocks, 16 at a time.
 //
 // The floats here hold integers, so each sum is exact. Where a quotient or a product isn't, a fused
-// multiply-add gives the sign of its error. So the answers are those of integer arithmetic.
+// multiply-add gives the sign of its error. So the answers are those of integer arithmetic, which
+// checks/clip.stet confirms for every input.
 
 import masks
 import ./cube { tolerance }
@@ -60,14 +61,18 @@ pub simd fn Segments.clip(edit self) -> u16 {
 
 // The exact quotient if it's an integer, and otherwise halfway between the two integers around it.
 // If the dividend is negative, so is the answer, but it may be rough.
-inline fn quotient(dividend: F32, divisor: F32, inverse: F32) -> F32 {
+pub inline fn quotient(dividend: F32, divisor: F32, inverse: F32) -> F32 {
+  claim if -300_000.0 <= dividend <= -1.0 and 1e-5 <= divisor <= 1.01 and 0.99 <= inverse <= 1e5 {
+    result < 0.0
+  }
+
   nearest = (dividend * inverse).round_half_even()
   remainder = (-nearest).mul_add(divisor, dividend) * side
   nearest + lesser(greater(remainder, -0.5), 0.5)
 }
 
 // The exact product, rounded down.
-inline fn product(a: F32, b: F32) -> i32 {
+pub inline fn product(a: F32, b: F32) -> i32 {
   nearest = i32((a * b).to_int_clamped(0, 2 * one))
   if a.mul_add(b, -F32(nearest)) < 0.0 { nearest - 1 } else { nearest }
 }

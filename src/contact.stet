@@ -6,7 +6,7 @@
 import ./body { Body, Cell }
 import ./brick
 import ./cube { tolerance }
-import ./fixed { Vector, combine, minus, one, plus, round_fine }
+import ./fixed { Direction, Vector, combine, minus, one, plus, round_fine }
 import ./frame { Frames }
 import ./pose { Origin, Pose }
 import ./search
@@ -148,11 +148,9 @@ simd fn part_all(
   for Meeting { cells, target, is_buried } in meetings {
     (first_span, second_span) = (first.span(cell_of(cells[0])), second.span(cell_of(cells[1])))
     push = separator.shortest_push(first_span, second_span)
-    direction = separator.direction(push.way)
-    [x, y, z] = fixed.to_unit(combine(first_pose.axes, direction))
     partings.push(Parting {
       cells,
-      normal: [i32(x), i32(y), i32(z)],
+      normal: normal_along(separator.direction(push.way), first_pose),
       distance: i32(push.distance),
       face: face_toward([first_span, second_span][target], separator.outward(push.way, target)),
       way: push.way,
@@ -162,6 +160,22 @@ simd fn part_all(
   }
 
   partings
+}
+
+// Turns a direction in a body's grid into a normal in the world.
+inline fn normal_along(direction: Direction, pose: Pose) -> [Unit; 3] {
+  proved require separation.is_short(direction),
+    every part in direction { part.abs() <= fixed.fine_one + 64 }
+
+  spec axes = pose.axes
+  proof {
+    fixed.inner_is_small([axes[0][0], axes[1][0], axes[2][0]], direction)
+    fixed.inner_is_small([axes[0][1], axes[1][1], axes[2][1]], direction)
+    fixed.inner_is_small([axes[0][2], axes[1][2], axes[2][2]], direction)
+  }
+
+  [x, y, z] = fixed.to_unit(combine(pose.axes, direction))
+  [i32(x), i32(y), i32(z)]
 }
 
 inline fn face_toward(block: Block, way_out: (brick.Axis, Int)) -> Face {

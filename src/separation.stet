@@ -6,7 +6,7 @@
 
 import masks
 import ./brick
-import ./fixed { Direction, fine_one, half, round_fine }
+import ./fixed { Direction, fine_one, half, inner, round_fine }
 import ./frame { Fine, Frame, Role }
 import ./span { Block, Length }
 
@@ -33,6 +33,13 @@ pub type Separator {
   second: Frame,
   negatives: [[u16; 3]; 2],
 }
+  claim every k in 0..16 { is_short([@lines[0][k], @lines[1][k], @lines[2][k]]) }
+  claim every body in 0..2, axis in 0..3, k in 0..16 { @widths[body][axis][k] <= max_width }
+
+// A line across two edges that are all but parallel can be a little longer than fine_one.
+pub spec fn is_short(line: Direction) -> Bool { inner(line, line) <= (1 << 60) + (1 << 46) }
+
+pub const max_width = fine_one + (1 << 16)
 
 // Blocks that touch are never this far apart.
 type Offset = i32 where -(1 << 30) <= it <= 1 << 30
@@ -54,13 +61,11 @@ pub simd fn Separator.new(second: Frame) -> Separator {
   // lane 15.
   var spare = [Fine(0); 16]
   for k in 0..16 {
-    sine = floor_root(Int(next[k]) * Int(next[k]) + Int(last[k]) * Int(last[k]))
-    scale = F64(fine_one) / F64(max(sine, 1))
-    is_parallel = sine < least_sine
-    (scaled_next, scaled_last) = (divided(next[k], sine, scale), divided(last[k], sine, scale))
-    next[k] = if is_parallel { 0 } else { scaled_next }
-    last[k] = if is_parallel { 0 } else { scaled_last }
-    spare[k] = if is_parallel { fine_one } else { 0 }
+    invariant every j in 0..k {
+      is_short([next[j], last[j], 0]) and (spare[j] == 0 or (next[j] == 0 and last[j] == 0))
+    }
+
+    (next[k], last[k], spare[k]) = normalized(next[k], last[k])
   }
 
   var in_first = [[Fine(0); 16]; 3]
@@ -80,10 +85,25 @@ pub simd fn Separator.new(second: Frame) -> Separator {
     }
   }
 
+  prove every k in 0..16 { is_short([in_first[0][k], in_first[1][k], in_first[2][k]]) } by {
+    cases k
+  }
+
   for axis in 0..3 {
+    invariant every body in 0..2, own in 0..3, k in 0..16 { widths[body][own][k] <= max_width }
+
     [x, y, z, _] = second.axes[axis]
+    prove every k in 0..16 {
+      inner([x, y, z], [in_first[0][k], in_first[1][k], in_first[2][k]]).abs()
+        <= (1 << 60) + (1 << 45) + (1 << 36)
+    } by {
+      fixed.inner_is_small([x, y, z], [in_first[0][k], in_first[1][k], in_first[2][k]])
+    }
+
     var projected = [0; 16]
     for k in 0..16 {
+      invariant every done in projected { done.abs() <= max_width }
+
       part = round_fine(
         Int(x) * Int(in_first[0][k]) + Int(y) * Int(in_first[1][k]) + Int(z) * Int(in_first[2][k])
       )
@@ -91,6 +111,8 @@ pub simd fn Separator.new(second: Frame) -> Separator {
     }
 
     for k in 0..16 {
+      invariant every body in 0..2, own in 0..3, j in 0..16 { widths[body][own][j] <= max_width }
+
       (widths[0][axis][k], widths[1][axis][k]) = (in_first[axis][k].abs(), u32(projected[k].abs()))
     }
 
@@ -116,19 +138,91 @@ const grid_axes: [[Fine; 16]; 3] = [
   [0, 0, fine_one, 0, 0, fine_one, 0, 0, 0, 0, 0, 0, 0, 0, 0, 0],
 ]
 
+// Scales a line's two parts to a length of fine_one. If it's too short for that, they're 0 and the
+// third number isn't.
+inline fn normalized(next: Fine, last: Fine) -> (Fine, Fine, Fine) {
+  claim is_short([result.0, result.1, 0]) and (result.2 == 0 or (result.0 == 0 and result.1 == 0))
+
+  sine = floor_root(Int(next) * Int(next) + Int(last) * Int(last))
+  proof {
+    if next.abs() > sine {
+      fixed.product_is_small(sine + 1, next.abs(), sine + 1, next.abs())
+    }
+
+    if last.abs() > sine {
+      fixed.product_is_small(sine + 1, last.abs(), sine + 1, last.abs())
+    }
+  }
+
+  (scaled_next, scaled_last) = (divided(next, sine), divided(last, sine))
+  is_parallel = sine < least_sine
+  proof if not is_parallel {
+    scaled_line_is_short(next.abs(), last.abs(), sine, scaled_next.abs(), scaled_last.abs())
+  }
+
+  (
+    if is_parallel { 0 } else { scaled_next },
+    if is_parallel { 0 } else { scaled_last },
+    if is_parallel { fine_one } else { 0 },
+  )
+}
+
+proof fn scaled_line_is_short(a: Int, b: Int, sine: Int, x: Int, y: Int) {
+  require sine >= least_sine, a * a + b * b < (sine + 1) * (sine + 1)
+  require 0 <= x, 0 <= y, x * sine <= a * fine_one, y * sine <= b * fine_one
+  claim x * x + y * y <= (1 << 60) + (1 << 46)
+
+  fixed.product_is_small(x * sine, a * fine_one, x * sine, a * fine_one)
+  fixed.product_is_small(y * sine, b * fine_one, y * sine, b * fine_one)
+  prove (sine + 1) * (sine + 1) * (1 << 14) <= sine * sine * ((1 << 14) + 1)
+  prove (x * x + y * y) * (sine * sine) <= ((1 << 60) + (1 << 46)) * (sine * sine)
+}
+
 // In these two, the nearest integer to a float's answer is right or one too great, and integers say
 // which.
 inline fn floor_root(square: Int) -> i32 {
-  nearest = i32((F64(square).sqrt() + 0.5).to_int_clamped(0, i32.max_value()))
+  proved require 0 <= square <= 3 << 60
+  claim 0 <= result and result * result <= square < (result + 1) * (result + 1)
+
+  root = F64(square).sqrt()
+  nearest = i32((root + 0.5).to_int_clamped(0, i32.max_value()))
+  proof if square > 0 { root_is_near(square, root, nearest) }
   if Int(nearest) * Int(nearest) > square { nearest - 1 } else { nearest }
 }
 
-// Returns part * fine_one / sine, given that `scale` is fine_one / sine.
-inline fn divided(part: Fine, sine: i32, scale: F64) -> Fine {
+proof fn root_is_near(square: Int, root: F64, nearest: Int) {
+  require 1 <= square <= 3 << 60,
+    identical(root, F64(square).sqrt()),
+    nearest == (root + 0.5).to_int_clamped(0, i32.max_value())
+  claim (nearest - 1) * (nearest - 1) <= square < (nearest + 1) * (nearest + 1)
+
+  prove 0.99 <= root <= 1.9e9
+  prove (root * root - F64(square)).abs() <= 1e-15 * F64(square)
+  prove (F64(nearest) - root).abs() <= 0.51
+  prove F64(square) * 1.00000000000001 < (root + 0.4) * (root + 0.4)
+  prove (root + 0.4) * (root + 0.4) < F64(nearest + 1) * F64(nearest + 1)
+}
+
+// Returns part * fine_one / sine, rounded toward 0.
+inline fn divided(part: Fine, sine: i32) -> Fine {
+  proved require part.abs() <= sine
+  claim if sine >= least_sine {
+    result.abs() * sine <= part.abs() * fine_one < (result.abs() + 1) * sine and result * part >= 0
+  }
+
   size = max(part, -part)
+  scale = F64(fine_one) / F64(max(sine, 1))
   nearest = i32((F64(size) * scale + 0.5).to_int_clamped(0, fine_one))
   quotient = if Int(nearest) * Int(sine) > Int(size) * fine_one { nearest - 1 } else { nearest }
+  proof if sine >= least_sine { quotient_is_near(size, sine) }
   if part < 0 { -quotient } else { quotient }
+}
+
+proof fn quotient_is_near(size: Fine, sine: i32) {
+  require least_sine <= sine, 0 <= size <= sine
+
+  spec nearest = (F64(size) * (F64(fine_one) / F64(sine)) + 0.5).to_int_clamped(0, fine_one)
+  claim (nearest - 1) * sine <= size * fine_one < (nearest + 1) * sine
 }
 
 // The distance is negative if the blocks are apart.
@@ -176,6 +270,8 @@ pub inline fn Separator.any_parts(
 
 // The direction in which a push moves the second body, in the first body's grid.
 pub inline fn Separator.direction(self, way: Way) -> Direction {
+  claim is_short(result) and every part in result { part.abs() <= fine_one + 64 }
+
   (line, sign) = (way >> 1, 1 - 2 * (way & 1))
   [@lines[0][line] * sign, @lines[1][line] * sign, @lines[2][line] * sign]
 }
@@ -183,6 +279,8 @@ pub inline fn Separator.direction(self, way: Way) -> Direction {
 // The axis of a body's grid that's nearest to a push's line, and the part on it of the direction
 // from that body toward the other.
 pub inline fn Separator.outward(self, way: Way, body: Role) -> (brick.Axis, Int) {
+  claim result.1.abs() <= max_width
+
   line = way >> 1
   (x, y, z) = (@widths[body][0][line], @widths[body][1][line], @widths[body][2][line])
   axis = Int((x < y) | (x < z)) << Int(y < z)
