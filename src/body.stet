@@ -124,6 +124,18 @@ pub fn Body.add(edit self, cells: [Cell]) fails BodyError {
 
 // The bricks of a sector that have corners or edges.
 internal inline fn Body.sharp_bricks(self, sector: [Int; 3]) -> Brick {
+  proved require every axis in 0..3 { 0 <= 16 * sector[axis] < @size[axis] }
+  claim every cell: Cell {
+    if @is_sharp(cell[0], cell[1], cell[2])
+        and cell[0] >> 4 == sector[0]
+        and cell[1] >> 4 == sector[1]
+        and cell[2] >> 4 == sector[2] {
+      has_bit(result, ((cell[0] >> 2) & 3) + 4 * ((cell[1] >> 2) & 3) + 16 * ((cell[2] >> 2) & 3))
+    }
+  } by {
+    @index.marks_each_cell(@cells, cell[0], cell[1], cell[2])
+  }
+
   @index.sharp_bricks(sector[0], sector[1], sector[2])
 }
 
@@ -161,6 +173,12 @@ internal inline fn Body.prefetch_around(self, region: Region) {
 internal inline fn Body.brick_window(self, first: [Int; 3]) -> Window {
   proved require every n in first { n >= -8 },
     @has_window([max(4 * first[0], 0), max(4 * first[1], 0), max(4 * first[2], 0)])
+  claim every cell: Cell {
+    (x, y, z) = ((cell[0] >> 2) - first[0], (cell[1] >> 2) - first[1], (cell[2] >> 2) - first[2])
+    if @has(cell) and 0 <= x < 8 and 0 <= y < 8 and 0 <= z < 8 { window.is_set(result, x, y, z) }
+  } by {
+    @index.marks_each_cell(@cells, cell[0], cell[1], cell[2])
+  }
 
   @index.filled_bricks(first[0], first[1], first[2])
 }
@@ -183,7 +201,7 @@ internal spec fn Body.shows(self, seen: Window, x: Int, y: Int, z: Int) -> Bool 
 
 // The window around the brick that begins at a cell, and that brick's corners and edges.
 internal inline fn Body.fetch_brick(self, first: Cell) -> (Window, Brick) {
-  require is_inside(@size, first)
+  proved require is_inside(@size, first)
   claim @shows(result.0, first[0] - 1, first[1] - 1, first[2] - 1)
   claim every bit in 0..64 {
     has_bit(result.1, bit)

@@ -28,6 +28,21 @@ pub inline fn with_bit(word: u64, bit: Bit, is_set: Bool) -> u64 {
   (word & ~(u64(1) << bit)) | (u64(is_set) << bit)
 }
 
+// Clears a word's lowest bit, and returns which it was.
+pub inline fn take_first(edit word: u64) -> Bit {
+  proved require word != 0
+  claim word < old word
+    and has_bit(old word, result)
+    and every bit in 0..result { not has_bit(old word, bit) }
+  claim every bit in 0..64 {
+    has_bit(word, bit) == (bit != result and has_bit(old word, bit))
+  }
+
+  first = word.trailing_zeros()
+  word &= word - 1
+  first
+}
+
 // These two count the bits that are set in a row, from one down or from one up.
 pub inline fn ones_down_from(word: u64, bit: Bit) -> Int {
   claim 0 <= result <= bit + 1 and not has_bit(word, bit - result)
@@ -55,7 +70,24 @@ pub proof fn is_empty_without_bits(word: u64) {
 
 pub inline fn cell_of(bit: Bit) -> [Int; 3] { [bit & 3, (bit >> 2) & 3, bit >> 4] }
 
+// Where one of a block's 64 cubes begins, if they have this many cells on a side.
+pub spec fn cube_of(first: [Int; 3], side: Int, bit: Bit) -> [Int; 3] {
+  require is_small(first), 0 <= side <= 4
+
+  [first[0] + side * (bit & 3), first[1] + side * ((bit >> 2) & 3), first[2] + side * (bit >> 4)]
+}
+
+pub spec fn is_small(cell: [Int; 3]) -> Bool {
+  0 <= cell[0] < 1 << 20 and 0 <= cell[1] < 1 << 20 and 0 <= cell[2] < 1 << 20
+}
+
 // The cells in layers `first` to `last` of an axis, including both.
 pub inline fn layers(axis: Axis, first: Layer, last: Layer) -> Brick {
+  claim every bit in 0..64 {
+    has_bit(result, bit) == (first <= (bit >> (2 * axis)) & 3 <= last)
+  } by {
+    cases axis, first, last
+  }
+
   first_layers[axis][last + 1] & ~first_layers[axis][first]
 }

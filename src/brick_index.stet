@@ -154,6 +154,23 @@ pub fn BrickIndex.new(cells: Grid, size: [Side; 3]) -> BrickIndex {
   index
 }
 
+// A fresh index marks the brick of every cell, and of every corner or edge.
+pub proof fn BrickIndex.marks_each_cell(self, cells: Grid, x: Int, y: Int, z: Int) {
+  require @is_fresh(cells)
+  claim if cells.holds(x, y, z) { @marks_filled(x >> 2, y >> 2, z >> 2) }
+  claim if is_sharp(cells, x, y, z) { @marks_sharp(x >> 2, y >> 2, z >> 2) }
+
+  if cells.holds(x, y, z) {
+    bit = (x & 3) + 4 * (y & 3) + 16 * (z & 3)
+    prove 4 * (x >> 2) + (bit & 3) == x
+      and 4 * (y >> 2) + ((bit >> 2) & 3) == y
+      and 4 * (z >> 2) + (bit >> 4) == z
+    prove @is_fresh_at(cells, x >> 2, y >> 2, z >> 2)
+    unfold has_cells(cells, x >> 2, y >> 2, z >> 2)
+    unfold has_sharp_cells(cells, x >> 2, y >> 2, z >> 2)
+  }
+}
+
 proof fn sharp_cells_are_cells(cells: Grid, x: Int, y: Int, z: Int) {
   claim if has_sharp_cells(cells, x, y, z) { has_cells(cells, x, y, z) }
 
@@ -393,9 +410,10 @@ pub inline fn BrickIndex.sharp_bricks(
   y: BrickNumber,
   z: BrickNumber,
 ) -> Brick {
-  claim if has_sector(@counts, x, y, z) { result == @sector_at(x, y, z) }
+  proved require has_sector(@counts, x, y, z)
+  claim result == @sector_at(x, y, z)
 
-  proof if has_sector(@counts, x, y, z) { slot_is_in_range(@counts, x, y, z) }
+  proof slot_is_in_range(@counts, x, y, z)
   @sectors[@index_of(x, y, z)]
 }
 

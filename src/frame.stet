@@ -1,5 +1,6 @@
 // Where one body's grid is in another's.
 
+import ./brick { Axis }
 import ./fixed { Direction, Vector, diagonal, fine_one, inner, is_unit, one }
 import ./grid { max_side }
 import ./pose { Pose }
@@ -157,6 +158,33 @@ proof fn square_is_close(rounded: Int, exact: Int) {
 }
 
 // How wide a cube is on one of the other grid's axes, if its side is fine_one.
-pub inline fn Frame.width(self, axis: Int) -> Int {
+pub inline fn Frame.width(self, axis: Axis) -> Int {
   Int(@axes[0][axis]).abs() + Int(@axes[1][axis]).abs() + Int(@axes[2][axis]).abs()
+}
+
+// The low bound, on one of the other grid's axes and in a Direction's scale, of the cube that
+// begins at a cell and has this many cells on a side.
+pub spec fn Frame.low(self, cell: [Int; 3], side: Int, axis: Axis) -> Int {
+  [x, y, z] = [@axes[0][axis], @axes[1][axis], @axes[2][axis]]
+  @origin[axis] * (fine_one / one)
+    + cell[0] * x
+    + cell[1] * y
+    + cell[2] * z
+    + side * (min(x, 0) + min(y, 0) + min(z, 0))
+}
+
+// Cubes that are this close are never skipped. It's four times the tolerance.
+pub const leeway = 32 * (fine_one / one)
+
+// Whether such a cube comes within the leeway of one layer of the other grid's cells.
+pub spec fn Frame.reaches_layer(self, cell: [Int; 3], side: Int, axis: Axis, layer: Int) -> Bool {
+  low = @low(cell, side, axis)
+  low - leeway < (layer + 1) * fine_one and layer * fine_one <= low + side * @width(axis) + leeway
+}
+
+// Whether the box that bounds it on the other grid's axes comes within the leeway of a cell there.
+pub spec fn Frame.reaches(self, cell: [Int; 3], side: Int, other: [Int; 3]) -> Bool {
+  @reaches_layer(cell, side, 0, other[0])
+    and @reaches_layer(cell, side, 1, other[1])
+    and @reaches_layer(cell, side, 2, other[2])
 }

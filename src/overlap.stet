@@ -17,6 +17,12 @@ pub type Bound = i32 where 0 <= it < max_side
 // The cells from `first` to `last`, including both. They may go one past the end of the box.
 pub data Region { first: [Bound; 3], last: [Bound; 3] }
 
+pub spec fn Region.has(self, cell: [Int; 3]) -> Bool {
+  @first[0] <= cell[0] <= @last[0]
+    and @first[1] <= cell[1] <= @last[1]
+    and @first[2] <= cell[2] <= @last[2]
+}
+
 pub data Overlap { in_first: Region, in_second: Region }
 
 // In cells. The floats here are out by less than a third of this, even for the longest bodies. A

@@ -4,12 +4,12 @@
 // The body whose cells are tested is the probe, and the other is the target.
 
 import ./body { Body, Cell }
-import ./brick { Brick }
+import ./brick { Axis, Bit, Brick, cube_of }
 import ./fixed { fine_one, one }
 import ./frame { Frame, Frames }
-import ./grid
+import ./grid { Coordinate }
 import ./overlap { Extent, Overlap, Region }
-import ./stencil { Position, Stencil }
+import ./stencil { Position, Stencil, brick_has_cell }
 import ./window { Window }
 
 // A body that's wider than this is only as high as its part that's under the other body.
@@ -28,6 +28,65 @@ pub type Start = i32 where -8 <= it < grid.max_side
 // `probe` is the window in which the brick begins at 1, 1, 1, and `target` has all that the brick
 // can reach. `key` is the brick's x, y and z in 10 bits each.
 pub data Hit { probe: Window, target: Window, cells: Brick, key: u32, target_start: [Start; 4] }
+
+// Whether a hit's target window is right, and has all that its brick's cells can reach.
+pub spec fn Hit.is_placed(self, probe: Body, target: Body, frame: Frame) -> Bool {
+  opaque
+  first = first_cell(@key)
+  probe.has_window(first)
+    and target.shows(@target, @target_start[0], @target_start[1], @target_start[2])
+    and every bit: Bit, axis: Axis, layer: Int {
+      if frame.reaches_layer(cube_of(first, 1, bit), 1, axis, layer) {
+        0 <= layer - @target_start[axis] < 8
+      }
+    }
+}
+
+// Whether its probe window is right too, and all of its cells are corners or edges.
+pub spec fn Hit.is_judged(self, probe: Body, target: Body, frame: Frame) -> Bool {
+  first = first_cell(@key)
+  @is_placed(probe, target, frame)
+    and probe.shows(@probe, first[0] - 1, first[1] - 1, first[2] - 1)
+    and every bit: Bit {
+      if has_bit(@cells, bit) { is_sharp(probe, cube_of(first, 1, bit)) }
+    }
+}
+
+spec fn is_sharp(body: Body, cell: Cell) -> Bool { body.is_sharp(cell[0], cell[1], cell[2]) }
+
+// Whether a cell of the probe comes within the leeway of a filled cell in the target's region.
+pub spec fn is_near(target: Body, frame: Frame, region: Region, cell: Cell) -> Bool {
+  opaque
+  any other: Cell {
+    region.has(other) and target.has(other) and frame.reaches(cell, 1, other)
+  }
+}
+
+// Whether one of the hits from `start` on has a cell.
+pub spec fn is_hit(hits: [Hit], start: Int, cell: Cell) -> Bool {
+  any i in 0..hits.size { i >= start and hits[i].has(cell) }
+}
+
+spec fn Hit.has(self, cell: Cell) -> Bool {
+  is_in_block(cell, first_cell(@key), 4) and has_bit(@cells, bit_in_block(cell, 0))
+}
+
+spec fn is_in_block(cell: Cell, first: Cell, side: Int) -> Bool {
+  0 <= cell[0] - first[0] < side
+    and 0 <= cell[1] - first[1] < side
+    and 0 <= cell[2] - first[2] < side
+}
+
+// A cell's bit in its brick, or with a shift of 2, its brick's bit in their sector.
+spec fn bit_in_block(cell: Cell, shift: Int) -> Bit {
+  require shift == 0 or shift == 2
+
+  if shift == 0 {
+    (cell[0] & 3) + 4 * (cell[1] & 3) + 16 * (cell[2] & 3)
+  } else {
+    ((cell[0] >> 2) & 3) + 4 * ((cell[1] >> 2) & 3) + 16 * ((cell[2] >> 2) & 3)
+  }
+}
 
 pub inline fn first_cell(key: u32) -> Cell {
   [4 * (key & 1023), 4 * ((key >> 10) & 1023), 4 * ((key >> 20) & 1023)]
@@ -74,6 +133,17 @@ pub simd fn add_hits(
   in_probe: Region,
   in_target: Region,
 ) {
+  claim hits.size >= old hits.size
+    and every i in 0..old hits.size { identical(hits[i], (old hits)[i]) }
+  claim every i in old hits.size..hits.size { hits[i].is_judged(probe, target, frame) }
+
+  // No corner or edge in the probe's region is skipped, if it's near a cell in the target's.
+  claim every cell: Cell {
+    if in_probe.has(cell) and is_sharp(probe, cell) and is_near(target, frame, in_target, cell) {
+      is_hit(hits, old hits.size, cell)
+    }
+  }
+
   first = [Int(in_probe.first[0]) >> 2, Int(in_probe.first[1]) >> 2, Int(in_probe.first[2]) >> 2]
   last = [
     last_brick(probe, in_probe, 0),
@@ -85,102 +155,446 @@ pub simd fn add_hits(
   stencil = Stencil.new(frame, in_target)
   start = hits.size
   var judged = start
-  for z in (first[2] & ~3)..=last[2] by 4 {
-    for y in (first[1] & ~3)..=last[1] by 4 {
-      in_row =
-        layers_between(2, first[2] - z, last[2] - z) & layers_between(1, first[1] - y, last[1] - y)
-      for x in (first[0] & ~3)..=last[0] by 4 {
-        sharp = probe.sharp_bricks([x >> 2, y >> 2, z >> 2])
-          & in_row
-          & layers_between(0, first[0] - x, last[0] - x)
-        if sharp == 0 { continue }
-        search_sector(edit hits, target, stencil, key_of(x, y, z), sharp)
+  for z in first[2] >> 2..(last[2] >> 2) + 1 {
+    invariant start <= judged <= hits.size
+      and every i in 0..start { identical(hits[i], (old hits)[i]) }
+    invariant every i in start..judged { hits[i].is_judged(probe, target, frame) }
+    invariant every i in judged..hits.size { hits[i].is_placed(probe, target, frame) }
+    invariant every cell: Cell {
+      if is_wanted(probe, target, stencil, in_probe, cell) and cell[2] >> 4 < z {
+        is_hit(hits, start, cell)
+      }
+    }
+
+    for y in first[1] >> 2..(last[1] >> 2) + 1 {
+      invariant start <= judged <= hits.size
+        and every i in 0..start { identical(hits[i], (old hits)[i]) }
+      invariant every i in start..judged { hits[i].is_judged(probe, target, frame) }
+      invariant every i in judged..hits.size { hits[i].is_placed(probe, target, frame) }
+      invariant every cell: Cell {
+        if is_wanted(probe, target, stencil, in_probe, cell)
+            and (cell[2] >> 4 < z or (cell[2] >> 4 == z and cell[1] >> 4 < y)) {
+          is_hit(hits, start, cell)
+        }
       }
 
+      search_row(edit hits, probe, target, stencil, in_probe, y, z)
       if hits.size - judged >= max_unjudged {
-        keep_sharp(edit hits, judged, probe)
+        keep_sharp(edit hits, judged, probe, proof_only(target), proof_only(frame))
         judged = hits.size
       }
     }
   }
 
-  keep_sharp(edit hits, judged, probe)
+  keep_sharp(edit hits, judged, probe, proof_only(target), proof_only(frame))
+  put_in_order(edit hits, start)
+}
+
+inline fn put_in_order(edit hits: [Hit], start: Size) {
+  proved require start <= hits.size
+  claim every i in 0..start { identical(hits[i], (old hits)[i]) }
+  claim every i in start..hits.size {
+    any j in start..hits.size { identical(hits[i], (old hits)[j]) }
+  }
+
+  claim every i in start..hits.size {
+    any j in start..hits.size { identical(hits[j], (old hits)[i]) }
+  }
+
   if not hits[start..].is_sorted_by(hit => hit.key) { hits[start..].sort_by_int(hit => hit.key) }
 }
 
+spec fn is_wanted(
+  probe: Body,
+  target: Body,
+  stencil: Stencil,
+  in_probe: Region,
+  cell: Cell,
+) -> Bool {
+  in_probe.has(cell)
+    and is_sharp(probe, cell)
+    and is_near(target, stencil.frame, stencil.region, cell)
+}
+
+// Whether some hits were added to a list, which are placed but not yet judged.
+spec fn has_grown(hits: [Hit], before: [Hit], probe: Body, target: Body, frame: Frame) -> Bool {
+  hits.size >= before.size
+    and (every i in 0..before.size { identical(hits[i], before[i]) })
+    and every i in before.size..hits.size { hits[i].is_placed(probe, target, frame) }
+}
+
+// Adds the hits in one row of sectors along x.
+inline fn search_row(
+  edit hits: List<Hit>,
+  probe: Body,
+  target: Body,
+  stencil: Stencil,
+  in_probe: Region,
+  y: Sector,
+  z: Sector,
+) {
+  proved require in_probe.first[1] >> 4 <= y <= last_brick(probe, in_probe, 1) >> 2,
+    in_probe.first[2] >> 4 <= z <= last_brick(probe, in_probe, 2) >> 2
+  claim has_grown(hits, old hits, probe, target, stencil.frame)
+  claim every cell: Cell {
+    if is_wanted(probe, target, stencil, in_probe, cell)
+        and cell[2] >> 4 == z
+        and cell[1] >> 4 == y {
+      is_hit(hits, old hits.size, cell)
+    }
+  }
+
+  in_row = layers_in(probe, in_probe, 2, z) & layers_in(probe, in_probe, 1, y)
+  prove every bit in 0..64 {
+    has_bit(in_row, bit)
+      == (is_in_layers(probe, in_probe, 1, 4 * y + ((bit >> 2) & 3))
+        and is_in_layers(probe, in_probe, 2, 4 * z + (bit >> 4)))
+  }
+
+  for x in Int(in_probe.first[0]) >> 4..(last_brick(probe, in_probe, 0) >> 2) + 1 {
+    invariant has_grown(hits, old hits, probe, target, stencil.frame)
+    invariant every cell: Cell {
+      if is_wanted(probe, target, stencil, in_probe, cell)
+          and cell[2] >> 4 == z
+          and cell[1] >> 4 == y
+          and cell[0] >> 4 < x {
+        is_hit(hits, old hits.size, cell)
+      }
+    }
+
+    (marked, in_region) = (probe.sharp_bricks([x, y, z]), layers_in(probe, in_probe, 0, x))
+    sharp = marked & in_row & in_region
+    prove every bit in 0..64 {
+      has_bit(sharp, bit)
+        == (has_bit(marked, bit) and has_bit(in_row, bit) and has_bit(in_region, bit))
+    }
+
+    prove every cell: Cell {
+      if is_wanted(probe, target, stencil, in_probe, cell)
+          and is_in_block(cell, [16 * x, 16 * y, 16 * z], 16) {
+        has_bit(sharp, bit_in_block(cell, 2))
+      }
+    } by {
+      bit = bit_in_block(cell, 2)
+      prove cell[0] >> 2 == 4 * x + (bit & 3)
+        and cell[1] >> 2 == 4 * y + ((bit >> 2) & 3)
+        and cell[2] >> 2 == 4 * z + (bit >> 4)
+      prove probe.has(cell)
+      prove has_bit(marked, bit)
+      prove has_bit(in_row, bit)
+      prove has_bit(in_region, bit)
+    }
+
+    if sharp == 0 { continue }
+    search_sector(edit hits, proof_only(probe), target, stencil, [x, y, z], sharp)
+  }
+}
+
+type Sector = Int where 0 <= it < grid.max_side / 16
+
 // Narrows the hits from `start` on to their corners and edges, and drops those that have none.
-simd fn keep_sharp(edit hits: List<Hit>, start: Size, probe: Body) {
+simd fn keep_sharp(
+  edit hits: List<Hit>,
+  start: Size,
+  probe: Body,
+  other: ProofOnly<Body>,
+  frame: ProofOnly<Frame>,
+) {
+  proved require start <= hits.size,
+    every i in start..hits.size { hits[i].is_placed(probe, other, frame) }
+  claim start <= hits.size and every i in 0..start { identical(hits[i], (old hits)[i]) }
+  claim every i in start..hits.size { hits[i].is_judged(probe, other, frame) }
+  claim every cell: Cell {
+    if is_hit(old hits, start, cell) and is_sharp(probe, cell) { is_hit(hits, start, cell) }
+  }
+
   var end = start
   for i in start..hits.size {
-    Hit { target, cells, key, target_start, .. } = hits[i]
-    if cells == 0 { continue }
-    (around, in_brick) = probe.fetch_brick(first_cell(key))
-    sharp = cells & in_brick
-    hits[end] = Hit { probe: around, target, cells: sharp, key, target_start }
-    end += Int(sharp != 0)
+    invariant start <= end <= i and hits.size == old hits.size
+    invariant every j in 0..hits.size {
+      if j < start or j >= i { identical(hits[j], (old hits)[j]) }
+    }
+
+    invariant every j in start..end { hits[j].is_judged(probe, other, frame) }
+    invariant every j in start..i, cell: Cell {
+      if (old hits)[j].has(cell) and is_sharp(probe, cell) {
+        any k in start..end { hits[k].has(cell) }
+      }
+    }
+
+    if hits[i].cells == 0 { continue }
+    hit = judged(hits[i], probe, other, frame)
+    hits[end] = hit
+    end += Int(hit.cells != 0)
   }
 
   hits.truncate(end)
 }
 
-inline fn last_brick(body: Body, region: Region, axis: Int) -> Int {
+inline fn judged(hit: Hit, probe: Body, target: ProofOnly<Body>, frame: ProofOnly<Frame>) -> Hit {
+  proved require hit.is_placed(probe, target, frame)
+  claim result.is_judged(probe, target, frame)
+  claim every cell: Cell {
+    if hit.has(cell) and is_sharp(probe, cell) { result.has(cell) and result.cells != 0 }
+  }
+
+  proof unfold hit.is_placed(probe, target, frame)
+  (around, in_brick) = probe.fetch_brick(first_cell(hit.key))
+  narrowed = Hit { ..hit, probe: around, cells: hit.cells & in_brick }
+  proof unfold narrowed.is_placed(probe, target, frame)
+  prove every bit in 0..64 {
+    has_bit(narrowed.cells, bit) == (has_bit(hit.cells, bit) and has_bit(in_brick, bit))
+  }
+
+  narrowed
+}
+
+inline fn last_brick(body: Body, region: Region, axis: Axis) -> Int {
   min(Int(region.last[axis]), body.size[axis] - 1) >> 2
 }
 
-inline fn layers_between(axis: Int, first: Int, last: Int) -> Brick {
-  brick.layers(axis, max(first, 0), min(last, 3))
+spec fn is_in_layers(body: Body, region: Region, axis: Axis, layer: Int) -> Bool {
+  region.first[axis] >> 2 <= layer <= last_brick(body, region, axis)
 }
 
-// Adds the hits among some bricks of a sector, given the key of its first.
+// The bricks of a sector that are in a region, as far as one axis says.
+inline fn layers_in(body: Body, region: Region, axis: Axis, sector: Sector) -> Brick {
+  proved require region.first[axis] >> 4 <= sector <= last_brick(body, region, axis) >> 2
+  claim every bit in 0..64 {
+    has_bit(result, bit) == is_in_layers(body, region, axis, 4 * sector + ((bit >> (2 * axis)) & 3))
+  }
+
+  (first, last) = (Int(region.first[axis]) >> 2, last_brick(body, region, axis))
+  brick.layers(axis, max(first - 4 * sector, 0), min(last - 4 * sector, 3))
+}
+
+// Adds the hits among some bricks of a sector.
 simd fn search_sector(
   edit hits: List<Hit>,
+  probe: ProofOnly<Body>,
   target: Body,
   stencil: Stencil,
-  first: u32,
+  sector: [Sector; 3],
   sharp: Brick,
 ) {
-  low = stencil.sector_low(first_cell(first))
-  var bricks = sharp & stencil.within_region(low)
-  if bricks.count_ones() >= few_bricks { bricks &= near_bricks(target, stencil, low) }
+  spec corner = [16 * sector[0], 16 * sector[1], 16 * sector[2]]
+  proved require every bit: Bit {
+    if has_bit(sharp, bit) { probe.has_window(cube_of(corner, 4, bit)) }
+  }
 
+  claim has_grown(hits, old hits, probe, target, stencil.frame)
+  claim every cell: Cell {
+    if is_in_block(cell, corner, 16)
+        and has_bit(sharp, bit_in_block(cell, 2))
+        and is_near(target, stencil.frame, stencil.region, cell) {
+      is_hit(hits, old hits.size, cell)
+    }
+  }
+
+  first: [Coordinate; 3] = [16 * sector[0], 16 * sector[1], 16 * sector[2]]
+  low = stencil.sector_low(first)
+  var bricks = near_bricks(target, stencil, first, low, sharp)
   while bricks != 0 {
-    add_hit(edit hits, target, stencil, first, low, bricks.trailing_zeros())
-    bricks &= bricks - 1
+    invariant every bit in 0..64 {
+      if has_bit(bricks, bit) { has_bit(sharp, bit) }
+    }
+
+    invariant has_grown(hits, old hits, probe, target, stencil.frame)
+    invariant every cell: Cell {
+      if is_in_block(cell, corner, 16)
+          and has_bit(sharp, bit_in_block(cell, 2))
+          and is_near(target, stencil.frame, stencil.region, cell) {
+        has_bit(bricks, bit_in_block(cell, 2)) or is_hit(hits, old hits.size, cell)
+      }
+    }
+
+    add_hit(edit hits, probe, target, stencil, first, low, brick.take_first(edit bricks))
   }
 }
 
-inline fn near_bricks(target: Body, stencil: Stencil, low: [Position; 4]) -> Brick {
-  steps = [Int(low[0]) >> 7, Int(low[1]) >> 7, Int(low[2]) >> 7]
+// Those of some bricks of a sector that may be near the target's cells.
+inline fn near_bricks(
+  target: Body,
+  stencil: Stencil,
+  first: [Coordinate; 3],
+  low: [Position; 4],
+  sharp: Brick,
+) -> Brick {
+  proved require stencil.is_sector_low(low, first),
+    first[0] % 16 == 0,
+    first[1] % 16 == 0,
+    first[2] % 16 == 0
+  claim every bit in 0..64 {
+    if has_bit(result, bit) { has_bit(sharp, bit) }
+  }
+
+  claim every cell: Cell {
+    if is_in_block(cell, first, 16)
+        and has_bit(sharp, bit_in_block(cell, 2))
+        and is_near(target, stencil.frame, stencil.region, cell) {
+      has_bit(result, bit_in_block(cell, 2))
+    }
+  }
+
+  prove every cell: Cell, other: Cell {
+    if is_in_block(cell, first, 16) and stencil.frame.reaches(cell, 1, other) {
+      stencil.frame.reaches(cube_of(first, 4, bit_in_block(cell, 2)), 4, other)
+    }
+  } by {
+    prove cell == cube_of(cube_of(first, 4, bit_in_block(cell, 2)), 1, bit_in_block(cell, 0))
+    brick_has_cell(
+      stencil.frame,
+      cube_of(first, 4, bit_in_block(cell, 2)),
+      bit_in_block(cell, 0),
+      other,
+    )
+  }
+
+  in_region = stencil.within_region(low, proof_only(first))
+  bricks = sharp & in_region
+  prove every cell: Cell {
+    if is_in_block(cell, first, 16) and is_near(target, stencil.frame, stencil.region, cell) {
+      has_bit(in_region, bit_in_block(cell, 2))
+    }
+  } by {
+    unfold is_near(target, stencil.frame, stencil.region, cell)
+  }
+
+  if bricks.count_ones() < few_bricks { return bricks }
+  near = near_filled_bricks(target, stencil, first, low)
+  prove every cell: Cell {
+    if is_in_block(cell, first, 16) and is_near(target, stencil.frame, stencil.region, cell) {
+      has_bit(near, bit_in_block(cell, 2))
+    }
+  } by {
+    unfold is_near(target, stencil.frame, stencil.region, cell)
+  }
+
+  bricks & near
+}
+
+inline fn near_filled_bricks(
+  target: Body,
+  stencil: Stencil,
+  first: [Coordinate; 3],
+  low: [Position; 4],
+) -> Brick {
+  proved require stencil.is_sector_low(low, first)
+  claim every bit: Bit, other: Cell {
+    if target.has(other) and stencil.frame.reaches(cube_of(first, 4, bit), 4, other) {
+      has_bit(result, bit)
+    }
+  }
+
+  steps = stencil.coarse_low(low, proof_only(first))
   start = whole(steps)
+  prove every bit: Bit, other: Cell {
+    if stencil.frame.reaches(cube_of(first, 4, bit), 4, other) {
+      every axis in 0..3 {
+        stencil.spans(steps, bit, axis, other[axis] >> 2)
+          and 0 <= (other[axis] >> 2) - start[axis] < 8
+      }
+    }
+  } by {
+    stencil.box_has_cube(steps, first, 4, bit, 0, other[0])
+    stencil.box_has_cube(steps, first, 4, bit, 1, other[1])
+    stencil.box_has_cube(steps, first, 4, bit, 2, other[2])
+  }
+
   if not 3.all_below(axis => -8 <= start[axis] and 4 * start[axis] < target.size[axis]) { return 0 }
   stencil.near_filled(steps, target.brick_window(start))
 }
 
 inline fn add_hit(
   edit hits: List<Hit>,
+  probe: ProofOnly<Body>,
   target: Body,
   stencil: Stencil,
-  first: u32,
+  sector: [Coordinate; 3],
   low: [Position; 4],
-  bit: brick.Bit,
+  bit: Bit,
 ) {
-  steps = stencil.brick_low(low, bit)
+  spec first = cube_of(sector, 4, bit)
+  proved require stencil.is_sector_low(low, sector),
+    probe.has_window(first),
+    sector[0] % 16 == 0,
+    sector[1] % 16 == 0,
+    sector[2] % 16 == 0
+  claim has_grown(hits, old hits, probe, target, stencil.frame)
+  claim every cell: Cell {
+    if is_in_block(cell, first, 4) and is_near(target, stencil.frame, stencil.region, cell) {
+      is_hit(hits, old hits.size, cell)
+    }
+  }
+
+  steps = stencil.brick_low(low, proof_only(sector), bit)
   start = whole(steps)
+  prove every k: Bit, axis: Axis, layer: Int {
+    if stencil.frame.reaches_layer(cube_of(first, 1, k), 1, axis, layer) {
+      stencil.spans(steps, k, axis, layer) and 0 <= layer - start[axis] < 8
+    }
+  } by {
+    stencil.box_has_cube(steps, first, 1, k, axis, layer)
+  }
+
+  prove every cell: Cell, other: Cell {
+    if is_in_block(cell, first, 4) and stencil.frame.reaches(cell, 1, other) {
+      every axis in 0..3 {
+        stencil.spans(steps, bit_in_block(cell, 0), axis, other[axis])
+          and 0 <= other[axis] - start[axis] < 8
+      }
+    }
+  } by {
+    prove cell == cube_of(first, 1, bit_in_block(cell, 0))
+  }
+
   if not (-8 <= start[0] < target.size[0]
       and -8 <= start[1] < target.size[1]
       and -8 <= start[2] < target.size[2]) {
+    prove every cell: Cell {
+      if is_in_block(cell, first, 4) { not is_near(target, stencil.frame, stencil.region, cell) }
+    } by {
+      unfold is_near(target, stencil.frame, stencil.region, cell)
+    }
+
     return
   }
 
   reached = target.cell_window(start)
-  cells = stencil.near_filled(steps, reached)
-  hits.push(Hit {
+  hit = Hit {
     probe: [0; 8],
     target: reached,
-    cells,
-    key: first | keys_in_sector[bit],
+    cells: stencil.near_filled(steps, reached),
+    key: key_of(sector[0] >> 2, sector[1] >> 2, sector[2] >> 2) + keys_in_sector[bit],
     target_start: [i32(start[0]), i32(start[1]), i32(start[2]), 0],
-  })
+  }
+
+  prove keys_in_sector[bit] == (bit & 3) + (((bit >> 2) & 3) << 10) + ((bit >> 4) << 20) by {
+    cases bit
+  }
+
+  prove first_cell(hit.key) == first
+  prove hit.is_placed(probe, target, stencil.frame) by {
+    unfold hit.is_placed(probe, target, stencil.frame)
+  }
+
+  prove every cell: Cell, other: Cell {
+    if is_in_block(cell, first, 4) and target.has(other) and stencil.frame.reaches(cell, 1, other) {
+      hit.has(cell)
+    }
+  } by {
+    prove window.is_set(reached, other[0] - start[0], other[1] - start[1], other[2] - start[2])
+  }
+
+  prove every cell: Cell {
+    if is_in_block(cell, first, 4) and is_near(target, stencil.frame, stencil.region, cell) {
+      hit.has(cell)
+    }
+  } by {
+    unfold is_near(target, stencil.frame, stencil.region, cell)
+  }
+
+  hits.push(hit)
 }
 
 const keys_in_sector = list_keys()
