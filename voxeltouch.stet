@@ -44,6 +44,7 @@ pub fn contacts(
   claim result.is_empty() == all.is_empty() and result.size <= limit
   claim every found in all { found.depth <= result[0].depth }
   claim every kept in result { all.has(kept) }
+  claim every kept in result { first.has(kept.first_cell) and second.has(kept.second_cell) }
 
   trim.trim(contact.find_spots(first, first_pose, second, second_pose), first_pose.origin, limit)
 }
@@ -55,5 +56,9 @@ pub fn all_contacts(
   second: Body,
   second_pose: Pose,
 ) -> List<Contact> {
+  claim every found in result {
+    first.has(found.first_cell) and second.has(found.second_cell)
+  }
+
   contact.find_all(first, first_pose, second, second_pose)
 }

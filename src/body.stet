@@ -218,7 +218,7 @@ internal spec fn Body.is_sharp(self, x: Int, y: Int, z: Int) -> Bool {
 
 // The block that reaches as far as the unbroken rows of cells through a filled cell do.
 internal simd fn Body.span(self, cell: Cell) -> Block {
-  require @has(cell)
+  proved require @has(cell)
   claim every axis in 0..3 {
     span.is_run(
       @cells,

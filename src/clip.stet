@@ -31,6 +31,11 @@ const side = F32(one)
 // Returns a bit for each segment that meets its block, and moves its `from` to where it first does.
 // A point that's only within the tolerance of the block is moved onto it.
 pub simd fn Segments.clip(edit self) -> u16 {
+  claim @low == old @low and @high == old @high
+  claim every axis in 0..3, k in 0..batch_size {
+    min(@low[axis][k], @high[axis][k]) <= @from[axis][k] <= @high[axis][k]
+  }
+
   // These are the shares of each segment that are outside the block at each end, in fixed point.
   var before = [F32(0); batch_size]
   var after = [F32(0); batch_size]
@@ -49,7 +54,16 @@ pub simd fn Segments.clip(edit self) -> u16 {
 
   for k in 0..batch_size { before[k] = before[k].floor() }
   for axis in 0..3 {
+    invariant every done in 0..axis, j in 0..batch_size {
+      min(@low[done][j], @high[done][j]) <= @from[done][j] <= @high[done][j]
+    }
+
     for k in 0..batch_size {
+      invariant every done in 0..=axis, j in 0..batch_size {
+        (done == axis and j >= k)
+          or min(@low[done][j], @high[done][j]) <= @from[done][j] <= @high[done][j]
+      }
+
       (from, step) = (@from[axis][k], product(lengths[axis][k], before[k]))
       reached = if @to[axis][k] < from { from - step } else { from + step }
       @from[axis][k] = min(max(reached, @low[axis][k]), @high[axis][k])

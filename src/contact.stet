@@ -8,11 +8,12 @@ import ./brick
 import ./cube { tolerance }
 import ./fixed { Direction, Vector, combine, minus, one, plus, round_fine }
 import ./frame { Frames }
+import ./grid { max_side }
 import ./pose { Origin, Pose }
 import ./search
-import ./separation { Distances, Separator, Way }
+import ./separation { Distances, Separator, Way, max_width }
 import ./span { Block }
-import ./touch { Meeting, Place, Touch, cell_of }
+import ./touch { Meeting, Pair, Place, Touch, Touches, cell_of }
 
 pub data Contact {
   // In the world. It's on an edge or a vertex of one body, and in or on the other.
@@ -65,7 +66,10 @@ data Parting {
 
 // The face of a block that most nearly faces some direction. `outward` is that direction's part on
 // `axis`.
-data Face { axis: brick.Axis, level: i32, outward: i32 }
+data Face { axis: brick.Axis, level: Level, outward: Outward }
+
+type Level = i32 where 0 <= it <= 2 * max_side * one
+type Outward = i32 where -max_width <= it <= max_width
 
 // Most pairs have no more hits than this.
 const usual_hits = 12
@@ -77,6 +81,9 @@ pub fn find_all(first: Body, first_pose: Pose, second: Body, second_pose: Pose) 
   spec spots = find_spots(first, first_pose, second, second_pose)
   claim result.size == spots.size
   claim every i, spot in spots { result[i] == spot.contact(first_pose.origin) }
+  claim every found in result {
+    first.has(found.first_cell) and second.has(found.second_cell)
+  }
 
   contacts_at(find_spots(first, first_pose, second, second_pose), first_pose.origin)
 }
@@ -97,8 +104,9 @@ pub simd fn find_spots(
   second: Body,
   second_pose: Pose,
 ) -> List<Spot> {
-  // The proof of `contacts` needs some claim here, so that it takes this call as a whole.
-  claim if frame.are_far_apart(first_pose, second_pose) { result.is_empty() }
+  claim every spot in result {
+    first.has(cell_of(spot.cells[0])) and second.has(cell_of(spot.cells[1]))
+  }
 
   if frame.are_far_apart(first_pose, second_pose) { return [] }
   first.prefetch_index()
@@ -128,12 +136,19 @@ pub simd fn find_spots(
   )
   if hits.is_empty() { return [] }
 
-  found = touch.find(hits, of_second, frames)
+  pair: ProofOnly<Pair> = proof_only(Pair { first, second })
+  found = touch.find(hits, of_second, frames, pair)
   if found.touches.is_empty() { return [] }
 
   separator = Separator.new(frames.second_in_first)
   partings = part_all(found.meetings, first, second, separator, first_pose)
-  spots_of(found.touches, partings, separator, first_pose, second_pose)
+  spots_of(found, partings, separator, first_pose, second_pose, pair)
+}
+
+spec fn are_partings(partings: [Parting], meetings: [Meeting]) -> Bool {
+  partings.size == meetings.size and every i, meeting in meetings {
+    partings[i].cells == meeting.cells and partings[i].is_in_first == (meeting.target == 0)
+  }
 }
 
 simd fn part_all(
@@ -143,9 +158,17 @@ simd fn part_all(
   separator: Separator,
   first_pose: Pose,
 ) -> List<Parting> {
+  proved require every meeting in meetings {
+    first.has(cell_of(meeting.cells[0])) and second.has(cell_of(meeting.cells[1]))
+  }
+
+  claim are_partings(result, meetings)
+
   var partings = List<Parting>()
   partings.reserve_exact(meetings.size)
-  for Meeting { cells, target, is_buried } in meetings {
+  for at, Meeting { cells, target, is_buried } in meetings {
+    invariant are_partings(partings, meetings[..at])
+
     (first_span, second_span) = (first.span(cell_of(cells[0])), second.span(cell_of(cells[1])))
     push = separator.shortest_push(first_span, second_span)
     partings.push(Parting {
@@ -194,12 +217,17 @@ inline fn Face.depth_of(self, touch: Touch) -> Int {
 }
 
 simd fn spots_of(
-  touches: [Touch],
+  found: Touches,
   partings: [Parting],
   separator: Separator,
   first_pose: Pose,
   second_pose: Pose,
+  pair: ProofOnly<Pair>,
 ) -> List<Spot> {
+  proved require found.are_in(pair, found.meetings.size), are_partings(partings, found.meetings)
+  claim every spot in result { pair.has_both(spot.cells) }
+
+  touches = found.touches[..]
   var shortest: Distances = [[i32.max_value(); 16]; 2], least = i32.max_value()
   for Parting { way, distance, .. } in partings {
     shortest[way & 1][way >> 1] = min(shortest[way & 1][way >> 1], distance)
@@ -224,6 +252,8 @@ simd fn spots_of(
   spots.reserve_exact(touches.size)
   second_origin = minus(second_pose.origin, first_pose.origin)
   for i, touch in touches {
+    invariant every spot in spots { pair.has_both(spot.cells) }
+
     parting = partings[touch.meeting]
 
     // An edge that has sunk into a surface also crosses it, at a depth of 0. Such a point adds
@@ -242,7 +272,7 @@ simd fn spots_of(
     target = Int(not parting.is_in_first)
     cells[target] = touch.cell_beside(cells[target])
     spots.push(Spot {
-      point: [i32(x), i32(y), i32(z)],
+      point: [to_reach(x), to_reach(y), to_reach(z)],
       normal: parting.normal,
       depth: u32(depths[i]),
       cells,
@@ -250,6 +280,11 @@ simd fn spots_of(
   }
 
   spots
+}
+
+inline fn to_reach(n: Int) -> Reach {
+  if not -max_reach <= n <= max_reach { panic("a contact is in or on the first body") }
+  i32(n)
 }
 
 // A body that presses into a hollow also grazes the cells that are hidden behind its walls. Their

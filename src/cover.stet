@@ -1,7 +1,7 @@
 // Covers the filled cells among 3 by 3 by 3 with a few solid blocks, since a seam between two cells
 // isn't a surface. The cells are in the first three layers of a brick.
 
-import ./brick { Bit, Brick }
+import ./brick { Axis, Bit, Brick }
 import ./fixed { one }
 
 pub const middle = 1 + 4 + 16
@@ -15,8 +15,17 @@ pub type End = i32 where 0 <= it <= 4 * one
 pub data Solid { cells: Brick, first: Bit, last: Bit }
 
 // A block's ends on an axis, in fixed point.
-pub inline fn Solid.low(self, axis: Int) -> End { ends[@first][axis] }
-pub inline fn Solid.high(self, axis: Int) -> End { ends[@last][4 + axis] }
+pub inline fn Solid.low(self, axis: Axis) -> End {
+  claim result == brick.cell_of(@first)[axis] * one
+
+  ends[@first][axis]
+}
+
+pub inline fn Solid.high(self, axis: Axis) -> End {
+  claim result == (brick.cell_of(@last)[axis] + 1) * one
+
+  ends[@last][4 + axis]
+}
 
 const ends = list_ends()
 
@@ -66,9 +75,28 @@ fn list_runs() -> [[Brick; 32]; 3] {
   all
 }
 
+// Whether some cells are all in the first three layers.
+pub spec fn is_in_reach(cells: Brick) -> Bool { cells & ~0x0777_0777_0777 == 0 }
+
+pub proof fn three_layers_are_in_reach(cells: Brick) {
+  claim is_in_reach(cells) == every bit in 0..64 {
+    if has_bit(cells, bit) { bit & 3 < 3 and (bit >> 2) & 3 < 3 and bit >> 4 < 3 }
+  } by bits
+}
+
+// Whether a cell is between a block's first and last on every axis.
+pub spec fn Solid.has(self, bit: Bit) -> Bool {
+  @first & 3 <= bit & 3 <= @last & 3
+    and (@first >> 2) & 3 <= (bit >> 2) & 3 <= (@last >> 2) & 3
+    and @first >> 4 <= bit >> 4 <= @last >> 4
+}
+
 // The cell to grow the next block from. Starting from the nearest cells gives a floor and a wall a
 // block each, and each block takes in the hidden cells where they meet.
 pub inline fn next_seed(uncovered: Brick) -> Bit {
+  proved require uncovered != 0, is_in_reach(uncovered)
+  claim has_bit(uncovered, result)
+
   ring =
     Int(uncovered & rings[0] == 0) + Int(uncovered & rings[1] == 0) + Int(uncovered & rings[2] == 0)
   (uncovered & rings[ring]).trailing_zeros()
@@ -76,6 +104,15 @@ pub inline fn next_seed(uncovered: Brick) -> Bit {
 
 // Grows a block from a cell along x, then y and then z, for as long as it stays solid.
 pub inline fn grow(seed: Bit, filled: Brick) -> Solid {
+  proved require has_bit(filled, seed), is_in_reach(filled)
+  claim has_bit(result.cells, seed) and result.has(seed) by { cases seed }
+  claim every n in brick.cell_of(result.last) { n < 3 } by { cases seed }
+  claim every bit in 0..64 {
+    if result.has(bit) { has_bit(filled, bit) }
+  } by {
+    cases seed
+  }
+
   // Beside a flat surface, all the cells make one block.
   whole = Solid.of(filled)
   if octants[0][whole.first] & octants[1][whole.last] == filled { return whole }
@@ -92,5 +129,7 @@ pub inline fn grow(seed: Bit, filled: Brick) -> Solid {
 }
 
 inline fn Solid.of(cells: Brick) -> Solid {
+  proved require cells != 0
+
   Solid { cells, first: cells.trailing_zeros(), last: cells.bit_width() - 1 }
 }

@@ -1,10 +1,10 @@
 // Places a cell's cube in another body's grid, and finds which of its edges may meet a block there.
 
-import ./brick { Brick, Layer }
+import ./brick { Axis, Bit, Brick, Layer }
 import ./cover { Solid }
 import ./fixed { fine_one, half, one, round_fine }
 import ./frame { Frame }
-import ./grid
+import ./grid { Coordinate }
 import ./window { Window }
 
 // Surfaces that are this close count as touching, so that rounding can't part two that are flush.
@@ -22,6 +22,9 @@ pub const tips: [Vertex; 24] = [
 // A bit for each tip.
 pub type TipSet = u32
 
+// There are 24.
+pub type Tips = TipSet where it < 1 << 24
+
 // What all of a body's cubes share, on one of the other grid's axes and in a Direction's scale.
 // `center` is that of the first cube, with half of a position's last bit added for rounding.
 // `reach` is how far a cube extends from its center, with room for the tolerance and for rounding.
@@ -31,12 +34,23 @@ data Profile { leads: [Lead; 8], center: Center, reach: i32 }
 type Lead = u32 where it < 2 * fine_one
 type Center = Int where -(1 << 46) < it < 1 << 46
 
-pub type Placement { profiles: [Profile; 3], frame: Frame }
+pub type Placement { profiles: [Profile; 3], pub readonly frame: Frame }
+  claim every axis in 0..3 { @profiles[axis].fits(@frame, axis) }
+
+spec fn Profile.fits(self, frame: Frame, axis: Axis) -> Bool {
+  (2 * @center - 2 * frame.low([0; 3], 1, axis) - frame.width(axis)).abs() <= 1 << 15
+    and 0 <= 2 * @reach - frame.width(axis) <= (4 * tolerance + 2) << 14
+}
 
 // A cube, in the 3 by 3 by 3 cells around its center. They begin at `first`, and it reaches those
 // in `reached`. On each axis, `vertices` has its vertices as measured from the first cell's first
 // corner.
 pub data Cube { vertices: [[Local; 8]; 3], first: [First; 3], reached: Brick }
+
+// One of those cells, in the grid.
+pub spec fn Cube.cell_at(self, bit: Bit) -> [Int; 3] {
+  [@first[0] + (bit & 3), @first[1] + ((bit >> 2) & 3), @first[2] + (bit >> 4)]
+}
 
 pub type Local = i32 where 0 <= it < 4 * one
 pub type First = i32 where -16 <= it < grid.max_side + 16
@@ -48,10 +62,14 @@ const far_sides: [[i32; 8]; 3] = [
 ]
 
 pub simd fn Placement.new(frame: Frame) -> Placement {
+  claim identical(result.frame, frame)
+
   Placement { profiles: [profile_on(frame, 0), profile_on(frame, 1), profile_on(frame, 2)], frame }
 }
 
-inline fn profile_on(frame: Frame, axis: Int) -> Profile {
+inline fn profile_on(frame: Frame, axis: Axis) -> Profile {
+  claim result.fits(frame, axis)
+
   (x, y, z) = (frame.axes[0][axis], frame.axes[1][axis], frame.axes[2][axis])
   to_center = (Int(x) + y + z) >> 1
   to_corner = i32(fine_one - to_center)
@@ -68,17 +86,46 @@ inline fn profile_on(frame: Frame, axis: Int) -> Profile {
   }
 }
 
-pub inline fn Placement.cube(self, cell: [Int; 3]) -> Cube {
+pub inline fn Placement.cube(self, cell: [Coordinate; 3]) -> Cube {
+  proved require every axis in 0..3 { is_near_grid(@frame, cell, axis) }
+  claim cover.is_in_reach(result.reached)
+  claim every bit: Bit {
+    if bit == cover.middle or has_bit(result.reached, bit) {
+      @frame.reaches(cell, 1, result.cell_at(bit))
+    }
+  }
+
   (x, y, z) = (@cube_on(cell, 0), @cube_on(cell, 1), @cube_on(cell, 2))
+  prove every bit in 0..64 {
+    has_bit(x.2 & y.2 & z.2, bit) == (has_bit(x.2, bit) and has_bit(y.2, bit) and has_bit(z.2, bit))
+  }
+
+  proof cover.three_layers_are_in_reach(x.2 & y.2 & z.2)
   Cube { vertices: [x.0, y.0, z.0], first: [x.1, y.1, z.1], reached: x.2 & y.2 & z.2 }
+}
+
+spec fn is_near_grid(frame: Frame, cell: [Int; 3], axis: Axis) -> Bool {
+  every layer: Int {
+    if frame.reaches_layer(cell, 1, axis, layer) { -8 <= layer < grid.max_side + 8 }
+  }
 }
 
 // Cells that share a vertex get exactly the same answer for it, so no touch can slip between two
 // pieces of one edge.
-inline fn Placement.cube_on(self, cell: [Int; 3], axis: Int) -> ([Local; 8], First, Brick) {
+inline fn Placement.cube_on(self, cell: [Coordinate; 3], axis: Axis) -> ([Local; 8], First, Brick) {
+  proved require is_near_grid(@frame, cell, axis)
+  claim @frame.reaches_layer(cell, 1, axis, result.1 + 1)
+  claim every bit in 0..64 {
+    layer = (bit >> (2 * axis)) & 3
+    if has_bit(result.2, bit) {
+      layer < 3 and @frame.reaches_layer(cell, 1, axis, result.1 + layer)
+    }
+  }
+
   profile = @profiles[axis]
   [x, y, z] = @frame.axes
   center = profile.center + cell[0] * x[axis] + cell[1] * y[axis] + cell[2] * z[axis]
+  prove @frame.reaches_layer(cell, 1, axis, center >> 30)
   in_cell = center & (fine_one - 1)
   var vertices = [Local(0); 8]
   for k in 0..8 { vertices[k] = i32((u32(in_cell) + profile.leads[k]) >> 14) }
@@ -97,7 +144,7 @@ pub inline fn Cube.tips_outside(self, block: Solid) -> (TipSet, TipSet) {
   (u32.wrap(both), u32(both >> 32))
 }
 
-inline fn Cube.tips_beyond(self, block: Solid, axis: Int) -> u64 {
+inline fn Cube.tips_beyond(self, block: Solid, axis: Axis) -> u64 {
   (low, high) = (block.low(axis), block.high(axis))
   var before: u8 = 0, after: u8 = 0
   for k in 0..8 {
@@ -127,7 +174,7 @@ fn list_tips() -> [u64; 256] {
 }
 
 // The tips of a cell's exposed edges, and the first tip of each of its exposed vertices.
-pub data Exposure { edges: TipSet = 0, vertices: TipSet = 0 }
+pub data Exposure { edges: Tips = 0, vertices: Tips = 0 }
 
 // The exposure of the cell that's one further along each axis than x, y and z of a window.
 pub inline fn exposure_at(window: Window, x: Layer, y: Layer, z: Layer) -> Exposure {
@@ -166,6 +213,6 @@ fn list_exposures() -> [Exposure; 64] {
 }
 
 // Whether a cell lacks its neighbor on the same side as one of its vertices.
-fn is_open(neighbors: u64, vertex: Int, axis: Int) -> Bool {
+fn is_open(neighbors: u64, vertex: Vertex, axis: Axis) -> Bool {
   not brick.has(neighbors, neighbor_bits[axis][(vertex >> axis) & 1])
 }

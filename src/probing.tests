@@ -19,7 +19,7 @@ pub fn touches_of(probe: Body, probe_pose: Pose, target: Body, target_pose: Pose
     shared.in_first,
     shared.in_second,
   )
-  found = touch.find(hits, 0, frames)
+  found = touch.find(hits, 0, frames, proof_only(touch.Pair { first: probe, second: target }))
   found.touches.map(one => {
     meeting = found.meetings[one.meeting]
     Touch {

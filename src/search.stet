@@ -34,6 +34,7 @@ pub spec fn Hit.is_placed(self, probe: Body, target: Body, frame: Frame) -> Bool
   opaque
   first = first_cell(@key)
   probe.has_window(first)
+    and target.has_window([@target_start[0], @target_start[1], @target_start[2]])
     and target.shows(@target, @target_start[0], @target_start[1], @target_start[2])
     and every bit: Bit, axis: Axis, layer: Int {
       if frame.reaches_layer(cube_of(first, 1, bit), 1, axis, layer) {

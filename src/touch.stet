@@ -4,13 +4,14 @@
 // target's grid. If two bodies overlap, then a vertex of one is inside the other, or an edge of one
 // passes through the other's surface. So it's enough to find those, with each body as the probe.
 
-import ./brick { Bit }
+import ./body { Body, Cell }
+import ./brick { Bit, Brick, cube_of }
 import ./clip { Segments, batch_size }
 import ./cover { Solid, middle }
-import ./cube { Cube, Placement, TipSet, tips }
+import ./cube { Cube, Placement, TipSet, Tips, tips }
 import ./fixed { one }
 import ./frame { Frame, Frames, Role }
-import ./grid
+import ./grid { Coordinate }
 import ./search { Hit }
 import ./window { neighborhood }
 
@@ -21,6 +22,23 @@ inline fn place_of(x: Int, y: Int, z: Int) -> Place { x + grid.max_side * (y + g
 
 pub inline fn cell_of(place: Place) -> [Int; 3] {
   [place & 0xfff, (place >> 12) & 0xfff, (place >> 24) & 0xfff]
+}
+
+pub spec fn is_place(place: Place) -> Bool { 0 <= place < 1 << 36 }
+
+// The two bodies, for the claims about their cells.
+pub spec data Pair { first: Body, second: Body }
+
+pub spec fn Pair.body(self, role: Role) -> Body {
+  if role == 0 { @first } else { @second }
+}
+
+// Whether these are a filled cell of the first body and one of the second.
+pub spec fn Pair.has_both(self, cells: [Place; 2]) -> Bool {
+  is_place(cells[0])
+    and is_place(cells[1])
+    and @first.has(cell_of(cells[0]))
+    and @second.has(cell_of(cells[1]))
 }
 
 // A cell of the probe that touches a solid block of the target. `cells` are the first body's and
@@ -35,15 +53,54 @@ pub data Touch { point: [clip.Position; 3], is_vertex: Bool, meeting: Size }
 // A block can be three cells long, so a meeting's cell of the target may be two from the point.
 // This then returns the cell between them, which is in the block too.
 pub inline fn Touch.cell_beside(self, target: Place) -> Place {
+  spec moved = moved_toward(cell_of(target), @point)
+  proved require is_place(target), every n in moved { 0 <= n < grid.max_side }
+  claim is_place(result) and cell_of(result) == moved
+
   [x, y, z] = cell_of(target)
   target + place_of(step_toward(x, @point[0]), step_toward(y, @point[1]), step_toward(z, @point[2]))
 }
 
-inline fn step_toward(cell: Int, point: Int) -> Int {
+inline fn step_toward(cell: Coordinate, point: clip.Position) -> Int {
   Int(point > (cell + 2) * one) - Int(point < (cell - 1) * one)
 }
 
+spec fn moved_toward(cell: Cell, point: [clip.Position; 3]) -> Cell {
+  require every n in cell { 0 <= n < grid.max_side }
+
+  [
+    cell[0] + step_toward(cell[0], point[0]),
+    cell[1] + step_toward(cell[1], point[1]),
+    cell[2] + step_toward(cell[2], point[2]),
+  ]
+}
+
+// Whether the target's cell, once it's moved toward a point, is filled and is at or beside it.
+pub spec fn Meeting.is_beside(self, pair: Pair, point: [clip.Position; 3]) -> Bool {
+  moved = moved_toward(cell_of(@cells[@target]), point)
+  pair.body(@target).has(moved) and every axis in 0..3 {
+    (moved[axis] - 1) * one <= point[axis] <= (moved[axis] + 2) * one
+  }
+}
+
+// Whether that's so for every point from `low` to `high`.
+spec fn Meeting.is_beside_all(self, pair: Pair, low: [Int; 3], high: [Int; 3]) -> Bool {
+  opaque
+  (every axis in 0..3 { low[axis] <= high[axis] }) and every point: [clip.Position; 3] {
+    if every axis in 0..3 { low[axis] <= point[axis] <= high[axis] } { @is_beside(pair, point) }
+  }
+}
+
 pub data Touches { meetings: List<Meeting> = [], touches: List<Touch> = [] }
+
+// Whether the meetings' cells are filled, and each touch is beside one of the first `count`.
+pub spec fn Touches.are_in(self, pair: Pair, count: Int) -> Bool {
+  count <= @meetings.size
+    and (every meeting in @meetings { pair.has_both(meeting.cells) })
+    and every touch in @touches {
+      touch.meeting < count and @meetings[touch.meeting].is_beside(pair, touch.point)
+    }
+}
 
 // The edges that are waiting to be clipped, with a meeting for each, and whether it begins in the
 // block.
@@ -63,32 +120,90 @@ data Queue {
 
 type Lane = Int where 0 <= it < batch_size
 
+// Whether the touches so far are right, and so are the blocks of the first `count` edges.
+spec fn Touches.are_queued(self, queue: Queue, count: Int, pair: Pair) -> Bool {
+  require 0 <= count <= batch_size
+
+  @are_in(pair, queue.confirmed)
+    and @has_moved(queue.confirmed, queue.latest)
+    and every lane in 0..count {
+      queue.latest <= queue.meetings[lane] < @meetings.size
+        and (every earlier in 0..lane { queue.meetings[earlier] <= queue.meetings[lane] })
+        and @meetings[queue.meetings[lane]].is_beside_all(
+          pair,
+          column(queue.segments.low, lane),
+          column(queue.segments.high, lane),
+        )
+    }
+}
+
+spec fn Touches.has_moved(self, confirmed: Int, latest: Int) -> Bool {
+  (confirmed == 0 and latest == -1)
+    or (0 < confirmed <= latest + 1 <= @meetings.size
+      and @meetings[confirmed - 1] == @meetings[latest])
+}
+
+spec fn column(points: clip.Points, lane: Lane) -> [Int; 3] {
+  [points[0][lane], points[1][lane], points[2][lane]]
+}
+
 // Returns the touches of the corners and edges that the search left. The first `of_second` hits are
 // the second body's.
-pub simd fn find(hits: [Hit], of_second: Size, frames: Frames) -> Touches {
+pub simd fn find(hits: [Hit], of_second: Size, frames: Frames, pair: ProofOnly<Pair>) -> Touches {
+  proved require of_second <= hits.size
+  proved require every hit in hits[..of_second] {
+    hit.is_judged(pair.second, pair.first, frames.second_in_first)
+  }
+
+  proved require every hit in hits[of_second..] {
+    hit.is_judged(pair.first, pair.second, frames.first_in_second)
+  }
+
+  claim result.are_in(pair, result.meetings.size)
+
   var found = Touches {}, queue = Queue {}
   found.meetings.reserve_exact(min(4 * hits.size + 4, 1024))
   found.touches.reserve_exact(min(10 * hits.size + 10, 1024))
   if of_second > 0 {
-    found.add_hits(edit queue, hits[..of_second], frames.second_in_first, 0)
+    found.add_hits(edit queue, hits[..of_second], frames.second_in_first, 0, pair)
   }
 
   if of_second < hits.size {
-    found.add_hits(edit queue, hits[of_second..], frames.first_in_second, 1)
+    found.add_hits(edit queue, hits[of_second..], frames.first_in_second, 1, pair)
   }
 
-  if queue.size > 0 { found.flush(edit queue, queue.size) }
+  if queue.size > 0 { found.flush(edit queue, queue.size, pair) }
   found.meetings.truncate(queue.confirmed)
   found
 }
 
-simd fn Touches.add_hits(edit self, edit queue: Queue, hits: [Hit], frame: Frame, target: Role) {
+simd fn Touches.add_hits(
+  edit self,
+  edit queue: Queue,
+  hits: [Hit],
+  frame: Frame,
+  target: Role,
+  pair: ProofOnly<Pair>,
+) {
+  proved require @are_queued(queue, queue.size, pair)
+  proved require every hit in hits {
+    hit.is_judged(pair.body(1 - target), pair.body(target), frame)
+  }
+
+  claim @are_queued(queue, queue.size, pair)
+
   placement = Placement.new(frame)
   for hit in hits {
+    invariant @are_queued(queue, queue.size, pair)
+
     var cells = hit.cells
     while cells != 0 {
-      @add_cell(edit queue, hit, cells.trailing_zeros(), placement, target)
-      cells &= cells - 1
+      invariant @are_queued(queue, queue.size, pair)
+      invariant every bit in 0..64 {
+        if has_bit(cells, bit) { has_bit(hit.cells, bit) }
+      }
+
+      @add_cell(edit queue, hit, brick.take_first(edit cells), placement, target, pair)
     }
   }
 }
@@ -100,16 +215,33 @@ inline fn Touches.add_cell(
   bit: Bit,
   placement: Placement,
   target: Role,
+  pair: ProofOnly<Pair>,
 ) {
+  proved require @are_queued(queue, queue.size, pair)
+  proved require hit.is_judged(pair.body(1 - target), pair.body(target), placement.frame),
+    has_bit(hit.cells, bit)
+  claim @are_queued(queue, queue.size, pair)
+
   [x, y, z] = fixed.plus(search.first_cell(hit.key), brick.cell_of(bit))
-  placed = placement.cube([x, y, z])
+  prove [x, y, z] == cube_of(search.first_cell(hit.key), 1, bit)
+    and pair.body(1 - target).has([x, y, z])
+  (placed, nearby) = place_cell(
+    hit,
+    [x, y, z],
+    proof_only(bit),
+    placement,
+    proof_only(pair.body(1 - target)),
+    proof_only(pair.body(target)),
+  )
   exposure = cube.exposure_at(hit.probe, x & 3, y & 3, z & 3)
-  (first, start) = (placed.first, hit.target_start)
-  nearby = neighborhood(hit.target, first[0] - start[0], first[1] - start[1], first[2] - start[2])
-    & placed.reached
+  first = placed.first
 
   var uncovered = nearby
   while uncovered != 0 {
+    invariant @are_queued(queue, queue.size, pair)
+    invariant uncovered & ~nearby == 0
+    decreases uncovered
+
     seed = cover.next_seed(uncovered)
     block = cover.grow(seed, nearby)
     uncovered &= ~block.cells
@@ -120,11 +252,106 @@ inline fn Touches.add_cell(
     if wanted == 0 { continue }
 
     [i, j, k] = brick.cell_of(seed)
+    prove pair.body(target).has(placed.cell_at(seed))
     (own, other) = (place_of(x, y, z), place_of(first[0] + i, first[1] + j, first[2] + k))
+    prove is_place(own) and cell_of(own) == [x, y, z]
+    prove is_place(other) and cell_of(other) == placed.cell_at(seed)
     cells = [if target == 0 { other } else { own }, if target == 0 { own } else { other }]
-    @meetings.push(Meeting { cells, target, is_buried: seed == middle })
-    @add_edges(edit queue, placed, block, wanted, outside)
+    meeting = Meeting { cells, target, is_buried: seed == middle }
+    proof block_is_beside(meeting, pair, placed, block, seed)
+    @meetings.push(meeting)
+    @add_edges(edit queue, placed, block, wanted, outside, pair)
   }
+}
+
+// Returns a cell's cube, and exactly those of the cells that it reaches which are filled.
+inline fn place_cell(
+  hit: Hit,
+  cell: [Coordinate; 3],
+  bit: ProofOnly<Bit>,
+  placement: Placement,
+  probe: ProofOnly<Body>,
+  target: ProofOnly<Body>,
+) -> (Cube, Brick) {
+  proved require hit.is_placed(probe, target, placement.frame),
+    cell == cube_of(search.first_cell(hit.key), 1, bit)
+  claim cover.is_in_reach(result.1)
+  claim every near: Bit {
+    has_bit(result.1, near)
+      == (has_bit(result.0.reached, near) and target.has(result.0.cell_at(near)))
+  }
+
+  proof unfold hit.is_placed(probe, target, placement.frame)
+  placed = placement.cube(cell)
+  (first, start) = (placed.first, hit.target_start)
+  prove every near: Bit {
+    if near == middle or has_bit(placed.reached, near) {
+      every axis in 0..3 { 0 <= placed.cell_at(near)[axis] - start[axis] < 8 }
+    }
+  }
+
+  prove every axis in 0..3 { 0 <= placed.cell_at(middle)[axis] - start[axis] < 8 }
+  proof cover.three_layers_are_in_reach(placed.reached)
+  around = neighborhood(hit.target, first[0] - start[0], first[1] - start[1], first[2] - start[2])
+  prove every near: Bit {
+    if has_bit(placed.reached, near) { has_bit(around, near) == target.has(placed.cell_at(near)) }
+  } by {
+    cell_near = placed.cell_at(near)
+    prove has_bit(around, near) == window.is_set(
+      hit.target,
+      cell_near[0] - start[0],
+      cell_near[1] - start[1],
+      cell_near[2] - start[2],
+    )
+  }
+
+  (placed, around & placed.reached)
+}
+
+spec fn low_of(placed: Cube, block: Solid) -> [Int; 3] {
+  [
+    placed.first[0] * one + block.low(0),
+    placed.first[1] * one + block.low(1),
+    placed.first[2] * one + block.low(2),
+  ]
+}
+
+spec fn high_of(placed: Cube, block: Solid) -> [Int; 3] {
+  [
+    placed.first[0] * one + block.high(0),
+    placed.first[1] * one + block.high(1),
+    placed.first[2] * one + block.high(2),
+  ]
+}
+
+// One step from any cell of a solid block is in the block, and is beside any point of it that way.
+proof fn block_is_beside(meeting: Meeting, pair: Pair, placed: Cube, block: Solid, seed: Bit) {
+  require block.has(seed), cell_of(meeting.cells[meeting.target]) == placed.cell_at(seed)
+  require every n in brick.cell_of(block.last) { n < 3 }
+  require every bit: Bit {
+    if block.has(bit) { pair.body(meeting.target).has(placed.cell_at(bit)) }
+  }
+
+  claim meeting.is_beside_all(pair, low_of(placed, block), high_of(placed, block))
+
+  (low, high) = (low_of(placed, block), high_of(placed, block))
+  prove every point: [clip.Position; 3] {
+    if every axis in 0..3 { low[axis] <= point[axis] <= high[axis] } {
+      meeting.is_beside(pair, point)
+    }
+  } by {
+    moved = moved_toward(placed.cell_at(seed), point)
+    (i, j, k) = (moved[0] - placed.first[0], moved[1] - placed.first[1], moved[2] - placed.first[2])
+    prove low[0] <= point[0] <= high[0]
+      and low[1] <= point[1] <= high[1]
+      and low[2] <= point[2] <= high[2]
+    prove block.first & 3 <= i <= block.last & 3
+      and (block.first >> 2) & 3 <= j <= (block.last >> 2) & 3
+      and block.first >> 4 <= k <= block.last >> 4
+    prove block.has(i + 4 * j + 16 * k) and placed.cell_at(i + 4 * j + 16 * k) == moved
+  }
+
+  unfold meeting.is_beside_all(pair, low, high)
 }
 
 // Queues the last meeting's edges, from each of the tips that are wanted.
@@ -133,37 +360,68 @@ inline fn Touches.add_edges(
   edit queue: Queue,
   placed: Cube,
   block: Solid,
-  wanted: TipSet,
+  wanted: Tips,
   outside: TipSet,
+  pair: ProofOnly<Pair>,
 ) {
+  spec last = old @meetings.size - 1
+  proved require @are_queued(queue, queue.size, pair), last >= 0
+  proved require @meetings[last].is_beside_all(pair, low_of(placed, block), high_of(placed, block))
+  claim @are_queued(queue, queue.size, pair)
+
   var left = wanted
   while left != 0 {
+    invariant @are_queued(queue, queue.size, pair)
+    invariant @meetings.size == last + 1 and @meetings[last] == (old @meetings)[last]
+
     (tip, lane) = (left.trailing_zeros(), queue.size)
     left &= left - 1
-    for axis in 0..3 {
-      corner = placed.first[axis] * one
-      queue.segments.from[axis][lane] = corner + placed.vertices[axis][tips[tip]]
-      queue.segments.to[axis][lane] = corner + placed.vertices[axis][tips[tip ^ 1]]
-      queue.segments.low[axis][lane] = corner + block.low(axis)
-      queue.segments.high[axis][lane] = corner + block.high(axis)
-    }
-
+    set_edge(edit queue.segments, lane, placed, block, tip)
     queue.meetings[lane] = @meetings.size - 1
     queue.is_vertex[lane] = (outside >> tip) & 1 == 0
     queue.size = (lane + 1) % batch_size
-    if queue.size == 0 { @flush(edit queue, batch_size) }
+    prove @are_queued(queue, lane + 1, pair)
+    if queue.size == 0 { @flush(edit queue, batch_size, pair) }
+  }
+}
+
+inline fn set_edge(edit segments: Segments, lane: Lane, placed: Cube, block: Solid, tip: Int) {
+  proved require 0 <= tip < 24
+  claim column(segments.low, lane) == low_of(placed, block)
+    and column(segments.high, lane) == high_of(placed, block)
+  claim every other: Lane {
+    other == lane
+      or (column(segments.low, other) == column(old segments.low, other)
+        and column(segments.high, other) == column(old segments.high, other))
+  }
+
+  for axis in 0..3 {
+    corner = placed.first[axis] * one
+    segments.from[axis][lane] = corner + placed.vertices[axis][tips[tip]]
+    segments.to[axis][lane] = corner + placed.vertices[axis][tips[tip ^ 1]]
+    segments.low[axis][lane] = corner + block.low(axis)
+    segments.high[axis][lane] = corner + block.high(axis)
   }
 }
 
 // Clips the first `count` edges of the queue, and adds each of their points once.
-simd fn Touches.flush(edit self, edit queue: Queue, count: Int) {
+simd fn Touches.flush(edit self, edit queue: Queue, count: Int, pair: ProofOnly<Pair>) {
   require 0 < count <= batch_size
+  proved require @are_queued(queue, count, pair)
+  claim @are_queued(queue, 0, pair) and queue.size == old queue.size
+  claim @meetings.size == old @meetings.size and @meetings.last() == (old @meetings).last()
 
-  var left = u32(queue.segments.clip()) & ((u32(1) << count) - 1)
+  var left = u64(queue.segments.clip()) & ((u64(1) << count) - 1)
   var confirmed = queue.confirmed, latest = queue.latest, seen = queue.seen
   while left != 0 {
-    lane = left.trailing_zeros()
-    left &= left - 1
+    invariant @are_in(pair, confirmed) and @has_moved(confirmed, latest)
+    invariant @meetings.size == old @meetings.size
+      and every i in max(latest, 0)..@meetings.size { @meetings[i] == (old @meetings)[i] }
+    invariant every k in 0..64 {
+      if has_bit(left, k) { k < count and latest <= queue.meetings[k] }
+    }
+
+    lane = brick.take_first(edit left)
     is_new = queue.meetings[lane] != latest
     latest = queue.meetings[lane]
     confirmed += Int(is_new)
@@ -173,6 +431,15 @@ simd fn Touches.flush(edit self, edit queue: Queue, count: Int) {
     // Points seldom repeat, so the list is searched only if one like this has been seen.
     (x, y, z) =
       (queue.segments.from[0][lane], queue.segments.from[1][lane], queue.segments.from[2][lane])
+    prove @are_in(pair, confirmed) and @has_moved(confirmed, latest)
+    prove @meetings[latest].is_beside(pair, [x, y, z]) by {
+      unfold @meetings[latest].is_beside_all(
+        pair,
+        column(queue.segments.low, lane),
+        column(queue.segments.high, lane),
+      )
+    }
+
     mark = u64(1) << ((x ^ (y >> 1) ^ (z >> 2)) & 63)
     @touches.push(Touch {
       point: [x, y, z],
@@ -188,6 +455,8 @@ simd fn Touches.flush(edit self, edit queue: Queue, count: Int) {
 }
 
 fn ends_in_repeat(touches: [Touch]) -> Bool {
+  require not touches.is_empty()
+
   last = touches[touches.size - 1]
   for earlier in reverse touches[..touches.size - 1] {
     if earlier.meeting != last.meeting { break }

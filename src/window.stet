@@ -107,10 +107,36 @@ pub inline fn inner_brick(window: Window) -> Brick {
 // The 3 by 3 by 3 cells that begin at a cell of a window or just before it, in the first three
 // layers of a brick. Any that are outside the window mean nothing, since it wraps around.
 pub inline fn neighborhood(window: Window, x: Int, y: Int, z: Int) -> Brick {
+  proved require -1 <= x < 8, -1 <= y < 8, -1 <= z < 8
+  claim every bit in 0..64 {
+    (i, j, k) = (x + (bit & 3), y + ((bit >> 2) & 3), z + (bit >> 4))
+    if bit & 3 < 3
+        and (bit >> 2) & 3 < 3
+        and bit >> 4 < 3
+        and 0 <= i < 8
+        and 0 <= j < 8
+        and 0 <= k < 8 {
+      has_bit(result, bit) == is_set(window, i, j, k)
+    }
+  }
+
   turn = (x + 8 * z) & 63
-  var bytes = (window[y & 7].rotate_right(turn) & 0x07_0707)
-    | ((window[(y + 1) & 7].rotate_right(turn) & 0x07_0707) << 4)
-    | ((window[(y + 2) & 7].rotate_right(turn) & 0x07_0707) << 32)
+  first_layers([
+    rotated(window[y & 7], turn),
+    rotated(window[(y + 1) & 7], turn),
+    rotated(window[(y + 2) & 7], turn),
+  ])
+}
+
+// The first 3 by 3 cells of three tiles, as a brick.
+inline fn first_layers(tiles: [Tile; 3]) -> Brick {
+  claim every bit in 0..64 {
+    (i, j, k) = (bit & 3, (bit >> 2) & 3, bit >> 4)
+    has_bit(result, bit) == (i < 3 and j < 3 and k < 3 and has_bit(tiles[j], i + 8 * k))
+  } by bits
+
+  var bytes =
+    (tiles[0] & 0x07_0707) | ((tiles[1] & 0x07_0707) << 4) | ((tiles[2] & 0x07_0707) << 32)
 
   // Two swaps interleave the bytes of the word's halves.
   pairs = (bytes ^ (bytes >> 16)) & 0xffff_0000
