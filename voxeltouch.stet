@@ -2,6 +2,10 @@
 
 pub module
 
+// Every index, sum and conversion has to be proved to fit. README.md lists the few checks that are
+// left for run time.
+must only panic explicitly
+
 import ./src/body
 import ./src/classes
 import ./src/contact
@@ -40,6 +44,7 @@ pub fn contacts(
 ) -> List<Contact> {
   spec all = all_contacts(first, first_pose, second, second_pose)
 
+  claim terminates
   claim all_contacts(first, first_pose, second, second_pose) returns _
   claim result.is_empty() == all.is_empty() and result.size <= limit
   claim every found in all { found.depth <= result[0].depth }
@@ -56,6 +61,7 @@ pub fn all_contacts(
   second: Body,
   second_pose: Pose,
 ) -> List<Contact> {
+  claim terminates
   claim every found in result {
     first.has(found.first_cell) and second.has(found.second_cell)
   }

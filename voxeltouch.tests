@@ -153,3 +153,25 @@ test "cells that are far apart all touch, after they're added at once" {
   above = Pose.new([-8 * one, 99 * one / 10, -8 * one])
   expect contacts(sparse, Pose.new([0; 3]), solid([20, 2, 20]), above).size == 4
 }
+
+// The largest grid, with a cell at each end of a diagonal and rows along the far one's three edges.
+fn largest_frame() -> Body {
+  far = max_side - 1
+  var cells: List<Cell> = [[0; 3]]
+  for n in 0..max_side { cells.extend([[n, far, far], [far, n, far], [far, far, n]]) }
+  Body.new([max_side; 3], cells)
+}
+
+// These are as near as a pair comes to the two limits that `contacts` checks at run time.
+test "the largest bodies touch at their far corners, with their diagonals along an axis" {
+  set_time_limit(120s)
+  (body, corner) = (largest_frame(), [max_side * one; 3])
+  forward = Pose.new([0; 3], Quaternion { w: 2732, y: 1000, z: -1000 }, corner)
+  backward = Pose.new([-one / 4, 0, 0], Quaternion { w: 732, y: -1000, z: 1000 }, corner)
+  expect forward.origin[0] < -7094 * one and backward.origin[0] > 7094 * one
+  for (first, second, sign) in [(forward, backward, 1), (backward, forward, -1)] {
+    found = contacts(body, first, body, second)
+    expect not found.is_empty()
+    expect found.all(c => fixed.taxicab_length(c.point) < one and sign * c.normal[0] > 0)
+  }
+}

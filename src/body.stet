@@ -36,6 +36,8 @@ pub type Body { pub readonly size: [Int; 3], index: BrickIndex, cells: Grid, ful
 // Makes a body from its cells, in a grid of the given size. The cells can be in any order, and can
 // repeat.
 pub fn Body.new(size: [Int; 3], cells: [Cell]) -> Body fails BodyError {
+  claim terminates
+  claim never panics except [grid.start_at]
   claim succeeds == (is_valid(size) and cells.all(cell => is_inside(size, cell)))
   claim if succeeds {
     result.size == size and every cell: Cell { result.has(cell) == cells.has(cell) }
@@ -98,6 +100,8 @@ inline fn Body.bit(self, cell: Cell) -> Tile { Tile(@has(cell)) }
 // Breaks cells off. Those that are already empty stay so. If any is outside the grid, it fails and
 // changes nothing.
 pub fn Body.remove(edit self, cells: [Cell]) fails BodyError {
+  claim terminates
+  claim never panics except [grid.start_at]
   claim succeeds == cells.all(cell => is_inside(@size, cell))
   claim if fails { identical(self, old self) }
   claim @size == old @size
@@ -111,6 +115,8 @@ pub fn Body.remove(edit self, cells: [Cell]) fails BodyError {
 
 // Fills cells. If any is outside the grid, it fails and changes nothing.
 pub fn Body.add(edit self, cells: [Cell]) fails BodyError {
+  claim terminates
+  claim never panics except [grid.start_at]
   claim succeeds == cells.all(cell => is_inside(@size, cell))
   claim if fails { identical(self, old self) }
   claim @size == old @size

@@ -197,6 +197,10 @@ inline fn normal_along(direction: Direction, pose: Pose) -> [Unit; 3] {
     fixed.inner_is_small([axes[0][2], axes[1][2], axes[2][2]], direction)
   }
 
+  prove every own in 0..3, k in 0..3 { (axes[own][k] * direction[own]).abs() <= 1 << 61 } by {
+    fixed.product_is_small(axes[own][k], fixed.fine_one, direction[own], fixed.fine_one + 64)
+  }
+
   [x, y, z] = fixed.to_unit(combine(pose.axes, direction))
   [i32(x), i32(y), i32(z)]
 }

@@ -1,5 +1,6 @@
 // Where a body is, and which way it's turned.
 
+import ./brick { Axis }
 import ./fixed { Direction, Vector, combine, fine_one, minus, one, plus }
 import ./grid { max_side }
 import ./rotation as rotations { axes_of, is_rotation }
@@ -41,6 +42,7 @@ pub simd fn Pose.new(
   rotation: Quaternion = Quaternion {},
   pivot: Vector = [0, 0, 0],
 ) -> Pose fails PoseError {
+  claim never panics
   claim succeeds
     == (is_within(position, max_coordinate)
       and is_within(pivot, max_side * one)
@@ -61,25 +63,27 @@ pub simd fn Pose.new(
 pub inline fn Pose.to_world(self, point: Vector) -> Vector {
   require is_within(point, max_point)
 
-  proof @columns_are_short()
-  prove every own in 0..3, k in 0..3 {
-    (@axes[own][k] * point[own]).abs() <= @axes[own][k].abs() * max_point
-  } by {
-    fixed.product_is_small(@axes[own][k], @axes[own][k].abs(), point[own], max_point)
-  }
-
-  plus(@origin, combine(@axes, point))
+  plus(@origin, [@to_world_on(point, 0), @to_world_on(point, 1), @to_world_on(point, 2)])
 }
 
-// On each of the world's axes, the parts of a pose's three add up to no more than a diagonal.
-pub proof fn Pose.columns_are_short(self) {
-  claim every k in 0..3 {
-    @axes[0][k].abs() + @axes[1][k].abs() + @axes[2][k].abs() <= fixed.diagonal
-  } by {
-    fixed.unit_has_a_taxicab_length([@axes[0][k], @axes[1][k], @axes[2][k]])
+inline fn Pose.to_world_on(self, point: Vector, k: Axis) -> Int {
+  proved require is_within(point, max_point)
+  claim result.abs() <= 2 * max_point
+
+  [x, y, z] = [@axes[0][k], @axes[1][k], @axes[2][k]]
+  proof {
+    fixed.unit_has_a_taxicab_length([x, y, z])
+    fixed.product_is_small(x, x.abs(), point[0], max_point)
+    fixed.product_is_small(y, y.abs(), point[1], max_point)
+    fixed.product_is_small(z, z.abs(), point[2], max_point)
   }
+
+  prove (x * point[0] + y * point[1]).abs() <= fixed.diagonal * max_point
+  fine: FinePoint = x * point[0] + y * point[1] + z * point[2]
+  fixed.round_fine(fine)
 }
 
+type FinePoint = Int where -fixed.diagonal * max_point <= it <= fixed.diagonal * max_point
 type Limit = Int where it >= 0
 
 pub inline fn is_within(v: Vector, limit: Limit) -> Bool {

@@ -32,6 +32,11 @@ test "the pivot stays at the position" (x: i32, y: i32, z: i32) {
   expect Pose.new([7, 8, -9], Quaternion { x, y, z }, pivot).to_world(pivot) == [7, 8, -9]
 }
 
+test "a point that's 2^16 cells beyond the largest grid can be placed, however that's turned" {
+  pose = Pose.new([max_coordinate; 3], Quaternion { w: 2732, y: 1000, z: -1000 })
+  expect pose.to_world([max_point; 3])[0] > max_coordinate + 17 * max_point / 10
+}
+
 test "positions and pivots are checked" {
   expect Pose.new([0, each(max_coordinate + 1, Int.min_value()), 0]) fails :position_too_far
   expect Pose.new([0, 0, 0], pivot: [max_side * one + 1, 0, 0]) fails :pivot_too_far

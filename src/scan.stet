@@ -129,7 +129,8 @@ inline fn ask(
   rest
 }
 
-inline fn put_answers(
+// This isn't inline, so that its guards are proved here, and not again for each user's closure.
+simd fn put_answers(
   answers: [u8],
   rest: u64,
   edit tiles: [Tile],

@@ -8,11 +8,14 @@ import masks
 import ./brick
 import ./fixed { Direction, fine_one, half, inner, round_fine }
 import ./frame { Fine, Frame, Role }
+import ./grid { max_side }
 import ./span { Block, Length }
 
 // Two edges whose angle has a smaller sine than this count as parallel. The line across them would
 // be mostly rounding error, and the faces' normals do as well.
 const least_sine = fine_one >> 14
+
+type Line = Int where 0 <= it < 16
 
 // One of the two ways along one of the lines: twice the line's number, plus 1 for backward.
 pub const way_count = 32
@@ -41,8 +44,11 @@ pub spec fn is_short(line: Direction) -> Bool { inner(line, line) <= (1 << 60) +
 
 pub const max_width = fine_one + (1 << 16)
 
-// Blocks that touch are never this far apart.
-type Offset = i32 where -(1 << 30) <= it <= 1 << 30
+// The centers of two blocks that touch are no further apart than a grid's diagonal, which is less
+// than this.
+const max_offset = 1 << 29
+
+type Offset = i32 where -max_offset <= it <= max_offset
 
 // Two blocks, as their sizes and the vector from the first one's center to the second one's.
 data Layout { offset: [Offset; 3], first_size: [Length; 3], second_size: [Length; 3] }
@@ -227,9 +233,13 @@ proof fn quotient_is_near(size: Fine, sine: i32) {
 
 // The distance is negative if the blocks are apart.
 pub inline fn Separator.shortest_push(self, first: Block, second: Block) -> Push {
+  claim i32.min_value() <= result.distance <= i32.max_value()
+
   layout = @layout(first, second)
   var keys = [0; 16], best = Int.max_value()
   for k in 0..16 {
+    invariant every key in keys { -(1 << 46) <= key < 1 << 46 }
+
     // The way goes in the bits that rounding clears, so the first line wins a tie.
     (widths, offset) = @measure(layout, k)
     keys[k] = (fine_overlap(widths, offset.abs()) & -half) | forward_ways[k] | ((offset >> 63) & 1)
@@ -302,7 +312,10 @@ inline fn Separator.layout(self, first: Block, second: Block) -> Layout {
 
 // The two blocks' widths along a line in cells, and how far apart their centers are along it in
 // fixed point. Both are scaled by fine_one.
-inline fn Separator.measure(self, layout: Layout, line: Int) -> (Int, Int) {
+inline fn Separator.measure(self, layout: Layout, line: Line) -> (Int, Int) {
+  claim 0 <= result.0 <= 6 * max_side * max_width
+    and result.1.abs() <= 3 * max_offset * (fine_one + 64)
+
   widths = @width(layout.first_size, 0, line) + @width(layout.second_size, 1, line)
   [a, b, c] = layout.offset
   (
@@ -311,15 +324,17 @@ inline fn Separator.measure(self, layout: Layout, line: Int) -> (Int, Int) {
   )
 }
 
-inline fn Separator.width(self, size: [Length; 3], body: Role, line: Int) -> Int {
+inline fn Separator.width(self, size: [Length; 3], body: Role, line: Line) -> Int {
   (x, y, z) = (@widths[body][0][line], @widths[body][1][line], @widths[body][2][line])
   Int(u64(size[0]) * u64(x) + u64(size[1]) * u64(y) + u64(size[2]) * u64(z))
 }
 
-inline fn Separator.offset_on(self, first: Block, second: Block, axis: Int) -> i32 {
+inline fn Separator.offset_on(self, first: Block, second: Block, axis: brick.Axis) -> Offset {
   [x, y, z] = @second.axes
   turned = center(second, 0) * x[axis] + center(second, 1) * y[axis] + center(second, 2) * z[axis]
-  i32(@second.origin[axis] + ((turned + half / 2) >> 15) - center(first, axis) * half)
+  offset = @second.origin[axis] + ((turned + half / 2) >> 15) - center(first, axis) * half
+  if not -max_offset <= offset <= max_offset { panic("blocks that touch are near each other") }
+  i32(offset)
 }
 
 // In half cells.

@@ -244,7 +244,9 @@ inline fn Touches.add_cell(
 
     seed = cover.next_seed(uncovered)
     block = cover.grow(seed, nearby)
-    uncovered &= ~block.cells
+
+    // The block has its seed, but taking that out too lets `stet add` see that the loop ends.
+    uncovered = (uncovered - (Brick(1) << seed)) & ~block.cells
 
     // An edge that carries on into the next cell has nothing to report where it does.
     (outside, missing) = placed.tips_outside(block)

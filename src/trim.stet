@@ -47,7 +47,10 @@ pub simd fn trim(spots: [Spot], origin: Origin, limit: Limit) -> List<Contact> {
 
   var outline = [spots[deepest].point; outline_size], latest = deepest
   while kept.size < limit and not batches.is_empty() {
-    latest = choose_next(edit batches, spots[latest], outline, kept.size) else break
+    invariant are_numbered(batches, spots.size) and 0 <= latest < spots.size
+
+    latest = choose_next(edit batches, spots[latest], outline, kept.size, proof_only(spots.size))
+      else break
     if kept.size < outline_size { outline[kept.size] = spots[latest].point }
     kept.push(spots[latest].contact(origin))
   }
@@ -55,10 +58,22 @@ pub simd fn trim(spots: [Spot], origin: Origin, limit: Limit) -> List<Contact> {
   kept
 }
 
+spec fn are_numbered(batches: [Batch], count: Int) -> Bool {
+  every batch in batches {
+    every number in batch.numbers { 0 <= number < count }
+  }
+}
+
 // The contacts that one doesn't make redundant. After a light touch, there are often none.
 inline fn rivals_of(kept: Spot, spots: [Spot]) -> List<Batch> {
+  claim are_numbered(result, spots.size)
+
   var batches = List<Batch>(), count: Size = 0
   for number, spot in spots {
+    invariant count <= number
+      and batches.size == (count + 7) >> 3
+      and are_numbered(batches, spots.size)
+
     (gap, is_alike) = compare(spot.point, spot.normal, kept)
     if is_alike & (gap < spacing) { continue }
     if count == 0 { batches.reserve_exact((spots.size - number + 7) >> 3) }
@@ -93,11 +108,19 @@ simd fn choose_next(
   latest: Spot,
   outline: [[Reach; 3]; outline_size],
   kept_count: Int,
+  spot_count: ProofOnly<Int>,
 ) -> Int? {
+  proved require are_numbered(batches, spot_count), spot_count > 0
+  claim are_numbered(batches, spot_count)
+  claim if result is some(next) { 0 <= next < spot_count }
+
   // The gap decides among points in a line, and alone once the outline is complete.
   gap_weight: u32 = if kept_count < outline_size { one / 8 } else { 1 }
   var best_scores = [u64(0); 8], best_numbers = [0; 8]
   for edit batch in batches {
+    invariant are_numbered(batches, spot_count)
+      and every number in best_numbers { 0 <= number < spot_count }
+
     var spreads = [u64(0); 8]
     if kept_count == 2 {
       for k in 0..8 { spreads[k] = area(batch.point(k), outline[0], outline[1]) }
@@ -110,6 +133,8 @@ simd fn choose_next(
     }
 
     for k in 0..8 {
+      invariant every number in best_numbers { 0 <= number < spot_count }
+
       (distance, is_alike) = compare(
         batch.point(k),
         [batch.normals[0][k], batch.normals[1][k], batch.normals[2][k]],
