@@ -153,6 +153,12 @@ internal inline fn Body.height_within(
   first_z: Int,
   last_z: Int,
 ) -> Int {
+  claim every cell: Cell {
+    if @has(cell) and first_x <= cell[0] <= last_x and first_z <= cell[2] <= last_z {
+      cell[1] < result
+    }
+  }
+
   @cells.greatest_height(
     max(first_x, 0) >> 3,
     min(last_x, @size[0] - 1) >> 3,

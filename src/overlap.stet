@@ -4,6 +4,9 @@
 // Every vertex of that space is on an edge of one box and inside the other. So each box's 12 edges
 // are clipped to the other box, one in each lane, and the bounds are those of what's left of them.
 
+part proofs/overlap
+
+import ./brick { Axis }
 import ./fixed { fine_one, one }
 import ./frame { Frame, Frames }
 import ./grid { max_side }
@@ -25,8 +28,8 @@ pub spec fn Region.has(self, cell: [Int; 3]) -> Bool {
 
 pub data Overlap { in_first: Region, in_second: Region }
 
-// In cells. The floats here are out by less than a third of this, even for the longest bodies. A
-// box is widened by it for its edges, and by twice as much for clipping, so no vertex is lost.
+// In cells. A box is widened by this for its edges, and by twice as much for clipping, so no vertex
+// is lost. `margin_covers_the_floats` proves that it's enough, even for the longest bodies.
 const margin: F32 = 0.03125
 
 // Four edges run along x, four along y and four along z. The last four lanes repeat those before.
@@ -77,7 +80,7 @@ inline fn clip_edges(own: Extent, other: Extent, frame: Frame) -> (Lanes, Lanes)
   var parts = [F32(0); 16], sides = [F32(0); 3], starts = [[F32(0); 16]; 3]
   for k in 0..16 {
     parts[k] =
-      F32(if k < 12 { frame.axes[k / 4][k % 4] } else { frame.origin[k % 4] }) * scales[k] + tiny
+      in_cells(if k < 12 { frame.axes[k / 4][k % 4] } else { frame.origin[k % 4] }, scales[k])
   }
 
   for axis in 0..3 {
@@ -97,20 +100,39 @@ inline fn clip_edges(own: Extent, other: Extent, frame: Frame) -> (Lanes, Lanes)
   }
 
   for axis in 0..3 {
-    end = F32(other[axis]) + 2.0 * margin
     for k in 0..16 {
-      at = parts[12 + axis]
-        + starts[0][k] * parts[axis]
-        + (starts[1][k] * parts[4 + axis] + starts[2][k] * parts[8 + axis])
-      inverse = inverses[4 * min(k / 4, 2) + axis]
-      (to_low, to_high) = ((-2.0 * margin - at) * inverse, (end - at) * inverse)
-      enters[k] = greater(enters[k], lesser(to_low, to_high))
-      leaves[k] = lesser(leaves[k], greater(to_low, to_high))
+      at = place(
+        parts[12 + axis],
+        [starts[0][k], starts[1][k], starts[2][k]],
+        [parts[axis], parts[4 + axis], parts[8 + axis]],
+      )
+      (enter, leave) = crossing(at, inverses[4 * min(k / 4, 2) + axis], other[axis])
+      (enters[k], leaves[k]) = (greater(enters[k], enter), lesser(leaves[k], leave))
       (placed[axis][k], slopes[axis][k]) = (at, parts[4 * min(k / 4, 2) + axis])
     }
   }
 
   (reaches_of(starts, runs_along, enters, leaves), reaches_of(placed, slopes, enters, leaves))
+}
+
+inline fn in_cells(part: i32, scale: F32) -> F32 { F32(part) * scale + tiny }
+
+// Where a point is on one of the other grid's axes.
+inline fn place(origin: F32, point: [F32; 3], slopes: [F32; 3]) -> F32 {
+  origin + point[0] * slopes[0] + (point[1] * slopes[1] + point[2] * slopes[2])
+}
+
+// How far along an edge it enters and leaves the other box, as far as one axis says.
+inline fn crossing(at: F32, inverse: F32, side: Int) -> (F32, F32) {
+  (to_low, to_high) = ((-2.0 * margin - at) * inverse, (F32(side) + 2.0 * margin - at) * inverse)
+  (lesser(to_low, to_high), greater(to_low, to_high))
+}
+
+// How far a part of an edge reaches back along an axis, and how far forward.
+inline fn reach(start: F32, slope: F32, enters: F32, leaves: F32) -> (F32, F32) {
+  middle = start + slope * ((enters + leaves) * 0.5)
+  radius = slope.abs() * ((leaves - enters) * 0.5)
+  (radius - middle, radius + middle)
 }
 
 // These turn a frame's 16 numbers into cells.
@@ -135,10 +157,9 @@ inline fn reaches_of(
   for axis in 0..3 {
     var back = [F32(0); 16], forward = [F32(0); 16]
     for k in 0..16 {
-      middle = starts[axis][k] + slopes[axis][k] * ((enters[k] + leaves[k]) * 0.5)
-      radius = slopes[axis][k].abs() * ((leaves[k] - enters[k]) * 0.5)
-      back[k] = if enters[k] <= leaves[k] { radius - middle } else { nowhere }
-      forward[k] = if enters[k] <= leaves[k] { radius + middle } else { nowhere }
+      (behind, ahead) = reach(starts[axis][k], slopes[axis][k], enters[k], leaves[k])
+      back[k] = if enters[k] <= leaves[k] { behind } else { nowhere }
+      forward[k] = if enters[k] <= leaves[k] { ahead } else { nowhere }
     }
 
     both[axis] = fold(back, forward)

@@ -103,6 +103,11 @@ pub simd fn find_overlap(first: Body, second: Body, frames: Frames) -> Overlap? 
 }
 
 inline fn extent_under(body: Body, other: Body, frame: Frame) -> Extent {
+  claim result[0] == body.size[0] and result[2] == body.size[2]
+  claim every cell: Cell, near: Cell {
+    if body.has(cell) and other.has(near) and frame.reaches(near, 1, cell) { cell[1] < result[1] }
+  }
+
   [width, height, depth] = body.size
   if min(width, depth) <= wide { return [width, height, depth] }
   (x, z) = (cells_reached(other, frame, 0), cells_reached(other, frame, 2))
@@ -111,7 +116,17 @@ inline fn extent_under(body: Body, other: Body, frame: Frame) -> Extent {
 
 // The first and last cells that a body's grid reaches on an axis of the other's, and one more each
 // way.
-inline fn cells_reached(body: Body, frame: Frame, axis: Int) -> (Int, Int) {
+inline fn cells_reached(body: Body, frame: Frame, axis: Axis) -> (Int, Int) {
+  claim every cell: Cell, layer: Int {
+    if body.has(cell) and frame.reaches_layer(cell, 1, axis, layer) {
+      result.0 <= layer <= result.1
+    }
+  } by {
+    cell_is_in_grid(cell[0], body.size[0], frame.axes[0][axis])
+    cell_is_in_grid(cell[1], body.size[1], frame.axes[1][axis])
+    cell_is_in_grid(cell[2], body.size[2], frame.axes[2][axis])
+  }
+
   var low = 0, high = 0
   for own in 0..3 {
     reach = body.size[own] * frame.axes[own][axis]
@@ -120,6 +135,12 @@ inline fn cells_reached(body: Body, frame: Frame, axis: Int) -> (Int, Int) {
 
   origin = Int(frame.origin[axis]) * (fine_one / one)
   (((origin + low) >> 30) - 1, ((origin + high) >> 30) + 1)
+}
+
+proof fn cell_is_in_grid(cell: Int, side: Int, slope: Int) {
+  require 0 <= cell < side
+  claim min(side * slope, 0) <= cell * slope + min(slope, 0)
+  claim cell * slope + max(slope, 0) <= max(side * slope, 0)
 }
 
 // Adds the bricks that may touch, in order of z, y and x. The frame is the probe's.
