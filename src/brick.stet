@@ -64,8 +64,6 @@ pub inline fn ones_up_from(word: u64, bit: Bit) -> Int {
 
 pub proof fn is_empty_without_bits(word: u64) {
   claim (word != 0) == any bit in 0..64 { has_bit(word, bit) }
-
-  prove word == 0 or has_bit(word, word.trailing_zeros())
 }
 
 pub inline fn cell_of(bit: Bit) -> [Int; 3] { [bit & 3, (bit >> 2) & 3, bit >> 4] }
@@ -85,8 +83,6 @@ pub spec fn is_small(cell: [Int; 3]) -> Bool {
 pub inline fn layers(axis: Axis, first: Layer, last: Layer) -> Brick {
   claim every bit in 0..64 {
     has_bit(result, bit) == (first <= (bit >> (2 * axis)) & 3 <= last)
-  } by {
-    cases axis, first, last
   }
 
   first_layers[axis][last + 1] & ~first_layers[axis][first]

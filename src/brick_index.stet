@@ -65,18 +65,12 @@ spec fn slot(counts: [SectorCount; 3], x: Int, y: Int, z: Int) -> Int {
 proof fn slot_is_in_range(counts: [SectorCount; 3], x: Int, y: Int, z: Int) {
   require has_sector(counts, x, y, z)
   claim 0 <= slot(counts, x, y, z) < counts[0] * counts[2] * counts[1]
-
-  prove 0 <= z + counts[2] * y < counts[2] * counts[1]
-
-  mul_monotonic(z + counts[2] * y + 1, counts[2] * counts[1], counts[0])
 }
 
 proof fn slot_is_unique(counts: [SectorCount; 3], x: Int, y: Int, z: Int) {
   require has_sector(counts, x, y, z)
   claim every i in 0..counts[0], j in 0..counts[1], k in 0..counts[2] {
     if slot(counts, i, j, k) == slot(counts, x, y, z) { i == x and j == y and k == z }
-  } by {
-    prove i == x and k + counts[2] * j == z + counts[2] * y
   }
 }
 
@@ -104,10 +98,6 @@ pub fn BrickIndex.new(cells: Grid, size: [Side; 3]) -> BrickIndex {
   }
 
   prove every i in 0..max_bricks, j in 0..max_bricks, k in 0..max_bricks {
-    not index.marks_filled(i, j, k) and not index.marks_sharp(i, j, k)
-  }
-
-  prove every i in 0..max_bricks, j in 0..max_bricks, k in 0..max_bricks {
     if not has_cells(cells, i, j, k) { index.is_fresh_at(cells, i, j, k) }
   } by {
     sharp_cells_are_cells(cells, i, j, k)
@@ -115,31 +105,14 @@ pub fn BrickIndex.new(cells: Grid, size: [Side; 3]) -> BrickIndex {
 
   prove every i in 0..max_bricks, j in 0..max_bricks, k in 0..max_bricks {
     if has_cells(cells, i, j, k) { has_brick(size, i, j, k) }
-  } by {
-    unfold has_cells(cells, i, j, k)
   }
 
   for z in 0..size[2].ceil_div(4) {
-    invariant index.is_sized(size)
-    invariant every i in 0..max_bricks, j in 0..max_bricks, k in 0..max_bricks {
-      if k < z or not has_cells(cells, i, j, k) { index.is_fresh_at(cells, i, j, k) }
-    }
-
     for x in 0..size[0].ceil_div(4) {
-      invariant index.is_sized(size)
-      invariant every i in 0..max_bricks, j in 0..max_bricks, k in 0..max_bricks {
-        if k < z or (k == z and i < x) or not has_cells(cells, i, j, k) {
-          index.is_fresh_at(cells, i, j, k)
-        }
-      }
-
       top = cells.height(x >> 1, z >> 1).ceil_div(4)
-      prove every j in top..max_bricks { not has_cells(cells, x, j, z) } by {
-        unfold has_cells(cells, x, j, z)
-      }
+      prove every j in top..max_bricks { not has_cells(cells, x, j, z) }
 
       for y in 0..top {
-        invariant index.is_sized(size)
         invariant every i in 0..max_bricks, j in 0..max_bricks, k in 0..max_bricks {
           if k < z or (k == z and (i < x or (i == x and j < y))) or not has_cells(cells, i, j, k) {
             index.is_fresh_at(cells, i, j, k)
@@ -166,16 +139,11 @@ pub proof fn BrickIndex.marks_each_cell(self, cells: Grid, x: Int, y: Int, z: In
       and 4 * (y >> 2) + ((bit >> 2) & 3) == y
       and 4 * (z >> 2) + (bit >> 4) == z
     prove @is_fresh_at(cells, x >> 2, y >> 2, z >> 2)
-    unfold has_cells(cells, x >> 2, y >> 2, z >> 2)
-    unfold has_sharp_cells(cells, x >> 2, y >> 2, z >> 2)
   }
 }
 
 proof fn sharp_cells_are_cells(cells: Grid, x: Int, y: Int, z: Int) {
   claim if has_sharp_cells(cells, x, y, z) { has_cells(cells, x, y, z) }
-
-  unfold has_cells(cells, x, y, z)
-  unfold has_sharp_cells(cells, x, y, z)
 }
 
 // Whether a cell is in a brick, or next to one of its cells.
@@ -211,11 +179,6 @@ proof fn far_bricks_stay(
     after.holds(i, j, k) == before.holds(i, j, k)
       and is_sharp(after, i, j, k) == is_sharp(before, i, j, k)
   }
-
-  unfold has_cells(after, x, y, z)
-  unfold has_cells(before, x, y, z)
-  unfold has_sharp_cells(after, x, y, z)
-  unfold has_sharp_cells(before, x, y, z)
 }
 
 // Brings the index up to date with an edit. A cell changes the classes of its six neighbors alone,
@@ -249,6 +212,8 @@ pub inline fn BrickIndex.update(
   } by {
     prove not has_cells(before, i, j, k) by { unfold has_cells(before, i, j, k) }
     prove not has_cells(cells, i, j, k) by { unfold has_cells(cells, i, j, k) }
+
+    // A brick outside the grid is empty, and so not sharp, both before and after.
     sharp_cells_are_cells(before, i, j, k)
     sharp_cells_are_cells(cells, i, j, k)
   }
@@ -256,7 +221,6 @@ pub inline fn BrickIndex.update(
   // The cells of a clump share their bricks, so the latest few aren't reclassified again.
   var done = [-1; 8]
   for at, cell in edited {
-    invariant @is_sized(size) and @are_fresh(cells, done)
     invariant every i in 0..max_bricks, j in 0..max_bricks, k in 0..max_bricks {
       @is_fresh_at(cells, i, j, k)
         or (has_brick(size, i, j, k)
@@ -366,7 +330,6 @@ simd fn BrickIndex.reclassify(
     }
 
     brick.is_empty_without_bits(filled)
-    unfold has_cells(cells, x, y, z)
   }
 
   prove (sharp != 0) == has_sharp_cells(cells, x, y, z) by {
@@ -413,7 +376,6 @@ pub inline fn BrickIndex.sharp_bricks(
   proved require has_sector(@counts, x, y, z)
   claim result == @sector_at(x, y, z)
 
-  proof slot_is_in_range(@counts, x, y, z)
   @sectors[@index_of(x, y, z)]
 }
 

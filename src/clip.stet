@@ -54,10 +54,6 @@ pub simd fn Segments.clip(edit self) -> u16 {
 
   for k in 0..batch_size { before[k] = before[k].floor() }
   for axis in 0..3 {
-    invariant every done in 0..axis, j in 0..batch_size {
-      min(@low[done][j], @high[done][j]) <= @from[done][j] <= @high[done][j]
-    }
-
     for k in 0..batch_size {
       invariant every done in 0..=axis, j in 0..batch_size {
         (done == axis and j >= k)

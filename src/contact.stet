@@ -166,9 +166,7 @@ simd fn part_all(
 
   var partings = List<Parting>()
   partings.reserve_exact(meetings.size)
-  for at, Meeting { cells, target, is_buried } in meetings {
-    invariant are_partings(partings, meetings[..at])
-
+  for Meeting { cells, target, is_buried } in meetings {
     (first_span, second_span) = (first.span(cell_of(cells[0])), second.span(cell_of(cells[1])))
     push = separator.shortest_push(first_span, second_span)
     partings.push(Parting {
@@ -189,16 +187,16 @@ simd fn part_all(
 inline fn normal_along(direction: Direction, pose: Pose) -> [Unit; 3] {
   proved require separation.is_short(direction),
     every part in direction { part.abs() <= fixed.fine_one + 64 }
+  claim never panics
 
   spec axes = pose.axes
   proof {
     fixed.inner_is_small([axes[0][0], axes[1][0], axes[2][0]], direction)
     fixed.inner_is_small([axes[0][1], axes[1][1], axes[2][1]], direction)
     fixed.inner_is_small([axes[0][2], axes[1][2], axes[2][2]], direction)
-  }
-
-  prove every own in 0..3, k in 0..3 { (axes[own][k] * direction[own]).abs() <= 1 << 61 } by {
-    fixed.product_is_small(axes[own][k], fixed.fine_one, direction[own], fixed.fine_one + 64)
+    prove every own in 0..3, k in 0..3 { (axes[own][k] * direction[own]).abs() <= 1 << 61 } by {
+      fixed.product_is_small(axes[own][k], fixed.fine_one, direction[own], fixed.fine_one + 64)
+    }
   }
 
   [x, y, z] = fixed.to_unit(combine(pose.axes, direction))

@@ -105,12 +105,10 @@ pub inline fn next_seed(uncovered: Brick) -> Bit {
 // Grows a block from a cell along x, then y and then z, for as long as it stays solid.
 pub inline fn grow(seed: Bit, filled: Brick) -> Solid {
   proved require has_bit(filled, seed), is_in_reach(filled)
-  claim has_bit(result.cells, seed) and result.has(seed) by { cases seed }
-  claim every n in brick.cell_of(result.last) { n < 3 } by { cases seed }
+  claim has_bit(result.cells, seed) and result.has(seed)
+  claim every n in brick.cell_of(result.last) { n < 3 }
   claim every bit in 0..64 {
     if result.has(bit) { has_bit(filled, bit) }
-  } by {
-    cases seed
   }
 
   // Beside a flat surface, all the cells make one block.

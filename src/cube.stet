@@ -96,11 +96,6 @@ pub inline fn Placement.cube(self, cell: [Coordinate; 3]) -> Cube {
   }
 
   (x, y, z) = (@cube_on(cell, 0), @cube_on(cell, 1), @cube_on(cell, 2))
-  prove every bit in 0..64 {
-    has_bit(x.2 & y.2 & z.2, bit) == (has_bit(x.2, bit) and has_bit(y.2, bit) and has_bit(z.2, bit))
-  }
-
-  proof cover.three_layers_are_in_reach(x.2 & y.2 & z.2)
   Cube { vertices: [x.0, y.0, z.0], first: [x.1, y.1, z.1], reached: x.2 & y.2 & z.2 }
 }
 

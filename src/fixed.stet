@@ -111,8 +111,6 @@ pub proof fn unit_has_a_taxicab_length(v: Direction) {
   (x, y, z) = (v[0].abs(), v[1].abs(), v[2].abs())
   prove x * x == v[0] * v[0] and y * y == v[1] * v[1] and z * z == v[2] * v[2]
   prove (x - y) * (x - y) >= 0 and (x - z) * (x - z) >= 0 and (y - z) * (y - z) >= 0
-  prove x * y >= 0 and x * z >= 0 and y * z >= 0
-  root_is_small(x + y + z, diagonal)
   if x + y + z < fine_one - 1024 {
     product_is_small(x + y + z, fine_one - 1024, x + y + z, fine_one - 1024)
   }
@@ -120,20 +118,9 @@ pub proof fn unit_has_a_taxicab_length(v: Direction) {
 
 pub proof fn inner_is_small(a: Vector, b: Vector) {
   claim 2 * inner(a, b).abs() <= inner(a, a) + inner(b, b)
-
-  prove every k in 0..3 {
-    (a[k] - b[k]) * (a[k] - b[k]) >= 0 and (a[k] + b[k]) * (a[k] + b[k]) >= 0
-  }
-
-  prove every k in 0..3 { 2 * (a[k] * b[k]).abs() <= a[k] * a[k] + b[k] * b[k] }
 }
 
 pub proof fn product_is_small(a: Int, a_limit: Int, b: Int, b_limit: Int) {
   require a.abs() <= a_limit, b.abs() <= b_limit
   claim (a * b).abs() <= a_limit * b_limit
-}
-
-pub proof fn root_is_small(n: Int, limit: Int) {
-  require limit >= 0, n * n <= limit * limit
-  claim n.abs() <= limit
 }

@@ -62,6 +62,7 @@ inline fn origin_in(other: Pose, offset: Vector) -> [i32; 4] {
   proved require pose.is_within(offset, max_offset)
 
   proof {
+    // No axis is longer than a cell's diagonal, added up over x, y and z.
     fixed.unit_has_a_taxicab_length(other.axes[0])
     fixed.unit_has_a_taxicab_length(other.axes[1])
     fixed.unit_has_a_taxicab_length(other.axes[2])
@@ -73,12 +74,6 @@ inline fn origin_in(other: Pose, offset: Vector) -> [i32; 4] {
 inline fn along(axis: Direction, offset: Vector) -> i32 {
   proved require pose.is_within(offset, max_offset),
     axis[0].abs() + axis[1].abs() + axis[2].abs() <= diagonal
-
-  proof {
-    fixed.product_is_small(axis[0], axis[0].abs(), offset[0], max_offset)
-    fixed.product_is_small(axis[1], axis[1].abs(), offset[1], max_offset)
-    fixed.product_is_small(axis[2], axis[2].abs(), offset[2], max_offset)
-  }
 
   i32(fixed.round_fine(fixed.dot(axis, offset)))
 }
@@ -115,10 +110,10 @@ proof fn rounded_projection_is_unit(axes: [Direction; 3], v: Direction, seen: Di
   prove every i in 0..3, j in 0..3 {
     (skew(axes, i, j) * (v[i] * v[j])).abs() <= drift * (1 << 60)
   } by {
-    fixed.product_is_small(v[i], fine_one, v[j], fine_one)
     fixed.product_is_small(skew(axes, i, j), drift, v[i] * v[j], 1 << 60)
   }
 
+  // The squared length is that of `v`, but for the axes' skew.
   prove a * a + b * b + c * c
     == inner(v, v) * (1 << 60)
       + skew(axes, 0, 0) * (v[0] * v[0])

@@ -82,12 +82,7 @@ inline fn place(
   claim result == slot(size, axis, x, y, z)
   claim if has_place(size, axis, x, y, z) { 0 <= result < bit_count(size) }
 
-  proof unfold slot(size, axis, x, y, z)
   (width, depth) = ((size[0] + 15) >> 3, (size[2] + 15) >> 3)
-  proof if has_place(size, axis, x, y, z) {
-    prove 0 <= (if axis == 0 { z * width + x + 1 } else { x * depth + z + 1 }) < width * depth
-    mul_monotonic(2 * y + 2, 2 * size[1], width * depth)
-  }
 
   if axis == 0 {
     (2 * y * depth + z) * width + x + 1
@@ -112,18 +107,11 @@ proof fn slots_differ(
     axis == other and x == i and y == j and z == k
   }
 
-  unfold slot(size, axis, x, y, z)
-  unfold slot(size, other, i, j, k)
   (width, depth) = ((size[0] + 15) >> 3, (size[2] + 15) >> 3)
   own = if axis == 0 { z * width + x + 1 } else { x * depth + z + 1 }
   theirs = if other == 0 { k * width + i + 1 } else { i * depth + k + 1 }
   prove 0 <= own < width * depth
   prove 0 <= theirs < width * depth
-  if slot(size, axis, x, y, z) == slot(size, other, i, j, k) {
-    division_is_unique(slot(size, axis, x, y, z), width * depth, 2 * y + axis / 2, own)
-    division_is_unique(slot(size, axis, x, y, z), width * depth, 2 * j + other / 2, theirs)
-    prove axis == other and y == j and own == theirs
-  }
 }
 
 pub fn FullTiles.new(cells: Grid, size: [Side; 3]) -> FullTiles {
@@ -139,23 +127,9 @@ pub fn FullTiles.new(cells: Grid, size: [Side; 3]) -> FullTiles {
 
   for z in 0..depth {
     invariant full.is_sized(size)
-    invariant every axis: LevelAxis, i: ColumnNumber, j: Coordinate, k: ColumnNumber {
-      if has_place(size, axis, i, j, k) and (k < z or cells.level(i, j, k) == 0) {
-        full.is_fresh_at(cells, size, axis, i, j, k)
-      }
-    }
 
     for x in 0..width {
-      invariant full.is_sized(size)
-      invariant every axis: LevelAxis, i: ColumnNumber, j: Coordinate, k: ColumnNumber {
-        if has_place(size, axis, i, j, k)
-            and (k < z or (k == z and i < x) or cells.level(i, j, k) == 0) {
-          full.is_fresh_at(cells, size, axis, i, j, k)
-        }
-      }
-
       for y in 0..cells.height(x, z) {
-        invariant full.is_sized(size)
         invariant every axis: LevelAxis, i: ColumnNumber, j: Coordinate, k: ColumnNumber {
           if has_place(size, axis, i, j, k)
               and (k < z
@@ -203,6 +177,7 @@ pub inline fn FullTiles.update(
         == (i == x and j == y and k == z)
     }
   } by {
+    // The tile has a bit for each level axis, and shares neither with another tile.
     slots_differ(size, 0, x, y, z, axis, i, j, k)
     slots_differ(size, 2, x, y, z, axis, i, j, k)
   }
@@ -311,7 +286,5 @@ proof fn steps_along(
   claim full.has(slot(size, axis, x, y, z) + steps) == is_full_after(cells, axis, x, y, z, steps)
 
   (i, k) = if axis == 0 { (x + steps, z) } else { (x, z + steps) }
-  unfold slot(size, axis, x, y, z)
   unfold slot(size, axis, i, y, k)
-  prove full.is_fresh_at(cells, size, axis, i, y, k)
 }

@@ -171,15 +171,10 @@ pub fn Grid.of(size: [Side; 3], cells: [[Int; 3]]) -> Grid {
   claim every x: Int, y: Int, z: Int { result.holds(x, y, z) == cells.has([x, y, z]) }
 
   var plan = Plan.new(size)
-  for [x, y, z] in cells {
-    invariant plan.is_sized(size)
-
-    plan.raise(x >> 3, z >> 3, y + 1)
-  }
+  for [x, y, z] in cells { plan.raise(x >> 3, z >> 3, y + 1) }
 
   var grid = Grid.blank(size, plan)
   for at, [x, y, z] in cells {
-    invariant grid.is_sized(size[0], size[1], size[2])
     invariant every i: Int, j: Int, k: Int { grid.holds(i, j, k) == cells[..at].has([i, j, k]) }
 
     grid.put(x, y, z, true)
@@ -196,13 +191,7 @@ pub fn Grid.blank_quarter(self) -> Grid {
   size: [Side; 3] = [2 * width, Int(@max_height).ceil_div(4), 2 * depth]
   var plan = Plan.new(size)
   for z in 0..depth {
-    invariant plan.is_sized(size)
-
-    for x in 0..width {
-      invariant plan.is_sized(size)
-
-      plan.raise(x >> 2, z >> 2, @height(x, z).ceil_div(4))
-    }
+    for x in 0..width { plan.raise(x >> 2, z >> 2, @height(x, z).ceil_div(4)) }
   }
 
   Grid.blank(size, plan)
@@ -241,7 +230,6 @@ inline fn Plan.raise(edit self, x: ColumnNumber, z: ColumnNumber, needed: Int) {
     and @row_count == old @row_count
     and @max_height == old @max_height
 
-  proof slot_is_unique(@row_length, x, z)
   edit column = @columns[x + 1 + (z + 1) * @row_length]
   column.height = max(column.height, u32(needed))
 }
@@ -252,19 +240,10 @@ fn Grid.blank(size: [Side; 3], take plan: Plan) -> Grid {
 
   Plan { row_length, row_count, max_height, columns: planned } = take plan
   var columns = planned, end: u32 = lead_in + 1
-  spec before = columns
   for at in 0..columns.size {
     invariant lead_in < end <= lead_in + 1 + (max_side + 1) * at
-    invariant columns.size == before.size
-    invariant every i, column in columns {
-      column.height == before[i].height
-        and if i < at and column.height > 0 {
-          lead_in < column.start and column.start + column.height < end
-        } else {
-          column.start == lead_in
-        }
-    }
 
+    // The columns so far lie in order, with an empty tile between each and the next.
     invariant every j in 0..at {
       every i in 0..j {
         columns[i].height == 0
@@ -291,7 +270,6 @@ pub fn Grid.add_row(edit self, z: ColumnNumber, row: [Tile]) {
   }
 
   for x in 0..Int(@row_length) - 1 {
-    invariant @is_shaped_like(old self)
     invariant every i: Int, j: Int, k: Int {
       @level(i, j, k)
         == if k == z and i < x {
@@ -302,9 +280,6 @@ pub fn Grid.add_row(edit self, z: ColumnNumber, row: [Tile]) {
     }
 
     column = row.chunk(x, @max_height)
-    prove every j: Int {
-      tile_in_row(row, @max_height, x, j) == (column.get(j) else 0)
-    }
 
     top = column.find_last_where(tile => tile != 0) else continue
     @set_column(x, z, column[..top + 1])
@@ -323,8 +298,6 @@ inline fn Grid.set_column(edit self, x: ColumnNumber, z: ColumnNumber, column: [
       == if i == x and k == z { column.get(j) else 0 } else { (old self).level(i, j, k) }
   }
 
-  proof slot_is_unique(@row_length, x, z)
-  proof slot_is_in_range(@row_length, @row_count, x, z)
   (index, start) = (@index_of(x, z), @tiles.size - lead_out)
   @columns[index] = Column { start: start_at(start), height: u32(column.size) }
   @tiles.truncate(start)
@@ -352,7 +325,6 @@ pub inline fn Grid.put(edit self, x: Coordinate, y: Coordinate, z: Coordinate, i
   }
 
   proof slot_is_unique(@row_length, x >> 3, z >> 3)
-  proof slot_is_in_range(@row_length, @row_count, x >> 3, z >> 3)
   index = @index_of(x >> 3, z >> 3)
   if y >= @columns[index].height {
     if not is_filled { return }
@@ -376,8 +348,6 @@ fn Grid.heighten(edit self, x: ColumnNumber, z: ColumnNumber, needed: Int) {
   claim column_at(@columns, @row_length, x, z).height >= needed
   claim every i: Int, j: Int, k: Int { @level(i, j, k) == (old self).level(i, j, k) }
 
-  proof slot_is_unique(@row_length, x, z)
-  proof slot_is_in_range(@row_length, @row_count, x, z)
   index = @index_of(x, z)
   Column { start, height } = @columns[index]
   moved = Column {
@@ -452,13 +422,7 @@ pub inline fn Grid.greatest_height(
 
   var greatest = 0
   for z in first_z..last_z + 1 {
-    invariant 0 <= greatest <= @max_height
-    invariant every i in first_x..=last_x, k in first_z..z {
-      every y: Int { y < greatest or @level(i, y, k) == 0 }
-    }
-
     for x in first_x..last_x + 1 {
-      invariant 0 <= greatest <= @max_height
       invariant every i in first_x..=last_x, k in first_z..=z {
         every y: Int { (k == z and i >= x) or y < greatest or @level(i, y, k) == 0 }
       }
@@ -493,7 +457,6 @@ pub inline fn Grid.row_along_x(self, x: Coordinate, y: Coordinate, z: Coordinate
   }
 
   at = @index_of(x >> 3, z >> 3)
-  proof slot_is_in_range(@row_length, @row_count - 1, x >> 3, z >> 3)
   columns = @columns[at..at + 4]
   (a, b) = (@tile_of(columns[0], y), @tile_of(columns[1], y))
   (c, d) = (@tile_of(columns[2], y), @tile_of(columns[3], y))
@@ -510,7 +473,6 @@ pub inline fn Grid.row_along_y(self, x: Coordinate, y: Coordinate, z: Coordinate
 
   Column { start, height } = @columns[@index_of(x >> 3, z >> 3)]
   in_column = u32((u64(1) << (height - y).clamp(0, 32)) - 1)
-  prove every k in 0..32 { has_bit(in_column, k) == (y + k < height) }
   var row: u32 = 0
   for part in 0..4 {
     invariant every k in 8 * part..32 { not has_bit(row, k) }
@@ -520,11 +482,7 @@ pub inline fn Grid.row_along_y(self, x: Coordinate, y: Coordinate, z: Coordinate
 
     at = start + min(y + 8 * part, height)
     found = window.line_along_y(@tiles[at..at + 8], x & 7, z & 7)
-    spec before = row
     row |= u32(found) << (8 * part)
-    prove every k in 0..32 {
-      has_bit(row, k) == (has_bit(before, k) or has_bit(found, k - 8 * part))
-    }
   }
 
   row & in_column
@@ -542,22 +500,12 @@ pub inline fn Grid.row_along_z(self, x: Coordinate, y: Coordinate, z: Coordinate
     slot_is_in_range(@row_length, @row_count, x >> 3, (z >> 3) + 2)
   }
 
-  proof if @reaches(x >> 3, (z >> 3) + 3) {
-    slot_is_in_range(@row_length, @row_count, x >> 3, (z >> 3) + 3)
-  }
-
   tiles = [
     @tile_of(@columns[at], y),
     @tile_of(@columns[at + step], y),
     @tile_of(@columns[min(at + 2 * step, last)], y),
     @tile_of(@columns[min(at + 3 * step, last)], y),
   ]
-
-  prove every i in 0..4 {
-    if @reaches(x >> 3, (z >> 3) + i) { tiles[i] == @level(x >> 3, y, (z >> 3) + i) }
-  } by {
-    cases i
-  }
 
   window.line_along_z(tiles, x & 7)
 }
@@ -608,7 +556,6 @@ inline fn Grid.index_of(self, x: ColumnNumber, z: ColumnNumber) -> Int {
   proved require @reaches(x, z)
   claim result == slot(@row_length, x, z) and 0 <= result < @columns.size
 
-  proof slot_is_in_range(@row_length, @row_count, x, z)
   x + 1 + (z + 1) * @row_length
 }
 

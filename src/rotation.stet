@@ -78,9 +78,6 @@ inline fn estimate_axes(rotation: Quaternion) -> [[F64; 4]; 3] {
   proved require rotation != Quaternion { w: 0 }
   claim every axis in 0..3, k in 0..3 {
     is_estimate(result[axis][k], rotation.part(axis, k), rotation.norm())
-  } by {
-    unfold rotation.part(axis, k)
-    cases axis, k
   }
 
   (w, x, y, z) = (Int(rotation.w), Int(rotation.x), Int(rotation.y), Int(rotation.z))
@@ -89,11 +86,7 @@ inline fn estimate_axes(rotation: Quaternion) -> [[F64; 4]; 3] {
   twice = F64(2 * fine_one) / (ww + xx + yy + zz)
   (xy, xz, yz) = (F64(x * y), F64(x * z), F64(y * z))
   proof {
-    prove rotation.norm() >= 1
     diagonal_is_estimated(w * w, x * x, y * y, z * z)
-    products_are_small(x, y, w, z)
-    products_are_small(x, z, w, y)
-    products_are_small(y, z, w, x)
     pair_is_estimated(w * w, x * x, y * y, z * z, x * y, w * z)
     pair_is_estimated(w * w, x * x, y * y, z * z, x * y, -w * z)
     pair_is_estimated(w * w, x * x, y * y, z * z, x * z, w * y)
@@ -122,16 +115,6 @@ fn exact_axes_of(rotation: Quaternion) -> [Direction; 3] {
     [2 * (x * z + w * y), 2 * (y * z - w * x), w * w - x * x - y * y + z * z],
   ]
 
-  prove norm == rotation.norm() and 1 <= norm <= 1 << 64
-  prove every axis in 0..3, k in 0..3 { parts[axis][k] == rotation.part(axis, k) } by {
-    unfold rotation.part(axis, k)
-    cases axis, k
-  }
-
-  prove every axis in 0..3, k in 0..3 { -norm <= parts[axis][k] <= norm } by {
-    part_is_small(rotation, axis, k)
-  }
-
   [scaled(parts[0], norm), scaled(parts[1], norm), scaled(parts[2], norm)]
 }
 
@@ -148,9 +131,7 @@ fn divide(part: i128, norm: i128) -> Part {
   proved require 1 <= norm <= 1 << 64, -norm <= part <= norm
   claim is_rounded(result, part, norm)
 
-  rounded = (2 * part * fine_one + norm).floor_div(2 * norm)
-  proof rounded_is_small(rounded, part, norm)
-  i32(rounded)
+  i32((2 * part * fine_one + norm).floor_div(2 * norm))
 }
 
 type Square = Int where 0 <= it <= 1 << 62
@@ -173,19 +154,9 @@ proof fn pair_is_estimated(a: Square, b: Square, c: Square, d: Square, u: Produc
   prove every r: Part {
     if is_clearly(pair_estimate(a, b, c, d, u, v), r) { is_rounded(r, 2 * (u + v), a + b + c + d) }
   } by {
-    if u >= 0 {
-      if v >= 0 {
-        both_positive(a, b, c, d, u, v, r)
-      } else {
-        second_negative(a, b, c, d, u, -v, r)
-      }
-    } else {
-      if v >= 0 {
-        second_negative(a, b, c, d, v, -u, r)
-      } else {
-        both_negative(a, b, c, d, -u, -v, r)
-      }
-    }
+    if u >= 0 and v < 0 { second_negative(a, b, c, d, u, -v, r) }
+    if u < 0 and v >= 0 { second_negative(a, b, c, d, v, -u, r) }
+    if u < 0 and v < 0 { both_negative(a, b, c, d, -u, -v, r) }
   }
 }
 
@@ -194,12 +165,6 @@ spec fn pair_estimate(a: Square, b: Square, c: Square, d: Square, u: Product, v:
 }
 
 // The prover follows the rounding only if it's given the products' signs.
-proof fn both_positive(a: Square, b: Square, c: Square, d: Square, u: Square, v: Square, r: Part) {
-  require a + b + c + d >= 1, 2 * u + 2 * v <= a + b + c + d
-  require is_clearly(pair_estimate(a, b, c, d, u, v), r)
-  claim is_rounded(r, 2 * (u + v), a + b + c + d)
-}
-
 proof fn second_negative(
   a: Square,
   b: Square,
@@ -220,13 +185,6 @@ proof fn both_negative(a: Square, b: Square, c: Square, d: Square, u: Square, v:
   claim is_rounded(r, 2 * (-u - v), a + b + c + d)
 }
 
-proof fn products_are_small(a: Int, b: Int, c: Int, d: Int) {
-  claim 2 * ((a * b).abs() + (c * d).abs()) <= a * a + b * b + c * c + d * d
-
-  prove (a - b) * (a - b) >= 0 and (a + b) * (a + b) >= 0
-  prove (c - d) * (c - d) >= 0 and (c + d) * (c + d) >= 0
-}
-
 // A rotation's rows and columns have a length of 1, and are at right angles.
 proof fn matrix_is_orthogonal(q: Quaternion, i: Int, j: Int) {
   require 0 <= i < 3, 0 <= j < 3
@@ -236,31 +194,7 @@ proof fn matrix_is_orthogonal(q: Quaternion, i: Int, j: Int) {
   }
 
   claim q.part(0, i) * q.part(0, j) + q.part(1, i) * q.part(1, j) + q.part(2, i) * q.part(2, j)
-      == if i == j { q.norm() * q.norm() } else { 0 } by {
-    cases i, j
-  }
-
-  unfold q.part(i, 0)
-  unfold q.part(i, 1)
-  unfold q.part(i, 2)
-  unfold q.part(j, 0)
-  unfold q.part(j, 1)
-  unfold q.part(j, 2)
-  unfold q.part(0, i)
-  unfold q.part(1, i)
-  unfold q.part(2, i)
-  unfold q.part(0, j)
-  unfold q.part(1, j)
-  unfold q.part(2, j)
-}
-
-proof fn part_is_small(q: Quaternion, axis: Int, k: Int) {
-  require 0 <= axis < 3, 0 <= k < 3
-  claim -q.norm() <= q.part(axis, k) <= q.norm()
-
-  matrix_is_orthogonal(q, axis, axis)
-  prove q.part(axis, k) * q.part(axis, k) <= q.norm() * q.norm() by { cases k }
-  fixed.root_is_small(q.part(axis, k), q.norm())
+    == if i == j { q.norm() * q.norm() } else { 0 }
 }
 
 proof fn rounded_is_small(rounded: Int, part: Int, norm: Int) {
@@ -281,7 +215,6 @@ proof fn product_is_close(r: Int, p: Int, s: Int, q: Int, norm: Int) {
   (e, f) = (r * norm - p * fine_one, s * norm - q * fine_one)
   fixed.product_is_small(2 * e, norm, s * norm, fine_one * norm)
   fixed.product_is_small(2 * f, norm, p, norm)
-  prove r * s * (norm * norm) - p * q * fine_one * fine_one == e * (s * norm) + fine_one * (f * p)
 }
 
 // The most that rounding moves the dot product of two axes.
@@ -306,12 +239,8 @@ pub proof fn axes_are_a_rotation(q: Quaternion, axes: [Direction; 3]) {
   claim is_rotation(axes)
 
   norm = q.norm()
-  prove norm >= 1
   prove every i in 0..3, k in 0..3 {
     -norm <= q.part(i, k) <= norm and -fine_one <= axes[i][k] <= fine_one
-  } by {
-    part_is_small(q, i, k)
-    rounded_is_small(axes[i][k], q.part(i, k), norm)
   }
 
   prove every i in 0..3 { is_unit(axes[i], drift) } by {

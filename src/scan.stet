@@ -185,7 +185,6 @@ inline fn put_cells(
 
   var left = cells, column = first
   while left != 0 {
-    invariant first <= column <= first + 8
     invariant every b in 0..64 { has_bit(left, b) == has_bit(cells, b + 8 * (column - first)) }
     invariant every i: Int, j: Int, k: Int {
       row_holds(tiles, height, i, j, k)
@@ -193,13 +192,6 @@ inline fn put_cells(
           or (j == y and k == z and i < 8 * column and has_bit(cells, i - 8 * first)))
     }
 
-    proof brick.is_empty_without_bits(left)
-    prove has_bit(cells, left.trailing_zeros() + 8 * (column - first))
-    proof mul_monotonic(
-      column + 1,
-      first + ((left.trailing_zeros() + 8 * (column - first)) >> 3) + 1,
-      height,
-    )
     tiles[column * height + y] |= (left & 0xff) << (8 * z)
     (left, column) = (left >> 8, column + 1)
   }

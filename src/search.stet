@@ -122,6 +122,7 @@ inline fn cells_reached(body: Body, frame: Frame, axis: Axis) -> (Int, Int) {
       result.0 <= layer <= result.1
     }
   } by {
+    // Each of the cell's coordinates adds no more than the grid's side does.
     cell_is_in_grid(cell[0], body.size[0], frame.axes[0][axis])
     cell_is_in_grid(cell[1], body.size[1], frame.axes[1][axis])
     cell_is_in_grid(cell[2], body.size[2], frame.axes[2][axis])
@@ -274,7 +275,6 @@ inline fn search_row(
   }
 
   for x in Int(in_probe.first[0]) >> 4..(last_brick(probe, in_probe, 0) >> 2) + 1 {
-    invariant has_grown(hits, old hits, probe, target, stencil.frame)
     invariant every cell: Cell {
       if is_wanted(probe, target, stencil, in_probe, cell)
           and cell[2] >> 4 == z
@@ -302,9 +302,7 @@ inline fn search_row(
         and cell[1] >> 2 == 4 * y + ((bit >> 2) & 3)
         and cell[2] >> 2 == 4 * z + (bit >> 4)
       prove probe.has(cell)
-      prove has_bit(marked, bit)
       prove has_bit(in_row, bit)
-      prove has_bit(in_region, bit)
     }
 
     if sharp == 0 { continue }
@@ -337,7 +335,6 @@ simd fn keep_sharp(
       if j < start or j >= i { identical(hits[j], (old hits)[j]) }
     }
 
-    invariant every j in start..end { hits[j].is_judged(probe, other, frame) }
     invariant every j in start..i, cell: Cell {
       if (old hits)[j].has(cell) and is_sharp(probe, cell) {
         any k in start..end { hits[k].has(cell) }
@@ -363,7 +360,6 @@ inline fn judged(hit: Hit, probe: Body, target: ProofOnly<Body>, frame: ProofOnl
   proof unfold hit.is_placed(probe, target, frame)
   (around, in_brick) = probe.fetch_brick(first_cell(hit.key))
   narrowed = Hit { ..hit, probe: around, cells: hit.cells & in_brick }
-  proof unfold narrowed.is_placed(probe, target, frame)
   prove every bit in 0..64 {
     has_bit(narrowed.cells, bit) == (has_bit(hit.cells, bit) and has_bit(in_brick, bit))
   }
@@ -421,7 +417,6 @@ simd fn search_sector(
       if has_bit(bricks, bit) { has_bit(sharp, bit) }
     }
 
-    invariant has_grown(hits, old hits, probe, target, stencil.frame)
     invariant every cell: Cell {
       if is_in_block(cell, corner, 16)
           and has_bit(sharp, bit_in_block(cell, 2))
@@ -483,16 +478,7 @@ inline fn near_bricks(
   }
 
   if bricks.count_ones() < few_bricks { return bricks }
-  near = near_filled_bricks(target, stencil, first, low)
-  prove every cell: Cell {
-    if is_in_block(cell, first, 16) and is_near(target, stencil.frame, stencil.region, cell) {
-      has_bit(near, bit_in_block(cell, 2))
-    }
-  } by {
-    unfold is_near(target, stencil.frame, stencil.region, cell)
-  }
-
-  bricks & near
+  bricks & near_filled_bricks(target, stencil, first, low)
 }
 
 inline fn near_filled_bricks(
@@ -573,12 +559,6 @@ inline fn add_hit(
   if not (-8 <= start[0] < target.size[0]
       and -8 <= start[1] < target.size[1]
       and -8 <= start[2] < target.size[2]) {
-    prove every cell: Cell {
-      if is_in_block(cell, first, 4) { not is_near(target, stencil.frame, stencil.region, cell) }
-    } by {
-      unfold is_near(target, stencil.frame, stencil.region, cell)
-    }
-
     return
   }
 
@@ -591,14 +571,9 @@ inline fn add_hit(
     target_start: [i32(start[0]), i32(start[1]), i32(start[2]), 0],
   }
 
-  prove keys_in_sector[bit] == (bit & 3) + (((bit >> 2) & 3) << 10) + ((bit >> 4) << 20) by {
-    cases bit
-  }
+  prove keys_in_sector[bit] == (bit & 3) + (((bit >> 2) & 3) << 10) + ((bit >> 4) << 20)
 
   prove first_cell(hit.key) == first
-  prove hit.is_placed(probe, target, stencil.frame) by {
-    unfold hit.is_placed(probe, target, stencil.frame)
-  }
 
   prove every cell: Cell, other: Cell {
     if is_in_block(cell, first, 4) and target.has(other) and stencil.frame.reaches(cell, 1, other) {
@@ -606,14 +581,6 @@ inline fn add_hit(
     }
   } by {
     prove window.is_set(reached, other[0] - start[0], other[1] - start[1], other[2] - start[2])
-  }
-
-  prove every cell: Cell {
-    if is_in_block(cell, first, 4) and is_near(target, stencil.frame, stencil.region, cell) {
-      hit.has(cell)
-    }
-  } by {
-    unfold is_near(target, stencil.frame, stencil.region, cell)
   }
 
   hits.push(hit)

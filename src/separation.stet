@@ -66,13 +66,7 @@ pub simd fn Separator.new(second: Frame) -> Separator {
   // A pair of parallel edges gets a copy of the first line, which never wins a tie. So does
   // lane 15.
   var spare = [Fine(0); 16]
-  for k in 0..16 {
-    invariant every j in 0..k {
-      is_short([next[j], last[j], 0]) and (spare[j] == 0 or (next[j] == 0 and last[j] == 0))
-    }
-
-    (next[k], last[k], spare[k]) = normalized(next[k], last[k])
-  }
+  for k in 0..16 { (next[k], last[k], spare[k]) = normalized(next[k], last[k]) }
 
   var in_first = [[Fine(0); 16]; 3]
   var widths = [[[u32(0); 16]; 3]; 2], negatives = [[u16(0); 3]; 2]
@@ -150,16 +144,6 @@ inline fn normalized(next: Fine, last: Fine) -> (Fine, Fine, Fine) {
   claim is_short([result.0, result.1, 0]) and (result.2 == 0 or (result.0 == 0 and result.1 == 0))
 
   sine = floor_root(Int(next) * Int(next) + Int(last) * Int(last))
-  proof {
-    if next.abs() > sine {
-      fixed.product_is_small(sine + 1, next.abs(), sine + 1, next.abs())
-    }
-
-    if last.abs() > sine {
-      fixed.product_is_small(sine + 1, last.abs(), sine + 1, last.abs())
-    }
-  }
-
   (scaled_next, scaled_last) = (divided(next, sine), divided(last, sine))
   is_parallel = sine < least_sine
   proof if not is_parallel {
@@ -180,8 +164,6 @@ proof fn scaled_line_is_short(a: Int, b: Int, sine: Int, x: Int, y: Int) {
 
   fixed.product_is_small(x * sine, a * fine_one, x * sine, a * fine_one)
   fixed.product_is_small(y * sine, b * fine_one, y * sine, b * fine_one)
-  prove (sine + 1) * (sine + 1) * (1 << 14) <= sine * sine * ((1 << 14) + 1)
-  prove (x * x + y * y) * (sine * sine) <= ((1 << 60) + (1 << 46)) * (sine * sine)
 }
 
 // In these two, the nearest integer to a float's answer is right or one too great, and integers say
@@ -202,11 +184,7 @@ proof fn root_is_near(square: Int, root: F64, nearest: Int) {
     nearest == (root + 0.5).to_int_clamped(0, i32.max_value())
   claim (nearest - 1) * (nearest - 1) <= square < (nearest + 1) * (nearest + 1)
 
-  prove 0.99 <= root <= 1.9e9
-  prove (root * root - F64(square)).abs() <= 1e-15 * F64(square)
   prove (F64(nearest) - root).abs() <= 0.51
-  prove F64(square) * 1.00000000000001 < (root + 0.4) * (root + 0.4)
-  prove (root + 0.4) * (root + 0.4) < F64(nearest + 1) * F64(nearest + 1)
 }
 
 // Returns part * fine_one / sine, rounded toward 0.

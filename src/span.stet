@@ -128,12 +128,10 @@ inline fn level_ends(
 
     prove not is_filled_at(cells, cell, axis, size[axis])
     (low, high) = ends_in(row, first, cell[axis])
-    prove size[axis] >= end or not has_bit(row, size[axis] - first)
     prove high <= size[axis] and is_unbroken(cells, cell, axis, low, high)
     if size[axis] <= piece { return (low, high) }
   } else {
     prove is_unbroken(cells, cell, axis, low, high)
-    prove is_filled_at(cells, cell, axis, high - 1)
   }
 
   prove first % 8 == 0
@@ -141,7 +139,6 @@ inline fn level_ends(
     and 0 <= first <= low <= cell[axis] < high <= min(end, size[axis])
   prove is_unbroken(cells, cell, axis, low, high)
   prove low == first or not is_filled_at(cells, cell, axis, low - 1)
-  prove high == end or not is_filled_at(cells, cell, axis, high)
   if (low == first) & (low > 0) {
     low = far_low(cells, full, size, cell, axis, (first >> 3) - 1)
   }

@@ -127,14 +127,9 @@ inline fn leads_on(frame: Frame, axis: Axis) -> ([Lead; 64], [u16; 64], Width) {
   width: FineWidth = x_slope + y_slope + z_slope
   var leads = [Lead(0); 64], fine_leads = [u16(0); 64]
   for k in 0..64 {
-    invariant every bit in 0..k {
-      0 <= exact_lead(frame, axis, bit) - fine_leads[bit] * (1 << 18) <= 9 << 18
-        and leads[bit] == fine_leads[bit] >> 7
-    }
-
     lead = x_layers[k] * x_slope + y_layers[k] * y_slope + z_layers[k] * z_slope
     proof {
-      unfold exact_lead(frame, axis, k)
+      // Layers are counted from the side that's lowest along the axis.
       prove x_layers[k] == if x < 0 { 3 - (k & 3) } else { k & 3 }
       prove y_layers[k] == if y < 0 { 3 - ((k >> 2) & 3) } else { (k >> 2) & 3 }
       prove z_layers[k] == if z < 0 { 3 - (k >> 4) } else { k >> 4 }
@@ -155,7 +150,7 @@ proof fn lead_is_close(exact: Int, layer: Int, from_low: Int, rounded: Int) {
   require 0 <= layer < 4,
     from_low == if exact < 0 { 3 - layer } else { layer },
     rounded == exact.abs() >> 18
-  claim 0 <= lead_along(exact, layer) - from_low * rounded * (1 << 18) <= 3 << 18 by { cases layer }
+  claim 0 <= lead_along(exact, layer) - from_low * rounded * (1 << 18) <= 3 << 18
 }
 
 type FineWidth = u16 where 4090 <= it <= 7100
@@ -191,11 +186,7 @@ pub spec fn Stencil.spans(self, low: [Int; 3], bit: Bit, axis: Axis, layer: Int)
 proof fn cube_is_placed(frame: Frame, first: [Int; 3], side: Int, bit: Bit, axis: Axis) {
   require is_small(first), side == 1 or side == 4
   claim frame.low(cube_of(first, side, bit), side, axis)
-      == frame.low(first, 4 * side, axis) + side * exact_lead(frame, axis, bit) by {
-    cases side == 1
-  }
-
-  unfold exact_lead(frame, axis, bit)
+    == frame.low(first, 4 * side, axis) + side * exact_lead(frame, axis, bit)
 }
 
 // Every rounding widens a cube's box.
@@ -210,7 +201,7 @@ pub proof fn Stencil.box_has_cube(
 ) {
   require @is_block_low(low, first, side), side == 1 or side == 4
   require @frame.reaches_layer(cube_of(first, side, bit), side, axis, layer)
-  claim @spans(low, bit, axis, if side == 1 { layer } else { layer >> 2 }) by { cases side == 1 }
+  claim @spans(low, bit, axis, if side == 1 { layer } else { layer >> 2 })
   claim 0 <= (if side == 1 { layer } else { layer >> 2 }) - (low[axis] >> 5) < 8
   claim if side == 4 {
     8 * layer - @widths[axis] <= low[axis] + @leads[axis][bit] < 8 * layer + 8
@@ -224,21 +215,7 @@ pub proof fn brick_has_cell(frame: Frame, first: [Int; 3], bit: Bit, other: [Int
   require is_small(first), frame.reaches(cube_of(first, 1, bit), 1, other)
   claim frame.reaches(first, 4, other)
 
-  prove every axis in 0..3 { 0 <= exact_lead(frame, axis, bit) <= 3 * frame.width(axis) } by {
-    unfold exact_lead(frame, axis, bit)
-    lead_is_short(frame.axes[0][axis], bit & 3)
-    lead_is_short(frame.axes[1][axis], (bit >> 2) & 3)
-    lead_is_short(frame.axes[2][axis], bit >> 4)
-  }
-
-  cube_is_placed(frame, first, 1, bit, 0)
-  cube_is_placed(frame, first, 1, bit, 1)
-  cube_is_placed(frame, first, 1, bit, 2)
-}
-
-proof fn lead_is_short(slope: Int, layer: Int) {
-  require 0 <= layer < 4
-  claim 0 <= lead_along(slope, layer) <= 3 * slope.abs() by { cases layer }
+  prove every axis in 0..3 { 0 <= exact_lead(frame, axis, bit) <= 3 * frame.width(axis) }
 }
 
 // The low bound of the sector that begins at a cell.
@@ -280,6 +257,7 @@ pub inline fn Stencil.brick_low(
   proved require @is_sector_low(sector, first), is_small(cube_of(first, 4, bit))
   claim @is_block_low(result, cube_of(first, 4, bit), 1)
 
+  // On each axis, a brick's bound is its sector's and the brick's lead.
   proof {
     cube_is_placed(@frame, first, 4, bit, 0)
     cube_is_placed(@frame, first, 4, bit, 1)
@@ -322,10 +300,6 @@ pub inline fn Stencil.within_region(
     @leads_between(1, u8(least[1]), u8(too_far[1])),
     @leads_between(2, u8(least[2]), u8(too_far[2])),
   )
-  prove every bit in 0..64 {
-    has_bit(x & y & z, bit) == (has_bit(x, bit) and has_bit(y, bit) and has_bit(z, bit))
-  }
-
   x & y & z
 }
 
@@ -378,21 +352,12 @@ inline fn squares_of(window: Window) -> Rows {
 
   var pairs = [Tile(0); 8], stacked = [Tile(0); 8]
   for k in 0..8 { pairs[k] = window[k] | (window[k] >> 8) }
-  prove every y in 0..8, bit in 0..64 {
-    has_bit(pairs[y], bit) == (has_bit(window[y], bit) or has_bit(window[y], bit + 8))
-  }
-
   for k in 0..8 { stacked[k] = pairs[k] | pairs[(k + 1) % 8] }
   prove every y in 0..7, bit in 0..64 {
     has_bit(stacked[y], bit) == (has_bit(pairs[y], bit) or has_bit(pairs[y + 1], bit))
   }
 
-  rows = rows_of(stacked)
-  prove every x in 0..8, y in 0..7, z in 0..7 {
-    has_bit(rows[8 * y + z], x) == has_bit(stacked[y], x + 8 * z)
-  }
-
-  rows
+  rows_of(stacked)
 }
 
 spec fn are_squares(squares: Rows, window: Window) -> Bool {

@@ -194,11 +194,8 @@ simd fn Touches.add_hits(
 
   placement = Placement.new(frame)
   for hit in hits {
-    invariant @are_queued(queue, queue.size, pair)
-
     var cells = hit.cells
     while cells != 0 {
-      invariant @are_queued(queue, queue.size, pair)
       invariant every bit in 0..64 {
         if has_bit(cells, bit) { has_bit(hit.cells, bit) }
       }
@@ -286,26 +283,9 @@ inline fn place_cell(
   proof unfold hit.is_placed(probe, target, placement.frame)
   placed = placement.cube(cell)
   (first, start) = (placed.first, hit.target_start)
-  prove every near: Bit {
-    if near == middle or has_bit(placed.reached, near) {
-      every axis in 0..3 { 0 <= placed.cell_at(near)[axis] - start[axis] < 8 }
-    }
-  }
-
   prove every axis in 0..3 { 0 <= placed.cell_at(middle)[axis] - start[axis] < 8 }
   proof cover.three_layers_are_in_reach(placed.reached)
   around = neighborhood(hit.target, first[0] - start[0], first[1] - start[1], first[2] - start[2])
-  prove every near: Bit {
-    if has_bit(placed.reached, near) { has_bit(around, near) == target.has(placed.cell_at(near)) }
-  } by {
-    cell_near = placed.cell_at(near)
-    prove has_bit(around, near) == window.is_set(
-      hit.target,
-      cell_near[0] - start[0],
-      cell_near[1] - start[1],
-      cell_near[2] - start[2],
-    )
-  }
 
   (placed, around & placed.reached)
 }
@@ -352,8 +332,6 @@ proof fn block_is_beside(meeting: Meeting, pair: Pair, placed: Cube, block: Soli
       and block.first >> 4 <= k <= block.last >> 4
     prove block.has(i + 4 * j + 16 * k) and placed.cell_at(i + 4 * j + 16 * k) == moved
   }
-
-  unfold meeting.is_beside_all(pair, low, high)
 }
 
 // Queues the last meeting's edges, from each of the tips that are wanted.
@@ -382,7 +360,6 @@ inline fn Touches.add_edges(
     queue.meetings[lane] = @meetings.size - 1
     queue.is_vertex[lane] = (outside >> tip) & 1 == 0
     queue.size = (lane + 1) % batch_size
-    prove @are_queued(queue, lane + 1, pair)
     if queue.size == 0 { @flush(edit queue, batch_size, pair) }
   }
 }
@@ -416,7 +393,6 @@ simd fn Touches.flush(edit self, edit queue: Queue, count: Int, pair: ProofOnly<
   var left = u64(queue.segments.clip()) & ((u64(1) << count) - 1)
   var confirmed = queue.confirmed, latest = queue.latest, seen = queue.seen
   while left != 0 {
-    invariant @are_in(pair, confirmed) and @has_moved(confirmed, latest)
     invariant @meetings.size == old @meetings.size
       and every i in max(latest, 0)..@meetings.size { @meetings[i] == (old @meetings)[i] }
     invariant every k in 0..64 {
@@ -433,7 +409,6 @@ simd fn Touches.flush(edit self, edit queue: Queue, count: Int, pair: ProofOnly<
     // Points seldom repeat, so the list is searched only if one like this has been seen.
     (x, y, z) =
       (queue.segments.from[0][lane], queue.segments.from[1][lane], queue.segments.from[2][lane])
-    prove @are_in(pair, confirmed) and @has_moved(confirmed, latest)
     prove @meetings[latest].is_beside(pair, [x, y, z]) by {
       unfold @meetings[latest].is_beside_all(
         pair,

@@ -47,8 +47,6 @@ pub simd fn trim(spots: [Spot], origin: Origin, limit: Limit) -> List<Contact> {
 
   var outline = [spots[deepest].point; outline_size], latest = deepest
   while kept.size < limit and not batches.is_empty() {
-    invariant are_numbered(batches, spots.size) and 0 <= latest < spots.size
-
     latest = choose_next(edit batches, spots[latest], outline, kept.size, proof_only(spots.size))
       else break
     if kept.size < outline_size { outline[kept.size] = spots[latest].point }
@@ -70,10 +68,6 @@ inline fn rivals_of(kept: Spot, spots: [Spot]) -> List<Batch> {
 
   var batches = List<Batch>(), count: Size = 0
   for number, spot in spots {
-    invariant count <= number
-      and batches.size == (count + 7) >> 3
-      and are_numbered(batches, spots.size)
-
     (gap, is_alike) = compare(spot.point, spot.normal, kept)
     if is_alike & (gap < spacing) { continue }
     if count == 0 { batches.reserve_exact((spots.size - number + 7) >> 3) }
@@ -133,8 +127,6 @@ simd fn choose_next(
     }
 
     for k in 0..8 {
-      invariant every number in best_numbers { 0 <= number < spot_count }
-
       (distance, is_alike) = compare(
         batch.point(k),
         [batch.normals[0][k], batch.normals[1][k], batch.normals[2][k]],

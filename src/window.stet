@@ -46,7 +46,7 @@ pub inline fn slide(square: [Tile; 4], x: Offset, z: Offset) -> Tile {
   }
 
   (from_x, from_z) = (files_from[x], Tile.max_value() <<% (8 * z))
-  prove every bit in 0..64 { has_bit(from_x, bit) == (bit & 7 >= x) } by { cases x }
+  prove every bit in 0..64 { has_bit(from_x, bit) == (bit & 7 >= x) }
   prove every bit in 0..64 { has_bit(from_z, bit) == (bit >> 3 >= z) }
   merged =
     choose(from_z, choose(from_x, square[0], square[1]), choose(from_x, square[2], square[3]))

@@ -111,17 +111,11 @@ spec fn is_well_inside(at: F32, slope: F32, side: Int, distance: F32) -> Bool {
 proof fn rising_edge_is_kept(at: F32, slope: F32, side: Int, distance: F32) {
   require 1e-13 <= slope <= 1.001, is_well_inside(at, slope, side, distance)
   claim crossing(at, 1.0 / slope, side).0 <= distance <= crossing(at, 1.0 / slope, side).1
-
-  prove (-2.0 * margin - at) * (1.0 / slope) <= distance
-  prove (F32(side) + 2.0 * margin - at) * (1.0 / slope) >= distance
 }
 
 proof fn falling_edge_is_kept(at: F32, slope: F32, side: Int, distance: F32) {
   require -1.001 <= slope <= -1e-13, is_well_inside(at, slope, side, distance)
   claim crossing(at, 1.0 / slope, side).0 <= distance <= crossing(at, 1.0 / slope, side).1
-
-  prove (-2.0 * margin - at) * (1.0 / slope) >= distance
-  prove (F32(side) + 2.0 * margin - at) * (1.0 / slope) <= distance
 }
 
 proof fn reach_is_close(at: F32, slope: F32, enters: F32, leaves: F32, distance: F32) {
@@ -130,6 +124,6 @@ proof fn reach_is_close(at: F32, slope: F32, enters: F32, leaves: F32, distance:
   spec truly = F64(at) + F64(distance) * F64(slope)
   claim F64(reach(at, slope, enters, leaves).0).abs() <= 1e5
     and F64(reach(at, slope, enters, leaves).1).abs() <= 1e5
-  claim F64(reach(at, slope, enters, leaves).0) >= -truly - 0.006 by { cases slope >= 0.0 }
-  claim F64(reach(at, slope, enters, leaves).1) >= truly - 0.006 by { cases slope >= 0.0 }
+  claim F64(reach(at, slope, enters, leaves).0) >= -truly - 0.006
+  claim F64(reach(at, slope, enters, leaves).1) >= truly - 0.006
 }
