@@ -1,6 +1,6 @@
-// Laws about several calls, which `stet prove` proves for all of their arguments.
+// Laws about the public calls, which `stet prove` proves for all of their arguments.
 
-import ./voxeltouch { Body, BodyError, Cell }
+import ./voxeltouch { Body, BodyError, Cell, Pose, PoseError, Quaternion, Vector }
 
 // However two bodies came by the same cells, each cell has the same class in both.
 pub proof fn history_changes_no_class(edited: Body, rebuilt: Body, cell: Cell) {
@@ -16,4 +16,21 @@ pub fn filled_by_stores_what_it_is_told(size: [Int; 3], cells: Set<Cell>, cell: 
 
   is_inside = 3.all_below(axis => 0 <= cell[axis] < size[axis])
   Body.filled_by(size, other => cells.has(other)).has(cell) == (is_inside and cells.has(cell))
+}
+
+// These two give the limits in numbers, and share no constant or check with the code.
+pub fn a_body_in_range_is_made(size: [Int; 3], cell: Cell) -> Body fails BodyError {
+  claim succeeds == every axis in 0..3 { 0 <= cell[axis] < size[axis] <= 4096 }
+
+  Body.new(size, [cell])
+}
+
+pub fn a_pose_in_range_is_made(position: Vector, rotation: Quaternion, pivot: Vector) -> Pose
+    fails PoseError {
+  claim succeeds
+    == ((every n in position { -(1 << 60) <= n <= 1 << 60 })
+      and (every n in pivot { -(1 << 28) <= n <= 1 << 28 })
+      and (rotation.w != 0 or rotation.x != 0 or rotation.y != 0 or rotation.z != 0))
+
+  Pose.new(position, rotation, pivot)
 }
