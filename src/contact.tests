@@ -160,6 +160,15 @@ test "a box that's deep in a floor keeps its depth while it grazes a wall" {
   expect contacts.any(c => c.normal == [one, 0, 0] and c.depth == 100)
 }
 
+test "a box that's pressed into the corner of a room is pushed back into the room" {
+  depth = each(4 * tenth, 6 * tenth, 9 * tenth, 2 * one, 3 * one)
+  room = Body.filled_by([30, 30, 30], ([x, y, _]) => x < 12 or y < 14)
+  pose = Pose.new([12 * one - depth, 14 * one - depth, 13 * one])
+  contacts = find_all(room, Pose.new([0; 3]), solid([4, 4, 4]), pose)
+  expect Set.of(contacts.map(c => (c.normal, c.depth)))
+    == Set.of([([one, 0, 0], depth), (up, depth)])
+}
+
 // Shakes a small body down into the hollows of a rough slope, and takes back each step that
 // touches.
 test "a light touch never gets a deep contact" (seed: u32) {
