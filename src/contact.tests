@@ -190,3 +190,34 @@ test "a light touch never gets a deep contact" (seed: u32) {
     if not contacts.is_empty() { piece.position = clear }
   }
 }
+
+// Ground with a pit that fits a grid of this size, and a few more cells missing. The pit is open on
+// some sides, which makes a socket, a trench, a ledge or the corner of a room.
+fn ground_around(edit rng: Rng, size: [Int; 3], thickness: Int) -> Body {
+  is_open = List.filled_by(3, _ => rng.chance(0.5))
+  roughness = [0.0, 0.0, 0.02, 0.2][rng.below(4)]
+  Body.filled_by(plus(size, [2 * thickness; 3]), cell => {
+    is_in_pit = 3.all_below(axis => {
+      thickness <= cell[axis] and (is_open[axis] or cell[axis] < thickness + size[axis])
+    })
+
+    not is_in_pit and not rng.chance(roughness)
+  })
+}
+
+// Taking the step back would part the bodies, so they overlap by no more than its length.
+test "after a step of up to a cell into a pit's walls, no contact is twice that deep" (seed: u32) {
+  var rng = random.new(seed)
+  (piece, thickness, slack) = (random_placed(edit rng, 4), 1 + rng.below(6), rng.below(2))
+  (body, ground) = (piece.body(), ground_around(edit rng, plus(piece.size, [slack; 3]), thickness))
+  ground_pose = Pose.new([-thickness * one; 3])
+  for _ in 0..20 {
+    // With slack, the piece starts a tenth of a cell from the walls, and is tilted by less.
+    tilts = List.filled_by(3, _ => i32(slack * rng.between(-4, 4)))
+    rotation = Quaternion { w: 1000, x: tilts[0], y: tilts[1], z: tilts[2] }
+    distance = rng.between(tenth, one)
+    pose = Pose.new(plus([slack * tenth; 3], random_step(edit rng, -0.7, distance)), rotation)
+    contacts = find_all(ground, ground_pose, body, pose) + find_all(body, pose, ground, ground_pose)
+    expect contacts.all(contact => contact.depth <= 2 * (distance + 2 * tolerance))
+  }
+}
