@@ -68,8 +68,8 @@ test "the same poses give the same integers as they always have" {
     }
   }
 
-  expect "{count} {geometry.hex(16)}" == "1776 18f69d666723c84b"
-  expect everything.hex(16) == "8be67bd6f2a8b04c"
+  expect "{count} {geometry.hex(16)}" == "1775 d77162ffc41f5beb"
+  expect everything.hex(16) == "6da9b476e6613832"
 }
 
 fn mix(edit digest: u64, parts: [Vector]) {

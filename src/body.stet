@@ -8,7 +8,7 @@ import ./grid { Grid, Side, max_side }
 import ./overlap { Region }
 import ./scan
 import ./span { Block }
-import ./window { Tile, Window }
+import ./window { Offset, Tile, Window }
 
 // A cell's x, y and z. The cell is the cube that reaches from there to one more on each axis.
 pub type Cell = [Int; 3]
@@ -243,6 +243,26 @@ internal simd fn Body.span(self, cell: Cell) -> Block {
 
   span.span(@cells, @full_tiles, @sides(), [cell[0], cell[1], cell[2]])
 }
+
+// Whether a filled cell's span is all filled, as far as `radius` cells from it on each axis.
+internal simd fn Body.is_span_solid_near(self, cell: Cell, radius: Radius) -> Bool {
+  proved require @has(cell)
+
+  Block { low, size } = @span(cell)
+  start = [cell[0] - max_radius, cell[1] - max_radius, cell[2] - max_radius]
+  var first = [Offset(0); 3], last = [Offset(0); 3]
+  for axis in 0..3 {
+    first[axis] = max(cell[axis] - radius, low[axis]) - start[axis]
+    last[axis] = min(cell[axis] + radius, Int(low[axis]) + size[axis] - 1) - start[axis]
+  }
+
+  window.is_solid(@cell_window(start), first, last)
+}
+
+// The cells within this many of one fit in a window.
+internal const max_radius = 3
+
+internal type Radius = Int where 0 <= it <= max_radius
 
 inline fn Body.sides(self) -> [Side; 3] { [@size[0], @size[1], @size[2]] }
 

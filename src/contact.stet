@@ -6,7 +6,7 @@
 import ./body { Body, Cell }
 import ./brick
 import ./cube { tolerance }
-import ./fixed { Direction, Vector, combine, minus, one, plus, round_fine }
+import ./fixed { Direction, Vector, combine, half, minus, one, plus, round_fine }
 import ./frame { Frames }
 import ./grid { max_side }
 import ./pose { Origin, Pose }
@@ -142,7 +142,7 @@ pub simd fn find_spots(
 
   separator = Separator.new(frames.second_in_first)
   partings = part_all(found.meetings, first, second, separator, first_pose)
-  spots_of(found, partings, separator, first_pose, second_pose, pair)
+  spots_of(found, partings, separator, first, first_pose, second, second_pose)
 }
 
 spec fn are_partings(partings: [Parting], meetings: [Meeting]) -> Bool {
@@ -222,10 +222,12 @@ simd fn spots_of(
   found: Touches,
   partings: [Parting],
   separator: Separator,
+  first: Body,
   first_pose: Pose,
+  second: Body,
   second_pose: Pose,
-  pair: ProofOnly<Pair>,
 ) -> List<Spot> {
+  spec pair = Pair { first, second }
   proved require found.are_in(pair, found.meetings.size), are_partings(partings, found.meetings)
   claim every spot in result { pair.has_both(spot.cells) }
 
@@ -242,7 +244,7 @@ simd fn spots_of(
   for touch in touches {
     parting = partings[touch.meeting]
     depth = i32(parting.face.depth_of(touch))
-    if is_hidden(parting, depth, shortest, least, separator) {
+    if is_hidden(parting, depth, shortest, least, separator, first, second) {
       depths.push(hidden)
     } else {
       depths.push(depth)
@@ -291,25 +293,34 @@ inline fn to_reach(n: Int) -> Reach {
 
 // A body that presses into a hollow also grazes the cells that are hidden behind its walls. Their
 // spans run on past the hollow, so their way out looks long, though the walls' own short pushes
-// clear them too. So a touch is hidden if a push of less than half its depth parts its two cells. A
-// buried cell is no graze, and nothing hides the shortest push of all, so bodies that touch always
-// keep a contact.
+// clear them too. So a touch is hidden if a push of less than half its depth parts its two cells.
+// Nothing hides the shortest push of all, so bodies that touch always keep a contact.
 inline fn is_hidden(
   parting: Parting,
   depth: i32,
   shortest: Distances,
   least: i32,
   separator: Separator,
+  first: Body,
+  second: Body,
 ) -> Bool {
-  bound = min(Int(parting.distance), ((Int(depth) + 1) >> 1) - tolerance)
-  if least >= bound or parting.is_buried { return false }
-  separator.any_parts(
-    block_of(parting.cells[0]),
-    block_of(parting.cells[1]),
-    i32((Int(depth) + 1) >> 1),
-    shortest,
-    i32(bound),
-  )
+  proved require Pair { first, second }.has_both(parting.cells)
+
+  limit = i32((Int(depth) + 1) >> 1)
+  bound = min(Int(parting.distance), Int(limit) - tolerance)
+  if least >= bound { return false }
+  [a, b] = parting.cells
+  if not separator.any_parts(block_of(a), block_of(b), limit, shortest, i32(bound)) { return false }
+  if not parting.is_buried { return true }
+
+  // A cell that's deep in solid ground would only be pushed into the next. So a buried one is
+  // hidden only if the hollow is about as near as the push is long.
+  radius = ((Int(limit) + half) / one).clamp(0, body.max_radius)
+  if parting.is_in_first {
+    not first.is_span_solid_near(cell_of(a), radius)
+  } else {
+    not second.is_span_solid_near(cell_of(b), radius)
+  }
 }
 
 inline fn block_of(place: Place) -> Block {

@@ -104,6 +104,27 @@ pub inline fn inner_brick(window: Window) -> Brick {
   masks.bitmask_x64(k => found[k] != 0)
 }
 
+// Whether a window has every cell from `first` to `last`, including both.
+pub inline fn is_solid(window: Window, first: [Offset; 3], last: [Offset; 3]) -> Bool {
+  claim result == every x in first[0]..=last[0], y in first[1]..=last[1], z in first[2]..=last[2] {
+    is_set(window, x, y, z)
+  }
+
+  wanted = rectangle(first[0], last[0], first[2], last[2])
+  (last[1] + 1).all_below(y => y < first[1] or wanted & ~window[y] == 0)
+}
+
+inline fn rectangle(first_x: Offset, last_x: Offset, first_z: Offset, last_z: Offset) -> Tile {
+  claim every bit in 0..64 {
+    has_bit(result, bit) == (first_x <= bit & 7 <= last_x and first_z <= bit >> 3 <= last_z)
+  } by bits
+
+  row = (Tile(0xff) << first_x) & (Tile(0xff) >> (7 - last_x))
+  (row *% first_file)
+    & (Tile.max_value() <<% (8 * first_z))
+    & (Tile.max_value() >> (56 - 8 * last_z))
+}
+
 // The 3 by 3 by 3 cells that begin at a cell of a window or just before it, in the first three
 // layers of a brick. Any that are outside the window mean nothing, since it wraps around.
 pub inline fn neighborhood(window: Window, x: Int, y: Int, z: Int) -> Brick {

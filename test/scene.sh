@@ -10,5 +10,5 @@ for flag in "" --no-avx512; do
   "$work/scene" plan "$work/plan" --short
   found=$("$work/scene" play "$work/plan")
   echo "$found"
-  test "$found" = "10404 touching, 22236 contacts, 4176 broken, digest 431db425da8879ba"
+  test "$found" = "10404 touching, 22240 contacts, 4176 broken, digest b82b7dbcacba0a8d"
 done

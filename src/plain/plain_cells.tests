@@ -43,3 +43,12 @@ pub fn span_of(body: Body, cell: Cell) -> Block {
 
   span
 }
+
+// Whether a filled cell's span is all filled, as far as `radius` cells from it on each axis.
+pub fn is_span_solid_near(body: Body, cell: Cell, radius: Int) -> Bool {
+  span = span_of(body, cell)
+  all_cells([2 * radius + 1; 3]).all(step => {
+    near = plus(minus(cell, [radius; 3]), step)
+    body.has(near) or not 3.all_below(axis => span.low[axis] <= near[axis] < span.high[axis])
+  })
+}

@@ -3,8 +3,8 @@
 
 import ../body { Body, Cell }
 import ../contact { Contact }
-import ../fixed { Direction, Vector, combine, one, plus, round_fine, times }
-import ./plain_cells { Block, sharp_cells, span_of }
+import ../fixed { Direction, Vector, combine, half, one, plus, round_fine, times }
+import ./plain_cells { Block, is_span_solid_near, sharp_cells, span_of }
 import ./plain_pose { Pose, unsigned }
 import ./plain_separation { Push, Separator, way_count }
 import ./plain_touch { Placement, Touch, tolerance }
@@ -35,7 +35,7 @@ pub fn find_all(first: Body, first_pose: Pose, second: Body, second_pose: Pose) 
   candidates.reserve(in_first.size + in_second.size)
   add_candidates(edit candidates, first, second, separator, :first, in_first)
   add_candidates(edit candidates, first, second, separator, :second, in_second)
-  drop_hidden(edit candidates, separator)
+  drop_hidden(edit candidates, first, second, separator)
   drop_waterline(edit candidates)
 
   candidates.map(candidate => {
@@ -126,7 +126,7 @@ inline fn depth_in(block: Block, point: Vector, outward: Direction) -> Int {
 // A body that presses into a hollow also grazes the cells that are hidden behind its walls. Their
 // spans run on past the hollow, so their way out looks long, though the walls' own short pushes
 // clear them too.
-fn drop_hidden(edit candidates: List<Candidate>, separator: Separator) {
+fn drop_hidden(edit candidates: List<Candidate>, first: Body, second: Body, separator: Separator) {
   var shortest = List<Push>()
   for Candidate { push, .. } in candidates {
     if edit shortest.first_where(known => known.way == push.way) is some(known) {
@@ -137,14 +137,16 @@ fn drop_hidden(edit candidates: List<Candidate>, separator: Separator) {
   }
 
   shortest.sort_by(push => push.distance)
-  candidates.retain(candidate => not is_hidden(candidate, shortest, separator))
+  candidates.retain(candidate => {
+    not is_cleared(candidate, shortest, separator) or is_in_solid_ground(candidate, first, second)
+  })
 }
 
-// Whether a push that's less than half a candidate's depth parts its two cells. A buried cell is
-// no graze, and nothing hides the shortest push of all, so bodies that touch always keep a contact.
-inline fn is_hidden(candidate: Candidate, shortest_first: [Push], separator: Separator) -> Bool {
+// Whether a push that's less than half a candidate's depth parts its two cells. Nothing clears the
+// shortest push of all, so bodies that touch always keep a contact.
+inline fn is_cleared(candidate: Candidate, shortest_first: [Push], separator: Separator) -> Bool {
   bound = min(candidate.push.distance, (candidate.depth + 1) / 2 - tolerance)
-  if candidate.is_buried or shortest_first[0].distance >= bound { return false }
+  if shortest_first[0].distance >= bound { return false }
   layout = separator.layout(block_of(candidate.first_cell), block_of(candidate.second_cell))
   for push in shortest_first {
     if push.distance >= bound { break }
@@ -152,6 +154,16 @@ inline fn is_hidden(candidate: Candidate, shortest_first: [Push], separator: Sep
   }
 
   false
+}
+
+// Whether a candidate is buried, with no hollow within half its depth, or three cells if that's
+// less.
+fn is_in_solid_ground(candidate: Candidate, first: Body, second: Body) -> Bool {
+  radius = min(((candidate.depth + 1) / 2 + half) / one, 3)
+  candidate.is_buried and match candidate.target {
+    :first => is_span_solid_near(first, candidate.first_cell, radius)
+    :second => is_span_solid_near(second, candidate.second_cell, radius)
+  }
 }
 
 inline fn block_of(cell: Cell) -> Block { Block { low: cell, high: plus(cell, [1; 3]) } }
