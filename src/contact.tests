@@ -169,6 +169,25 @@ test "a box that's pressed into the corner of a room is pushed back into the roo
     == Set.of([([one, 0, 0], depth), (up, depth)])
 }
 
+// Its lowest vertex is at the given height.
+fn standing_box(size: [Int; 3], rotation: Quaternion, x: Int, height: Int, z: Int) -> Placed {
+  box = Placed { size, cells: all_cells(size), position: [0; 3], rotation }
+  vertices =
+    all_cells([2; 3]).map(([i, j, k]) => times([i * size[0], j * size[1], k * size[2]], one))
+  pose = box.pose()
+  lowest = vertices.map(vertex => pose.to_world(vertex)[1]).min() else panic("a box has vertices")
+  Placed { ..box, position: [x, height - lowest, z] }
+}
+
+test "a tilted box that has sunk into a floor keeps its depth while it grazes a lone cell" {
+  rotation = Quaternion { w: 7, x: -3, y: -5, z: -9 }
+  box = standing_box([4, 4, 4], rotation, 5 * one + 9 * tenth, one - 3 * tenth, 5 * one + 3 * tenth)
+  room = Body.filled_by([12, 8, 12], cell => cell[1] == 0 or cell == [7, 2, 2])
+  contacts = find_all(room, Pose.new([0; 3]), box.body(), box.pose())
+  expect contacts.any(contact => contact.first_cell == [7, 2, 2])
+  expect (deepest(contacts).normal, deepest(contacts).depth) == (up, 3 * tenth)
+}
+
 // Shakes a small body down into the hollows of a rough slope, and takes back each step that
 // touches.
 test "a light touch never gets a deep contact" (seed: u32) {
