@@ -188,6 +188,33 @@ test "a tilted box that has sunk into a floor keeps its depth while it grazes a 
   expect (deepest(contacts).normal, deepest(contacts).depth) == (up, 3 * tenth)
 }
 
+// The floor is the lowest layer, and nothing stands on it. From two layers up there's clutter, less
+// the cells that the box would do more than graze.
+test "a box that has sunk into a floor keeps its depth, whatever else it grazes" (seed: u32) {
+  var rng = random.new(seed)
+  for _ in 0..10 {
+    (size, depth) = (plus(samples.random_size(edit rng, 4), [1; 3]), rng.between(tenth, half))
+    parts = List.filled_by(3, _ => i32(rng.between(-1000, 1000)))
+    rotation = Quaternion { w: 500, x: parts[0], y: parts[1], z: parts[2] }
+    box = standing_box(size, rotation, rng.below(one), -depth, rng.below(one))
+    grid = Placed {
+      size: [10, 6, 10],
+      cells: [],
+      position: [0, 2 * one, 0],
+      rotation: Quaternion {},
+    }
+
+    (whole, graze) = (box.cuboid([0; 3], size), F64(depth / 3) / 65_536.0)
+    room = Body.filled_by(grid.size, cell => {
+      cell[1] == 0 or (cell[1] >= 2 and overlap(grid.cuboid(cell, [1; 3]), whole) < graze)
+    })
+
+    (body, pose) = (box.body(), box.pose())
+    expect (deepest(find_all(room, grid.pose(), body, pose)).depth - depth).abs() <= 2 * tolerance
+    expect (deepest(find_all(body, pose, room, grid.pose())).depth - depth).abs() <= 2 * tolerance
+  }
+}
+
 // Shakes a small body down into the hollows of a rough slope, and takes back each step that
 // touches.
 test "a light touch never gets a deep contact" (seed: u32) {
