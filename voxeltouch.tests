@@ -68,8 +68,8 @@ test "the same poses give the same integers as they always have" {
     }
   }
 
-  expect "{count} {geometry.hex(16)}" == "1775 d77162ffc41f5beb"
-  expect everything.hex(16) == "6da9b476e6613832"
+  expect "{count} {geometry.hex(16)}" == "1779 5b98c35619bc3d7e"
+  expect everything.hex(16) == "e0c98939953d4d63"
 }
 
 fn mix(edit digest: u64, parts: [Vector]) {

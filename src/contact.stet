@@ -244,7 +244,8 @@ simd fn spots_of(
   for touch in touches {
     parting = partings[touch.meeting]
     depth = i32(parting.face.depth_of(touch))
-    if is_hidden(parting, depth, shortest, least, separator, first, second) {
+    if is_cleared(parting, depth, shortest, least, separator)
+        and not is_borne_out(parting, touch, depth, separator, first, second) {
       depths.push(hidden)
     } else {
       depths.push(depth)
@@ -293,34 +294,75 @@ inline fn to_reach(n: Int) -> Reach {
 
 // A body that presses into a hollow also grazes the cells that are hidden behind its walls. Their
 // spans run on past the hollow, so their way out looks long, though the walls' own short pushes
-// clear them too. So a touch is hidden if a push of less than half its depth parts its two cells.
-// Nothing hides the shortest push of all, so bodies that touch always keep a contact.
-inline fn is_hidden(
+// clear them too. So a touch may be hidden if a push of less than half its depth parts its two
+// cells. Nothing clears the shortest push of all, so bodies that touch always keep a contact.
+inline fn is_cleared(
   parting: Parting,
   depth: i32,
   shortest: Distances,
   least: i32,
   separator: Separator,
+) -> Bool {
+  bound = min(Int(parting.distance), half_of(depth) - tolerance)
+  least < bound
+    and separator.any_parts(
+      block_of(parting.cells[0]),
+      block_of(parting.cells[1]),
+      i32(half_of(depth)),
+      shortest,
+      i32(bound),
+    )
+}
+
+// A push that parts two cells may only move one into the other's neighbor. So a touch isn't hidden
+// if it's buried in solid ground, or if filled blocks through its cells overlap by half its depth.
+simd fn is_borne_out(
+  parting: Parting,
+  touch: Touch,
+  depth: i32,
+  separator: Separator,
   first: Body,
   second: Body,
 ) -> Bool {
-  proved require Pair { first, second }.has_both(parting.cells)
+  proved require first.has(cell_of(parting.cells[0])) and second.has(cell_of(parting.cells[1]))
+  proved require every n in touch.point { 0 <= n <= max_side * one }
 
-  limit = i32((Int(depth) + 1) >> 1)
-  bound = min(Int(parting.distance), Int(limit) - tolerance)
-  if least >= bound { return false }
   [a, b] = parting.cells
-  if not separator.any_parts(block_of(a), block_of(b), limit, shortest, i32(bound)) { return false }
-  if not parting.is_buried { return true }
+  if parting.is_buried {
+    radius = ((half_of(depth) + half) / one).clamp(0, body.max_radius)
+    is_solid = if parting.is_in_first {
+      first.is_span_solid_near(cell_of(a), radius)
+    } else {
+      second.is_span_solid_near(cell_of(b), radius)
+    }
 
-  // A cell that's deep in solid ground would only be pushed into the next. So a buried one is
-  // hidden only if the hollow is about as near as the push is long.
-  radius = ((Int(limit) + half) / one).clamp(0, body.max_radius)
-  if parting.is_in_first {
-    not first.is_span_solid_near(cell_of(a), radius)
-  } else {
-    not second.is_span_solid_near(cell_of(b), radius)
+    if is_solid { return true }
   }
+
+  first_rows = first.span(cell_of(a)).rows_through(block_of(a).low)
+  second_rows = second.span(cell_of(b)).rows_through(block_of(b).low)
+  least = half_of(depth)
+  if parting.is_in_first {
+    separator.any_overlap(with_reach(first_rows, a, touch), second_rows, least)
+  } else {
+    separator.any_overlap(first_rows, with_reach(second_rows, b, touch), least)
+  }
+}
+
+inline fn half_of(depth: i32) -> Int { (Int(depth) + 1) >> 1 }
+
+// Adds the block from the target's cell to the point, which is part of the one that was touched.
+inline fn with_reach(rows: [Block; 3], target: Place, touch: Touch) -> [Block; 4] {
+  proved require every n in touch.point { 0 <= n <= max_side * one }
+
+  var reach = block_of(target)
+  for axis, cell in cell_of(target) {
+    point = Int(touch.point[axis])
+    (low, high) = (min(cell, point / one), max(cell + 1, (point + one - 1) / one))
+    (reach.low[axis], reach.size[axis]) = (u16(low), u16(high - low))
+  }
+
+  [reach, rows[0], rows[1], rows[2]]
 }
 
 inline fn block_of(place: Place) -> Block {

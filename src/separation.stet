@@ -227,6 +227,17 @@ pub inline fn Separator.shortest_push(self, first: Block, second: Block) -> Push
   Push { way: best & (way_count - 1), distance: best >> 15 }
 }
 
+// Whether it takes a push of at least `least` to part some block of one list from one of the other.
+pub simd fn Separator.any_overlap(self, first: [Block], second: [Block], least: Int) -> Bool {
+  for a in first {
+    for b in second {
+      if @shortest_push(a, b).distance >= least { return true }
+    }
+  }
+
+  false
+}
+
 // How far a push has to go, with 15 more fractional bits, which are to be dropped.
 inline fn fine_overlap(widths: Int, offset: Int) -> Int { widths + ((fine_one / 2 - offset) >> 15) }
 

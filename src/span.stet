@@ -10,6 +10,17 @@ pub data Block { low: [Length; 3], size: [Length; 3] }
 
 pub type Length = u16 where it <= max_side
 
+// A block's three rows through one of its cells. Those of a span are filled, though the rest of it
+// may not be.
+pub inline fn Block.rows_through(self, cell: [Length; 3]) -> [Block; 3] {
+  [x, y, z] = cell
+  [
+    Block { low: [@low[0], y, z], size: [@size[0], 1, 1] },
+    Block { low: [x, @low[1], z], size: [1, @size[1], 1] },
+    Block { low: [x, y, @low[2]], size: [1, 1, @size[2]] },
+  ]
+}
+
 // The 32 cells of a row that are around a cell are read at once, which is all of most bodies' rows.
 const piece = 32
 

@@ -75,11 +75,13 @@ spec fn moved_toward(cell: Cell, point: [clip.Position; 3]) -> Cell {
   ]
 }
 
-// Whether the target's cell, once it's moved toward a point, is filled and is at or beside it.
+// Whether the target's cell, once it's moved toward a point, is filled and is at or beside it. The
+// point isn't outside the largest grid.
 pub spec fn Meeting.is_beside(self, pair: Pair, point: [clip.Position; 3]) -> Bool {
   moved = moved_toward(cell_of(@cells[@target]), point)
   pair.body(@target).has(moved) and every axis in 0..3 {
     (moved[axis] - 1) * one <= point[axis] <= (moved[axis] + 2) * one
+      and 0 <= point[axis] <= grid.max_side * one
   }
 }
 
@@ -317,6 +319,8 @@ proof fn block_is_beside(meeting: Meeting, pair: Pair, placed: Cube, block: Soli
   claim meeting.is_beside_all(pair, low_of(placed, block), high_of(placed, block))
 
   (low, high) = (low_of(placed, block), high_of(placed, block))
+  prove block.has(block.first) and pair.body(meeting.target).has(placed.cell_at(block.first))
+  prove block.has(block.last) and pair.body(meeting.target).has(placed.cell_at(block.last))
   prove every point: [clip.Position; 3] {
     if every axis in 0..3 { low[axis] <= point[axis] <= high[axis] } {
       meeting.is_beside(pair, point)

@@ -10,5 +10,5 @@ for flag in "" --no-avx512; do
   "$work/scene" plan "$work/plan" --short
   found=$("$work/scene" play "$work/plan")
   echo "$found"
-  test "$found" = "10404 touching, 22240 contacts, 4176 broken, digest b82b7dbcacba0a8d"
+  test "$found" = "10404 touching, 22236 contacts, 4176 broken, digest ec8e5c87e003be8f"
 done

@@ -52,3 +52,13 @@ pub fn is_span_solid_near(body: Body, cell: Cell, radius: Int) -> Bool {
     body.has(near) or not 3.all_below(axis => span.low[axis] <= near[axis] < span.high[axis])
   })
 }
+
+// The three unbroken rows through a filled cell.
+pub fn rows_through(body: Body, cell: Cell) -> List<Block> {
+  span = span_of(body, cell)
+  List.filled_by(3, axis => {
+    var row = Block { low: cell, high: plus(cell, [1; 3]) }
+    (row.low[axis], row.high[axis]) = (span.low[axis], span.high[axis])
+    row
+  })
+}

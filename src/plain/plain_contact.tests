@@ -4,7 +4,7 @@
 import ../body { Body, Cell }
 import ../contact { Contact }
 import ../fixed { Direction, Vector, combine, half, one, plus, round_fine, times }
-import ./plain_cells { Block, is_span_solid_near, sharp_cells, span_of }
+import ./plain_cells { Block, is_span_solid_near, rows_through, sharp_cells, span_of }
 import ./plain_pose { Pose, unsigned }
 import ./plain_separation { Push, Separator, way_count }
 import ./plain_touch { Placement, Touch, tolerance }
@@ -138,7 +138,9 @@ fn drop_hidden(edit candidates: List<Candidate>, first: Body, second: Body, sepa
 
   shortest.sort_by(push => push.distance)
   candidates.retain(candidate => {
-    not is_cleared(candidate, shortest, separator) or is_in_solid_ground(candidate, first, second)
+    not is_cleared(candidate, shortest, separator)
+      or is_in_solid_ground(candidate, first, second)
+      or is_borne_out(candidate, first, second, separator)
   })
 }
 
@@ -164,6 +166,29 @@ fn is_in_solid_ground(candidate: Candidate, first: Body, second: Body) -> Bool {
     :first => is_span_solid_near(first, candidate.first_cell, radius)
     :second => is_span_solid_near(second, candidate.second_cell, radius)
   }
+}
+
+// Whether filled blocks through a candidate's cells overlap by half its depth. They're the rows
+// through each, and the block that reaches from the target's to the point.
+fn is_borne_out(candidate: Candidate, first: Body, second: Body, separator: Separator) -> Bool {
+  Candidate { target, point, first_cell, second_cell, depth, .. } = candidate
+  var in_first = rows_through(first, first_cell), in_second = rows_through(second, second_cell)
+  match target {
+    :first => in_first.push(block_reaching(first_cell, point))
+    :second => in_second.push(block_reaching(second_cell, point))
+  }
+
+  in_first.any(a => in_second.any(b => 2 * separator.shortest_push(a, b).distance >= depth))
+}
+
+fn block_reaching(cell: Cell, point: Vector) -> Block {
+  var block = block_of(cell)
+  for axis in 0..3 {
+    while point[axis] < block.low[axis] * one { block.low[axis] -= 1 }
+    while point[axis] > block.high[axis] * one { block.high[axis] += 1 }
+  }
+
+  block
 }
 
 inline fn block_of(cell: Cell) -> Block { Block { low: cell, high: plus(cell, [1; 3]) } }
