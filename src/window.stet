@@ -111,7 +111,16 @@ pub inline fn is_solid(window: Window, first: [Offset; 3], last: [Offset; 3]) ->
   }
 
   wanted = rectangle(first[0], last[0], first[2], last[2])
-  (last[1] + 1).all_below(y => y < first[1] or wanted & ~window[y] == 0)
+  for y in first[1]..last[1] + 1 {
+    missing = wanted & ~window[y]
+    if missing != 0 {
+      spec bit = missing.trailing_zeros()
+      prove has_bit(wanted, bit) and not is_set(window, bit & 7, y, bit >> 3)
+      return false
+    }
+  }
+
+  true
 }
 
 inline fn rectangle(first_x: Offset, last_x: Offset, first_z: Offset, last_z: Offset) -> Tile {
