@@ -161,9 +161,10 @@ test "a box that's deep in a floor keeps its depth while it grazes a wall" {
 }
 
 test "a box that's pressed into the corner of a room is pushed back into the room" {
-  depth = each(4 * tenth, 6 * tenth, 9 * tenth, 2 * one, 3 * one)
-  room = Body.filled_by([30, 30, 30], ([x, y, _]) => x < 12 or y < 14)
-  pose = Pose.new([12 * one - depth, 14 * one - depth, 13 * one])
+  (wall, tenths) = each((12, 4), (12, 6), (12, 9), (12, 20), (12, 30), (2, 7), (1, 6))
+  depth = tenths * one / 10
+  room = Body.filled_by([30, 30, 30], ([x, y, _]) => x < wall or y < 14)
+  pose = Pose.new([wall * one - depth, 14 * one - depth, 13 * one])
   contacts = find_all(room, Pose.new([0; 3]), solid([4, 4, 4]), pose)
   expect Set.of(contacts.map(c => (c.normal, c.depth)))
     == Set.of([([one, 0, 0], depth), (up, depth)])
