@@ -170,6 +170,19 @@ test "a box that's pressed into the corner of a room is pushed back into the roo
     == Set.of([([one, 0, 0], depth), (up, depth)])
 }
 
+test "a box in a corner is pushed straight out of each wall, however thin they are" (seed: u32) {
+  var rng = random.new(seed)
+  walls = samples.random_size(edit rng, 4)
+  room = Body.filled_by([14; 3], cell => 3.any_below(axis => cell[axis] < walls[axis]))
+  box = solid(plus(samples.random_size(edit rng, 4), [2; 3]))
+  depths = [rng.between(-half, one), rng.between(tenth, one), rng.between(tenth, one)]
+  pose = Pose.new(minus(times(walls, one), depths))
+  ways_out = [([one, 0, 0], depths[0]), (up, depths[1]), ([0, 0, one], depths[2])]
+  for contact in find_all(room, Pose.new([0; 3]), box, pose) {
+    expect contact.depth == 0 or ways_out.has((contact.normal, contact.depth))
+  }
+}
+
 // Its lowest vertex is at the given height.
 fn standing_box(size: [Int; 3], rotation: Quaternion, x: Int, height: Int, z: Int) -> Placed {
   box = Placed { size, cells: all_cells(size), position: [0; 3], rotation }
