@@ -68,8 +68,8 @@ test "the same poses give the same integers as they always have" {
     }
   }
 
-  expect "{count} {geometry.hex(16)}" == "1779 5b98c35619bc3d7e"
-  expect everything.hex(16) == "e0c98939953d4d63"
+  expect "{count} {geometry.hex(16)}" == "1779 d6e5802d9f9d1fa8"
+  expect everything.hex(16) == "215ecf70eac10d0c"
 }
 
 fn mix(edit digest: u64, parts: [Vector]) {

@@ -244,8 +244,9 @@ simd fn spots_of(
   for touch in touches {
     parting = partings[touch.meeting]
     depth = i32(parting.face.depth_of(touch))
-    if is_cleared(parting, depth, shortest, least, separator)
-        and not is_borne_out(parting, touch, depth, separator, first, second) {
+    limit = parting.short_push(depth)
+    if is_cleared(parting, limit, shortest, least, separator)
+        and not is_borne_out(parting, touch, limit, separator, first, second) {
       depths.push(hidden)
     } else {
       depths.push(depth)
@@ -292,34 +293,40 @@ inline fn to_reach(n: Int) -> Reach {
   i32(n)
 }
 
+// A push that's less than this is much shorter than a touch's own way out. A buried one goes by its
+// whole push, since its point may be nearly through a thin wall.
+inline fn Parting.short_push(self, depth: i32) -> i32 {
+  i32((Int(if @is_buried { @distance } else { depth }) + 1) >> 1)
+}
+
 // A body that presses into a hollow also grazes the cells that are hidden behind its walls. Their
 // spans run on past the hollow, so their way out looks long, though the walls' own short pushes
-// clear them too. So a touch may be hidden if a push of less than half its depth parts its two
-// cells. Nothing clears the shortest push of all, so bodies that touch always keep a contact.
+// clear them too. So a touch may be hidden if a push of less than `limit` parts its two cells.
+// Nothing clears the shortest push of all, so bodies that touch always keep a contact.
 inline fn is_cleared(
   parting: Parting,
-  depth: i32,
+  limit: i32,
   shortest: Distances,
   least: i32,
   separator: Separator,
 ) -> Bool {
-  bound = min(Int(parting.distance), half_of(depth) - tolerance)
+  bound = min(Int(parting.distance), Int(limit) - tolerance)
   least < bound
     and separator.any_parts(
       block_of(parting.cells[0]),
       block_of(parting.cells[1]),
-      i32(half_of(depth)),
+      limit,
       shortest,
       i32(bound),
     )
 }
 
 // A push that parts two cells may only move one into the other's neighbor. So a touch isn't hidden
-// if it's buried in solid ground, or if filled blocks through its cells overlap by half its depth.
+// if it's buried in solid ground, or if filled blocks through its cells overlap by `limit`.
 simd fn is_borne_out(
   parting: Parting,
   touch: Touch,
-  depth: i32,
+  limit: i32,
   separator: Separator,
   first: Body,
   second: Body,
@@ -329,7 +336,7 @@ simd fn is_borne_out(
 
   [a, b] = parting.cells
   if parting.is_buried {
-    radius = ((half_of(depth) + half) / one).clamp(0, body.max_radius)
+    radius = ((Int(limit) + half) / one).clamp(0, body.max_radius)
     is_solid = if parting.is_in_first {
       first.is_span_solid_near(cell_of(a), radius)
     } else {
@@ -341,15 +348,12 @@ simd fn is_borne_out(
 
   first_rows = first.span(cell_of(a)).rows_through(block_of(a).low)
   second_rows = second.span(cell_of(b)).rows_through(block_of(b).low)
-  least = half_of(depth)
   if parting.is_in_first {
-    separator.any_overlap(with_reach(first_rows, a, touch), second_rows, least)
+    separator.any_overlap(with_reach(first_rows, a, touch), second_rows, limit)
   } else {
-    separator.any_overlap(first_rows, with_reach(second_rows, b, touch), least)
+    separator.any_overlap(first_rows, with_reach(second_rows, b, touch), limit)
   }
 }
-
-inline fn half_of(depth: i32) -> Int { (Int(depth) + 1) >> 1 }
 
 // Adds the block from the target's cell to the point, which is part of the one that was touched.
 inline fn with_reach(rows: [Block; 3], target: Place, touch: Touch) -> [Block; 4] {

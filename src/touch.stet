@@ -43,7 +43,7 @@ pub spec fn Pair.has_both(self, cells: [Place; 2]) -> Bool {
 
 // A cell of the probe that touches a solid block of the target. `cells` are the first body's and
 // the second's. The target's is in that block, as near to the probe's as any. `is_buried` means
-// that the center of the probe's cell is inside it.
+// that the center of the probe's cell is inside the target.
 pub data Meeting { cells: [Place; 2], target: Role, is_buried: Bool }
 
 // The point is either a vertex of the probe, or a place where one of its edges leaves the block.
@@ -258,7 +258,7 @@ inline fn Touches.add_cell(
     prove is_place(own) and cell_of(own) == [x, y, z]
     prove is_place(other) and cell_of(other) == placed.cell_at(seed)
     cells = [if target == 0 { other } else { own }, if target == 0 { own } else { other }]
-    meeting = Meeting { cells, target, is_buried: seed == middle }
+    meeting = Meeting { cells, target, is_buried: brick.has(nearby, middle) }
     proof block_is_beside(meeting, pair, placed, block, seed)
     @meetings.push(meeting)
     @add_edges(edit queue, placed, block, wanted, outside, pair)

@@ -144,41 +144,47 @@ fn drop_hidden(edit candidates: List<Candidate>, first: Body, second: Body, sepa
   })
 }
 
-// Whether a push that's less than half a candidate's depth parts its two cells. Nothing clears the
-// shortest push of all, so bodies that touch always keep a contact.
+// A push that's less than this is much shorter than a candidate's own way out.
+fn short_push(candidate: Candidate) -> Int {
+  ((if candidate.is_buried { candidate.push.distance } else { candidate.depth }) + 1) / 2
+}
+
+// Whether a short push parts a candidate's two cells. Nothing clears the shortest push of all, so
+// bodies that touch always keep a contact.
 inline fn is_cleared(candidate: Candidate, shortest_first: [Push], separator: Separator) -> Bool {
-  bound = min(candidate.push.distance, (candidate.depth + 1) / 2 - tolerance)
+  bound = min(candidate.push.distance, short_push(candidate) - tolerance)
   if shortest_first[0].distance >= bound { return false }
   layout = separator.layout(block_of(candidate.first_cell), block_of(candidate.second_cell))
   for push in shortest_first {
     if push.distance >= bound { break }
-    if 2 * separator.overlap(layout, push.way) < candidate.depth { return true }
+    if separator.overlap(layout, push.way) < short_push(candidate) { return true }
   }
 
   false
 }
 
-// Whether a candidate is buried, with no hollow within half its depth, or three cells if that's
-// less.
+// Whether a candidate is buried, with no hollow within a short push, or three cells if that's less.
 fn is_in_solid_ground(candidate: Candidate, first: Body, second: Body) -> Bool {
-  radius = min(((candidate.depth + 1) / 2 + half) / one, 3)
+  radius = min((short_push(candidate) + half) / one, 3)
   candidate.is_buried and match candidate.target {
     :first => is_span_solid_near(first, candidate.first_cell, radius)
     :second => is_span_solid_near(second, candidate.second_cell, radius)
   }
 }
 
-// Whether filled blocks through a candidate's cells overlap by half its depth. They're the rows
+// Whether filled blocks through a candidate's cells overlap by a short push. They're the rows
 // through each, and the block that reaches from the target's to the point.
 fn is_borne_out(candidate: Candidate, first: Body, second: Body, separator: Separator) -> Bool {
-  Candidate { target, point, first_cell, second_cell, depth, .. } = candidate
+  Candidate { target, point, first_cell, second_cell, .. } = candidate
   var in_first = rows_through(first, first_cell), in_second = rows_through(second, second_cell)
   match target {
     :first => in_first.push(block_reaching(first_cell, point))
     :second => in_second.push(block_reaching(second_cell, point))
   }
 
-  in_first.any(a => in_second.any(b => 2 * separator.shortest_push(a, b).distance >= depth))
+  in_first.any(
+    a => in_second.any(b => separator.shortest_push(a, b).distance >= short_push(candidate))
+  )
 }
 
 fn block_reaching(cell: Cell, point: Vector) -> Block {

@@ -11,7 +11,7 @@ pub const tolerance = 8
 
 // `target_cell` is in the part of the target that was touched, as near to the probe's cell as any.
 // The point is either a vertex of the probe, or a place where one of its edges leaves that part.
-// `is_buried` means that the center of the probe's cell is inside the target's.
+// `is_buried` means that the center of the probe's cell is inside the target.
 pub data Touch {
   probe_cell: Cell,
   target_cell: Cell,
@@ -62,6 +62,7 @@ pub fn add_touches(
   // surface. Starting from the nearest cells gives a floor and a wall a block each, and each block
   // takes in the hidden cells where they meet.
   neighbors = window(probe, minus(cell, [1; 3]))
+  is_buried = brick.has(nearby, middle)
   var uncovered = nearby
   for ring in rings {
     while uncovered & ring != 0 {
@@ -76,7 +77,7 @@ pub fn add_touches(
       start = touches.size
       target_cell = plus(first, brick.cell_of(seed))
       each_point_in(block, placement, cell, neighbors, (point, is_vertex) => {
-        touch = Touch { probe_cell: cell, target_cell, point, is_vertex, is_buried: seed == middle }
+        touch = Touch { probe_cell: cell, target_cell, point, is_vertex, is_buried }
         if not touches[start..].has(touch) { touches.push(touch) }
       })
     }
