@@ -130,6 +130,28 @@ test "long bodies get the plain version's contacts" (seed: u32) {
   expect_plain_answers(a, pose_on_vertex(edit rng, a), b, pose_on_vertex(edit rng, b))
 }
 
+// Low ground with a few towers, in a grid that's too wide to be searched to its full height.
+fn wide_ground(edit rng: Rng) -> Body {
+  size = [rng.between(65, 72), 12, rng.between(65, 72)]
+  heights = List.filled_by(15 * 15, _ => if rng.chance(0.1) { rng.between(1, 12) } else { 1 })
+  Body.filled_by(size, ([x, y, z]) => y < heights[x / 5 + 15 * (z / 5)])
+}
+
+test "a body on wide ground gets the plain version's contacts" (seed: u32) {
+  set_time_limit(120s)
+  var rng = random.new(seed)
+  (ground, piece) = (wide_ground(edit rng), random_placed(edit rng, 9).body())
+  [x, _, z] = samples.random_cell(edit rng, ground.size)
+  top = 12.partition_point(y => ground.has([x, y, z]))
+  ground_pose = Pose.new([0; 3], model.random_rotation(edit rng), fixed.times([x, top, z], one))
+  pose = pose_on_vertex(edit rng, piece)
+  if rng.chance(0.5) {
+    expect_plain_answers(ground, ground_pose, piece, pose)
+  } else {
+    expect_plain_answers(piece, pose, ground, ground_pose)
+  }
+}
+
 // The line across two such edges comes out a little longer than a unit.
 test "boxes whose edges are all but parallel get the plain version's contacts" (seed: u32) {
   var rng = random.new(seed)
