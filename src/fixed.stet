@@ -111,9 +111,6 @@ pub proof fn unit_has_a_taxicab_length(v: Direction) {
   (x, y, z) = (v[0].abs(), v[1].abs(), v[2].abs())
   prove x * x == v[0] * v[0] and y * y == v[1] * v[1] and z * z == v[2] * v[2]
   prove (x - y) * (x - y) >= 0 and (x - z) * (x - z) >= 0 and (y - z) * (y - z) >= 0
-  if x + y + z < fine_one - 1024 {
-    product_is_small(x + y + z, fine_one - 1024, x + y + z, fine_one - 1024)
-  }
 }
 
 pub proof fn inner_is_small(a: Vector, b: Vector) {

@@ -422,13 +422,7 @@ pub inline fn Grid.greatest_height(
 
   var greatest = 0
   for z in first_z..last_z + 1 {
-    for x in first_x..last_x + 1 {
-      invariant every i in first_x..=last_x, k in first_z..=z {
-        every y: Int { (k == z and i >= x) or y < greatest or @level(i, y, k) == 0 }
-      }
-
-      greatest = max(greatest, @height(x, z))
-    }
+    for x in first_x..last_x + 1 { greatest = max(greatest, @height(x, z)) }
   }
 
   greatest

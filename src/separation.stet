@@ -90,8 +90,6 @@ pub simd fn Separator.new(second: Frame) -> Separator {
   }
 
   for axis in 0..3 {
-    invariant every body in 0..2, own in 0..3, k in 0..16 { widths[body][own][k] <= max_width }
-
     [x, y, z, _] = second.axes[axis]
     prove every k in 0..16 {
       inner([x, y, z], [in_first[0][k], in_first[1][k], in_first[2][k]]).abs()
@@ -111,8 +109,6 @@ pub simd fn Separator.new(second: Frame) -> Separator {
     }
 
     for k in 0..16 {
-      invariant every body in 0..2, own in 0..3, j in 0..16 { widths[body][own][j] <= max_width }
-
       (widths[0][axis][k], widths[1][axis][k]) = (in_first[axis][k].abs(), u32(projected[k].abs()))
     }
 

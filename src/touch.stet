@@ -328,9 +328,6 @@ proof fn block_is_beside(meeting: Meeting, pair: Pair, placed: Cube, block: Soli
   } by {
     moved = moved_toward(placed.cell_at(seed), point)
     (i, j, k) = (moved[0] - placed.first[0], moved[1] - placed.first[1], moved[2] - placed.first[2])
-    prove low[0] <= point[0] <= high[0]
-      and low[1] <= point[1] <= high[1]
-      and low[2] <= point[2] <= high[2]
     prove block.first & 3 <= i <= block.last & 3
       and (block.first >> 2) & 3 <= j <= (block.last >> 2) & 3
       and block.first >> 4 <= k <= block.last >> 4
