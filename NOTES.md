@@ -9,8 +9,8 @@
   4 cells that's 3.6 cells into both a floor and a wall of 12 is sent out through the wall. Finding
   the true way out would take a search of the whole bodies, which would be much slower.
 - It doesn't say how exact a depth has to be. Where two edges cross and one ends inside the other
-  body, the depth is that of its end. For two boxes that's at least half their overlap. For rough
-  bodies it can be as little as a sixth, and is under half in about 1 in 200,000 light touches.
+  body, the depth is that of its end. For two boxes that have just met, that's at least half their
+  overlap. For rough bodies it can be a sixth, and is under half in about 1 in 200,000 light touches.
 - It doesn't say what shape a cell has in a collision. Here a cell is a true cube, and not the ball
   that some engines use, so a body stands on its real corners.
 - It doesn't define the classes. Here a cell's class is the number of axes on which it lacks a
