@@ -1,34 +1,41 @@
 # Notes
 
 ## Open questions about the spec
-- It doesn't say whether "the same integers" has to hold from one version to the next. Here a mend
-  may change them, and mends have changed which contacts irregular bodies get and which cells those
-  name. So a replay is only good for the version that recorded it.
-- It doesn't say how deeply bodies may overlap. Here rule 6 holds up to a cell. Beyond that, an
-  irregular body's contact can point the wrong way, and be as deep as the body is thick. A crate of
-  4 cells that's 3.6 cells into both a floor and a wall of 12 is sent out through the wall. Finding
-  the true way out would take a search of the whole bodies, which would be much slower.
-- It doesn't say how exact a depth has to be. Where two edges cross and one ends inside the other
-  body, the depth is that of its end. For two boxes that have just met, that's at least half their
-  overlap. For rough bodies it can be a sixth, and is under half in about 1 in 200,000 light touches.
-- It doesn't say what shape a cell has in a collision. Here a cell is a true cube, and not the ball
-  that some engines use, so a body stands on its real corners.
-- It doesn't define the classes. Here a cell's class is the number of axes on which it lacks a
-  neighbor, on either side: three for a corner, two for an edge, one for a face and none for the
-  interior. So the middle of a thin plate is a face, and the middle of a rod is an edge.
+- Rules 9 and 10 can clash. In a few poses of rough bodies that are wedged into each other, two cells
+  overlap by half a cell, and yet no contact is deeper than 1/8. A search for such poses found 0.75.
+  Here rule 9 wins: a sweep stops just before those cells reach half a cell, though the contacts
+  were all light. Deeper contacts would end the clash, but would change the integers of `contacts`.
 
 ## Rules that must always hold
 1. After any edit, every cell has the class that a full rebuild would give it.
 2. Trimming the contacts never loses the deepest one.
 3. Skipping empty bricks never changes the contacts.
-4. The same bodies in the same poses always give the same integers.
+4. In one version, the same bodies in the same poses or motions give the same integers on every
+   machine, and a sweep gives the same moment anywhere in the world. A later version changes the
+   integers only where a ticket calls for it.
 5. Bodies that overlap always get a contact, and no contact is in empty space.
 6. A light touch never gets a deep contact, which would throw the bodies apart. If a move of up to a
    cell would part them, no contact is more than twice that deep.
 7. A contact's cells are filled, and its point is in each of them or in one of the 26 cells around.
 8. A corner that has sunk into a flat surface keeps its depth, whatever else its body grazes.
+9. Nothing passes through. Up to a sweep's hit, or through the whole frame if there's none, no two
+   cells overlap by half a cell, unless they started so.
+10. A light touch never stops a body. If no contact along the way is deeper than 1/8 of a cell,
+    there's no hit.
+11. A pair that starts with a contact deeper than 1/8 gets a hit at the first moment.
+12. A hit has exactly the trimmed contacts of its poses, and at least one. Unless rule 11 gave it,
+    none is deeper than 1/8, and it's at the obstacle, not at a surface that the bodies only slid on.
+    A new sweep from there, away from the obstacle or along it, isn't stopped by it.
+13. The first and last moments of a motion give exactly the poses that were supplied.
 
 ## Other rules
+- A cell is a true cube, and not the ball that some engines use, so a body stands on its corners.
+- A cell's class is the number of axes on which it lacks a neighbor, on either side: three for a
+  corner, two for an edge, one for a face and none for the interior. So the middle of a thin plate
+  is a face, and the middle of a rod is an edge.
+- Where two edges cross and one ends inside the other body, the depth is that of its end. For two
+  boxes that have just met, that's at least half their overlap. For rough bodies it can be a sixth,
+  and is under half in about 1 in 200,000 light touches.
 - Surfaces that are within 1/8192 of a cell count as touching, with a depth of 0. There's no wider
   margin for contacts that are about to happen.
 - The point where a sunken edge crosses the surface isn't a contact, since its deeper end is one.
