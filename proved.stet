@@ -1,6 +1,8 @@
 // Laws about the public calls, which `stet prove` proves for all of their arguments.
 
-import ./voxeltouch { Body, BodyError, Cell, Pose, PoseError, Quaternion, Vector }
+import ./voxeltouch {
+  Body, BodyError, Cell, Motion, MotionError, Placement, Pose, PoseError, Quaternion, Vector,
+}
 
 // However two bodies came by the same cells, each cell has the same class in both.
 pub proof fn history_changes_no_class(edited: Body, rebuilt: Body, cell: Cell) {
@@ -18,7 +20,7 @@ pub fn filled_by_stores_what_it_is_told(size: [Int; 3], cells: Set<Cell>, cell: 
   Body.filled_by(size, other => cells.has(other)).has(cell) == (is_inside and cells.has(cell))
 }
 
-// These two give the limits in numbers, and share no constant or check with the code.
+// These three give the limits in numbers, and share no constant or check with the code.
 pub fn a_body_in_range_is_made(size: [Int; 3], cell: Cell) -> Body fails BodyError {
   claim succeeds == every axis in 0..3 { 0 <= cell[axis] < size[axis] <= 4096 }
 
@@ -33,4 +35,17 @@ pub fn a_pose_in_range_is_made(position: Vector, rotation: Quaternion, pivot: Ve
       and (rotation.w != 0 or rotation.x != 0 or rotation.y != 0 or rotation.z != 0))
 
   Pose.new(position, rotation, pivot)
+}
+
+pub fn a_motion_in_range_is_made(start: Placement, end: Placement, pivot: Vector) -> Motion
+    fails PoseError | MotionError {
+  claim succeeds
+    == ((every n in start.position { -(1 << 60) <= n <= 1 << 60 })
+      and (every n in end.position { -(1 << 60) <= n <= 1 << 60 })
+      and (every k in 0..3 { -(1 << 28) <= end.position[k] - start.position[k] <= 1 << 28 })
+      and (every n in pivot { -(1 << 28) <= n <= 1 << 28 })
+      and start.rotation != Quaternion { w: 0 }
+      and end.rotation != Quaternion { w: 0 })
+
+  Motion.new(start, end, pivot)
 }

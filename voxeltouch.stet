@@ -11,6 +11,7 @@ import ./src/classes
 import ./src/contact
 import ./src/fixed
 import ./src/grid
+import ./src/motion
 import ./src/pose
 import ./src/trim
 
@@ -19,7 +20,11 @@ pub type BodyError = body.BodyError
 pub type Cell = body.Cell
 pub type Class = classes.Class
 pub type Contact = contact.Contact
+pub type Instant = motion.Instant
 pub type Limit = trim.Limit
+pub type Motion = motion.Motion
+pub type MotionError = motion.MotionError
+pub type Placement = motion.Placement
 pub type Pose = pose.Pose
 pub type PoseError = pose.PoseError
 pub type Quaternion = pose.Quaternion
@@ -32,6 +37,9 @@ pub const one = fixed.one
 
 // The most cells that a body can have along one side.
 pub const max_side = grid.max_side
+
+// The end of a frame. Its moments are fixed-point fractions, from 0 to this.
+pub const last_moment = motion.last_moment
 
 // Returns up to `limit` well-spread contacts between two bodies, with the deepest first. The list
 // is empty if they don't touch.

@@ -101,7 +101,7 @@ pub fn add(a: Point, b: Point, scale: F64) -> Point {
 
 pub fn inner(a: Point, b: Point) -> F64 { a[0] * b[0] + a[1] * b[1] + a[2] * b[2] }
 
-fn outer(a: Point, b: Point) -> Point {
+pub fn outer(a: Point, b: Point) -> Point {
   [a[1] * b[2] - a[2] * b[1], a[2] * b[0] - a[0] * b[2], a[0] * b[1] - a[1] * b[0]]
 }
 
