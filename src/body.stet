@@ -1,5 +1,6 @@
 // A body's cells, and which of its bricks have any cells, or any corners or edges.
 
+import ./bounds
 import ./brick { Brick }
 import ./brick_index { BrickIndex }
 import ./classes { Class }
@@ -165,6 +166,51 @@ internal inline fn Body.height_within(
     max(first_z, 0) >> 3,
     min(last_z, @size[2] - 1) >> 3,
   )
+}
+
+internal inline fn Body.whole(self) -> Region {
+  Region { first: [0; 3], last: [i32(@size[0] - 1), i32(@size[1] - 1), i32(@size[2] - 1)] }
+}
+
+// Shrinks a region toward its cells, as far as a few reads can. A small one shrinks to fit them.
+// Returns none if it's found to be empty.
+internal fn Body.shrink(self, region: Region) -> Region? {
+  proved require region.is_part_of(@whole())
+  claim bounds.keeps_cells(@cells, region, result)
+
+  if bounds.tile_count(region) <= few_tiles { return bounds.shrink(@cells, region) }
+  rough = try @shrink_by_bricks(region)
+  if bounds.tile_count(rough) <= few_tiles { bounds.shrink(@cells, rough) } else { rough }
+}
+
+// With more tiles than this, it's quicker to split a region, since half may need no reads at all.
+const few_tiles = 256
+
+inline fn Body.shrink_by_bricks(self, region: Region) -> Region? {
+  proved require region.is_part_of(@whole())
+  claim bounds.keeps_cells(@cells, region, result)
+
+  Region { first, last } = region
+  bricks = Region {
+    first: [first[0] >> 2, first[1] >> 2, first[2] >> 2],
+    last: [last[0] >> 2, last[1] >> 2, last[2] >> 2],
+  }
+
+  if bounds.tile_count(bricks) > few_tiles { return region }
+  prove every x: Int, y: Int, z: Int {
+    if @cells.holds(x, y, z) { @index.marks_filled(x >> 2, y >> 2, z >> 2) }
+  } by {
+    @index.marks_each_cell(@cells, x, y, z)
+  }
+
+  filled = try @index.shrink(bricks)
+  var left = region
+  for axis in 0..3 {
+    left.first[axis] = max(first[axis], 4 * filled.first[axis])
+    left.last[axis] = min(last[axis], 4 * filled.last[axis] + 3)
+  }
+
+  left
 }
 
 // Starts to bring into the cache what any search of a small body reads first.

@@ -2,9 +2,11 @@
 // whether it has corners or edges. Which of its cells those are is quicker to work out than to
 // fetch from memory.
 
+import ./bounds
 import ./brick { Bit, Brick }
 import ./classes { is_sharp }
 import ./grid { Grid, Side, WindowStart, max_side }
+import ./overlap { Region }
 import ./window { Window, inner_brick }
 
 // A brick's position along one axis of a grid.
@@ -392,6 +394,15 @@ pub inline fn BrickIndex.filled_bricks(
   }
 
   @filled.window(x, y, z)
+}
+
+// Shrinks a region of bricks to those that have any cells.
+pub inline fn BrickIndex.shrink(self, bricks: Region) -> Region? {
+  proved require @filled.has_column(bricks.last[0] >> 3, bricks.last[2] >> 3)
+  proved require bricks.is_in_order()
+  claim bounds.keeps_cells(@filled, bricks, result)
+
+  bounds.shrink(@filled, bricks)
 }
 
 // Starts to bring into the cache what any search of a small body reads first.

@@ -26,6 +26,13 @@ pub spec fn Region.has(self, cell: [Int; 3]) -> Bool {
     and @first[2] <= cell[2] <= @last[2]
 }
 
+pub spec fn Region.is_in_order(self) -> Bool { every k in 0..3 { @first[k] <= @last[k] } }
+
+// Whether a region has some cells, and another has them all.
+pub spec fn Region.is_part_of(self, whole: Region) -> Bool {
+  every k in 0..3 { whole.first[k] <= @first[k] <= @last[k] <= whole.last[k] }
+}
+
 pub data Overlap { in_first: Region, in_second: Region }
 
 // In cells. A box is widened by this for its edges, and by twice as much for clipping, so no vertex

@@ -123,7 +123,8 @@ pub inline fn is_solid(window: Window, first: [Offset; 3], last: [Offset; 3]) ->
   true
 }
 
-inline fn rectangle(first_x: Offset, last_x: Offset, first_z: Offset, last_z: Offset) -> Tile {
+// The cells of a tile from the first x and z to the last.
+pub inline fn rectangle(first_x: Offset, last_x: Offset, first_z: Offset, last_z: Offset) -> Tile {
   claim every bit in 0..64 {
     has_bit(result, bit) == (first_x <= bit & 7 <= last_x and first_z <= bit >> 3 <= last_z)
   } by bits
