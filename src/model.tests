@@ -2,8 +2,10 @@
 
 import random { Rng }
 import ./body { Body, Cell }
+import ./motion { Instant, Motion, Placement }
 import ./pose { Pose, Quaternion }
 import ./samples { random_cells, random_size }
+import ./fixed
 
 pub type Point = [F64; 3]
 
@@ -15,9 +17,7 @@ pub data Cuboid { center: Point, axes: [Point; 3], halves: Point }
 
 pub fn Placed.body(self) -> Body { Body.new(@size, @cells) }
 
-pub fn Placed.pose(self) -> Pose {
-  Pose.new(@position, @rotation, [@size[0] * 32_768, @size[1] * 32_768, @size[2] * 32_768])
-}
+pub fn Placed.pose(self) -> Pose { Pose.new(@position, @rotation, fixed.times(@size, 32_768)) }
 
 pub fn Placed.cuboid(self, low: Cell, size: [Int; 3]) -> Cuboid {
   var offset = [0.0; 3], halves = [0.0; 3]
@@ -127,5 +127,45 @@ pub fn random_placed(edit rng: Rng, longest: Int) -> Placed {
     cells: random_cells(edit rng, size),
     position: [offsets[0], offsets[1], offsets[2]],
     rotation: random_rotation(edit rng),
+  }
+}
+
+// A body in motion about the middle of its grid.
+pub data Moving { size: [Int; 3], cells: List<Cell>, start: Placement, end: Placement }
+
+pub fn Moving.body(self) -> Body { Body.new(@size, @cells) }
+pub fn Moving.motion(self) -> Motion { Motion.new(@start, @end, fixed.times(@size, 32_768)) }
+
+pub fn Moving.at(self, moment: Instant) -> Placed {
+  Placement { position, rotation } = @motion().at(moment)
+  Placed { size: @size, cells: @cells, position, rotation }
+}
+
+pub fn Moving.shifted(self, shift: [Int; 3]) -> Moving {
+  Moving {
+    ..self,
+    start: Placement { ..@start, position: fixed.plus(@start.position, shift) },
+    end: Placement { ..@end, position: fixed.plus(@end.position, shift) },
+  }
+}
+
+// A random shape that's near the origin in the middle of the frame. It may move, turn, do both or
+// do neither.
+pub fn random_moving(edit rng: Rng, longest: Int) -> Moving {
+  Placed { size, cells, position, rotation } = random_placed(edit rng, longest)
+  reach = [0, 1, 4, 12][rng.below(4)]
+  var step = [0; 3]
+  for k in 0..3 {
+    if rng.chance(0.7) { step[k] = rng.between(-reach * 65_536, reach * 65_536) }
+  }
+
+  Moving {
+    size,
+    cells,
+    start: Placement { position: fixed.minus(position, step), rotation },
+    end: Placement {
+      position: fixed.plus(position, step),
+      rotation: if rng.chance(0.4) { rotation } else { random_rotation(edit rng) },
+    },
   }
 }

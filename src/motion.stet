@@ -3,6 +3,7 @@
 import ./fixed { Vector, minus, one }
 import ./grid { max_side }
 import ./pose { Pose, PoseError, Quaternion, is_within, max_coordinate }
+import ./space { Real }
 
 // A moment is this fine because the fastest cells move about 2^17 cells in a frame.
 const moment_bits = 32
@@ -165,4 +166,29 @@ inline fn between(from: Int, to: Int, moment: Instant) -> Int {
 pub fn Motion.pose_at(self, moment: Instant) -> Pose {
   Placement { position, rotation } = @at(moment)
   Pose.new(position, rotation, @pivot) catch _ { never }
+}
+
+// How far the pivot moves in the frame.
+internal inline fn Motion.travel(self) -> Real {
+  space.in_cells(minus(@end.position, @start.position))
+}
+
+// The fastest that the body turns, in radians a frame, which is at the middle. A point that's a
+// cell from the axis never accelerates by more than the square of this.
+internal inline fn Motion.top_rate(self) -> F64 {
+  [from, to] = @versors
+  var apart = 0.0, together = 0.0
+  for k in 0..4 {
+    apart += F64(to[k] - from[k]) * F64(to[k] - from[k])
+    together += F64(to[k] + from[k]) * F64(to[k] + from[k])
+  }
+
+  4.0 * (apart / together).sqrt()
+}
+
+// How far from the pivot a grid of this size reaches.
+internal inline fn Motion.radius(self, size: [Int; 3]) -> F64 {
+  var corner = space.in_cells(@pivot)
+  for k in 0..3 { corner[k] = max(corner[k], F64(size[k]) - corner[k]) }
+  space.length(corner)
 }

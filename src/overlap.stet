@@ -26,7 +26,9 @@ pub spec fn Region.has(self, cell: [Int; 3]) -> Bool {
     and @first[2] <= cell[2] <= @last[2]
 }
 
-pub spec fn Region.is_in_order(self) -> Bool { every k in 0..3 { @first[k] <= @last[k] } }
+pub spec fn Region.is_in_order(self) -> Bool {
+  every k in 0..3 { @first[k] <= @last[k] }
+}
 
 // Whether a region has some cells, and another has them all.
 pub spec fn Region.is_part_of(self, whole: Region) -> Bool {
