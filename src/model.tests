@@ -91,6 +91,21 @@ pub fn do_overlap(a: Placed, b: Placed) -> Bool {
   }))
 }
 
+// The most that any cell of one body overlaps any cell of the other, or 0 if they're apart.
+pub fn deepest_overlap(a: Placed, b: Placed) -> F64 {
+  var deepest = 0.0
+  if overlap(a.cuboid([0; 3], a.size), b.cuboid([0; 3], b.size)) <= 0.0 { return deepest }
+  others = b.cubes()
+  for cube in a.cubes() {
+    for other in others {
+      offset = add(cube.center, other.center, -1.0)
+      if inner(offset, offset) < 3.0 { deepest = max(deepest, overlap(cube, other)) }
+    }
+  }
+
+  deepest
+}
+
 pub fn to_point(v: [Int; 3]) -> Point {
   [F64(v[0]) / 65_536.0, F64(v[1]) / 65_536.0, F64(v[2]) / 65_536.0]
 }
@@ -168,4 +183,9 @@ pub fn random_moving(edit rng: Rng, longest: Int) -> Moving {
       rotation: if rng.chance(0.4) { rotation } else { random_rotation(edit rng) },
     },
   }
+}
+
+// Evenly spaced moments, from the first to the given one.
+pub fn moments_until(last: Instant, steps: Int) -> List<Instant> {
+  List.filled_by(steps + 1, i => last * i / steps)
 }
