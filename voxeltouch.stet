@@ -13,6 +13,7 @@ import ./src/fixed
 import ./src/grid
 import ./src/motion
 import ./src/pose
+import ./src/sweep as sweeps
 import ./src/trim
 
 pub type Body = body.Body
@@ -20,6 +21,7 @@ pub type BodyError = body.BodyError
 pub type Cell = body.Cell
 pub type Class = classes.Class
 pub type Contact = contact.Contact
+pub type Hit = sweeps.Hit
 pub type Instant = motion.Instant
 pub type Limit = trim.Limit
 pub type Motion = motion.Motion
@@ -75,4 +77,17 @@ pub fn all_contacts(
   }
 
   contact.find_all(first, first_pose, second, second_pose)
+}
+
+// Follows two bodies through a frame, and returns where they have to stop so that neither passes
+// through the other. Returns none if they only touch lightly, or not at all. A pair that starts
+// with a contact deeper than 1/8 of a cell is stopped at the first moment.
+pub fn sweep(
+  first: Body,
+  first_motion: Motion,
+  second: Body,
+  second_motion: Motion,
+  limit: Limit = 4,
+) -> Hit? {
+  sweeps.find_hit(first, first_motion, second, second_motion, limit)
 }

@@ -186,6 +186,27 @@ internal inline fn Motion.top_rate(self) -> F64 {
   4.0 * (apart / together).sqrt()
 }
 
+// The velocity of the part of the body that's at a point of the world, in cells a frame.
+internal fn Motion.velocity(self, moment: Instant, point: Vector) -> Real {
+  proved require is_within(point, 4 * max_coordinate)
+
+  [from, to] = @versors
+  (a, b) = (space.floats_of([from[1], from[2], from[3]]), space.floats_of([to[1], to[2], to[3]]))
+  axis = space.sum(
+    space.difference(space.scaled(b, F64(from[0])), space.scaled(a, F64(to[0]))),
+    space.cross(a, b),
+  )
+
+  var norm = 0.0
+  for k in 0..4 {
+    part = F64(blended(from[k], to[k], moment))
+    norm += part * part
+  }
+
+  arm = space.in_cells(minus(point, @at(moment).position))
+  space.sum(@travel(), space.cross(space.scaled(axis, 2.0 / norm), arm))
+}
+
 // How far from the pivot a grid of this size reaches.
 internal inline fn Motion.radius(self, size: [Int; 3]) -> F64 {
   var corner = space.in_cells(@pivot)

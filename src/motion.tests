@@ -107,3 +107,13 @@ test "a motion fails if it's too long, or if a pose would" {
   expect Motion.new(here, far) fails PoseError.position_too_far
   expect Motion.new(here, here, [max_side * one + 1, 0, 0]) fails PoseError.pivot_too_far
 }
+
+test "a point's velocity is how fast it moves" (seed: u32) {
+  var rng = random.new(seed)
+  (motion, step) = (model.random_moving(edit rng, 3).motion(), last_moment / 1000)
+  (moment, point) = (rng.between(step, last_moment - step), [9 * one, -5 * one, 20 * one])
+  (before, after) = (motion.pose_at(moment - step), motion.pose_at(moment + step))
+  moved = to_point(minus(after.to_world(point), before.to_world(point)))
+  velocity = motion.velocity(moment, motion.pose_at(moment).to_world(point))
+  expect add(velocity, moved, -500.0).all(part => part.abs() < 0.03)
+}

@@ -10,7 +10,7 @@ pub type Real = [F64; 3]
 pub inline fn in_cells(v: Vector) -> Real { scaled(floats_of(v), 1.0 / F64(one)) }
 pub inline fn unit_of(v: Direction) -> Real { scaled(floats_of(v), 1.0 / F64(fine_one)) }
 
-inline fn floats_of(v: Vector) -> Real { [F64(v[0]), F64(v[1]), F64(v[2])] }
+pub inline fn floats_of(v: Vector) -> Real { [F64(v[0]), F64(v[1]), F64(v[2])] }
 
 pub inline fn sum(a: Real, b: Real) -> Real { [a[0] + b[0], a[1] + b[1], a[2] + b[2]] }
 pub inline fn difference(a: Real, b: Real) -> Real { [a[0] - b[0], a[1] - b[1], a[2] - b[2]] }

@@ -1,0 +1,105 @@
+// Follows two bodies through a frame, and says when they hit.
+//
+// The cells' overlap says when the bodies have to be stopped by, and the contacts say whether to
+// stop them and just where.
+
+import ./approach { Goal, first_overlap }
+import ./body { Body }
+import ./contact { Contact }
+import ./fixed { one }
+import ./motion { Instant, Motion, Placement }
+import ./space
+import ./stretch { Course }
+import ./trim { Limit }
+
+// Where each body is at a moment, and the contacts that they have there.
+pub data Hit { moment: Instant, first: Placement, second: Placement, contacts: List<Contact> }
+
+// A contact that's no deeper than this is a light touch.
+const light = one / 8
+
+// It's well past a light touch, so rounding can't stop a body that slides on from a hit.
+const suspect = Goal { depth: 0.25, slack: 1.0 / 16.0 }
+
+// The poses' rounding has room between this and half a cell.
+const passing = Goal { depth: 0.5 - 1.0 / 512.0, slack: 1.0 / 256.0 }
+
+type Sweep { first: read Body, second: read Body, course: Course, limit: Limit }
+
+pub fn find_hit(
+  first: Body,
+  first_motion: Motion,
+  second: Body,
+  second_motion: Motion,
+  limit: Limit,
+) -> Hit? {
+  course = Course.new([first_motion, second_motion], [first.size, second.size])
+  sweep = Sweep { first, second, course, limit }
+  start = sweep.stop_at(0)
+  if start.is_deep() { return start }
+
+  var stop = sweep.stop_at(try first_overlap(first, second, course, suspect, 0))
+
+  // A contact can be much shallower than its cells' overlap.
+  if not stop.is_deep() {
+    stop = sweep.stop_at(try first_overlap(first, second, course, passing, stop.moment))
+  }
+
+  if stop.is_deep() { sweep.back_up(start, stop) } else { stop }
+}
+
+// The hit that there would be at a moment. It may have no contacts.
+fn Sweep.stop_at(self, moment: Instant) -> Hit {
+  [a, b] = @course.motions
+  (first_pose, second_pose) = (a.pose_at(moment), b.pose_at(moment))
+  spots = contact.find_spots(@first, first_pose, @second, second_pose)
+  contacts = trim.trim(spots, first_pose.origin, @limit)
+  Hit { moment, first: a.at(moment), second: b.at(moment), contacts }
+}
+
+// It's 0 if there are no contacts.
+inline fn Hit.depth(self) -> Int {
+  if @contacts.is_empty() { 0 } else { @contacts[0].depth }
+}
+
+inline fn Hit.is_deep(self) -> Bool { @depth() > light }
+
+// Finds a moment between a shallow stop and a deep one, at which the obstacle is lightly touched.
+// It aims for halfway from the shallow stop's depth to the limit. That makes the obstacle's contact
+// deeper than any that the bodies slide on, and leaves room to slide along the obstacle too.
+fn Sweep.back_up(self, take shallow: Hit, take deep: Hit) -> Hit {
+  var early = shallow, late = deep
+  while late.moment - early.moment > 1 {
+    decreases late.moment - early.moment
+
+    excess = F64(late.depth()) - F64(early.depth() + light) / 2.0
+    guess =
+      (F64(late.moment) - excess / @closing_speed(late)).to_int(early.moment + 1, late.moment - 1)
+    stop = @stop_at(guess else (early.moment + late.moment) / 2)
+    if stop.is_deep() {
+      late = stop
+    } else if @leads_to(stop, late) {
+      return stop
+    } else {
+      early = stop
+    }
+  }
+
+  early
+}
+
+// Whether a stop's deepest contact is closing about fast enough to be as deep as a later stop's. A
+// surface that's only slid on is too slow, and one that's grazed long before is too fast.
+fn Sweep.leads_to(self, stop: Hit, later: Hit) -> Bool {
+  gain = @closing_speed(stop) * F64(later.moment - stop.moment)
+  needed = F64(later.depth() - stop.depth())
+  not stop.contacts.is_empty() and needed / 3.0 < gain < needed * 3.0
+}
+
+// How much deeper a stop's deepest contact gets in one moment, if it has one.
+fn Sweep.closing_speed(self, stop: Hit) -> F64 {
+  Contact { point, normal, .. } = stop.contacts.first() else return 0.0
+  [a, b] = @course.motions
+  velocity = space.difference(a.velocity(stop.moment, point), b.velocity(stop.moment, point))
+  space.dot(velocity, space.in_cells(normal)) * F64(one) / F64(motion.last_moment)
+}
