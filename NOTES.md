@@ -1,10 +1,11 @@
 # Notes
 
 ## Open questions about the spec
-- Rules 9 and 10 can clash. In a few poses of rough bodies that are wedged into each other, two cells
-  overlap by half a cell, and yet no contact is deeper than 1/8. A search for such poses found 0.75.
-  Here rule 9 wins: a sweep stops just before those cells reach half a cell, though the contacts
-  were all light. Deeper contacts would end the clash, but would change the integers of `contacts`.
+- Rules 9 and 10 can clash. On rare paths, rough bodies wedge into each other until two cells overlap
+  by over half a cell, and yet no contact on the way is deeper than 1/8. src/sweep.tests has a hook
+  and a domino that reach 0.67. Here rule 9 wins, so they're stopped just short of half a cell. Cells
+  that start so may rest or leave. Is that the right choice? Deeper contacts would end the clash, but
+  would change the integers of `contacts`.
 
 ## Rules that must always hold
 1. After any edit, every cell has the class that a full rebuild would give it.

@@ -9,8 +9,9 @@ import ./overlap { Region }
 import ./stretch { Course, Period, Stretch }
 import ./brick
 
-// In cells. What's found may fall short of `depth` by as much as `slack`.
-pub data Goal { depth: F64, slack: F64 }
+// In cells. What's found may fall short of `depth` by as much as `slack`. Two cells that overlap by
+// more than `excused` at the frame's first moment are never found.
+pub data Goal { depth: F64, slack: F64, excused: F64? = none }
 
 // In cells. A search stops this much movement before what it finds. So once it has found one pair
 // of cells, it skips the many others that tie with that, as when two flat faces meet.
@@ -33,7 +34,7 @@ pub fn first_overlap(
 
     length = min(length, last_moment - from)
     stretch = Stretch.new(course, from, from + length, goal.depth)
-    var search = Search { stretch, lead: F64(lead_time) / F64(length) }
+    var search = Search { course, goal, stretch, lead: F64(lead_time) / F64(length) }
     search.run(first, second)
     if search.clear_until >= 1.0 {
       (from, length) = (from + length, min(2 * length, last_moment))
@@ -50,7 +51,7 @@ pub fn first_overlap(
 }
 
 // `lead` and `clear_until` are fractions of the stretch. The second comes down as cells are found.
-type Search { stretch: Stretch, lead: F64, clear_until: F64 = 2.0 }
+type Search { course: read Course, goal: Goal, stretch: Stretch, lead: F64, clear_until: F64 = 2.0 }
 
 inline fn Search.run(edit self, first: Body, second: Body) {
   wholes = [first.whole(), second.whole()]
@@ -86,7 +87,7 @@ simd fn Search.visit(
   if left != regions { when = @stretch.narrow(left, when) else return }
   role = Int(girth(left[1]) > girth(left[0]))
   halves = split(left[role]) else {
-    @clear_until = min(@clear_until, when.from - @lead)
+    if not @is_excused(left) { @clear_until = min(@clear_until, when.from - @lead) }
     return
   }
 
@@ -102,6 +103,11 @@ simd fn Search.visit(
       @visit(first, second, pairs[half], [role != 0, role != 1], part)
     }
   }
+}
+
+fn Search.is_excused(self, cells: [Region; 2]) -> Bool {
+  depth = @goal.excused else return false
+  Stretch.new(@course, 0, 0, depth).narrow(cells, Period {}) is not none
 }
 
 // It's 0 for a single cell.

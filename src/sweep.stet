@@ -21,8 +21,9 @@ const light = one / 8
 // It's well past a light touch, so rounding can't stop a body that slides on from a hit.
 const suspect = Goal { depth: 0.25, slack: 1.0 / 16.0 }
 
-// The poses' rounding has room between this and half a cell.
-const passing = Goal { depth: 0.5 - 1.0 / 512.0, slack: 1.0 / 256.0 }
+// The poses' rounding has room between this and half a cell. Cells that start further in than that
+// can't be stopped short of it, and their bodies may only be resting.
+const passing = Goal { depth: 0.5 - 1.0 / 512.0, slack: 1.0 / 256.0, excused: 0.5 }
 
 type Sweep { first: read Body, second: read Body, course: Course, limit: Limit }
 
@@ -40,7 +41,8 @@ pub fn find_hit(
 
   var stop = sweep.stop_at(try first_overlap(first, second, course, suspect, 0))
 
-  // A contact can be much shallower than its cells' overlap.
+  // A contact can be much shallower than its cells' overlap. If it's still light when they're about
+  // to overlap by half a cell, the bodies are stopped anyway, since nothing may pass through.
   if not stop.is_deep() {
     stop = sweep.stop_at(try first_overlap(first, second, course, passing, stop.moment))
   }

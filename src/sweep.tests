@@ -1,4 +1,5 @@
 import ./fixed { Vector, half, plus, times }
+import ./model { Moving, deepest_overlap, moments_until }
 import ./motion { last_moment }
 import ./pose { Quaternion }
 import ./samples { solid }
@@ -116,4 +117,49 @@ test "a body with no cells never hits" {
 test "a chip that goes as far as it may is stopped at a thin wall" {
   hit = hit_of(wall(), still(), chip(), moving(cells(-2050, 9, 9), cells(2046, 9, 9)))
   expect -2 * one <= hit.second.position[0] <= -2 * one + one / 8
+}
+
+// Their contacts are light in this pose, though two of their cells overlap by two thirds.
+const wedged = Placement {
+  position: [67_530, -25_783, 245_189],
+  rotation: Quaternion { w: 141_732, x: 106_487, y: 93_548, z: -23_539 },
+}
+
+fn domino() -> Moving {
+  middle = Placement { position: [3 * half; 3] }
+  Moving { size: [3; 3], cells: [[1, 0, 2], [2, 0, 2]], start: middle, end: middle }
+}
+
+fn hook(start: Placement, end: Placement) -> Moving {
+  Moving { size: [3; 3], cells: [[2, 2, 0], [2, 0, 1], [2, 1, 1], [2, 2, 1]], start, end }
+}
+
+// The two are apart here, and every contact on the way to being wedged is light.
+const unwedged = Placement {
+  position: [56_060, -131_246, 236_930],
+  rotation: Quaternion { w: 132_282, x: 136_820, y: 87_751, z: -14_011 },
+}
+
+fn sweep_of(a: Moving, b: Moving) -> Hit? { sweep(a.body(), a.motion(), b.body(), b.motion()) }
+
+fn deepest_contacts(a: Moving, b: Moving, moments: [Instant]) -> List<Int> {
+  (first, first_motion, second, second_motion) = (a.body(), a.motion(), b.body(), b.motion())
+  moments.map(moment => {
+    found =
+      contact.find_all(first, first_motion.pose_at(moment), second, second_motion.pose_at(moment))
+    found.map(contact => contact.depth).max() else 0
+  })
+}
+
+test "cells are stopped short of half a cell, even if all their contacts are light" {
+  (a, b) = (domino(), hook(unwedged, wedged))
+  expect deepest_contacts(a, b, moments_until(last_moment, 2000)).all(depth => depth <= one / 8)
+  hit = hit_of(a.body(), a.motion(), b.body(), b.motion())
+  expect moments_until(hit.moment, 100).all(moment => deepest_overlap(a.at(0), b.at(moment)) < 0.5)
+  expect sweep_of(a, hook(hit.second, each(hit.second, unwedged))) is none
+}
+
+test "cells that start wedged with light contacts may rest or leave" {
+  expect deepest_overlap(domino().at(0), hook(wedged, wedged).at(0)) > 0.66
+  expect sweep_of(domino(), hook(wedged, each(wedged, unwedged))) is none
 }
