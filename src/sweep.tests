@@ -1,7 +1,8 @@
-import ./fixed { Vector, half, plus, times }
-import ./model { Moving, deepest_overlap, moments_until }
+import random { Rng }
+import ./fixed { Vector, half, minus, plus, times }
+import ./model { Moving, deepest_overlap, moments_until, random_moving, random_rotation }
 import ./motion { last_moment }
-import ./pose { Quaternion }
+import ./pose { Pose, Quaternion }
 import ./samples { solid }
 
 const backward = [-one, 0, 0]
@@ -162,4 +163,152 @@ test "cells are stopped short of half a cell, even if all their contacts are lig
 test "cells that start wedged with light contacts may rest or leave" {
   expect deepest_overlap(domino().at(0), hook(wedged, wedged).at(0)) > 0.66
   expect sweep_of(domino(), hook(wedged, each(wedged, unwedged))) is none
+}
+
+// Drawn pairs often start inside each other, so this draws until one doesn't.
+fn random_pair(edit rng: Rng, longest: Int) -> (Moving, Moving) {
+  loop {
+    (a, b) = (random_moving(edit rng, longest), random_moving(edit rng, longest))
+    if deepest_contacts(a, b, [0])[0] <= one / 8 { return (a, b) }
+  }
+}
+
+test "nothing passes through, and a hit is a light touch that would get deep" (seed: u32) {
+  set_time_limit(120s)
+  var rng = random.new(seed)
+  (a, b) = random_pair(edit rng, 5)
+  found = sweep_of(a, b)
+  for moment in moments_until(found?.moment else last_moment, 100) {
+    expect deepest_overlap(a.at(moment), b.at(moment)) < 0.5
+  }
+
+  hit = found else return
+  expect not hit.contacts.is_empty() and hit.contacts.all(contact => contact.depth <= one / 8)
+
+  // These crowd toward the hit, since a meeting may be brief.
+  rest = last_moment - hit.moment
+  later = List.filled_by(201, i => hit.moment + rest * i * i * i / 200.pow(3))
+  expect later.any(moment => deepest_contacts(a, b, [moment])[0] > one / 8)
+}
+
+test "a sweep gives the same answer anywhere in the world" (seed: u32, shift: [i32; 3]) {
+  var rng = random.new(seed)
+  ((a, b), far) = (random_pair(edit rng, 6), times([shift[0], shift[1], shift[2]], (1 << 28) + 1))
+  (here, there) = (sweep_of(a, b), sweep_of(a.shifted(far), b.shifted(far)))
+  expect here?.moment == there?.moment
+  expect here?.contacts.map(c => Contact { ..c, point: plus(c.point, far) }) == there?.contacts
+}
+
+// The rotation that turns by `inner` and then by `outer`.
+fn product(outer: Quaternion, inner: Quaternion) -> Quaternion {
+  Quaternion { w, x, y, z } = outer
+  Quaternion {
+    w: w * inner.w - x * inner.x - y * inner.y - z * inner.z,
+    x: w * inner.x + x * inner.w + y * inner.z - z * inner.y,
+    y: w * inner.y - x * inner.z + y * inner.w + z * inner.x,
+    z: w * inner.z + x * inner.y - y * inner.x + z * inner.w,
+  }
+}
+
+// A room that's turned any way, with a thin floor and a thin wall at an x of 40. A rough piece of 4
+// cells a side is in it. Places and headings are in the room's grid.
+data Scene { room: Body, tilt: Quaternion, piece: Body, is_room_first: Bool }
+
+fn random_scene(edit rng: Rng) -> Scene {
+  Scene {
+    room: Body.filled_by([48, 12, 48], ([x, y, _]) => y == 0 or x == 40),
+    tilt: random_rotation(edit rng),
+    piece: Body.new([4; 3], samples.random_cells(edit rng, [4; 3]) + [[1, 0, 2]]),
+    is_room_first: rng.chance(0.5),
+  }
+}
+
+fn Scene.to_world(self, v: Vector) -> Vector { Pose.new([0; 3], @tilt).to_world(v) }
+
+// The piece stands upright, this deep in the floor.
+fn Scene.stand(self, edit rng: Rng, x: Int, depth: Int) -> Placement {
+  Placement {
+    position: @to_world([x, 3 * one - depth, rng.between(10 * one, 38 * one)]),
+    rotation: product(@tilt, Quaternion { w: 50, y: i32(rng.between(-200, 200) * rng.below(2)) }),
+  }
+}
+
+// Returns where the piece is stopped, and the normals that push it, with the deepest first.
+fn Scene.sweep(self, from: Placement, to: Placement) -> (Placement, List<Vector>)? {
+  place = Placement { position: [0; 3], rotation: @tilt }
+  (at_rest, path) = (Motion.new(place, place), Motion.new(from, to, [2 * one; 3]))
+  if @is_room_first {
+    hit = try sweep(@room, at_rest, @piece, path)
+    (hit.second, hit.contacts.map(contact => contact.normal))
+  } else {
+    hit = try sweep(@piece, path, @room, at_rest)
+    (hit.first, hit.contacts.map(contact => times(contact.normal, -1)))
+  }
+}
+
+// Rounding can deepen a contact with a turned floor, so this stays a hair short of 1/8.
+fn random_light_depth(edit rng: Rng) -> Int {
+  [0, one / 8 - 8, rng.below(one / 8 - 8)][rng.below(3)]
+}
+
+test "a piece that slides and spins on a floor is never stopped" (seed: u32) {
+  var rng = random.new(seed)
+  scene = random_scene(edit rng)
+  from = scene.stand(edit rng, rng.between(4 * one, 36 * one), random_light_depth(edit rng))
+  to = scene.stand(edit rng, rng.between(4 * one, 36 * one), random_light_depth(edit rng))
+  expect scene.sweep(from, to) is none
+}
+
+test "a sliding piece is stopped at the wall, and can then leave it or go along it" (seed: u32) {
+  var rng = random.new(seed)
+  (scene, depth) = (random_scene(edit rng), random_light_depth(edit rng))
+  from = scene.stand(edit rng, rng.between(4 * one, 37 * one), depth)
+  to = scene.stand(edit rng, rng.between(44 * one, 60 * one), depth)
+  (stop, pushes) = scene.sweep(from, to) else panic("the wall is in the way")
+  expect pushes.any(normal => fixed.dot(normal, scene.to_world(backward)) > one * one * 99 / 100)
+  for step in [cells(-9, 0, 0), cells(0, 0, 5), cells(0, 3, -5), cells(-1, 0, 5)] {
+    onward = Placement { ..stop, position: plus(stop.position, scene.to_world(step)) }
+    expect scene.sweep(stop, onward) is none
+  }
+}
+
+test "a lone cell at any speed never gets through a thin plate, though both tumble" (seed: u32) {
+  var rng = random.new(seed)
+  (reach, middle) = ([8, 100, 2000][rng.below(3)] * one, [rng.below(one), rng.below(one), 0])
+  step = [rng.between(-reach, reach), rng.between(-reach, reach), reach]
+  speck = Motion.new(
+    Placement { position: minus(middle, step), rotation: random_rotation(edit rng) },
+    Placement { position: plus(middle, step), rotation: random_rotation(edit rng) },
+    [half; 3],
+  )
+
+  // The cell's center is in the plate at the middle of the frame, however that's turned.
+  spinning = Motion.new(
+    Placement { position: middle, rotation: random_rotation(edit rng) },
+    Placement { position: middle, rotation: random_rotation(edit rng) },
+    [3 * one, half, 3 * one],
+  )
+  expect hit_of(solid([6, 1, 6]), spinning, solid([1; 3]), speck).moment < last_moment / 2
+}
+
+test "the tip of the longest rod hits a lone cell, from the furthest pivot" {
+  (rod, pivot) = (solid([4096, 1, 1]), [-4096 * one, half, half])
+  here = Placement { position: [0; 3] }
+  turn = Motion.new(here, Placement { ..here, rotation: Quaternion { w: 0, z: 1 } }, pivot)
+  hit = hit_of(solid([1; 3]), still([0, 8191 * one + half, -half]), rod, turn)
+  expect 0.4999 < fraction(hit) < 0.5
+  expect sweep(solid([1; 3]), still([0, 8192 * one - one / 10, -half]), rod, turn) is none
+}
+
+// On the way, the crate's front edge meets the side of a step, but only by a tenth of a cell.
+test "a crate that brushes over a lip is stopped at the wall beyond it" {
+  lip = each(20, 39)
+  stepped = Body.filled_by([60, 10, 20], ([x, y, _]) => (x >= lip and y < 2) or x == 40)
+  path = moving(on_floor(2, one / 10), on_floor(52, one / 10))
+  expect hit_of(stepped, still(), crate(), path).contacts[0].normal == backward
+}
+
+test "a crate that sinks as it slides is stopped by the floor" {
+  hit = hit_of(room(), still(), crate(), moving(on_floor(2), on_floor(30, one)))
+  expect hit.moment > 0 and normals(hit) == Set.of([up])
 }
