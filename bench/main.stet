@@ -1,27 +1,14 @@
 // Times frames of 500 pairs of bodies, edits, and some bodies of the greatest length.
 
 import random { Rng }
-import voxeltouch { Body, Pose, Quaternion, Vector, max_side, one }
+import voxeltouch { Body, Pose, Quaternion, max_side, one }
+import ./bodies { ball, middle, random_rotation }
 
 const pair_count = 500
 const frame_count = 20
 
 // How far into each other the bodies of a touching pair are.
 const sink = one / 10
-
-fn ball(side: Int) -> Body {
-  Body.filled_by([side; 3], cell => cell.sum(n => (2 * n + 1 - side).pow(2)) <= side * side)
-}
-
-fn middle(body: Body) -> Vector {
-  [x, y, z] = body.size
-  [x * one / 2, y * one / 2, z * one / 2]
-}
-
-fn random_rotation(edit rng: Rng) -> Quaternion {
-  parts = List.filled_by(4, _ => i32((rng.normal() * 1e6).to_int_clamped(-(1 << 30), 1 << 30)))
-  Quaternion { w: parts[0], x: parts[1], y: parts[2], z: parts[3] }
-}
 
 // Turns two copies of a body at random, brings them together until they touch, and then moves them
 // closer by `overlap`.

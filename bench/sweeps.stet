@@ -1,0 +1,142 @@
+// Times frames of 500 sweeps, and single sweeps of the largest bodies. With --slowest, it times the
+// slowest sweeps that have been found instead.
+
+import random { Rng }
+import voxeltouch { Body, Motion, Placement, Quaternion, Vector, max_side, one }
+import ./bodies { ball, middle, random_rotation }
+
+const pair_count = 500
+
+// How far into a floor a body that slides is.
+const sink = one / 32
+
+const half_turn = Quaternion { w: 0, y: 1 }
+
+// Both of these are about the middle of the body's grid.
+fn moving(body: Body, from: Vector, to: Vector, start: Quaternion, end: Quaternion) -> Motion {
+  Motion.new(
+    Placement { position: from, rotation: start },
+    Placement { position: to, rotation: end },
+    middle(body),
+  )
+}
+
+fn turning(body: Body, position: Vector, end: Quaternion = Quaternion {}) -> Motion {
+  moving(body, position, position, Quaternion {}, end)
+}
+
+// From any rotation, it turns by about a tenth of a radian.
+fn tumbling(edit rng: Rng, body: Body, from: Vector, to: Vector) -> Motion {
+  start = random_rotation(edit rng)
+  Quaternion { w, x, y, z } = random_rotation(edit rng)
+  end = Quaternion {
+    w: start.w + w / 20,
+    x: start.x + x / 20,
+    y: start.y + y / 20,
+    z: start.z + z / 20,
+  }
+
+  moving(body, from, to, start, end)
+}
+
+// One body passes the other, a few cells from its grid's corners.
+fn missing_pair(edit rng: Rng, body: Body, distance: Int) -> (Motion, Motion) {
+  (aside, reach) = ((2 * body.size[0] + 1) * one, distance * one / 2)
+  passing = tumbling(edit rng, body, [-reach, aside, 0], [reach, aside, 0])
+  (tumbling(edit rng, body, [0; 3], [0; 3]), passing)
+}
+
+fn hitting_pair(edit rng: Rng, body: Body) -> (Motion, Motion) {
+  thrown = tumbling(edit rng, body, [2 * body.size[0] * one, 0, 0], [0; 3])
+  (tumbling(edit rng, body, [0; 3], [0; 3]), thrown)
+}
+
+// It slides five cells, and turns a little.
+fn sliding_pair(edit rng: Rng, floor: Body, body: Body) -> (Motion, Motion) {
+  [x, y, z] = [rng.below(9 * one), middle(floor)[1] + middle(body)[1] - sink, rng.below(9 * one)]
+  heading = i32(rng.below(1000))
+  (start, end) = (Quaternion { w: 1000, y: heading }, Quaternion { w: 1000, y: heading + 50 })
+  (turning(floor, [0; 3]), moving(body, [x, y, z], [x + 4 * one, y, z + 3 * one], start, end))
+}
+
+fn time_sweeps(name: Str, first: Body, second: Body, motions: [(Motion, Motion)], tries: Int = 20) {
+  var best = 1h, hits = 0
+  for _ in 0..tries {
+    start = Clock.monotonic()
+    hits = motions.count(((a, b)) => voxeltouch.sweep(first, a, second, b) is not none)
+    best = min(best, Clock.monotonic() - start)
+  }
+
+  Console.print(
+    "{name.pad_end(44)} {best.micros()} us for {motions.size.with_noun("pair")}, {hits} hit"
+  )
+}
+
+fn time_frames() {
+  var rng = random.new(1)
+  floor = Body.filled_by([256, 4, 256], _ => true)
+  for (name, body) in [
+    ("chips", Body.filled_by([2; 3], _ => true)),
+    ("boxes", Body.filled_by([16; 3], _ => true)),
+    ("balls", ball(20)),
+    ("rubble", Body.filled_by([18; 3], _ => rng.chance(0.7))),
+  ] {
+    for distance in [5, 4096] {
+      misses = List.filled_by(pair_count, _ => missing_pair(edit rng, body, distance))
+      time_sweeps("{name}, missing over {distance} cells", body, body, misses)
+    }
+
+    slides = List.filled_by(pair_count, _ => sliding_pair(edit rng, floor, body))
+    time_sweeps("{name}, sliding", floor, body, slides)
+    hits = List.filled_by(pair_count, _ => hitting_pair(edit rng, body))
+    time_sweeps("{name}, hitting", body, body, hits)
+  }
+}
+
+fn time_largest() {
+  (far, level) = (max_side * one / 2, Quaternion {})
+  chip = Body.filled_by([2; 3], _ => true)
+  hall = Body.new([max_side; 3], [[0; 3], [max_side - 1; 3]])
+  flight = moving(chip, [-far, -far, far], [far, far, -far], level, half_turn)
+  time_sweeps("a chip across the largest grid", hall, chip, [(turning(hall, [0; 3]), flight)])
+
+  plate = Body.filled_by([max_side, 4, max_side], _ => true)
+  below = turning(plate, [0; 3])
+  slide = moving(chip, [-far, 3 * one - sink, -far], [far, 3 * one - sink, far], level, half_turn)
+  time_sweeps("a chip sliding across the widest plate", plate, chip, [(below, slide)])
+  spin = turning(plate, [0, 4 * one - sink, 0], half_turn)
+  time_sweeps("the widest plates, spinning face to face", plate, plate, [(below, spin)])
+  landing = moving(plate, [0, 5 * one, 0], [far, 3 * one, 0], level, half_turn)
+  time_sweeps("the widest plates, spinning as they meet", plate, plate, [(below, landing)])
+}
+
+// A disc makes a half turn in a ring that's two cells from it all round.
+fn time_bearing(side: Int) {
+  disc = Body.filled_by([side, 1, side], cell => from_axle(cell, side) < (side - 8).pow(2))
+  ring = Body.filled_by([side, 1, side], cell => from_axle(cell, side) > (side - 4).pow(2))
+  motions = (turning(ring, [0; 3]), turning(disc, [0; 3], half_turn))
+  time_sweeps("a disc of {side} cells, spinning in a ring", ring, disc, [motions], 1)
+}
+
+// The square of twice a cell's distance from the upright line through its grid's middle.
+fn from_axle(cell: voxeltouch.Cell, side: Int) -> Int {
+  (2 * cell[0] + 1 - side).pow(2) + (2 * cell[2] + 1 - side).pow(2)
+}
+
+// Two stacks of plates are interleaved, and one makes a half turn.
+fn time_clutch(side: Int, height: Int) {
+  stack = Body.filled_by([side, height, side], cell => cell[1] % 2 == 0)
+  motions = (turning(stack, [0; 3]), turning(stack, [0, one, 0], half_turn))
+  time_sweeps("stacks of {height / 2} plates of {side} cells, spinning", stack, stack, [motions], 1)
+}
+
+fn main() {
+  if Env.args().is_empty() {
+    time_frames()
+    time_largest()
+    return
+  }
+
+  for side in [64, 512, max_side] { time_bearing(side) }
+  for (side, height) in [(32, 32), (128, 128), (512, 16)] { time_clutch(side, height) }
+}
