@@ -26,13 +26,14 @@ pub fn first_overlap(
   goal: Goal,
   start: Instant,
 ) -> Instant? {
+  (first_near, last_near) = try course.while_near()
   lead_time = course.time_to_move(lead)
-  var from = start, length: Int = last_moment
-  while from < last_moment {
+  var from = max(start, first_near), length: Int = last_moment
+  while from < last_near {
     decreases (last_moment - from, length)
     invariant 1 <= length <= last_moment
 
-    length = min(length, last_moment - from)
+    length = min(length, last_near - from)
     stretch = Stretch.new(course, from, from + length, goal.depth)
     var search = Search { course, goal, stretch, lead: F64(lead_time) / F64(length) }
     search.run(first, second)

@@ -31,10 +31,29 @@ pub fn Course.new(motions: [Motion; 2], sizes: [[Int; 3]; 2]) -> Course {
   Course { motions, rates, radii, speeds }
 }
 
+// The first and last moments between which the balls that the two grids can turn in may overlap.
+pub fn Course.while_near(self) -> (Instant, Instant)? {
+  [a, b] = @motions
+  offset = space.in_cells(fixed.minus(b.start.position, a.start.position))
+  travel = space.difference(b.travel(), a.travel())
+  squared_speed = dot(travel, travel)
+  nearest = if squared_speed > 0.0 { -dot(offset, travel) / squared_speed } else { 0.0 }
+  (gap, reach) = (space.sum(offset, scaled(travel, nearest)), @radii[0] + @radii[1])
+  room = reach * reach - dot(gap, gap)
+  if room <= 0.0 { return none }
+
+  // If the pivots keep their distance, this is infinite.
+  half = (room / squared_speed).sqrt()
+  (moment_at(nearest - half), moment_at(nearest + half))
+}
+
+inline fn moment_at(frames: F64) -> Instant {
+  (frames * F64(last_moment)).to_int_clamped(0, last_moment)
+}
+
 // For this many moments, no cell moves further than a distance toward one of the other body.
 pub fn Course.time_to_move(self, distance: F64) -> Instant {
-  speed = @speeds[0] + @rates[1] * @radii[1]
-  (distance / speed * F64(last_moment)).to_int_clamped(0, last_moment)
+  moment_at(distance / (@speeds[0] + @rates[1] * @radii[1]))
 }
 
 // How far a cell can stray from a straight and steady path through one body's grid, in a stretch
