@@ -27,15 +27,13 @@ pub fn first_overlap(
   start: Instant,
 ) -> Instant? {
   (first_near, last_near) = try course.while_near()
-  lead_time = course.time_to_move(lead)
   var from = max(start, first_near), length: Int = last_moment
   while from < last_near {
     decreases (last_moment - from, length)
     invariant 1 <= length <= last_moment
 
     length = min(length, last_near - from)
-    stretch = Stretch.new(course, from, from + length, goal.depth)
-    var search = Search { course, goal, stretch, lead: F64(lead_time) / F64(length) }
+    var search = Search.new(course, goal, from, length)
     search.run(first, second)
     if search.clear_until >= 1.0 {
       (from, length) = (from + length, min(2 * length, last_moment))
@@ -44,15 +42,41 @@ pub fn first_overlap(
 
     // A long stretch of turning is loosely bounded, so what it finds is looked at more closely.
     clear = (search.clear_until * F64(length)).to_int_clamped(-from, length - 1)
-    if length == 1 or course.looseness(length) <= goal.slack { return from + clear }
-    (from, length) = (from + max(clear, 0), length.ceil_div(4))
+    if search.is_tight { return from + clear }
+    (from, length) = (from + max(clear, 0), length.ceil_div(8))
   }
 
   none
 }
 
-// `lead` and `clear_until` are fractions of the stretch. The second comes down as cells are found.
-type Search { course: read Course, goal: Goal, stretch: Stretch, lead: F64, clear_until: F64 = 2.0 }
+// `lead` and `clear_until` are fractions of the stretch, and the second comes down as cells are
+// found. Regions whose girth is less than `grain` aren't split.
+type Search {
+  course: read Course,
+  goal: Goal,
+  stretch: Stretch,
+  is_tight: Bool,
+  lead: F64,
+  grain: F64,
+  clear_until: F64 = 2.0,
+}
+
+// A loose stretch only has to show where a shorter one should begin, so it's searched roughly. Its
+// two numbers were found by timing, and any others would be as safe.
+inline fn Search.new(course: Course, goal: Goal, from: Instant, length: Instant) -> Search {
+  proved require 1 <= length <= last_moment - from
+
+  is_tight = length == 1 or course.looseness(length) <= goal.slack
+  sag = course.least_sag(length)
+  Search {
+    course,
+    goal,
+    stretch: Stretch.new(course, from, from + length, goal.depth),
+    is_tight,
+    lead: F64(course.time_to_move(if is_tight { lead } else { 0.25 + sag })) / F64(length),
+    grain: if is_tight { 0.0 } else { 32.0 * sag },
+  }
+}
 
 inline fn Search.run(edit self, first: Body, second: Body) {
   wholes = [first.whole(), second.whole()]
@@ -87,8 +111,9 @@ simd fn Search.visit(
 
   if left != regions { when = @stretch.narrow(left, when) else return }
   role = Int(girth(left[1]) > girth(left[0]))
+  if F64(girth(left[role])) < @grain { return @stop_before(when) }
   halves = split(left[role]) else {
-    if not @is_excused(left) { @clear_until = min(@clear_until, when.from - @lead) }
+    if not @is_excused(left) { @stop_before(when) }
     return
   }
 
@@ -104,6 +129,10 @@ simd fn Search.visit(
       @visit(first, second, pairs[half], [role != 0, role != 1], part)
     }
   }
+}
+
+inline fn Search.stop_before(edit self, period: Period) {
+  @clear_until = min(@clear_until, period.from - @lead)
 }
 
 fn Search.is_excused(self, cells: [Region; 2]) -> Bool {

@@ -67,6 +67,11 @@ inline fn Course.sag(self, role: Role, duration: F64) -> F64 {
   acceleration * duration * duration / 8.0
 }
 
+// The sag in the grid where it's less.
+pub fn Course.least_sag(self, moments: Instant) -> F64 {
+  min(@sag(0, in_frames(moments)), @sag(1, in_frames(moments)))
+}
+
 // About the most by which a stretch of this many moments overstates the overlap of two cells. That
 // comes from the sag, and from the lines' not turning with both bodies.
 pub fn Course.looseness(self, moments: Instant) -> F64 {
