@@ -89,5 +89,20 @@ pub fn sweep(
   second_motion: Motion,
   limit: Limit = 4,
 ) -> Hit? {
+  spec at_start = contacts(first, first_motion.pose_at(0), second, second_motion.pose_at(0), limit)
+  spec starts_deep = at_start.any(found => 8 * found.depth > one)
+
+  claim terminates
+  claim if starts_deep { result is some(hit) and hit.moment == 0 }
+  claim if result is some(hit) {
+    (first_pose, second_pose) =
+      (first_motion.pose_at(hit.moment), second_motion.pose_at(hit.moment))
+    hit.first == first_motion.at(hit.moment)
+      and hit.second == second_motion.at(hit.moment)
+      and hit.contacts == contacts(first, first_pose, second, second_pose, limit)
+      and not hit.contacts.is_empty()
+      and (starts_deep or every found in hit.contacts { 8 * found.depth <= one })
+  }
+
   sweeps.find_hit(first, first_motion, second, second_motion, limit)
 }

@@ -164,6 +164,8 @@ inline fn between(from: Int, to: Int, moment: Instant) -> Int {
 
 // The pose that `at` describes.
 pub fn Motion.pose_at(self, moment: Instant) -> Pose {
+  claim result == Pose.new(@at(moment).position, @at(moment).rotation, @pivot)
+
   Placement { position, rotation } = @at(moment)
   Pose.new(position, rotation, @pivot) catch _ { never }
 }

@@ -3,6 +3,7 @@
 // The cells' overlap says when the bodies have to be stopped by, and the contacts say whether to
 // stop them and just where.
 
+import ../voxeltouch
 import ./approach { Goal, first_overlap }
 import ./body { Body }
 import ./contact { Contact }
@@ -47,15 +48,30 @@ pub fn find_hit(
     stop = sweep.stop_at(try first_overlap(first, second, course, passing, stop.moment))
   }
 
-  if stop.is_deep() { sweep.back_up(start, stop) } else { stop }
+  hit = if stop.is_deep() { sweep.back_up(start, stop) } else { stop }
+  if hit.contacts.is_empty() {
+    panic("bodies have a light contact before they have a deep one")
+  }
+
+  hit
+}
+
+// Whether a hit has the placements and the contacts of its moment, with the deepest first.
+spec fn Sweep.has_stop(self, hit: Hit) -> Bool {
+  [a, b] = @course.motions
+  (first_pose, second_pose) = (a.pose_at(hit.moment), b.pose_at(hit.moment))
+  hit.first == a.at(hit.moment)
+    and hit.second == b.at(hit.moment)
+    and hit.contacts == voxeltouch.contacts(@first, first_pose, @second, second_pose, @limit)
+    and every found in hit.contacts { found.depth <= hit.depth() }
 }
 
 // The hit that there would be at a moment. It may have no contacts.
 fn Sweep.stop_at(self, moment: Instant) -> Hit {
+  claim result.moment == moment and @has_stop(result)
+
   [a, b] = @course.motions
-  (first_pose, second_pose) = (a.pose_at(moment), b.pose_at(moment))
-  spots = contact.find_spots(@first, first_pose, @second, second_pose)
-  contacts = trim.trim(spots, first_pose.origin, @limit)
+  contacts = voxeltouch.contacts(@first, a.pose_at(moment), @second, b.pose_at(moment), @limit)
   Hit { moment, first: a.at(moment), second: b.at(moment), contacts }
 }
 
@@ -70,8 +86,12 @@ inline fn Hit.is_deep(self) -> Bool { @depth() > light }
 // It aims for halfway from the shallow stop's depth to the limit. That makes the obstacle's contact
 // deeper than any that the bodies slide on, and leaves room to slide along the obstacle too.
 fn Sweep.back_up(self, take shallow: Hit, take deep: Hit) -> Hit {
+  proved require @has_stop(shallow), not shallow.is_deep()
+  claim @has_stop(result) and not result.is_deep()
+
   var early = shallow, late = deep
   while late.moment - early.moment > 1 {
+    invariant @has_stop(early) and not early.is_deep()
     decreases late.moment - early.moment
 
     excess = F64(late.depth()) - F64(early.depth() + light) / 2.0
@@ -94,7 +114,7 @@ fn Sweep.back_up(self, take shallow: Hit, take deep: Hit) -> Hit {
 // surface that's only slid on is too slow, and one that's grazed long before is too fast.
 fn Sweep.leads_to(self, stop: Hit, later: Hit) -> Bool {
   gain = @closing_speed(stop) * F64(later.moment - stop.moment)
-  needed = F64(later.depth() - stop.depth())
+  needed = F64(later.depth()) - F64(stop.depth())
   not stop.contacts.is_empty() and needed / 3.0 < gain < needed * 3.0
 }
 
