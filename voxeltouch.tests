@@ -1,5 +1,5 @@
 import random { Rng }
-import ./src/model { Placed, random_placed }
+import ./src/model { Placed, random_moving, random_placed }
 import ./src/plain/plain_contact
 import ./src/plain/plain_pose
 import ./src/plain/plain_trim
@@ -70,6 +70,36 @@ test "the same poses give the same integers as they always have" {
 
   expect "{count} {geometry.hex(16)}" == "1779 d6e5802d9f9d1fa8"
   expect everything.hex(16) == "215ecf70eac10d0c"
+}
+
+// These too are in replays. Only a ticket that calls for it may change them.
+test "the same motions give the same integers as they always have" {
+  var rng = random.new(1), digest: u64 = 0, count = 0
+  for _ in 0..500 {
+    (a, b) = (random_moving(edit rng, 8), random_moving(edit rng, 8))
+    hit = sweep(a.body(), a.motion(), b.body(), b.motion()) else continue
+    count += Int(hit.moment > 0)
+    mix(edit digest, [[hit.moment; 3], hit.first.position, hit.second.position])
+    for c in hit.contacts { mix(edit digest, [c.point, c.normal, [c.depth; 3]]) }
+  }
+
+  expect "{count} {digest.hex(16)}" == "223 86ce58ec163d633c"
+}
+
+test "a hit has the contacts of its placements, and the limit doesn't change its moment" (
+  seed: u32,
+) {
+  var rng = random.new(seed)
+  (a, b) = (random_moving(edit rng, 6), random_moving(edit rng, 6))
+  (first, second) = (a.body(), b.body())
+  usual = sweep(first, a.motion(), second, b.motion()) else return
+  first_pose = Pose.new(usual.first.position, usual.first.rotation, a.motion().pivot)
+  second_pose = Pose.new(usual.second.position, usual.second.rotation, b.motion().pivot)
+  expect usual.contacts == contacts(first, first_pose, second, second_pose)
+  for limit in [1, 11] {
+    expect sweep(first, a.motion(), second, b.motion(), limit)
+      == Hit { ..usual, contacts: contacts(first, first_pose, second, second_pose, limit) }
+  }
 }
 
 fn mix(edit digest: u64, parts: [Vector]) {

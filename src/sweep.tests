@@ -291,6 +291,30 @@ test "a lone cell at any speed never gets through a thin plate, though both tumb
   expect hit_of(solid([6, 1, 6]), spinning, solid([1; 3]), speck).moment < last_moment / 2
 }
 
+// A few cells in a large grid, which turns about a pivot that may be far outside it.
+fn random_specks(edit rng: Rng) -> (Moving, Vector) {
+  size = samples.random_size(edit rng, [30, 150, 400][rng.below(3)])
+  specks = List.filled_by(1 + rng.below(9), _ => samples.random_cell(edit rng, size))
+  pivot = times(samples.random_cell(edit rng, [4096; 3]), [0, one / 64, -one][rng.below(3)])
+  (Moving { ..random_moving(edit rng, 1), size, cells: specks }, pivot)
+}
+
+test "the briefest meeting of two cells is found, however large the grids are" (seed: u32) {
+  set_time_limit(120s)
+  var rng = random.new(seed)
+  ((a, a_pivot), (b, b_pivot)) = (random_specks(edit rng), random_specks(edit rng))
+  (first_motion, apart) = (Motion.new(a.start, a.end, a_pivot), Motion.new(b.start, b.end, b_pivot))
+
+  // A cube whose center is in another overlaps it by half a cell.
+  moment = rng.between(0, last_moment)
+  inside = first_motion.pose_at(moment)
+    .to_world(plus(times(a.cells[0], one), samples.random_cell(edit rng, [one; 3])))
+  center = apart.pose_at(moment).to_world(plus(times(b.cells[0], one), [half; 3]))
+  Moving { start, end, .. } = b.shifted(minus(inside, center))
+  hit = sweep(a.body(), first_motion, b.body(), Motion.new(start, end, b_pivot))
+  expect hit is some(Hit { moment: stop, .. }) and (stop < moment or stop == 0)
+}
+
 test "the tip of the longest rod hits a lone cell, from the furthest pivot" {
   (rod, pivot) = (solid([4096, 1, 1]), [-4096 * one, half, half])
   here = Placement { position: [0; 3] }
