@@ -2,7 +2,7 @@
 // slowest sweeps that have been found instead.
 
 import random { Rng }
-import voxeltouch { Body, Motion, Placement, Quaternion, Vector, max_side, one }
+import voxeltouch { Body, Cell, Motion, Placement, Quaternion, Vector, max_side, one }
 import ./bodies { ball, middle, random_rotation }
 
 const pair_count = 500
@@ -60,15 +60,16 @@ fn sliding_pair(edit rng: Rng, floor: Body, body: Body) -> (Motion, Motion) {
 }
 
 fn time_sweeps(name: Str, first: Body, second: Body, motions: [(Motion, Motion)], tries: Int = 20) {
-  var best = 1h, hits = 0
+  var best = 1h, moments = List<voxeltouch.Instant>()
   for _ in 0..tries {
     start = Clock.monotonic()
-    hits = motions.count(((a, b)) => voxeltouch.sweep(first, a, second, b) is not none)
+    moments = motions.filter_map(((a, b)) => voxeltouch.sweep(first, a, second, b)?.moment)
     best = min(best, Clock.monotonic() - start)
   }
 
+  hits = "{moments.size} hit, at moments that add up to {moments.sum()}"
   Console.print(
-    "{name.pad_end(44)} {best.micros()} us for {motions.size.with_noun("pair")}, {hits} hit"
+    "{name.pad_end(44)} {best.micros()} us for {motions.size.with_noun("pair")}: {hits}"
   )
 }
 
@@ -112,22 +113,27 @@ fn time_largest() {
 
 // A disc makes a half turn in a ring that's two cells from it all round.
 fn time_bearing(side: Int) {
-  disc = Body.filled_by([side, 1, side], cell => from_axle(cell, side) < (side - 8).pow(2))
-  ring = Body.filled_by([side, 1, side], cell => from_axle(cell, side) > (side - 4).pow(2))
+  disc = Body.filled_by([side, 1, side], cell => from_axle(cell, side) < side / 2 - 4)
+  ring = Body.filled_by([side, 1, side], cell => from_axle(cell, side) >= side / 2 - 2)
   motions = (turning(ring, [0; 3]), turning(disc, [0; 3], half_turn))
   time_sweeps("a disc of {side} cells, spinning in a ring", ring, disc, [motions], 1)
 }
 
-// The square of twice a cell's distance from the upright line through its grid's middle.
-fn from_axle(cell: voxeltouch.Cell, side: Int) -> Int {
-  (2 * cell[0] + 1 - side).pow(2) + (2 * cell[2] + 1 - side).pow(2)
+// The same, but each body is rings all the way in, with the other's between them.
+fn time_nested_rings(side: Int) {
+  outer = Body.filled_by([side, 1, side], cell => is_in_ring(cell, side, 3))
+  inner = Body.filled_by([side, 1, side], cell => is_in_ring(cell, side, 0))
+  motions = (turning(outer, [0; 3]), turning(inner, [0; 3], half_turn))
+  time_sweeps("nested rings of {side} cells, spinning", outer, inner, [motions], 1)
 }
 
-// Two stacks of plates are interleaved, and one makes a half turn.
-fn time_clutch(side: Int, height: Int) {
-  stack = Body.filled_by([side, height, side], cell => cell[1] % 2 == 0)
-  motions = (turning(stack, [0; 3]), turning(stack, [0, one, 0], half_turn))
-  time_sweeps("stacks of {height / 2} plates of {side} cells, spinning", stack, stack, [motions], 1)
+fn is_in_ring(cell: Cell, side: Int, first: Int) -> Bool {
+  from_axle(cell, side) < side / 2 and from_axle(cell, side) % 6 == first
+}
+
+// How many whole cells a cell's center is from the upright line through its grid's middle.
+fn from_axle(cell: Cell, side: Int) -> Int {
+  ((2 * cell[0] + 1 - side).pow(2) + (2 * cell[2] + 1 - side).pow(2)).isqrt() / 2
 }
 
 fn main() {
@@ -138,5 +144,5 @@ fn main() {
   }
 
   for side in [64, 512, max_side] { time_bearing(side) }
-  for (side, height) in [(32, 32), (128, 128), (512, 16)] { time_clutch(side, height) }
+  for side in [64, 512, 1024] { time_nested_rings(side) }
 }
