@@ -190,8 +190,6 @@ internal inline fn Motion.top_rate(self) -> F64 {
 
 // The velocity of the part of the body that's at a point of the world, in cells a frame.
 internal fn Motion.velocity(self, moment: Instant, point: Vector) -> Real {
-  proved require is_within(point, 4 * max_coordinate)
-
   [from, to] = @versors
   (a, b) = (space.floats_of([from[1], from[2], from[3]]), space.floats_of([to[1], to[2], to[3]]))
   axis = space.sum(
@@ -205,7 +203,9 @@ internal fn Motion.velocity(self, moment: Instant, point: Vector) -> Real {
     norm += part * part
   }
 
-  arm = space.in_cells(minus(point, @at(moment).position))
+  pivot = @at(moment).position
+  var arm = [0.0; 3]
+  for k in 0..3 { arm[k] = F64(i128(point[k]) - pivot[k]) / F64(one) }
   space.sum(@travel(), space.cross(space.scaled(axis, 2.0 / norm), arm))
 }
 

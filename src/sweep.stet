@@ -94,7 +94,7 @@ fn Sweep.back_up(self, take shallow: Hit, take deep: Hit) -> Hit {
     invariant @has_stop(early) and not early.is_deep()
     decreases late.moment - early.moment
 
-    excess = F64(late.depth()) - F64(early.depth() + light) / 2.0
+    excess = F64(late.depth()) - (F64(early.depth()) + F64(light)) / 2.0
     guess =
       (F64(late.moment) - excess / @closing_speed(late)).to_int(early.moment + 1, late.moment - 1)
     stop = @stop_at(guess else (early.moment + late.moment) / 2)
