@@ -4,10 +4,10 @@
 // the bodies into ever smaller regions until those are shown to stay apart, or are single cells.
 
 import ./body { Body }
+import ./brick
 import ./motion { Instant, last_moment }
 import ./overlap { Region }
 import ./stretch { Course, Period, Stretch }
-import ./brick
 
 // In cells. What's found may fall short of `depth` by as much as `slack`. Two cells that overlap by
 // more than `excused` at the frame's first moment are never found.

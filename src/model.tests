@@ -2,10 +2,10 @@
 
 import random { Rng }
 import ./body { Body, Cell }
+import ./fixed
 import ./motion { Instant, Motion, Placement }
 import ./pose { Pose, Quaternion }
 import ./samples { random_cells, random_size }
-import ./fixed
 
 pub type Point = [F64; 3]
 

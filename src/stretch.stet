@@ -4,13 +4,13 @@
 // that. Each line here is fixed in one body's grid. The other body's shadow is taken to slide
 // steadily along it, and is widened by the most that turning could bend its path.
 
+import ./fixed
 import ./frame { Role }
 import ./grid { max_side }
 import ./motion { Instant, Motion, last_moment }
 import ./overlap { Region }
 import ./pose { Pose }
 import ./space { Real, cross, dot, scaled, unit_of }
-import ./fixed
 
 // The motions of a pair, with bounds on them. Their units are cells, radians and frames. `speeds`
 // are how fast each body's cells can move, as seen from the other's pivot.

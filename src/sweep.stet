@@ -91,6 +91,7 @@ fn Sweep.back_up(self, take shallow: Hit, take deep: Hit) -> Hit {
 
   var early = shallow, late = deep
   while late.moment - early.moment > 1 {
+    // If no guess is taken, the two meet, and the early one is the answer.
     invariant @has_stop(early) and not early.is_deep()
     decreases late.moment - early.moment
 
