@@ -1,11 +1,11 @@
 # Notes
 
 ## Open questions about the spec
-- Rules 9 and 10 can clash. On rare paths, rough bodies wedge into each other until two cells overlap
-  by over half a cell, and yet no contact on the way is deeper than 1/8. src/sweep.tests has a hook
-  and a domino that reach 0.67. Here rule 9 wins, so they're stopped just short of half a cell. Cells
-  that start so may rest or leave. Is that the right choice? Deeper contacts would end the clash, but
-  would change the integers of `contacts`.
+- A parting pair can meet an obstacle before it's out of its dent, as when a crate skims into a wall
+  while it's still 3/16 into the floor. Rule 9 says to stop it, and rule 12 forbids a hit at the
+  wall, since that would hold the floor's deep contact. So it's stopped at the first moment, as it
+  was before, and the engine has to part it first. Would you rather have the hit at the wall? Then
+  rule 12 would have to allow a contact of up to 3/8.
 
 ## Rules that must always hold
 1. After any edit, every cell has the class that a full rebuild would give it.
@@ -22,12 +22,20 @@
 9. Nothing passes through. Up to a sweep's hit, or through the whole frame if there's none, no two
    cells overlap by half a cell, unless they started so.
 10. A light touch never stops a body. If no contact along the way is deeper than 1/8 of a cell,
-    there's no hit.
-11. A pair that starts with a contact deeper than 1/8 gets a hit at the first moment.
+    there's no hit. Where rough bodies wedge together by half a cell with only such contacts, rule 9
+    wins, and they're stopped just short of that. Cells that start so may rest or leave.
+11. A pair that starts with a contact deeper than 1/8 gets a hit at the first moment, unless it's
+    parting. So one that's resting, sliding or sinking is stopped. It's parting if no contact is
+    deeper than 3/8, and each that's deeper than 1/8, trimmed or not, is opening by at least 1/64 of
+    a cell a frame. If the slowest is opening by less, it may count as either. A parting pair is
+    stopped at the first moment only if it has to be stopped before it's out of its dent.
 12. A hit has exactly the trimmed contacts of its poses, and at least one. Unless rule 11 gave it,
     none is deeper than 1/8, and it's at the obstacle, not at a surface that the bodies only slid on.
     A new sweep from there, away from the obstacle or along it, isn't stopped by it.
 13. The first and last moments of a motion give exactly the poses that were supplied.
+14. A parting pair's deep contacts alone don't stop it, so long as they keep getting shallower, even
+    if they're still deep when the frame ends. So a body that bounces straight off a flat floor,
+    from up to 3/8 of a cell deep, isn't held by that floor.
 
 ## Other rules
 - A cell is a true cube, and not the ball that some engines use, so a body stands on its corners.
