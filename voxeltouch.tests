@@ -72,18 +72,30 @@ test "the same poses give the same integers as they always have" {
   expect everything.hex(16) == "215ecf70eac10d0c"
 }
 
-// These too are in replays. Only a ticket that calls for it may change them.
-test "the same motions give the same integers as they always have" {
-  var rng = random.new(1), digest: u64 = 0, count = 0
+// Sweeps those of 500 drawn pairs that start with a deep contact, or those that don't. Returns how
+// many hit at the first moment, how many hit later, and a digest of the hits.
+fn pinned_sweeps(start_deep: Bool) -> Text {
+  var rng = random.new(1), digest: u64 = 0, counts = [0; 2]
   for _ in 0..500 {
     (a, b) = (random_moving(edit rng, 8), random_moving(edit rng, 8))
+    at_start = contacts(a.body(), a.at(0).pose(), b.body(), b.at(0).pose())
+    if at_start.any(c => c.depth > one / 8) != start_deep { continue }
     hit = sweep(a.body(), a.motion(), b.body(), b.motion()) else continue
-    count += Int(hit.moment > 0)
+    counts[Int(hit.moment > 0)] += 1
     mix(edit digest, [[hit.moment; 3], hit.first.position, hit.second.position])
     for c in hit.contacts { mix(edit digest, [c.point, c.normal, [c.depth; 3]]) }
   }
 
-  expect "{count} {digest.hex(16)}" == "223 86ce58ec163d633c"
+  "{counts[0]} {counts[1]} {digest.hex(16)}"
+}
+
+// These too are in replays. Only a ticket that calls for it may change them.
+test "the same motions give the same integers as they always have" {
+  expect pinned_sweeps(start_deep: false) == "0 223 b60a3416fd58abde"
+}
+
+test "motions that start deep give the same integers on every machine" {
+  expect pinned_sweeps(start_deep: true) == "223 0 6d0b31513bda3bdf"
 }
 
 test "a hit has the contacts of its placements, and the limit doesn't change its moment" (
