@@ -81,7 +81,8 @@ pub fn all_contacts(
 
 // Follows two bodies through a frame, and returns where they have to stop so that neither passes
 // through the other. Returns none if they only touch lightly, or not at all. A pair that starts
-// with a contact deeper than 1/8 of a cell is stopped at the first moment.
+// with a contact deeper than 1/8 of a cell is stopped at the first moment, unless it's parting from
+// no deeper than 3/8. README.md says when it counts as parting.
 pub fn sweep(
   first: Body,
   first_motion: Motion,
@@ -93,7 +94,10 @@ pub fn sweep(
   spec starts_deep = at_start.any(found => 8 * found.depth > one)
 
   claim terminates
-  claim if starts_deep { result is some(hit) and hit.moment == 0 }
+  claim if at_start.any(found => 8 * found.depth > 3 * one) {
+    result is some(hit) and hit.moment == 0
+  }
+
   claim if result is some(hit) {
     (first_pose, second_pose) =
       (first_motion.pose_at(hit.moment), second_motion.pose_at(hit.moment))
@@ -101,7 +105,8 @@ pub fn sweep(
       and hit.second == second_motion.at(hit.moment)
       and hit.contacts == contacts(first, first_pose, second, second_pose, limit)
       and not hit.contacts.is_empty()
-      and (starts_deep or every found in hit.contacts { 8 * found.depth <= one })
+      and ((starts_deep and hit.moment == 0)
+        or every found in hit.contacts { 8 * found.depth <= one })
   }
 
   sweeps.find_hit(first, first_motion, second, second_motion, limit)

@@ -95,7 +95,7 @@ test "the same motions give the same integers as they always have" {
 }
 
 test "motions that start deep give the same integers on every machine" {
-  expect pinned_sweeps(start_deep: true) == "223 0 6d0b31513bda3bdf"
+  expect pinned_sweeps(start_deep: true) == "221 1 bcc7f362ed92b68c"
 }
 
 test "a hit has the contacts of its placements, and the limit doesn't change its moment" (

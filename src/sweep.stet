@@ -7,8 +7,8 @@ import ../voxeltouch
 import ./approach { Goal, first_overlap }
 import ./body { Body }
 import ./contact { Contact }
-import ./fixed { one }
-import ./motion { Instant, Motion, Placement }
+import ./fixed { Vector, one }
+import ./motion { Instant, Motion, Placement, last_moment }
 import ./space
 import ./stretch { Course }
 import ./trim { Limit }
@@ -18,6 +18,13 @@ pub data Hit { moment: Instant, first: Placement, second: Placement, contacts: L
 
 // A contact that's no deeper than this is a light touch.
 const light = one / 8
+
+// A pair can leave a dent that's no deeper than this.
+const deepest_dent = 3 * one / 8
+
+// In cells a frame. A contact that opens by 1/64 has to count as parting, and one that keeps its
+// depth mustn't, so this leaves room for rounding on both sides.
+const parting_speed = 1.0 / 128.0
 
 // It's well past a light touch, so rounding can't stop a body that slides on from a hit.
 const suspect = Goal { depth: 0.25, slack: 1.0 / 16.0 }
@@ -38,22 +45,85 @@ pub fn find_hit(
   course = Course.new([first_motion, second_motion], [first.size, second.size])
   sweep = Sweep { first, second, course, limit }
   start = sweep.stop_at(0)
-  if start.is_deep() { return start }
-
-  var stop = sweep.stop_at(try first_overlap(first, second, course, suspect, 0))
-
-  // A contact can be much shallower than its cells' overlap. If it's still light when they're about
-  // to overlap by half a cell, the bodies are stopped anyway, since nothing may pass through.
-  if not stop.is_deep() {
-    stop = sweep.stop_at(try first_overlap(first, second, course, passing, stop.moment))
-  }
-
-  hit = if stop.is_deep() { sweep.back_up(start, stop) } else { stop }
+  hit = try if start.is_deep() { sweep.from_deep(start) } else { sweep.from_light(start) }
   if hit.contacts.is_empty() {
     panic("bodies have a light contact before they have a deep one")
   }
 
   hit
+}
+
+fn Sweep.from_light(self, take start: Hit) -> Hit? {
+  proved require @has_stop(start), not start.is_deep()
+
+  var stop = try @stop_short_of(suspect, 0)
+
+  // A contact can be much shallower than its cells' overlap. If it's still light when they're about
+  // to overlap by half a cell, the bodies are stopped anyway, since nothing may pass through.
+  if not stop.is_deep() { stop = try @stop_short_of(passing, stop.moment) }
+  if stop.is_deep() { @back_up(start, stop) } else { stop }
+}
+
+// Only a hit at the first moment may have a deep contact. So that's where a parting pair is
+// stopped, if it meets something before it's out of its dent.
+fn Sweep.from_deep(self, take start: Hit) -> Hit? {
+  proved require @has_stop(start)
+
+  if start.depth() > deepest_dent or not @is_opening(0, parting_speed) { return start }
+  stop = try @stop_after_parting(start)
+  if not stop.is_deep() { return stop }
+  shallow = @find_way_out(start, stop) else return start
+  @back_up(shallow, stop)
+}
+
+// Where a parting pair has to be stopped by, if anywhere.
+fn Sweep.stop_after_parting(self, start: Hit) -> Hit? {
+  // A body that skims meets ever new cells at the dent's depth, so the search looks deeper than
+  // that.
+  depth = max(suspect.depth, F64(start.depth()) / F64(one) + suspect.slack)
+  if @stop_short_of(Goal { ..suspect, depth }, 0) is some(stop) {
+    if not @is_opening(stop.moment, 0.0) { return stop }
+    if @stop_short_of(passing, stop.moment) is some(last) { return last }
+  }
+
+  // Otherwise a body could sink a little further in each frame.
+  end = @stop_at(last_moment)
+  if end.depth() < start.depth() { none } else { end }
+}
+
+// Finds a moment before a deep stop at which a parting pair is out of its dent, and only lightly
+// touches anything.
+fn Sweep.find_way_out(self, start: Hit, deep: Hit) -> Hit? {
+  claim if result is some(stop) { @has_stop(stop) and not stop.is_deep() }
+
+  var early: Instant = 0, late = deep.moment
+  while late - early > 1 {
+    decreases late - early
+
+    stop = @stop_at((early + late) / 2)
+    if not stop.is_deep() { return stop }
+    if stop.depth() <= start.depth() and @is_opening(stop.moment, 0.0) {
+      early = stop.moment
+    } else {
+      late = stop.moment
+    }
+  }
+
+  none
+}
+
+// Whether every deep contact at a moment is opening faster than a speed, in cells a frame. That
+// includes those which trimming would leave out.
+fn Sweep.is_opening(self, moment: Instant, speed: F64) -> Bool {
+  [a, b] = @course.motions
+  voxeltouch.all_contacts(@first, a.pose_at(moment), @second, b.pose_at(moment)).all(found => {
+    found.depth <= light
+      or -@closing_along(moment, found.point, space.in_cells(found.normal)) > speed
+  })
+}
+
+inline fn Sweep.stop_short_of(self, goal: Goal, from: Instant) -> Hit? {
+  @stop_at(try first_overlap(@first, @second, @course, goal, from))
 }
 
 // Whether a hit has the placements and the contacts of its moment, with the deepest first.
@@ -122,7 +192,11 @@ fn Sweep.leads_to(self, stop: Hit, later: Hit) -> Bool {
 // How much deeper a stop's deepest contact gets in one moment, if it has one.
 fn Sweep.closing_speed(self, stop: Hit) -> F64 {
   Contact { point, normal, .. } = stop.contacts.first() else return 0.0
+  @closing_along(stop.moment, point, space.in_cells(normal)) * F64(one) / F64(last_moment)
+}
+
+// How fast the bodies move together along a normal at a point, in cells a frame.
+fn Sweep.closing_along(self, moment: Instant, point: Vector, normal: space.Real) -> F64 {
   [a, b] = @course.motions
-  velocity = space.difference(a.velocity(stop.moment, point), b.velocity(stop.moment, point))
-  space.dot(velocity, space.in_cells(normal)) * F64(one) / F64(motion.last_moment)
+  space.dot(space.difference(a.velocity(moment, point), b.velocity(moment, point)), normal)
 }

@@ -98,12 +98,6 @@ test "two chips hit only if they reach the crossing together" {
   expect sweep(chip(), across, chip(), moving(cells(0, 0, -20), [0; 3])) is none
 }
 
-test "a pair that starts deep is stopped at once, even if it's parting" {
-  depth = each(half, one / 8 + 1)
-  hit = sweep(room(), still(), crate(), moving(on_floor(2, depth), cells(2, 9, 8)))
-  expect hit?.moment == 0 and hit?.contacts[0].depth == depth
-}
-
 test "a crate that rests on a floor or leaves it isn't stopped" {
   expect sweep(room(), still(), crate(), still(on_floor(2))) is none
   expect sweep(room(), still(), crate(), moving(on_floor(2), cells(2, 9, 8))) is none
@@ -335,4 +329,110 @@ test "a crate that brushes over a lip is stopped at the wall beyond it" {
 test "a crate that sinks as it slides is stopped by the floor" {
   hit = hit_of(room(), still(), crate(), moving(on_floor(2), on_floor(30, one)))
   expect hit.moment > 0 and normals(hit) == Set.of([up])
+}
+
+// The rest are about pairs that start deep.
+
+const quarter = one / 4
+
+fn floor() -> Body { solid([60, 2, 20]) }
+
+// The depth of the deepest contact, if there's a hit at the first moment.
+fn held_at(hit: Hit?) -> Int? {
+  if hit?.moment == 0 { hit?.contacts[0].depth } else { none }
+}
+
+test "a crate rises out of a dent, as either body and anywhere in the world" {
+  far = [each(0, (1 << 43) * one); 3]
+  rise = moving(plus(far, on_floor(2, quarter)), plus(far, cells(2, 9, 8)))
+  expect sweep(floor(), still(far), crate(), rise) is none
+  expect sweep(crate(), rise, floor(), still(far)) is none
+}
+
+test "a crate that skims isn't stopped, though it's still deep when the frame ends" {
+  skim = moving(on_floor(2, quarter), on_floor(30, each(3 * one / 16, quarter - one / 64)))
+  expect sweep(floor(), still(), crate(), skim) is none
+}
+
+test "a crate that starts deep is stopped at once if it rests, slides or sinks" {
+  to = each(on_floor(2, quarter), on_floor(30, quarter), on_floor(90, quarter), on_floor(2, half))
+  expect held_at(sweep(floor(), still(), crate(), moving(on_floor(2, quarter), to))) == quarter
+}
+
+test "the floor's travel counts toward parting" {
+  from = on_floor(2, quarter)
+  expect sweep(floor(), moving([0; 3], cells(0, -1, 0)), crate(), still(from)) is none
+  hit = sweep(floor(), moving([0; 3], cells(0, 2, 0)), crate(), moving(from, plus(from, up)))
+  expect held_at(hit) == quarter
+}
+
+test "a crate rises from up to 3/8 deep, and from no deeper" {
+  depth = each(one / 8 + 1, 3 * one / 8, 3 * one / 8 + 1, half)
+  hit = sweep(floor(), still(), crate(), moving(on_floor(2, depth), cells(2, 9, 8)))
+  if depth <= 3 * one / 8 { expect hit is none } else { expect held_at(hit) == depth }
+}
+
+// The crate starts a quarter deep, and turns about its middle as that rises.
+fn rolling(rise: Int, rotation: Quaternion) -> Motion {
+  from = [10 * one, 4 * one - quarter, 10 * one]
+  end = Placement { position: plus(from, [0, rise, 0]), rotation }
+  Motion.new(Placement { position: from }, end, [2 * one; 3])
+}
+
+test "a crate that turns as it rises is stopped if one side sinks, whatever the limit" {
+  (turn, limit) = (Quaternion { w: 10, z: each(1, -1) }, each(1, 4))
+  expect held_at(find_hit(floor(), still(), crate(), rolling(one / 8, turn), limit)) == quarter
+  expect held_at(find_hit(crate(), rolling(one / 8, turn), floor(), still(), limit)) == quarter
+  expect find_hit(floor(), still(), crate(), rolling(2 * one, turn), limit) is none
+}
+
+test "a crate that's dropped from any of 1,000 heights bounces" {
+  (ground, box, speed) = (floor(), crate(), each(quarter, one))
+  for height in 0..1000 {
+    var place = on_floor(2, -height * one / 1000)
+    while place[1] > 2 * one - one / 8 - 1 {
+      below = minus(place, [0, speed, 0])
+      if sweep(ground, still(), box, moving(place, below)) is some(hit) {
+        place = hit.second.position
+        break
+      }
+
+      place = below
+    }
+
+    expect sweep(ground, still(), box, moving(place, plus(place, [0, speed, 0]))) is none
+  }
+}
+
+test "a crate that has left its dent is stopped at a ceiling, and can then leave that" {
+  gap = each(0, 1, 5)
+  ceiling = Body.filled_by([20, 12, 20], ([_, y, _]) => y < 2 or y == 6 + gap)
+  hit = hit_of(ceiling, still(), crate(), moving(on_floor(2, quarter), cells(2, 30, 8)))
+  expect (2 + gap) * one <= hit.second.position[1] <= (2 + gap) * one + one / 8
+  expect hit.contacts[0].normal == [0, -one, 0]
+  expect sweep(ceiling, still(), crate(), moving(hit.second.position, on_floor(12, 0))) is none
+}
+
+// It's out of the dent at an x of 26 or 36, and is 1/8 into the wall at 36.125.
+test "a crate that skims out of its dent just in time is stopped at the wall" {
+  skim = moving(on_floor(16, quarter), on_floor(56, each(-quarter, 0)))
+  hit = hit_of(room(), still(), crate(), skim)
+  expect 36 * one <= hit.second.position[0] <= 36 * one + one / 8 and normals(hit).has(backward)
+}
+
+test "a crate that would meet a wall while it's still in its dent is stopped at once" {
+  skim = moving(on_floor(2, quarter), on_floor(each(37, 52), 3 * one / 16))
+  expect held_at(sweep(room(), still(), crate(), skim)) == quarter
+}
+
+// A chip rides over the top of an arc, whose center is 100 cells below it. If it goes on past the
+// top, it ends 1/200, 1/8 or over a cell deeper than it started.
+test "a contact that opens, and then sinks deeper than it started, stops the pair" {
+  (raised, pivot) = (still([0, one / 6, 0]), [one, -100 * one, one])
+  start = Placement { position: cells(30, -98, 10), rotation: Quaternion { w: 80, z: 1 } }
+  near_top = Placement { ..start, rotation: Quaternion { w: 200, z: 1 } }
+  expect sweep(floor(), raised, chip(), Motion.new(start, near_top, pivot)) is none
+
+  past_top = Placement { ..start, rotation: Quaternion { w: each(76, 40, 12), z: -1 } }
+  expect sweep(floor(), raised, chip(), Motion.new(start, past_top, pivot))?.moment == 0
 }
