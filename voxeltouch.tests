@@ -95,7 +95,7 @@ test "the same motions give the same integers as they always have" {
 }
 
 test "motions that start deep give the same integers on every machine" {
-  expect pinned_sweeps(start_deep: true) == "221 1 bcc7f362ed92b68c"
+  expect pinned_sweeps(start_deep: true) == "221 1 20e6a1d030739383"
 }
 
 test "a hit has the contacts of its placements, and the limit doesn't change its moment" (

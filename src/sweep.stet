@@ -92,21 +92,19 @@ fn Sweep.stop_after_parting(self, start: Hit) -> Hit? {
 }
 
 // Finds a moment before a deep stop at which a parting pair is out of its dent, and only lightly
-// touches anything.
-fn Sweep.find_way_out(self, start: Hit, deep: Hit) -> Hit? {
+// touches anything. It aims for the first, since the pair may graze other things after that.
+fn Sweep.find_way_out(self, take start: Hit, deep: Hit) -> Hit? {
   claim if result is some(stop) { @has_stop(stop) and not stop.is_deep() }
 
-  var early: Instant = 0, late = deep.moment
-  while late - early > 1 {
-    decreases late - early
+  var early = start, late = deep.moment
+  while late - early.moment > 1 {
+    decreases late - early.moment
 
-    stop = @stop_at((early + late) / 2)
+    excess = F64(early.depth()) - 0.99 * F64(light)
+    guess = (F64(early.moment) - excess / @closing_speed(early)).to_int(early.moment + 1, late - 1)
+    stop = @stop_at(guess else (early.moment + late) / 2)
     if not stop.is_deep() { return stop }
-    if stop.depth() <= start.depth() and @is_opening(stop.moment, 0.0) {
-      early = stop.moment
-    } else {
-      late = stop.moment
-    }
+    if @is_opening(stop.moment, 0.0) { early = stop } else { late = stop.moment }
   }
 
   none

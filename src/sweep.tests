@@ -436,3 +436,11 @@ test "a contact that opens, and then sinks deeper than it started, stops the pai
   past_top = Placement { ..start, rotation: Quaternion { w: each(76, 40, 12), z: -1 } }
   expect sweep(floor(), raised, chip(), Motion.new(start, past_top, pivot))?.moment == 0
 }
+
+// The crate is about a fifth of a cell into the rail from an x of 8 on, and is drifting out of it.
+test "a crate that leaves its dent, and then grazes a rail up to a wall, isn't held by the dent" {
+  railed = Body.filled_by([60, 10, 20], ([x, y, z]) => y < 2 or x == 40 or (x >= 12 and z == 12))
+  from = plus(on_floor(2, quarter), [0, 0, 22 * one / 100])
+  path = moving(from, plus(from, [48 * one, 4 * one, -one / 16]))
+  expect hit_of(railed, still(), crate(), path).second.position[0] >= 8 * one
+}
