@@ -3,7 +3,7 @@
 import random { Rng }
 import ./body { Body, Cell }
 import ./fixed
-import ./motion { Instant, Motion, Placement }
+import ./motion { Instant, Motion, Placement, last_moment }
 import ./pose { Pose, Quaternion }
 import ./samples { random_cells, random_size }
 
@@ -154,6 +154,18 @@ pub fn Moving.motion(self) -> Motion { Motion.new(@start, @end, fixed.times(@siz
 pub fn Moving.at(self, moment: Instant) -> Placed {
   Placement { position, rotation } = @motion().at(moment)
   Placed { size: @size, cells: @cells, position, rotation }
+}
+
+// The velocity at the first moment of the part of the body that's at a point, in cells a frame. A
+// turn through some angle starts at twice the sine of half that angle.
+pub fn Moving.first_velocity(self, point: Point) -> Point {
+  (from, to) = (@at(0).cuboid([0; 3], @size), @at(last_moment).cuboid([0; 3], @size))
+  middle = @at(last_moment / 2).cuboid([0; 3], @size)
+
+  // The axis, times twice the sine of the angle that it has turned by the middle of the frame.
+  var spin = [0.0; 3]
+  for k in 0..3 { spin = add(spin, outer(from.axes[k], middle.axes[k]), 1.0) }
+  add(add(to.center, from.center, -1.0), outer(spin, add(point, from.center, -1.0)), 1.0)
 }
 
 pub fn Moving.shifted(self, shift: [Int; 3]) -> Moving {

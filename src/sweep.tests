@@ -444,3 +444,83 @@ test "a crate that leaves its dent, and then grazes a rail up to a wall, isn't h
   path = moving(from, plus(from, [48 * one, 4 * one, -one / 16]))
   expect hit_of(railed, still(), crate(), path).second.position[0] >= 8 * one
 }
+
+// Up to 3/8, with the same hair to spare.
+fn random_dent(edit rng: Rng) -> Int {
+  [one / 8 + 8, 3 * one / 8 - 8, rng.between(one / 8 + 8, 3 * one / 8 - 8)][rng.below(3)]
+}
+
+test "a spinning piece skims or bounces out of a floor, unless it slides or sinks" (seed: u32) {
+  var rng = random.new(seed)
+  (scene, depth) = (random_scene(edit rng), random_dent(edit rng))
+  from = scene.stand(edit rng, rng.between(4 * one, 36 * one), depth)
+  for rise in [one / 64, one / 16, one, 2000 * one, 0, -one / 64] {
+    to = scene.stand(edit rng, rng.between(4 * one, 36 * one), depth - rise)
+    expect scene.sweep(from, to)?.0 == if rise > 0 { none } else { from }
+  }
+}
+
+// Moves one drawn body toward another, until they start from 1/8 to half a cell deep.
+fn random_dented_pair(edit rng: Rng) -> (Moving, Moving) {
+  loop {
+    (a, drawn) = (random_moving(edit rng, 4), random_moving(edit rng, 4))
+    step = minus(samples.random_cell(edit rng, [half; 3]), [quarter; 3])
+    for steps in reverse 0..24 {
+      b = drawn.shifted(minus(plus(a.start.position, times(step, steps)), drawn.start.position))
+      depth = deepest_contacts(a, b, [0])[0]
+      if depth > half { break }
+      if depth > one / 8 { return (a, b) }
+    }
+  }
+}
+
+// How fast each deep contact opens at the first moment, by the model, in cells a frame.
+fn opening_speeds(a: Moving, b: Moving) -> List<F64> {
+  found = contact.find_all(a.body(), a.at(0).pose(), b.body(), b.at(0).pose())
+  found.filter(c => c.depth > one / 8).map(c => {
+    point = model.to_point(c.point)
+    apart = model.add(b.first_velocity(point), a.first_velocity(point), -1.0)
+    model.inner(apart, model.to_point(c.normal))
+  })
+}
+
+test "a pair that starts deep is stopped at once unless it's parting, and never passes through" (
+  seed: u32,
+) {
+  set_time_limit(120s)
+  var rng = random.new(seed)
+  (a, b) = random_dented_pair(edit rng)
+  (found, depth) = (sweep_of(a, b), deepest_contacts(a, b, [0])[0])
+  if depth > 3 * one / 8 or opening_speeds(a, b).any(speed => speed <= 0.0) {
+    expect held_at(found) == depth
+  }
+
+  if found?.moment == 0 { return }
+  expect found?.contacts.all(contact => contact.depth <= one / 8) else true
+  if deepest_overlap(a.at(0), b.at(0)) >= 0.5 { return }
+  for moment in moments_until(found?.moment else last_moment, 100) {
+    expect deepest_overlap(a.at(moment), b.at(moment)) < 0.5
+  }
+}
+
+// Whether a pair ever has a deep contact that's deeper than its deepest was earlier, beyond
+// rounding. The moments crowd toward the start, since a dent may be left quickly.
+fn ever_deepens(a: Moving, b: Moving) -> Bool {
+  var before = one
+  for i in 0..=4000 {
+    depth = deepest_contacts(a, b, [last_moment * i * i / 4000.pow(2)])[0]
+    if depth > one / 8 and depth > before + 2 { return true }
+    before = min(before, depth)
+  }
+
+  false
+}
+
+test "a parting pair whose contacts keep getting shallower isn't stopped" (seed: u32) {
+  set_time_limit(120s)
+  var rng = random.new(seed)
+  (a, b) = random_dented_pair(edit rng)
+  is_parting = deepest_contacts(a, b, [0])[0] <= 3 * one / 8
+    and opening_speeds(a, b).all(speed => speed >= 1.0 / 64.0)
+  if is_parting and sweep_of(a, b) is not none { expect ever_deepens(a, b) }
+}
