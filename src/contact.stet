@@ -12,6 +12,7 @@ import ./grid { max_side }
 import ./pose { Origin, Pose }
 import ./search
 import ./separation { Distances, Separator, Way, max_width }
+import ./space { Real }
 import ./span { Block }
 import ./touch { Meeting, Pair, Place, Touch, Touches, cell_of }
 
@@ -39,7 +40,10 @@ pub type Reach = i32 where -max_reach <= it <= max_reach
 pub type Unit = i32 where -one - 4 <= it <= one + 4
 
 // A contact in less than half the space. Its point is measured from the first body's origin.
-pub data Spot { point: [Reach; 3], normal: [Unit; 3], depth: u32, cells: [Place; 2] }
+// `way` is the one that its normal was rounded from.
+pub data Spot { point: [Reach; 3], normal: [Unit; 3], depth: u32, way: ShortWay, cells: [Place; 2] }
+
+type ShortWay = u8 where it < separation.way_count
 
 pub inline fn Spot.contact(self, origin: Origin) -> Contact {
   [first, second] = @cells
@@ -86,6 +90,26 @@ pub fn find_all(first: Body, first_pose: Pose, second: Body, second_pose: Pose) 
   }
 
   contacts_at(find_spots(first, first_pose, second, second_pose), first_pose.origin)
+}
+
+// Gives each contact with the normal that it had before rounding. That rounding would make a slide
+// at top speed seem to open or close by several 64ths of a cell.
+pub fn find_with_fine_normals(
+  first: Body,
+  first_pose: Pose,
+  second: Body,
+  second_pose: Pose,
+) -> List<(Contact, Real)> {
+  if frame.are_far_apart(first_pose, second_pose) { return [] }
+  separator = Separator.new(Frames.new(first_pose, second_pose).second_in_first)
+  find_spots(first, first_pose, second, second_pose).map(spot => {
+    var normal = [0.0; 3]
+    for k, part in space.unit_of(separator.direction(spot.way)) {
+      normal = space.sum(normal, space.scaled(space.unit_of(first_pose.axes[k]), part))
+    }
+
+    (spot.contact(first_pose.origin), normal)
+  })
 }
 
 // This always returns, so `find_all` does whenever `find_spots` does.
@@ -281,6 +305,7 @@ simd fn spots_of(
       point: [to_reach(x), to_reach(y), to_reach(z)],
       normal: parting.normal,
       depth: u32(depths[i]),
+      way: u8(parting.way),
       cells,
     })
   }

@@ -9,7 +9,7 @@ import ./body { Body }
 import ./contact { Contact }
 import ./fixed { Vector, one }
 import ./motion { Instant, Motion, Placement, last_moment }
-import ./space
+import ./space { Real }
 import ./stretch { Course }
 import ./trim { Limit }
 
@@ -114,9 +114,9 @@ fn Sweep.find_way_out(self, take start: Hit, deep: Hit) -> Hit? {
 // includes those which trimming would leave out.
 fn Sweep.is_opening(self, moment: Instant, speed: F64) -> Bool {
   [a, b] = @course.motions
-  voxeltouch.all_contacts(@first, a.pose_at(moment), @second, b.pose_at(moment)).all(found => {
-    found.depth <= light
-      or -@closing_along(moment, found.point, space.in_cells(found.normal)) > speed
+  touching = contact.find_with_fine_normals(@first, a.pose_at(moment), @second, b.pose_at(moment))
+  touching.all(((found, normal)) => {
+    found.depth <= light or @closing_along(moment, found.point, normal) < -speed
   })
 }
 
@@ -194,7 +194,7 @@ fn Sweep.closing_speed(self, stop: Hit) -> F64 {
 }
 
 // How fast the bodies move together along a normal at a point, in cells a frame.
-fn Sweep.closing_along(self, moment: Instant, point: Vector, normal: space.Real) -> F64 {
+fn Sweep.closing_along(self, moment: Instant, point: Vector, normal: Real) -> F64 {
   [a, b] = @course.motions
   space.dot(space.difference(a.velocity(moment, point), b.velocity(moment, point)), normal)
 }

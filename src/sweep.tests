@@ -524,3 +524,15 @@ test "a parting pair whose contacts keep getting shallower isn't stopped" (seed:
     and opening_speeds(a, b).all(speed => speed >= 1.0 / 64.0)
   if is_parting and sweep_of(a, b) is not none { expect ever_deepens(a, b) }
 }
+
+// At this speed, the rounding in a contact's normal is worth more than 1/64 of a cell a frame.
+test "skimming is told from sliding on a turned floor, even at top speed" (seed: u32) {
+  var rng = random.new(seed)
+  (scene, depth) = (random_scene(edit rng), random_dent(edit rng))
+  from = scene.stand(edit rng, 20 * one, depth)
+  for rise in [one / 64, 0] {
+    step = scene.to_world([-4000 * one, rise, rng.between(-800 * one, 800 * one)])
+    to = Placement { ..from, position: plus(from.position, step) }
+    expect scene.sweep(from, to)?.0 == if rise > 0 { none } else { from }
+  }
+}

@@ -11,6 +11,7 @@ fn trimmed(contacts: [Contact], limit: Limit) -> List<Contact> {
       point: [i32(x), i32(y), i32(z)],
       normal: [i32(i), i32(j), i32(k)],
       depth: u32(c.depth),
+      way: 0,
       cells: [0; 2],
     }
   })
