@@ -536,3 +536,21 @@ test "skimming is told from sliding on a turned floor, even at top speed" (seed:
     expect scene.sweep(from, to)?.0 == if rise > 0 { none } else { from }
   }
 }
+
+test "any body bounces straight off a flat floor, whichever way up it has landed" (seed: u32) {
+  var rng = random.new(seed)
+  (piece, depth) = (model.random_placed(edit rng, 9), random_dent(edit rng))
+  lowest = piece.cubes().map(cube => cube.center[1] - cube.axes.sum(axis => axis[1].abs()) / 2.0)
+  bottom = (lowest.min_by(y => y) else return) * F64(one)
+  from = plus(piece.position, [0, -depth - bottom.to_int_clamped(-99 * one, 99 * one), 0])
+  to = plus(from, [0, [one / 64, quarter, one, 4096 * one][rng.below(4)], 0])
+  (start, end) = (
+    Placement { position: from, rotation: piece.rotation },
+    Placement { position: to, rotation: piece.rotation },
+  )
+  bounce = Moving { size: piece.size, cells: piece.cells, start, end }
+  thickness = rng.between(1, 3)
+  (ground, place) = (solid([30, thickness, 30]), still(cells(-15, -thickness, -15)))
+  expect sweep(ground, place, bounce.body(), bounce.motion()) is none
+  expect sweep(bounce.body(), bounce.motion(), ground, place) is none
+}
