@@ -10,6 +10,9 @@ const pair_count = 500
 // How far into a floor a body that slides is.
 const sink = one / 32
 
+// How far into a floor a body that parts from it starts.
+const dent = 3 * one / 8
+
 const half_turn = Quaternion { w: 0, y: 1 }
 
 // Both of these are about the middle of the body's grid.
@@ -52,11 +55,20 @@ fn hitting_pair(edit rng: Rng, body: Body) -> (Motion, Motion) {
 }
 
 // It slides five cells, and turns a little.
-fn sliding_pair(edit rng: Rng, floor: Body, body: Body) -> (Motion, Motion) {
-  [x, y, z] = [rng.below(9 * one), middle(floor)[1] + middle(body)[1] - sink, rng.below(9 * one)]
+fn sliding_pair(
+  edit rng: Rng,
+  floor: Body,
+  body: Body,
+  depth: Int = sink,
+  rise: Int = 0,
+) -> (Motion, Motion) {
+  [x, y, z] = [rng.below(9 * one), middle(floor)[1] + middle(body)[1] - depth, rng.below(9 * one)]
   heading = i32(rng.below(1000))
   (start, end) = (Quaternion { w: 1000, y: heading }, Quaternion { w: 1000, y: heading + 50 })
-  (turning(floor, [0; 3]), moving(body, [x, y, z], [x + 4 * one, y, z + 3 * one], start, end))
+  (
+    turning(floor, [0; 3]),
+    moving(body, [x, y, z], [x + 4 * one, y + rise, z + 3 * one], start, end),
+  )
 }
 
 fn time_sweeps(name: Str, first: Body, second: Body, motions: [(Motion, Motion)], tries: Int = 20) {
@@ -74,7 +86,7 @@ fn time_sweeps(name: Str, first: Body, second: Body, motions: [(Motion, Motion)]
 }
 
 fn time_frames() {
-  var rng = random.new(1)
+  var rng = random.new(1), skim_rng = random.new(2)
   floor = Body.filled_by([256, 4, 256], _ => true)
   for (name, body) in [
     ("chips", Body.filled_by([2; 3], _ => true)),
@@ -89,6 +101,9 @@ fn time_frames() {
 
     slides = List.filled_by(pair_count, _ => sliding_pair(edit rng, floor, body))
     time_sweeps("{name}, sliding", floor, body, slides)
+    skims =
+      List.filled_by(pair_count, _ => sliding_pair(edit skim_rng, floor, body, dent, one / 16))
+    time_sweeps("{name}, skimming", floor, body, skims)
     hits = List.filled_by(pair_count, _ => hitting_pair(edit rng, body))
     time_sweeps("{name}, hitting", body, body, hits)
   }
@@ -109,6 +124,16 @@ fn time_largest() {
   time_sweeps("the widest plates, spinning face to face", plate, plate, [(below, spin)])
   landing = moving(plate, [0, 5 * one, 0], [far, 3 * one, 0], level, half_turn)
   time_sweeps("the widest plates, spinning as they meet", plate, plate, [(below, landing)])
+
+  low = 3 * one - dent
+  skim = moving(chip, [-far, low, -far], [far, low + one / 64, far], level, half_turn)
+  time_sweeps("a chip skimming across the widest plate", plate, chip, [(below, skim)])
+  parting = moving(plate, [0, low + one, 0], [0, low + one + one / 64, 0], level, half_turn)
+  time_sweeps("the widest plates, spinning as they part", plate, plate, [(below, parting)])
+
+  // It's stopped at the first moment, after a search for a way out of the dent.
+  walled = Body.filled_by([max_side, 8, max_side], ([x, y, _]) => y < 4 or x == max_side - 9)
+  time_sweeps("a chip skimming into a far wall", walled, chip, [(below, skim)])
 }
 
 // A disc makes a half turn in a ring that's two cells from it all round.

@@ -11,6 +11,7 @@ boxes, hitting: 500 hit, at moments that add up to 675345394182
 balls, hitting: 500 hit, at moments that add up to 1029143263797
 rubble, hitting: 500 hit, at moments that add up to 682143692251
 the widest plates, spinning as they meet: 1 hit, at moments that add up to 2281713145
+a chip skimming into a far wall: 1 hit, at moments that add up to 0
 END
 
 for flag in "" --no-avx512; do
