@@ -98,6 +98,19 @@ pub fn sweep(
     result is some(hit) and hit.moment == 0
   }
 
+  claim if starts_deep and sweeps.is_held(first, first_motion, second, second_motion, 0) {
+    result is some(hit) and hit.moment == 0
+  }
+
+  // A pair can't sink a little further in each frame, or stay as deep as it is.
+  claim if starts_deep and result is none {
+    (first_end, second_end) =
+      (first_motion.pose_at(last_moment), second_motion.pose_at(last_moment))
+    every found in contacts(first, first_end, second, second_end, limit) {
+      found.depth < at_start[0].depth
+    }
+  }
+
   claim if result is some(hit) {
     (first_pose, second_pose) =
       (first_motion.pose_at(hit.moment), second_motion.pose_at(hit.moment))

@@ -55,6 +55,7 @@ pub fn find_hit(
 
 fn Sweep.from_light(self, take start: Hit) -> Hit? {
   proved require @has_stop(start), not start.is_deep()
+  claim if result is some(hit) { @has_stop(hit) and not hit.is_deep() }
 
   var stop = try @stop_short_of(suspect, 0)
 
@@ -67,7 +68,14 @@ fn Sweep.from_light(self, take start: Hit) -> Hit? {
 // Only a hit at the first moment may have a deep contact. So that's where a parting pair is
 // stopped, if it meets something before it's out of its dent.
 fn Sweep.from_deep(self, take start: Hit) -> Hit? {
-  proved require @has_stop(start)
+  proved require @has_stop(start), start.moment == 0
+  claim if start.depth() > deepest_dent
+      or is_held(@first, @course.motions[0], @second, @course.motions[1], 0) {
+    result is some(hit) and hit.moment == 0
+  }
+
+  claim if result is some(hit) { @has_stop(hit) and (hit.moment == 0 or not hit.is_deep()) }
+  claim if result is none { @ends_shallower(start.depth()) }
 
   if start.depth() > deepest_dent or not @is_opening(0, parting_speed) { return start }
   stop = try @stop_after_parting(start)
@@ -78,6 +86,8 @@ fn Sweep.from_deep(self, take start: Hit) -> Hit? {
 
 // Where a parting pair has to be stopped by, if anywhere.
 fn Sweep.stop_after_parting(self, start: Hit) -> Hit? {
+  claim if result is some(stop) { @has_stop(stop) } else { @ends_shallower(start.depth()) }
+
   // A body that skims meets ever new cells at the dent's depth, so the search looks deeper than
   // that.
   depth = max(suspect.depth, F64(start.depth()) / F64(one) + suspect.slack)
@@ -113,6 +123,10 @@ fn Sweep.find_way_out(self, take start: Hit, deep: Hit) -> Hit? {
 // Whether every deep contact at a moment is opening faster than a speed, in cells a frame. That
 // includes those which trimming would leave out.
 fn Sweep.is_opening(self, moment: Instant, speed: F64) -> Bool {
+  claim if result and speed >= 0.0 {
+    not is_held(@first, @course.motions[0], @second, @course.motions[1], moment)
+  }
+
   [a, b] = @course.motions
   touching = contact.find_with_fine_normals(@first, a.pose_at(moment), @second, b.pose_at(moment))
   touching.all(((found, normal)) => {
@@ -122,6 +136,23 @@ fn Sweep.is_opening(self, moment: Instant, speed: F64) -> Bool {
 
 inline fn Sweep.stop_short_of(self, goal: Goal, from: Instant) -> Hit? {
   @stop_at(try first_overlap(@first, @second, @course, goal, from))
+}
+
+// Whether some contact that's deeper than 1/8 is closing or keeping its depth at a moment.
+pub spec fn is_held(first: Body, a: Motion, second: Body, b: Motion, moment: Instant) -> Bool {
+  touching = contact.find_with_fine_normals(first, a.pose_at(moment), second, b.pose_at(moment))
+  any (found, normal) in touching {
+    velocity = space.difference(a.velocity(moment, found.point), b.velocity(moment, found.point))
+    8 * found.depth > one and space.dot(velocity, normal) >= 0.0
+  }
+}
+
+spec fn Sweep.ends_shallower(self, depth: Int) -> Bool {
+  [a, b] = @course.motions
+  (first_pose, second_pose) = (a.pose_at(last_moment), b.pose_at(last_moment))
+  every found in voxeltouch.contacts(@first, first_pose, @second, second_pose, @limit) {
+    found.depth < depth
+  }
 }
 
 // Whether a hit has the placements and the contacts of its moment, with the deepest first.
