@@ -110,6 +110,11 @@ fn Sweep.find_way_out(self, take start: Hit, deep: Hit) -> Hit? {
   while late - early.moment > 1 {
     decreases late - early.moment
 
+    // It gives up once there's too little time left to get out.
+    to_go = (F64(early.depth()) - F64(light)) / F64(one)
+    if late - early.moment < @course.time_to_move(to_go) { break }
+
+    // It aims a hair past the limit, so that rounding can't leave the pair just inside.
     excess = F64(early.depth()) - 0.99 * F64(light)
     guess = (F64(early.moment) - excess / @closing_speed(early)).to_int(early.moment + 1, late - 1)
     stop = @stop_at(guess else (early.moment + late) / 2)

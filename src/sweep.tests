@@ -413,9 +413,10 @@ test "a crate that has left its dent is stopped at a ceiling, and can then leave
   expect sweep(ceiling, still(), crate(), moving(hit.second.position, on_floor(12, 0))) is none
 }
 
-// It's out of the dent at an x of 26 or 36, and is 1/8 into the wall at 36.125.
+// It's out of the dent after 10 or 20 cells, and is 1/8 into the wall at an x of 36.125.
 test "a crate that skims out of its dent just in time is stopped at the wall" {
-  skim = moving(on_floor(16, quarter), on_floor(56, each(-quarter, 0)))
+  ahead = [each(0, one / 8), 0, 0]
+  skim = moving(plus(on_floor(16, quarter), ahead), plus(on_floor(56, each(-quarter, 0)), ahead))
   hit = hit_of(room(), still(), crate(), skim)
   expect 36 * one <= hit.second.position[0] <= 36 * one + one / 8 and normals(hit).has(backward)
 }
