@@ -28,7 +28,7 @@
     parting. So one that's resting, sliding or sinking is stopped. It's parting if no contact is
     deeper than 3/8, and each that's deeper than 1/8, trimmed or not, is opening by at least 1/64 of
     a cell a frame. If the slowest is opening by less, it may count as either. A parting pair is
-    stopped at the first moment only if it has to be stopped before it's out of its dent.
+    also stopped at the first moment if something stops it before it's out of its dent.
 12. A hit has exactly the trimmed contacts of its poses, and at least one. Unless rule 11 gave it,
     none is deeper than 1/8, and it's at the obstacle, not at a surface that the bodies only slid on.
     A new sweep from there, away from the obstacle or along it, isn't stopped by it.
@@ -51,5 +51,9 @@
 - Trimming keeps only one of two contacts that are within half a cell, added up over x, y and z, and
   whose normals are within 60 degrees. So it may return fewer than the limit.
 - Swapping the two bodies reverses the normals, but ties and rounding may then go another way.
+- Whether a contact is opening goes by its normal before that's rounded to 16 bits. It only matters
+  on a turned surface, at over 1,000 cells a frame.
+- Cells that start overlapping by a hair less than half a cell, up to about 1/170 less, count as
+  about to pass through. Their pair is stopped at the first moment, even if it's parting.
 - A body's grid never grows, and a body that breaks in two is still one body.
 - Removing an empty cell, or adding a filled one, does nothing.
