@@ -74,3 +74,72 @@ rubble, and the callers weren't committed.
   0.8 deep, with the clutter standing on the floor itself.
 - Times for plates of up to 1,024 cells that slide, spin, land or carry each other, for ball joints,
   and for a crate across terrain of 4,096 cells. Each sweep took under a second.
+
+## 2027-01-08, a second review, of b739d56
+
+This one looked at trimming, exact fits, edits, memory and large empty grids, and found two more
+bugs. Its cases are written as the first review's are.
+
+### Bugs
+
+**3. One chip in a floor leaves a crate held up along only one edge.**
+- *Input.* Take the cell [11, 1, 11] out of a floor of 60 by 2 by 20. The crate is 1/16 deep, at
+  (8, 1.9375, 8), so 15 of its 16 lowest cells are on the floor. Call `contacts` with the default
+  limit, or sweep the crate from (8, 3, 8) to (8, 1, 8), which stops it there.
+- *The right answer* has upward contacts around the crate's middle. SPEC.md asks for well-spread
+  contacts, and README.md says "Four contacts hold a body on one surface". It says to ask for more
+  if a body may be wedged, but this one just stands on a floor. `all_contacts` has five upward ones.
+- *What it did.* Only two point up, at (8, 1.9375, 8) and (12, 1.9375, 8). The other two point
+  sideways, have a depth of 0, and are both at (12, 1.9375, 12). So nothing holds up the far side,
+  and an engine would tip the crate into the floor. If [8, 1, 8] is gone too, only one points up.
+- With 1% of the top cells missing, the middle was outside the upward contacts in 5% of 20,000
+  places that were lined up with the floor's cells. With 10% missing, it was 59%. At any place and
+  heading, and 1/16 deep, those were 0.05% and 1%.
+
+**4. Two slotted plates that are pushed too far together get no contact that pushes them back.**
+- *Input.* The first plate is 9 by 1 by 8, without the cells where x is 4 and z < 4. The second is
+  1 by 9 by 8, without those where y is 4 and z > 3. At (4, -4, 0) the slots' ends just meet. Put it
+  at (4, -4, 0.375).
+- *The right answer* has a contact of 0.375 along -z, since that's the only short move that parts
+  them. With the plate 0.01 further along x, the deepest contact is indeed 0.375. NOTES.md allows a
+  depth as low as a sixth of the overlap, but not 0.
+- *What it did.* All 16 of `all_contacts` have a depth of 0, and no normal has any z. The depths
+  were also all 0 at each z that was tried, from 0.1 to 4. A sweep that rests at 0.375 has no hit.
+  One from (4, -4, -9) to (4, -4, 1) stops 0.467 deep, with the same kind of contacts, so an engine
+  has nothing to slow the plate with or push it out by.
+- The symptom is bug 1's, but a sweep from outside leads right into it, and it happens whenever the
+  fit is exact. Plates of 1 to 4 cells thick did it in either order, and in all of 1,000 turned
+  rooms.
+
+### For the owner to decide
+- **The gap in NOTES.md about half a cell is real.** Two pieces shaped like a U fit as in bug 4. The
+  first is 3 by 1 by 2 without [1, 0, 0], and the second is 1 by 3 by 2 without [0, 1, 1]. From
+  (1, -1, 0.499), the second is held at moment 0 even if it's leaving, and every depth is 0, so an
+  engine can't free it. The same goes for exactly 0.5, which rule 10 says may leave. From 0.501, it
+  goes right through the first, to (1, -1, 5), with no hit, as rule 9 allows.
+- **Four contacts don't always hold one plain box on another.** On a box of 6 by 3 by 7, put one of
+  5 by 4 by 7 with its pivot at (2.5, 2, 3.5) and w = 1000, y = -350, z = 1, at (2.125, 4.96875, 6).
+  Its middle is a cell inside the lower box's edge, but outside the four contacts. A fifth holds it.
+  Of 100,000 drawn stacks, 17 were like that. Trimming can't know where the mass is, so should
+  README.md promise less?
+- **`contacts` can take gigabytes to return four contacts.** A plate of 4,096 by 3 by 4,096 has 30%
+  of its cells missing, and the same plate lies on it at (1, 2.9375, 1). The call took the program
+  from 21 MB to 6 GB, in 15 s. At 1,024 cells across it took 380 MB. README.md doesn't warn of this.
+- **A sweep is slowed by empty space.** Two crates are each in the middle of an otherwise empty
+  grid, pivoted there, and 100 cells apart. One makes a half turn about x, and the other about y.
+  That takes 0.2 s in grids of 1,024 cells a side, and 30 s in grids of 4,096, against a microsecond
+  in grids that fit them. Turns of a tenth of a radian take 2 ms and 0.5 s. It matters if a fragment
+  keeps the grid that it broke from.
+
+### What else was tried
+The callers weren't committed.
+- 57 million sweeps of small rubble, mostly on exact ties or a hair from them. None panicked, every
+  overlap had a contact, and no flush touch had a deep one. Of 10 million hits, two were over 0.4
+  deep, which led to bug 4. Another 22, with no turning, had no contact that opposed the move.
+- 30 million poses and sweeps of two boxes, up to 4,096 cells long and all but parallel, against a
+  test in floats. The depths were within the rules, and every hit could slide along its obstacle.
+- Trimming for 80,000 boxes, discs, tables and crosses on a whole floor. Each was held up.
+- 150,000 poses and sweeps on ground that had been dug and refilled. They gave the integers of a
+  rebuilt body, with and without AVX-512.
+- Two million motions between extreme quaternions, which turned as floats say they should.
+- `stet add` and `stet release` in a new project, and README.md's example there. All worked.
