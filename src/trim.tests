@@ -1,4 +1,7 @@
+import ../voxeltouch { Body, Hit, Motion, Placement, Pose }
+import ./fixed { minus }
 import ./plain/plain_trim
+import ./samples { solid }
 
 fn contact_at(x: Int, z: Int, depth: Int = 0, normal: Vector = [0, one, 0]) -> Contact {
   Contact { point: [x * one, 0, z * one], normal, depth, first_cell: [0; 3], second_cell: [0; 3] }
@@ -64,4 +67,45 @@ test "the deepest is kept, and none twice" (spots: List<(i8, i8, u8, Bool)>, lim
   expect kept == plain_trim.trim(contacts, limit)
   expect Set.of(kept).size == kept.size
   expect kept.size == min(limit, Set.of(contacts.map(c => (c.point, c.normal))).size)
+}
+
+// The rest are about the contacts of real bodies.
+
+const up = [0, one, 0]
+
+// The crate is 1/16 into a floor that's 2 cells thick, and is lined up with its cells.
+const crate_place = [8 * one, 2 * one - one / 16, 8 * one]
+const crate_middle = [10 * one, 2 * one, 10 * one]
+
+fn crate() -> Body { solid([4; 3]) }
+
+// Whether a point is strictly inside the contacts that push one way, as seen along that way.
+fn is_held(point: Vector, contacts: [Contact], way: Vector) -> Bool {
+  pushing = contacts.filter(c => taxicab_length(minus(c.normal, way)) <= 3)
+  arms = pushing.map(c => minus(c.point, point))
+  not arms.is_empty() and arms.all(a => arms.any(b => dot(cross(a, b), way) > one.pow(3) / 100))
+}
+
+test "a crate is held up on all sides by a floor with a chip under its corner" {
+  var floor = solid([60, 2, 20])
+  floor.remove([[11, 1, 11], [8, 1, 8]][..each(1, 2)])
+  (here, pose) = (Pose.new([0; 3]), Pose.new(crate_place))
+  expect is_held(crate_middle, voxeltouch.contacts(floor, here, crate(), pose), up)
+  expect is_held(crate_middle, voxeltouch.contacts(crate(), pose, floor, here), [0, -one, 0])
+
+  at_rest = Placement { position: [0; 3] }
+  fall = Motion.new(
+    Placement { position: [8 * one, 3 * one, 8 * one] },
+    Placement { position: [8 * one, one, 8 * one] },
+  )
+  hit = voxeltouch.sweep(floor, Motion.new(at_rest, at_rest), crate(), fall)
+  expect hit is some(Hit { contacts, .. }) and is_held(crate_middle, contacts, up)
+}
+
+test "a crate keeps a contact with each wall that it's pressed into, however lightly" {
+  room = Body.filled_by([20, 10, 20], cell => cell.any(n => n < 2))
+  (depth, limit) = each((one / 32, 4), (1, 4), (0, 6))
+  pose = Pose.new([2 * one - depth, crate_place[1], 2 * one - depth])
+  kept = voxeltouch.contacts(room, Pose.new([0; 3]), crate(), pose, limit)
+  expect Set.of(kept.map(c => c.normal)) == Set.of([[one, 0, 0], up, [0, 0, one]])
 }
