@@ -1,5 +1,7 @@
+import random
 import ../voxeltouch { Body, Hit, Motion, Placement, Pose }
-import ./fixed { minus }
+import ./fixed { minus, plus }
+import ./model
 import ./plain/plain_trim
 import ./samples { solid }
 
@@ -108,4 +110,38 @@ test "a crate keeps a contact with each wall that it's pressed into, however lig
   pose = Pose.new([2 * one - depth, crate_place[1], 2 * one - depth])
   kept = voxeltouch.contacts(room, Pose.new([0; 3]), crate(), pose, limit)
   expect Set.of(kept.map(c => c.normal)) == Set.of([[one, 0, 0], up, [0, 0, one]])
+}
+
+test "a crate that's well supported by a chipped floor still is after trimming" (seed: u32) {
+  var rng = random.new(seed)
+  for _ in 0..20 {
+    floor = Body.filled_by([14, 2, 14], cell => cell[1] == 0 or rng.chance(0.9))
+    tilt = model.random_rotation(edit rng)
+    here = Pose.new([0; 3], tilt)
+    (pose, way) = (Pose.new(here.to_world(crate_place), tilt), here.to_world(up))
+    all = voxeltouch.all_contacts(floor, here, crate(), pose)
+    around = [[-one, 0, -one], [-one, 0, one], [one, 0, -one], [one, 0, one]]
+    if around.all(step => is_held(here.to_world(plus(crate_middle, step)), all, way)) {
+      kept = voxeltouch.contacts(floor, here, crate(), pose)
+      expect is_held(here.to_world(crate_middle), kept, way)
+    }
+  }
+}
+
+// On a circle, every point widens the footing.
+test "a wall that's only flush never takes a deeper contact's place" (seed: u32) {
+  var rng = random.new(seed)
+  circle = [(5, 0), (4, 3), (0, 5), (-3, 4), (-5, 0), (-4, -3), (0, -5), (3, -4)]
+  feet = circle.filter(_ => rng.chance(0.7)).map(((x, z)) => contact_at(x, z, rng.between(1, 99)))
+  walls = [[one, 0, 0], [-one, 0, 0], [0, 0, one]].flat_map(normal => {
+    List.filled_by(rng.below(3), i => contact_at(rng.between(-99, 99), 50 * i, 0, normal))
+  })
+
+  var contacts = feet + walls
+  rng.shuffle(edit contacts)
+  for limit in 1..=14 {
+    kept = trimmed(contacts, limit)
+    expect kept.count(c => c.depth > 0) == min(limit, feet.size)
+    expect kept.size == min(limit, contacts.size)
+  }
 }
