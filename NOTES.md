@@ -50,6 +50,9 @@
 - The point where a sunken edge crosses the surface isn't a contact, since its deeper end is one.
 - Trimming keeps only one of two contacts that are within half a cell, added up over x, y and z, and
   whose normals are within 60 degrees. So it may return fewer than the limit.
+- Trimming keeps a contact of depth 0 that's 60 degrees or more from the deepest only if there's
+  room after all the deeper ones that it would keep. Unless its normal is along x, y or z, a depth of
+  up to 1/8192 counts as 0 there, since rounding can give that to surfaces that are flush.
 - Swapping the two bodies reverses the normals, but ties and rounding may then go another way.
 - Whether a contact is opening goes by its normal before that's rounded to 16 bits. It only matters
   on a turned surface, at over 1,000 cells a frame.

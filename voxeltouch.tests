@@ -68,8 +68,8 @@ test "the same poses give the same integers as they always have" {
     }
   }
 
-  expect "{count} {geometry.hex(16)}" == "1779 d6e5802d9f9d1fa8"
-  expect everything.hex(16) == "215ecf70eac10d0c"
+  expect "{count} {geometry.hex(16)}" == "1779 b2313510b26c563f"
+  expect everything.hex(16) == "5350b953b2ce79dc"
 }
 
 // Sweeps those of 500 drawn pairs that start with a deep contact, or those that don't. Returns how
@@ -95,7 +95,7 @@ test "the same motions give the same integers as they always have" {
 }
 
 test "motions that start deep give the same integers on every machine" {
-  expect pinned_sweeps(start_deep: true) == "221 1 20e6a1d030739383"
+  expect pinned_sweeps(start_deep: true) == "221 1 8b0310afe89454f1"
 }
 
 test "a hit has the contacts of its placements, and the limit doesn't change its moment" (

@@ -69,9 +69,14 @@ test "a crate slides over a floor to a wall, and then away from it or along it" 
   depth = each(one / 32, 0, one / 16, one / 10, one / 8 - 1, one / 8)
   expect sweep(room(), still(), crate(), moving(on_floor(2, depth), on_floor(30, depth))) is none
 
-  hit = hit_of(room(), still(), crate(), moving(on_floor(2, depth), on_floor(52, depth)))
+  slide = moving(on_floor(2, depth), on_floor(52, depth))
+  hit = hit_of(room(), still(), crate(), slide)
   [x, y, z] = hit.second.position
-  expect 36 * one <= x <= 36 * one + one / 8 and normals(hit) == Set.of([backward, up])
+  expect 36 * one <= x <= 36 * one + one / 8
+
+  // A floor that's only flush comes after the four corners that are in the wall.
+  expect normals(hit) == if depth > 0 { Set.of([backward, up]) } else { Set.of([backward]) }
+  expect find_hit(room(), still(), crate(), slide, 5).map(normals) == Set.of([backward, up])
   for to in [on_floor(2, depth), [x, y, 14 * one]] {
     expect sweep(room(), still(), crate(), moving([x, y, z], to)) is none
   }

@@ -1,6 +1,7 @@
 // Chooses a few contacts that hold a body as well as all of them would.
 
 import ./contact { Contact, Reach, Spot, Unit }
+import ./cube { tolerance }
 import ./fixed { Vector, cross, dot, half, one, taxicab_length }
 import ./pose { Origin }
 
@@ -18,7 +19,9 @@ const outline_size = 4
 
 // Eight contacts that may yet be kept, one in each lane. `gaps` are their distances to the nearest
 // that has been. `floors` are the least scores that they can have, and `ceilings` are all ones
-// until they're redundant. `numbers` are their positions in the whole list.
+// until they're redundant. `numbers` are their positions in the whole list. `pressed` is all ones
+// for those that have some depth, and `grazing` for the others that point another way than the
+// deepest.
 data Batch {
   points: [[Reach; 8]; 3] = [[0; 8]; 3],
   normals: [[Unit; 8]; 3] = [[0; 8]; 3],
@@ -26,6 +29,8 @@ data Batch {
   floors: [u64; 8] = [0; 8],
   ceilings: [u64; 8] = [0; 8],
   numbers: [Int; 8] = [0; 8],
+  pressed: [u64; 8] = [0; 8],
+  grazing: [u64; 8] = [0; 8],
 }
 
 // A contact that pushes in a new direction scores this plus its depth, which is more than any
@@ -33,7 +38,8 @@ data Batch {
 const new_direction: u64 = 1 << 63
 
 // Returns the deepest contact first. After it come the deepest that push in other directions, and
-// then those that are spread furthest. The contacts have to be those of one pair of bodies.
+// then those that are spread furthest. But one that only grazes in another direction holds nothing
+// up, so it waits until no deeper one is left. The contacts have to be those of one pair of bodies.
 pub simd fn trim(spots: [Spot], origin: Origin, limit: Limit) -> List<Contact> {
   claim result.is_empty() == spots.is_empty() and result.size <= limit
   claim every spot in spots { spot.depth <= result[0].depth }
@@ -82,10 +88,21 @@ inline fn rivals_of(kept: Spot, spots: [Spot]) -> List<Batch> {
     batch.floors[lane] = new_direction + spot.depth
     batch.ceilings[lane] = u64.max_value()
     batch.numbers[lane] = number
+    if is_pressed(spot) {
+      batch.pressed[lane] = u64.max_value()
+    } else if not is_alike {
+      batch.grazing[lane] = u64.max_value()
+    }
+
     count += 1
   }
 
   batches
+}
+
+// Rounding can give a little depth to a turned surface that's only flush.
+inline fn is_pressed(spot: Spot) -> Bool {
+  spot.depth > tolerance or (spot.depth > 0 and spot.normal.count(part => part != 0) == 1)
 }
 
 // A contact's distance from one that's kept, and whether their normals are alike.
@@ -108,12 +125,19 @@ simd fn choose_next(
   claim are_numbered(batches, spot_count)
   claim if result is some(next) { 0 <= next < spot_count }
 
+  var waiting: u64 = 0
+  for edit batch in batches {
+    invariant are_numbered(batches, spot_count)
+
+    batch.update(latest)
+    for k in 0..8 { waiting |= batch.pressed[k] & batch.ceilings[k] }
+  }
+
   // The gap decides among points in a line, and alone once the outline is complete.
   gap_weight: u32 = if kept_count < outline_size { one / 8 } else { 1 }
   var best_scores = [u64(0); 8], best_numbers = [0; 8]
-  for edit batch in batches {
-    invariant are_numbered(batches, spot_count)
-      and every number in best_numbers { 0 <= number < spot_count }
+  for batch in batches {
+    invariant every number in best_numbers { 0 <= number < spot_count }
 
     var spreads = [u64(0); 8]
     if kept_count == 2 {
@@ -127,17 +151,8 @@ simd fn choose_next(
     }
 
     for k in 0..8 {
-      (distance, is_alike) = compare(
-        batch.point(k),
-        [batch.normals[0][k], batch.normals[1][k], batch.normals[2][k]],
-        latest,
-      )
-      gap = min(batch.gaps[k], u32(distance))
-      floor = if is_alike { 0 } else { batch.floors[k] }
-      ceiling = if is_alike & (distance < spacing) { 0 } else { batch.ceilings[k] }
-      (batch.gaps[k], batch.floors[k], batch.ceilings[k]) = (gap, floor, ceiling)
-
-      score = max(spreads[k] + u64(gap) * u64(gap_weight) + 1, floor) & ceiling
+      ceiling = batch.ceilings[k] & ~(batch.grazing[k] & waiting)
+      score = max(spreads[k] + u64(batch.gaps[k]) * u64(gap_weight) + 1, batch.floors[k]) & ceiling
       best_numbers[k] = if score > best_scores[k] { batch.numbers[k] } else { best_numbers[k] }
       best_scores[k] = max(best_scores[k], score)
     }
@@ -150,6 +165,16 @@ simd fn choose_next(
   }
 
   if best == 0 { none } else { earliest }
+}
+
+inline fn Batch.update(edit self, kept: Spot) {
+  for k in 0..8 {
+    (distance, is_alike) =
+      compare(@point(k), [@normals[0][k], @normals[1][k], @normals[2][k]], kept)
+    @gaps[k] = min(@gaps[k], u32(distance))
+    @floors[k] = if is_alike { 0 } else { @floors[k] }
+    @ceilings[k] = if is_alike & (distance < spacing) { 0 } else { @ceilings[k] }
+  }
 }
 
 inline fn Batch.point(self, lane: Int) -> [Reach; 3] {

@@ -2,6 +2,7 @@
 
 import ../contact { Contact }
 import ../fixed { Vector, cross, dot, half, minus, one, taxicab_length }
+import ./plain_touch { tolerance }
 
 // Two normals count as alike if they're less than 60 degrees apart.
 const alike = one * half
@@ -21,7 +22,8 @@ data Standing {
 }
 
 // Returns the deepest contact first. After it come the deepest that push in other directions, and
-// then those that are spread furthest. The contacts have to be those of one pair of bodies.
+// then those that are spread furthest. But one with no depth that points another way than the
+// deepest never takes a deeper one's place. The contacts have to be those of one pair of bodies.
 pub fn trim(contacts: [Contact], limit: Int) -> List<Contact> {
   deepest = contacts.find_max_by(contact => contact.depth) else return []
   var kept: List<Contact> = [contacts[deepest]]
@@ -37,12 +39,14 @@ pub fn trim(contacts: [Contact], limit: Int) -> List<Contact> {
 // Brings the standings up to date with the last contact that was kept, and returns the position of
 // the best one to add. The earliest wins a tie.
 fn choose_next(contacts: [Contact], edit standings: [Standing], kept: [Contact]) -> Int? {
-  latest = kept[kept.size - 1]
+  for i, contact in contacts { standings[i].update(contact, kept[kept.size - 1]) }
+  has_deeper =
+    contacts.size.any_below(i => has_depth(contacts[i]) and not standings[i].is_redundant)
   var best: Int? = none, best_score = (false, -1)
   for i, contact in contacts {
-    edit standing = standings[i]
-    standing.update(contact, latest)
-    if standing.is_redundant { continue }
+    standing = standings[i]
+    is_grazing = not has_depth(contact) and dot(contact.normal, kept[0].normal) <= alike
+    if standing.is_redundant or (is_grazing and has_deeper) { continue }
     score = if standing.is_new_direction {
       (true, contact.depth)
     } else {
@@ -53,6 +57,12 @@ fn choose_next(contacts: [Contact], edit standings: [Standing], kept: [Contact])
   }
 
   best
+}
+
+// On a turned surface, a depth within the tolerance may be only rounding.
+fn has_depth(contact: Contact) -> Bool {
+  is_turned = contact.normal.count(part => part == 0) < 2
+  contact.depth > if is_turned { tolerance } else { 0 }
 }
 
 inline fn Standing.update(edit self, contact: Contact, kept: Contact) {
