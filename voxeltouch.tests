@@ -37,6 +37,16 @@ test "a cell that has broken off no longer touches" {
   expect contacts(floor, here, post, above).is_empty()
 }
 
+test "a crate's corner that's in one cell of another names that cell" {
+  (crate, here) = (solid([4; 3]), Pose.new([0; 3]))
+  rotation = Quaternion { w: 4, x: -2, y: 1, z: -4 }
+  tilted = Pose.new([2 * one, 13 * one / 2, 11 * one / 4], rotation, [2 * one; 3])
+  expect contacts(crate, here, crate, tilted).map(c => (c.first_cell, c.second_cell))
+    == [([2, 3, 0], [3, 3, 0])]
+  expect contacts(crate, tilted, crate, here).map(c => (c.second_cell, c.first_cell))
+    == [([2, 3, 0], [3, 3, 0])]
+}
+
 test "the contacts don't depend on a body's history, or on where in the world the pair is" (
   seed: u32,
   shift: [i32; 3],
