@@ -17,7 +17,7 @@
 5. Bodies that overlap always get a contact, and no contact is in empty space.
 6. A light touch never gets a deep contact, which would throw the bodies apart. If a move of up to a
    cell would part them, no contact is more than twice that deep.
-7. A contact's cells are filled, and its point is in each of them or in one of the 26 cells around.
+7. A contact's two cells are filled, and each holds its point, to within 1/256 of a cell.
 8. A corner that has sunk into a flat surface keeps its depth, whatever else its body grazes.
 9. Nothing passes through. Up to a sweep's hit, or through the whole frame if there's none, no two
    cells overlap by half a cell, unless they started so.

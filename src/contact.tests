@@ -117,22 +117,21 @@ test "bodies that overlap always get a contact, and none is in empty space" (see
   }
 }
 
-// One cell has the point, and the other has it too or is next to one that does.
-fn expect_cells_beside_points(a: Placed, b: Placed) {
+fn expect_cells_hold_points(a: Placed, b: Placed) {
   for contact in contacts_of(a, b) {
     expect a.cells.has(contact.first_cell) and b.cells.has(contact.second_cell)
     to_first = a.cuboid(contact.first_cell, [1; 3]).distance(to_point(contact.point))
     to_second = b.cuboid(contact.second_cell, [1; 3]).distance(to_point(contact.point))
-    expect min(to_first, to_second) < 0.0003 and max(to_first, to_second) < 1.0003
+    expect to_first < 0.0003 and to_second < 0.0003
   }
 }
 
-test "a contact's cells are at or beside its point" (seed: u32) {
+test "each of a contact's cells holds its point" (seed: u32) {
   var rng = random.new(seed)
-  expect_cells_beside_points(random_placed(edit rng, 7), random_placed(edit rng, 7))
+  expect_cells_hold_points(random_placed(edit rng, 7), random_placed(edit rng, 7))
 }
 
-test "a contact's cell is beside its point when a block was grown from its far end" {
+test "a contact's cell holds its point when a block was grown from its far end" {
   notched = Placed {
     size: [3, 3, 3],
     cells: all_cells([3; 3]).filter(cell => cell != [0, 0, 1] and cell != [0, 2, 1]),
@@ -147,8 +146,8 @@ test "a contact's cell is beside its point when a block was grown from its far e
     rotation: Quaternion { w: cosine, x: sine },
   }
 
-  expect_cells_beside_points(notched, cube)
-  expect_cells_beside_points(cube, notched)
+  expect_cells_hold_points(notched, cube)
+  expect_cells_hold_points(cube, notched)
 }
 
 test "a box that's deep in a floor keeps its depth while it grazes a wall" {

@@ -75,32 +75,32 @@ spec fn moved_toward(cell: Cell, point: [clip.Position; 3]) -> Cell {
   ]
 }
 
-// Whether the target's cell, once it's moved toward a point, is filled and is at or beside it. The
-// point isn't outside the largest grid.
-pub spec fn Meeting.is_beside(self, pair: Pair, point: [clip.Position; 3]) -> Bool {
+// Whether the target's cell, once it's moved toward a point, is filled and holds it. The point
+// isn't outside the largest grid.
+pub spec fn Meeting.holds(self, pair: Pair, point: [clip.Position; 3]) -> Bool {
   moved = moved_toward(cell_of(@cells[@target]), point)
   pair.body(@target).has(moved) and every axis in 0..3 {
-    (moved[axis] - 1) * one <= point[axis] <= (moved[axis] + 2) * one
+    moved[axis] * one <= point[axis] <= (moved[axis] + 1) * one
       and 0 <= point[axis] <= grid.max_side * one
   }
 }
 
 // Whether that's so for every point from `low` to `high`.
-spec fn Meeting.is_beside_all(self, pair: Pair, low: [Int; 3], high: [Int; 3]) -> Bool {
+spec fn Meeting.holds_all(self, pair: Pair, low: [Int; 3], high: [Int; 3]) -> Bool {
   opaque
   (every axis in 0..3 { low[axis] <= high[axis] }) and every point: [clip.Position; 3] {
-    if every axis in 0..3 { low[axis] <= point[axis] <= high[axis] } { @is_beside(pair, point) }
+    if every axis in 0..3 { low[axis] <= point[axis] <= high[axis] } { @holds(pair, point) }
   }
 }
 
 pub data Touches { meetings: List<Meeting> = [], touches: List<Touch> = [] }
 
-// Whether the meetings' cells are filled, and each touch is beside one of the first `count`.
+// Whether the meetings' cells are filled, and each touch is held by one of the first `count`.
 pub spec fn Touches.are_in(self, pair: Pair, count: Int) -> Bool {
   count <= @meetings.size
     and (every meeting in @meetings { pair.has_both(meeting.cells) })
     and every touch in @touches {
-      touch.meeting < count and @meetings[touch.meeting].is_beside(pair, touch.point)
+      touch.meeting < count and @meetings[touch.meeting].holds(pair, touch.point)
     }
 }
 
@@ -131,7 +131,7 @@ spec fn Touches.are_queued(self, queue: Queue, count: Int, pair: Pair) -> Bool {
     and every lane in 0..count {
       queue.latest <= queue.meetings[lane] < @meetings.size
         and (every earlier in 0..lane { queue.meetings[earlier] <= queue.meetings[lane] })
-        and @meetings[queue.meetings[lane]].is_beside_all(
+        and @meetings[queue.meetings[lane]].holds_all(
           pair,
           column(queue.segments.low, lane),
           column(queue.segments.high, lane),
@@ -259,7 +259,7 @@ inline fn Touches.add_cell(
     prove is_place(other) and cell_of(other) == placed.cell_at(seed)
     cells = [if target == 0 { other } else { own }, if target == 0 { own } else { other }]
     meeting = Meeting { cells, target, is_buried: brick.has(nearby, middle) }
-    proof block_is_beside(meeting, pair, placed, block, seed)
+    proof block_holds_its_points(meeting, pair, placed, block, seed)
     @meetings.push(meeting)
     @add_edges(edit queue, placed, block, wanted, outside, pair)
   }
@@ -309,22 +309,26 @@ spec fn high_of(placed: Cube, block: Solid) -> [Int; 3] {
 }
 
 // One step from any cell of a solid block is in the block, and is beside any point of it that way.
-proof fn block_is_beside(meeting: Meeting, pair: Pair, placed: Cube, block: Solid, seed: Bit) {
+proof fn block_holds_its_points(
+  meeting: Meeting,
+  pair: Pair,
+  placed: Cube,
+  block: Solid,
+  seed: Bit,
+) {
   require block.has(seed), cell_of(meeting.cells[meeting.target]) == placed.cell_at(seed)
   require every n in brick.cell_of(block.last) { n < 3 }
   require every bit: Bit {
     if block.has(bit) { pair.body(meeting.target).has(placed.cell_at(bit)) }
   }
 
-  claim meeting.is_beside_all(pair, low_of(placed, block), high_of(placed, block))
+  claim meeting.holds_all(pair, low_of(placed, block), high_of(placed, block))
 
   (low, high) = (low_of(placed, block), high_of(placed, block))
   prove block.has(block.first) and pair.body(meeting.target).has(placed.cell_at(block.first))
   prove block.has(block.last) and pair.body(meeting.target).has(placed.cell_at(block.last))
   prove every point: [clip.Position; 3] {
-    if every axis in 0..3 { low[axis] <= point[axis] <= high[axis] } {
-      meeting.is_beside(pair, point)
-    }
+    if every axis in 0..3 { low[axis] <= point[axis] <= high[axis] } { meeting.holds(pair, point) }
   } by {
     moved = moved_toward(placed.cell_at(seed), point)
     (i, j, k) = (moved[0] - placed.first[0], moved[1] - placed.first[1], moved[2] - placed.first[2])
@@ -347,7 +351,7 @@ inline fn Touches.add_edges(
 ) {
   spec last = old @meetings.size - 1
   proved require @are_queued(queue, queue.size, pair), last >= 0
-  proved require @meetings[last].is_beside_all(pair, low_of(placed, block), high_of(placed, block))
+  proved require @meetings[last].holds_all(pair, low_of(placed, block), high_of(placed, block))
   claim @are_queued(queue, queue.size, pair)
 
   var left = wanted
@@ -410,8 +414,8 @@ simd fn Touches.flush(edit self, edit queue: Queue, count: Int, pair: ProofOnly<
     // Points seldom repeat, so the list is searched only if one like this has been seen.
     (x, y, z) =
       (queue.segments.from[0][lane], queue.segments.from[1][lane], queue.segments.from[2][lane])
-    prove @meetings[latest].is_beside(pair, [x, y, z]) by {
-      unfold @meetings[latest].is_beside_all(
+    prove @meetings[latest].holds(pair, [x, y, z]) by {
+      unfold @meetings[latest].holds_all(
         pair,
         column(queue.segments.low, lane),
         column(queue.segments.high, lane),
