@@ -79,7 +79,7 @@ test "the same poses give the same integers as they always have" {
   }
 
   expect "{count} {geometry.hex(16)}" == "1779 b2313510b26c563f"
-  expect everything.hex(16) == "5350b953b2ce79dc"
+  expect everything.hex(16) == "31873784c250e655"
 }
 
 // Sweeps those of 500 drawn pairs that start with a deep contact, or those that don't. Returns how

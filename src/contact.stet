@@ -26,7 +26,7 @@ pub data Contact {
   // How far the second body has to move along the normal to clear this point. It's never negative.
   depth: Int,
 
-  // A filled cell of each body. The point is in it, or in one of the 26 cells around it.
+  // A filled cell of each body. Each holds the point, to within 1/256 of a cell.
   first_cell: Cell,
   second_cell: Cell,
 }
@@ -300,7 +300,7 @@ simd fn spots_of(
 
     var cells = parting.cells
     target = Int(not parting.is_in_first)
-    cells[target] = touch.cell_beside(cells[target])
+    cells[target] = touch.holding_cell(cells[target])
     spots.push(Spot {
       point: [to_reach(x), to_reach(y), to_reach(z)],
       normal: parting.normal,

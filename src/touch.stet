@@ -50,29 +50,24 @@ pub data Meeting { cells: [Place; 2], target: Role, is_buried: Bool }
 // `meeting` is a position in the list of those.
 pub data Touch { point: [clip.Position; 3], is_vertex: Bool, meeting: Size }
 
-// A block can be three cells long, so a meeting's cell of the target may be two from the point.
-// This then returns the cell between them, which is in the block too.
-pub inline fn Touch.cell_beside(self, target: Place) -> Place {
+// The point may be anywhere in its meeting's block. Of the cells that hold it, this returns the
+// nearest to the meeting's cell of the target, which is in the block too.
+pub inline fn Touch.holding_cell(self, target: Place) -> Place {
   spec moved = moved_toward(cell_of(target), @point)
   proved require is_place(target), every n in moved { 0 <= n < grid.max_side }
   claim is_place(result) and cell_of(result) == moved
 
   [x, y, z] = cell_of(target)
-  target + place_of(step_toward(x, @point[0]), step_toward(y, @point[1]), step_toward(z, @point[2]))
+  place_of(layer_at(@point[0], x), layer_at(@point[1], y), layer_at(@point[2], z))
 }
 
-inline fn step_toward(cell: Coordinate, point: clip.Position) -> Int {
-  Int(point > (cell + 2) * one) - Int(point < (cell - 1) * one)
+// If the point is on the seam between two layers of cells, it's the one that's nearer to `near`.
+inline fn layer_at(point: clip.Position, near: Int) -> Int {
+  min(max(near, (Int(point) - 1) >> 16), Int(point) >> 16)
 }
 
 spec fn moved_toward(cell: Cell, point: [clip.Position; 3]) -> Cell {
-  require every n in cell { 0 <= n < grid.max_side }
-
-  [
-    cell[0] + step_toward(cell[0], point[0]),
-    cell[1] + step_toward(cell[1], point[1]),
-    cell[2] + step_toward(cell[2], point[2]),
-  ]
+  [layer_at(point[0], cell[0]), layer_at(point[1], cell[1]), layer_at(point[2], cell[2])]
 }
 
 // Whether the target's cell, once it's moved toward a point, is filled and holds it. The point
@@ -308,7 +303,7 @@ spec fn high_of(placed: Cube, block: Solid) -> [Int; 3] {
   ]
 }
 
-// One step from any cell of a solid block is in the block, and is beside any point of it that way.
+// A cell of a solid block stays in the block when it's moved to any point of it.
 proof fn block_holds_its_points(
   meeting: Meeting,
   pair: Pair,

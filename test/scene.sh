@@ -10,5 +10,5 @@ for flag in "" --no-avx512; do
   "$work/scene" plan "$work/plan" --short
   found=$("$work/scene" play "$work/plan")
   echo "$found"
-  test "$found" = "10404 touching, 22236 contacts, 4176 broken, digest 37ceeff900fca424"
+  test "$found" = "10404 touching, 22238 contacts, 4184 broken, digest 082bf8def237d608"
 done

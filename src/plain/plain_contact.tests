@@ -48,18 +48,18 @@ pub fn find_all(first: Body, first_pose: Pose, second: Body, second_pose: Pose) 
       },
       normal: fixed.to_unit(direction),
       depth,
-      first_cell: if target is :first { moved_beside(first_cell, point) } else { first_cell },
-      second_cell: if target is :second { moved_beside(second_cell, point) } else { second_cell },
+      first_cell: if target is :first { moved_to(first_cell, point) } else { first_cell },
+      second_cell: if target is :second { moved_to(second_cell, point) } else { second_cell },
     }
   })
 }
 
-// Moves a cell toward a point, until that's no more than a cell's side from it on any axis.
-fn moved_beside(cell: Cell, point: Vector) -> Cell {
+// Moves a cell toward a point, until it holds that.
+fn moved_to(cell: Cell, point: Vector) -> Cell {
   var moved = copy cell
   for axis in 0..3 {
-    while point[axis] - (moved[axis] + 1) * one > one { moved[axis] += 1 }
-    while moved[axis] * one - point[axis] > one { moved[axis] -= 1 }
+    while point[axis] > (moved[axis] + 1) * one { moved[axis] += 1 }
+    while point[axis] < moved[axis] * one { moved[axis] -= 1 }
   }
 
   moved
