@@ -560,3 +560,24 @@ test "any body bounces straight off a flat floor, whichever way up it has landed
   expect sweep(ground, place, bounce.body(), bounce.motion()) is none
   expect sweep(bounce.body(), bounce.motion(), ground, place) is none
 }
+
+test "a crate that skims off a floor and across a gap is stopped at the far side" {
+  ground = Body.filled_by([60, 10, 20], ([x, y, _]) => (y < 2 and not 8 <= x <= 19) or x == 50)
+  hit = hit_of(ground, still(), crate(), moving(on_floor(2, quarter), on_floor(52, 3 * one / 16)))
+  expect 16 * one <= hit.second.position[0] <= 16 * one + one / 8
+}
+
+test "a box that tumbles out of its dent is stopped where it comes down again" {
+  tumble = Motion.new(
+    Placement {
+      position: [30 * one, 559_284, 30 * one],
+      rotation: Quaternion { w: 2, x: 3, y: -4, z: 1 },
+    },
+    Placement {
+      position: [30 * one, 496_239, 30 * one],
+      rotation: Quaternion { w: 4, x: 6, y: -3, z: 5 },
+    },
+    times([7, 9, 9], half),
+  )
+  expect 0.62 <= fraction(hit_of(solid([60, 2, 60]), still(), solid([7, 9, 9]), tumble)) <= 0.71
+}
