@@ -3,7 +3,7 @@ import ./fixed { Vector, half, minus, plus, times }
 import ./model { Moving, deepest_overlap, moments_until, random_moving, random_rotation }
 import ./motion { last_moment }
 import ./pose { Pose, Quaternion }
-import ./samples { solid }
+import ./samples { all_cells, solid }
 
 const backward = [-one, 0, 0]
 const up = [0, one, 0]
@@ -580,4 +580,51 @@ test "a box that tumbles out of its dent is stopped where it comes down again" {
     times([7, 9, 9], half),
   )
   expect 0.62 <= fraction(hit_of(solid([60, 2, 60]), still(), solid([7, 9, 9]), tumble)) <= 0.71
+}
+
+// The piece is under 6 cells across, and goes up to 3 in a sixteenth of the frame.
+test "a piece that skims across a gap anywhere in the floor isn't held by its dent" (seed: u32) {
+  var rng = random.new(seed)
+  (gap, depth) = (rng.between(8, 28), random_dent(edit rng))
+  scene = Scene {
+    ..random_scene(edit rng),
+    room: Body.filled_by(
+      [48, 12, 48],
+      ([x, y, _]) => (y == 0 and not gap <= x < gap + 9) or x == 40,
+    ),
+  }
+
+  from = scene.stand(edit rng, 4 * one, depth)
+  to = scene.stand(edit rng, rng.between(44 * one, 52 * one), depth - one / 64)
+  expect scene.sweep(from, to) is some((stop, _)) and stop != from
+}
+
+// Whether a pair's depths fall until they're light, and then stay light for over a sixteenth of the
+// frame.
+fn gets_clear(a: Moving, b: Moving) -> Bool {
+  depths = deepest_contacts(a, b, moments_until(last_moment, 256))
+  out = depths[..240].find_where(depth => depth <= one / 8) else return false
+  depths[..out].reversed().is_sorted() and depths[out..out + 18].all(depth => depth <= one / 8)
+}
+
+test "a tumbling box that's clear of a floor for a sixteenth of the frame isn't held" (seed: u32) {
+  set_time_limit(120s)
+  var rng = random.new(seed)
+  (size, below) = (samples.random_size(edit rng, 9), Placement { position: cells(0, -1, 0) })
+  ground = Moving { size: [20, 2, 20], cells: all_cells([20, 2, 20]), start: below, end: below }
+  for _ in 0..10 {
+    rotation = random_rotation(edit rng)
+    axes = Pose.new([0; 3], rotation).axes
+    height = fixed.round_fine([0, 1, 2].sum(k => size[k] * half * axes[k][1].abs()))
+    start = Placement { position: [0, height - random_dent(edit rng), 0], rotation }
+    end = Placement {
+      position: [0, height + rng.between(-2 * one, one), 0],
+      rotation: random_rotation(edit rng),
+    }
+
+    box = Moving { size, cells: all_cells(size), start, end }
+    if opening_speeds(ground, box).all(speed => speed >= 1.0 / 64.0) and gets_clear(ground, box) {
+      expect sweep_of(ground, box)?.moment != 0
+    }
+  }
 }
