@@ -1,11 +1,7 @@
 # Notes
 
 ## Open questions about the spec
-- A parting pair can meet an obstacle before it's out of its dent, as when a crate skims into a wall
-  while it's still 3/16 into the floor. Rule 9 says to stop it, and rule 12 forbids a hit at the
-  wall, since that would hold the floor's deep contact. So it's stopped at the first moment, as it
-  was before, and the engine has to part it first. Would you rather have the hit at the wall? Then
-  rule 12 would have to allow a contact of up to 3/8.
+None.
 
 ## Rules that must always hold
 1. After any edit, every cell has the class that a full rebuild would give it.
@@ -28,7 +24,9 @@
     parting. So one that's resting, sliding or sinking is stopped. It's parting if no contact is
     deeper than 3/8, and each that's deeper than 1/8, trimmed or not, is opening by at least 1/64 of
     a cell a frame. If the slowest is opening by less, it may count as either. A parting pair is
-    also stopped at the first moment if something stops it before it's out of its dent.
+    also stopped at the first moment if something stops it before it's out of its dent. It's sure to
+    count as out if, before what stops it, it has no contact deeper than 1/8 for an unbroken
+    sixteenth of the frame.
 12. A hit has exactly the trimmed contacts of its poses, and at least one. Unless rule 11 gave it,
     none is deeper than 1/8, and it's at the obstacle, not at a surface that the bodies only slid on.
     A new sweep from there, away from the obstacle or along it, isn't stopped by it.

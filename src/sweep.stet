@@ -26,6 +26,9 @@ const deepest_dent = 3 * one / 8
 // depth mustn't, so this leaves room for rounding on both sides.
 const parting_speed = 1.0 / 128.0
 
+// A parting pair that's out of its dent for this many moments on end is sure to be seen there.
+const clear_spell = last_moment / 16
+
 // It's well past a light touch, so rounding can't stop a body that slides on from a hit.
 const suspect = Goal { depth: 0.25, slack: 1.0 / 16.0 }
 
@@ -80,7 +83,7 @@ fn Sweep.from_deep(self, take start: Hit) -> Hit? {
   if start.depth() > deepest_dent or not @is_opening(0, parting_speed) { return start }
   stop = try @stop_after_parting(start)
   if not stop.is_deep() { return stop }
-  shallow = @find_way_out(start, stop) else return start
+  shallow = (@find_way_out(start, stop) else @find_clear_spell(stop)) else return start
   @back_up(shallow, stop)
 }
 
@@ -120,6 +123,19 @@ fn Sweep.find_way_out(self, take start: Hit, deep: Hit) -> Hit? {
     stop = @stop_at(guess else (early.moment + late) / 2)
     if not stop.is_deep() { return stop }
     if @is_opening(stop.moment, 0.0) { early = stop } else { late = stop.moment }
+  }
+
+  none
+}
+
+// That search can take something that's grazed later for the dent, and pass over the time between
+// them. This one misses no long spell before a deep stop in which all contacts are light.
+fn Sweep.find_clear_spell(self, deep: Hit) -> Hit? {
+  claim if result is some(stop) { @has_stop(stop) and not stop.is_deep() }
+
+  for moment in clear_spell..deep.moment by clear_spell {
+    stop = @stop_at(moment)
+    if not stop.is_deep() { return stop }
   }
 
   none
