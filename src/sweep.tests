@@ -628,3 +628,54 @@ test "a tumbling box that's clear of a floor for a sixteenth of the frame isn't 
     }
   }
 }
+
+// The rest are about overlaps whose touches show no depth.
+
+// Two plates with slots that fit exactly. The second is at some z, in a room that's turned by
+// `tilt`, and the slots' ends meet at 0.
+data Slotted { first: Body, second: Body, middle: Int, tilt: Quaternion }
+
+fn Slotted.new(arm: Int, tilt: Quaternion = Quaternion {}) -> Slotted {
+  Slotted {
+    first: Body.filled_by([2 * arm + 1, 1, 2 * arm], ([x, _, z]) => x != arm or z >= arm),
+    second: Body.filled_by([1, 2 * arm + 1, 2 * arm], ([_, y, z]) => y != arm or z < arm),
+    middle: arm * one,
+    tilt,
+  }
+}
+
+fn Slotted.place(self, z: Int) -> Placement {
+  Placement { position: Pose.new([0; 3], @tilt).to_world([@middle, -@middle, z]), rotation: @tilt }
+}
+
+fn Slotted.slide(self, from: Int, to: Int) -> Hit? {
+  here = Placement { position: [0; 3], rotation: @tilt }
+  sweep(@first, Motion.new(here, here), @second, Motion.new(@place(from), @place(to)))
+}
+
+test "slotted plates that are pushed too far together are pushed back, and can leave" {
+  (plates, depth) = (Slotted.new(4), 3 * one / 8)
+  hit = plates.slide(depth, depth)
+  expect held_at(hit) == depth and hit?.contacts[0].normal == [0, 0, -one]
+  swapped = sweep(plates.second, still(plates.place(depth).position), plates.first, still())
+  expect held_at(swapped) == depth and swapped?.contacts[0].normal == [0, 0, one]
+  expect plates.slide(depth, -9 * one) is none
+}
+
+test "slotted plates slide together until their slots' ends meet, however they're turned" (
+  seed: u32,
+) {
+  var rng = random.new(seed)
+  plates = Slotted.new(4, each(Quaternion {}, random_rotation(edit rng)))
+  along = Pose.new([0; 3], plates.tilt).to_world([0, 0, one])
+  hit = plates.slide(-9 * one, one) else panic("the slot ends")
+  expect 0 <= fixed.dot(hit.second.position, along) <= one * one / 8
+  expect fixed.taxicab_length(plus(hit.contacts[0].normal, along)) <= 3
+  expect plates.slide(-9 * one, 0) is none
+}
+
+test "small slotted pieces that start half a cell in don't pass through" {
+  depth = each(32_702, half, 32_834)
+  hit = Slotted.new(1).slide(depth, 5 * one)
+  expect held_at(hit) == depth and hit?.contacts[0].normal == [0, 0, -one]
+}
