@@ -679,3 +679,28 @@ test "small slotted pieces that start half a cell in don't pass through" {
   hit = Slotted.new(1).slide(depth, 5 * one)
   expect held_at(hit) == depth and hit?.contacts[0].normal == [0, 0, -one]
 }
+
+test "a box that's deep in the corner of a bin's rim is pushed out" {
+  bin = Body.filled_by([8, 9, 10], ([x, y, z]) => y == 0 or x == 0 or x == 7 or z == 0 or z == 9)
+  place = Placement {
+    position: [17 * one / 8, 83 * one / 8 + each(0, 6554), 55 * one / 8],
+    rotation: Quaternion { w: 1, x: -1, y: 4, z: -2 },
+  }
+
+  hit = sweep(bin, still(), solid([4, 5, 5]), Motion.new(place, place, times([4, 5, 5], half)))
+  expect held_at(hit) is some(depth) and 35 * one <= 100 * depth <= 160 * one
+  expect hit is some(Hit { contacts, .. }) and contacts[0].normal[1] > 0
+}
+
+test "a box parts from a contact that's only a little shallower than its cells' overlap" {
+  hall =
+    Body.filled_by([12, 20, 12], ([x, y, z]) => y == 19 or (y < 2 and 5 <= x <= 6 and 5 <= z <= 6))
+  start = Placement {
+    position: [39 * one / 8, 3 * one, 37 * one / 8],
+    rotation: Quaternion { w: 4, y: 1, z: -1 },
+  }
+
+  end = Placement { ..start, position: plus(start.position, cells(0, 37, 0)) }
+  hit = hit_of(hall, still(), chip(), Motion.new(start, end, [one; 3]))
+  expect 1755 * one <= 100 * hit.second.position[1] <= 1769 * one
+}
