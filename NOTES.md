@@ -34,6 +34,8 @@ None.
 14. A parting pair's deep contacts alone don't stop it, so long as they keep getting shallower, even
     if they're still deep when the frame ends. So a body that bounces straight off a flat floor,
     from up to 3/8 of a cell deep, isn't held by that floor.
+15. If two cells overlap by more than 1/8, and a move of up to a cell would part the bodies, some
+    contact is at least a sixth as deep as that overlap.
 
 ## Other rules
 - A cell is a true cube, and not the ball that some engines use, so a body stands on its corners.

@@ -280,3 +280,71 @@ test "after a step of up to a cell into a pit's walls, no contact is twice that 
     expect contacts.all(contact => contact.depth <= 2 * (distance + 2 * tolerance))
   }
 }
+
+// The second body takes a step of up to a cell. If the two were apart, taking it back parts them.
+fn expect_fair_depth_after(step: Vector, a: Placed, b: Placed) {
+  if model.deepest_overlap(a, b) > 0.0001 { return }
+  moved = Placed { ..b, position: plus(b.position, step) }
+  (cells_overlap, distance) = (model.deepest_overlap(a, moved), fixed.dot(step, step).isqrt())
+  if cells_overlap <= 0.125 { return }
+  for contacts in [contacts_of(a, moved), contacts_of(moved, a)] {
+    expect F64(6 * deepest(contacts).depth) >= cells_overlap * 65_536.0
+    expect deepest(contacts).depth <= 2 * (distance + 2 * tolerance)
+  }
+}
+
+// Each cell of a grid goes to one body, to the other or to neither, so they fit exactly.
+test "interlocked bodies that are nudged get a sixth of their cells' overlap" (seed: u32) {
+  set_time_limit(120s)
+  var rng = random.new(seed)
+  for _ in 0..100 {
+    cells = all_cells([3; 3]).filter(_ => rng.chance(0.5))
+    rotation = model.random_rotation(edit rng)
+    a = Placed {
+      size: [3; 3],
+      cells: cells.filter(_ => rng.chance(0.5)),
+      position: [0; 3],
+      rotation,
+    }
+
+    b = Placed { ..a, cells: cells.filter(cell => not a.cells.has(cell)) }
+    expect_fair_depth_after(random_step(edit rng, 0.0, rng.between(tenth, one)), a, b)
+  }
+}
+
+test "slotted plates of any thickness are pushed back by as far as they went in" (seed: u32) {
+  var rng = random.new(seed)
+  (a, b) = model.random_slotted(edit rng)
+  (turn, depth) = (Pose.new([0; 3], a.rotation), rng.between(one / 1000, one - tolerance))
+  pushed = Placed { ..b, position: turn.to_world([0, 0, depth]) }
+  for (contacts, sign) in [(contacts_of(a, pushed), -1), (contacts_of(pushed, a), 1)] {
+    Contact { normal, depth: found, .. } = deepest(contacts)
+    expect (found - depth).abs() <= tolerance
+    expect fixed.taxicab_length(minus(normal, turn.to_world([0, 0, sign * one]))) <= 3
+  }
+
+  expect_cells_hold_points(a, pushed)
+}
+
+// The corner of a bin's rim is at the origin, and a box comes down on it from inside.
+test "a box that steps into a rim's corner gets a sixth of their cells' overlap" (seed: u32) {
+  set_time_limit(120s)
+  var rng = random.new(seed)
+  rim = Placed {
+    size: [5, 2, 5],
+    cells: all_cells([5, 2, 5]).filter(([x, _, z]) => x == 0 or z == 4),
+    position: [5 * half, -one, -5 * half],
+    rotation: Quaternion {},
+  }
+
+  parts = [100, -100, 400, -200].map(part => i32(part + rng.between(-20, 20)))
+  box = Placed {
+    size: [4, 5, 5],
+    cells: all_cells([4, 5, 5]),
+    position: plus([21 * one / 8, 2 * one, -25 * one / 8], random_step(edit rng, 0.0, tenth)),
+    rotation: Quaternion { w: parts[0], x: parts[1], y: parts[2], z: parts[3] },
+  }
+
+  step = plus([-half, -5 * one / 8, 0], random_step(edit rng, 0.0, rng.below(one / 6)))
+  expect_fair_depth_after(step, rim, box)
+}

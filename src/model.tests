@@ -5,7 +5,7 @@ import ./body { Body, Cell }
 import ./fixed
 import ./motion { Instant, Motion, Placement, last_moment }
 import ./pose { Pose, Quaternion }
-import ./samples { random_cells, random_size }
+import ./samples { all_cells, random_cells, random_size }
 
 pub type Point = [F64; 3]
 
@@ -143,6 +143,24 @@ pub fn random_placed(edit rng: Rng, longest: Int) -> Placed {
     position: [offsets[0], offsets[1], offsets[2]],
     rotation: random_rotation(edit rng),
   }
+}
+
+// Two crossed plates in one grid, with slots along z that fit exactly and whose ends just meet.
+pub fn random_slotted(edit rng: Rng) -> (Placed, Placed) {
+  [width, height, arm] = random_size(edit rng, 4)
+  size = [width + 2 * arm, height + 2 * arm, 2 * arm]
+  var level = List<Cell>(), upright = List<Cell>()
+  for [x, y, z] in all_cells(size) {
+    (is_level, is_upright) = (arm <= y < arm + height, arm <= x < arm + width)
+    if is_level and (z >= arm or not is_upright) {
+      level.push([x, y, z])
+    } else if is_upright {
+      upright.push([x, y, z])
+    }
+  }
+
+  first = Placed { size, cells: level, position: [0; 3], rotation: random_rotation(edit rng) }
+  (first, Placed { ..first, cells: upright })
 }
 
 // A body in motion about the middle of its grid.
