@@ -45,6 +45,9 @@ None.
 - Where two edges cross and one ends inside the other body, the depth is that of its end. For two
   boxes that have just met, that's at least half their overlap. For rough bodies it can be a sixth,
   and is under half in about 1 in 200,000 light touches.
+- Where every contact would be under a sixth as deep as a cell's overlap, as in a slot that fits
+  exactly, that cell's edges get contacts too. Their depth is the overlap, less about five times the
+  depth of the deepest other contact.
 - Surfaces that are within 1/8192 of a cell count as touching, with a depth of 0. There's no wider
   margin for contacts that are about to happen.
 - The point where a sunken edge crosses the surface isn't a contact, since its deeper end is one.

@@ -166,6 +166,19 @@ test "pairs that meet within a hair get the plain version's contacts" (seed: u32
   expect_plain_answers(a, pose_on_vertex(edit rng, a), b, pose_on_vertex(edit rng, b))
 }
 
+test "slotted plates that fit, or all but do, get the plain version's contacts" (seed: u32) {
+  var rng = random.new(seed)
+  (a, b) = model.random_slotted(edit rng)
+  aside = [0, 12, 2000][rng.below(3)]
+  step = [
+    rng.between(-aside, aside),
+    rng.between(-aside, aside),
+    rng.below(2 * one) >> rng.below(14),
+  ]
+  pushed = Placed { ..b, position: Pose.new([0; 3], a.rotation).to_world(step) }
+  expect_plain_answers(a.body(), a.pose(), b.body(), pushed.pose())
+}
+
 // A rod or a plate, with some cells broken off.
 fn long_body(edit rng: Rng) -> Body {
   var size = [[max_side, 1, 1], [150, 3, 2], [70, 40, 1]][rng.below(3)]

@@ -81,6 +81,9 @@ const usual_hits = 12
 // It stands for the depth of a hidden touch, which is dropped like any that's negative.
 const hidden: i32 = -1
 
+// Two cells may overlap by up to this many times the depth of the deepest contact.
+const overlap_ratio = 6
+
 pub fn find_all(first: Body, first_pose: Pose, second: Body, second_pose: Pose) -> List<Contact> {
   spec spots = find_spots(first, first_pose, second, second_pose)
   claim result.size == spots.size
@@ -166,7 +169,91 @@ pub simd fn find_spots(
 
   separator = Separator.new(frames.second_in_first)
   partings = part_all(found.meetings, first, second, separator, first_pose)
-  spots_of(found, partings, separator, first, first_pose, second, second_pose)
+  var spots = spots_of(found, partings, separator, first, first_pose, second, second_pose)
+
+  // The touches can miss an overlap's depth. An edge between two inner corners may lie wholly in
+  // the other body, and one that passes through may come out just on the faces that it's measured
+  // from.
+  var deepest: u32 = 0
+  for spot in spots { deepest = max(deepest, spot.depth) }
+  covered = covered_overlap(deepest)
+  if covered < one and may_overlap(found, partings, separator, covered) {
+    along_edges = touch.find(hits, of_second, frames, pair, every_tip: true)
+    add_overlaps(
+      edit spots,
+      along_edges,
+      deepest,
+      separator,
+      first,
+      first_pose,
+      second,
+      second_pose,
+    )
+  }
+
+  spots
+}
+
+// How far two cells can overlap, if the deepest contact is to be deep enough. It leaves room for
+// rounding, and for surfaces that are only flush.
+inline fn covered_overlap(deepest: u32) -> Int {
+  max(overlap_ratio * Int(deepest) - tolerance, 2 * tolerance)
+}
+
+// Whether a cell whose edge meets a block may overlap it by more than `covered`.
+inline fn may_overlap(
+  found: Touches,
+  partings: [Parting],
+  separator: Separator,
+  covered: Int,
+) -> Bool {
+  proved require partings.size == found.meetings.size, covered >= 0
+
+  // Spans overlap by at least as much as what's in them, which spares most of the measuring.
+  for i, meeting in found.meetings {
+    if partings[i].distance > covered - tolerance and overlap_of(meeting, separator) > covered {
+      return true
+    }
+  }
+
+  found.unlisted_overlap > covered - tolerance
+}
+
+// How far a meeting's cell of the probe overlaps its block. Both are solid, so no shorter move can
+// part the bodies.
+simd fn overlap_of(meeting: Meeting, separator: Separator) -> i32 {
+  var blocks = [block_of(meeting.cells[0]), block_of(meeting.cells[1])]
+  blocks[meeting.target] = meeting.block
+  i32(separator.shortest_push(blocks[0], blocks[1]).distance)
+}
+
+// Adds the touches of each meeting whose overlap the deepest contact doesn't cover. As that contact
+// fades to 0, their depth grows from its own to the whole overlap, so an engine feels no jump.
+simd fn add_overlaps(
+  edit spots: List<Spot>,
+  found: Touches,
+  deepest: u32,
+  separator: Separator,
+  first: Body,
+  first_pose: Pose,
+  second: Body,
+  second_pose: Pose,
+) {
+  spec pair = Pair { first, second }
+  proved require found.are_in(pair, found.meetings.size)
+  proved require every spot in spots { pair.has_both(spot.cells) }
+  claim every spot in spots { pair.has_both(spot.cells) }
+
+  partings = part_all(found.meetings, first, second, separator, first_pose)
+  for touch in found.touches {
+    invariant every spot in spots { pair.has_both(spot.cells) }
+
+    overlap = overlap_of(found.meetings[touch.meeting], separator)
+    if overlap > covered_overlap(deepest) {
+      depth = overlap - (overlap_ratio - 1) * max(Int(deepest) - tolerance, 0)
+      spots.push(spot_at(touch, partings[touch.meeting], u32(depth), first_pose, second_pose))
+    }
+  }
 }
 
 spec fn are_partings(partings: [Parting], meetings: [Meeting]) -> Bool {
@@ -190,7 +277,7 @@ simd fn part_all(
 
   var partings = List<Parting>()
   partings.reserve_exact(meetings.size)
-  for Meeting { cells, target, is_buried } in meetings {
+  for Meeting { cells, target, is_buried, .. } in meetings {
     (first_span, second_span) = (first.span(cell_of(cells[0])), second.span(cell_of(cells[1])))
     push = separator.shortest_push(first_span, second_span)
     partings.push(Parting {
@@ -280,7 +367,6 @@ simd fn spots_of(
 
   var spots = List<Spot>()
   spots.reserve_exact(touches.size)
-  second_origin = minus(second_pose.origin, first_pose.origin)
   for i, touch in touches {
     invariant every spot in spots { pair.has_both(spot.cells) }
 
@@ -290,27 +376,38 @@ simd fn spots_of(
     // nothing to the deeper end of its edge, and trimming might choose it instead.
     least_depth = Int((sunken_ways >> parting.way) & u64(not touch.is_vertex))
     if depths[i] < least_depth { continue }
-
-    local: Vector = [touch.point[0], touch.point[1], touch.point[2]]
-    [x, y, z] = if parting.is_in_first {
-      combine(first_pose.axes, local)
-    } else {
-      plus(second_origin, combine(second_pose.axes, local))
-    }
-
-    var cells = parting.cells
-    target = Int(not parting.is_in_first)
-    cells[target] = touch.holding_cell(cells[target])
-    spots.push(Spot {
-      point: [to_reach(x), to_reach(y), to_reach(z)],
-      normal: parting.normal,
-      depth: u32(depths[i]),
-      way: u8(parting.way),
-      cells,
-    })
+    spots.push(spot_at(touch, parting, u32(depths[i]), first_pose, second_pose))
   }
 
   spots
+}
+
+inline fn spot_at(
+  touch: Touch,
+  parting: Parting,
+  depth: u32,
+  first_pose: Pose,
+  second_pose: Pose,
+) -> Spot {
+  proved require touch.stays_in_grid(parting.cells[Int(not parting.is_in_first)])
+
+  local: Vector = [touch.point[0], touch.point[1], touch.point[2]]
+  [x, y, z] = if parting.is_in_first {
+    combine(first_pose.axes, local)
+  } else {
+    plus(minus(second_pose.origin, first_pose.origin), combine(second_pose.axes, local))
+  }
+
+  var cells = parting.cells
+  target = Int(not parting.is_in_first)
+  cells[target] = touch.holding_cell(cells[target])
+  Spot {
+    point: [to_reach(x), to_reach(y), to_reach(z)],
+    normal: parting.normal,
+    depth,
+    way: u8(parting.way),
+    cells,
+  }
 }
 
 inline fn to_reach(n: Int) -> Reach {

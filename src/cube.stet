@@ -25,6 +25,8 @@ pub type TipSet = u32
 // There are 24.
 pub type Tips = TipSet where it < 1 << 24
 
+pub const all_tips: Tips = 0xff_ffff
+
 // What all of a body's cubes share, on one of the other grid's axes and in a Direction's scale.
 // `center` is that of the first cube, with half of a position's last bit added for rounding.
 // `reach` is how far a cube extends from its center, with room for the tolerance and for rounding.
@@ -151,6 +153,23 @@ inline fn Cube.tips_beyond(self, block: Solid, axis: Axis) -> u64 {
   }
 
   tips_by_vertices[before] | tips_by_vertices[after]
+}
+
+// Whether some edge has both of its tips in a set.
+pub inline fn has_whole_edge(set: TipSet) -> Bool { set & (set >> 1) & 0x55_5555 != 0 }
+
+// The shortest move along one of the grid's axes that parts a cube from a block.
+pub inline fn Placement.axis_overlap(self, placed: Cube, block: Solid) -> i32 {
+  min(
+    @overlap_on(placed, block, 0),
+    min(@overlap_on(placed, block, 1), @overlap_on(placed, block, 2)),
+  )
+}
+
+inline fn Placement.overlap_on(self, placed: Cube, block: Solid, axis: Axis) -> i32 {
+  center = (placed.vertices[axis][0] + placed.vertices[axis][7]) >> 1
+  half_width = (@profiles[axis].reach >> 14) - 2 * tolerance
+  min(center - block.low(axis), block.high(axis) - center) + half_width
 }
 
 // For each set of vertices, their tips, and in the upper half the tips of the edges between them.

@@ -2,6 +2,7 @@
 
 import ./body { Body }
 import ./frame { Frames }
+import ./plain/plain_cells { Block }
 import ./plain/plain_touch { Touch }
 import ./pose { Pose }
 import ./search
@@ -22,9 +23,11 @@ pub fn touches_of(probe: Body, probe_pose: Pose, target: Body, target_pose: Pose
   found = touch.find(hits, 0, frames, proof_only(touch.Pair { first: probe, second: target }))
   found.touches.map(one => {
     meeting = found.meetings[one.meeting]
+    ([x, y, z], [i, j, k]) = (meeting.block.low, meeting.block.size)
     Touch {
       probe_cell: touch.cell_of(meeting.cells[0]),
       target_cell: touch.cell_of(meeting.cells[1]),
+      block: Block { low: [x, y, z], high: [x + i, y + j, z + k] },
       point: [one.point[0], one.point[1], one.point[2]],
       is_vertex: one.is_vertex,
       is_buried: meeting.is_buried,

@@ -13,6 +13,7 @@ import ./fixed { one }
 import ./frame { Frame, Frames, Role }
 import ./grid { Coordinate }
 import ./search { Hit }
+import ./span { Block }
 import ./window { neighborhood }
 
 // A cell's x, y and z, in 12 bits each.
@@ -44,7 +45,7 @@ pub spec fn Pair.has_both(self, cells: [Place; 2]) -> Bool {
 // A cell of the probe that touches a solid block of the target. `cells` are the first body's and
 // the second's. The target's is in that block, as near to the probe's as any. `is_buried` means
 // that the center of the probe's cell is inside the target.
-pub data Meeting { cells: [Place; 2], target: Role, is_buried: Bool }
+pub data Meeting { cells: [Place; 2], target: Role, block: Block, is_buried: Bool }
 
 // The point is either a vertex of the probe, or a place where one of its edges leaves the block.
 // `meeting` is a position in the list of those.
@@ -53,12 +54,16 @@ pub data Touch { point: [clip.Position; 3], is_vertex: Bool, meeting: Size }
 // The point may be anywhere in its meeting's block. Of the cells that hold it, this returns the
 // nearest to the meeting's cell of the target, which is in the block too.
 pub inline fn Touch.holding_cell(self, target: Place) -> Place {
-  spec moved = moved_toward(cell_of(target), @point)
-  proved require is_place(target), every n in moved { 0 <= n < grid.max_side }
-  claim is_place(result) and cell_of(result) == moved
+  proved require @stays_in_grid(target)
+  claim is_place(result) and cell_of(result) == moved_toward(cell_of(target), @point)
 
   [x, y, z] = cell_of(target)
   place_of(layer_at(@point[0], x), layer_at(@point[1], y), layer_at(@point[2], z))
+}
+
+// Whether a cell is in the largest grid, and still is once it's moved to the point.
+pub spec fn Touch.stays_in_grid(self, cell: Place) -> Bool {
+  is_place(cell) and every n in moved_toward(cell_of(cell), @point) { 0 <= n < grid.max_side }
 }
 
 // If the point is on the seam between two layers of cells, it's the one that's nearer to `near`.
@@ -88,7 +93,13 @@ spec fn Meeting.holds_all(self, pair: Pair, low: [Int; 3], high: [Int; 3]) -> Bo
   }
 }
 
-pub data Touches { meetings: List<Meeting> = [], touches: List<Touch> = [] }
+// A cell that has a whole edge in a block may have no touch there, and so no meeting. None of those
+// overlaps its block by more than `unlisted_overlap`, but for rounding.
+pub data Touches {
+  meetings: List<Meeting> = [],
+  touches: List<Touch> = [],
+  unlisted_overlap: i32 = 0,
+}
 
 // Whether the meetings' cells are filled, and each touch is held by one of the first `count`.
 pub spec fn Touches.are_in(self, pair: Pair, count: Int) -> Bool {
@@ -104,7 +115,7 @@ pub spec fn Touches.are_in(self, pair: Pair, count: Int) -> Bool {
 //
 // A meeting is listed before it's known to have a touch. The first `confirmed` in the list do, and
 // the last of those was moved there from `latest`. `seen` has a bit for each of its points, by a
-// hash.
+// hash. `extra_tips` count as vertices wherever they're on an exposed edge.
 data Queue {
   segments: Segments = Segments {},
   meetings: [Size; batch_size] = [0; batch_size],
@@ -113,6 +124,7 @@ data Queue {
   confirmed: Size = 0,
   latest: Int = -1,
   seen: u64 = 0,
+  extra_tips: Tips,
 }
 
 type Lane = Int where 0 <= it < batch_size
@@ -145,8 +157,14 @@ spec fn column(points: clip.Points, lane: Lane) -> [Int; 3] {
 }
 
 // Returns the touches of the corners and edges that the search left. The first `of_second` hits are
-// the second body's.
-pub simd fn find(hits: [Hit], of_second: Size, frames: Frames, pair: ProofOnly<Pair>) -> Touches {
+// the second body's. With `every_tip`, each cell's piece of an edge counts as ending in vertices.
+pub simd fn find(
+  hits: [Hit],
+  of_second: Size,
+  frames: Frames,
+  pair: ProofOnly<Pair>,
+  every_tip: Bool = false,
+) -> Touches {
   proved require of_second <= hits.size
   proved require every hit in hits[..of_second] {
     hit.is_judged(pair.second, pair.first, frames.second_in_first)
@@ -158,7 +176,7 @@ pub simd fn find(hits: [Hit], of_second: Size, frames: Frames, pair: ProofOnly<P
 
   claim result.are_in(pair, result.meetings.size)
 
-  var found = Touches {}, queue = Queue {}
+  var found = Touches {}, queue = Queue { extra_tips: if every_tip { cube.all_tips } else { 0 } }
   found.meetings.reserve_exact(min(4 * hits.size + 4, 1024))
   found.touches.reserve_exact(min(10 * hits.size + 10, 1024))
   if of_second > 0 {
@@ -244,7 +262,11 @@ inline fn Touches.add_cell(
 
     // An edge that carries on into the next cell has nothing to report where it does.
     (outside, missing) = placed.tips_outside(block)
-    wanted = exposure.edges & ~missing & (outside | exposure.vertices)
+    wanted = exposure.edges & ~missing & (outside | exposure.vertices | queue.extra_tips)
+    if cube.has_whole_edge(exposure.edges & ~outside) {
+      @unlisted_overlap = max(@unlisted_overlap, placement.axis_overlap(placed, block))
+    }
+
     if wanted == 0 { continue }
 
     [i, j, k] = brick.cell_of(seed)
@@ -252,8 +274,15 @@ inline fn Touches.add_cell(
     (own, other) = (place_of(x, y, z), place_of(first[0] + i, first[1] + j, first[2] + k))
     prove is_place(own) and cell_of(own) == [x, y, z]
     prove is_place(other) and cell_of(other) == placed.cell_at(seed)
+    prove block.has(block.first) and pair.body(target).has(placed.cell_at(block.first))
     cells = [if target == 0 { other } else { own }, if target == 0 { own } else { other }]
-    meeting = Meeting { cells, target, is_buried: brick.has(nearby, middle) }
+    meeting = Meeting {
+      cells,
+      target,
+      block: in_grid(placed, block),
+      is_buried: brick.has(nearby, middle),
+    }
+
     proof block_holds_its_points(meeting, pair, placed, block, seed)
     @meetings.push(meeting)
     @add_edges(edit queue, placed, block, wanted, outside, pair)
@@ -285,6 +314,17 @@ inline fn place_cell(
   around = neighborhood(hit.target, first[0] - start[0], first[1] - start[1], first[2] - start[2])
 
   (placed, around & placed.reached)
+}
+
+inline fn in_grid(placed: Cube, block: Solid) -> Block {
+  proved require block.has(block.first),
+    every n in placed.cell_at(block.first) { 0 <= n < grid.max_side }
+
+  ([i, j, k], [x, y, z]) = (brick.cell_of(block.first), brick.cell_of(block.last))
+  Block {
+    low: [u16(placed.first[0] + i), u16(placed.first[1] + j), u16(placed.first[2] + k)],
+    size: [u16(x - i + 1), u16(y - j + 1), u16(z - k + 1)],
+  }
 }
 
 spec fn low_of(placed: Cube, block: Solid) -> [Int; 3] {

@@ -12,6 +12,7 @@ import ./plain_touch { Placement, Touch, tolerance }
 type Side = first | second
 
 // A touch that has been measured. `point` is in the grid of the body on the `target` side.
+// `overlap` is that of the probe's cell with the block that it touches.
 data Candidate {
   target: Side,
   point: Vector,
@@ -21,6 +22,7 @@ data Candidate {
   second_cell: Cell,
   push: Push,
   depth: Int,
+  overlap: Int,
 }
 
 pub fn find_all(first: Body, first_pose: Pose, second: Body, second_pose: Pose) -> List<Contact> {
@@ -37,6 +39,32 @@ pub fn find_all(first: Body, first_pose: Pose, second: Body, second_pose: Pose) 
   add_candidates(edit candidates, first, second, separator, :second, in_second)
   drop_hidden(edit candidates, first, second, separator)
   drop_waterline(edit candidates)
+
+  // Some contact has to be a sixth as deep as two cells overlap, which is never over a cell.
+  var along_edges = List<Candidate>()
+  add_candidates(
+    edit along_edges,
+    first,
+    second,
+    separator,
+    :first,
+    find_touches(second, first, second_in_first, every_tip: true),
+  )
+  add_candidates(
+    edit along_edges,
+    first,
+    second,
+    separator,
+    :second,
+    find_touches(first, second, first_in_second, every_tip: true),
+  )
+  deepest = candidates.map(candidate => candidate.depth).max() else 0
+  for candidate in along_edges {
+    if min(candidate.overlap, one) > max(6 * deepest - tolerance, 2 * tolerance) {
+      depth = candidate.overlap - 5 * max(deepest - tolerance, 0)
+      candidates.push(Candidate { ..candidate, depth })
+    }
+  }
 
   candidates.map(candidate => {
     Candidate { target, point, first_cell, second_cell, push, depth, .. } = candidate
@@ -65,11 +93,16 @@ fn moved_to(cell: Cell, point: Vector) -> Cell {
   moved
 }
 
-pub fn find_touches(probe: Body, target: Body, probe_pose: Pose) -> List<Touch> {
+pub fn find_touches(
+  probe: Body,
+  target: Body,
+  probe_pose: Pose,
+  every_tip: Bool = false,
+) -> List<Touch> {
   placement = Placement.new(probe_pose)
   var touches = List<Touch>()
   for cell in sharp_cells(probe) {
-    plain_touch.add_touches(edit touches, probe, target, placement, cell)
+    plain_touch.add_touches(edit touches, probe, target, placement, cell, every_tip)
   }
 
   touches
@@ -97,6 +130,11 @@ fn add_candidates(
       :second => (second_span, times(line.in_second, -1))
     }
 
+    overlap = match target {
+      :first => separator.shortest_push(group[0].block, block_of(second_cell)).distance
+      :second => separator.shortest_push(block_of(first_cell), group[0].block).distance
+    }
+
     for Touch { point, is_vertex, is_buried, .. } in group {
       depth = depth_in(span, point, outward)
       candidates.push(Candidate {
@@ -108,6 +146,7 @@ fn add_candidates(
         second_cell,
         push,
         depth,
+        overlap,
       })
     }
   }

@@ -9,12 +9,13 @@ import ./plain_pose { Pose, unsigned }
 // Surfaces that are this close count as touching, so that rounding can't part two that are flush.
 pub const tolerance = 8
 
-// `target_cell` is in the part of the target that was touched, as near to the probe's cell as any.
-// The point is either a vertex of the probe, or a place where one of its edges leaves that part.
+// `target_cell` is in the block of the target that was touched, as near to the probe's cell as any.
+// The point is either a vertex of the probe, or a place where one of its edges leaves that block.
 // `is_buried` means that the center of the probe's cell is inside the target.
 pub data Touch {
   probe_cell: Cell,
   target_cell: Cell,
+  block: Block,
   point: Vector,
   is_vertex: Bool,
   is_buried: Bool,
@@ -44,13 +45,15 @@ inline fn Placement.center(self, cell: Cell) -> Vector {
   @pose.to_world(plus(times(cell, one), [half; 3]))
 }
 
-// Adds the touches of one corner or edge cell of the probe.
+// Adds the touches of one corner or edge cell of the probe. With `every_tip`, its piece of each
+// edge counts as ending in vertices.
 pub fn add_touches(
   edit touches: List<Touch>,
   probe: Body,
   target: Body,
   placement: Placement,
   cell: Cell,
+  every_tip: Bool,
 ) {
   center = placement.center(cell)
   first = minus(cell_at(center), [1; 3])
@@ -76,8 +79,8 @@ pub fn add_touches(
 
       start = touches.size
       target_cell = plus(first, brick.cell_of(seed))
-      each_point_in(block, placement, cell, neighbors, (point, is_vertex) => {
-        touch = Touch { probe_cell: cell, target_cell, point, is_vertex, is_buried }
+      each_point_in(block, placement, cell, neighbors, every_tip, (point, is_vertex) => {
+        touch = Touch { probe_cell: cell, target_cell, block, point, is_vertex, is_buried }
         if not touches[start..].has(touch) { touches.push(touch) }
       })
     }
@@ -114,6 +117,7 @@ inline fn each_point_in(
   placement: Placement,
   cell: Cell,
   neighbors: Brick,
+  every_tip: Bool,
   visit: fn(Vector, Bool),
 ) {
   for along in 0..3 {
@@ -130,7 +134,9 @@ inline fn each_point_in(
         ends = [start, placement.vertex(vertex)]
         for side in 0..2 {
           if holds(block, ends[side]) {
-            if is_exposed(neighbors, along, side) { visit(nearest(block, ends[side]), true) }
+            if every_tip or is_exposed(neighbors, along, side) {
+              visit(nearest(block, ends[side]), true)
+            }
           } else if entry(block, ends[side], ends[1 - side]) is some(point) {
             visit(nearest(block, point), false)
           }
