@@ -33,7 +33,8 @@ None.
 13. The first and last moments of a motion give exactly the poses that were supplied.
 14. A parting pair's deep contacts alone don't stop it, so long as they keep getting shallower, even
     if they're still deep when the frame ends. So a body that bounces straight off a flat floor,
-    from up to 3/8 of a cell deep, isn't held by that floor.
+    from up to 3/8 of a cell deep, isn't held by that floor. But a deep sideways contact, at a chip
+    or at the floor's edge, can hold it.
 15. If two cells overlap by more than 1/8, and a move of up to a cell would part the bodies, some
     contact is at least a sixth as deep as that overlap.
 

@@ -1,5 +1,8 @@
 # Reviews
 
+Bugs 1 to 4 have since been mended, and the owner has settled the questions. README.md gives the
+limits that remain.
+
 ## 2027-01-08, of 51f4b9c
 
 Two bugs were found. Positions are in cells, rounded to the nearest fixed-point number. A body is
