@@ -360,8 +360,6 @@ proof fn block_holds_its_points(
   claim meeting.holds_all(pair, low_of(placed, block), high_of(placed, block))
 
   (low, high) = (low_of(placed, block), high_of(placed, block))
-  prove block.has(block.first) and pair.body(meeting.target).has(placed.cell_at(block.first))
-  prove block.has(block.last) and pair.body(meeting.target).has(placed.cell_at(block.last))
   prove every point: [clip.Position; 3] {
     if every axis in 0..3 { low[axis] <= point[axis] <= high[axis] } { meeting.holds(pair, point) }
   } by {

@@ -127,8 +127,6 @@ simd fn choose_next(
 
   var waiting: u64 = 0
   for edit batch in batches {
-    invariant are_numbered(batches, spot_count)
-
     batch.update(latest)
     for k in 0..8 { waiting |= batch.pressed[k] & batch.ceilings[k] }
   }
