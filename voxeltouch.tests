@@ -37,6 +37,21 @@ test "a cell that has broken off no longer touches" {
   expect contacts(floor, here, post, above).is_empty()
 }
 
+test "a rod that has broken in two is still one body, and a repeated edit does nothing" {
+  var rod = solid([9, 1, 1])
+  for _ in 0..2 { rod.remove([[4, 0, 0]]) }
+  rod.add([[3, 0, 0]])
+  expect not rod.has([4, 0, 0])
+  expect [0, 3, 5, 8].all(x => rod.class_of([x, 0, 0]) == :corner)
+  expect [1, 2, 6, 7].all(x => rod.class_of([x, 0, 0]) == :edge)
+
+  y = 2 * one - one / 16
+  found = contacts(solid([20, 2, 20]), Pose.new([0; 3]), rod, Pose.new([2 * one, y, 2 * one]))
+  expect found.map(c => c.point).sorted()
+    == [(2, 2), (2, 3), (11, 2), (11, 3)].map(((x, z)) => [x * one, y, z * one])
+  expect found.all(c => c.depth == one / 16 and c.normal == [0, one, 0])
+}
+
 test "a crate's corner that's in one cell of another names that cell" {
   (crate, here) = (solid([4; 3]), Pose.new([0; 3]))
   rotation = Quaternion { w: 4, x: -2, y: 1, z: -4 }

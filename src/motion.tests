@@ -69,6 +69,14 @@ test "a body turns on one axis, the shorter way" (seed: u32) {
   expect (angle - inner(whole, whole).sqrt().atan2(cosine)).abs() < 1e-3
 }
 
+test "a quarter turn is fastest in the middle of the frame" {
+  (quarters, degrees) = each((1, 21.60), (2, 45.00), (3, 68.40))
+  motion = turning(Quaternion {}, Quaternion { w: 1, z: 1 })
+  Quaternion { w, x, y, z } = motion.at(quarters * last_moment / 4).rotation
+  expect x == 0 and y == 0
+  expect (2.0 * (F64(z) / F64(w)).atan().to_degrees() - degrees).abs() <= 0.01
+}
+
 test "the quaternions' scales and signs change no pose" (seed: u32) {
   var rng = random.new(seed)
   (from, to, moment) =
@@ -106,6 +114,10 @@ test "a motion fails if it's too long, or if a pose would" {
   expect Motion.new(far, far) fails PoseError.position_too_far
   expect Motion.new(here, far) fails PoseError.position_too_far
   expect Motion.new(here, here, [max_side * one + 1, 0, 0]) fails PoseError.pivot_too_far
+}
+
+test "an error says how far a pivot can travel" {
+  expect "{MotionError.move_too_long}" == "a pivot can travel up to 4096 cells along each axis"
 }
 
 test "a point's velocity is how fast it moves" (seed: u32) {

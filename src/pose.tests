@@ -42,6 +42,14 @@ test "positions and pivots are checked" {
   expect Pose.new([0, 0, 0], pivot: [max_side * one + 1, 0, 0]) fails :pivot_too_far
 }
 
+test "an error says what was wrong" {
+  expect "{PoseError.zero_quaternion}" == "a quaternion whose parts are all 0 isn't a rotation"
+  expect "{PoseError.position_too_far}"
+    == "a position has to be within 17592186044416 cells of the origin"
+  expect "{PoseError.pivot_too_far}"
+    == "a pivot has to be within 4096 cells of the grid's first corner"
+}
+
 test "any quaternion gives the plain version's axes" (rotation: Quaternion) {
   if rotation == Quaternion { w: 0 } { return }
   expect Pose.new([0, 0, 0], rotation).axes == plain_pose.axes_of(rotation)

@@ -409,6 +409,39 @@ test "a crate that's dropped from any of 1,000 heights bounces" {
   }
 }
 
+test "a deep sideways contact at a chip in the floor holds a straight bounce" {
+  var chipped = floor()
+  chipped.remove([[10, 1, 9]])
+  x = 157 * one / 16
+  landed = [x, 57 * one / 32, 8 * one]
+  expect sweep(chipped, still(), crate(), moving([x, 5 * half, 8 * one], landed)) is none
+  touching = contact.find_all(chipped, Pose.new([0; 3]), crate(), Pose.new(landed))
+  expect touching.any(c => c.normal[1] == 0 and c.depth == 3 * one / 16)
+
+  rise = moving(landed, [x, 9 * one, 8 * one])
+  hit = sweep(chipped, still(), crate(), rise)
+  expect held_at(hit) == 7 * one / 32 and hit?.contacts[0].normal == up
+  chipped.add([[10, 1, 9]])
+  expect sweep(chipped, still(), crate(), rise) is none
+}
+
+// The crate is tilted, and its middle goes straight from one height to another.
+fn tilted_crate_path(from: Int, to: Int) -> Motion {
+  (x, z, rotation) = (103 * one / 8, 239 * one / 16, Quaternion { w: 7, x: 6, y: -9, z: 1 })
+  Motion.new(
+    Placement { position: [x, from, z], rotation },
+    Placement { position: [x, to, z], rotation },
+    [2 * one; 3],
+  )
+}
+
+test "a frame with no hit can end too deep to bounce from" {
+  (ground, landed) = (solid([30, 2, 30]), 1297 * one / 256)
+  expect sweep(ground, still(), crate(), tilted_crate_path(landed + half, landed)) is none
+  hit = sweep(ground, still(), crate(), tilted_crate_path(landed, 9 * one))
+  expect held_at(hit) is some(depth) and 394 * one <= 1000 * depth <= 396 * one
+}
+
 test "a crate that has left its dent is stopped at a ceiling, and can then leave that" {
   gap = each(0, 1, 5)
   ceiling = Body.filled_by([20, 12, 20], ([_, y, _]) => y < 2 or y == 6 + gap)

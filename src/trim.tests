@@ -112,6 +112,25 @@ test "a crate keeps a contact with each wall that it's pressed into, however lig
   expect Set.of(kept.map(c => c.normal)) == Set.of([[one, 0, 0], up, [0, 0, one]])
 }
 
+// The crate's first corner is at this x and z, and is 1/16 into a floor of 20 by 2 by 20.
+fn contacts_on_floor(x_and_z: Int, limit: Limit = 4) -> List<Contact> {
+  pose = Pose.new([x_and_z, crate_place[1], x_and_z])
+  voxeltouch.contacts(solid([20, 2, 20]), Pose.new([0; 3]), crate(), pose, limit)
+}
+
+test "a crate on the corner of a floor keeps only contacts that are half a cell apart" {
+  (near, further, y) = (20 * one - one / 8, 20 * one - one / 4, crate_place[1])
+  expect contacts_on_floor(near).map(c => (c.point, c.normal, c.depth))
+    == [([near, y, near], up, one / 16)]
+  expect contacts_on_floor(further).map(c => c.point)
+    == [[further, y, further], [20 * one, 2 * one, 20 * one]]
+}
+
+test "a crate on a floor gets just its four lower corners, however high the limit is" {
+  expect contacts_on_floor(2 * one, limit: 100).map(c => c.point).sorted()
+    == [(2, 2), (2, 6), (6, 2), (6, 6)].map(((x, z)) => [x * one, crate_place[1], z * one])
+}
+
 test "a crate that's well supported by a chipped floor still is after trimming" (seed: u32) {
   var rng = random.new(seed)
   for _ in 0..20 {
