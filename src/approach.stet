@@ -6,7 +6,7 @@
 import ./body { Body }
 import ./brick
 import ./motion { Instant, last_moment }
-import ./overlap { Region }
+import ./region { Region }
 import ./stretch { Course, Period, Stretch }
 
 // In cells. What's found may fall short of `depth` by as much as `slack`. Two cells that overlap by

@@ -6,7 +6,7 @@ import ./brick_index { BrickIndex }
 import ./classes { Class }
 import ./full_tiles { FullTiles }
 import ./grid { Grid, Side, max_side }
-import ./overlap { Region }
+import ./region { Region }
 import ./scan
 import ./span { Block }
 import ./window { Offset, Tile, Window }

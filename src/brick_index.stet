@@ -6,7 +6,7 @@ import ./bounds
 import ./brick { Bit, Brick }
 import ./classes { is_sharp }
 import ./grid { Grid, Side, WindowStart, max_side }
-import ./overlap { Region }
+import ./region { Region }
 import ./window { Window, inner_brick }
 
 // A brick's position along one axis of a grid.

@@ -8,7 +8,8 @@ import ./brick { Axis, Bit, Brick, cube_of }
 import ./fixed { fine_one, one }
 import ./frame { Frame, Frames }
 import ./grid { Coordinate }
-import ./overlap { Extent, Overlap, Region }
+import ./overlap { Extent, Overlap }
+import ./region { Region }
 import ./stencil { Position, Stencil, brick_has_cell }
 import ./window { Window }
 

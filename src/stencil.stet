@@ -8,7 +8,7 @@ import ./brick { Axis, Bit, Brick, cube_of, is_small }
 import ./fixed { fine_one, one }
 import ./frame { Frame, leeway }
 import ./grid { Coordinate }
-import ./overlap { Region }
+import ./region { Region }
 import ./window { Rows, Tile, Window, is_set, rows_of }
 
 // Bytes count in steps, of which a cube's side has 32. A cube is at most the square root of 3 wide,

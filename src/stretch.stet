@@ -8,8 +8,8 @@ import ./fixed
 import ./frame { Role }
 import ./grid { max_side }
 import ./motion { Instant, Motion, last_moment }
-import ./overlap { Region }
 import ./pose { Pose }
+import ./region { Region }
 import ./space { Real, cross, dot, scaled, unit_of }
 
 // The motions of a pair, with bounds on them. Their units are cells, radians and frames. `speeds`

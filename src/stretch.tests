@@ -4,7 +4,7 @@ import ./model { Moving, random_moving }
 import ./samples { random_cell }
 
 fn region_of(cell: Cell) -> Region {
-  corner: [overlap.Bound; 3] = [i32(cell[0]), i32(cell[1]), i32(cell[2])]
+  corner: [region.Bound; 3] = [i32(cell[0]), i32(cell[1]), i32(cell[2])]
   Region { first: corner, last: corner }
 }
 
