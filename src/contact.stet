@@ -7,7 +7,6 @@ import ./body { Body, Cell }
 import ./brick
 import ./cube { tolerance }
 import ./fixed { Direction, Vector, combine, half, minus, one, plus, round_fine }
-import ./frame { Frames }
 import ./grid { max_side }
 import ./pose { Origin, Pose }
 import ./search
@@ -15,6 +14,7 @@ import ./separation { Distances, Separator, Way, max_width }
 import ./space { Real }
 import ./span { Block }
 import ./touch { Meeting, Pair, Place, Touch, Touches, cell_of }
+import ./transform { Transforms }
 
 pub data Contact {
   // In the world. It's on an edge or a vertex of one body, and in or on the other.
@@ -103,8 +103,8 @@ pub fn find_with_fine_normals(
   second: Body,
   second_pose: Pose,
 ) -> List<(Contact, Real)> {
-  if frame.are_far_apart(first_pose, second_pose) { return [] }
-  separator = Separator.new(Frames.new(first_pose, second_pose).second_in_first)
+  if transform.are_far_apart(first_pose, second_pose) { return [] }
+  separator = Separator.new(Transforms.new(first_pose, second_pose).second_in_first)
   find_spots(first, first_pose, second, second_pose).map(spot => {
     var normal = [0.0; 3]
     for k, part in space.unit_of(separator.direction(spot.way)) {
@@ -135,11 +135,11 @@ pub simd fn find_spots(
     first.has(cell_of(spot.cells[0])) and second.has(cell_of(spot.cells[1]))
   }
 
-  if frame.are_far_apart(first_pose, second_pose) { return [] }
+  if transform.are_far_apart(first_pose, second_pose) { return [] }
   first.prefetch_index()
   second.prefetch_index()
-  frames = Frames.new(first_pose, second_pose)
-  shared = search.find_overlap(first, second, frames) else return []
+  transforms = Transforms.new(first_pose, second_pose)
+  shared = search.find_shared_regions(first, second, transforms) else return []
   first.prefetch_around(shared.in_first)
   second.prefetch_around(shared.in_second)
   var hits = List<search.Hit>()
@@ -148,7 +148,7 @@ pub simd fn find_spots(
     edit hits,
     second,
     first,
-    frames.second_in_first,
+    transforms.second_in_first,
     shared.in_second,
     shared.in_first,
   )
@@ -157,17 +157,17 @@ pub simd fn find_spots(
     edit hits,
     first,
     second,
-    frames.first_in_second,
+    transforms.first_in_second,
     shared.in_first,
     shared.in_second,
   )
   if hits.is_empty() { return [] }
 
   pair: ProofOnly<Pair> = proof_only(Pair { first, second })
-  found = touch.find(hits, of_second, frames, pair)
+  found = touch.find(hits, of_second, transforms, pair)
   if found.touches.is_empty() { return [] }
 
-  separator = Separator.new(frames.second_in_first)
+  separator = Separator.new(transforms.second_in_first)
   partings = part_all(found.meetings, first, second, separator, first_pose)
   var spots = spots_of(found, partings, separator, first, first_pose, second, second_pose)
 
@@ -178,7 +178,7 @@ pub simd fn find_spots(
   for spot in spots { deepest = max(deepest, spot.depth) }
   covered = covered_overlap(deepest)
   if covered < one and may_overlap(found, partings, separator, covered) {
-    along_edges = touch.find(hits, of_second, frames, pair, every_tip: true)
+    along_edges = touch.find(hits, of_second, transforms, pair, every_tip: true)
     add_overlaps(
       edit spots,
       along_edges,

@@ -3,8 +3,8 @@
 import ./brick { Axis, Bit, Brick, Layer }
 import ./cover { Solid }
 import ./fixed { fine_one, half, one, round_fine }
-import ./frame { Frame }
 import ./grid { Coordinate }
+import ./transform { Transform }
 import ./window { Window }
 
 // Surfaces that are this close count as touching, so that rounding can't part two that are flush.
@@ -36,12 +36,12 @@ data Profile { leads: [Lead; 8], center: Center, reach: i32 }
 type Lead = u32 where it < 2 * fine_one
 type Center = Int where -(1 << 46) < it < 1 << 46
 
-pub type Placement { profiles: [Profile; 3], pub readonly frame: Frame }
-  claim every axis in 0..3 { @profiles[axis].fits(@frame, axis) }
+pub type Placement { profiles: [Profile; 3], pub readonly transform: Transform }
+  claim every axis in 0..3 { @profiles[axis].fits(@transform, axis) }
 
-spec fn Profile.fits(self, frame: Frame, axis: Axis) -> Bool {
-  (2 * @center - 2 * frame.low([0; 3], 1, axis) - frame.width(axis)).abs() <= 1 << 15
-    and 0 <= 2 * @reach - frame.width(axis) <= (4 * tolerance + 2) << 14
+spec fn Profile.fits(self, transform: Transform, axis: Axis) -> Bool {
+  (2 * @center - 2 * transform.low([0; 3], 1, axis) - transform.width(axis)).abs() <= 1 << 15
+    and 0 <= 2 * @reach - transform.width(axis) <= (4 * tolerance + 2) << 14
 }
 
 // A cube, in the 3 by 3 by 3 cells around its center. They begin at `first`, and it reaches those
@@ -63,16 +63,19 @@ const far_sides: [[i32; 8]; 3] = [
   [0, 0, 0, 0, -1, -1, -1, -1],
 ]
 
-pub simd fn Placement.new(frame: Frame) -> Placement {
-  claim identical(result.frame, frame)
+pub simd fn Placement.new(transform: Transform) -> Placement {
+  claim identical(result.transform, transform)
 
-  Placement { profiles: [profile_on(frame, 0), profile_on(frame, 1), profile_on(frame, 2)], frame }
+  Placement {
+    profiles: [profile_on(transform, 0), profile_on(transform, 1), profile_on(transform, 2)],
+    transform,
+  }
 }
 
-inline fn profile_on(frame: Frame, axis: Axis) -> Profile {
-  claim result.fits(frame, axis)
+inline fn profile_on(transform: Transform, axis: Axis) -> Profile {
+  claim result.fits(transform, axis)
 
-  (x, y, z) = (frame.axes[0][axis], frame.axes[1][axis], frame.axes[2][axis])
+  (x, y, z) = (transform.axes[0][axis], transform.axes[1][axis], transform.axes[2][axis])
   to_center = (Int(x) + y + z) >> 1
   to_corner = i32(fine_one - to_center)
   var leads = [Lead(0); 8]
@@ -83,17 +86,17 @@ inline fn profile_on(frame: Frame, axis: Axis) -> Profile {
 
   Profile {
     leads,
-    center: (2 * Int(frame.origin[axis]) + 1) * (1 << 13) + to_center,
-    reach: i32((round_fine(frame.width(axis) * half) + 2 * tolerance) << 14),
+    center: (2 * Int(transform.origin[axis]) + 1) * (1 << 13) + to_center,
+    reach: i32((round_fine(transform.width(axis) * half) + 2 * tolerance) << 14),
   }
 }
 
 pub inline fn Placement.cube(self, cell: [Coordinate; 3]) -> Cube {
-  proved require every axis in 0..3 { is_near_grid(@frame, cell, axis) }
+  proved require every axis in 0..3 { is_near_grid(@transform, cell, axis) }
   claim cover.is_in_reach(result.reached)
   claim every bit: Bit {
     if bit == cover.middle or has_bit(result.reached, bit) {
-      @frame.reaches(cell, 1, result.cell_at(bit))
+      @transform.reaches(cell, 1, result.cell_at(bit))
     }
   }
 
@@ -101,28 +104,28 @@ pub inline fn Placement.cube(self, cell: [Coordinate; 3]) -> Cube {
   Cube { vertices: [x.0, y.0, z.0], first: [x.1, y.1, z.1], reached: x.2 & y.2 & z.2 }
 }
 
-spec fn is_near_grid(frame: Frame, cell: [Int; 3], axis: Axis) -> Bool {
+spec fn is_near_grid(transform: Transform, cell: [Int; 3], axis: Axis) -> Bool {
   every layer: Int {
-    if frame.reaches_layer(cell, 1, axis, layer) { -8 <= layer < grid.max_side + 8 }
+    if transform.reaches_layer(cell, 1, axis, layer) { -8 <= layer < grid.max_side + 8 }
   }
 }
 
 // Cells that share a vertex get exactly the same answer for it, so no touch can slip between two
 // pieces of one edge.
 inline fn Placement.cube_on(self, cell: [Coordinate; 3], axis: Axis) -> ([Local; 8], First, Brick) {
-  proved require is_near_grid(@frame, cell, axis)
-  claim @frame.reaches_layer(cell, 1, axis, result.1 + 1)
+  proved require is_near_grid(@transform, cell, axis)
+  claim @transform.reaches_layer(cell, 1, axis, result.1 + 1)
   claim every bit in 0..64 {
     layer = (bit >> (2 * axis)) & 3
     if has_bit(result.2, bit) {
-      layer < 3 and @frame.reaches_layer(cell, 1, axis, result.1 + layer)
+      layer < 3 and @transform.reaches_layer(cell, 1, axis, result.1 + layer)
     }
   }
 
   profile = @profiles[axis]
-  [x, y, z] = @frame.axes
+  [x, y, z] = @transform.axes
   center = profile.center + cell[0] * x[axis] + cell[1] * y[axis] + cell[2] * z[axis]
-  prove @frame.reaches_layer(cell, 1, axis, center >> 30)
+  prove @transform.reaches_layer(cell, 1, axis, center >> 30)
   in_cell = center & (fine_one - 1)
   var vertices = [Local(0); 8]
   for k in 0..8 { vertices[k] = i32((u32(in_cell) + profile.leads[k]) >> 14) }

@@ -1,26 +1,26 @@
 // Finds one body's touches with another, in the plain version's form.
 
 import ./body { Body }
-import ./frame { Frames }
 import ./plain/plain_cells { Block }
 import ./plain/plain_touch { Touch }
 import ./pose { Pose }
 import ./search
 import ./touch
+import ./transform { Transforms }
 
 pub fn touches_of(probe: Body, probe_pose: Pose, target: Body, target_pose: Pose) -> List<Touch> {
-  frames = Frames.new(probe_pose, target_pose)
-  shared = search.find_overlap(probe, target, frames) else return []
+  transforms = Transforms.new(probe_pose, target_pose)
+  shared = search.find_shared_regions(probe, target, transforms) else return []
   var hits = List<search.Hit>()
   search.add_hits(
     edit hits,
     probe,
     target,
-    frames.first_in_second,
+    transforms.first_in_second,
     shared.in_first,
     shared.in_second,
   )
-  found = touch.find(hits, 0, frames, proof_only(touch.Pair { first: probe, second: target }))
+  found = touch.find(hits, 0, transforms, proof_only(touch.Pair { first: probe, second: target }))
   found.touches.map(one => {
     meeting = found.meetings[one.meeting]
     ([x, y, z], [i, j, k]) = (meeting.block.low, meeting.block.size)

@@ -6,11 +6,11 @@
 import ./body { Body, Cell }
 import ./brick { Axis, Bit, Brick, cube_of }
 import ./fixed { fine_one, one }
-import ./frame { Frame, Frames }
 import ./grid { Coordinate }
-import ./overlap { Extent, Overlap }
 import ./region { Region }
+import ./shared_space { Extent, SharedRegions }
 import ./stencil { Position, Stencil, brick_has_cell }
+import ./transform { Transform, Transforms }
 import ./window { Window }
 
 // A body that's wider than this is only as high as its part that's under the other body.
@@ -31,23 +31,23 @@ pub type Start = i32 where -8 <= it < grid.max_side
 pub data Hit { probe: Window, target: Window, cells: Brick, key: u32, target_start: [Start; 4] }
 
 // Whether a hit's target window is right, and has all that its brick's cells can reach.
-pub spec fn Hit.is_placed(self, probe: Body, target: Body, frame: Frame) -> Bool {
+pub spec fn Hit.is_placed(self, probe: Body, target: Body, transform: Transform) -> Bool {
   opaque
   first = first_cell(@key)
   probe.has_window(first)
     and target.has_window([@target_start[0], @target_start[1], @target_start[2]])
     and target.shows(@target, @target_start[0], @target_start[1], @target_start[2])
     and every bit: Bit, axis: Axis, layer: Int {
-      if frame.reaches_layer(cube_of(first, 1, bit), 1, axis, layer) {
+      if transform.reaches_layer(cube_of(first, 1, bit), 1, axis, layer) {
         0 <= layer - @target_start[axis] < 8
       }
     }
 }
 
 // Whether its probe window is right too, and all of its cells are corners or edges.
-pub spec fn Hit.is_judged(self, probe: Body, target: Body, frame: Frame) -> Bool {
+pub spec fn Hit.is_judged(self, probe: Body, target: Body, transform: Transform) -> Bool {
   first = first_cell(@key)
-  @is_placed(probe, target, frame)
+  @is_placed(probe, target, transform)
     and probe.shows(@probe, first[0] - 1, first[1] - 1, first[2] - 1)
     and every bit: Bit {
       if has_bit(@cells, bit) { is_sharp(probe, cube_of(first, 1, bit)) }
@@ -57,10 +57,10 @@ pub spec fn Hit.is_judged(self, probe: Body, target: Body, frame: Frame) -> Bool
 spec fn is_sharp(body: Body, cell: Cell) -> Bool { body.is_sharp(cell[0], cell[1], cell[2]) }
 
 // Whether a cell of the probe comes within the leeway of a filled cell in the target's region.
-pub spec fn is_near(target: Body, frame: Frame, region: Region, cell: Cell) -> Bool {
+pub spec fn is_near(target: Body, transform: Transform, region: Region, cell: Cell) -> Bool {
   opaque
   any other: Cell {
-    region.has(other) and target.has(other) and frame.reaches(cell, 1, other)
+    region.has(other) and target.has(other) and transform.reaches(cell, 1, other)
   }
 }
 
@@ -95,47 +95,53 @@ pub inline fn first_cell(key: u32) -> Cell {
 }
 
 // The part of each body's grid in which they may touch, if there is any.
-pub simd fn find_overlap(first: Body, second: Body, frames: Frames) -> Overlap? {
-  overlap.find(
-    extent_under(first, second, frames.second_in_first),
-    extent_under(second, first, frames.first_in_second),
-    frames,
+pub simd fn find_shared_regions(
+  first: Body,
+  second: Body,
+  transforms: Transforms,
+) -> SharedRegions? {
+  shared_space.find(
+    extent_under(first, second, transforms.second_in_first),
+    extent_under(second, first, transforms.first_in_second),
+    transforms,
   )
 }
 
-inline fn extent_under(body: Body, other: Body, frame: Frame) -> Extent {
+inline fn extent_under(body: Body, other: Body, transform: Transform) -> Extent {
   claim result[0] == body.size[0] and result[2] == body.size[2]
   claim every cell: Cell, near: Cell {
-    if body.has(cell) and other.has(near) and frame.reaches(near, 1, cell) { cell[1] < result[1] }
+    if body.has(cell) and other.has(near) and transform.reaches(near, 1, cell) {
+      cell[1] < result[1]
+    }
   }
 
   [width, height, depth] = body.size
   if min(width, depth) <= wide { return [width, height, depth] }
-  (x, z) = (cells_reached(other, frame, 0), cells_reached(other, frame, 2))
+  (x, z) = (cells_reached(other, transform, 0), cells_reached(other, transform, 2))
   [width, body.height_within(x.0, x.1, z.0, z.1), depth]
 }
 
 // The first and last cells that a body's grid reaches on an axis of the other's, and one more each
 // way.
-inline fn cells_reached(body: Body, frame: Frame, axis: Axis) -> (Int, Int) {
+inline fn cells_reached(body: Body, transform: Transform, axis: Axis) -> (Int, Int) {
   claim every cell: Cell, layer: Int {
-    if body.has(cell) and frame.reaches_layer(cell, 1, axis, layer) {
+    if body.has(cell) and transform.reaches_layer(cell, 1, axis, layer) {
       result.0 <= layer <= result.1
     }
   } by {
     // Each of the cell's coordinates adds no more than the grid's side does.
-    cell_is_in_grid(cell[0], body.size[0], frame.axes[0][axis])
-    cell_is_in_grid(cell[1], body.size[1], frame.axes[1][axis])
-    cell_is_in_grid(cell[2], body.size[2], frame.axes[2][axis])
+    cell_is_in_grid(cell[0], body.size[0], transform.axes[0][axis])
+    cell_is_in_grid(cell[1], body.size[1], transform.axes[1][axis])
+    cell_is_in_grid(cell[2], body.size[2], transform.axes[2][axis])
   }
 
   var low = 0, high = 0
   for own in 0..3 {
-    reach = body.size[own] * frame.axes[own][axis]
+    reach = body.size[own] * transform.axes[own][axis]
     (low, high) = (low + min(reach, 0), high + max(reach, 0))
   }
 
-  origin = Int(frame.origin[axis]) * (fine_one / one)
+  origin = Int(transform.origin[axis]) * (fine_one / one)
   (((origin + low) >> 30) - 1, ((origin + high) >> 30) + 1)
 }
 
@@ -145,7 +151,7 @@ proof fn cell_is_in_grid(cell: Int, side: Int, slope: Int) {
   claim cell * slope + max(slope, 0) <= max(side * slope, 0)
 }
 
-// Adds the bricks that may touch, in order of z, y and x. The frame is the probe's.
+// Adds the bricks that may touch, in order of z, y and x. The transform is the probe's.
 //
 // Whether a brick is kept is hard to predict, and depends on tiles that may not be in the cache. So
 // many are stored before any is judged, and the processor can fetch the tiles of several at once.
@@ -153,17 +159,19 @@ pub simd fn add_hits(
   edit hits: List<Hit>,
   probe: Body,
   target: Body,
-  frame: Frame,
+  transform: Transform,
   in_probe: Region,
   in_target: Region,
 ) {
   claim hits.size >= old hits.size
     and every i in 0..old hits.size { identical(hits[i], (old hits)[i]) }
-  claim every i in old hits.size..hits.size { hits[i].is_judged(probe, target, frame) }
+  claim every i in old hits.size..hits.size { hits[i].is_judged(probe, target, transform) }
 
   // No corner or edge in the probe's region is skipped, if it's near a cell in the target's.
   claim every cell: Cell {
-    if in_probe.has(cell) and is_sharp(probe, cell) and is_near(target, frame, in_target, cell) {
+    if in_probe.has(cell)
+        and is_sharp(probe, cell)
+        and is_near(target, transform, in_target, cell) {
       is_hit(hits, old hits.size, cell)
     }
   }
@@ -176,14 +184,14 @@ pub simd fn add_hits(
   ]
   if (first[0] > last[0]) | (first[1] > last[1]) | (first[2] > last[2]) { return }
 
-  stencil = Stencil.new(frame, in_target)
+  stencil = Stencil.new(transform, in_target)
   start = hits.size
   var judged = start
   for z in first[2] >> 2..(last[2] >> 2) + 1 {
     invariant start <= judged <= hits.size
       and every i in 0..start { identical(hits[i], (old hits)[i]) }
-    invariant every i in start..judged { hits[i].is_judged(probe, target, frame) }
-    invariant every i in judged..hits.size { hits[i].is_placed(probe, target, frame) }
+    invariant every i in start..judged { hits[i].is_judged(probe, target, transform) }
+    invariant every i in judged..hits.size { hits[i].is_placed(probe, target, transform) }
     invariant every cell: Cell {
       if is_wanted(probe, target, stencil, in_probe, cell) and cell[2] >> 4 < z {
         is_hit(hits, start, cell)
@@ -193,8 +201,8 @@ pub simd fn add_hits(
     for y in first[1] >> 2..(last[1] >> 2) + 1 {
       invariant start <= judged <= hits.size
         and every i in 0..start { identical(hits[i], (old hits)[i]) }
-      invariant every i in start..judged { hits[i].is_judged(probe, target, frame) }
-      invariant every i in judged..hits.size { hits[i].is_placed(probe, target, frame) }
+      invariant every i in start..judged { hits[i].is_judged(probe, target, transform) }
+      invariant every i in judged..hits.size { hits[i].is_placed(probe, target, transform) }
       invariant every cell: Cell {
         if is_wanted(probe, target, stencil, in_probe, cell)
             and (cell[2] >> 4 < z or (cell[2] >> 4 == z and cell[1] >> 4 < y)) {
@@ -204,13 +212,13 @@ pub simd fn add_hits(
 
       search_row(edit hits, probe, target, stencil, in_probe, y, z)
       if hits.size - judged >= max_unjudged {
-        keep_sharp(edit hits, judged, probe, proof_only(target), proof_only(frame))
+        keep_sharp(edit hits, judged, probe, proof_only(target), proof_only(transform))
         judged = hits.size
       }
     }
   }
 
-  keep_sharp(edit hits, judged, probe, proof_only(target), proof_only(frame))
+  keep_sharp(edit hits, judged, probe, proof_only(target), proof_only(transform))
   put_in_order(edit hits, start)
 }
 
@@ -237,14 +245,20 @@ spec fn is_wanted(
 ) -> Bool {
   in_probe.has(cell)
     and is_sharp(probe, cell)
-    and is_near(target, stencil.frame, stencil.region, cell)
+    and is_near(target, stencil.transform, stencil.region, cell)
 }
 
 // Whether some hits were added to a list, which are placed but not yet judged.
-spec fn has_grown(hits: [Hit], before: [Hit], probe: Body, target: Body, frame: Frame) -> Bool {
+spec fn has_grown(
+  hits: [Hit],
+  before: [Hit],
+  probe: Body,
+  target: Body,
+  transform: Transform,
+) -> Bool {
   hits.size >= before.size
     and (every i in 0..before.size { identical(hits[i], before[i]) })
-    and every i in before.size..hits.size { hits[i].is_placed(probe, target, frame) }
+    and every i in before.size..hits.size { hits[i].is_placed(probe, target, transform) }
 }
 
 // Adds the hits in one row of sectors along x.
@@ -259,7 +273,7 @@ inline fn search_row(
 ) {
   proved require in_probe.first[1] >> 4 <= y <= last_brick(probe, in_probe, 1) >> 2,
     in_probe.first[2] >> 4 <= z <= last_brick(probe, in_probe, 2) >> 2
-  claim has_grown(hits, old hits, probe, target, stencil.frame)
+  claim has_grown(hits, old hits, probe, target, stencil.transform)
   claim every cell: Cell {
     if is_wanted(probe, target, stencil, in_probe, cell)
         and cell[2] >> 4 == z
@@ -319,12 +333,12 @@ simd fn keep_sharp(
   start: Size,
   probe: Body,
   other: ProofOnly<Body>,
-  frame: ProofOnly<Frame>,
+  transform: ProofOnly<Transform>,
 ) {
   proved require start <= hits.size,
-    every i in start..hits.size { hits[i].is_placed(probe, other, frame) }
+    every i in start..hits.size { hits[i].is_placed(probe, other, transform) }
   claim start <= hits.size and every i in 0..start { identical(hits[i], (old hits)[i]) }
-  claim every i in start..hits.size { hits[i].is_judged(probe, other, frame) }
+  claim every i in start..hits.size { hits[i].is_judged(probe, other, transform) }
   claim every cell: Cell {
     if is_hit(old hits, start, cell) and is_sharp(probe, cell) { is_hit(hits, start, cell) }
   }
@@ -343,7 +357,7 @@ simd fn keep_sharp(
     }
 
     if hits[i].cells == 0 { continue }
-    hit = judged(hits[i], probe, other, frame)
+    hit = judged(hits[i], probe, other, transform)
     hits[end] = hit
     end += Int(hit.cells != 0)
   }
@@ -351,14 +365,19 @@ simd fn keep_sharp(
   hits.truncate(end)
 }
 
-inline fn judged(hit: Hit, probe: Body, target: ProofOnly<Body>, frame: ProofOnly<Frame>) -> Hit {
-  proved require hit.is_placed(probe, target, frame)
-  claim result.is_judged(probe, target, frame)
+inline fn judged(
+  hit: Hit,
+  probe: Body,
+  target: ProofOnly<Body>,
+  transform: ProofOnly<Transform>,
+) -> Hit {
+  proved require hit.is_placed(probe, target, transform)
+  claim result.is_judged(probe, target, transform)
   claim every cell: Cell {
     if hit.has(cell) and is_sharp(probe, cell) { result.has(cell) and result.cells != 0 }
   }
 
-  proof unfold hit.is_placed(probe, target, frame)
+  proof unfold hit.is_placed(probe, target, transform)
   (around, in_brick) = probe.fetch_brick(first_cell(hit.key))
   narrowed = Hit { ..hit, probe: around, cells: hit.cells & in_brick }
   prove every bit in 0..64 {
@@ -401,11 +420,11 @@ simd fn search_sector(
     if has_bit(sharp, bit) { probe.has_window(cube_of(corner, 4, bit)) }
   }
 
-  claim has_grown(hits, old hits, probe, target, stencil.frame)
+  claim has_grown(hits, old hits, probe, target, stencil.transform)
   claim every cell: Cell {
     if is_in_block(cell, corner, 16)
         and has_bit(sharp, bit_in_block(cell, 2))
-        and is_near(target, stencil.frame, stencil.region, cell) {
+        and is_near(target, stencil.transform, stencil.region, cell) {
       is_hit(hits, old hits.size, cell)
     }
   }
@@ -421,7 +440,7 @@ simd fn search_sector(
     invariant every cell: Cell {
       if is_in_block(cell, corner, 16)
           and has_bit(sharp, bit_in_block(cell, 2))
-          and is_near(target, stencil.frame, stencil.region, cell) {
+          and is_near(target, stencil.transform, stencil.region, cell) {
         has_bit(bricks, bit_in_block(cell, 2)) or is_hit(hits, old hits.size, cell)
       }
     }
@@ -449,19 +468,19 @@ inline fn near_bricks(
   claim every cell: Cell {
     if is_in_block(cell, first, 16)
         and has_bit(sharp, bit_in_block(cell, 2))
-        and is_near(target, stencil.frame, stencil.region, cell) {
+        and is_near(target, stencil.transform, stencil.region, cell) {
       has_bit(result, bit_in_block(cell, 2))
     }
   }
 
   prove every cell: Cell, other: Cell {
-    if is_in_block(cell, first, 16) and stencil.frame.reaches(cell, 1, other) {
-      stencil.frame.reaches(cube_of(first, 4, bit_in_block(cell, 2)), 4, other)
+    if is_in_block(cell, first, 16) and stencil.transform.reaches(cell, 1, other) {
+      stencil.transform.reaches(cube_of(first, 4, bit_in_block(cell, 2)), 4, other)
     }
   } by {
     prove cell == cube_of(cube_of(first, 4, bit_in_block(cell, 2)), 1, bit_in_block(cell, 0))
     brick_has_cell(
-      stencil.frame,
+      stencil.transform,
       cube_of(first, 4, bit_in_block(cell, 2)),
       bit_in_block(cell, 0),
       other,
@@ -471,11 +490,11 @@ inline fn near_bricks(
   in_region = stencil.within_region(low, proof_only(first))
   bricks = sharp & in_region
   prove every cell: Cell {
-    if is_in_block(cell, first, 16) and is_near(target, stencil.frame, stencil.region, cell) {
+    if is_in_block(cell, first, 16) and is_near(target, stencil.transform, stencil.region, cell) {
       has_bit(in_region, bit_in_block(cell, 2))
     }
   } by {
-    unfold is_near(target, stencil.frame, stencil.region, cell)
+    unfold is_near(target, stencil.transform, stencil.region, cell)
   }
 
   if bricks.count_ones() < few_bricks { return bricks }
@@ -490,7 +509,7 @@ inline fn near_filled_bricks(
 ) -> Brick {
   proved require stencil.is_sector_low(low, first)
   claim every bit: Bit, other: Cell {
-    if target.has(other) and stencil.frame.reaches(cube_of(first, 4, bit), 4, other) {
+    if target.has(other) and stencil.transform.reaches(cube_of(first, 4, bit), 4, other) {
       has_bit(result, bit)
     }
   }
@@ -498,7 +517,7 @@ inline fn near_filled_bricks(
   steps = stencil.coarse_low(low, proof_only(first))
   start = whole(steps)
   prove every bit: Bit, other: Cell {
-    if stencil.frame.reaches(cube_of(first, 4, bit), 4, other) {
+    if stencil.transform.reaches(cube_of(first, 4, bit), 4, other) {
       every axis in 0..3 {
         stencil.spans(steps, bit, axis, other[axis] >> 2)
           and 0 <= (other[axis] >> 2) - start[axis] < 8
@@ -529,9 +548,9 @@ inline fn add_hit(
     sector[0] % 16 == 0,
     sector[1] % 16 == 0,
     sector[2] % 16 == 0
-  claim has_grown(hits, old hits, probe, target, stencil.frame)
+  claim has_grown(hits, old hits, probe, target, stencil.transform)
   claim every cell: Cell {
-    if is_in_block(cell, first, 4) and is_near(target, stencil.frame, stencil.region, cell) {
+    if is_in_block(cell, first, 4) and is_near(target, stencil.transform, stencil.region, cell) {
       is_hit(hits, old hits.size, cell)
     }
   }
@@ -539,7 +558,7 @@ inline fn add_hit(
   steps = stencil.brick_low(low, proof_only(sector), bit)
   start = whole(steps)
   prove every k: Bit, axis: Axis, layer: Int {
-    if stencil.frame.reaches_layer(cube_of(first, 1, k), 1, axis, layer) {
+    if stencil.transform.reaches_layer(cube_of(first, 1, k), 1, axis, layer) {
       stencil.spans(steps, k, axis, layer) and 0 <= layer - start[axis] < 8
     }
   } by {
@@ -547,7 +566,7 @@ inline fn add_hit(
   }
 
   prove every cell: Cell, other: Cell {
-    if is_in_block(cell, first, 4) and stencil.frame.reaches(cell, 1, other) {
+    if is_in_block(cell, first, 4) and stencil.transform.reaches(cell, 1, other) {
       every axis in 0..3 {
         stencil.spans(steps, bit_in_block(cell, 0), axis, other[axis])
           and 0 <= other[axis] - start[axis] < 8
@@ -577,7 +596,9 @@ inline fn add_hit(
   prove first_cell(hit.key) == first
 
   prove every cell: Cell, other: Cell {
-    if is_in_block(cell, first, 4) and target.has(other) and stencil.frame.reaches(cell, 1, other) {
+    if is_in_block(cell, first, 4)
+        and target.has(other)
+        and stencil.transform.reaches(cell, 1, other) {
       hit.has(cell)
     }
   } by {

@@ -7,9 +7,9 @@
 import masks
 import ./brick
 import ./fixed { Direction, fine_one, half, inner, round_fine }
-import ./frame { Fine, Frame, Role }
 import ./grid { max_side }
 import ./span { Block, Length }
+import ./transform { Fine, Role, Transform }
 
 // Two edges whose angle has a smaller sine than this count as parallel. The line across them would
 // be mostly rounding error, and the faces' normals do as well.
@@ -29,11 +29,11 @@ pub type Distances = [[i32; 16]; 2]
 
 // `lines` are the lines' directions in the first body's grid, an axis at a time. `widths` are the
 // sizes of their parts on the first body's axes and then on the second's, and `negatives` has a bit
-// for each that's negative. `second` is the second body's frame.
+// for each that's negative. `second` is the second body's transform.
 pub type Separator {
   lines: [[Fine; 16]; 3],
   widths: [[[u32; 16]; 3]; 2],
-  second: Frame,
+  second: Transform,
   negatives: [[u16; 3]; 2],
 }
   claim every k in 0..16 { is_short([@lines[0][k], @lines[1][k], @lines[2][k]]) }
@@ -53,7 +53,7 @@ type Offset = i32 where -max_offset <= it <= max_offset
 // Two blocks, as their sizes and the vector from the first one's center to the second one's.
 data Layout { offset: [Offset; 3], first_size: [Length; 3], second_size: [Length; 3] }
 
-pub simd fn Separator.new(second: Frame) -> Separator {
+pub simd fn Separator.new(second: Transform) -> Separator {
   var parts = [Fine(0); 16]
   for k in 0..16 { parts[k] = second.axes[min(k / 4, 2)][k % 4] }
 

@@ -4,7 +4,7 @@ import ./model { overlap, overlap_along, random_placed, to_point }
 test "the push is the shortest that parts two boxes" (seed: u32) {
   var rng = random.new(seed)
   (a, b) = (random_placed(edit rng, 6), random_placed(edit rng, 6))
-  separator = Separator.new(frame.Frames.new(a.pose(), b.pose()).second_in_first)
+  separator = Separator.new(transform.Transforms.new(a.pose(), b.pose()).second_in_first)
   push = separator.shortest_push(
     Block { low: [0; 3], size: [u16(a.size[0]), u16(a.size[1]), u16(a.size[2])] },
     Block { low: [0; 3], size: [u16(b.size[0]), u16(b.size[1]), u16(b.size[2])] },

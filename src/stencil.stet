@@ -6,9 +6,9 @@
 import masks
 import ./brick { Axis, Bit, Brick, cube_of, is_small }
 import ./fixed { fine_one, one }
-import ./frame { Frame, leeway }
 import ./grid { Coordinate }
 import ./region { Region }
+import ./transform { Transform, leeway }
 import ./window { Rows, Tile, Window, is_set, rows_of }
 
 // Bytes count in steps, of which a cube's side has 32. A cube is at most the square root of 3 wide,
@@ -29,7 +29,7 @@ const margin = 8
 pub type Stencil {
   leads: [[Lead; 64]; 3],
   fine_leads: [[u16; 64]; 3],
-  pub readonly frame: Frame,
+  pub readonly transform: Transform,
   first_low: [FineLow; 3],
   least: [Position; 4],
   too_far: [Position; 4],
@@ -37,9 +37,9 @@ pub type Stencil {
   pub readonly region: ProofOnly<Region>,
 }
   claim every axis in 0..3 {
-    are_leads(@frame, axis, @leads[axis], @fine_leads[axis], @widths[axis])
+    are_leads(@transform, axis, @leads[axis], @fine_leads[axis], @widths[axis])
   }
-  claim every axis in 0..3 { @first_low[axis] == @frame.low([0; 3], 16, axis) }
+  claim every axis in 0..3 { @first_low[axis] == @transform.low([0; 3], 16, axis) }
   claim every axis in 0..3 {
     @least[axis] == 8 * @region.first[axis] - @widths[axis]
       and @too_far[axis] == 8 * @region.last[axis] + 8
@@ -48,11 +48,11 @@ pub type Stencil {
 type FineLow = Int where -(1 << 45) - (1 << 36) <= it <= 1 << 45
 
 // How far one of a block's cubes is from the block's low bound, if their sides are one cell.
-spec fn exact_lead(frame: Frame, axis: Axis, bit: Bit) -> Int {
+spec fn exact_lead(transform: Transform, axis: Axis, bit: Bit) -> Int {
   opaque
-  lead_along(frame.axes[0][axis], bit & 3)
-    + lead_along(frame.axes[1][axis], (bit >> 2) & 3)
-    + lead_along(frame.axes[2][axis], bit >> 4)
+  lead_along(transform.axes[0][axis], bit & 3)
+    + lead_along(transform.axes[1][axis], (bit >> 2) & 3)
+    + lead_along(transform.axes[2][axis], bit >> 4)
 }
 
 spec fn lead_along(slope: Int, layer: Int) -> Int {
@@ -61,15 +61,15 @@ spec fn lead_along(slope: Int, layer: Int) -> Int {
 
 // The leads and the width are the exact ones, rounded down by no more than this.
 spec fn are_leads(
-  frame: Frame,
+  transform: Transform,
   axis: Axis,
   leads: [Lead; 64],
   fine_leads: [u16; 64],
   width: Width,
 ) -> Bool {
-  (width - 3) * (1 << 25) <= frame.width(axis) < (width - 2) * (1 << 25) + (3 << 18)
+  (width - 3) * (1 << 25) <= transform.width(axis) < (width - 2) * (1 << 25) + (3 << 18)
     and every bit in 0..64 {
-      0 <= exact_lead(frame, axis, bit) - fine_leads[bit] * (1 << 18) <= 9 << 18
+      0 <= exact_lead(transform, axis, bit) - fine_leads[bit] * (1 << 18) <= 9 << 18
         and leads[bit] == fine_leads[bit] >> 7
     }
 }
@@ -94,16 +94,16 @@ type Slope = u16 where it <= 4096
 const bits_from: [u8; 8] = [0xff, 0xfe, 0xfc, 0xf8, 0xf0, 0xe0, 0xc0, 0x80]
 const bits_up_to: [u8; 8] = [0x01, 0x03, 0x07, 0x0f, 0x1f, 0x3f, 0x7f, 0xff]
 
-pub inline fn Stencil.new(frame: Frame, region: Region) -> Stencil {
-  claim identical(result.frame, frame) and result.region == region
+pub inline fn Stencil.new(transform: Transform, region: Region) -> Stencil {
+  claim identical(result.transform, transform) and result.region == region
 
-  (x, y, z) = (leads_on(frame, 0), leads_on(frame, 1), leads_on(frame, 2))
+  (x, y, z) = (leads_on(transform, 0), leads_on(transform, 1), leads_on(transform, 2))
   (first, last) = (region.first, region.last)
   Stencil {
     leads: [x.0, y.0, z.0],
     fine_leads: [x.1, y.1, z.1],
-    frame,
-    first_low: [first_low_on(frame, 0), first_low_on(frame, 1), first_low_on(frame, 2)],
+    transform,
+    first_low: [first_low_on(transform, 0), first_low_on(transform, 1), first_low_on(transform, 2)],
     least: [8 * first[0] - i32(x.2), 8 * first[1] - i32(y.2), 8 * first[2] - i32(z.2), 0],
     too_far: [8 * last[0] + 8, 8 * last[1] + 8, 8 * last[2] + 8, 0],
     widths: [x.2, y.2, z.2],
@@ -111,15 +111,16 @@ pub inline fn Stencil.new(frame: Frame, region: Region) -> Stencil {
   }
 }
 
-inline fn first_low_on(frame: Frame, axis: Axis) -> FineLow {
-  (x, y, z) = (Int(frame.axes[0][axis]), Int(frame.axes[1][axis]), Int(frame.axes[2][axis]))
-  Int(frame.origin[axis]) * (fine_one / one) + 16 * (min(x, 0) + min(y, 0) + min(z, 0))
+inline fn first_low_on(transform: Transform, axis: Axis) -> FineLow {
+  (x, y, z) =
+    (Int(transform.axes[0][axis]), Int(transform.axes[1][axis]), Int(transform.axes[2][axis]))
+  Int(transform.origin[axis]) * (fine_one / one) + 16 * (min(x, 0) + min(y, 0) + min(z, 0))
 }
 
-inline fn leads_on(frame: Frame, axis: Axis) -> ([Lead; 64], [u16; 64], Width) {
-  claim are_leads(frame, axis, result.0, result.1, result.2)
+inline fn leads_on(transform: Transform, axis: Axis) -> ([Lead; 64], [u16; 64], Width) {
+  claim are_leads(transform, axis, result.0, result.1, result.2)
 
-  (x, y, z) = (frame.axes[0][axis], frame.axes[1][axis], frame.axes[2][axis])
+  (x, y, z) = (transform.axes[0][axis], transform.axes[1][axis], transform.axes[2][axis])
   x_layers = layers[0][Int(x < 0)]
   y_layers = layers[1][Int(y < 0)]
   z_layers = layers[2][Int(z < 0)]
@@ -159,8 +160,9 @@ inline fn slope(part: Int) -> Slope { u16(part.abs() >> 18) }
 
 // Whether this is the low bound, in ticks, of the sector that begins at a cell.
 pub spec fn Stencil.is_sector_low(self, low: [Position; 4], first: [Int; 3]) -> Bool {
-  is_small(first)
-    and every axis in 0..3 { low[axis] == (@frame.low(first, 16, axis) >> 20) - margin }
+  is_small(first) and every axis in 0..3 {
+    low[axis] == (@transform.low(first, 16, axis) >> 20) - margin
+  }
 }
 
 // Whether this is a low bound, in steps, of the block that begins at a cell. Its cubes have one
@@ -168,9 +170,9 @@ pub spec fn Stencil.is_sector_low(self, low: [Position; 4], first: [Int; 3]) -> 
 pub spec fn Stencil.is_block_low(self, low: [Int; 3], first: [Int; 3], side: Int) -> Bool {
   is_small(first) and every axis in 0..3 {
     if side == 1 {
-      leeway <= @frame.low(first, 4, axis) - low[axis] * (1 << 25) <= 7 << 23
+      leeway <= @transform.low(first, 4, axis) - low[axis] * (1 << 25) <= 7 << 23
     } else {
-      side == 4 and leeway <= @frame.low(first, 16, axis) - low[axis] * (1 << 27) <= 7 << 25
+      side == 4 and leeway <= @transform.low(first, 16, axis) - low[axis] * (1 << 27) <= 7 << 25
     }
   }
 }
@@ -183,10 +185,10 @@ pub spec fn Stencil.spans(self, low: [Int; 3], bit: Bit, axis: Axis, layer: Int)
 }
 
 // A cube's low bound is its lead past its block's.
-proof fn cube_is_placed(frame: Frame, first: [Int; 3], side: Int, bit: Bit, axis: Axis) {
+proof fn cube_is_placed(transform: Transform, first: [Int; 3], side: Int, bit: Bit, axis: Axis) {
   require is_small(first), side == 1 or side == 4
-  claim frame.low(cube_of(first, side, bit), side, axis)
-    == frame.low(first, 4 * side, axis) + side * exact_lead(frame, axis, bit)
+  claim transform.low(cube_of(first, side, bit), side, axis)
+    == transform.low(first, 4 * side, axis) + side * exact_lead(transform, axis, bit)
 }
 
 // Every rounding widens a cube's box.
@@ -200,22 +202,24 @@ pub proof fn Stencil.box_has_cube(
   layer: Int,
 ) {
   require @is_block_low(low, first, side), side == 1 or side == 4
-  require @frame.reaches_layer(cube_of(first, side, bit), side, axis, layer)
+  require @transform.reaches_layer(cube_of(first, side, bit), side, axis, layer)
   claim @spans(low, bit, axis, if side == 1 { layer } else { layer >> 2 })
   claim 0 <= (if side == 1 { layer } else { layer >> 2 }) - (low[axis] >> 5) < 8
   claim if side == 4 {
     8 * layer - @widths[axis] <= low[axis] + @leads[axis][bit] < 8 * layer + 8
   }
 
-  cube_is_placed(@frame, first, side, bit, axis)
+  cube_is_placed(@transform, first, side, bit, axis)
 }
 
 // A brick reaches all that its cells do.
-pub proof fn brick_has_cell(frame: Frame, first: [Int; 3], bit: Bit, other: [Int; 3]) {
-  require is_small(first), frame.reaches(cube_of(first, 1, bit), 1, other)
-  claim frame.reaches(first, 4, other)
+pub proof fn brick_has_cell(transform: Transform, first: [Int; 3], bit: Bit, other: [Int; 3]) {
+  require is_small(first), transform.reaches(cube_of(first, 1, bit), 1, other)
+  claim transform.reaches(first, 4, other)
 
-  prove every axis in 0..3 { 0 <= exact_lead(frame, axis, bit) <= 3 * frame.width(axis) }
+  prove every axis in 0..3 {
+    0 <= exact_lead(transform, axis, bit) <= 3 * transform.width(axis)
+  }
 }
 
 // The low bound of the sector that begins at a cell.
@@ -226,9 +230,9 @@ pub inline fn Stencil.sector_low(self, first: [Coordinate; 3]) -> [Position; 4] 
 }
 
 inline fn Stencil.sector_low_on(self, first: [Coordinate; 3], axis: Axis) -> Position {
-  claim result == (@frame.low(first, 16, axis) >> 20) - margin
+  claim result == (@transform.low(first, 16, axis) >> 20) - margin
 
-  [x, y, z] = @frame.axes
+  [x, y, z] = @transform.axes
   i32(
     ((@first_low[axis] + first[0] * x[axis] + first[1] * y[axis] + first[2] * z[axis]) >> 20)
       - margin
@@ -259,9 +263,9 @@ pub inline fn Stencil.brick_low(
 
   // On each axis, a brick's bound is its sector's and the brick's lead.
   proof {
-    cube_is_placed(@frame, first, 4, bit, 0)
-    cube_is_placed(@frame, first, 4, bit, 1)
-    cube_is_placed(@frame, first, 4, bit, 2)
+    cube_is_placed(@transform, first, 4, bit, 0)
+    cube_is_placed(@transform, first, 4, bit, 1)
+    cube_is_placed(@transform, first, 4, bit, 2)
   }
 
   [
@@ -279,7 +283,7 @@ pub inline fn Stencil.within_region(
 ) -> Brick {
   proved require @is_sector_low(sector, first)
   claim every bit: Bit, other: [Int; 3] {
-    if @region.has(other) and @frame.reaches(cube_of(first, 4, bit), 4, other) {
+    if @region.has(other) and @transform.reaches(cube_of(first, 4, bit), 4, other) {
       has_bit(result, bit)
     }
   } by {

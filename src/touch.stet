@@ -10,10 +10,10 @@ import ./clip { Segments, batch_size }
 import ./cover { Solid, middle }
 import ./cube { Cube, Placement, TipSet, Tips, tips }
 import ./fixed { one }
-import ./frame { Frame, Frames, Role }
 import ./grid { Coordinate }
 import ./search { Hit }
 import ./span { Block }
+import ./transform { Role, Transform, Transforms }
 import ./window { neighborhood }
 
 // A cell's x, y and z, in 12 bits each.
@@ -161,17 +161,17 @@ spec fn column(points: clip.Points, lane: Lane) -> [Int; 3] {
 pub simd fn find(
   hits: [Hit],
   of_second: Size,
-  frames: Frames,
+  transforms: Transforms,
   pair: ProofOnly<Pair>,
   every_tip: Bool = false,
 ) -> Touches {
   proved require of_second <= hits.size
   proved require every hit in hits[..of_second] {
-    hit.is_judged(pair.second, pair.first, frames.second_in_first)
+    hit.is_judged(pair.second, pair.first, transforms.second_in_first)
   }
 
   proved require every hit in hits[of_second..] {
-    hit.is_judged(pair.first, pair.second, frames.first_in_second)
+    hit.is_judged(pair.first, pair.second, transforms.first_in_second)
   }
 
   claim result.are_in(pair, result.meetings.size)
@@ -180,11 +180,11 @@ pub simd fn find(
   found.meetings.reserve_exact(min(4 * hits.size + 4, 1024))
   found.touches.reserve_exact(min(10 * hits.size + 10, 1024))
   if of_second > 0 {
-    found.add_hits(edit queue, hits[..of_second], frames.second_in_first, 0, pair)
+    found.add_hits(edit queue, hits[..of_second], transforms.second_in_first, 0, pair)
   }
 
   if of_second < hits.size {
-    found.add_hits(edit queue, hits[of_second..], frames.first_in_second, 1, pair)
+    found.add_hits(edit queue, hits[of_second..], transforms.first_in_second, 1, pair)
   }
 
   if queue.size > 0 { found.flush(edit queue, queue.size, pair) }
@@ -196,18 +196,18 @@ simd fn Touches.add_hits(
   edit self,
   edit queue: Queue,
   hits: [Hit],
-  frame: Frame,
+  transform: Transform,
   target: Role,
   pair: ProofOnly<Pair>,
 ) {
   proved require @are_queued(queue, queue.size, pair)
   proved require every hit in hits {
-    hit.is_judged(pair.body(1 - target), pair.body(target), frame)
+    hit.is_judged(pair.body(1 - target), pair.body(target), transform)
   }
 
   claim @are_queued(queue, queue.size, pair)
 
-  placement = Placement.new(frame)
+  placement = Placement.new(transform)
   for hit in hits {
     var cells = hit.cells
     while cells != 0 {
@@ -230,7 +230,7 @@ inline fn Touches.add_cell(
   pair: ProofOnly<Pair>,
 ) {
   proved require @are_queued(queue, queue.size, pair)
-  proved require hit.is_judged(pair.body(1 - target), pair.body(target), placement.frame),
+  proved require hit.is_judged(pair.body(1 - target), pair.body(target), placement.transform),
     has_bit(hit.cells, bit)
   claim @are_queued(queue, queue.size, pair)
 
@@ -298,7 +298,7 @@ inline fn place_cell(
   probe: ProofOnly<Body>,
   target: ProofOnly<Body>,
 ) -> (Cube, Brick) {
-  proved require hit.is_placed(probe, target, placement.frame),
+  proved require hit.is_placed(probe, target, placement.transform),
     cell == cube_of(search.first_cell(hit.key), 1, bit)
   claim cover.is_in_reach(result.1)
   claim every near: Bit {
@@ -306,7 +306,7 @@ inline fn place_cell(
       == (has_bit(result.0.reached, near) and target.has(result.0.cell_at(near)))
   }
 
-  proof unfold hit.is_placed(probe, target, placement.frame)
+  proof unfold hit.is_placed(probe, target, placement.transform)
   placed = placement.cube(cell)
   (first, start) = (placed.first, hit.target_start)
   prove every axis in 0..3 { 0 <= placed.cell_at(middle)[axis] - start[axis] < 8 }

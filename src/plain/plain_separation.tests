@@ -4,8 +4,8 @@ import ../fixed {
   Direction, Vector, cross, dot, fine_one, half, minus, plus, project, round_fine, times,
 }
 
-import ./plain_pose { Pose, unsigned }
 import ./plain_cells { Block }
+import ./plain_pose { Pose, unsigned }
 
 const line_count = 15
 

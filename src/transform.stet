@@ -10,7 +10,7 @@ import ./rotation { drift, is_rotation }
 pub type Fine = i32 where -fine_one - 64 <= it <= fine_one + 64
 
 // Like a Pose, but it fills one vector. The fourth number of each row is 0.
-pub type Frame { pub readonly axes: [[Fine; 4]; 3], pub readonly origin: [i32; 4] }
+pub type Transform { pub readonly axes: [[Fine; 4]; 3], pub readonly origin: [i32; 4] }
   claim every own in 0..3 {
     is_unit([@axes[own][0], @axes[own][1], @axes[own][2]], 1 << 37)
   }
@@ -24,7 +24,7 @@ pub type Frame { pub readonly axes: [[Fine; 4]; 3], pub readonly origin: [i32; 4
 pub type Role = Int where 0 <= it < 2
 
 // Each of two bodies, in the other's grid.
-pub data Frames { second_in_first: Frame, first_in_second: Frame }
+pub data Transforms { second_in_first: Transform, first_in_second: Transform }
 
 // No grid's diagonal is as long as two of its longest sides.
 const max_offset = 4 * max_side * one
@@ -34,7 +34,7 @@ pub inline fn are_far_apart(first: Pose, second: Pose) -> Bool {
   not pose.is_within(fixed.minus(second.origin, first.origin), max_offset)
 }
 
-pub inline fn Frames.new(first: Pose, second: Pose) -> Frames {
+pub inline fn Transforms.new(first: Pose, second: Pose) -> Transforms {
   require not are_far_apart(first, second)
 
   offset = fixed.minus(second.origin, first.origin)
@@ -49,9 +49,9 @@ pub inline fn Frames.new(first: Pose, second: Pose) -> Frames {
     rounded_projection_is_unit(second.axes, first.axes[2], [x[2], y[2], z[2]])
   }
 
-  Frames {
-    second_in_first: Frame { axes: [x, y, z], origin: origin_in(first, offset) },
-    first_in_second: Frame {
+  Transforms {
+    second_in_first: Transform { axes: [x, y, z], origin: origin_in(first, offset) },
+    first_in_second: Transform {
       axes: [[x[0], y[0], z[0], 0], [x[1], y[1], z[1], 0], [x[2], y[2], z[2], 0]],
       origin: origin_in(second, fixed.times(offset, -1)),
     },
@@ -153,13 +153,13 @@ proof fn square_is_close(rounded: Int, exact: Int) {
 }
 
 // How wide a cube is on one of the other grid's axes, if its side is fine_one.
-pub inline fn Frame.width(self, axis: Axis) -> Int {
+pub inline fn Transform.width(self, axis: Axis) -> Int {
   Int(@axes[0][axis]).abs() + Int(@axes[1][axis]).abs() + Int(@axes[2][axis]).abs()
 }
 
 // The low bound, on one of the other grid's axes and in a Direction's scale, of the cube that
 // begins at a cell and has this many cells on a side.
-pub spec fn Frame.low(self, cell: [Int; 3], side: Int, axis: Axis) -> Int {
+pub spec fn Transform.low(self, cell: [Int; 3], side: Int, axis: Axis) -> Int {
   [x, y, z] = [@axes[0][axis], @axes[1][axis], @axes[2][axis]]
   @origin[axis] * (fine_one / one)
     + cell[0] * x
@@ -172,13 +172,19 @@ pub spec fn Frame.low(self, cell: [Int; 3], side: Int, axis: Axis) -> Int {
 pub const leeway = 32 * (fine_one / one)
 
 // Whether such a cube comes within the leeway of one layer of the other grid's cells.
-pub spec fn Frame.reaches_layer(self, cell: [Int; 3], side: Int, axis: Axis, layer: Int) -> Bool {
+pub spec fn Transform.reaches_layer(
+  self,
+  cell: [Int; 3],
+  side: Int,
+  axis: Axis,
+  layer: Int,
+) -> Bool {
   low = @low(cell, side, axis)
   low - leeway < (layer + 1) * fine_one and layer * fine_one <= low + side * @width(axis) + leeway
 }
 
 // Whether the box that bounds it on the other grid's axes comes within the leeway of a cell there.
-pub spec fn Frame.reaches(self, cell: [Int; 3], side: Int, other: [Int; 3]) -> Bool {
+pub spec fn Transform.reaches(self, cell: [Int; 3], side: Int, other: [Int; 3]) -> Bool {
   @reaches_layer(cell, side, 0, other[0])
     and @reaches_layer(cell, side, 1, other[1])
     and @reaches_layer(cell, side, 2, other[2])

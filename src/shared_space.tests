@@ -41,8 +41,8 @@ test "boxes of any size that share a point have the cells around it in their reg
     ]
     first = Pose.new([0; 3], any_rotation(edit rng), times(in_a, one))
     second = Pose.new(gap, any_rotation(edit rng), times(in_b, one))
-    shared = find(a, b, Frames.new(first, second))
-    expect shared is some(Overlap { in_first, in_second })
+    shared = find(a, b, Transforms.new(first, second))
+    expect shared is some(SharedRegions { in_first, in_second })
       and has_cells_at(in_first, a, in_a)
       and has_cells_at(in_second, b, in_b)
   }

@@ -1,14 +1,14 @@
 // Bounds the errors of the floats that clip one edge, on one of the other grid's axes. The true
 // values are worked out in F64, whose own rounding the proofs allow for.
 
-part of overlap
+part of shared_space
 
 // An origin that's further off than this is in a body that can't touch the other.
 const max_origin = 3 * max_side * one
 
 spec fn true_slope(part: i32) -> F64 { F64(part) / F64(fine_one) }
 
-spec fn true_place(origin: i32, point: [F32; 3], slopes: [frame.Fine; 3]) -> F64 {
+spec fn true_place(origin: i32, point: [F32; 3], slopes: [transform.Fine; 3]) -> F64 {
   F64(origin) / F64(one)
     + F64(point[0]) * true_slope(slopes[0])
     + F64(point[1]) * true_slope(slopes[1])
@@ -21,8 +21,8 @@ spec fn true_place(origin: i32, point: [F32; 3], slopes: [frame.Fine; 3]) -> F64
 pub proof fn margin_covers_the_floats(
   origin: i32,
   start: [F32; 3],
-  slopes: [frame.Fine; 3],
-  along: frame.Fine,
+  slopes: [transform.Fine; 3],
+  along: transform.Fine,
   side: Int,
   distance: F32,
   enters: F32,
@@ -76,7 +76,7 @@ proof fn errors_add_up(back: F64, forward: F64, estimate: F64, truly: F64) {
   claim back >= -truly - 0.75 * F64(margin) and forward >= truly - 0.75 * F64(margin)
 }
 
-proof fn slope_is_close(part: frame.Fine) {
+proof fn slope_is_close(part: transform.Fine) {
   claim (F64(in_cells(part, scales[0])) - true_slope(part)).abs() <= 3e-7
   claim 1e-13 <= in_cells(part, scales[0]).abs() <= 1.001
 }

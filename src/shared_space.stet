@@ -4,19 +4,19 @@
 // Every vertex of that space is on an edge of one box and inside the other. So each box's 12 edges
 // are clipped to the other box, one in each lane, and the bounds are those of what's left of them.
 
-part proofs/overlap
+part proofs/shared_space
 
 import ./brick { Axis }
 import ./fixed { fine_one, one }
-import ./frame { Frame, Frames }
 import ./grid { max_side }
 import ./lanes { Lanes, greater, lesser }
 import ./region { Bound, Region }
+import ./transform { Transform, Transforms }
 
 // A body's box reaches from its grid's first corner to here.
 pub type Extent = [Int; 3]
 
-pub data Overlap { in_first: Region, in_second: Region }
+pub data SharedRegions { in_first: Region, in_second: Region }
 
 // In cells. A box is widened by this for its edges, and by twice as much for clipping, so no vertex
 // is lost. `margin_covers_the_floats` proves that it's enough, even for the longest bodies.
@@ -42,9 +42,9 @@ const tiny: F32 = 1e-12
 const nowhere: F32 = -1e9
 
 // Returns none if the boxes are apart.
-pub inline fn find(first: Extent, second: Extent, frames: Frames) -> Overlap? {
-  (a, b) = clip_edges(first, second, frames.first_in_second)
-  (c, d) = clip_edges(second, first, frames.second_in_first)
+pub inline fn find(first: Extent, second: Extent, transforms: Transforms) -> SharedRegions? {
+  (a, b) = clip_edges(first, second, transforms.first_in_second)
+  (c, d) = clip_edges(second, first, transforms.second_in_first)
   var in_first = [F32(0); 16], in_second = [F32(0); 16], ends = [Bound(0); 16]
   for k in 0..16 {
     (in_first[k], in_second[k]) = (greater(a[k], d[k]), greater(b[k], c[k]))
@@ -56,7 +56,7 @@ pub inline fn find(first: Extent, second: Extent, frames: Frames) -> Overlap? {
     ends[k] = i32((reaches[k] * signs[k]).to_int_clamped(0, max_side - 1))
   }
 
-  Overlap {
+  SharedRegions {
     in_first: Region { first: [ends[0], ends[2], ends[4]], last: [ends[1], ends[3], ends[5]] },
     in_second: Region { first: [ends[8], ends[10], ends[12]], last: [ends[9], ends[11], ends[13]] },
   }
@@ -66,11 +66,13 @@ const signs: Lanes = [-1, 1, -1, 1, -1, 1, -1, 1, -1, 1, -1, 1, -1, 1, -1, 1]
 
 // Returns how far the clipped edges reach in their own grid, and in the other. Each has two lanes
 // for going back along x, two for going forward, and then the same for y and z.
-inline fn clip_edges(own: Extent, other: Extent, frame: Frame) -> (Lanes, Lanes) {
+inline fn clip_edges(own: Extent, other: Extent, transform: Transform) -> (Lanes, Lanes) {
   var parts = [F32(0); 16], sides = [F32(0); 3], starts = [[F32(0); 16]; 3]
   for k in 0..16 {
-    parts[k] =
-      in_cells(if k < 12 { frame.axes[k / 4][k % 4] } else { frame.origin[k % 4] }, scales[k])
+    parts[k] = in_cells(
+      if k < 12 { transform.axes[k / 4][k % 4] } else { transform.origin[k % 4] },
+      scales[k],
+    )
   }
 
   for axis in 0..3 {
@@ -125,7 +127,7 @@ inline fn reach(start: F32, slope: F32, enters: F32, leaves: F32) -> (F32, F32) 
   (radius - middle, radius + middle)
 }
 
-// These turn a frame's 16 numbers into cells.
+// These turn a transform's 16 numbers into cells.
 const scales = list_scales()
 
 fn list_scales() -> Lanes {
