@@ -257,7 +257,7 @@ test "cells that are far apart all touch, after they're added at once" {
 }
 
 // The largest grid, with a cell at each end of a diagonal and rows along the far one's three edges.
-fn largest_frame() -> Body {
+fn largest_skeleton() -> Body {
   far = max_side - 1
   var cells: List<Cell> = [[0; 3]]
   for n in 0..max_side { cells.extend([[n, far, far], [far, n, far], [far, far, n]]) }
@@ -267,7 +267,7 @@ fn largest_frame() -> Body {
 // These are as near as a pair comes to the two limits that `contacts` checks at run time.
 test "the largest bodies touch at their far corners, with their diagonals along an axis" {
   set_time_limit(120s)
-  (body, corner) = (largest_frame(), [max_side * one; 3])
+  (body, corner) = (largest_skeleton(), [max_side * one; 3])
   forward = Pose.new([0; 3], Quaternion { w: 2732, y: 1000, z: -1000 }, corner)
   backward = Pose.new([-one / 4, 0, 0], Quaternion { w: 732, y: -1000, z: 1000 }, corner)
   expect forward.origin[0] < -7094 * one and backward.origin[0] > 7094 * one

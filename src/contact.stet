@@ -75,8 +75,8 @@ data Face { axis: brick.Axis, level: Level, outward: Outward }
 type Level = i32 where 0 <= it <= 2 * max_side * one
 type Outward = i32 where -max_width <= it <= max_width
 
-// Most pairs have no more hits than this.
-const usual_hits = 12
+// Most pairs have no more prospects than this.
+const usual_prospects = 12
 
 // It stands for the depth of a hidden touch, which is dropped like any that's negative.
 const hidden: i32 = -1
@@ -142,29 +142,29 @@ pub simd fn find_spots(
   shared = search.find_shared_regions(first, second, transforms) else return []
   first.prefetch_around(shared.in_first)
   second.prefetch_around(shared.in_second)
-  var hits = List<search.Hit>()
-  hits.reserve_exact(usual_hits)
-  search.add_hits(
-    edit hits,
+  var prospects = List<search.Prospect>()
+  prospects.reserve_exact(usual_prospects)
+  search.add_prospects(
+    edit prospects,
     second,
     first,
     transforms.second_in_first,
     shared.in_second,
     shared.in_first,
   )
-  of_second = hits.size
-  search.add_hits(
-    edit hits,
+  of_second = prospects.size
+  search.add_prospects(
+    edit prospects,
     first,
     second,
     transforms.first_in_second,
     shared.in_first,
     shared.in_second,
   )
-  if hits.is_empty() { return [] }
+  if prospects.is_empty() { return [] }
 
   pair: ProofOnly<Pair> = proof_only(Pair { first, second })
-  found = touch.find(hits, of_second, transforms, pair)
+  found = touch.find(prospects, of_second, transforms, pair)
   if found.touches.is_empty() { return [] }
 
   separator = Separator.new(transforms.second_in_first)
@@ -178,7 +178,7 @@ pub simd fn find_spots(
   for spot in spots { deepest = max(deepest, spot.depth) }
   covered = covered_overlap(deepest)
   if covered < one and may_overlap(found, partings, separator, covered) {
-    along_edges = touch.find(hits, of_second, transforms, pair, every_tip: true)
+    along_edges = touch.find(prospects, of_second, transforms, pair, every_tip: true)
     add_overlaps(
       edit spots,
       along_edges,
@@ -355,9 +355,9 @@ simd fn spots_of(
   for touch in touches {
     parting = partings[touch.meeting]
     depth = i32(parting.face.depth_of(touch))
-    limit = parting.short_push(depth)
-    if is_cleared(parting, limit, shortest, least, separator)
-        and not is_borne_out(parting, touch, limit, separator, first, second) {
+    short_push = parting.short_push(depth)
+    if is_cleared(parting, short_push, shortest, least, separator)
+        and not is_borne_out(parting, touch, short_push, separator, first, second) {
       depths.push(hidden)
     } else {
       depths.push(depth)
@@ -423,32 +423,32 @@ inline fn Parting.short_push(self, depth: i32) -> i32 {
 
 // A body that presses into a hollow also grazes the cells that are hidden behind its walls. Their
 // spans run on past the hollow, so their way out looks long, though the walls' own short pushes
-// clear them too. So a touch may be hidden if a push of less than `limit` parts its two cells.
-// Nothing clears the shortest push of all, so bodies that touch always keep a contact.
+// clear them too. So a touch may be hidden if less than `short_push` parts its two cells. Nothing
+// clears the shortest push of all, so bodies that touch always keep a contact.
 inline fn is_cleared(
   parting: Parting,
-  limit: i32,
+  short_push: i32,
   shortest: Distances,
   least: i32,
   separator: Separator,
 ) -> Bool {
-  bound = min(Int(parting.distance), Int(limit) - tolerance)
+  bound = min(Int(parting.distance), Int(short_push) - tolerance)
   least < bound
     and separator.any_parts(
       block_of(parting.cells[0]),
       block_of(parting.cells[1]),
-      limit,
+      short_push,
       shortest,
       i32(bound),
     )
 }
 
 // A push that parts two cells may only move one into the other's neighbor. So a touch isn't hidden
-// if it's buried in solid ground, or if filled blocks through its cells overlap by `limit`.
+// if it's buried in solid ground, or if filled blocks through its cells overlap by `short_push`.
 simd fn is_borne_out(
   parting: Parting,
   touch: Touch,
-  limit: i32,
+  short_push: i32,
   separator: Separator,
   first: Body,
   second: Body,
@@ -458,7 +458,7 @@ simd fn is_borne_out(
 
   [a, b] = parting.cells
   if parting.is_buried {
-    radius = ((Int(limit) + half) / one).clamp(0, body.max_radius)
+    radius = ((Int(short_push) + half) / one).clamp(0, body.max_radius)
     is_solid = if parting.is_in_first {
       first.is_span_solid_near(cell_of(a), radius)
     } else {
@@ -471,9 +471,9 @@ simd fn is_borne_out(
   first_rows = first.span(cell_of(a)).rows_through(block_of(a).low)
   second_rows = second.span(cell_of(b)).rows_through(block_of(b).low)
   if parting.is_in_first {
-    separator.any_overlap(with_reach(first_rows, a, touch), second_rows, limit)
+    separator.any_overlap(with_reach(first_rows, a, touch), second_rows, short_push)
   } else {
-    separator.any_overlap(first_rows, with_reach(second_rows, b, touch), limit)
+    separator.any_overlap(first_rows, with_reach(second_rows, b, touch), short_push)
   }
 }
 

@@ -36,7 +36,8 @@ data Profile { leads: [Lead; 8], center: Center, reach: i32 }
 type Lead = u32 where it < 2 * fine_one
 type Center = Int where -(1 << 46) < it < 1 << 46
 
-pub type Placement { profiles: [Profile; 3], pub readonly transform: Transform }
+// Places any of one body's cubes in the other's grid.
+pub type Placer { profiles: [Profile; 3], pub readonly transform: Transform }
   claim every axis in 0..3 { @profiles[axis].fits(@transform, axis) }
 
 spec fn Profile.fits(self, transform: Transform, axis: Axis) -> Bool {
@@ -63,10 +64,10 @@ const far_sides: [[i32; 8]; 3] = [
   [0, 0, 0, 0, -1, -1, -1, -1],
 ]
 
-pub simd fn Placement.new(transform: Transform) -> Placement {
+pub simd fn Placer.new(transform: Transform) -> Placer {
   claim identical(result.transform, transform)
 
-  Placement {
+  Placer {
     profiles: [profile_on(transform, 0), profile_on(transform, 1), profile_on(transform, 2)],
     transform,
   }
@@ -91,7 +92,7 @@ inline fn profile_on(transform: Transform, axis: Axis) -> Profile {
   }
 }
 
-pub inline fn Placement.cube(self, cell: [Coordinate; 3]) -> Cube {
+pub inline fn Placer.cube(self, cell: [Coordinate; 3]) -> Cube {
   proved require every axis in 0..3 { is_near_grid(@transform, cell, axis) }
   claim cover.is_in_reach(result.reached)
   claim every bit: Bit {
@@ -112,7 +113,7 @@ spec fn is_near_grid(transform: Transform, cell: [Int; 3], axis: Axis) -> Bool {
 
 // Cells that share a vertex get exactly the same answer for it, so no touch can slip between two
 // pieces of one edge.
-inline fn Placement.cube_on(self, cell: [Coordinate; 3], axis: Axis) -> ([Local; 8], First, Brick) {
+inline fn Placer.cube_on(self, cell: [Coordinate; 3], axis: Axis) -> ([Local; 8], First, Brick) {
   proved require is_near_grid(@transform, cell, axis)
   claim @transform.reaches_layer(cell, 1, axis, result.1 + 1)
   claim every bit in 0..64 {
@@ -162,14 +163,14 @@ inline fn Cube.tips_beyond(self, block: Solid, axis: Axis) -> u64 {
 pub inline fn has_whole_edge(set: TipSet) -> Bool { set & (set >> 1) & 0x55_5555 != 0 }
 
 // The shortest move along one of the grid's axes that parts a cube from a block.
-pub inline fn Placement.axis_overlap(self, placed: Cube, block: Solid) -> i32 {
+pub inline fn Placer.axis_overlap(self, placed: Cube, block: Solid) -> i32 {
   min(
     @overlap_on(placed, block, 0),
     min(@overlap_on(placed, block, 1), @overlap_on(placed, block, 2)),
   )
 }
 
-inline fn Placement.overlap_on(self, placed: Cube, block: Solid, axis: Axis) -> i32 {
+inline fn Placer.overlap_on(self, placed: Cube, block: Solid, axis: Axis) -> i32 {
   center = (placed.vertices[axis][0] + placed.vertices[axis][7]) >> 1
   half_width = (@profiles[axis].reach >> 14) - 2 * tolerance
   min(center - block.low(axis), block.high(axis) - center) + half_width

@@ -117,7 +117,7 @@ pub proof fn inner_is_small(a: Vector, b: Vector) {
   claim 2 * inner(a, b).abs() <= inner(a, a) + inner(b, b)
 }
 
-pub proof fn product_is_small(a: Int, a_limit: Int, b: Int, b_limit: Int) {
-  require a.abs() <= a_limit, b.abs() <= b_limit
-  claim (a * b).abs() <= a_limit * b_limit
+pub proof fn product_is_small(a: Int, a_bound: Int, b: Int, b_bound: Int) {
+  require a.abs() <= a_bound, b.abs() <= b_bound
+  claim (a * b).abs() <= a_bound * b_bound
 }

@@ -84,8 +84,8 @@ inline fn Pose.to_world_on(self, point: Vector, k: Axis) -> Int {
 }
 
 type FinePoint = Int where -fixed.diagonal * max_point <= it <= fixed.diagonal * max_point
-type Limit = Int where it >= 0
+type Distance = Int where it >= 0
 
-pub inline fn is_within(v: Vector, limit: Limit) -> Bool {
-  -limit <= v[0] <= limit and -limit <= v[1] <= limit and -limit <= v[2] <= limit
+pub inline fn is_within(v: Vector, bound: Distance) -> Bool {
+  -bound <= v[0] <= bound and -bound <= v[1] <= bound and -bound <= v[2] <= bound
 }

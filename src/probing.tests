@@ -11,16 +11,17 @@ import ./transform { Transforms }
 pub fn touches_of(probe: Body, probe_pose: Pose, target: Body, target_pose: Pose) -> List<Touch> {
   transforms = Transforms.new(probe_pose, target_pose)
   shared = search.find_shared_regions(probe, target, transforms) else return []
-  var hits = List<search.Hit>()
-  search.add_hits(
-    edit hits,
+  var prospects = List<search.Prospect>()
+  search.add_prospects(
+    edit prospects,
     probe,
     target,
     transforms.first_in_second,
     shared.in_first,
     shared.in_second,
   )
-  found = touch.find(hits, 0, transforms, proof_only(touch.Pair { first: probe, second: target }))
+  found =
+    touch.find(prospects, 0, transforms, proof_only(touch.Pair { first: probe, second: target }))
   found.touches.map(one => {
     meeting = found.meetings[one.meeting]
     ([x, y, z], [i, j, k]) = (meeting.block.low, meeting.block.size)

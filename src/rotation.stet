@@ -272,7 +272,7 @@ pub proof fn axes_are_a_rotation(q: Quaternion, axes: [Direction; 3]) {
   }
 }
 
-proof fn factor_cancels(n: Int, limit: Int, factor: Int) {
-  require factor > 0, (n * factor).abs() <= limit * factor
-  claim n.abs() <= limit
+proof fn factor_cancels(n: Int, bound: Int, factor: Int) {
+  require factor > 0, (n * factor).abs() <= bound * factor
+  claim n.abs() <= bound
 }

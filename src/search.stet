@@ -25,13 +25,19 @@ const max_unjudged = 256
 
 pub type Start = i32 where -8 <= it < grid.max_side
 
-// A brick of the probe, and those of its corners and edges that come near the target's cells.
-// `probe` is the window in which the brick begins at 1, 1, 1, and `target` has all that the brick
-// can reach. `key` is the brick's x, y and z in 10 bits each.
-pub data Hit { probe: Window, target: Window, cells: Brick, key: u32, target_start: [Start; 4] }
+// A brick of the probe that's worth testing, and those of its corners and edges that come near the
+// target's cells. `probe` is the window in which the brick begins at 1, 1, 1, and `target` has all
+// that the brick can reach. `key` is the brick's x, y and z in 10 bits each.
+pub data Prospect {
+  probe: Window,
+  target: Window,
+  cells: Brick,
+  key: u32,
+  target_start: [Start; 4],
+}
 
-// Whether a hit's target window is right, and has all that its brick's cells can reach.
-pub spec fn Hit.is_placed(self, probe: Body, target: Body, transform: Transform) -> Bool {
+// Whether a prospect's target window is right, and has all that its brick's cells can reach.
+pub spec fn Prospect.is_placed(self, probe: Body, target: Body, transform: Transform) -> Bool {
   opaque
   first = first_cell(@key)
   probe.has_window(first)
@@ -45,7 +51,7 @@ pub spec fn Hit.is_placed(self, probe: Body, target: Body, transform: Transform)
 }
 
 // Whether its probe window is right too, and all of its cells are corners or edges.
-pub spec fn Hit.is_judged(self, probe: Body, target: Body, transform: Transform) -> Bool {
+pub spec fn Prospect.is_judged(self, probe: Body, target: Body, transform: Transform) -> Bool {
   first = first_cell(@key)
   @is_placed(probe, target, transform)
     and probe.shows(@probe, first[0] - 1, first[1] - 1, first[2] - 1)
@@ -64,12 +70,12 @@ pub spec fn is_near(target: Body, transform: Transform, region: Region, cell: Ce
   }
 }
 
-// Whether one of the hits from `start` on has a cell.
-pub spec fn is_hit(hits: [Hit], start: Int, cell: Cell) -> Bool {
-  any i in 0..hits.size { i >= start and hits[i].has(cell) }
+// Whether one of the prospects from `start` on has a cell.
+pub spec fn is_prospect(prospects: [Prospect], start: Int, cell: Cell) -> Bool {
+  any i in 0..prospects.size { i >= start and prospects[i].has(cell) }
 }
 
-spec fn Hit.has(self, cell: Cell) -> Bool {
+spec fn Prospect.has(self, cell: Cell) -> Bool {
   is_in_block(cell, first_cell(@key), 4) and has_bit(@cells, bit_in_block(cell, 0))
 }
 
@@ -155,24 +161,26 @@ proof fn cell_is_in_grid(cell: Int, side: Int, slope: Int) {
 //
 // Whether a brick is kept is hard to predict, and depends on tiles that may not be in the cache. So
 // many are stored before any is judged, and the processor can fetch the tiles of several at once.
-pub simd fn add_hits(
-  edit hits: List<Hit>,
+pub simd fn add_prospects(
+  edit prospects: List<Prospect>,
   probe: Body,
   target: Body,
   transform: Transform,
   in_probe: Region,
   in_target: Region,
 ) {
-  claim hits.size >= old hits.size
-    and every i in 0..old hits.size { identical(hits[i], (old hits)[i]) }
-  claim every i in old hits.size..hits.size { hits[i].is_judged(probe, target, transform) }
+  claim prospects.size >= old prospects.size
+    and every i in 0..old prospects.size { identical(prospects[i], (old prospects)[i]) }
+  claim every i in old prospects.size..prospects.size {
+    prospects[i].is_judged(probe, target, transform)
+  }
 
   // No corner or edge in the probe's region is skipped, if it's near a cell in the target's.
   claim every cell: Cell {
     if in_probe.has(cell)
         and is_sharp(probe, cell)
         and is_near(target, transform, in_target, cell) {
-      is_hit(hits, old hits.size, cell)
+      is_prospect(prospects, old prospects.size, cell)
     }
   }
 
@@ -185,55 +193,60 @@ pub simd fn add_hits(
   if (first[0] > last[0]) | (first[1] > last[1]) | (first[2] > last[2]) { return }
 
   stencil = Stencil.new(transform, in_target)
-  start = hits.size
+  start = prospects.size
   var judged = start
   for z in first[2] >> 2..(last[2] >> 2) + 1 {
-    invariant start <= judged <= hits.size
-      and every i in 0..start { identical(hits[i], (old hits)[i]) }
-    invariant every i in start..judged { hits[i].is_judged(probe, target, transform) }
-    invariant every i in judged..hits.size { hits[i].is_placed(probe, target, transform) }
+    invariant start <= judged <= prospects.size
+      and every i in 0..start { identical(prospects[i], (old prospects)[i]) }
+    invariant every i in start..judged { prospects[i].is_judged(probe, target, transform) }
+    invariant every i in judged..prospects.size { prospects[i].is_placed(probe, target, transform) }
     invariant every cell: Cell {
       if is_wanted(probe, target, stencil, in_probe, cell) and cell[2] >> 4 < z {
-        is_hit(hits, start, cell)
+        is_prospect(prospects, start, cell)
       }
     }
 
     for y in first[1] >> 2..(last[1] >> 2) + 1 {
-      invariant start <= judged <= hits.size
-        and every i in 0..start { identical(hits[i], (old hits)[i]) }
-      invariant every i in start..judged { hits[i].is_judged(probe, target, transform) }
-      invariant every i in judged..hits.size { hits[i].is_placed(probe, target, transform) }
+      invariant start <= judged <= prospects.size
+        and every i in 0..start { identical(prospects[i], (old prospects)[i]) }
+      invariant every i in start..judged { prospects[i].is_judged(probe, target, transform) }
+      invariant every i in judged..prospects.size {
+        prospects[i].is_placed(probe, target, transform)
+      }
+
       invariant every cell: Cell {
         if is_wanted(probe, target, stencil, in_probe, cell)
             and (cell[2] >> 4 < z or (cell[2] >> 4 == z and cell[1] >> 4 < y)) {
-          is_hit(hits, start, cell)
+          is_prospect(prospects, start, cell)
         }
       }
 
-      search_row(edit hits, probe, target, stencil, in_probe, y, z)
-      if hits.size - judged >= max_unjudged {
-        keep_sharp(edit hits, judged, probe, proof_only(target), proof_only(transform))
-        judged = hits.size
+      search_row(edit prospects, probe, target, stencil, in_probe, y, z)
+      if prospects.size - judged >= max_unjudged {
+        keep_sharp(edit prospects, judged, probe, proof_only(target), proof_only(transform))
+        judged = prospects.size
       }
     }
   }
 
-  keep_sharp(edit hits, judged, probe, proof_only(target), proof_only(transform))
-  put_in_order(edit hits, start)
+  keep_sharp(edit prospects, judged, probe, proof_only(target), proof_only(transform))
+  put_in_order(edit prospects, start)
 }
 
-inline fn put_in_order(edit hits: [Hit], start: Size) {
-  proved require start <= hits.size
-  claim every i in 0..start { identical(hits[i], (old hits)[i]) }
-  claim every i in start..hits.size {
-    any j in start..hits.size { identical(hits[i], (old hits)[j]) }
+inline fn put_in_order(edit prospects: [Prospect], start: Size) {
+  proved require start <= prospects.size
+  claim every i in 0..start { identical(prospects[i], (old prospects)[i]) }
+  claim every i in start..prospects.size {
+    any j in start..prospects.size { identical(prospects[i], (old prospects)[j]) }
   }
 
-  claim every i in start..hits.size {
-    any j in start..hits.size { identical(hits[j], (old hits)[i]) }
+  claim every i in start..prospects.size {
+    any j in start..prospects.size { identical(prospects[j], (old prospects)[i]) }
   }
 
-  if not hits[start..].is_sorted_by(hit => hit.key) { hits[start..].sort_by_int(hit => hit.key) }
+  if not prospects[start..].is_sorted_by(prospect => prospect.key) {
+    prospects[start..].sort_by_int(prospect => prospect.key)
+  }
 }
 
 spec fn is_wanted(
@@ -248,22 +261,22 @@ spec fn is_wanted(
     and is_near(target, stencil.transform, stencil.region, cell)
 }
 
-// Whether some hits were added to a list, which are placed but not yet judged.
+// Whether some prospects were added to a list, which are placed but not yet judged.
 spec fn has_grown(
-  hits: [Hit],
-  before: [Hit],
+  prospects: [Prospect],
+  before: [Prospect],
   probe: Body,
   target: Body,
   transform: Transform,
 ) -> Bool {
-  hits.size >= before.size
-    and (every i in 0..before.size { identical(hits[i], before[i]) })
-    and every i in before.size..hits.size { hits[i].is_placed(probe, target, transform) }
+  prospects.size >= before.size
+    and (every i in 0..before.size { identical(prospects[i], before[i]) })
+    and every i in before.size..prospects.size { prospects[i].is_placed(probe, target, transform) }
 }
 
-// Adds the hits in one row of sectors along x.
+// Adds the prospects in one row of sectors along x.
 inline fn search_row(
-  edit hits: List<Hit>,
+  edit prospects: List<Prospect>,
   probe: Body,
   target: Body,
   stencil: Stencil,
@@ -273,12 +286,12 @@ inline fn search_row(
 ) {
   proved require in_probe.first[1] >> 4 <= y <= last_brick(probe, in_probe, 1) >> 2,
     in_probe.first[2] >> 4 <= z <= last_brick(probe, in_probe, 2) >> 2
-  claim has_grown(hits, old hits, probe, target, stencil.transform)
+  claim has_grown(prospects, old prospects, probe, target, stencil.transform)
   claim every cell: Cell {
     if is_wanted(probe, target, stencil, in_probe, cell)
         and cell[2] >> 4 == z
         and cell[1] >> 4 == y {
-      is_hit(hits, old hits.size, cell)
+      is_prospect(prospects, old prospects.size, cell)
     }
   }
 
@@ -295,7 +308,7 @@ inline fn search_row(
           and cell[2] >> 4 == z
           and cell[1] >> 4 == y
           and cell[0] >> 4 < x {
-        is_hit(hits, old hits.size, cell)
+        is_prospect(prospects, old prospects.size, cell)
       }
     }
 
@@ -321,67 +334,70 @@ inline fn search_row(
     }
 
     if sharp == 0 { continue }
-    search_sector(edit hits, proof_only(probe), target, stencil, [x, y, z], sharp)
+    search_sector(edit prospects, proof_only(probe), target, stencil, [x, y, z], sharp)
   }
 }
 
 type Sector = Int where 0 <= it < grid.max_side / 16
 
-// Narrows the hits from `start` on to their corners and edges, and drops those that have none.
+// Narrows the prospects from `start` on to their corners and edges, and drops those that have none.
 simd fn keep_sharp(
-  edit hits: List<Hit>,
+  edit prospects: List<Prospect>,
   start: Size,
   probe: Body,
   other: ProofOnly<Body>,
   transform: ProofOnly<Transform>,
 ) {
-  proved require start <= hits.size,
-    every i in start..hits.size { hits[i].is_placed(probe, other, transform) }
-  claim start <= hits.size and every i in 0..start { identical(hits[i], (old hits)[i]) }
-  claim every i in start..hits.size { hits[i].is_judged(probe, other, transform) }
+  proved require start <= prospects.size,
+    every i in start..prospects.size { prospects[i].is_placed(probe, other, transform) }
+  claim start <= prospects.size
+    and every i in 0..start { identical(prospects[i], (old prospects)[i]) }
+  claim every i in start..prospects.size { prospects[i].is_judged(probe, other, transform) }
   claim every cell: Cell {
-    if is_hit(old hits, start, cell) and is_sharp(probe, cell) { is_hit(hits, start, cell) }
+    if is_prospect(old prospects, start, cell) and is_sharp(probe, cell) {
+      is_prospect(prospects, start, cell)
+    }
   }
 
   var end = start
-  for i in start..hits.size {
-    invariant start <= end <= i and hits.size == old hits.size
-    invariant every j in 0..hits.size {
-      if j < start or j >= i { identical(hits[j], (old hits)[j]) }
+  for i in start..prospects.size {
+    invariant start <= end <= i and prospects.size == old prospects.size
+    invariant every j in 0..prospects.size {
+      if j < start or j >= i { identical(prospects[j], (old prospects)[j]) }
     }
 
     invariant every j in start..i, cell: Cell {
-      if (old hits)[j].has(cell) and is_sharp(probe, cell) {
-        any k in start..end { hits[k].has(cell) }
+      if (old prospects)[j].has(cell) and is_sharp(probe, cell) {
+        any k in start..end { prospects[k].has(cell) }
       }
     }
 
-    if hits[i].cells == 0 { continue }
-    hit = judged(hits[i], probe, other, transform)
-    hits[end] = hit
-    end += Int(hit.cells != 0)
+    if prospects[i].cells == 0 { continue }
+    prospect = judged(prospects[i], probe, other, transform)
+    prospects[end] = prospect
+    end += Int(prospect.cells != 0)
   }
 
-  hits.truncate(end)
+  prospects.truncate(end)
 }
 
 inline fn judged(
-  hit: Hit,
+  prospect: Prospect,
   probe: Body,
   target: ProofOnly<Body>,
   transform: ProofOnly<Transform>,
-) -> Hit {
-  proved require hit.is_placed(probe, target, transform)
+) -> Prospect {
+  proved require prospect.is_placed(probe, target, transform)
   claim result.is_judged(probe, target, transform)
   claim every cell: Cell {
-    if hit.has(cell) and is_sharp(probe, cell) { result.has(cell) and result.cells != 0 }
+    if prospect.has(cell) and is_sharp(probe, cell) { result.has(cell) and result.cells != 0 }
   }
 
-  proof unfold hit.is_placed(probe, target, transform)
-  (around, in_brick) = probe.fetch_brick(first_cell(hit.key))
-  narrowed = Hit { ..hit, probe: around, cells: hit.cells & in_brick }
+  proof unfold prospect.is_placed(probe, target, transform)
+  (around, in_brick) = probe.fetch_brick(first_cell(prospect.key))
+  narrowed = Prospect { ..prospect, probe: around, cells: prospect.cells & in_brick }
   prove every bit in 0..64 {
-    has_bit(narrowed.cells, bit) == (has_bit(hit.cells, bit) and has_bit(in_brick, bit))
+    has_bit(narrowed.cells, bit) == (has_bit(prospect.cells, bit) and has_bit(in_brick, bit))
   }
 
   narrowed
@@ -406,9 +422,9 @@ inline fn layers_in(body: Body, region: Region, axis: Axis, sector: Sector) -> B
   brick.layers(axis, max(first - 4 * sector, 0), min(last - 4 * sector, 3))
 }
 
-// Adds the hits among some bricks of a sector.
+// Adds the prospects among some bricks of a sector.
 simd fn search_sector(
-  edit hits: List<Hit>,
+  edit prospects: List<Prospect>,
   probe: ProofOnly<Body>,
   target: Body,
   stencil: Stencil,
@@ -420,12 +436,12 @@ simd fn search_sector(
     if has_bit(sharp, bit) { probe.has_window(cube_of(corner, 4, bit)) }
   }
 
-  claim has_grown(hits, old hits, probe, target, stencil.transform)
+  claim has_grown(prospects, old prospects, probe, target, stencil.transform)
   claim every cell: Cell {
     if is_in_block(cell, corner, 16)
         and has_bit(sharp, bit_in_block(cell, 2))
         and is_near(target, stencil.transform, stencil.region, cell) {
-      is_hit(hits, old hits.size, cell)
+      is_prospect(prospects, old prospects.size, cell)
     }
   }
 
@@ -441,11 +457,11 @@ simd fn search_sector(
       if is_in_block(cell, corner, 16)
           and has_bit(sharp, bit_in_block(cell, 2))
           and is_near(target, stencil.transform, stencil.region, cell) {
-        has_bit(bricks, bit_in_block(cell, 2)) or is_hit(hits, old hits.size, cell)
+        has_bit(bricks, bit_in_block(cell, 2)) or is_prospect(prospects, old prospects.size, cell)
       }
     }
 
-    add_hit(edit hits, probe, target, stencil, first, low, brick.take_first(edit bricks))
+    add_prospect(edit prospects, probe, target, stencil, first, low, brick.take_first(edit bricks))
   }
 }
 
@@ -533,8 +549,8 @@ inline fn near_filled_bricks(
   stencil.near_filled(steps, target.brick_window(start))
 }
 
-inline fn add_hit(
-  edit hits: List<Hit>,
+inline fn add_prospect(
+  edit prospects: List<Prospect>,
   probe: ProofOnly<Body>,
   target: Body,
   stencil: Stencil,
@@ -548,10 +564,10 @@ inline fn add_hit(
     sector[0] % 16 == 0,
     sector[1] % 16 == 0,
     sector[2] % 16 == 0
-  claim has_grown(hits, old hits, probe, target, stencil.transform)
+  claim has_grown(prospects, old prospects, probe, target, stencil.transform)
   claim every cell: Cell {
     if is_in_block(cell, first, 4) and is_near(target, stencil.transform, stencil.region, cell) {
-      is_hit(hits, old hits.size, cell)
+      is_prospect(prospects, old prospects.size, cell)
     }
   }
 
@@ -583,7 +599,7 @@ inline fn add_hit(
   }
 
   reached = target.cell_window(start)
-  hit = Hit {
+  prospect = Prospect {
     probe: [0; 8],
     target: reached,
     cells: stencil.near_filled(steps, reached),
@@ -593,19 +609,19 @@ inline fn add_hit(
 
   prove keys_in_sector[bit] == (bit & 3) + (((bit >> 2) & 3) << 10) + ((bit >> 4) << 20)
 
-  prove first_cell(hit.key) == first
+  prove first_cell(prospect.key) == first
 
   prove every cell: Cell, other: Cell {
     if is_in_block(cell, first, 4)
         and target.has(other)
         and stencil.transform.reaches(cell, 1, other) {
-      hit.has(cell)
+      prospect.has(cell)
     }
   } by {
     prove window.is_set(reached, other[0] - start[0], other[1] - start[1], other[2] - start[2])
   }
 
-  hits.push(hit)
+  prospects.push(prospect)
 }
 
 const keys_in_sector = list_keys()

@@ -239,13 +239,13 @@ inline fn fine_overlap(widths: Int, offset: Int) -> Int { widths + ((fine_one / 
 
 const forward_ways = [0, 2, 4, 6, 8, 10, 12, 14, 16, 18, 20, 22, 24, 26, 28, 30]
 
-// Whether a push of less than `limit` parts two blocks, in any way whose distance is under
+// Whether a push of less than `short_push` parts two blocks, in any way whose distance is under
 // `bound`.
 pub inline fn Separator.any_parts(
   self,
   first: Block,
   second: Block,
-  limit: i32,
+  short_push: i32,
   distances: Distances,
   bound: i32,
 ) -> Bool {
@@ -257,9 +257,10 @@ pub inline fn Separator.any_parts(
       (fine_overlap(widths, offset) >> 15, fine_overlap(widths, -offset) >> 15)
   }
 
-  (masks.bitmask_x16(k => distances[0][k] < bound) & masks.bitmask_x16(k => forward[k] < limit))
+  (masks.bitmask_x16(k => distances[0][k] < bound)
+        & masks.bitmask_x16(k => forward[k] < short_push))
       | (masks.bitmask_x16(k => distances[1][k] < bound)
-        & masks.bitmask_x16(k => backward[k] < limit))
+        & masks.bitmask_x16(k => backward[k] < short_push))
     != 0
 }
 

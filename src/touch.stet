@@ -8,10 +8,10 @@ import ./body { Body, Cell }
 import ./brick { Bit, Brick, cube_of }
 import ./clip { Segments, batch_size }
 import ./cover { Solid, middle }
-import ./cube { Cube, Placement, TipSet, Tips, tips }
+import ./cube { Cube, Placer, TipSet, Tips, tips }
 import ./fixed { one }
 import ./grid { Coordinate }
-import ./search { Hit }
+import ./search { Prospect }
 import ./span { Block }
 import ./transform { Role, Transform, Transforms }
 import ./window { neighborhood }
@@ -156,35 +156,36 @@ spec fn column(points: clip.Points, lane: Lane) -> [Int; 3] {
   [points[0][lane], points[1][lane], points[2][lane]]
 }
 
-// Returns the touches of the corners and edges that the search left. The first `of_second` hits are
-// the second body's. With `every_tip`, each cell's piece of an edge counts as ending in vertices.
+// Returns the touches of the corners and edges that the search left. The first `of_second`
+// prospects are the second body's. With `every_tip`, each cell's piece of an edge counts as ending
+// in vertices.
 pub simd fn find(
-  hits: [Hit],
+  prospects: [Prospect],
   of_second: Size,
   transforms: Transforms,
   pair: ProofOnly<Pair>,
   every_tip: Bool = false,
 ) -> Touches {
-  proved require of_second <= hits.size
-  proved require every hit in hits[..of_second] {
-    hit.is_judged(pair.second, pair.first, transforms.second_in_first)
+  proved require of_second <= prospects.size
+  proved require every prospect in prospects[..of_second] {
+    prospect.is_judged(pair.second, pair.first, transforms.second_in_first)
   }
 
-  proved require every hit in hits[of_second..] {
-    hit.is_judged(pair.first, pair.second, transforms.first_in_second)
+  proved require every prospect in prospects[of_second..] {
+    prospect.is_judged(pair.first, pair.second, transforms.first_in_second)
   }
 
   claim result.are_in(pair, result.meetings.size)
 
   var found = Touches {}, queue = Queue { extra_tips: if every_tip { cube.all_tips } else { 0 } }
-  found.meetings.reserve_exact(min(4 * hits.size + 4, 1024))
-  found.touches.reserve_exact(min(10 * hits.size + 10, 1024))
+  found.meetings.reserve_exact(min(4 * prospects.size + 4, 1024))
+  found.touches.reserve_exact(min(10 * prospects.size + 10, 1024))
   if of_second > 0 {
-    found.add_hits(edit queue, hits[..of_second], transforms.second_in_first, 0, pair)
+    found.add_prospects(edit queue, prospects[..of_second], transforms.second_in_first, 0, pair)
   }
 
-  if of_second < hits.size {
-    found.add_hits(edit queue, hits[of_second..], transforms.first_in_second, 1, pair)
+  if of_second < prospects.size {
+    found.add_prospects(edit queue, prospects[of_second..], transforms.first_in_second, 1, pair)
   }
 
   if queue.size > 0 { found.flush(edit queue, queue.size, pair) }
@@ -192,30 +193,30 @@ pub simd fn find(
   found
 }
 
-simd fn Touches.add_hits(
+simd fn Touches.add_prospects(
   edit self,
   edit queue: Queue,
-  hits: [Hit],
+  prospects: [Prospect],
   transform: Transform,
   target: Role,
   pair: ProofOnly<Pair>,
 ) {
   proved require @are_queued(queue, queue.size, pair)
-  proved require every hit in hits {
-    hit.is_judged(pair.body(1 - target), pair.body(target), transform)
+  proved require every prospect in prospects {
+    prospect.is_judged(pair.body(1 - target), pair.body(target), transform)
   }
 
   claim @are_queued(queue, queue.size, pair)
 
-  placement = Placement.new(transform)
-  for hit in hits {
-    var cells = hit.cells
+  placer = Placer.new(transform)
+  for prospect in prospects {
+    var cells = prospect.cells
     while cells != 0 {
       invariant every bit in 0..64 {
-        if has_bit(cells, bit) { has_bit(hit.cells, bit) }
+        if has_bit(cells, bit) { has_bit(prospect.cells, bit) }
       }
 
-      @add_cell(edit queue, hit, brick.take_first(edit cells), placement, target, pair)
+      @add_cell(edit queue, prospect, brick.take_first(edit cells), placer, target, pair)
     }
   }
 }
@@ -223,29 +224,29 @@ simd fn Touches.add_hits(
 inline fn Touches.add_cell(
   edit self,
   edit queue: Queue,
-  hit: Hit,
+  prospect: Prospect,
   bit: Bit,
-  placement: Placement,
+  placer: Placer,
   target: Role,
   pair: ProofOnly<Pair>,
 ) {
   proved require @are_queued(queue, queue.size, pair)
-  proved require hit.is_judged(pair.body(1 - target), pair.body(target), placement.transform),
-    has_bit(hit.cells, bit)
+  proved require prospect.is_judged(pair.body(1 - target), pair.body(target), placer.transform),
+    has_bit(prospect.cells, bit)
   claim @are_queued(queue, queue.size, pair)
 
-  [x, y, z] = fixed.plus(search.first_cell(hit.key), brick.cell_of(bit))
-  prove [x, y, z] == cube_of(search.first_cell(hit.key), 1, bit)
+  [x, y, z] = fixed.plus(search.first_cell(prospect.key), brick.cell_of(bit))
+  prove [x, y, z] == cube_of(search.first_cell(prospect.key), 1, bit)
     and pair.body(1 - target).has([x, y, z])
   (placed, nearby) = place_cell(
-    hit,
+    prospect,
     [x, y, z],
     proof_only(bit),
-    placement,
+    placer,
     proof_only(pair.body(1 - target)),
     proof_only(pair.body(target)),
   )
-  exposure = cube.exposure_at(hit.probe, x & 3, y & 3, z & 3)
+  exposure = cube.exposure_at(prospect.probe, x & 3, y & 3, z & 3)
   first = placed.first
 
   var uncovered = nearby
@@ -264,7 +265,7 @@ inline fn Touches.add_cell(
     (outside, missing) = placed.tips_outside(block)
     wanted = exposure.edges & ~missing & (outside | exposure.vertices | queue.extra_tips)
     if cube.has_whole_edge(exposure.edges & ~outside) {
-      @unlisted_overlap = max(@unlisted_overlap, placement.axis_overlap(placed, block))
+      @unlisted_overlap = max(@unlisted_overlap, placer.axis_overlap(placed, block))
     }
 
     if wanted == 0 { continue }
@@ -291,27 +292,28 @@ inline fn Touches.add_cell(
 
 // Returns a cell's cube, and exactly those of the cells that it reaches which are filled.
 inline fn place_cell(
-  hit: Hit,
+  prospect: Prospect,
   cell: [Coordinate; 3],
   bit: ProofOnly<Bit>,
-  placement: Placement,
+  placer: Placer,
   probe: ProofOnly<Body>,
   target: ProofOnly<Body>,
 ) -> (Cube, Brick) {
-  proved require hit.is_placed(probe, target, placement.transform),
-    cell == cube_of(search.first_cell(hit.key), 1, bit)
+  proved require prospect.is_placed(probe, target, placer.transform),
+    cell == cube_of(search.first_cell(prospect.key), 1, bit)
   claim cover.is_in_reach(result.1)
   claim every near: Bit {
     has_bit(result.1, near)
       == (has_bit(result.0.reached, near) and target.has(result.0.cell_at(near)))
   }
 
-  proof unfold hit.is_placed(probe, target, placement.transform)
-  placed = placement.cube(cell)
-  (first, start) = (placed.first, hit.target_start)
+  proof unfold prospect.is_placed(probe, target, placer.transform)
+  placed = placer.cube(cell)
+  (first, start) = (placed.first, prospect.target_start)
   prove every axis in 0..3 { 0 <= placed.cell_at(middle)[axis] - start[axis] < 8 }
   proof cover.three_layers_are_in_reach(placed.reached)
-  around = neighborhood(hit.target, first[0] - start[0], first[1] - start[1], first[2] - start[2])
+  around =
+    neighborhood(prospect.target, first[0] - start[0], first[1] - start[1], first[2] - start[2])
 
   (placed, around & placed.reached)
 }

@@ -7,7 +7,7 @@ import ../fixed { Direction, Vector, combine, half, one, plus, round_fine, times
 import ./plain_cells { Block, is_span_solid_near, rows_through, sharp_cells, span_of }
 import ./plain_pose { Pose, unsigned }
 import ./plain_separation { Push, Separator, way_count }
-import ./plain_touch { Placement, Touch, tolerance }
+import ./plain_touch { Placer, Touch, tolerance }
 
 type Side = first | second
 
@@ -99,10 +99,10 @@ pub fn find_touches(
   probe_pose: Pose,
   every_tip: Bool = false,
 ) -> List<Touch> {
-  placement = Placement.new(probe_pose)
+  placer = Placer.new(probe_pose)
   var touches = List<Touch>()
   for cell in sharp_cells(probe) {
-    plain_touch.add_touches(edit touches, probe, target, placement, cell, every_tip)
+    plain_touch.add_touches(edit touches, probe, target, placer, cell, every_tip)
   }
 
   touches

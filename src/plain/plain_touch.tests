@@ -23,7 +23,7 @@ pub data Touch {
 
 // Where the probe is in the target's grid. `reach` is how far one of its cells extends from its
 // center on each of the target's axes, with room for the tolerance and for rounding.
-pub data Placement { pose: Pose, reach: Vector }
+pub data Placer { pose: Pose, reach: Vector }
 
 // A window holds the 3 by 3 by 3 cells around this one, in the first three layers of a brick.
 const middle = 1 + 4 + 16
@@ -31,17 +31,17 @@ const middle = 1 + 4 + 16
 // The middle cell of a window, and then the cells that share a face, an edge or a vertex with it.
 const rings: [Brick; 4] = [0x0000_0020_0000, 0x0020_0252_0020, 0x0252_0505_0252, 0x0505_0000_0505]
 
-pub fn Placement.new(pose: Pose) -> Placement {
+pub fn Placer.new(pose: Pose) -> Placer {
   [x, y, z] = pose.axes
   reach = combine([unsigned(x), unsigned(y), unsigned(z)], [half; 3])
-  Placement { pose, reach: plus(reach, [2 * tolerance; 3]) }
+  Placer { pose, reach: plus(reach, [2 * tolerance; 3]) }
 }
 
 // Where a vertex of the probe's grid is. Cells that share the vertex get exactly the same answer,
 // so no touch can slip between two pieces of one edge.
-inline fn Placement.vertex(self, vertex: Cell) -> Vector { @pose.to_world(times(vertex, one)) }
+inline fn Placer.vertex(self, vertex: Cell) -> Vector { @pose.to_world(times(vertex, one)) }
 
-inline fn Placement.center(self, cell: Cell) -> Vector {
+inline fn Placer.center(self, cell: Cell) -> Vector {
   @pose.to_world(plus(times(cell, one), [half; 3]))
 }
 
@@ -51,14 +51,14 @@ pub fn add_touches(
   edit touches: List<Touch>,
   probe: Body,
   target: Body,
-  placement: Placement,
+  placer: Placer,
   cell: Cell,
   every_tip: Bool,
 ) {
-  center = placement.center(cell)
+  center = placer.center(cell)
   first = minus(cell_at(center), [1; 3])
   if not 3.all_below(axis => -2 <= first[axis] < target.size[axis]) { return }
-  nearby = window(target, first) & within_reach(minus(center, times(first, one)), placement.reach)
+  nearby = window(target, first) & within_reach(minus(center, times(first, one)), placer.reach)
   if nearby == 0 { return }
 
   // The nearby cells are covered by a few solid blocks, since a seam between two cells isn't a
@@ -79,7 +79,7 @@ pub fn add_touches(
 
       start = touches.size
       target_cell = plus(first, brick.cell_of(seed))
-      each_point_in(block, placement, cell, neighbors, every_tip, (point, is_vertex) => {
+      each_point_in(block, placer, cell, neighbors, every_tip, (point, is_vertex) => {
         touch = Touch { probe_cell: cell, target_cell, block, point, is_vertex, is_buried }
         if not touches[start..].has(touch) { touches.push(touch) }
       })
@@ -114,7 +114,7 @@ inline fn grow(seed: Brick, filled: Brick) -> Brick {
 // leave the block. An edge that carries on into the next cell has nothing to report where it does.
 inline fn each_point_in(
   block: Block,
-  placement: Placement,
+  placer: Placer,
   cell: Cell,
   neighbors: Brick,
   every_tip: Bool,
@@ -129,9 +129,9 @@ inline fn each_point_in(
         var vertex = cell
         vertex[across] += across_side
         vertex[up] += up_side
-        start = placement.vertex(vertex)
+        start = placer.vertex(vertex)
         vertex[along] += 1
-        ends = [start, placement.vertex(vertex)]
+        ends = [start, placer.vertex(vertex)]
         for side in 0..2 {
           if holds(block, ends[side]) {
             if every_tip or is_exposed(neighbors, along, side) {
