@@ -8,13 +8,13 @@ import ./brick
 import ./cube { tolerance }
 import ./fixed { Direction, Vector, combine, half, minus, one, plus, round_fine }
 import ./grid { max_side }
+import ./pair { Pair }
 import ./pose { Origin, Pose }
 import ./search
 import ./separation { Distances, Separator, Way, max_width }
 import ./space { Real }
 import ./span { Block }
-import ./touch { Meeting, Pair, Place, Touch, Touches, cell_of }
-import ./transform { Transforms }
+import ./touch { Meeting, Place, Touch, Touches, are_filled, cell_of }
 
 pub data Contact {
   // In the world. It's on an edge or a vertex of one body, and in or on the other.
@@ -75,9 +75,6 @@ data Face { axis: brick.Axis, level: Level, outward: Outward }
 type Level = i32 where 0 <= it <= 2 * max_side * one
 type Outward = i32 where -max_width <= it <= max_width
 
-// Most pairs have no more prospects than this.
-const usual_prospects = 12
-
 // It stands for the depth of a hidden touch, which is dropped like any that's negative.
 const hidden: i32 = -1
 
@@ -103,8 +100,8 @@ pub fn find_with_fine_normals(
   second: Body,
   second_pose: Pose,
 ) -> List<(Contact, Real)> {
-  if transform.are_far_apart(first_pose, second_pose) { return [] }
-  separator = Separator.new(Transforms.new(first_pose, second_pose).second_in_first)
+  pair = Pair.of(first, first_pose, second, second_pose) else return []
+  separator = Separator.new(pair.transforms.second_in_first)
   find_spots(first, first_pose, second, second_pose).map(spot => {
     var normal = [0.0; 3]
     for k, part in space.unit_of(separator.direction(spot.way)) {
@@ -135,41 +132,15 @@ pub simd fn find_spots(
     first.has(cell_of(spot.cells[0])) and second.has(cell_of(spot.cells[1]))
   }
 
-  if transform.are_far_apart(first_pose, second_pose) { return [] }
-  first.prefetch_index()
-  second.prefetch_index()
-  transforms = Transforms.new(first_pose, second_pose)
-  shared = search.find_shared_regions(first, second, transforms) else return []
-  first.prefetch_around(shared.in_first)
-  second.prefetch_around(shared.in_second)
-  var prospects = List<search.Prospect>()
-  prospects.reserve_exact(usual_prospects)
-  search.add_prospects(
-    edit prospects,
-    second,
-    first,
-    transforms.second_in_first,
-    shared.in_second,
-    shared.in_first,
-  )
-  of_second = prospects.size
-  search.add_prospects(
-    edit prospects,
-    first,
-    second,
-    transforms.first_in_second,
-    shared.in_first,
-    shared.in_second,
-  )
-  if prospects.is_empty() { return [] }
-
-  pair: ProofOnly<Pair> = proof_only(Pair { first, second })
-  found = touch.find(prospects, of_second, transforms, pair)
+  pair = Pair.of(first, first_pose, second, second_pose) else return []
+  prospects = search.find_prospects(pair)
+  if prospects.all.is_empty() { return [] }
+  found = touch.find(pair, prospects)
   if found.touches.is_empty() { return [] }
 
-  separator = Separator.new(transforms.second_in_first)
-  partings = part_all(found.meetings, first, second, separator, first_pose)
-  var spots = spots_of(found, partings, separator, first, first_pose, second, second_pose)
+  separator = Separator.new(pair.transforms.second_in_first)
+  partings = part_all(found.meetings, pair, separator)
+  var spots = spots_of(found, partings, separator, pair)
 
   // The touches can miss an overlap's depth. An edge between two inner corners may lie wholly in
   // the other body, and one that passes through may come out just on the faces that it's measured
@@ -178,17 +149,8 @@ pub simd fn find_spots(
   for spot in spots { deepest = max(deepest, spot.depth) }
   covered = covered_overlap(deepest)
   if covered < one and may_overlap(found, partings, separator, covered) {
-    along_edges = touch.find(prospects, of_second, transforms, pair, every_tip: true)
-    add_overlaps(
-      edit spots,
-      along_edges,
-      deepest,
-      separator,
-      first,
-      first_pose,
-      second,
-      second_pose,
-    )
+    along_edges = touch.find(pair, prospects, every_tip: true)
+    add_overlaps(edit spots, along_edges, deepest, separator, pair)
   }
 
   spots
@@ -234,24 +196,20 @@ simd fn add_overlaps(
   found: Touches,
   deepest: u32,
   separator: Separator,
-  first: Body,
-  first_pose: Pose,
-  second: Body,
-  second_pose: Pose,
+  pair: Pair,
 ) {
-  spec pair = Pair { first, second }
   proved require found.are_in(pair, found.meetings.size)
-  proved require every spot in spots { pair.has_both(spot.cells) }
-  claim every spot in spots { pair.has_both(spot.cells) }
+  proved require every spot in spots { are_filled(spot.cells, pair) }
+  claim every spot in spots { are_filled(spot.cells, pair) }
 
-  partings = part_all(found.meetings, first, second, separator, first_pose)
+  partings = part_all(found.meetings, pair, separator)
   for touch in found.touches {
-    invariant every spot in spots { pair.has_both(spot.cells) }
+    invariant every spot in spots { are_filled(spot.cells, pair) }
 
     overlap = overlap_of(found.meetings[touch.meeting], separator)
     if overlap > covered_overlap(deepest) {
       depth = overlap - (overlap_ratio - 1) * max(Int(deepest) - tolerance, 0)
-      spots.push(spot_at(touch, partings[touch.meeting], u32(depth), first_pose, second_pose))
+      spots.push(spot_at(touch, partings[touch.meeting], u32(depth), pair))
     }
   }
 }
@@ -262,27 +220,19 @@ spec fn are_partings(partings: [Parting], meetings: [Meeting]) -> Bool {
   }
 }
 
-simd fn part_all(
-  meetings: [Meeting],
-  first: Body,
-  second: Body,
-  separator: Separator,
-  first_pose: Pose,
-) -> List<Parting> {
-  proved require every meeting in meetings {
-    first.has(cell_of(meeting.cells[0])) and second.has(cell_of(meeting.cells[1]))
-  }
-
+simd fn part_all(meetings: [Meeting], pair: Pair, separator: Separator) -> List<Parting> {
+  proved require every meeting in meetings { are_filled(meeting.cells, pair) }
   claim are_partings(result, meetings)
 
   var partings = List<Parting>()
   partings.reserve_exact(meetings.size)
   for Meeting { cells, target, is_buried, .. } in meetings {
-    (first_span, second_span) = (first.span(cell_of(cells[0])), second.span(cell_of(cells[1])))
+    (first_span, second_span) =
+      (pair.first.span(cell_of(cells[0])), pair.second.span(cell_of(cells[1])))
     push = separator.shortest_push(first_span, second_span)
     partings.push(Parting {
       cells,
-      normal: normal_along(separator.direction(push.way), first_pose),
+      normal: normal_along(separator.direction(push.way), pair.first_pose),
       distance: i32(push.distance),
       face: face_toward([first_span, second_span][target], separator.outward(push.way, target)),
       way: push.way,
@@ -333,14 +283,10 @@ simd fn spots_of(
   found: Touches,
   partings: [Parting],
   separator: Separator,
-  first: Body,
-  first_pose: Pose,
-  second: Body,
-  second_pose: Pose,
+  pair: Pair,
 ) -> List<Spot> {
-  spec pair = Pair { first, second }
   proved require found.are_in(pair, found.meetings.size), are_partings(partings, found.meetings)
-  claim every spot in result { pair.has_both(spot.cells) }
+  claim every spot in result { are_filled(spot.cells, pair) }
 
   touches = found.touches[..]
   var shortest: Distances = [[i32.max_value(); 16]; 2], least = i32.max_value()
@@ -357,7 +303,7 @@ simd fn spots_of(
     depth = i32(parting.face.depth_of(touch))
     short_push = parting.short_push(depth)
     if is_cleared(parting, short_push, shortest, least, separator)
-        and not is_borne_out(parting, touch, short_push, separator, first, second) {
+        and not is_borne_out(parting, touch, short_push, separator, pair) {
       depths.push(hidden)
     } else {
       depths.push(depth)
@@ -368,7 +314,7 @@ simd fn spots_of(
   var spots = List<Spot>()
   spots.reserve_exact(touches.size)
   for i, touch in touches {
-    invariant every spot in spots { pair.has_both(spot.cells) }
+    invariant every spot in spots { are_filled(spot.cells, pair) }
 
     parting = partings[touch.meeting]
 
@@ -376,21 +322,16 @@ simd fn spots_of(
     // nothing to the deeper end of its edge, and trimming might choose it instead.
     least_depth = Int((sunken_ways >> parting.way) & u64(not touch.is_vertex))
     if depths[i] < least_depth { continue }
-    spots.push(spot_at(touch, parting, u32(depths[i]), first_pose, second_pose))
+    spots.push(spot_at(touch, parting, u32(depths[i]), pair))
   }
 
   spots
 }
 
-inline fn spot_at(
-  touch: Touch,
-  parting: Parting,
-  depth: u32,
-  first_pose: Pose,
-  second_pose: Pose,
-) -> Spot {
+inline fn spot_at(touch: Touch, parting: Parting, depth: u32, pair: Pair) -> Spot {
   proved require touch.stays_in_grid(parting.cells[Int(not parting.is_in_first)])
 
+  (first_pose, second_pose) = (pair.first_pose, pair.second_pose)
   local: Vector = [touch.point[0], touch.point[1], touch.point[2]]
   [x, y, z] = if parting.is_in_first {
     combine(first_pose.axes, local)
@@ -450,13 +391,12 @@ simd fn is_borne_out(
   touch: Touch,
   short_push: i32,
   separator: Separator,
-  first: Body,
-  second: Body,
+  pair: Pair,
 ) -> Bool {
-  proved require first.has(cell_of(parting.cells[0])) and second.has(cell_of(parting.cells[1]))
+  proved require are_filled(parting.cells, pair)
   proved require every n in touch.point { 0 <= n <= max_side * one }
 
-  [a, b] = parting.cells
+  ([a, b], first, second) = (parting.cells, pair.first, pair.second)
   if parting.is_buried {
     radius = ((Int(short_push) + half) / one).clamp(0, body.max_radius)
     is_solid = if parting.is_in_first {

@@ -1,28 +1,17 @@
 // Finds one body's touches with another, in the plain version's form.
 
 import ./body { Body }
+import ./pair { Pair }
 import ./plain/plain_cells { Block }
 import ./plain/plain_touch { Touch }
 import ./pose { Pose }
 import ./search
 import ./touch
-import ./transform { Transforms }
 
 pub fn touches_of(probe: Body, probe_pose: Pose, target: Body, target_pose: Pose) -> List<Touch> {
-  transforms = Transforms.new(probe_pose, target_pose)
-  shared = search.find_shared_regions(probe, target, transforms) else return []
-  var prospects = List<search.Prospect>()
-  search.add_prospects(
-    edit prospects,
-    probe,
-    target,
-    transforms.first_in_second,
-    shared.in_first,
-    shared.in_second,
-  )
-  found =
-    touch.find(prospects, 0, transforms, proof_only(touch.Pair { first: probe, second: target }))
-  found.touches.map(one => {
+  pair = Pair.of(probe, probe_pose, target, target_pose) else return []
+  found = touch.find(pair, search.find_prospects(pair))
+  found.touches.filter(one => found.meetings[one.meeting].target == 1).map(one => {
     meeting = found.meetings[one.meeting]
     ([x, y, z], [i, j, k]) = (meeting.block.low, meeting.block.size)
     Touch {

@@ -7,6 +7,7 @@ import ./body { Body, Cell }
 import ./brick { Axis, Bit, Brick, cube_of }
 import ./fixed { fine_one, one }
 import ./grid { Coordinate }
+import ./pair { Pair, Role }
 import ./region { Region }
 import ./shared_space { Extent, SharedRegions }
 import ./stencil { Position, Stencil, brick_has_cell }
@@ -15,6 +16,9 @@ import ./window { Window }
 
 // A body that's wider than this is only as high as its part that's under the other body.
 const wide = 64
+
+// Most pairs have no more prospects than this.
+const usual_prospects = 12
 
 // Fewer bricks than this are quicker to test a cell at a time than to rule out first.
 const few_bricks = 6
@@ -100,12 +104,40 @@ pub inline fn first_cell(key: u32) -> Cell {
   [4 * (key & 1023), 4 * ((key >> 10) & 1023), 4 * ((key >> 20) & 1023)]
 }
 
+// The prospects of both bodies of a pair. The first `of_second` have the second body as the probe.
+pub data Prospects { all: List<Prospect> = [], of_second: Size = 0 }
+
+pub spec fn Prospects.are_of(self, pair: Pair) -> Bool {
+  @of_second <= @all.size
+    and are_judged(@all[..@of_second], pair, 0)
+    and are_judged(@all[@of_second..], pair, 1)
+}
+
+pub spec fn are_judged(prospects: [Prospect], pair: Pair, target: Role) -> Bool {
+  every prospect in prospects {
+    prospect.is_judged(pair.body(1 - target), pair.body(target), pair.seen_from(target))
+  }
+}
+
+// Searches the space that two bodies share, with each of them as the probe.
+pub inline fn find_prospects(pair: Pair) -> Prospects {
+  claim result.are_of(pair)
+
+  (first, second) = (pair.first, pair.second)
+  SharedRegions { in_first, in_second } = find_shared_regions(first, second, pair.transforms)
+    else return Prospects {}
+  first.prefetch_around(in_first)
+  second.prefetch_around(in_second)
+  var all = List<Prospect>()
+  all.reserve_exact(usual_prospects)
+  add_prospects(edit all, second, first, pair.transforms.second_in_first, in_second, in_first)
+  of_second = all.size
+  add_prospects(edit all, first, second, pair.transforms.first_in_second, in_first, in_second)
+  Prospects { all, of_second }
+}
+
 // The part of each body's grid in which they may touch, if there is any.
-pub simd fn find_shared_regions(
-  first: Body,
-  second: Body,
-  transforms: Transforms,
-) -> SharedRegions? {
+simd fn find_shared_regions(first: Body, second: Body, transforms: Transforms) -> SharedRegions? {
   shared_space.find(
     extent_under(first, second, transforms.second_in_first),
     extent_under(second, first, transforms.first_in_second),
@@ -161,7 +193,7 @@ proof fn cell_is_in_grid(cell: Int, side: Int, slope: Int) {
 //
 // Whether a brick is kept is hard to predict, and depends on tiles that may not be in the cache. So
 // many are stored before any is judged, and the processor can fetch the tiles of several at once.
-pub simd fn add_prospects(
+simd fn add_prospects(
   edit prospects: List<Prospect>,
   probe: Body,
   target: Body,

@@ -8,8 +8,9 @@ import masks
 import ./brick
 import ./fixed { Direction, fine_one, half, inner, round_fine }
 import ./grid { max_side }
+import ./pair { Role }
 import ./span { Block, Length }
-import ./transform { Fine, Role, Transform }
+import ./transform { Fine, Transform }
 
 // Two edges whose angle has a smaller sine than this count as parallel. The line across them would
 // be mostly rounding error, and the faces' normals do as well.

@@ -7,10 +7,10 @@
 import ./fixed
 import ./grid { max_side }
 import ./motion { Instant, Motion, last_moment }
+import ./pair { Role }
 import ./pose { Pose }
 import ./region { Region }
 import ./space { Real, cross, dot, scaled, unit_of }
-import ./transform { Role }
 
 // The motions of a pair, with bounds on them. Their units are cells, radians and frames. `speeds`
 // are how fast each body's cells can move, as seen from the other's pivot.

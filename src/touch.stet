@@ -11,9 +11,9 @@ import ./cover { Solid, middle }
 import ./cube { Cube, Placer, TipSet, Tips, tips }
 import ./fixed { one }
 import ./grid { Coordinate }
-import ./search { Prospect }
+import ./pair { Pair, Role }
+import ./search { Prospect, Prospects }
 import ./span { Block }
-import ./transform { Role, Transform, Transforms }
 import ./window { neighborhood }
 
 // A cell's x, y and z, in 12 bits each.
@@ -27,19 +27,12 @@ pub inline fn cell_of(place: Place) -> [Int; 3] {
 
 pub spec fn is_place(place: Place) -> Bool { 0 <= place < 1 << 36 }
 
-// The two bodies, for the claims about their cells.
-pub spec data Pair { first: Body, second: Body }
-
-pub spec fn Pair.body(self, role: Role) -> Body {
-  if role == 0 { @first } else { @second }
-}
-
 // Whether these are a filled cell of the first body and one of the second.
-pub spec fn Pair.has_both(self, cells: [Place; 2]) -> Bool {
+pub spec fn are_filled(cells: [Place; 2], pair: Pair) -> Bool {
   is_place(cells[0])
     and is_place(cells[1])
-    and @first.has(cell_of(cells[0]))
-    and @second.has(cell_of(cells[1]))
+    and pair.first.has(cell_of(cells[0]))
+    and pair.second.has(cell_of(cells[1]))
 }
 
 // A cell of the probe that touches a solid block of the target. `cells` are the first body's and
@@ -104,7 +97,7 @@ pub data Touches {
 // Whether the meetings' cells are filled, and each touch is held by one of the first `count`.
 pub spec fn Touches.are_in(self, pair: Pair, count: Int) -> Bool {
   count <= @meetings.size
-    and (every meeting in @meetings { pair.has_both(meeting.cells) })
+    and (every meeting in @meetings { are_filled(meeting.cells, pair) })
     and every touch in @touches {
       touch.meeting < count and @meetings[touch.meeting].holds(pair, touch.point)
     }
@@ -156,39 +149,19 @@ spec fn column(points: clip.Points, lane: Lane) -> [Int; 3] {
   [points[0][lane], points[1][lane], points[2][lane]]
 }
 
-// Returns the touches of the corners and edges that the search left. The first `of_second`
-// prospects are the second body's. With `every_tip`, each cell's piece of an edge counts as ending
-// in vertices.
-pub simd fn find(
-  prospects: [Prospect],
-  of_second: Size,
-  transforms: Transforms,
-  pair: ProofOnly<Pair>,
-  every_tip: Bool = false,
-) -> Touches {
-  proved require of_second <= prospects.size
-  proved require every prospect in prospects[..of_second] {
-    prospect.is_judged(pair.second, pair.first, transforms.second_in_first)
-  }
-
-  proved require every prospect in prospects[of_second..] {
-    prospect.is_judged(pair.first, pair.second, transforms.first_in_second)
-  }
-
+// Returns the touches of the corners and edges that the search left. With `every_tip`, each cell's
+// piece of an edge counts as ending in vertices.
+pub simd fn find(pair: Pair, prospects: Prospects, every_tip: Bool = false) -> Touches {
+  proved require prospects.are_of(pair)
   claim result.are_in(pair, result.meetings.size)
 
+  Prospects { all, of_second } = prospects
   var found = Touches {}, queue = Queue { extra_tips: if every_tip { cube.all_tips } else { 0 } }
-  found.meetings.reserve_exact(min(4 * prospects.size + 4, 1024))
-  found.touches.reserve_exact(min(10 * prospects.size + 10, 1024))
-  if of_second > 0 {
-    found.add_prospects(edit queue, prospects[..of_second], transforms.second_in_first, 0, pair)
-  }
-
-  if of_second < prospects.size {
-    found.add_prospects(edit queue, prospects[of_second..], transforms.first_in_second, 1, pair)
-  }
-
-  if queue.size > 0 { found.flush(edit queue, queue.size, pair) }
+  found.meetings.reserve_exact(min(4 * all.size + 4, 1024))
+  found.touches.reserve_exact(min(10 * all.size + 10, 1024))
+  if of_second > 0 { found.add_prospects(edit queue, all[..of_second], 0, pair) }
+  if of_second < all.size { found.add_prospects(edit queue, all[of_second..], 1, pair) }
+  if queue.size > 0 { found.flush(edit queue, queue.size, proof_only(pair)) }
   found.meetings.truncate(queue.confirmed)
   found
 }
@@ -197,18 +170,13 @@ simd fn Touches.add_prospects(
   edit self,
   edit queue: Queue,
   prospects: [Prospect],
-  transform: Transform,
   target: Role,
-  pair: ProofOnly<Pair>,
+  pair: Pair,
 ) {
-  proved require @are_queued(queue, queue.size, pair)
-  proved require every prospect in prospects {
-    prospect.is_judged(pair.body(1 - target), pair.body(target), transform)
-  }
-
+  proved require @are_queued(queue, queue.size, pair), search.are_judged(prospects, pair, target)
   claim @are_queued(queue, queue.size, pair)
 
-  placer = Placer.new(transform)
+  placer = Placer.new(pair.seen_from(target))
   for prospect in prospects {
     var cells = prospect.cells
     while cells != 0 {
@@ -216,7 +184,14 @@ simd fn Touches.add_prospects(
         if has_bit(cells, bit) { has_bit(prospect.cells, bit) }
       }
 
-      @add_cell(edit queue, prospect, brick.take_first(edit cells), placer, target, pair)
+      @add_cell(
+        edit queue,
+        prospect,
+        brick.take_first(edit cells),
+        placer,
+        target,
+        proof_only(pair),
+      )
     }
   }
 }

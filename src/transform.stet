@@ -20,9 +20,6 @@ pub type Transform { pub readonly axes: [[Fine; 4]; 3], pub readonly origin: [i3
       <= diagonal
   }
 
-// 0 is the first body of a pair, and 1 is the second.
-pub type Role = Int where 0 <= it < 2
-
 // Each of two bodies, in the other's grid.
 pub data Transforms { second_in_first: Transform, first_in_second: Transform }
 
