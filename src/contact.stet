@@ -56,24 +56,28 @@ pub inline fn Spot.contact(self, origin: Origin) -> Contact {
   }
 }
 
-// What all the touches of a meeting share. `distance` is that of the push, `face` is on the
-// target's span, and `cells` are the first body's and the second's.
-data Parting {
-  cells: [Place; 2],
-  normal: [Unit; 3],
-  distance: i32,
-  face: Face,
-  way: Way,
-  is_buried: Bool,
-  is_in_first: Bool,
+// Measures the touches of one pair.
+pub data Gauge { pair: read Pair, separator: Separator }
+
+pub inline fn Gauge.new(pair: Pair) -> Gauge {
+  claim identical(result.pair, pair)
+
+  Gauge { pair, separator: Separator.new(pair.transforms.second_in_first) }
 }
+
+// The way out of a meeting, which all of its touches share. It's the shortest push that parts the
+// two cells' spans. `face` is on the target's span.
+pub data Exit { normal: [Unit; 3], distance: i32, face: Face, way: Way }
 
 // The face of a block that most nearly faces some direction. `outward` is that direction's part on
 // `axis`.
-data Face { axis: brick.Axis, level: Level, outward: Outward }
+pub data Face { axis: brick.Axis, level: Level, outward: Outward }
 
 type Level = i32 where 0 <= it <= 2 * max_side * one
 type Outward = i32 where -max_width <= it <= max_width
+
+// The shortest of a pair's exits in each way, and the shortest of all.
+data Shortest { by_way: Distances = [[i32.max_value(); 16]; 2], of_all: i32 = i32.max_value() }
 
 // It stands for the depth of a hidden touch, which is dropped like any that's negative.
 const hidden: i32 = -1
@@ -138,9 +142,9 @@ pub simd fn find_spots(
   found = touch.find(pair, prospects)
   if found.touches.is_empty() { return [] }
 
-  separator = Separator.new(pair.transforms.second_in_first)
-  partings = part_all(found.meetings, pair, separator)
-  var spots = spots_of(found, partings, separator, pair)
+  gauge = Gauge.new(pair)
+  exits = gauge.exits_of(found.meetings)
+  var spots = gauge.spots_of(found, exits)
 
   // The touches can miss an overlap's depth. An edge between two inner corners may lie wholly in
   // the other body, and one that passes through may come out just on the faces that it's measured
@@ -148,9 +152,9 @@ pub simd fn find_spots(
   var deepest: u32 = 0
   for spot in spots { deepest = max(deepest, spot.depth) }
   covered = covered_overlap(deepest)
-  if covered < one and may_overlap(found, partings, separator, covered) {
+  if covered < one and may_overlap(gauge, found, exits, covered) {
     along_edges = touch.find(pair, prospects, every_tip: true)
-    add_overlaps(edit spots, along_edges, deepest, separator, pair)
+    add_overlaps(edit spots, gauge, along_edges, deepest)
   }
 
   spots
@@ -163,17 +167,12 @@ inline fn covered_overlap(deepest: u32) -> Int {
 }
 
 // Whether a cell whose edge meets a block may overlap it by more than `covered`.
-inline fn may_overlap(
-  found: Touches,
-  partings: [Parting],
-  separator: Separator,
-  covered: Int,
-) -> Bool {
-  proved require partings.size == found.meetings.size, covered >= 0
+inline fn may_overlap(gauge: Gauge, found: Touches, exits: [Exit], covered: Int) -> Bool {
+  proved require exits.size == found.meetings.size, covered >= 0
 
   // Spans overlap by at least as much as what's in them, which spares most of the measuring.
   for i, meeting in found.meetings {
-    if partings[i].distance > covered - tolerance and overlap_of(meeting, separator) > covered {
+    if exits[i].distance > covered - tolerance and gauge.overlap_of(meeting) > covered {
       return true
     }
   }
@@ -181,67 +180,52 @@ inline fn may_overlap(
   found.unlisted_overlap > covered - tolerance
 }
 
-// How far a meeting's cell of the probe overlaps its block. Both are solid, so no shorter move can
-// part the bodies.
-simd fn overlap_of(meeting: Meeting, separator: Separator) -> i32 {
-  var blocks = [block_of(meeting.cells[0]), block_of(meeting.cells[1])]
-  blocks[meeting.target] = meeting.block
-  i32(separator.shortest_push(blocks[0], blocks[1]).distance)
-}
-
 // Adds the touches of each meeting whose overlap the deepest contact doesn't cover. As that contact
 // fades to 0, their depth grows from its own to the whole overlap, so an engine feels no jump.
-simd fn add_overlaps(
-  edit spots: List<Spot>,
-  found: Touches,
-  deepest: u32,
-  separator: Separator,
-  pair: Pair,
-) {
-  proved require found.are_in(pair, found.meetings.size)
-  proved require every spot in spots { are_filled(spot.cells, pair) }
-  claim every spot in spots { are_filled(spot.cells, pair) }
+simd fn add_overlaps(edit spots: List<Spot>, gauge: Gauge, found: Touches, deepest: u32) {
+  proved require found.are_in(gauge.pair, found.meetings.size)
+  proved require every spot in spots { are_filled(spot.cells, gauge.pair) }
+  claim every spot in spots { are_filled(spot.cells, gauge.pair) }
 
-  partings = part_all(found.meetings, pair, separator)
+  exits = gauge.exits_of(found.meetings)
   for touch in found.touches {
-    invariant every spot in spots { are_filled(spot.cells, pair) }
+    invariant every spot in spots { are_filled(spot.cells, gauge.pair) }
 
-    overlap = overlap_of(found.meetings[touch.meeting], separator)
+    meeting = found.meetings[touch.meeting]
+    overlap = gauge.overlap_of(meeting)
     if overlap > covered_overlap(deepest) {
       depth = overlap - (overlap_ratio - 1) * max(Int(deepest) - tolerance, 0)
-      spots.push(spot_at(touch, partings[touch.meeting], u32(depth), pair))
+      spots.push(gauge.spot_at(touch, meeting, exits[touch.meeting], u32(depth)))
     }
   }
 }
 
-spec fn are_partings(partings: [Parting], meetings: [Meeting]) -> Bool {
-  partings.size == meetings.size and every i, meeting in meetings {
-    partings[i].cells == meeting.cells and partings[i].is_in_first == (meeting.target == 0)
-  }
+// How far a meeting's cell of the probe overlaps its block. Both are solid, so no shorter move can
+// part the bodies.
+pub simd fn Gauge.overlap_of(self, meeting: Meeting) -> i32 {
+  var blocks = [block_of(meeting.cells[0]), block_of(meeting.cells[1])]
+  blocks[meeting.target] = meeting.block
+  i32(@separator.shortest_push(blocks[0], blocks[1]).distance)
 }
 
-simd fn part_all(meetings: [Meeting], pair: Pair, separator: Separator) -> List<Parting> {
-  proved require every meeting in meetings { are_filled(meeting.cells, pair) }
-  claim are_partings(result, meetings)
+pub simd fn Gauge.exits_of(self, meetings: [Meeting]) -> List<Exit> {
+  proved require every meeting in meetings { are_filled(meeting.cells, @pair) }
+  claim result.size == meetings.size
 
-  var partings = List<Parting>()
-  partings.reserve_exact(meetings.size)
-  for Meeting { cells, target, is_buried, .. } in meetings {
-    (first_span, second_span) =
-      (pair.first.span(cell_of(cells[0])), pair.second.span(cell_of(cells[1])))
-    push = separator.shortest_push(first_span, second_span)
-    partings.push(Parting {
-      cells,
-      normal: normal_along(separator.direction(push.way), pair.first_pose),
+  var exits = List<Exit>()
+  exits.reserve_exact(meetings.size)
+  for Meeting { cells, target, .. } in meetings {
+    spans = [@pair.first.span(cell_of(cells[0])), @pair.second.span(cell_of(cells[1]))]
+    push = @separator.shortest_push(spans[0], spans[1])
+    exits.push(Exit {
+      normal: normal_along(@separator.direction(push.way), @pair.first_pose),
       distance: i32(push.distance),
-      face: face_toward([first_span, second_span][target], separator.outward(push.way, target)),
+      face: face_toward(spans[target], @separator.outward(push.way, target)),
       way: push.way,
-      is_buried,
-      is_in_first: target == 0,
     })
   }
 
-  partings
+  exits
 }
 
 // Turns a direction in a body's grid into a normal in the world.
@@ -279,74 +263,70 @@ inline fn Face.depth_of(self, touch: Touch) -> Int {
   round_fine((Int(@level) - Int(touch.point[@axis])) * Int(@outward))
 }
 
-simd fn spots_of(
-  found: Touches,
-  partings: [Parting],
-  separator: Separator,
-  pair: Pair,
-) -> List<Spot> {
-  proved require found.are_in(pair, found.meetings.size), are_partings(partings, found.meetings)
-  claim every spot in result { are_filled(spot.cells, pair) }
+// Gives each touch its depth, and leaves out those that are hidden or add nothing.
+pub simd fn Gauge.spots_of(self, found: Touches, exits: [Exit]) -> List<Spot> {
+  proved require found.are_in(@pair, found.meetings.size), exits.size == found.meetings.size
+  claim every spot in result { are_filled(spot.cells, @pair) }
 
-  touches = found.touches[..]
-  var shortest: Distances = [[i32.max_value(); 16]; 2], least = i32.max_value()
-  for Parting { way, distance, .. } in partings {
-    shortest[way & 1][way >> 1] = min(shortest[way & 1][way >> 1], distance)
-    least = min(least, distance)
+  (touches, meetings) = (found.touches[..], found.meetings[..])
+  var shortest = Shortest {}
+  for Exit { way, distance, .. } in exits {
+    shortest.by_way[way & 1][way >> 1] = min(shortest.by_way[way & 1][way >> 1], distance)
+    shortest.of_all = min(shortest.of_all, distance)
   }
 
   // All the depths are found first, since the deep touches decide which of the others are kept.
   var depths = List<i32>(), sunken_ways: u64 = 0
   depths.reserve_exact(touches.size)
   for touch in touches {
-    parting = partings[touch.meeting]
-    depth = i32(parting.face.depth_of(touch))
-    short_push = parting.short_push(depth)
-    if is_cleared(parting, short_push, shortest, least, separator)
-        and not is_borne_out(parting, touch, short_push, separator, pair) {
+    (meeting, exit) = (meetings[touch.meeting], exits[touch.meeting])
+    depth = i32(exit.face.depth_of(touch))
+    short_push = short_push_for(meeting, exit, depth)
+    if @is_cleared(meeting, exit, short_push, shortest)
+        and not @is_borne_out(touch, meeting, short_push) {
       depths.push(hidden)
     } else {
       depths.push(depth)
-      sunken_ways |= u64(depth > 2 * tolerance) << parting.way
+      sunken_ways |= u64(depth > 2 * tolerance) << exit.way
     }
   }
 
   var spots = List<Spot>()
   spots.reserve_exact(touches.size)
   for i, touch in touches {
-    invariant every spot in spots { are_filled(spot.cells, pair) }
+    invariant every spot in spots { are_filled(spot.cells, @pair) }
 
-    parting = partings[touch.meeting]
+    exit = exits[touch.meeting]
 
     // An edge that has sunk into a surface also crosses it, at a depth of 0. Such a point adds
     // nothing to the deeper end of its edge, and trimming might choose it instead.
-    least_depth = Int((sunken_ways >> parting.way) & u64(not touch.is_vertex))
+    least_depth = Int((sunken_ways >> exit.way) & u64(not touch.is_vertex))
     if depths[i] < least_depth { continue }
-    spots.push(spot_at(touch, parting, u32(depths[i]), pair))
+    spots.push(@spot_at(touch, meetings[touch.meeting], exit, u32(depths[i])))
   }
 
   spots
 }
 
-inline fn spot_at(touch: Touch, parting: Parting, depth: u32, pair: Pair) -> Spot {
-  proved require touch.stays_in_grid(parting.cells[Int(not parting.is_in_first)])
+pub inline fn Gauge.spot_at(self, touch: Touch, meeting: Meeting, exit: Exit, depth: u32) -> Spot {
+  proved require are_filled(meeting.cells, @pair), meeting.holds(@pair, touch.point)
+  claim are_filled(result.cells, @pair)
 
-  (first_pose, second_pose) = (pair.first_pose, pair.second_pose)
+  (first_pose, second_pose) = (@pair.first_pose, @pair.second_pose)
   local: Vector = [touch.point[0], touch.point[1], touch.point[2]]
-  [x, y, z] = if parting.is_in_first {
+  [x, y, z] = if meeting.target == 0 {
     combine(first_pose.axes, local)
   } else {
     plus(minus(second_pose.origin, first_pose.origin), combine(second_pose.axes, local))
   }
 
-  var cells = parting.cells
-  target = Int(not parting.is_in_first)
-  cells[target] = touch.holding_cell(cells[target])
+  var cells = meeting.cells
+  cells[meeting.target] = touch.holding_cell(cells[meeting.target])
   Spot {
     point: [to_reach(x), to_reach(y), to_reach(z)],
-    normal: parting.normal,
+    normal: exit.normal,
     depth,
-    way: u8(parting.way),
+    way: u8(exit.way),
     cells,
   }
 }
@@ -358,62 +338,44 @@ inline fn to_reach(n: Int) -> Reach {
 
 // A push that's less than this is much shorter than a touch's own way out. A buried one goes by its
 // whole push, since its point may be nearly through a thin wall.
-inline fn Parting.short_push(self, depth: i32) -> i32 {
-  i32((Int(if @is_buried { @distance } else { depth }) + 1) >> 1)
+inline fn short_push_for(meeting: Meeting, exit: Exit, depth: i32) -> i32 {
+  i32((Int(if meeting.is_buried { exit.distance } else { depth }) + 1) >> 1)
 }
 
 // A body that presses into a hollow also grazes the cells that are hidden behind its walls. Their
 // spans run on past the hollow, so their way out looks long, though the walls' own short pushes
 // clear them too. So a touch may be hidden if less than `short_push` parts its two cells. Nothing
 // clears the shortest push of all, so bodies that touch always keep a contact.
-inline fn is_cleared(
-  parting: Parting,
+inline fn Gauge.is_cleared(
+  self,
+  meeting: Meeting,
+  exit: Exit,
   short_push: i32,
-  shortest: Distances,
-  least: i32,
-  separator: Separator,
+  shortest: Shortest,
 ) -> Bool {
-  bound = min(Int(parting.distance), Int(short_push) - tolerance)
-  least < bound
-    and separator.any_parts(
-      block_of(parting.cells[0]),
-      block_of(parting.cells[1]),
-      short_push,
-      shortest,
-      i32(bound),
-    )
+  ([a, b], bound) = (meeting.cells, min(Int(exit.distance), Int(short_push) - tolerance))
+  shortest.of_all < bound
+    and @separator.any_parts(block_of(a), block_of(b), short_push, shortest.by_way, i32(bound))
 }
 
 // A push that parts two cells may only move one into the other's neighbor. So a touch isn't hidden
 // if it's buried in solid ground, or if filled blocks through its cells overlap by `short_push`.
-simd fn is_borne_out(
-  parting: Parting,
-  touch: Touch,
-  short_push: i32,
-  separator: Separator,
-  pair: Pair,
-) -> Bool {
-  proved require are_filled(parting.cells, pair)
+simd fn Gauge.is_borne_out(self, touch: Touch, meeting: Meeting, short_push: i32) -> Bool {
+  proved require are_filled(meeting.cells, @pair)
   proved require every n in touch.point { 0 <= n <= max_side * one }
 
-  ([a, b], first, second) = (parting.cells, pair.first, pair.second)
-  if parting.is_buried {
+  Meeting { cells: [a, b], target, is_buried, .. } = meeting
+  if is_buried {
     radius = ((Int(short_push) + half) / one).clamp(0, body.max_radius)
-    is_solid = if parting.is_in_first {
-      first.is_span_solid_near(cell_of(a), radius)
-    } else {
-      second.is_span_solid_near(cell_of(b), radius)
-    }
-
-    if is_solid { return true }
+    if @pair.body(target).is_span_solid_near(cell_of(meeting.cells[target]), radius) { return true }
   }
 
-  first_rows = first.span(cell_of(a)).rows_through(block_of(a).low)
-  second_rows = second.span(cell_of(b)).rows_through(block_of(b).low)
-  if parting.is_in_first {
-    separator.any_overlap(with_reach(first_rows, a, touch), second_rows, short_push)
+  first_rows = @pair.first.span(cell_of(a)).rows_through(block_of(a).low)
+  second_rows = @pair.second.span(cell_of(b)).rows_through(block_of(b).low)
+  if target == 0 {
+    @separator.any_overlap(with_reach(first_rows, a, touch), second_rows, short_push)
   } else {
-    separator.any_overlap(first_rows, with_reach(second_rows, b, touch), short_push)
+    @separator.any_overlap(first_rows, with_reach(second_rows, b, touch), short_push)
   }
 }
 
