@@ -9,6 +9,7 @@ must only panic explicitly
 import ./src/body
 import ./src/classes
 import ./src/contact
+import ./src/detect
 import ./src/fixed
 import ./src/grid
 import ./src/motion
@@ -61,7 +62,7 @@ pub fn contacts(
   claim every kept in result { all.has(kept) }
   claim every kept in result { first.has(kept.first_cell) and second.has(kept.second_cell) }
 
-  trim.trim(contact.find_spots(first, first_pose, second, second_pose), first_pose.origin, limit)
+  trim.trim(detect.find_spots(first, first_pose, second, second_pose), first_pose.origin, limit)
 }
 
 // Returns every contact between two bodies. The list is empty if they don't touch.
@@ -76,7 +77,7 @@ pub fn all_contacts(
     first.has(found.first_cell) and second.has(found.second_cell)
   }
 
-  contact.find_all(first, first_pose, second, second_pose)
+  detect.find_all(first, first_pose, second, second_pose)
 }
 
 // Follows two bodies through a frame, and returns where they have to stop so that neither passes

@@ -7,6 +7,7 @@ import ../voxeltouch
 import ./approach { Goal, first_overlap }
 import ./body { Body }
 import ./contact { Contact }
+import ./detect
 import ./fixed { Vector, one }
 import ./motion { Instant, Motion, Placement, last_moment }
 import ./space { Real }
@@ -149,7 +150,7 @@ fn Sweep.is_opening(self, moment: Instant, speed: F64) -> Bool {
   }
 
   [a, b] = @course.motions
-  touching = contact.find_with_fine_normals(@first, a.pose_at(moment), @second, b.pose_at(moment))
+  touching = detect.find_with_fine_normals(@first, a.pose_at(moment), @second, b.pose_at(moment))
   touching.all(((found, normal)) => {
     found.depth <= light or @closing_along(moment, found.point, normal) < -speed
   })
@@ -161,7 +162,7 @@ inline fn Sweep.stop_short_of(self, goal: Goal, from: Instant) -> Hit? {
 
 // Whether some contact that's deeper than 1/8 is closing or keeping its depth at a moment.
 pub spec fn is_held(first: Body, a: Motion, second: Body, b: Motion, moment: Instant) -> Bool {
-  touching = contact.find_with_fine_normals(first, a.pose_at(moment), second, b.pose_at(moment))
+  touching = detect.find_with_fine_normals(first, a.pose_at(moment), second, b.pose_at(moment))
   any (found, normal) in touching {
     velocity = space.difference(a.velocity(moment, found.point), b.velocity(moment, found.point))
     8 * found.depth > one and space.dot(velocity, normal) >= 0.0

@@ -146,7 +146,7 @@ fn deepest_contacts(a: Moving, b: Moving, moments: [Instant]) -> List<Int> {
   (first, first_motion, second, second_motion) = (a.body(), a.motion(), b.body(), b.motion())
   moments.map(moment => {
     found =
-      contact.find_all(first, first_motion.pose_at(moment), second, second_motion.pose_at(moment))
+      detect.find_all(first, first_motion.pose_at(moment), second, second_motion.pose_at(moment))
     found.map(contact => contact.depth).max() else 0
   })
 }
@@ -415,7 +415,7 @@ test "a deep sideways contact at a chip in the floor holds a straight bounce" {
   x = 157 * one / 16
   landed = [x, 57 * one / 32, 8 * one]
   expect sweep(chipped, still(), crate(), moving([x, 5 * half, 8 * one], landed)) is none
-  touching = contact.find_all(chipped, Pose.new([0; 3]), crate(), Pose.new(landed))
+  touching = detect.find_all(chipped, Pose.new([0; 3]), crate(), Pose.new(landed))
   expect touching.any(c => c.normal[1] == 0 and c.depth == 3 * one / 16)
 
   rise = moving(landed, [x, 9 * one, 8 * one])
@@ -515,7 +515,7 @@ fn random_dented_pair(edit rng: Rng) -> (Moving, Moving) {
 
 // How fast each deep contact opens at the first moment, by the model, in cells a frame.
 fn opening_speeds(a: Moving, b: Moving) -> List<F64> {
-  found = contact.find_all(a.body(), a.at(0).pose(), b.body(), b.at(0).pose())
+  found = detect.find_all(a.body(), a.at(0).pose(), b.body(), b.at(0).pose())
   found.filter(c => c.depth > one / 8).map(c => {
     point = model.to_point(c.point)
     apart = model.add(b.first_velocity(point), a.first_velocity(point), -1.0)

@@ -1,5 +1,5 @@
 import random { Rng }
-import ./fixed { half, times }
+import ./fixed { Vector, half, minus, plus, times }
 import ./model { Placed, do_overlap, overlap, overlap_along, random_placed, to_point }
 import ./pose { Quaternion }
 import ./samples { all_cells, solid }
