@@ -25,8 +25,6 @@ pub type TipSet = u32
 // There are 24.
 pub type Tips = TipSet where it < 1 << 24
 
-pub const all_tips: Tips = 0xff_ffff
-
 // What all of a body's cubes share, on one of the other grid's axes and in a Direction's scale.
 // `center` is that of the first cube, with half of a position's last bit added for rounding.
 // `reach` is how far a cube extends from its center, with room for the tolerance and for rounding.

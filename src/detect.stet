@@ -2,18 +2,14 @@
 
 import ./body { Body }
 import ./contact { Contact, Spot }
-import ./cube { tolerance }
-import ./fixed { one }
-import ./measure { Exit, Gauge }
+import ./measure { Gauge }
+import ./missed_overlap
 import ./pair { Pair }
 import ./pose { Origin, Pose }
 import ./search
 import ./separation { Separator }
 import ./space { Real }
-import ./touch { Touches, are_filled, cell_of }
-
-// Two cells may overlap by up to this many times the depth of the deepest contact.
-const overlap_ratio = 6
+import ./touch { cell_of }
 
 pub fn find_all(first: Body, first_pose: Pose, second: Body, second_pose: Pose) -> List<Contact> {
   spec spots = find_spots(first, first_pose, second, second_pose)
@@ -69,63 +65,12 @@ pub simd fn find_spots(
   pair = Pair.of(first, first_pose, second, second_pose) else return []
   prospects = search.find_prospects(pair)
   if prospects.all.is_empty() { return [] }
-  found = touch.find(pair, prospects)
+  found = touch.find(pair, prospects, :whole)
   if found.touches.is_empty() { return [] }
 
   gauge = Gauge.new(pair)
   exits = gauge.exits_of(found.meetings)
   var spots = gauge.spots_of(found, exits)
-
-  // The touches can miss an overlap's depth. An edge between two inner corners may lie wholly in
-  // the other body, and one that passes through may come out just on the faces that it's measured
-  // from.
-  var deepest: u32 = 0
-  for spot in spots { deepest = max(deepest, spot.depth) }
-  covered = covered_overlap(deepest)
-  if covered < one and may_overlap(gauge, found, exits, covered) {
-    along_edges = touch.find(pair, prospects, every_tip: true)
-    add_overlaps(edit spots, gauge, along_edges, deepest)
-  }
-
+  missed_overlap.add_spots(edit spots, gauge, prospects, found, exits)
   spots
-}
-
-// How far two cells can overlap, if the deepest contact is to be deep enough. It leaves room for
-// rounding, and for surfaces that are only flush.
-inline fn covered_overlap(deepest: u32) -> Int {
-  max(overlap_ratio * Int(deepest) - tolerance, 2 * tolerance)
-}
-
-// Whether a cell whose edge meets a block may overlap it by more than `covered`.
-inline fn may_overlap(gauge: Gauge, found: Touches, exits: [Exit], covered: Int) -> Bool {
-  proved require exits.size == found.meetings.size, covered >= 0
-
-  // Spans overlap by at least as much as what's in them, which spares most of the measuring.
-  for i, meeting in found.meetings {
-    if exits[i].distance > covered - tolerance and gauge.overlap_of(meeting) > covered {
-      return true
-    }
-  }
-
-  found.unlisted_overlap > covered - tolerance
-}
-
-// Adds the touches of each meeting whose overlap the deepest contact doesn't cover. As that contact
-// fades to 0, their depth grows from its own to the whole overlap, so an engine feels no jump.
-simd fn add_overlaps(edit spots: List<Spot>, gauge: Gauge, found: Touches, deepest: u32) {
-  proved require found.are_in(gauge.pair, found.meetings.size)
-  proved require every spot in spots { are_filled(spot.cells, gauge.pair) }
-  claim every spot in spots { are_filled(spot.cells, gauge.pair) }
-
-  exits = gauge.exits_of(found.meetings)
-  for touch in found.touches {
-    invariant every spot in spots { are_filled(spot.cells, gauge.pair) }
-
-    meeting = found.meetings[touch.meeting]
-    overlap = gauge.overlap_of(meeting)
-    if overlap > covered_overlap(deepest) {
-      depth = overlap - (overlap_ratio - 1) * max(Int(deepest) - tolerance, 0)
-      spots.push(gauge.spot_at(touch, meeting, exits[touch.meeting], u32(depth)))
-    }
-  }
 }

@@ -1,5 +1,6 @@
 import random { Rng }
-import ./fixed { Vector, half, minus, plus, times }
+import ./cube { tolerance }
+import ./fixed { Vector, half, minus, one, plus, times }
 import ./model { Placed, do_overlap, overlap, overlap_along, random_placed, to_point }
 import ./pose { Quaternion }
 import ./samples { all_cells, solid }

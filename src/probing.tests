@@ -10,7 +10,7 @@ import ./touch
 
 pub fn touches_of(probe: Body, probe_pose: Pose, target: Body, target_pose: Pose) -> List<Touch> {
   pair = Pair.of(probe, probe_pose, target, target_pose) else return []
-  found = touch.find(pair, search.find_prospects(pair))
+  found = touch.find(pair, search.find_prospects(pair), :whole)
   found.touches.filter(one => found.meetings[one.meeting].target == 1).map(one => {
     meeting = found.meetings[one.meeting]
     ([x, y, z], [i, j, k]) = (meeting.block.low, meeting.block.size)

@@ -86,12 +86,12 @@ spec fn Meeting.holds_all(self, pair: Pair, low: [Int; 3], high: [Int; 3]) -> Bo
   }
 }
 
-// A cell that has a whole edge in a block may have no touch there, and so no meeting. None of those
-// overlaps its block by more than `unlisted_overlap`, but for rounding.
+// A cell is sunken if it has a whole edge in a block. It may have no touch there, and so no
+// meeting. No sunken cell overlaps its block by more than `sunken_overlap`, but for rounding.
 pub data Touches {
   meetings: List<Meeting> = [],
   touches: List<Touch> = [],
-  unlisted_overlap: i32 = 0,
+  sunken_overlap: i32 = 0,
 }
 
 // Whether the meetings' cells are filled, and each touch is held by one of the first `count`.
@@ -103,12 +103,16 @@ pub spec fn Touches.are_in(self, pair: Pair, count: Int) -> Bool {
     }
 }
 
+// How the probe's edges are taken. A whole edge ends only at the body's vertices. If it's cut at
+// cells, both ends of each cell's piece count as vertices.
+pub type Edges = whole | cut_at_cells
+
 // The edges that are waiting to be clipped, with a meeting for each, and whether it begins in the
 // block.
 //
 // A meeting is listed before it's known to have a touch. The first `confirmed` in the list do, and
 // the last of those was moved there from `latest`. `seen` has a bit for each of its points, by a
-// hash. `extra_tips` count as vertices wherever they're on an exposed edge.
+// hash.
 data Queue {
   segments: Segments = Segments {},
   meetings: [Size; batch_size] = [0; batch_size],
@@ -117,7 +121,7 @@ data Queue {
   confirmed: Size = 0,
   latest: Int = -1,
   seen: u64 = 0,
-  extra_tips: Tips,
+  edges: Edges,
 }
 
 type Lane = Int where 0 <= it < batch_size
@@ -149,14 +153,13 @@ spec fn column(points: clip.Points, lane: Lane) -> [Int; 3] {
   [points[0][lane], points[1][lane], points[2][lane]]
 }
 
-// Returns the touches of the corners and edges that the search left. With `every_tip`, each cell's
-// piece of an edge counts as ending in vertices.
-pub simd fn find(pair: Pair, prospects: Prospects, every_tip: Bool = false) -> Touches {
+// Returns the touches of the corners and edges that the search left.
+pub simd fn find(pair: Pair, prospects: Prospects, edges: Edges) -> Touches {
   proved require prospects.are_of(pair)
   claim result.are_in(pair, result.meetings.size)
 
   Prospects { all, of_second } = prospects
-  var found = Touches {}, queue = Queue { extra_tips: if every_tip { cube.all_tips } else { 0 } }
+  var found = Touches {}, queue = Queue { edges }
   found.meetings.reserve_exact(min(4 * all.size + 4, 1024))
   found.touches.reserve_exact(min(10 * all.size + 10, 1024))
   if of_second > 0 { found.add_prospects(edit queue, all[..of_second], 0, pair) }
@@ -222,6 +225,7 @@ inline fn Touches.add_cell(
     proof_only(pair.body(target)),
   )
   exposure = cube.exposure_at(prospect.probe, x & 3, y & 3, z & 3)
+  vertices = if queue.edges is :whole { exposure.vertices } else { exposure.edges }
   first = placed.first
 
   var uncovered = nearby
@@ -238,9 +242,9 @@ inline fn Touches.add_cell(
 
     // An edge that carries on into the next cell has nothing to report where it does.
     (outside, missing) = placed.tips_outside(block)
-    wanted = exposure.edges & ~missing & (outside | exposure.vertices | queue.extra_tips)
+    wanted = exposure.edges & ~missing & (outside | vertices)
     if cube.has_whole_edge(exposure.edges & ~outside) {
-      @unlisted_overlap = max(@unlisted_overlap, placer.axis_overlap(placed, block))
+      @sunken_overlap = max(@sunken_overlap, placer.axis_overlap(placed, block))
     }
 
     if wanted == 0 { continue }
