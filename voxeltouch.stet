@@ -62,7 +62,7 @@ pub fn contacts(
   claim every kept in result { all.has(kept) }
   claim every kept in result { first.has(kept.first_cell) and second.has(kept.second_cell) }
 
-  trim.trim(detect.find_spots(first, first_pose, second, second_pose), first_pose.origin, limit)
+  detect.find_trimmed(first, first_pose, second, second_pose, limit)
 }
 
 // Returns every contact between two bodies. The list is empty if they don't touch.

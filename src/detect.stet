@@ -10,6 +10,25 @@ import ./search
 import ./separation { Separator }
 import ./space { Real }
 import ./touch { cell_of }
+import ./trim { Limit }
+
+// Returns up to `limit` well-spread contacts, with the deepest first.
+pub fn find_trimmed(
+  first: Body,
+  first_pose: Pose,
+  second: Body,
+  second_pose: Pose,
+  limit: Limit,
+) -> List<Contact> {
+  spec all = find_all(first, first_pose, second, second_pose)
+
+  claim find_all(first, first_pose, second, second_pose) returns _
+  claim result.is_empty() == all.is_empty() and result.size <= limit
+  claim every found in all { found.depth <= result[0].depth }
+  claim every kept in result { all.has(kept) }
+
+  trim.trim(find_spots(first, first_pose, second, second_pose), first_pose.origin, limit)
+}
 
 pub fn find_all(first: Body, first_pose: Pose, second: Body, second_pose: Pose) -> List<Contact> {
   spec spots = find_spots(first, first_pose, second, second_pose)
@@ -52,12 +71,7 @@ fn contacts_at(spots: [Spot], origin: Origin) -> List<Contact> {
   spots.map(spot => spot.contact(origin))
 }
 
-pub simd fn find_spots(
-  first: Body,
-  first_pose: Pose,
-  second: Body,
-  second_pose: Pose,
-) -> List<Spot> {
+simd fn find_spots(first: Body, first_pose: Pose, second: Body, second_pose: Pose) -> List<Spot> {
   claim every spot in result {
     first.has(cell_of(spot.cells[0])) and second.has(cell_of(spot.cells[1]))
   }

@@ -3,7 +3,6 @@
 // The cells' overlap says when the bodies have to be stopped by, and the contacts say whether to
 // stop them and just where.
 
-import ../voxeltouch
 import ./approach { Goal, first_overlap }
 import ./body { Body }
 import ./contact { Contact }
@@ -172,7 +171,7 @@ pub spec fn is_held(first: Body, a: Motion, second: Body, b: Motion, moment: Ins
 spec fn Sweep.ends_shallower(self, depth: Int) -> Bool {
   [a, b] = @course.motions
   (first_pose, second_pose) = (a.pose_at(last_moment), b.pose_at(last_moment))
-  every found in voxeltouch.contacts(@first, first_pose, @second, second_pose, @limit) {
+  every found in detect.find_trimmed(@first, first_pose, @second, second_pose, @limit) {
     found.depth < depth
   }
 }
@@ -183,7 +182,7 @@ spec fn Sweep.has_stop(self, hit: Hit) -> Bool {
   (first_pose, second_pose) = (a.pose_at(hit.moment), b.pose_at(hit.moment))
   hit.first == a.at(hit.moment)
     and hit.second == b.at(hit.moment)
-    and hit.contacts == voxeltouch.contacts(@first, first_pose, @second, second_pose, @limit)
+    and hit.contacts == detect.find_trimmed(@first, first_pose, @second, second_pose, @limit)
     and every found in hit.contacts { found.depth <= hit.depth() }
 }
 
@@ -192,7 +191,7 @@ fn Sweep.stop_at(self, moment: Instant) -> Hit {
   claim result.moment == moment and @has_stop(result)
 
   [a, b] = @course.motions
-  contacts = voxeltouch.contacts(@first, a.pose_at(moment), @second, b.pose_at(moment), @limit)
+  contacts = detect.find_trimmed(@first, a.pose_at(moment), @second, b.pose_at(moment), @limit)
   Hit { moment, first: a.at(moment), second: b.at(moment), contacts }
 }
 
