@@ -36,6 +36,10 @@ const suspect = Goal { depth: 0.25, slack: 1.0 / 16.0 }
 // can't be stopped short of it, and their bodies may only be resting.
 const passing = Goal { depth: 0.5 - 1.0 / 512.0, slack: 1.0 / 256.0, excused: 0.5 }
 
+// The trimmed contacts that a pair has at a moment. Unlike a hit's, they may be deep, and there may
+// be none.
+data Trial { moment: Instant, contacts: List<Contact> }
+
 type Sweep { first: read Body, second: read Body, course: Course, limit: Limit }
 
 pub fn find_hit(
@@ -47,37 +51,41 @@ pub fn find_hit(
 ) -> Hit? {
   course = Course.new([first_motion, second_motion], [first.size, second.size])
   sweep = Sweep { first, second, course, limit }
-  start = sweep.stop_at(0)
-  hit = try if start.is_deep() { sweep.from_deep(start) } else { sweep.from_light(start) }
-  if hit.contacts.is_empty() {
+  start = sweep.trial_at(0)
+  stop = try if start.is_deep() { sweep.from_deep(start) } else { sweep.from_light(start) }
+  Trial { moment, contacts } = take stop
+  if contacts.is_empty() {
     panic("bodies have a light contact before they have a deep one")
   }
 
-  hit
+  Hit { moment, first: first_motion.at(moment), second: second_motion.at(moment), contacts }
 }
 
-fn Sweep.from_light(self, take start: Hit) -> Hit? {
-  proved require @has_stop(start), not start.is_deep()
-  claim if result is some(hit) { @has_stop(hit) and not hit.is_deep() }
+fn Sweep.from_light(self, take start: Trial) -> Trial? {
+  proved require @has_trial(start), not start.is_deep()
+  claim if result is some(stop) { @has_trial(stop) and not stop.is_deep() }
 
-  var stop = try @stop_short_of(suspect, 0)
+  var stop = try @trial_short_of(suspect, 0)
 
   // A contact can be much shallower than its cells' overlap. If it's still light when they're about
   // to overlap by half a cell, the bodies are stopped anyway, since nothing may pass through.
-  if not stop.is_deep() { stop = try @stop_short_of(passing, stop.moment) }
+  if not stop.is_deep() { stop = try @trial_short_of(passing, stop.moment) }
   if stop.is_deep() { @back_up(start, stop) } else { stop }
 }
 
 // Only a hit at the first moment may have a deep contact. So that's where a parting pair is
 // stopped, if it meets something before it's out of its dent.
-fn Sweep.from_deep(self, take start: Hit) -> Hit? {
-  proved require @has_stop(start), start.moment == 0
+fn Sweep.from_deep(self, take start: Trial) -> Trial? {
+  proved require @has_trial(start), start.moment == 0
   claim if start.depth() > deepest_dent
       or is_held(@first, @course.motions[0], @second, @course.motions[1], 0) {
-    result is some(hit) and hit.moment == 0
+    result is some(stop) and stop.moment == 0
   }
 
-  claim if result is some(hit) { @has_stop(hit) and (hit.moment == 0 or not hit.is_deep()) }
+  claim if result is some(stop) {
+    @has_trial(stop) and (stop.moment == 0 or not stop.is_deep())
+  }
+
   claim if result is none { @ends_shallower(start.depth()) }
 
   if start.depth() > deepest_dent or not @is_opening(0, parting_speed) { return start }
@@ -88,26 +96,26 @@ fn Sweep.from_deep(self, take start: Hit) -> Hit? {
 }
 
 // Where a parting pair has to be stopped by, if anywhere.
-fn Sweep.stop_after_parting(self, start: Hit) -> Hit? {
-  claim if result is some(stop) { @has_stop(stop) } else { @ends_shallower(start.depth()) }
+fn Sweep.stop_after_parting(self, start: Trial) -> Trial? {
+  claim if result is some(stop) { @has_trial(stop) } else { @ends_shallower(start.depth()) }
 
   // A body that skims meets ever new cells at the dent's depth, so the search looks deeper than
   // that.
   depth = max(suspect.depth, F64(start.depth()) / F64(one) + suspect.slack)
-  if @stop_short_of(Goal { ..suspect, depth }, 0) is some(stop) {
+  if @trial_short_of(Goal { ..suspect, depth }, 0) is some(stop) {
     if not @is_opening(stop.moment, 0.0) { return stop }
-    if @stop_short_of(passing, stop.moment) is some(last) { return last }
+    if @trial_short_of(passing, stop.moment) is some(last) { return last }
   }
 
   // Otherwise a body could sink a little further in each frame.
-  end = @stop_at(last_moment)
+  end = @trial_at(last_moment)
   if end.depth() < start.depth() { none } else { end }
 }
 
 // Finds a moment before a deep stop at which a parting pair is out of its dent, and only lightly
 // touches anything. It aims for the first, since the pair may graze other things after that.
-fn Sweep.find_way_out(self, take start: Hit, deep: Hit) -> Hit? {
-  claim if result is some(stop) { @has_stop(stop) and not stop.is_deep() }
+fn Sweep.find_way_out(self, take start: Trial, deep: Trial) -> Trial? {
+  claim if result is some(stop) { @has_trial(stop) and not stop.is_deep() }
 
   var early = start, late = deep.moment
   while late - early.moment > 1 {
@@ -120,7 +128,7 @@ fn Sweep.find_way_out(self, take start: Hit, deep: Hit) -> Hit? {
     // It aims a hair past the limit, so that rounding can't leave the pair just inside.
     excess = F64(early.depth()) - 0.99 * F64(light)
     guess = (F64(early.moment) - excess / @closing_speed(early)).to_int(early.moment + 1, late - 1)
-    stop = @stop_at(guess else (early.moment + late) / 2)
+    stop = @trial_at(guess else (early.moment + late) / 2)
     if not stop.is_deep() { return stop }
     if @is_opening(stop.moment, 0.0) { early = stop } else { late = stop.moment }
   }
@@ -130,11 +138,11 @@ fn Sweep.find_way_out(self, take start: Hit, deep: Hit) -> Hit? {
 
 // That search can take something that's grazed later for the dent, and pass over the time between
 // them. This one misses no long spell before a deep stop in which all contacts are light.
-fn Sweep.find_clear_spell(self, deep: Hit) -> Hit? {
-  claim if result is some(stop) { @has_stop(stop) and not stop.is_deep() }
+fn Sweep.find_clear_spell(self, deep: Trial) -> Trial? {
+  claim if result is some(stop) { @has_trial(stop) and not stop.is_deep() }
 
   for moment in clear_spell..deep.moment by clear_spell {
-    stop = @stop_at(moment)
+    stop = @trial_at(moment)
     if not stop.is_deep() { return stop }
   }
 
@@ -155,8 +163,8 @@ fn Sweep.is_opening(self, moment: Instant, speed: F64) -> Bool {
   })
 }
 
-inline fn Sweep.stop_short_of(self, goal: Goal, from: Instant) -> Hit? {
-  @stop_at(try first_overlap(@first, @second, @course, goal, from))
+inline fn Sweep.trial_short_of(self, goal: Goal, from: Instant) -> Trial? {
+  @trial_at(try first_overlap(@first, @second, @course, goal, from))
 }
 
 // Whether some contact that's deeper than 1/8 is closing or keeping its depth at a moment.
@@ -176,49 +184,46 @@ spec fn Sweep.ends_shallower(self, depth: Int) -> Bool {
   }
 }
 
-// Whether a hit has the placements and the contacts of its moment, with the deepest first.
-spec fn Sweep.has_stop(self, hit: Hit) -> Bool {
+// Whether a trial has the contacts of its moment, with the deepest first.
+spec fn Sweep.has_trial(self, trial: Trial) -> Bool {
   [a, b] = @course.motions
-  (first_pose, second_pose) = (a.pose_at(hit.moment), b.pose_at(hit.moment))
-  hit.first == a.at(hit.moment)
-    and hit.second == b.at(hit.moment)
-    and hit.contacts == detect.find_trimmed(@first, first_pose, @second, second_pose, @limit)
-    and every found in hit.contacts { found.depth <= hit.depth() }
+  (first_pose, second_pose) = (a.pose_at(trial.moment), b.pose_at(trial.moment))
+  trial.contacts == detect.find_trimmed(@first, first_pose, @second, second_pose, @limit)
+    and every found in trial.contacts { found.depth <= trial.depth() }
 }
 
-// The hit that there would be at a moment. It may have no contacts.
-fn Sweep.stop_at(self, moment: Instant) -> Hit {
-  claim result.moment == moment and @has_stop(result)
+fn Sweep.trial_at(self, moment: Instant) -> Trial {
+  claim result.moment == moment and @has_trial(result)
 
   [a, b] = @course.motions
   contacts = detect.find_trimmed(@first, a.pose_at(moment), @second, b.pose_at(moment), @limit)
-  Hit { moment, first: a.at(moment), second: b.at(moment), contacts }
+  Trial { moment, contacts }
 }
 
 // It's 0 if there are no contacts.
-inline fn Hit.depth(self) -> Int {
+inline fn Trial.depth(self) -> Int {
   if @contacts.is_empty() { 0 } else { @contacts[0].depth }
 }
 
-inline fn Hit.is_deep(self) -> Bool { @depth() > light }
+inline fn Trial.is_deep(self) -> Bool { @depth() > light }
 
 // Finds a moment between a shallow stop and a deep one, at which the obstacle is lightly touched.
 // It aims for halfway from the shallow stop's depth to the limit. That makes the obstacle's contact
 // deeper than any that the bodies slide on, and leaves room to slide along the obstacle too.
-fn Sweep.back_up(self, take shallow: Hit, take deep: Hit) -> Hit {
-  proved require @has_stop(shallow), not shallow.is_deep()
-  claim @has_stop(result) and not result.is_deep()
+fn Sweep.back_up(self, take shallow: Trial, take deep: Trial) -> Trial {
+  proved require @has_trial(shallow), not shallow.is_deep()
+  claim @has_trial(result) and not result.is_deep()
 
   var early = shallow, late = deep
   while late.moment - early.moment > 1 {
     // If no guess is taken, the two meet, and the early one is the answer.
-    invariant @has_stop(early) and not early.is_deep()
+    invariant @has_trial(early) and not early.is_deep()
     decreases late.moment - early.moment
 
     excess = F64(late.depth()) - (F64(early.depth()) + F64(light)) / 2.0
     guess =
       (F64(late.moment) - excess / @closing_speed(late)).to_int(early.moment + 1, late.moment - 1)
-    stop = @stop_at(guess else (early.moment + late.moment) / 2)
+    stop = @trial_at(guess else (early.moment + late.moment) / 2)
     if stop.is_deep() {
       late = stop
     } else if @leads_to(stop, late) {
@@ -233,14 +238,14 @@ fn Sweep.back_up(self, take shallow: Hit, take deep: Hit) -> Hit {
 
 // Whether a stop's deepest contact is closing about fast enough to be as deep as a later stop's. A
 // surface that's only slid on is too slow, and one that's grazed long before is too fast.
-fn Sweep.leads_to(self, stop: Hit, later: Hit) -> Bool {
+fn Sweep.leads_to(self, stop: Trial, later: Trial) -> Bool {
   gain = @closing_speed(stop) * F64(later.moment - stop.moment)
   needed = F64(later.depth()) - F64(stop.depth())
   not stop.contacts.is_empty() and needed / 3.0 < gain < needed * 3.0
 }
 
 // How much deeper a stop's deepest contact gets in one moment, if it has one.
-fn Sweep.closing_speed(self, stop: Hit) -> F64 {
+fn Sweep.closing_speed(self, stop: Trial) -> F64 {
   Contact { point, normal, .. } = stop.contacts.first() else return 0.0
   @closing_along(stop.moment, point, space.in_cells(normal)) * F64(one) / F64(last_moment)
 }
