@@ -1,4 +1,6 @@
 // Chooses a few contacts that hold a body as well as all of them would.
+//
+// The deepest is kept first. The others are its rivals, and `Batch.score` says which comes next.
 
 import ./contact { Contact, Reach, Spot, Unit }
 import ./cube { tolerance }
@@ -17,29 +19,51 @@ const spacing = half
 // body from tipping. Any more go in the widest gaps.
 const outline_size = 4
 
-// Eight contacts that may yet be kept, one in each lane. `gaps` are their distances to the nearest
-// that has been. `floors` are the least scores that they can have, and `ceilings` are all ones
-// until they're redundant. `numbers` are their positions in the whole list. `pressed` is all ones
-// for those that have some depth, and `grazing` for the others that point another way than the
-// deepest.
+type Lane = Int where 0 <= it < 8
+
+// A Bool that's as wide as a lane's other numbers. Plain ones make trimming slower.
+type Flag = u32
+
+const no: Flag = 0
+const yes: Flag = 1
+
+// Eight rivals, one in each lane.
 data Batch {
+  // Their positions in the whole list.
+  numbers: [Int; 8] = [0; 8],
   points: [[Reach; 8]; 3] = [[0; 8]; 3],
   normals: [[Unit; 8]; 3] = [[0; 8]; 3],
+  depths: [u32; 8] = [0; 8],
+
+  // A rival is pressed if it has some depth. It only grazes if it has none, and its normal isn't
+  // like the deepest contact's.
+  is_pressed: [Flag; 8] = [no; 8],
+  only_grazes: [Flag; 8] = [no; 8],
+
+  // These change as contacts are kept. A gap is the distance to the nearest of those. A rival
+  // pushes in a new direction until one has a normal like its own, and is out of the running once
+  // such a one is within `spacing` of it. A lane with no rival is never in the running.
   gaps: [u32; 8] = [0; 8],
-  floors: [u64; 8] = [0; 8],
-  ceilings: [u64; 8] = [0; 8],
-  numbers: [Int; 8] = [0; 8],
-  pressed: [u64; 8] = [0; 8],
-  grazing: [u64; 8] = [0; 8],
+  is_new_direction: [Flag; 8] = [no; 8],
+  is_running: [Flag; 8] = [no; 8],
 }
 
-// A contact that pushes in a new direction scores this plus its depth, which is more than any
-// spread.
-const new_direction: u64 = 1 << 63
+// It's more than any spread.
+const new_direction_bonus: u64 = 1 << 63
 
-// Returns the deepest contact first. After it come the deepest that push in other directions, and
-// then those that are spread furthest. But one that only grazes in another direction holds nothing
-// up, so it waits until no deeper one is left. The contacts have to be those of one pair of bodies.
+// The rival with the highest score is kept next, and one that scores 0 can't be. Those that push in
+// a new direction come first, by depth, and then the others, by spread. But one that only grazes
+// holds nothing up, so it waits until none that's pressed is left.
+inline fn Batch.score(self, lane: Lane, spread: u64, is_any_pressed: Flag) -> u64 {
+  proved require spread < u64.max_value()
+
+  must_wait = (@only_grazes[lane] & is_any_pressed) != no
+  if @is_running[lane] == no or must_wait { return 0 }
+  if @is_new_direction[lane] != no { new_direction_bonus + @depths[lane] } else { spread + 1 }
+}
+
+// Returns up to `limit` contacts, with the deepest first. The spots have to be those of one pair of
+// bodies.
 pub simd fn trim(spots: [Spot], origin: Origin, limit: Limit) -> List<Contact> {
   claim result.is_empty() == spots.is_empty() and result.size <= limit
   claim every spot in spots { spot.depth <= result[0].depth }
@@ -84,16 +108,13 @@ inline fn rivals_of(kept: Spot, spots: [Spot]) -> List<Batch> {
       (batch.points[axis][lane], batch.normals[axis][lane]) = (spot.point[axis], spot.normal[axis])
     }
 
-    batch.gaps[lane] = u32(gap)
-    batch.floors[lane] = new_direction + spot.depth
-    batch.ceilings[lane] = u64.max_value()
     batch.numbers[lane] = number
-    if is_pressed(spot) {
-      batch.pressed[lane] = u64.max_value()
-    } else if not is_alike {
-      batch.grazing[lane] = u64.max_value()
-    }
-
+    batch.depths[lane] = spot.depth
+    batch.is_pressed[lane] = if is_pressed(spot) { yes } else { no }
+    batch.only_grazes[lane] = if is_pressed(spot) or is_alike { no } else { yes }
+    batch.gaps[lane] = u32(gap)
+    batch.is_new_direction[lane] = yes
+    batch.is_running[lane] = yes
     count += 1
   }
 
@@ -125,32 +146,19 @@ simd fn choose_next(
   claim are_numbered(batches, spot_count)
   claim if result is some(next) { 0 <= next < spot_count }
 
-  var waiting: u64 = 0
+  var is_any_pressed = no
   for edit batch in batches {
     batch.update(latest)
-    for k in 0..8 { waiting |= batch.pressed[k] & batch.ceilings[k] }
+    for k in 0..8 { is_any_pressed |= batch.is_pressed[k] & batch.is_running[k] }
   }
 
-  // The gap decides among points in a line, and alone once the outline is complete.
-  gap_weight: u32 = if kept_count < outline_size { one / 8 } else { 1 }
   var best_scores = [u64(0); 8], best_numbers = [0; 8]
   for batch in batches {
     invariant every number in best_numbers { 0 <= number < spot_count }
 
-    var spreads = [u64(0); 8]
-    if kept_count == 2 {
-      for k in 0..8 { spreads[k] = area(batch.point(k), outline[0], outline[1]) }
-    } else if kept_count == 3 {
-      for k in 0..8 {
-        spreads[k] = area(batch.point(k), outline[0], outline[1])
-          + area(batch.point(k), outline[0], outline[2])
-          + area(batch.point(k), outline[1], outline[2])
-      }
-    }
-
+    spreads = batch.spreads(outline, kept_count)
     for k in 0..8 {
-      ceiling = batch.ceilings[k] & ~(batch.grazing[k] & waiting)
-      score = max(spreads[k] + u64(batch.gaps[k]) * u64(gap_weight) + 1, batch.floors[k]) & ceiling
+      score = batch.score(k, spreads[k], is_any_pressed)
       best_numbers[k] = if score > best_scores[k] { batch.numbers[k] } else { best_numbers[k] }
       best_scores[k] = max(best_scores[k], score)
     }
@@ -170,12 +178,34 @@ inline fn Batch.update(edit self, kept: Spot) {
     (distance, is_alike) =
       compare(@point(k), [@normals[0][k], @normals[1][k], @normals[2][k]], kept)
     @gaps[k] = min(@gaps[k], u32(distance))
-    @floors[k] = if is_alike { 0 } else { @floors[k] }
-    @ceilings[k] = if is_alike & (distance < spacing) { 0 } else { @ceilings[k] }
+    @is_new_direction[k] = if is_alike { no } else { @is_new_direction[k] }
+    @is_running[k] = if is_alike & (distance < spacing) { no } else { @is_running[k] }
   }
 }
 
-inline fn Batch.point(self, lane: Int) -> [Reach; 3] {
+// How much each rival would spread the kept contacts. That's the area of the triangles that it
+// makes with them. Its gap decides among points in a line, and alone once the outline is complete.
+inline fn Batch.spreads(self, outline: [[Reach; 3]; outline_size], kept_count: Int) -> [u64; 8] {
+  claim every spread in result { spread < u64.max_value() }
+
+  var areas = [u64(0); 8]
+  if kept_count == 2 {
+    for k in 0..8 { areas[k] = area(@point(k), outline[0], outline[1]) }
+  } else if kept_count == 3 {
+    for k in 0..8 {
+      areas[k] = area(@point(k), outline[0], outline[1])
+        + area(@point(k), outline[0], outline[2])
+        + area(@point(k), outline[1], outline[2])
+    }
+  }
+
+  gap_weight: u32 = if kept_count < outline_size { one / 8 } else { 1 }
+  var spreads = [u64(0); 8]
+  for k in 0..8 { spreads[k] = areas[k] + u64(@gaps[k]) * u64(gap_weight) }
+  spreads
+}
+
+inline fn Batch.point(self, lane: Lane) -> [Reach; 3] {
   [@points[0][lane], @points[1][lane], @points[2][lane]]
 }
 
