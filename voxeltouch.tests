@@ -3,14 +3,14 @@ import ./src/model { Placed, random_moving, random_placed }
 import ./src/plain/plain_contact
 import ./src/plain/plain_pose
 import ./src/plain/plain_trim
-import ./src/samples { solid }
+import ./src/samples { crate, solid, up }
 
 test "a box on a floor rests on its four lower vertices, at any heading" (turn: i16) {
   pose = Pose.new([16 * one, 2 * one - 500, 16 * one], Quaternion { w: 300, y: turn })
   found = contacts(solid([32, 2, 32]), Pose.new([0; 3]), solid([9, 5, 3]), pose)
   vertices = [[0, 0, 0], [9 * one, 0, 0], [0, 0, 3 * one], [9 * one, 0, 3 * one]]
   expect Set.of(found.map(c => c.point)) == Set.of(vertices.map(vertex => pose.to_world(vertex)))
-  expect found.all(c => c.depth == 500 and c.normal == [0, one, 0])
+  expect found.all(c => c.depth == 500 and c.normal == up)
 }
 
 test "a stack of equal boxes rests on four vertices, however it's turned" (x: i16, y: i16, z: i16) {
@@ -49,16 +49,16 @@ test "a rod that has broken in two is still one body, and a repeated edit does n
   found = contacts(solid([20, 2, 20]), Pose.new([0; 3]), rod, Pose.new([2 * one, y, 2 * one]))
   expect found.map(c => c.point).sorted()
     == [(2, 2), (2, 3), (11, 2), (11, 3)].map(((x, z)) => [x * one, y, z * one])
-  expect found.all(c => c.depth == one / 16 and c.normal == [0, one, 0])
+  expect found.all(c => c.depth == one / 16 and c.normal == up)
 }
 
 test "a crate's corner that's in one cell of another names that cell" {
-  (crate, here) = (solid([4; 3]), Pose.new([0; 3]))
+  here = Pose.new([0; 3])
   rotation = Quaternion { w: 4, x: -2, y: 1, z: -4 }
   tilted = Pose.new([2 * one, 13 * one / 2, 11 * one / 4], rotation, [2 * one; 3])
-  expect contacts(crate, here, crate, tilted).map(c => (c.first_cell, c.second_cell))
+  expect contacts(crate(), here, crate(), tilted).map(c => (c.first_cell, c.second_cell))
     == [([2, 3, 0], [3, 3, 0])]
-  expect contacts(crate, tilted, crate, here).map(c => (c.second_cell, c.first_cell))
+  expect contacts(crate(), tilted, crate(), here).map(c => (c.second_cell, c.first_cell))
     == [([2, 3, 0], [3, 3, 0])]
 }
 

@@ -1,17 +1,12 @@
 import random { Rng }
 import ./body { Body, Cell }
-import ./samples { random_cell, random_cells, random_size }
+import ./samples { random_cell, random_cells, random_size, region_of }
 
 fn around(cells: [Cell]) -> Region? {
   first = try cells.first()
   var region = region_of(first)
   for cell in cells { region = joined(region, region_of(cell)) }
   region
-}
-
-fn region_of(cell: Cell) -> Region {
-  corner: [Bound; 3] = [i32(cell[0]), i32(cell[1]), i32(cell[2])]
-  Region { first: corner, last: corner }
 }
 
 fn is_in(region: Region, cell: Cell) -> Bool {

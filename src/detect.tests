@@ -1,11 +1,10 @@
 import random { Rng }
 import ./cube { tolerance }
 import ./fixed { Vector, half, minus, one, plus, times }
-import ./model { Placed, do_overlap, overlap, overlap_along, random_placed, to_point }
+import ./model { Placed, do_overlap, overlap, overlap_along, placed_box, random_placed, to_point }
 import ./pose { Quaternion }
-import ./samples { all_cells, solid }
+import ./samples { all_cells, crate, solid, up }
 
-const up = [0, one, 0]
 const tenth = one / 10
 
 // An eighth of a turn has these two parts.
@@ -46,7 +45,7 @@ fn press_together(edit rng: Rng, a: Placed, b: Placed, distance: Int) -> Placed?
 test "a box that has sunk into a floor is pushed straight up at its lower vertices" {
   depth = each(tenth, one, 5 * half)
   pose = Pose.new([8 * one + 9, 8 * one - depth, 7 * one])
-  contacts = find_all(solid([20, 8, 20]), Pose.new([0; 3]), solid([4, 4, 4]), pose)
+  contacts = find_all(solid([20, 8, 20]), Pose.new([0; 3]), crate(), pose)
   expect contacts.size == 4
   expect contacts.all(c => c.normal == up and c.depth == depth and c.point[1] == 8 * one - depth)
 }
@@ -155,7 +154,7 @@ test "a box that's deep in a floor keeps its depth while it grazes a wall" {
   depth = each(tenth, half, one, 3 * half, 5 * half)
   room = Body.filled_by([20, 20, 20], ([x, y, _]) => x < 6 or y < 8)
   pose = Pose.new([6 * one - 100, 8 * one - depth, 7 * one])
-  contacts = find_all(room, Pose.new([0; 3]), solid([4, 4, 4]), pose)
+  contacts = find_all(room, Pose.new([0; 3]), crate(), pose)
   expect (deepest(contacts).normal, deepest(contacts).depth) == (up, depth)
   expect contacts.any(c => c.normal == [one, 0, 0] and c.depth == 100)
 }
@@ -165,7 +164,7 @@ test "a box that's pressed into the corner of a room is pushed back into the roo
   depth = tenths * one / 10
   room = Body.filled_by([30, 30, 30], ([x, y, _]) => x < wall or y < 14)
   pose = Pose.new([wall * one - depth, 14 * one - depth, 13 * one])
-  contacts = find_all(room, Pose.new([0; 3]), solid([4, 4, 4]), pose)
+  contacts = find_all(room, Pose.new([0; 3]), crate(), pose)
   expect Set.of(contacts.map(c => (c.normal, c.depth)))
     == Set.of([([one, 0, 0], depth), (up, depth)])
 }
@@ -183,19 +182,10 @@ test "a box in a corner is pushed straight out of each wall, however thin they a
   }
 }
 
-// Its lowest vertex is at the given height.
-fn standing_box(size: [Int; 3], rotation: Quaternion, x: Int, height: Int, z: Int) -> Placed {
-  box = Placed { size, cells: all_cells(size), position: [0; 3], rotation }
-  vertices =
-    all_cells([2; 3]).map(([i, j, k]) => times([i * size[0], j * size[1], k * size[2]], one))
-  pose = box.pose()
-  lowest = vertices.map(vertex => pose.to_world(vertex)[1]).min() else panic("a box has vertices")
-  Placed { ..box, position: [x, height - lowest, z] }
-}
-
 test "a tilted box that has sunk into a floor keeps its depth while it grazes a lone cell" {
   rotation = Quaternion { w: 7, x: -3, y: -5, z: -9 }
-  box = standing_box([4, 4, 4], rotation, 5 * one + 9 * tenth, one - 3 * tenth, 5 * one + 3 * tenth)
+  box = placed_box([4; 3], [5 * one + 9 * tenth, 0, 5 * one + 3 * tenth], rotation)
+    .stood_at(one - 3 * tenth)
   room = Body.filled_by([12, 8, 12], cell => cell[1] == 0 or cell == [7, 2, 2])
   contacts = find_all(room, Pose.new([0; 3]), box.body(), box.pose())
   expect contacts.any(contact => contact.first_cell == [7, 2, 2])
@@ -210,7 +200,7 @@ test "a box that has sunk into a floor keeps its depth, whatever else it grazes"
     (size, depth) = (plus(samples.random_size(edit rng, 4), [1; 3]), rng.between(tenth, half))
     parts = List.filled_by(3, _ => i32(rng.between(-1000, 1000)))
     rotation = Quaternion { w: 500, x: parts[0], y: parts[1], z: parts[2] }
-    box = standing_box(size, rotation, rng.below(one), -depth, rng.below(one))
+    box = placed_box(size, [rng.below(one), 0, rng.below(one)], rotation).stood_at(-depth)
     grid = Placed {
       size: [10, 6, 10],
       cells: [],

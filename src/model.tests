@@ -39,6 +39,30 @@ pub fn Placed.cuboid(self, low: Cell, size: [Int; 3]) -> Cuboid {
 
 pub fn Placed.cubes(self) -> List<Cuboid> { @cells.map(cell => @cuboid(cell, [1, 1, 1])) }
 
+// A body that fills its grid.
+pub fn placed_box(size: [Int; 3], position: [Int; 3], rotation: Quaternion) -> Placed {
+  Placed { size, cells: all_cells(size), position, rotation }
+}
+
+// Moves a body up or down, until its lowest vertex is at a height. It goes by the package's pose,
+// so that the height is exact after that's rounded.
+pub fn Placed.stood_at(self, height: Int) -> Placed {
+  (pose, corners) = (@pose(), all_cells([2; 3]))
+  vertices = @cells.flat_map(cell => corners.map(corner => fixed.plus(cell, corner)))
+  heights = vertices.map(vertex => pose.to_world(fixed.times(vertex, 65_536))[1])
+  lowest = heights.min() else panic("a body needs a cell to stand on")
+  Placed { ..self, position: fixed.plus(@position, [0, height - lowest, 0]) }
+}
+
+// The same body in the same place, with this many more empty cells on both sides of its grid.
+fn Placed.padded(self, margin: [Int; 3]) -> Placed {
+  Placed {
+    ..self,
+    size: fixed.plus(@size, fixed.times(margin, 2)),
+    cells: @cells.map(cell => fixed.plus(cell, margin)),
+  }
+}
+
 // How far a point is outside a box, on its worst axis.
 pub fn Cuboid.distance(self, point: Point) -> F64 {
   offset = add(point, @center, -1.0)
@@ -145,26 +169,42 @@ pub fn random_placed(edit rng: Rng, longest: Int) -> Placed {
   }
 }
 
-// Two crossed plates in one grid, with slots along z that fit exactly and whose ends just meet.
+// Two plates that cross at the origin, with slots along z that fit exactly and whose ends just
+// meet. The level one is `height` thick and the upright one `width`, and each sticks out by `arm`.
+pub fn slotted(width: Int, height: Int, arm: Int, rotation: Quaternion) -> (Placed, Placed) {
+  var level = placed_box([width + 2 * arm, height, 2 * arm], [0; 3], rotation)
+  var upright = placed_box([width, height + 2 * arm, 2 * arm], [0; 3], rotation)
+  level.cells.retain(([x, _, z]) => z >= arm or not arm <= x < arm + width)
+  upright.cells.retain(([_, y, z]) => z < arm or not arm <= y < arm + height)
+  (level, upright)
+}
+
+// Their grids are the same, so that no rounding comes between them however they're turned.
 pub fn random_slotted(edit rng: Rng) -> (Placed, Placed) {
   [width, height, arm] = random_size(edit rng, 4)
-  size = [width + 2 * arm, height + 2 * arm, 2 * arm]
-  var level = List<Cell>(), upright = List<Cell>()
-  for [x, y, z] in all_cells(size) {
-    (is_level, is_upright) = (arm <= y < arm + height, arm <= x < arm + width)
-    if is_level and (z >= arm or not is_upright) {
-      level.push([x, y, z])
-    } else if is_upright {
-      upright.push([x, y, z])
-    }
-  }
-
-  first = Placed { size, cells: level, position: [0; 3], rotation: random_rotation(edit rng) }
-  (first, Placed { ..first, cells: upright })
+  (level, upright) = slotted(width, height, arm, random_rotation(edit rng))
+  (level.padded([0, arm, 0]), upright.padded([arm, 0, 0]))
 }
 
 // A body in motion about the middle of its grid.
 pub data Moving { size: [Int; 3], cells: List<Cell>, start: Placement, end: Placement }
+
+// The body goes from where it is to a placement.
+pub fn Placed.moving_to(self, end: Placement) -> Moving {
+  Moving {
+    size: @size,
+    cells: @cells,
+    start: Placement { position: @position, rotation: @rotation },
+    end,
+  }
+}
+
+// It goes by a step, without turning.
+pub fn Placed.moving_by(self, step: [Int; 3]) -> Moving {
+  @moving_to(Placement { position: fixed.plus(@position, step), rotation: @rotation })
+}
+
+pub fn Placed.still(self) -> Moving { @moving_by([0; 3]) }
 
 pub fn Moving.body(self) -> Body { Body.new(@size, @cells) }
 pub fn Moving.motion(self) -> Motion { Motion.new(@start, @end, fixed.times(@size, 32_768)) }

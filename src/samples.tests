@@ -1,7 +1,11 @@
-// Random shapes for the tests.
+// Shapes and directions that several tests share.
 
 import random { Rng }
 import ./body { Body, Cell }
+import ./fixed { one }
+import ./region { Bound, Region }
+
+pub const up = [0, one, 0]
 
 pub fn all_cells(size: [Int; 3]) -> List<Cell> {
   List.filled_by(size[0] * size[1] * size[2], i => {
@@ -43,3 +47,10 @@ fn is_in_ball(size: [Int; 3], cell: Cell) -> Bool {
 }
 
 pub fn solid(size: [Int; 3]) -> Body { Body.filled_by(size, _ => true) }
+pub fn crate() -> Body { solid([4; 3]) }
+
+// The region that has just one cell.
+pub fn region_of(cell: Cell) -> Region {
+  corner: [Bound; 3] = [i32(cell[0]), i32(cell[1]), i32(cell[2])]
+  Region { first: corner, last: corner }
+}

@@ -1,12 +1,7 @@
 import random { Rng }
 import ./body { Cell }
 import ./model { Moving, random_moving }
-import ./samples { random_cell }
-
-fn region_of(cell: Cell) -> Region {
-  corner: [region.Bound; 3] = [i32(cell[0]), i32(cell[1]), i32(cell[2])]
-  Region { first: corner, last: corner }
-}
+import ./samples { random_cell, region_of }
 
 fn course_of(a: Moving, b: Moving) -> Course {
   Course.new([a.motion(), b.motion()], [a.size, b.size])

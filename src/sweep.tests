@@ -1,12 +1,13 @@
 import random { Rng }
 import ./fixed { Vector, half, minus, plus, times }
-import ./model { Moving, deepest_overlap, moments_until, random_moving, random_rotation }
+import ./model {
+  Moving, Placed, deepest_overlap, moments_until, placed_box, random_moving, random_rotation,
+}
 import ./motion { last_moment }
 import ./pose { Pose, Quaternion }
-import ./samples { all_cells, solid }
+import ./samples { crate, solid, up }
 
 const backward = [-one, 0, 0]
-const up = [0, one, 0]
 
 fn cells(x: Int, y: Int, z: Int) -> Vector { times([x, y, z], one) }
 
@@ -31,7 +32,6 @@ fn normals(hit: Hit) -> Set<Vector> { Set.of(hit.contacts.map(contact => contact
 
 fn wall() -> Body { solid([1, 20, 20]) }
 fn chip() -> Body { solid([2; 3]) }
-fn crate() -> Body { solid([4; 3]) }
 
 fn room() -> Body {
   Body.filled_by([60, 10, 20], ([x, y, _]) => y < 2 or x == 40)
@@ -579,15 +579,9 @@ test "skimming is told from sliding on a turned floor, even at top speed" (seed:
 test "any body bounces straight off a flat floor, whichever way up it has landed" (seed: u32) {
   var rng = random.new(seed)
   (piece, depth) = (model.random_placed(edit rng, 9), random_dent(edit rng))
-  lowest = piece.cubes().map(cube => cube.center[1] - cube.axes.sum(axis => axis[1].abs()) / 2.0)
-  bottom = (lowest.min_by(y => y) else return) * F64(one)
-  from = plus(piece.position, [0, -depth - bottom.to_int_clamped(-99 * one, 99 * one), 0])
-  to = plus(from, [0, [one / 64, quarter, one, 4096 * one][rng.below(4)], 0])
-  (start, end) = (
-    Placement { position: from, rotation: piece.rotation },
-    Placement { position: to, rotation: piece.rotation },
-  )
-  bounce = Moving { size: piece.size, cells: piece.cells, start, end }
+  if piece.cells.is_empty() { return }
+  bounce =
+    piece.stood_at(-depth).moving_by([0, [one / 64, quarter, one, 4096 * one][rng.below(4)], 0])
   thickness = rng.between(1, 3)
   (ground, place) = (solid([30, thickness, 30]), still(cells(-15, -thickness, -15)))
   expect sweep(ground, place, bounce.body(), bounce.motion()) is none
@@ -643,19 +637,15 @@ fn gets_clear(a: Moving, b: Moving) -> Bool {
 test "a tumbling box that's clear of a floor for a sixteenth of the frame isn't held" (seed: u32) {
   set_time_limit(120s)
   var rng = random.new(seed)
-  (size, below) = (samples.random_size(edit rng, 9), Placement { position: cells(0, -1, 0) })
-  ground = Moving { size: [20, 2, 20], cells: all_cells([20, 2, 20]), start: below, end: below }
+  size = samples.random_size(edit rng, 9)
+  ground = placed_box([20, 2, 20], cells(0, -1, 0), Quaternion {}).still()
   for _ in 0..10 {
-    rotation = random_rotation(edit rng)
-    axes = Pose.new([0; 3], rotation).axes
-    height = fixed.round_fine([0, 1, 2].sum(k => size[k] * half * axes[k][1].abs()))
-    start = Placement { position: [0, height - random_dent(edit rng), 0], rotation }
-    end = Placement {
-      position: [0, height + rng.between(-2 * one, one), 0],
+    resting = placed_box(size, [0; 3], random_rotation(edit rng)).stood_at(0)
+    box = resting.stood_at(-random_dent(edit rng)).moving_to(Placement {
+      position: plus(resting.position, [0, rng.between(-2 * one, one), 0]),
       rotation: random_rotation(edit rng),
-    }
+    })
 
-    box = Moving { size, cells: all_cells(size), start, end }
     if opening_speeds(ground, box).all(speed => speed >= 1.0 / 64.0) and gets_clear(ground, box) {
       expect sweep_of(ground, box)?.moment != 0
     }
@@ -664,52 +654,51 @@ test "a tumbling box that's clear of a floor for a sixteenth of the frame isn't 
 
 // The rest are about overlaps whose touches show no depth.
 
-// Two plates with slots that fit exactly. The second is at some z, in a room that's turned by
-// `tilt`, and the slots' ends meet at 0.
-data Slotted { first: Body, second: Body, middle: Int, tilt: Quaternion }
-
-fn Slotted.new(arm: Int, tilt: Quaternion = Quaternion {}) -> Slotted {
-  Slotted {
-    first: Body.filled_by([2 * arm + 1, 1, 2 * arm], ([x, _, z]) => x != arm or z >= arm),
-    second: Body.filled_by([1, 2 * arm + 1, 2 * arm], ([_, y, z]) => y != arm or z < arm),
-    middle: arm * one,
-    tilt,
-  }
+// Two slotted plates that are one cell thick. The second slides along its slot from one depth to
+// another, and the slots' ends meet at 0.
+fn sliding_plates(
+  arm: Int,
+  from: Int,
+  to: Int,
+  tilt: Quaternion = Quaternion {},
+) -> (Moving, Moving) {
+  ((level, upright), turn) = (model.slotted(1, 1, arm, tilt), Pose.new([0; 3], tilt))
+  start = Placed { ..upright, position: turn.to_world([0, 0, from]) }
+  (
+    level.still(),
+    start.moving_to(Placement { position: turn.to_world([0, 0, to]), rotation: tilt }),
+  )
 }
 
-fn Slotted.place(self, z: Int) -> Placement {
-  Placement { position: Pose.new([0; 3], @tilt).to_world([@middle, -@middle, z]), rotation: @tilt }
-}
-
-fn Slotted.slide(self, from: Int, to: Int) -> Hit? {
-  here = Placement { position: [0; 3], rotation: @tilt }
-  sweep(@first, Motion.new(here, here), @second, Motion.new(@place(from), @place(to)))
+fn slide(arm: Int, from: Int, to: Int, tilt: Quaternion = Quaternion {}) -> Hit? {
+  (level, upright) = sliding_plates(arm, from, to, tilt)
+  sweep_of(level, upright)
 }
 
 test "slotted plates that are pushed too far together are pushed back, and can leave" {
-  (plates, depth) = (Slotted.new(4), 3 * one / 8)
-  hit = plates.slide(depth, depth)
+  depth = 3 * one / 8
+  (level, upright) = sliding_plates(arm: 4, from: depth, to: depth)
+  (hit, swapped) = (sweep_of(level, upright), sweep_of(upright, level))
   expect held_at(hit) == depth and hit?.contacts[0].normal == [0, 0, -one]
-  swapped = sweep(plates.second, still(plates.place(depth).position), plates.first, still())
   expect held_at(swapped) == depth and swapped?.contacts[0].normal == [0, 0, one]
-  expect plates.slide(depth, -9 * one) is none
+  expect slide(arm: 4, from: depth, to: -9 * one) is none
 }
 
 test "slotted plates slide together until their slots' ends meet, however they're turned" (
   seed: u32,
 ) {
   var rng = random.new(seed)
-  plates = Slotted.new(4, each(Quaternion {}, random_rotation(edit rng)))
-  along = Pose.new([0; 3], plates.tilt).to_world([0, 0, one])
-  hit = plates.slide(-9 * one, one) else panic("the slot ends")
+  tilt = each(Quaternion {}, random_rotation(edit rng))
+  along = Pose.new([0; 3], tilt).to_world([0, 0, one])
+  hit = slide(arm: 4, from: -9 * one, to: one, tilt: tilt) else panic("the slot ends")
   expect 0 <= fixed.dot(hit.second.position, along) <= one * one / 8
   expect fixed.taxicab_length(plus(hit.contacts[0].normal, along)) <= 3
-  expect plates.slide(-9 * one, 0) is none
+  expect slide(arm: 4, from: -9 * one, to: 0, tilt: tilt) is none
 }
 
 test "small slotted pieces that start half a cell in don't pass through" {
   depth = each(32_702, half, 32_834)
-  hit = Slotted.new(1).slide(depth, 5 * one)
+  hit = slide(arm: 1, from: depth, to: 5 * one)
   expect held_at(hit) == depth and hit?.contacts[0].normal == [0, 0, -one]
 }
 

@@ -3,7 +3,7 @@ import ../voxeltouch { Body, Hit, Motion, Placement, Pose }
 import ./fixed { minus, plus }
 import ./model
 import ./plain/plain_trim
-import ./samples { solid }
+import ./samples { crate, solid, up }
 
 fn contact_at(x: Int, z: Int, depth: Int = 0, normal: Vector = [0, one, 0]) -> Contact {
   Contact { point: [x * one, 0, z * one], normal, depth, first_cell: [0; 3], second_cell: [0; 3] }
@@ -73,13 +73,9 @@ test "the deepest is kept, and none twice" (spots: List<(i8, i8, u8, Bool)>, lim
 
 // The rest are about the contacts of real bodies.
 
-const up = [0, one, 0]
-
 // The crate is 1/16 into a floor that's 2 cells thick, and is lined up with its cells.
 const crate_place = [8 * one, 2 * one - one / 16, 8 * one]
 const crate_middle = [10 * one, 2 * one, 10 * one]
-
-fn crate() -> Body { solid([4; 3]) }
 
 // Whether a point is strictly inside the contacts that push one way, as seen along that way.
 fn is_held(point: Vector, contacts: [Contact], way: Vector) -> Bool {
