@@ -1,5 +1,8 @@
-// Plain geometry in floats, which shares nothing with the package's own.
+// Plain geometry in floats, by which the tests judge the package. It places, moves and compares
+// cubes by itself. It calls the package only to make a test's inputs: a Body, a Pose or a Motion,
+// and a body that stands at some height.
 
+import arrays
 import random { Rng }
 import ./body { Body, Cell }
 import ./fixed
@@ -144,8 +147,12 @@ pub fn outer(a: Point, b: Point) -> Point {
   [a[1] * b[2] - a[2] * b[1], a[2] * b[0] - a[0] * b[2], a[0] * b[1] - a[1] * b[0]]
 }
 
+fn parts_of(rotation: Quaternion) -> (F64, Point) {
+  (F64(rotation.w), [F64(rotation.x), F64(rotation.y), F64(rotation.z)])
+}
+
 fn rotate(rotation: Quaternion, v: Point) -> Point {
-  (w, axis) = (F64(rotation.w), [F64(rotation.x), F64(rotation.y), F64(rotation.z)])
+  (w, axis) = parts_of(rotation)
   add(v, outer(axis, add(outer(axis, v), v, w)), 2.0 / (w * w + inner(axis, axis)))
 }
 
@@ -209,9 +216,40 @@ pub fn Placed.still(self) -> Moving { @moving_by([0; 3]) }
 pub fn Moving.body(self) -> Body { Body.new(@size, @cells) }
 pub fn Moving.motion(self) -> Motion { Motion.new(@start, @end, fixed.times(@size, 32_768)) }
 
+// Where README.md says that the body is at a moment.
 pub fn Moving.at(self, moment: Instant) -> Placed {
-  Placement { position, rotation } = @motion().at(moment)
+  fraction = F64(moment) / F64(last_moment)
+  travel = fixed.minus(@end.position, @start.position)
+  position = fixed.plus(@start.position, arrays.map(travel, n => nearest(F64(n) * fraction)))
+  rotation = if moment == 0 {
+    @start.rotation
+  } else {
+    blend(@start.rotation, @end.rotation, fraction)
+  }
+
   Placed { size: @size, cells: @cells, position, rotation }
+}
+
+// The rotation that's some of the way along the straight line between two of unit length.
+fn blend(from: Quaternion, to: Quaternion, fraction: F64) -> Quaternion {
+  ((a, u), (b, v)) = (parts_of(from), parts_of(to))
+
+  // These are the turn's quaternion. Its w is positive the shorter way, and its axis settles a tie.
+  (cosine, axis) = (a * b + inner(u, v), add(add(outer(u, v), v, a), u, -b))
+  sign = if (cosine, axis[0], axis[1], axis[2]) < (0.0, 0.0, 0.0, 0.0) { -1.0 } else { 1.0 }
+  p = 1e9 * (1.0 - fraction) / (a * a + inner(u, u)).sqrt()
+  q = 1e9 * sign * fraction / (b * b + inner(v, v)).sqrt()
+  [x, y, z] = add(add([0.0; 3], u, p), v, q)
+  Quaternion {
+    w: i32(nearest(a * p + b * q)),
+    x: i32(nearest(x)),
+    y: i32(nearest(y)),
+    z: i32(nearest(z)),
+  }
+}
+
+fn nearest(x: F64) -> Int {
+  x.round().to_int() else panic("the model's numbers are finite")
 }
 
 // The velocity at the first moment of the part of the body that's at a point, in cells a frame. A

@@ -69,6 +69,16 @@ test "a body turns on one axis, the shorter way" (seed: u32) {
   expect (angle - inner(whole, whole).sqrt().atan2(cosine)).abs() < 1e-3
 }
 
+test "a body is where the model in floats puts it" (seed: u32) {
+  var rng = random.new(seed)
+  for _ in 0..20 {
+    (moving, moment) = (model.random_moving(edit rng, 3), random_moment(edit rng))
+    (found, expected) = (moving.motion().pose_at(moment), moving.at(moment).pose())
+    expect is_within(minus(found.origin, expected.origin), 2)
+    expect 3.all_below(axis => is_within(minus(found.axes[axis], expected.axes[axis]), 32))
+  }
+}
+
 test "a quarter turn is fastest in the middle of the frame" {
   (quarters, degrees) = each((1, 21.60), (2, 45.00), (3, 68.40))
   motion = turning(Quaternion {}, Quaternion { w: 1, z: 1 })
