@@ -1,31 +1,14 @@
 import random { Rng }
 import ./cube { tolerance }
-import ./fixed { Vector, half, minus, one, plus, times }
+import ./detecting { contacts_of, deepest, expect_cells_hold_points, random_step, tenth }
+import ./fixed { half, minus, one, plus, times }
 import ./model { Placed, do_overlap, overlap, overlap_along, placed_box, random_placed, to_point }
 import ./pose { Quaternion }
 import ./samples { all_cells, crate, solid, up }
 
-const tenth = one / 10
-
 // An eighth of a turn has these two parts.
 const cosine: i32 = 992_008_094
 const sine: i32 = 410_903_207
-
-fn contacts_of(a: Placed, b: Placed) -> List<Contact> {
-  find_all(a.body(), a.pose(), b.body(), b.pose())
-}
-
-fn deepest(contacts: [Contact]) -> Contact {
-  contacts.max_by(contact => contact.depth) else panic("there are no contacts")
-}
-
-// A step of the given length. With a negative lean, it tends to go toward low x, y and z.
-fn random_step(edit rng: Rng, lean: F64, distance: Int) -> Vector {
-  way = [rng.normal() + lean, rng.normal() + lean, rng.normal() + lean]
-  length = model.inner(way, way).sqrt()
-  parts = way.map(part => (part / length * F64(distance)).to_int_clamped(-one, one))
-  [parts[0], parts[1], parts[2]]
-}
 
 // Slides the second body in from a random side, in steps of the given distance, and stops at the
 // first step where it touches. Returns none if it never does.
@@ -114,15 +97,6 @@ test "bodies that overlap always get a contact, and none is in empty space" (see
     expect second_cubes.any(cube => cube.distance(point) < 0.0003)
     expect a.cells.has(contact.first_cell) and b.cells.has(contact.second_cell)
     expect contact.depth >= 0 and (model.inner(normal, normal) - 1.0).abs() < 0.0001
-  }
-}
-
-fn expect_cells_hold_points(a: Placed, b: Placed) {
-  for contact in contacts_of(a, b) {
-    expect a.cells.has(contact.first_cell) and b.cells.has(contact.second_cell)
-    to_first = a.cuboid(contact.first_cell, [1; 3]).distance(to_point(contact.point))
-    to_second = b.cuboid(contact.second_cell, [1; 3]).distance(to_point(contact.point))
-    expect to_first < 0.0003 and to_second < 0.0003
   }
 }
 
@@ -270,72 +244,4 @@ test "after a step of up to a cell into a pit's walls, no contact is twice that 
     contacts = find_all(ground, ground_pose, body, pose) + find_all(body, pose, ground, ground_pose)
     expect contacts.all(contact => contact.depth <= 2 * (distance + 2 * tolerance))
   }
-}
-
-// The second body takes a step of up to a cell. If the two were apart, taking it back parts them.
-fn expect_fair_depth_after(step: Vector, a: Placed, b: Placed) {
-  if model.deepest_overlap(a, b) > 0.0001 { return }
-  moved = Placed { ..b, position: plus(b.position, step) }
-  (cells_overlap, distance) = (model.deepest_overlap(a, moved), fixed.dot(step, step).isqrt())
-  if cells_overlap <= 0.125 { return }
-  for contacts in [contacts_of(a, moved), contacts_of(moved, a)] {
-    expect F64(6 * deepest(contacts).depth) >= cells_overlap * 65_536.0
-    expect deepest(contacts).depth <= 2 * (distance + 2 * tolerance)
-  }
-}
-
-// Each cell of a grid goes to one body, to the other or to neither, so they fit exactly.
-test "interlocked bodies that are nudged get a sixth of their cells' overlap" (seed: u32) {
-  set_time_limit(120s)
-  var rng = random.new(seed)
-  for _ in 0..100 {
-    cells = all_cells([3; 3]).filter(_ => rng.chance(0.5))
-    rotation = model.random_rotation(edit rng)
-    a = Placed {
-      size: [3; 3],
-      cells: cells.filter(_ => rng.chance(0.5)),
-      position: [0; 3],
-      rotation,
-    }
-
-    b = Placed { ..a, cells: cells.filter(cell => not a.cells.has(cell)) }
-    expect_fair_depth_after(random_step(edit rng, 0.0, rng.between(tenth, one)), a, b)
-  }
-}
-
-test "slotted plates of any thickness are pushed back by as far as they went in" (seed: u32) {
-  var rng = random.new(seed)
-  (a, b) = model.random_slotted(edit rng)
-  (turn, depth) = (Pose.new([0; 3], a.rotation), rng.between(one / 1000, one - tolerance))
-  pushed = Placed { ..b, position: turn.to_world([0, 0, depth]) }
-  for (contacts, sign) in [(contacts_of(a, pushed), -1), (contacts_of(pushed, a), 1)] {
-    Contact { normal, depth: found, .. } = deepest(contacts)
-    expect (found - depth).abs() <= tolerance
-    expect fixed.taxicab_length(minus(normal, turn.to_world([0, 0, sign * one]))) <= 3
-  }
-
-  expect_cells_hold_points(a, pushed)
-}
-
-// The corner of a bin's rim is at the origin, and a box comes down on it from inside.
-test "a box that steps into a rim's corner gets a sixth of their cells' overlap" (seed: u32) {
-  set_time_limit(120s)
-  var rng = random.new(seed)
-  rim = Placed {
-    size: [5, 2, 5],
-    cells: all_cells([5, 2, 5]).filter(([x, _, z]) => x == 0 or z == 4),
-    position: [5 * half, -one, -5 * half],
-    rotation: Quaternion {},
-  }
-
-  parts = [100, -100, 400, -200].map(part => i32(part + rng.between(-20, 20)))
-  box = Placed {
-    size: [4, 5, 5],
-    cells: all_cells([4, 5, 5]),
-    position: plus([21 * one / 8, 2 * one, -25 * one / 8], random_step(edit rng, 0.0, tenth)),
-    rotation: Quaternion { w: parts[0], x: parts[1], y: parts[2], z: parts[3] },
-  }
-
-  step = plus([-half, -5 * one / 8, 0], random_step(edit rng, 0.0, rng.below(one / 6)))
-  expect_fair_depth_after(step, rim, box)
 }

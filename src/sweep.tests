@@ -1,10 +1,12 @@
+// Sweeps of pairs that start apart, or with only light contacts. The others are in parting.tests.
+
 import random { Rng }
 import ./fixed { half, minus, plus, times }
-import ./model { Moving, Placed, deepest_overlap, moments_until, random_moving, random_rotation }
-import ./pose { Pose, Quaternion }
+import ./model { Moving, deepest_overlap, moments_until, random_moving, random_rotation }
+import ./pose { Quaternion }
 import ./samples { crate, solid, up }
 import ./sweeping {
-  backward, cells, chip, deepest_contacts, fraction, held_at, hit_of, moving, normals, on_floor,
+  backward, cells, chip, deepest_contacts, fraction, hit_of, moving, normals, on_floor,
   random_scene, room, still, sweep, sweep_of,
 }
 
@@ -21,6 +23,11 @@ test "a chip is stopped at a thin wall, anywhere in the world" {
   expect hit_of(wall(), still(far), chip(), far_throw).moment == hit.moment
 }
 
+test "a chip that goes as far as it may is stopped at a thin wall" {
+  hit = hit_of(wall(), still(), chip(), moving(cells(-2050, 9, 9), cells(2046, 9, 9)))
+  expect -2 * one <= hit.second.position[0] <= -2 * one + one / 8
+}
+
 test "a moving wall is stopped at a chip" {
   hit = hit_of(wall(), moving([0; 3], cells(-20, 0, 0)), chip(), still(cells(-12, 9, 9)))
   expect 0.5 <= fraction(hit) <= 0.50625
@@ -32,6 +39,47 @@ test "a chip brushes through a hole that it just fits, but not past one more cel
   expect sweep(holed, still(), chip(), throw()) is none
   holed.add([[0, 9, 9]])
   expect 0.5 <= fraction(hit_of(holed, still(), chip(), throw())) <= 0.50625
+}
+
+test "two chips hit only if they reach the crossing together" {
+  across = moving(cells(-10, 0, 0), cells(10, 0, 0))
+  hit = hit_of(chip(), across, chip(), moving(cells(0, 0, -10), cells(0, 0, 10)))
+  expect 0.4 <= fraction(hit) <= 0.40625
+  expect sweep(chip(), across, chip(), moving(cells(0, 0, -20), [0; 3])) is none
+}
+
+fn swing(rotation: Quaternion) -> Motion {
+  Motion.new(Placement { position: [0; 3] }, Placement { position: [0; 3], rotation }, [half; 3])
+}
+
+test "a rod that only turns hits a post, if that's on the shorter way" {
+  (post, place, rod) = (solid([1, 1, 5]), still(cells(20, 20, -2)), solid([40, 1, 1]))
+  for rotation in [Quaternion { w: 1, z: 1 }, Quaternion { w: -5, z: -5 }] {
+    Quaternion { w, z, .. } = hit_of(post, place, rod, swing(rotation)).second.rotation
+    expect 42.6 <= 2.0 * (F64(z) / F64(w)).atan().to_degrees() <= 42.9
+  }
+
+  expect sweep(post, place, rod, swing(Quaternion { w: 1, z: -1 })) is none
+}
+
+test "the tip of the longest rod hits a lone cell, from the furthest pivot" {
+  (rod, pivot) = (solid([4096, 1, 1]), [-4096 * one, half, half])
+  here = Placement { position: [0; 3] }
+  turn = Motion.new(here, Placement { ..here, rotation: Quaternion { w: 0, z: 1 } }, pivot)
+  hit = hit_of(solid([1; 3]), still([0, 8191 * one + half, -half]), rod, turn)
+  expect 0.4999 < fraction(hit) < 0.5
+  expect sweep(solid([1; 3]), still([0, 8192 * one - one / 10, -half]), rod, turn) is none
+}
+
+test "a body with no cells never hits" {
+  nothing = Body.new([20; 3], [])
+  expect sweep(nothing, still(), chip(), throw()) is none
+  expect sweep(wall(), still(), nothing, throw()) is none
+}
+
+test "a crate that rests on a floor or leaves it isn't stopped" {
+  expect sweep(room(), still(), crate(), still(on_floor(2))) is none
+  expect sweep(room(), still(), crate(), moving(on_floor(2), cells(2, 9, 8))) is none
 }
 
 test "a crate slides over a floor to a wall, and then away from it or along it" {
@@ -51,109 +99,17 @@ test "a crate slides over a floor to a wall, and then away from it or along it" 
   }
 }
 
-fn swing(rotation: Quaternion) -> Motion {
-  Motion.new(Placement { position: [0; 3] }, Placement { position: [0; 3], rotation }, [half; 3])
+// On the way, the crate's front edge meets the side of a step, but only by a tenth of a cell.
+test "a crate that brushes over a lip is stopped at the wall beyond it" {
+  lip = each(20, 39)
+  stepped = Body.filled_by([60, 10, 20], ([x, y, _]) => (x >= lip and y < 2) or x == 40)
+  path = moving(on_floor(2, one / 10), on_floor(52, one / 10))
+  expect hit_of(stepped, still(), crate(), path).contacts[0].normal == backward
 }
 
-test "a rod that only turns hits a post, if that's on the shorter way" {
-  (post, place, rod) = (solid([1, 1, 5]), still(cells(20, 20, -2)), solid([40, 1, 1]))
-  for rotation in [Quaternion { w: 1, z: 1 }, Quaternion { w: -5, z: -5 }] {
-    Quaternion { w, z, .. } = hit_of(post, place, rod, swing(rotation)).second.rotation
-    expect 42.6 <= 2.0 * (F64(z) / F64(w)).atan().to_degrees() <= 42.9
-  }
-
-  expect sweep(post, place, rod, swing(Quaternion { w: 1, z: -1 })) is none
-}
-
-test "two chips hit only if they reach the crossing together" {
-  across = moving(cells(-10, 0, 0), cells(10, 0, 0))
-  hit = hit_of(chip(), across, chip(), moving(cells(0, 0, -10), cells(0, 0, 10)))
-  expect 0.4 <= fraction(hit) <= 0.40625
-  expect sweep(chip(), across, chip(), moving(cells(0, 0, -20), [0; 3])) is none
-}
-
-test "a crate that rests on a floor or leaves it isn't stopped" {
-  expect sweep(room(), still(), crate(), still(on_floor(2))) is none
-  expect sweep(room(), still(), crate(), moving(on_floor(2), cells(2, 9, 8))) is none
-}
-
-test "a body with no cells never hits" {
-  nothing = Body.new([20; 3], [])
-  expect sweep(nothing, still(), chip(), throw()) is none
-  expect sweep(wall(), still(), nothing, throw()) is none
-}
-
-test "a chip that goes as far as it may is stopped at a thin wall" {
-  hit = hit_of(wall(), still(), chip(), moving(cells(-2050, 9, 9), cells(2046, 9, 9)))
-  expect -2 * one <= hit.second.position[0] <= -2 * one + one / 8
-}
-
-// Their contacts are light in this pose, though two of their cells overlap by two thirds.
-const wedged = Placement {
-  position: [67_530, -25_783, 245_189],
-  rotation: Quaternion { w: 141_732, x: 106_487, y: 93_548, z: -23_539 },
-}
-
-fn domino() -> Moving {
-  middle = Placement { position: [3 * half; 3] }
-  Moving { size: [3; 3], cells: [[1, 0, 2], [2, 0, 2]], start: middle, end: middle }
-}
-
-fn hook(start: Placement, end: Placement) -> Moving {
-  Moving { size: [3; 3], cells: [[2, 2, 0], [2, 0, 1], [2, 1, 1], [2, 2, 1]], start, end }
-}
-
-// The two are apart here, and every contact on the way to being wedged is light.
-const unwedged = Placement {
-  position: [56_060, -131_246, 236_930],
-  rotation: Quaternion { w: 132_282, x: 136_820, y: 87_751, z: -14_011 },
-}
-
-test "cells are stopped short of half a cell, even if all their contacts are light" {
-  (a, b) = (domino(), hook(unwedged, wedged))
-  expect deepest_contacts(a, b, moments_until(last_moment, 2000)).all(depth => depth <= one / 8)
-  hit = hit_of(a.body(), a.motion(), b.body(), b.motion())
-  expect moments_until(hit.moment, 100).all(moment => deepest_overlap(a.at(0), b.at(moment)) < 0.5)
-  expect sweep_of(a, hook(hit.second, each(hit.second, unwedged))) is none
-}
-
-test "cells that start wedged with light contacts may rest or leave" {
-  expect deepest_overlap(domino().at(0), hook(wedged, wedged).at(0)) > 0.66
-  expect sweep_of(domino(), hook(wedged, each(wedged, unwedged))) is none
-}
-
-// Drawn pairs often start inside each other, so this draws until one doesn't.
-fn random_pair(edit rng: Rng, longest: Int) -> (Moving, Moving) {
-  loop {
-    (a, b) = (random_moving(edit rng, longest), random_moving(edit rng, longest))
-    if deepest_contacts(a, b, [0])[0] <= one / 8 { return (a, b) }
-  }
-}
-
-test "nothing passes through, and a hit is a light touch that would get deep" (seed: u32) {
-  set_time_limit(120s)
-  var rng = random.new(seed)
-  (a, b) = random_pair(edit rng, 5)
-  found = sweep_of(a, b)
-  for moment in moments_until(found?.moment else last_moment, 100) {
-    expect deepest_overlap(a.at(moment), b.at(moment)) < 0.5
-  }
-
-  hit = found else return
-  expect not hit.contacts.is_empty() and hit.contacts.all(contact => contact.depth <= one / 8)
-
-  // These crowd toward the hit, since a meeting may be brief.
-  rest = last_moment - hit.moment
-  later = List.filled_by(201, i => hit.moment + rest * i * i * i / 200.pow(3))
-  expect later.any(moment => deepest_contacts(a, b, [moment])[0] > one / 8)
-}
-
-test "a sweep gives the same answer anywhere in the world" (seed: u32, shift: [i32; 3]) {
-  var rng = random.new(seed)
-  ((a, b), far) = (random_pair(edit rng, 6), times([shift[0], shift[1], shift[2]], (1 << 28) + 1))
-  (here, there) = (sweep_of(a, b), sweep_of(a.shifted(far), b.shifted(far)))
-  expect here?.moment == there?.moment
-  expect here?.contacts.map(c => Contact { ..c, point: plus(c.point, far) }) == there?.contacts
+test "a crate that sinks as it slides is stopped by the floor" {
+  hit = hit_of(room(), still(), crate(), moving(on_floor(2), on_floor(30, one)))
+  expect hit.moment > 0 and normals(hit) == Set.of([up])
 }
 
 // Rounding can deepen a contact with a turned floor, so this stays a hair short of 1/8.
@@ -180,6 +136,40 @@ test "a sliding piece is stopped at the wall, and can then leave it or go along 
     onward = Placement { ..stop, position: plus(stop.position, scene.to_world(step)) }
     expect scene.sweep(stop, onward) is none
   }
+}
+
+// Their contacts are light in this pose, though two of their cells overlap by two thirds.
+const wedged = Placement {
+  position: [67_530, -25_783, 245_189],
+  rotation: Quaternion { w: 141_732, x: 106_487, y: 93_548, z: -23_539 },
+}
+
+// The two are apart here, and every contact on the way to being wedged is light.
+const unwedged = Placement {
+  position: [56_060, -131_246, 236_930],
+  rotation: Quaternion { w: 132_282, x: 136_820, y: 87_751, z: -14_011 },
+}
+
+fn domino() -> Moving {
+  middle = Placement { position: [3 * half; 3] }
+  Moving { size: [3; 3], cells: [[1, 0, 2], [2, 0, 2]], start: middle, end: middle }
+}
+
+fn hook(start: Placement, end: Placement) -> Moving {
+  Moving { size: [3; 3], cells: [[2, 2, 0], [2, 0, 1], [2, 1, 1], [2, 2, 1]], start, end }
+}
+
+test "cells are stopped short of half a cell, even if all their contacts are light" {
+  (a, b) = (domino(), hook(unwedged, wedged))
+  expect deepest_contacts(a, b, moments_until(last_moment, 2000)).all(depth => depth <= one / 8)
+  hit = hit_of(a.body(), a.motion(), b.body(), b.motion())
+  expect moments_until(hit.moment, 100).all(moment => deepest_overlap(a.at(0), b.at(moment)) < 0.5)
+  expect sweep_of(a, hook(hit.second, each(hit.second, unwedged))) is none
+}
+
+test "cells that start wedged with light contacts may rest or leave" {
+  expect deepest_overlap(domino().at(0), hook(wedged, wedged).at(0)) > 0.66
+  expect sweep_of(domino(), hook(wedged, each(wedged, unwedged))) is none
 }
 
 test "a lone cell at any speed never gets through a thin plate, though both tumble" (seed: u32) {
@@ -225,84 +215,36 @@ test "the briefest meeting of two cells is found, however large the grids are" (
   expect hit is some(Hit { moment: stop, .. }) and (stop < moment or stop == 0)
 }
 
-test "the tip of the longest rod hits a lone cell, from the furthest pivot" {
-  (rod, pivot) = (solid([4096, 1, 1]), [-4096 * one, half, half])
-  here = Placement { position: [0; 3] }
-  turn = Motion.new(here, Placement { ..here, rotation: Quaternion { w: 0, z: 1 } }, pivot)
-  hit = hit_of(solid([1; 3]), still([0, 8191 * one + half, -half]), rod, turn)
-  expect 0.4999 < fraction(hit) < 0.5
-  expect sweep(solid([1; 3]), still([0, 8192 * one - one / 10, -half]), rod, turn) is none
+// Drawn pairs often start inside each other, so this draws until one doesn't.
+fn random_pair(edit rng: Rng, longest: Int) -> (Moving, Moving) {
+  loop {
+    (a, b) = (random_moving(edit rng, longest), random_moving(edit rng, longest))
+    if deepest_contacts(a, b, [0])[0] <= one / 8 { return (a, b) }
+  }
 }
 
-// On the way, the crate's front edge meets the side of a step, but only by a tenth of a cell.
-test "a crate that brushes over a lip is stopped at the wall beyond it" {
-  lip = each(20, 39)
-  stepped = Body.filled_by([60, 10, 20], ([x, y, _]) => (x >= lip and y < 2) or x == 40)
-  path = moving(on_floor(2, one / 10), on_floor(52, one / 10))
-  expect hit_of(stepped, still(), crate(), path).contacts[0].normal == backward
-}
-
-test "a crate that sinks as it slides is stopped by the floor" {
-  hit = hit_of(room(), still(), crate(), moving(on_floor(2), on_floor(30, one)))
-  expect hit.moment > 0 and normals(hit) == Set.of([up])
-}
-
-// Two slotted plates that are one cell thick. The second slides along its slot from one depth to
-// another, and the slots' ends meet at 0.
-fn sliding_plates(
-  arm: Int,
-  from: Int,
-  to: Int,
-  tilt: Quaternion = Quaternion {},
-) -> (Moving, Moving) {
-  ((level, upright), turn) = (model.slotted(1, 1, arm, tilt), Pose.new([0; 3], tilt))
-  start = Placed { ..upright, position: turn.to_world([0, 0, from]) }
-  (
-    level.still(),
-    start.moving_to(Placement { position: turn.to_world([0, 0, to]), rotation: tilt }),
-  )
-}
-
-fn slide(arm: Int, from: Int, to: Int, tilt: Quaternion = Quaternion {}) -> Hit? {
-  (level, upright) = sliding_plates(arm, from, to, tilt)
-  sweep_of(level, upright)
-}
-
-test "slotted plates that are pushed too far together are pushed back, and can leave" {
-  depth = 3 * one / 8
-  (level, upright) = sliding_plates(arm: 4, from: depth, to: depth)
-  (hit, swapped) = (sweep_of(level, upright), sweep_of(upright, level))
-  expect held_at(hit) == depth and hit?.contacts[0].normal == [0, 0, -one]
-  expect held_at(swapped) == depth and swapped?.contacts[0].normal == [0, 0, one]
-  expect slide(arm: 4, from: depth, to: -9 * one) is none
-}
-
-test "slotted plates slide together until their slots' ends meet, however they're turned" (
-  seed: u32,
-) {
+test "nothing passes through, and a hit is a light touch that would get deep" (seed: u32) {
+  set_time_limit(120s)
   var rng = random.new(seed)
-  tilt = each(Quaternion {}, random_rotation(edit rng))
-  along = Pose.new([0; 3], tilt).to_world([0, 0, one])
-  hit = slide(arm: 4, from: -9 * one, to: one, tilt: tilt) else panic("the slot ends")
-  expect 0 <= fixed.dot(hit.second.position, along) <= one * one / 8
-  expect fixed.taxicab_length(plus(hit.contacts[0].normal, along)) <= 3
-  expect slide(arm: 4, from: -9 * one, to: 0, tilt: tilt) is none
-}
-
-test "small slotted pieces that start half a cell in don't pass through" {
-  depth = each(32_702, half, 32_834)
-  hit = slide(arm: 1, from: depth, to: 5 * one)
-  expect held_at(hit) == depth and hit?.contacts[0].normal == [0, 0, -one]
-}
-
-test "a box that's deep in the corner of a bin's rim is pushed out" {
-  bin = Body.filled_by([8, 9, 10], ([x, y, z]) => y == 0 or x == 0 or x == 7 or z == 0 or z == 9)
-  place = Placement {
-    position: [17 * one / 8, 83 * one / 8 + each(0, 6554), 55 * one / 8],
-    rotation: Quaternion { w: 1, x: -1, y: 4, z: -2 },
+  (a, b) = random_pair(edit rng, 5)
+  found = sweep_of(a, b)
+  for moment in moments_until(found?.moment else last_moment, 100) {
+    expect deepest_overlap(a.at(moment), b.at(moment)) < 0.5
   }
 
-  hit = sweep(bin, still(), solid([4, 5, 5]), Motion.new(place, place, times([4, 5, 5], half)))
-  expect held_at(hit) is some(depth) and 35 * one <= 100 * depth <= 160 * one
-  expect hit is some(Hit { contacts, .. }) and contacts[0].normal[1] > 0
+  hit = found else return
+  expect not hit.contacts.is_empty() and hit.contacts.all(contact => contact.depth <= one / 8)
+
+  // These crowd toward the hit, since a meeting may be brief.
+  rest = last_moment - hit.moment
+  later = List.filled_by(201, i => hit.moment + rest * i * i * i / 200.pow(3))
+  expect later.any(moment => deepest_contacts(a, b, [moment])[0] > one / 8)
+}
+
+test "a sweep gives the same answer anywhere in the world" (seed: u32, shift: [i32; 3]) {
+  var rng = random.new(seed)
+  ((a, b), far) = (random_pair(edit rng, 6), times([shift[0], shift[1], shift[2]], (1 << 28) + 1))
+  (here, there) = (sweep_of(a, b), sweep_of(a.shifted(far), b.shifted(far)))
+  expect here?.moment == there?.moment
+  expect here?.contacts.map(c => Contact { ..c, point: plus(c.point, far) }) == there?.contacts
 }
