@@ -82,7 +82,8 @@ test "the contacts don't depend on a body's history, or on where in the world th
 }
 
 // Replays and networked games rely on these exact numbers, so changing them is a breaking change.
-test "the same poses give the same integers as they always have" {
+// Only a ticket that calls for it may do that.
+test "drawn poses give this version's pinned integers" {
   var rng = random.new(1), geometry: u64 = 0, everything: u64 = 0, count = 0
   for _ in 0..300 {
     (a, b) = (random_placed(edit rng, 8), random_placed(edit rng, 8))
@@ -114,12 +115,12 @@ fn pinned_sweeps(start_deep: Bool) -> Text {
   "{counts[0]} {counts[1]} {digest.hex(16)}"
 }
 
-// These too are in replays. Only a ticket that calls for it may change them.
-test "the same motions give the same integers as they always have" {
+// Replays rely on the numbers in these two tests as well.
+test "drawn motions that don't start deep give this version's pinned integers" {
   expect pinned_sweeps(start_deep: false) == "0 223 b60a3416fd58abde"
 }
 
-test "motions that start deep give the same integers on every machine" {
+test "drawn motions that start deep give this version's pinned integers" {
   expect pinned_sweeps(start_deep: true) == "221 1 8b0310afe89454f1"
 }
 

@@ -1,7 +1,7 @@
 // Shrinks a region of a grid to the cells that are in it.
 
 import ./grid { ColumnNumber, Coordinate, Grid }
-import ./region { Bound, Region }
+import ./region { Region }
 import ./window { Offset, Tile }
 
 // Whether what's left of a region is inside it, and has every cell of the grid that it had.
