@@ -38,7 +38,6 @@ None.
      by it.
 
 ## Other rules
-- A cell is a true cube, and not the ball that some engines use, so a body stands on its corners.
 - A cell's class is the number of axes on which it lacks a neighbor, on either side: three for a
   corner, two for an edge, one for a face and none for the interior. So the middle of a thin plate
   is a face, and the middle of a rod is an edge.
@@ -50,15 +49,14 @@ None.
 - Where two edges cross and one ends inside the other body, the depth is that of its end. For two
   boxes that have just met, that's at least half their overlap. For rough bodies it can be a sixth,
   and is under half in about 1 in 200,000 light touches.
-- Where every contact would be under a sixth as deep as a cell's overlap, as in a slot that fits
-  exactly, that cell's edges get contacts too. Their depth is the overlap, less about five times the
-  depth of the deepest other contact.
+- The contacts that are added to keep the sixth in rule 6 are as deep as their cell's overlap, less
+  about five times the depth of the deepest other contact.
 - Swapping the two bodies reverses the normals, but ties and rounding may then go another way.
 - Trimming keeps only one of two contacts that are within half a cell, added up over x, y and z, and
   whose normals are within 60 degrees. So it may return fewer than the limit.
-- Trimming keeps a contact of depth 0 that's 60 degrees or more from the deepest only if there's
-  room after all the deeper ones that it would keep. Unless its normal is along x, y or z, a depth of
-  up to 1/8192 counts as 0 there, since rounding can give that to surfaces that are flush.
+- Where README.md says that trimming makes a contact of depth 0 in another direction wait, that's
+  one whose normal is 60 degrees or more from the deepest's. Unless its normal is along x, y or z, a
+  depth of up to 1/8192 counts as 0 there, since rounding can give that to surfaces that are flush.
 - Whether a contact is opening goes by its normal before that's rounded to 16 bits. It only matters
   on a turned surface, at over 1,000 cells a frame.
 - Cells that start overlapping by a hair less than half a cell, up to about 1/170 less, count as
