@@ -54,9 +54,9 @@ None.
 - Swapping the two bodies reverses the normals, but ties and rounding may then go another way.
 - Trimming keeps only one of two contacts that are within half a cell, added up over x, y and z, and
   whose normals are within 60 degrees. So it may return fewer than the limit.
-- Where README.md says that trimming makes a contact of depth 0 in another direction wait, that's
-  one whose normal is 60 degrees or more from the deepest's. Unless its normal is along x, y or z, a
-  depth of up to 1/8192 counts as 0 there, since rounding can give that to surfaces that are flush.
+- When trimming puts off a contact of depth 0, "another direction" means 60 degrees or more from the
+  deepest. Unless its normal is along x, y or z, a depth of up to 1/8192 counts as 0 there, since
+  rounding can give that to surfaces that are flush.
 - Whether a contact is opening goes by its normal before that's rounded to 16 bits. It only matters
   on a turned surface, at over 1,000 cells a frame.
 - Cells that start overlapping by a hair less than half a cell, up to about 1/170 less, count as
