@@ -2,7 +2,6 @@
 // cubes by itself. It calls the package only to make a test's inputs: a Body, a Pose or a Motion,
 // and a body that stands at some height.
 
-import arrays
 import random { Rng }
 import ./body { Body, Cell }
 import ./fixed
@@ -219,8 +218,9 @@ pub fn Moving.motion(self) -> Motion { Motion.new(@start, @end, fixed.times(@siz
 // Where README.md says that the body is at a moment.
 pub fn Moving.at(self, moment: Instant) -> Placed {
   fraction = F64(moment) / F64(last_moment)
-  travel = fixed.minus(@end.position, @start.position)
-  position = fixed.plus(@start.position, arrays.map(travel, n => nearest(F64(n) * fraction)))
+  [x, y, z] = fixed.minus(@end.position, @start.position)
+  moved = [nearest(F64(x) * fraction), nearest(F64(y) * fraction), nearest(F64(z) * fraction)]
+  position = fixed.plus(@start.position, moved)
   rotation = if moment == 0 {
     @start.rotation
   } else {
