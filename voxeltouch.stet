@@ -123,5 +123,9 @@ pub fn sweep(
         or every found in hit.contacts { 8 * found.depth <= one })
   }
 
+  // The claims in src/sweep.stet speak of `find_trimmed`, and this step shortens the proof.
+  prove at_start
+    == detect.find_trimmed(first, first_motion.pose_at(0), second, second_motion.pose_at(0), limit)
+
   sweeps.find_hit(first, first_motion, second, second_motion, limit)
 }

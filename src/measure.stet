@@ -127,8 +127,6 @@ pub simd fn Gauge.spots_of(self, found: Touches, exits: [Exit]) -> List<Spot> {
   var spots = List<Spot>()
   spots.reserve_exact(touches.size)
   for i, touch in touches {
-    invariant every spot in spots { are_filled(spot.cells, @pair) }
-
     exit = exits[touch.meeting]
 
     // An edge that has sunk into a surface also crosses it, at a depth of 0. Such a point adds

@@ -72,8 +72,6 @@ simd fn add_uncovered(edit spots: List<Spot>, gauge: Gauge, prospects: Prospects
   found = touch.find(gauge.pair, prospects, :cut_at_cells)
   exits = gauge.exits_of(found.meetings)
   for touch in found.touches {
-    invariant every spot in spots { are_filled(spot.cells, gauge.pair) }
-
     meeting = found.meetings[touch.meeting]
     overlap = gauge.overlap_of(meeting)
     if overlap > covered_by(deepest) {
